@@ -1,0 +1,8 @@
+// What people type. A form shows the message that follows each `where`.
+import unicode
+
+pub type Name = Text where is_filled(it, 60), "Enter a name of up to 60 characters."
+
+pub fn is_filled(text: Str, max_characters: Int) -> Bool {
+  not unicode.trim(text).is_empty() and text.char_count() <= max_characters
+}
