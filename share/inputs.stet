@@ -2,7 +2,8 @@
 import unicode
 
 pub type Name = Text where is_filled(it, 60), "Enter a name of up to 60 characters."
+pub type WaitingDays = Int where 1 <= it <= 90, "Choose from 1 to 90 days."
 
-pub fn is_filled(text: Str, max_characters: Int) -> Bool {
+fn is_filled(text: Str, max_characters: Int) -> Bool {
   not unicode.trim(text).is_empty() and text.char_count() <= max_characters
 }

@@ -28,3 +28,7 @@ h2 { font-size: 1.3rem }
 .sign-in-again[open] { display: grid; gap: 1rem }
 .sign-in-again > .row { order: -1 }
 .sign-in-again::backdrop { background: var(--background) }
+
+/* The farm's setup */
+.line-chips { display: flex; flex-wrap: wrap; gap: .5rem }
+.line-chips .retired { text-decoration: line-through; color: var(--muted-foreground) }

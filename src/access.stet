@@ -3,6 +3,7 @@
 import calls
 import server/backend { User }
 import ../share/roles { Role }
+import ./state { Area, Line, State }
 
 // The jobs that aren't open to everyone, and what anyone else is told.
 pub table Duty | refusal: Str {
@@ -18,4 +19,12 @@ pub fn may(user: User, duty: Duty) -> Bool { has_duty(roles.with_rank(user.role)
 
 pub fn permit(user: User, duty: Duty) {
   if not may(user, duty) { fail calls.forbidden(duty.refusal) }
+}
+
+pub fn area(db: State, id: Str) -> Area {
+  db.areas.get(id) else fail calls.not_found("There's no such growing area.")
+}
+
+pub fn line(db: State, id: Str) -> Line {
+  db.lines.get(id) else fail calls.not_found("There's no such line.")
 }

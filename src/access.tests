@@ -27,7 +27,7 @@ test "only a manager can tell what someone's email address is" with scenarios {
   })
 }
 
-const only_for_managers = "/_calls/people/* /_calls/farm/*"
+const only_for_managers = "/_calls/people/* /_calls/farm/* /_calls/farm_settings/*"
 
 // This is called for each of two skippers, on one server.
 fn set_up_users(name: Str) -> Customer {

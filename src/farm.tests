@@ -14,6 +14,31 @@ test "a manager adds areas, but not the same one twice" with test_tabs {
     }
 
     expect tab.is_visible("There's already an area with that name.")
-    expect tab.texts(css("h3")) == ["Mill Cove", "Salt Pond"]
+    expect tab.texts(css(".stack h2")) == ["Mill Cove", "Salt Pond"]
+  })
+}
+
+test "a manager adds lines, renames one and retires another" with test_tabs {
+  play(() => {
+    manager = signed_in("manager")
+    _ = manager.send(Server.farm.add_area("Cove"))
+    tab = manager.open_tab("/")
+    for name in ["A10", "A2", "A1"] {
+      tab.type("New line in Cove", name)
+      tab.click("Add line to Cove")
+    }
+
+    tab.click("Change A1")
+    tab.click("Rename line")
+    tab.type("New name", "a2")
+    tab.click("Save name")
+    expect tab.is_visible("There's already a line with that name.")
+    tab.type("New name", "A3")
+    tab.click("Save name")
+    expect tab.texts(css(".line-chips button")) == ["A2", "A3", "A10"]
+
+    tab.click("Change A2")
+    tab.click("Retire line")
+    expect tab.texts(css(".retired")) == ["A2"]
   })
 }

@@ -59,3 +59,15 @@ test "a manager can disable another, even the first, but not themselves" with sc
     expect ann.send(Server.people.set_disabled(ann_id, true)) fails e and e.kind is :forbidden
   })
 }
+
+test "the first manager gives themselves a name" with scenarios, test_tabs {
+  play(() => {
+    manager = signed_in("manager")
+    tab = manager.open_tab("/people")
+    tab.click("Change Farm manager")
+    tab.click("Rename")
+    tab.type("New name", "Mara")
+    tab.click("Save name")
+    expect manager.send(Server.account.me()).name == "Mara"
+  })
+}

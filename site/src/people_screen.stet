@@ -6,6 +6,7 @@ import widgets/toasts
 import ../../share/roles { Role }
 import ../../src/people { Person }
 import ./layout { Field, Shell }
+import ./rename_dialog { RenameDialog }
 
 view PeopleScreen() at "/people" in Shell {
   live everyone = await Server.people.list()
@@ -49,6 +50,8 @@ view InviteForm() {
 }
 
 view PersonRow(person: Person) {
+  var is_renaming = false
+
   <li tabindex="-1">
     <Avatar name={person.name}/>
     <div>{person.name}<small>{person.email}</small></div>
@@ -57,8 +60,17 @@ view PersonRow(person: Person) {
     <span class="badge">{person.role.title}</span>
     <menus.Menu class="ghost icon" aria-label="Change {person.name}">
       view label() { <Icon name={icons.ellipsis}/> }
+      <menus.MenuItem on.click={@is_renaming = true}>"Rename"</menus.MenuItem>
       if person.may_change { <AccountChanges person={person}/> }
     </menus.Menu>
+    if @is_renaming {
+      <RenameDialog
+        name={person.name}
+        target={:person}
+        id={person.id}
+        on.close={@is_renaming = false}
+      />
+    }
   </li>
 }
 

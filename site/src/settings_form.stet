@@ -1,0 +1,46 @@
+// The farm's name, its waiting period and its time zone.
+import editing { Draft }
+import text_search
+import widgets/combobox
+import widgets/toasts
+import ../../src/farm_settings { Settings }
+import ./layout { Field }
+
+pub view SettingsForm(settings: Settings, time_zones: List<Text>) {
+  var draft = Draft.of(settings)
+  live typed_zone = @draft.time_zone.text()
+  live matching_zones =
+    time_zones.filter(zone => text_search.contains(zone, @typed_zone.replace(" ", "_")))
+
+  <form
+    class="card"
+    edits={edit @draft}
+    key={1}
+    on.submit={
+      await Server.farm_settings.update(form)
+      toasts.show("The settings are saved.", kind: :success)
+    }
+  >
+    <h2>"Settings"</h2>
+    <Field label="Farm name" value={edit @draft.name} required/>
+    <Field
+      label="Days underwater after drying"
+      type="number"
+      value={edit @draft.waiting_days}
+      required
+    />
+    <label>
+      "Time zone"
+      <combobox.Combobox
+        aria-label="Time zone"
+        text={@typed_zone}
+        options={@matching_zones}
+        on.input={@draft.time_zone.set(value)}
+        on.pick={@draft.time_zone.set(value)}
+      >
+        view row(zone) { {zone} }
+      </combobox.Combobox>
+    </label>
+    <button class="primary">"Save settings"</button>
+  </form>
+}

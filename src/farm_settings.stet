@@ -1,0 +1,38 @@
+// The farm's name, its waiting period and its time zone.
+import calls { Edit }
+import time { Date }
+import tzdata
+import server/backend { User }
+import ../share/inputs { Name, WaitingDays }
+import ./access
+import ./state { State }
+
+pub data Settings { name: Name, waiting_days: WaitingDays, time_zone: Text }
+
+fn shown(saved: state.Settings) -> Settings {
+  Settings { name: saved.name, waiting_days: saved.waiting_days, time_zone: saved.time_zone }
+}
+
+// The farm's own date, which every rule about days goes by.
+pub fn today(db: State, now: Moment) -> Date {
+  zone = tzdata.load(db.settings.time_zone) else panic("only a known zone is saved")
+  zone.to_local(now).date
+}
+
+export query current(user: User, db: State) -> Settings {
+  access.permit(user, :set_up_farm)
+  shown(db.settings)
+}
+
+export query time_zones(user: User) -> List<Text> {
+  access.permit(user, :set_up_farm)
+  tzdata.names().filter(name => name.has('/') and not name.starts_with("Etc/"))
+}
+
+export mutation update(user: User, edit db: State, change: Edit<Settings>) -> Settings {
+  access.permit(user, :set_up_farm)
+  Settings { name, waiting_days, time_zone } = change.over(shown(db.settings))
+  if tzdata.load(time_zone) is none { fail calls.invalid("Choose a time zone from the list.") }
+  db.settings = state.Settings { name, waiting_days, time_zone }
+  shown(db.settings)
+}
