@@ -8,6 +8,6 @@ pub table Role | rank: Int | title: Str {
 }
 
 pub fn with_rank(rank: Int) -> Role {
-  if rank == Role.manager.rank { return :manager }
+  if rank >= Role.manager.rank { return :manager }
   if rank == Role.yard_lead.rank { :yard_lead } else { :skipper }
 }

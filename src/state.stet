@@ -53,7 +53,7 @@ pub State is saved_state.Stored {
       and areas.all_changes(before.areas, (_, _, _) => false)
       and lines.all_changes(before.lines, (_, _, _) => false)
     kept_setup =
-      tx.keeps_rule("only a manager sets up the farm", keeps_setup or tx.role == Role.manager.rank)
+      tx.keeps_rule("only a manager sets up the farm", keeps_setup or tx.role >= Role.manager.rank)
     proved require kept_setup
   }
 }
