@@ -3,16 +3,19 @@
 import calls
 import server/backend { User }
 import ../share/roles { Role }
-import ./state { Area, Line, State }
+import ./records { Area, Drying, Line }
+import ./state { State }
 
 // The jobs that aren't open to everyone, and what anyone else is told.
-pub table Duty | refusal: Str {
-  set_up_farm  | "Only a manager can change how the farm is set up."
+pub table Duty  | refusal: Str {
+  set_up_farm   | "Only a manager can change how the farm is set up."
+  strike_drying | "Only a yard lead or a manager can strike out a drying."
 }
 
 table has_duty(role: Role, duty: Duty) -> Bool {
-  :manager | _ => true
-  _        | _ => false
+  :manager   | _              => true
+  :yard_lead | :strike_drying => true
+  _          | _              => false
 }
 
 pub fn may(user: User, duty: Duty) -> Bool { has_duty(roles.with_rank(user.role), duty) }
@@ -27,4 +30,10 @@ pub fn area(db: State, id: Str) -> Area {
 
 pub fn line(db: State, id: Str) -> Line {
   db.lines.get(id) else fail calls.not_found("There's no such line.")
+}
+
+pub fn drying(db: State, id: Str) -> Drying {
+  found = db.dryings.get(id) else fail calls.not_found("There's no such drying.")
+  if found.struck_out is some(by) { fail calls.invalid("{by.name} has struck that drying out.") }
+  found
 }

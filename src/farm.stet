@@ -5,7 +5,8 @@ import extra/text_order
 import server/backend { Tx, User }
 import ../share/inputs { Name }
 import ./access
-import ./state { Area, Line, State }
+import ./records { Area, Line }
+import ./state { State }
 
 pub data LineSetup { key id: Text, name: Name, is_retired: Bool }
 pub data AreaSetup { key id: Text, name: Name, lines: List<LineSetup> }

@@ -5,11 +5,12 @@ import tzdata
 import server/backend { User }
 import ../share/inputs { Name, WaitingDays }
 import ./access
+import ./records
 import ./state { State }
 
 pub data Settings { name: Name, waiting_days: WaitingDays, time_zone: Text }
 
-fn shown(saved: state.Settings) -> Settings {
+fn shown(saved: records.Settings) -> Settings {
   Settings { name: saved.name, waiting_days: saved.waiting_days, time_zone: saved.time_zone }
 }
 
@@ -33,6 +34,6 @@ export mutation update(user: User, edit db: State, change: Edit<Settings>) -> Se
   access.permit(user, :set_up_farm)
   Settings { name, waiting_days, time_zone } = change.over(shown(db.settings))
   if tzdata.load(time_zone) is none { fail calls.invalid("Choose a time zone from the list.") }
-  db.settings = state.Settings { name, waiting_days, time_zone }
+  db.settings = records.Settings { name, waiting_days, time_zone }
   shown(db.settings)
 }

@@ -3,26 +3,17 @@
 import server/members
 import server/saved_state
 import server/store
-import ../share/inputs { Name, WaitingDays }
+import ../share/inputs { Name }
 import ../share/roles { Role }
-
-pub data Settings {
-  name: Name = "Oyster farm",
-  waiting_days: WaitingDays = 14,
-  time_zone: Text = "America/New_York",
-}
-
-// A stretch of water that's opened and closed as a whole.
-pub data Area { name: Name }
-
-// A string of floating cages, which are dried and harvested together.
-pub data Line { name: Name, area_id: Text, is_retired: Bool = false }
+import ./farm_rules
+import ./records { Area, Drying, DryingIndexes, Line, Settings }
 
 pub type State {
   pub settings: Settings = Settings {},
   pub names: store.Table<Text, Name> = store.Table(),  // by account id
   pub areas: store.Table<Text, Area> = store.Table(),
   pub lines: store.Table<Text, Line> = store.Table(),
+  pub dryings: store.Table<Text, Drying, store.InMemory, DryingIndexes> = store.Table(),
 }
 
 pub State is store.Tables
@@ -46,14 +37,25 @@ pub State is saved_state.Stored {
   // This runs after every change, whichever mutation made it. If a rule is broken, nothing is
   // saved. Each `proved require` has the prover show that no mutation ever breaks that rule.
   fn rules(before: State, after: State, edit tx: saved_state.Tx) {
-    State { settings, names, areas, lines } = after
+    // A new table won't compile until it's listed here, as a reminder to give it a rule.
+    State { settings: _, names: _, areas: _, lines: _, dryings: _ } = after
 
-    keeps_setup = settings == before.settings
-      and names.all_changes(before.names, (_, _, _) => false)
-      and areas.all_changes(before.areas, (_, _, _) => false)
-      and lines.all_changes(before.lines, (_, _, _) => false)
-    kept_setup =
-      tx.keeps_rule("only a manager sets up the farm", keeps_setup or tx.role >= Role.manager.rank)
-    proved require kept_setup
+    setup = tx.keeps_rule(
+      "only a manager sets up the farm",
+      farm_rules.only_managers_set_up(before, after, tx),
+    )
+    proved require setup
+
+    drying_log = tx.keeps_rule(
+      "a drying is never erased or rewritten",
+      farm_rules.dryings_are_kept(before, after),
+    )
+    proved require drying_log
+
+    striking = tx.keeps_rule(
+      "a skipper can't strike out a drying",
+      farm_rules.skippers_strike_nothing(before, after, tx),
+    )
+    proved require striking
   }
 }

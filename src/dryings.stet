@@ -1,0 +1,96 @@
+// The drying log: when each line's cages were lifted, and when they went back.
+import calls
+import time { Date }
+import server/backend { Tx, User }
+import ../share/days
+import ../share/waiting { DryingDates }
+import ./access
+import ./account
+import ./farm_settings
+import ./records { Drying }
+import ./state { State }
+
+const max_days_back = 366
+
+// The line's dryings that count, which are those that haven't been struck out.
+pub fn of_line(db: State, line_id: Str) -> List<DryingDates> {
+  logged = db.dryings.all_with_key(it => it.line, line_id).values()
+  logged.filter(drying => drying.struck_out is none).map(drying => drying.dates)
+}
+
+// `returned` is none if the cages are still up.
+export mutation record(
+  user: User,
+  edit db: State,
+  edit tx: Tx,
+  line_id: Text,
+  lifted: Date,
+  returned: Date?,
+) -> Text {
+  line = access.line(db, line_id)
+  today = farm_settings.today(db, tx.now)
+  check_lift(lifted, today)
+  if returned is some(day) { check_return(lifted, day, today) }
+
+  dates = DryingDates { lifted, returned }
+  for other in of_line(db, line_id) {
+    if returned is none and other.returned is none {
+      fail calls.invalid("{line.name} is already recorded as up, since {days.short(other.lifted)}.")
+    }
+
+    if other == dates { fail calls.invalid("That drying is already in the log.") }
+  }
+
+  id = tx.new_id()
+  db.dryings.insert(id, Drying { line_id, dates, recorded: account.signature(db, user, tx.now) })
+  id
+}
+
+export mutation record_return(user: User, edit db: State, edit tx: Tx, id: Text, returned: Date) {
+  var drying = access.drying(db, id)
+  if drying.dates.returned is some(day) {
+    fail calls.invalid(
+      "Those cages are already recorded as back in the water on {days.short(day)}."
+    )
+  }
+
+  check_return(drying.dates.lifted, returned, farm_settings.today(db, tx.now))
+  drying.dates.returned = returned
+  drying.return_recorded = account.signature(db, user, tx.now)
+  db.dryings.put(id, drying)
+}
+
+// For an entry that was a mistake. It stays in the log, and no longer holds up its line.
+export mutation strike_out(
+  user: User,
+  edit db: State,
+  edit tx: Tx,
+  id: Text,
+  seen: calls.Seen<DryingDates>,
+) {
+  access.permit(user, :strike_drying)
+  var drying = access.drying(db, id)
+  seen.check_unchanged(drying.dates)
+  drying.struck_out = account.signature(db, user, tx.now)
+  db.dryings.put(id, drying)
+}
+
+fn check_lift(lifted: Date, today: Date) {
+  if lifted > today {
+    fail calls.invalid("Record a drying once the cages are up, and not ahead.", field: "lifted")
+  }
+
+  if time.days_between(lifted, today) > max_days_back {
+    fail calls.invalid("That's more than a year ago. Check the year.", field: "lifted")
+  }
+}
+
+fn check_return(lifted: Date, returned: Date, today: Date) {
+  if returned < lifted {
+    fail calls.invalid("The cages can't go back before they were lifted.", field: "returned")
+  }
+
+  if returned > today {
+    fail calls.invalid("Record this once the cages are back, and not ahead.", field: "returned")
+  }
+}

@@ -1,0 +1,57 @@
+import calls { Seen }
+import tasks
+import server/scenarios
+import ../share/days { february, march }
+import ./test_farm { on_farm, refusal }
+
+with scenarios
+
+test "a drying's dates have to be ones that could have happened" {
+  on_farm(farm => {
+    (sam, line) = (farm.sam, farm.a1)
+    last_day = Date { year: 9999, month: 12, day: 31 }
+    expect refusal(sam, Server.dryings.record(line, each(march(2), last_day), none))
+      == "Record a drying once the cages are up, and not ahead."
+    expect refusal(sam, Server.dryings.record(line, march(1), march(2)))
+      == "Record this once the cages are back, and not ahead."
+    expect refusal(sam, Server.dryings.record(line, march(1), february(28)))
+      == "The cages can't go back before they were lifted."
+    expect refusal(sam, Server.dryings.record(line, Date { year: 27, month: 3, day: 1 }, none))
+      == "That's more than a year ago. Check the year."
+    expect refusal(sam, Server.dryings.record(line, march(1), march(1))) == ""
+    expect refusal(sam, Server.dryings.record(line, march(1), march(1)))
+      == "That drying is already in the log."
+  })
+}
+
+test "if two people record the same lift at once, one is told that it's done" {
+  on_farm(farm => simulate(only: [], () => {
+    (crew, lift) = ([farm.sam, farm.lena], Server.dryings.record(farm.a1, march(1), none))
+    answers = tasks.map_index(2, i => refusal(crew[i], lift))
+    expect answers.sorted() == ["", "A1 is already recorded as up, since Mon Mar 1."]
+  }))
+}
+
+test "a return is recorded once, and can't be moved earlier" {
+  on_farm(farm => {
+    id = farm.sam.send(Server.dryings.record(farm.a1, february(27), none))
+    expect refusal(farm.sam, Server.dryings.record_return(id, february(26)))
+      == "The cages can't go back before they were lifted."
+    expect refusal(farm.lena, Server.dryings.record_return(id, march(1))) == ""
+    expect refusal(farm.sam, Server.dryings.record_return(id, february(28)))
+      == "Those cages are already recorded as back in the water on Mon Mar 1."
+  })
+}
+
+test "a yard lead can strike out a drying, and a skipper can't" {
+  on_farm(farm => {
+    id = farm.sam.send(Server.dryings.record(farm.a1, march(1), none))
+    striking =
+      Server.dryings.strike_out(id, Seen.of(DryingDates { lifted: march(1), returned: none }))
+    expect refusal(farm.sam, striking) == "Only a yard lead or a manager can strike out a drying."
+    expect refusal(farm.lena, striking) == ""
+    expect refusal(farm.sam, Server.dryings.record_return(id, march(1)))
+      == "Lena has struck that drying out."
+    expect refusal(farm.sam, Server.dryings.record(farm.a1, march(1), none)) == ""
+  })
+}

@@ -1,0 +1,36 @@
+// The rules about the farm's own records, which `State.rules` applies to every change.
+import server/saved_state { Tx }
+import ../share/roles
+import ./records { Drying, Signature }
+import ./state { State }
+
+pub fn only_managers_set_up(before: State, after: State, tx: Tx) -> Bool {
+  if roles.with_rank(tx.role) is :manager { return true }
+  after.settings == before.settings
+    and after.names.all_changes(before.names, (_, _, _) => false)
+    and after.areas.all_changes(before.areas, (_, _, _) => false)
+    and after.lines.all_changes(before.lines, (_, _, _) => false)
+}
+
+pub fn dryings_are_kept(before: State, after: State) -> Bool {
+  after.dryings.all_changes(before.dryings, (_, old_row, new_row) => {
+    was = old_row else return true
+    new_row is some(drying) and only_adds_to(was, drying)
+  })
+}
+
+fn only_adds_to(was: Drying, drying: Drying) -> Bool {
+  drying.line_id == was.line_id
+    and drying.recorded == was.recorded
+    and drying.dates.lifted == was.dates.lifted
+    and (was.dates.returned is none or drying.dates.returned == was.dates.returned)
+    and (was.struck_out is none or drying.struck_out == was.struck_out)
+}
+
+pub fn skippers_strike_nothing(before: State, after: State, tx: Tx) -> Bool {
+  after.dryings.all_new_values(
+    before.dryings,
+    drying => drying.struck_out is not none,
+    is_struck => not is_struck or roles.with_rank(tx.role) is not :skipper,
+  )
+}

@@ -1,0 +1,40 @@
+import ../share/days { march }
+import ./records { Area, Line }
+import ./state { broken_by, drying_of, signed }
+
+test "only a manager sets up the farm" {
+  user_id = each("sam", "lena", "mara")
+  expected = if user_id == "mara" { "" } else { "only a manager sets up the farm" }
+  line = Line { name: "A1", area_id: "pond" }
+  expect broken_by(user_id, State {}, db => db.names.put("sam", "Mara")) == expected
+  expect broken_by(user_id, State {}, db => db.areas.put("pond", Area { name: "Pond" })) == expected
+  expect broken_by(user_id, State {}, db => db.lines.put("a1", line)) == expected
+  expect broken_by(user_id, State {}, db => { db.settings.waiting_days = 1 }) == expected
+}
+
+fn with_drying(drying: Drying) -> State {
+  var db = State {}
+  db.dryings.put("first", drying)
+  db
+}
+
+test "a drying gets its return date, and is never erased or rewritten" {
+  (up, back) = (drying_of("a1", march(1), none), drying_of("a1", march(1), march(3)))
+  expect broken_by("sam", with_drying(up), db => db.dryings.put("first", back)) == ""
+
+  rule = "a drying is never erased or rewritten"
+  rewritten = each(
+    drying_of("a1", march(1), march(2)),
+    drying_of("a1", march(2), march(3)),
+    drying_of("a2", march(1), march(3)),
+  )
+  expect broken_by("mara", with_drying(back), db => db.dryings.put("first", rewritten)) == rule
+  expect broken_by("mara", with_drying(back), db => db.dryings.remove("first")) == rule
+}
+
+test "a skipper can't strike out a drying" {
+  (user_id, drying) = (each("sam", "lena", "mara"), drying_of("a1", march(1), march(3)))
+  struck = Drying { ..drying, struck_out: signed(user_id) }
+  expected = if user_id == "sam" { "a skipper can't strike out a drying" } else { "" }
+  expect broken_by(user_id, with_drying(drying), db => db.dryings.put("first", struck)) == expected
+}

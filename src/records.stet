@@ -1,0 +1,33 @@
+// The rows that describe the farm, and what has happened on the water.
+import server/store
+import ../share/inputs { Name, WaitingDays }
+import ../share/waiting { DryingDates }
+
+pub data Settings {
+  name: Name = "Oyster farm",
+  waiting_days: WaitingDays = 14,
+  time_zone: Text = "America/New_York",
+}
+
+// A stretch of water that's opened and closed as a whole.
+pub data Area { name: Name }
+
+// A string of floating cages, which are dried and harvested together.
+pub data Line { name: Name, area_id: Text, is_retired: Bool = false }
+
+// Who did something, and when. It keeps the name that they had then.
+pub data Signature { user_id: Text, name: Text, at: Moment }
+
+pub data Drying {
+  line_id: Text,
+  dates: DryingDates,
+  recorded: Signature,
+  return_recorded: Signature? = none,  // if that was done separately
+  struck_out: Signature? = none,
+}
+
+pub data DryingIndexes { line: store.Index<Text> }
+
+pub DryingIndexes is store.Indexes<Text, Drying> {
+  fn add_keys(edit self, _id: Text, drying: Drying) { @line.add(drying.line_id) }
+}
