@@ -3,12 +3,13 @@
 import calls
 import server/backend { User }
 import ../share/roles { Role }
-import ./records { Area, Drying, Line }
+import ./records { Area, Closure, Drying, Line }
 import ./state { State }
 
 // The jobs that aren't open to everyone, and what anyone else is told.
 pub table Duty  | refusal: Str {
   set_up_farm   | "Only a manager can change how the farm is set up."
+  close_area    | "Only a manager can close or reopen an area."
   strike_drying | "Only a yard lead or a manager can strike out a drying."
 }
 
@@ -36,4 +37,8 @@ pub fn drying(db: State, id: Str) -> Drying {
   found = db.dryings.get(id) else fail calls.not_found("There's no such drying.")
   if found.struck_out is some(by) { fail calls.invalid("{by.name} has struck that drying out.") }
   found
+}
+
+pub fn closure(db: State, id: Str) -> Closure {
+  db.closures.get(id) else fail calls.not_found("There's no such closure.")
 }

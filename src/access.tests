@@ -27,7 +27,10 @@ test "only a manager can tell what someone's email address is" with scenarios {
   })
 }
 
-const only_for_managers = "/_calls/people/* /_calls/farm/* /_calls/farm_settings/*"
+const only_for_managers = """
+  /_calls/people/* /_calls/farm/* /_calls/farm_settings/*
+  /_calls/closures/record /_calls/closures/reopen
+  """
 
 // This is called for each of two skippers, on one server.
 fn set_up_users(name: Str) -> Customer {

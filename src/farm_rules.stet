@@ -34,3 +34,9 @@ pub fn skippers_strike_nothing(before: State, after: State, tx: Tx) -> Bool {
     is_struck => not is_struck or roles.with_rank(tx.role) is not :skipper,
   )
 }
+
+pub fn managers_keep_closures(before: State, after: State, tx: Tx) -> Bool {
+  after.closures.all_changes(before.closures, (_, _, new_row) => {
+    new_row is not none and roles.with_rank(tx.role) is :manager
+  })
+}

@@ -1,6 +1,6 @@
 import ../share/days { march }
 import ./records { Area, Line }
-import ./state { broken_by, drying_of, signed }
+import ./state { broken_by, closure_of, drying_of, signed }
 
 test "only a manager sets up the farm" {
   user_id = each("sam", "lena", "mara")
@@ -37,4 +37,14 @@ test "a skipper can't strike out a drying" {
   struck = Drying { ..drying, struck_out: signed(user_id) }
   expected = if user_id == "sam" { "a skipper can't strike out a drying" } else { "" }
   expect broken_by(user_id, with_drying(drying), db => db.dryings.put("first", struck)) == expected
+}
+
+test "only a manager closes or reopens an area, and no closure is erased" {
+  rule = "only a manager closes or reopens an area, and no closure is erased"
+  var closed = State {}
+  closed.closures.put("rain", closure_of("cove", march(1), none))
+  (id, ended) = (each("rain", "another"), closure_of("cove", march(1), march(2)))
+  expect broken_by("mara", closed, db => db.closures.put(id, ended)) == ""
+  expect broken_by(each("sam", "lena"), closed, db => db.closures.put(id, ended)) == rule
+  expect broken_by("mara", closed, db => db.closures.remove("rain")) == rule
 }

@@ -1,6 +1,7 @@
 // The rows that describe the farm, and what has happened on the water.
 import server/store
-import ../share/inputs { Name, WaitingDays }
+import ../share/closed_days { ClosedDays }
+import ../share/inputs { Name, Reason, WaitingDays }
 import ../share/waiting { DryingDates }
 
 pub data Settings {
@@ -30,4 +31,18 @@ pub data DryingIndexes { line: store.Index<Text> }
 
 pub DryingIndexes is store.Indexes<Text, Drying> {
   fn add_keys(edit self, _id: Text, drying: Drying) { @line.add(drying.line_id) }
+}
+
+pub data Closure {
+  area_id: Text,
+  days: ClosedDays,
+  reason: Reason,
+  recorded: Signature,
+  reopened: Signature? = none,  // if a manager ended it
+}
+
+pub data ClosureIndexes { area: store.Index<Text> }
+
+pub ClosureIndexes is store.Indexes<Text, Closure> {
+  fn add_keys(edit self, _id: Text, closure: Closure) { @area.add(closure.area_id) }
 }

@@ -3,6 +3,7 @@ import server/backend
 import server/http
 import ./account
 import ./account_mail
+import ./closures
 import ./dryings
 import ./farm
 import ./farm_settings
@@ -20,6 +21,7 @@ pub fn config() -> http.Config {
 // A file's add_routes serves its queries and mutations.
 pub fn add(edit router: backend.Router) {
   account.add_routes(edit router)
+  closures.add_routes(edit router)
   dryings.add_routes(edit router)
   farm.add_routes(edit router)
   farm_settings.add_routes(edit router)

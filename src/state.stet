@@ -6,7 +6,7 @@ import server/store
 import ../share/inputs { Name }
 import ../share/roles { Role }
 import ./farm_rules
-import ./records { Area, Drying, DryingIndexes, Line, Settings }
+import ./records { Area, Closure, ClosureIndexes, Drying, DryingIndexes, Line, Settings }
 
 pub type State {
   pub settings: Settings = Settings {},
@@ -14,6 +14,7 @@ pub type State {
   pub areas: store.Table<Text, Area> = store.Table(),
   pub lines: store.Table<Text, Line> = store.Table(),
   pub dryings: store.Table<Text, Drying, store.InMemory, DryingIndexes> = store.Table(),
+  pub closures: store.Table<Text, Closure, store.InMemory, ClosureIndexes> = store.Table(),
 }
 
 pub State is store.Tables
@@ -38,7 +39,7 @@ pub State is saved_state.Stored {
   // saved. Each `proved require` has the prover show that no mutation ever breaks that rule.
   fn rules(before: State, after: State, edit tx: saved_state.Tx) {
     // A new table won't compile until it's listed here, as a reminder to give it a rule.
-    State { settings: _, names: _, areas: _, lines: _, dryings: _ } = after
+    State { settings: _, names: _, areas: _, lines: _, dryings: _, closures: _ } = after
 
     setup = tx.keeps_rule(
       "only a manager sets up the farm",
@@ -57,5 +58,11 @@ pub State is saved_state.Stored {
       farm_rules.skippers_strike_nothing(before, after, tx),
     )
     proved require striking
+
+    closing = tx.keeps_rule(
+      "only a manager closes or reopens an area, and no closure is erased",
+      farm_rules.managers_keep_closures(before, after, tx),
+    )
+    proved require closing
   }
 }

@@ -1,6 +1,7 @@
 // Helpers for the tests that break each rule on purpose. The mutations never do, so nothing else
 // would notice if a rule were weakened or removed.
 import time { Date }
+import ../share/closed_days { ClosedDays }
 import ../share/waiting { DryingDates }
 import ./records { Signature }
 
@@ -24,4 +25,8 @@ pub fn signed(user_id: Str) -> Signature {
 
 pub fn drying_of(line_id: Str, lifted: Date, returned: Date?) -> Drying {
   Drying { line_id, dates: DryingDates { lifted, returned }, recorded: signed("sam") }
+}
+
+pub fn closure_of(area_id: Str, first: Date, reopens: Date?) -> Closure {
+  Closure { area_id, days: ClosedDays { first, reopens }, reason: "Rain", recorded: signed("mara") }
 }
