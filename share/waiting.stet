@@ -33,6 +33,16 @@ pub fn Handling.eligible_day(self) -> Date? {
   days.after(try drying.returned, @waiting_days)
 }
 
+pub fn Handling.describe(self) -> Text {
+  drying = @last_drying else return "There's no drying on record."
+  eligible = days.short(days.after(drying.returned else drying.lifted, @waiting_days))
+  wait = "The {@waiting_days}-day wait allows no harvest before {eligible}."
+  match drying.returned {
+    some(day) => "The cages went back in the water on {days.short(day)}. {wait}"
+    none => "The cages were lifted on {days.short(drying.lifted)}. {wait}"
+  }
+}
+
 // Oysters that were in the air on some day are never cleared until the whole period has passed.
 pub proof fn never_cleared_early(
   drying: DryingDates,

@@ -4,6 +4,7 @@ import calls
 import server/backend { User }
 import ../share/roles { Role }
 import ./records { Area, Closure, Drying, Line }
+import ./slip_record { Slip }
 import ./state { State }
 
 // The jobs that aren't open to everyone, and what anyone else is told.
@@ -41,4 +42,8 @@ pub fn drying(db: State, id: Str) -> Drying {
 
 pub fn closure(db: State, id: Str) -> Closure {
   db.closures.get(id) else fail calls.not_found("There's no such closure.")
+}
+
+pub fn slip(db: State, id: Int) -> Slip {
+  db.slips.get(id) else fail calls.not_found("There's no such slip.")
 }

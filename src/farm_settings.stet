@@ -2,6 +2,7 @@
 import calls { Edit }
 import time { Date }
 import tzdata
+import zone
 import server/backend { User }
 import ../share/inputs { Name, WaitingDays }
 import ./access
@@ -14,11 +15,17 @@ fn shown(saved: records.Settings) -> Settings {
   Settings { name: saved.name, waiting_days: saved.waiting_days, time_zone: saved.time_zone }
 }
 
-// The farm's own date, which every rule about days goes by.
-pub fn today(db: State, now: Moment) -> Date {
-  zone = tzdata.load(db.settings.time_zone) else panic("only a known zone is saved")
-  zone.to_local(now).date
+// Every rule about days goes by the farm's own date, wherever the reader or the server is.
+pub type FarmClock { pub readonly today: Date, local: zone.Zone }
+
+pub fn FarmClock.new(db: State, now: Moment) -> FarmClock {
+  local = tzdata.load(db.settings.time_zone) else panic("only a known zone is saved")
+  FarmClock { today: local.to_local(now).date, local }
 }
+
+pub fn FarmClock.describe(self, at: Moment) -> Text { @local.format("%b %-d, %Y, %-I:%M %p", at) }
+
+pub fn today(db: State, now: Moment) -> Date { FarmClock(db, now).today }
 
 export query current(user: User, db: State) -> Settings {
   access.permit(user, :set_up_farm)

@@ -9,6 +9,7 @@ import ./farm
 import ./farm_settings
 import ./people
 import ./reset
+import ./slips
 import ./state { database }
 
 // To keep one user from filling the server, add `calls_per_tenant` (`stet doc OVERLOAD`).
@@ -27,6 +28,7 @@ pub fn add(edit router: backend.Router) {
   farm_settings.add_routes(edit router)
   people.add_routes(edit router)
   reset.add_routes(edit router)
+  slips.add_routes(edit router)
   backend.add_sign_out(edit router, database)
   router.background(() => account_mail.send_links(database))
 }

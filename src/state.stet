@@ -5,8 +5,10 @@ import server/saved_state
 import server/store
 import ../share/inputs { Name }
 import ../share/roles { Role }
+import ./date_rules
 import ./farm_rules
 import ./records { Area, Closure, ClosureIndexes, Drying, DryingIndexes, Line, Settings }
+import ./slip_record { Slip, SlipIndexes }
 
 pub type State {
   pub settings: Settings = Settings {},
@@ -15,6 +17,7 @@ pub type State {
   pub lines: store.Table<Text, Line> = store.Table(),
   pub dryings: store.Table<Text, Drying, store.InMemory, DryingIndexes> = store.Table(),
   pub closures: store.Table<Text, Closure, store.InMemory, ClosureIndexes> = store.Table(),
+  pub slips: store.Table<Int, Slip, store.InMemory, SlipIndexes> = store.Table(),
 }
 
 pub State is store.Tables
@@ -39,7 +42,7 @@ pub State is saved_state.Stored {
   // saved. Each `proved require` has the prover show that no mutation ever breaks that rule.
   fn rules(before: State, after: State, edit tx: saved_state.Tx) {
     // A new table won't compile until it's listed here, as a reminder to give it a rule.
-    State { settings: _, names: _, areas: _, lines: _, dryings: _, closures: _ } = after
+    State { settings: _, names: _, areas: _, lines: _, dryings: _, closures: _, slips: _ } = after
 
     setup = tx.keeps_rule(
       "only a manager sets up the farm",
@@ -64,5 +67,11 @@ pub State is saved_state.Stored {
       farm_rules.managers_keep_closures(before, after, tx),
     )
     proved require closing
+
+    clear_days = tx.keeps_rule(
+      "a slip only goes ahead on a clear day",
+      date_rules.slips_advance_on_clear_days(before, after),
+    )
+    proved require clear_days
   }
 }

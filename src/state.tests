@@ -2,8 +2,9 @@
 // would notice if a rule were weakened or removed.
 import time { Date }
 import ../share/closed_days { ClosedDays }
-import ../share/waiting { DryingDates }
+import ../share/waiting { DryingDates, Handling }
 import ./records { Signature }
+import ./slip_record { Ending, Outcome, Release, Request }
 
 table role_of(user_id: Str) -> Role {
   "mara" or "max" => :manager
@@ -29,4 +30,38 @@ pub fn drying_of(line_id: Str, lifted: Date, returned: Date?) -> Drying {
 
 pub fn closure_of(area_id: Str, first: Date, reopens: Date?) -> Closure {
   Closure { area_id, days: ClosedDays { first, reopens }, reason: "Rain", recorded: signed("mara") }
+}
+
+// This is for the line "a1", in the area "cove".
+pub fn requested_slip(user_id: Str, day: Date) -> Slip {
+  request = Request {
+    line_id: "a1",
+    line_name: "A1",
+    area_id: "cove",
+    area_name: "Mill Cove",
+    count: 500,
+    day,
+    note: "",
+    signature: signed(user_id),
+  }
+
+  Slip { request, handling: Handling { last_drying: none, waiting_days: 14 } }
+}
+
+pub fn confirmed_by(user_id: Str, slip: Slip) -> Slip {
+  Slip { ..slip, yard_signature: signed(user_id) }
+}
+
+pub fn released_by(user_id: Str, slip: Slip, number: Int = 1) -> Slip {
+  Slip { ..slip, release: Release { number, signature: signed(user_id) } }
+}
+
+pub fn ended_by(user_id: Str, slip: Slip, outcome: Outcome) -> Slip {
+  Slip { ..slip, ending: Ending { outcome, signature: signed(user_id) } }
+}
+
+pub fn with_slip(slip: Slip) -> State {
+  var db = State {}
+  db.slips.put(1, slip)
+  db
 }

@@ -1,9 +1,12 @@
 // The farm that most scenes begin with. It waits 14 days, and today is Monday, March 1, 2027.
 import calls { ExportCall }
+import time { Date }
 import server/scenarios { TestClient }
 import ./farm
 import ./main { play }
 import ./people { invited }
+import ./shown_slip { ShownSlip }
+import ./slips
 
 pub data TestFarm {
   sam: TestClient,   // a skipper
@@ -44,3 +47,10 @@ pub fn refusal<T: Owned>(person: TestClient, call: ExportCall<T>) -> Text {
   _ = person.send(call) catch error { return error.message }
   ""
 }
+
+// Sam asks for 500 oysters. This returns the slip's id.
+pub fn TestFarm.requested(self, line_id: Str, day: Date) -> Int {
+  @sam.send(Server.slips.request(line_id, 500, day, ""))
+}
+
+pub fn TestFarm.slip(self, id: Int) -> ShownSlip { @sam.send(Server.slips.one(id)).slip }

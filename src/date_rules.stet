@@ -1,0 +1,26 @@
+// The rules about a slip's day, which `State.rules` applies to every change. They read the tables
+// for themselves, and not through obstacles.stet, so that a mistake there can't hide here too.
+import ./slip_record { Request }
+import ./state { State }
+
+// An unused slip only changes when it's requested, signed or harvested.
+pub fn slips_advance_on_clear_days(before: State, after: State) -> Bool {
+  after.slips.all_changes(before.slips, (_, _, new_row) => {
+    slip = new_row else return true
+    is_stopped = slip.ending is some(ending) and ending.outcome is not :harvested(_)
+    is_stopped or not (is_ruled_out(after, slip.request) or is_held(after, slip.request))
+  })
+}
+
+fn is_ruled_out(db: State, request: Request) -> Bool {
+  dryings = db.dryings.all_with_key(it => it.line, request.line_id).values()
+  closures = db.closures.all_with_key(it => it.area, request.area_id).values()
+  wait = db.settings.waiting_days
+  dryings.any(drying => drying.struck_out is none and drying.dates.rules_out(request.day, wait))
+    or closures.any(closure => closure.days.covers(request.day))
+}
+
+fn is_held(db: State, request: Request) -> Bool {
+  dryings = db.dryings.all_with_key(it => it.line, request.line_id).values()
+  dryings.any(drying => drying.struck_out is none and drying.dates.holds(request.day))
+}

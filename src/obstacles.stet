@@ -1,0 +1,44 @@
+// What stands in the way of harvesting a line on a day, in words for the crew.
+import time { Date }
+import ../share/days
+import ../share/waiting { Handling }
+import ./closures
+import ./dryings
+import ./slip_record { Request }
+import ./state { State }
+
+// The line's handling dates for a harvest on `day`, which no later drying changes.
+pub fn handling_for(db: State, line_id: Str, day: Date) -> Handling {
+  begun = dryings.of_line(db, line_id).filter(drying => drying.lifted <= day)
+  waiting.handling(begun, db.settings.waiting_days)
+}
+
+// Why this request can't go ahead now, or none if it can.
+pub fn find(db: State, request: Request) -> Text? {
+  reason_to_hold(db, request) else reason_to_void(db, request)
+}
+
+// Why this request can't go ahead until more is known.
+pub fn reason_to_hold(db: State, request: Request) -> Text? {
+  up = try dryings.of_line(db, request.line_id).first_where(drying => drying.holds(request.day))
+  "The cages have been up since {days.short(up.lifted)}, and aren't recorded as back."
+}
+
+// Why this request can't go ahead at all.
+pub fn reason_to_void(db: State, request: Request) -> Text? {
+  too_early(db, request) else closed(db, request)
+}
+
+fn too_early(db: State, request: Request) -> Text? {
+  wait = db.settings.waiting_days
+  if not dryings.of_line(db, request.line_id).any(drying => drying.rules_out(request.day, wait)) {
+    return none
+  }
+
+  handling_for(db, request.line_id, request.day).describe()
+}
+
+fn closed(db: State, request: Request) -> Text? {
+  closure = try closures.of_area(db, request.area_id).first_where(it => it.days.covers(request.day))
+  "{request.area_name} is closed {closure.days.describe()}: {closure.reason}"
+}

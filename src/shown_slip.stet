@@ -1,0 +1,116 @@
+// A slip as people see it.
+import time { Date }
+import ../share/days
+import ../share/stages { Stage }
+import ../share/waiting { Handling }
+import ./farm_settings { FarmClock }
+import ./obstacles
+import ./records { Signature }
+import ./slip_record { Outcome, Slip, VoidCause }
+import ./state { State }
+
+// A signature, with its time by the farm's clock.
+pub data Mark { name: Text, when: Text }
+
+pub fn Mark.new(signature: Signature, clock: FarmClock) -> Mark {
+  Mark { name: signature.name, when: clock.describe(signature.at) }
+}
+
+// What's stamped across a slip that can't be used.
+pub data Stamp { headline: Text, detail: Text, by: Mark? = none }
+
+pub data ShownSlip {
+  key id: Int,
+  line_id: Text,
+  line: Text,
+  area_id: Text,
+  area: Text,
+  count: Int,
+  day: Date,
+  note: Text,
+  handling: Handling,
+  newer_handling: Handling?,  // if an unused slip's dates have changed since they were confirmed
+  requested: Mark,
+  confirmed: Mark?,
+  released: Mark?,
+  release_number: Int?,
+  stage: Stage,
+  is_held: Bool,
+  stamp: Stamp?,
+}
+
+pub fn ShownSlip.new(db: State, clock: FarmClock, id: Int, slip: Slip) -> ShownSlip {
+  request = slip.request
+  stage = stage_of(slip, clock.today)
+  is_open = slip.is_unused() and stage is not :expired
+  latest = if is_open {
+    obstacles.handling_for(db, request.line_id, request.day)
+  } else {
+    slip.handling
+  }
+
+  handling = if slip.yard_signature is none { latest } else { slip.handling }
+  hold = if is_open { obstacles.reason_to_hold(db, request) } else { none }
+  ShownSlip {
+    id,
+    line_id: request.line_id,
+    line: request.line_name,
+    area_id: request.area_id,
+    area: request.area_name,
+    count: request.count,
+    day: request.day,
+    note: request.note,
+    handling,
+    newer_handling: if latest == handling { none } else { latest },
+    requested: Mark(request.signature, clock),
+    confirmed: slip.yard_signature.map(signature => Mark(signature, clock)),
+    released: slip.release.map(release => Mark(release.signature, clock)),
+    release_number: slip.release?.number,
+    stage,
+    is_held: hold is not none,
+    stamp: stamp_on(slip, hold, clock),
+  }
+}
+
+pub fn stage_of(slip: Slip, today: Date) -> Stage {
+  if slip.ending is some(ending) { return stage_after(ending.outcome) }
+  is_past = slip.request.day < today
+  if slip.release is not none {
+    return if is_past { :unlogged } else { :released }
+  }
+
+  if is_past { return :expired }
+  if slip.yard_signature is none { :with_yard } else { :with_manager }
+}
+
+table stage_after(outcome: Outcome) -> Stage {
+  :harvested(_) => :harvested
+  :voided(_, _) => :voided
+  :declined(_)  => :declined
+  :withdrawn    => :withdrawn
+}
+
+fn stamp_on(slip: Slip, hold: Text?, clock: FarmClock) -> Stamp? {
+  if slip.ending is some(ending) {
+    return Stamp { ..stamp_for(ending.outcome), by: Mark(ending.signature, clock) }
+  }
+
+  if hold is some(reason) { return Stamp { headline: "On hold", detail: reason } }
+  if slip.request.day >= clock.today { return none }
+  Stamp { headline: "Day has passed", detail: "This was only for {days.short(slip.request.day)}." }
+}
+
+fn stamp_for(outcome: Outcome) -> Stamp {
+  match outcome {
+    :harvested(landed) => Stamp { headline: "Harvested", detail: "{landed.with_commas()} landed." }
+    :voided(cause, reason) => Stamp { headline: void_headline(cause), detail: reason }
+    :declined(reason) => Stamp { headline: "Declined", detail: reason }
+    :withdrawn => Stamp { headline: "Withdrawn", detail: "This harvest was called off." }
+  }
+}
+
+table void_headline(cause: VoidCause) -> Str {
+  :drying      => "Void: line dried"
+  :closure     => "Void: area closed"
+  :longer_wait => "Void: longer wait"
+}

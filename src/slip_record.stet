@@ -1,0 +1,49 @@
+// A slip as it's saved. It only ever gains things: two signatures, and then an ending.
+import time { Date }
+import server/store
+import ../share/inputs { Count, Note, Reason }
+import ../share/waiting { Handling }
+import ./records { Signature }
+
+// This keeps the names of the line and the area, so that renaming them changes no slip.
+pub data Request {
+  line_id: Text,
+  line_name: Text,
+  area_id: Text,
+  area_name: Text,
+  count: Count,
+  day: Date,
+  note: Note,
+  signature: Signature,
+}
+
+pub data Release { number: Int, signature: Signature }
+
+pub type VoidCause = drying | closure | longer_wait
+
+pub type Outcome =
+  | harvested(landed: Count)
+  | voided(cause: VoidCause, reason: Text)
+  | declined(reason: Reason)
+  | withdrawn
+
+pub data Ending { outcome: Outcome, signature: Signature }
+
+pub data Slip {
+  request: Request,
+  handling: Handling,  // as the yard lead confirmed it, or until then as it was at the request
+  yard_signature: Signature? = none,
+  release: Release? = none,
+  ending: Ending? = none,
+}
+
+pub fn Slip.is_unused(self) -> Bool { @ending is none }
+
+pub data SlipIndexes { unused: store.Index<Date>, day: store.Index<Date> }
+
+pub SlipIndexes is store.Indexes<Int, Slip> {
+  fn add_keys(edit self, _id: Int, slip: Slip) {
+    @day.add(slip.request.day)
+    if slip.is_unused() { @unused.add(slip.request.day) }
+  }
+}
