@@ -1,6 +1,7 @@
 // Who may do what. Everyone who can sign in was invited by a manager, and may read all of the
 // farm's records, as they could the whiteboard. So these functions only decide who may change them.
 import calls
+import time { Date }
 import server/backend { User }
 import ../share/roles { Role }
 import ./records { Area, Closure, Drying, Line }
@@ -10,14 +11,17 @@ import ./state { State }
 // The jobs that aren't open to everyone, and what anyone else is told.
 pub table Duty  | refusal: Str {
   set_up_farm   | "Only a manager can change how the farm is set up."
+  confirm_dates | "Only a yard lead can sign for the handling dates."
+  release_slip  | "Only a manager can sign that the area is open."
   close_area    | "Only a manager can close or reopen an area."
   strike_drying | "Only a yard lead or a manager can strike out a drying."
 }
 
 table has_duty(role: Role, duty: Duty) -> Bool {
-  :manager   | _              => true
-  :yard_lead | :strike_drying => true
-  _          | _              => false
+  :manager   | :confirm_dates                   => false
+  :manager   | _                                => true
+  :yard_lead | :confirm_dates or :strike_drying => true
+  _          | _                                => false
 }
 
 pub fn may(user: User, duty: Duty) -> Bool { has_duty(roles.with_rank(user.role), duty) }
@@ -47,3 +51,34 @@ pub fn closure(db: State, id: Str) -> Closure {
 pub fn slip(db: State, id: Int) -> Slip {
   db.slips.get(id) else fail calls.not_found("There's no such slip.")
 }
+
+pub type SlipAction = confirm | release
+
+// Returns why `user` may not do this to the slip, or none if they may. The slip's screen asks this
+// too, so it offers only what the server would allow.
+pub fn slip_refusal(user: User, saved: Slip, action: SlipAction, today: Date) -> Text? {
+  match action {
+    :confirm => confirm_refusal(user, saved) else signer_refusal(user, saved, today)
+    :release => release_refusal(user, saved) else signer_refusal(user, saved, today)
+  }
+}
+
+fn confirm_refusal(user: User, saved: Slip) -> Text? {
+  if not may(user, :confirm_dates) { return Duty.confirm_dates.refusal }
+  saved.yard_signature.map(signature => "{signature.name} has already signed for the dates.")
+}
+
+fn release_refusal(user: User, saved: Slip) -> Text? {
+  if not may(user, :release_slip) { return Duty.release_slip.refusal }
+  confirmed = saved.yard_signature else return "The yard lead has to sign first."
+  if saved.release is some(release) { return "{release.signature.name} has already released it." }
+  if confirmed.user_id != user.id { return none }
+  "You signed for the dates, so another manager has to release it."
+}
+
+fn signer_refusal(user: User, saved: Slip, today: Date) -> Text? {
+  if is_own(user, saved) { return "You can't approve your own request." }
+  if saved.request.day < today { "This slip expired when its day passed." } else { none }
+}
+
+pub fn is_own(user: User, saved: Slip) -> Bool { saved.request.signature.user_id == user.id }

@@ -1,6 +1,7 @@
 import ../share/days { february, march }
 import ./state {
-  broken_by, closure_of, confirmed_by, drying_of, ended_by, released_by, requested_slip, with_slip,
+  broken_by, closure_of, confirmed_by, drying_of, ended_by, put_slip, released_by, requested_slip,
+  with_slip,
 }
 
 type Trouble = waiting | still_up | closed
@@ -29,8 +30,8 @@ test "a slip only goes ahead on a clear day" {
     ("mara", with_slip(confirmed), released),
     ("sam", with_slip(released), harvested),
   ] {
-    expect broken_by(user_id, with_trouble(copy before, trouble), db => db.slips.put(1, slip))
+    expect broken_by(user_id, with_trouble(copy before, trouble), db => put_slip(edit db, 1, slip))
       == rule
-    expect broken_by(user_id, before, db => db.slips.put(1, slip)) != rule
+    expect broken_by(user_id, before, db => put_slip(edit db, 1, slip)) == ""
   }
 }

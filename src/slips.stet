@@ -1,23 +1,47 @@
 // A slip's way from the request to the harvest.
-import calls
+import calls { Seen }
 import time { Date }
 import server/backend { Now, Tx, User }
 import ../share/inputs { Count, Note }
-import ./access
+import ./access { SlipAction }
 import ./account
 import ./farm_settings { FarmClock }
 import ./obstacles
 import ./shown_slip { ShownSlip }
-import ./slip_record { Request, Slip }
+import ./slip_record { Release, Request, Slip }
 import ./state { State }
 
 const max_days_ahead = 120
 
-pub data SlipPage { farm: Text, slip: ShownSlip }
+pub data SlipPage { farm: Text, slip: ShownSlip, actions: List<SlipAction> }
 
-export query one(_user: User, db: State, now: Now, id: Int) -> SlipPage {
+export query one(user: User, db: State, now: Now, id: Int) -> SlipPage {
   (slip, clock) = (access.slip(db, id), FarmClock(db, now))
-  SlipPage { farm: db.settings.name, slip: ShownSlip(db, clock, id, slip) }
+  SlipPage {
+    farm: db.settings.name,
+    slip: ShownSlip(db, clock, id, slip),
+    actions: actions_for(db, user, slip, clock.today),
+  }
+}
+
+pub fn actions_for(db: State, user: User, slip: Slip, today: Date) -> List<SlipAction> {
+  SlipAction.all.filter(action => refusal_of(db, user, slip, action, today) is none)
+}
+
+fn refusal_of(db: State, user: User, slip: Slip, action: SlipAction, today: Date) -> Text? {
+  access.slip_refusal(user, slip, action, today) else obstacles.find(db, slip.request)
+}
+
+// Returns the saved slip, if the user may do this to it and it still reads as they saw it.
+fn slip_to(action: SlipAction, db: State, user: User, now: Moment, seen: Seen<ShownSlip>) -> Slip {
+  (id, clock) = (seen.value.id, FarmClock(db, now))
+  slip = access.slip(db, id)
+  if refusal_of(db, user, slip, action, clock.today) is some(reason) {
+    fail calls.forbidden(reason)
+  }
+
+  seen.check_unchanged(ShownSlip(db, clock, id, slip))
+  slip
 }
 
 export mutation request(
@@ -60,4 +84,24 @@ fn check_day(day: Date, today: Date) {
   if time.days_between(today, day) > max_days_ahead {
     fail calls.invalid("Choose a day in the next {max_days_ahead} days.", field: "day")
   }
+}
+
+// The yard lead signs for the handling dates, which the slip keeps from then on.
+export mutation confirm(user: User, edit db: State, edit tx: Tx, seen: Seen<ShownSlip>) {
+  var slip = slip_to(:confirm, db, user, tx.now, seen)
+  slip.handling = obstacles.handling_for(db, slip.request.line_id, slip.request.day)
+  slip.yard_signature = account.signature(db, user, tx.now)
+  db.slips.put(seen.value.id, slip)
+}
+
+// The manager signs that the area is open, which makes the slip a numbered release.
+export mutation release(user: User, edit db: State, edit tx: Tx, seen: Seen<ShownSlip>) {
+  var slip = slip_to(:release, db, user, tx.now, seen)
+  db.release_count += 1
+  slip.release = Release {
+    number: db.release_count,
+    signature: account.signature(db, user, tx.now),
+  }
+
+  db.slips.put(seen.value.id, slip)
 }

@@ -1,9 +1,11 @@
 // These scenes call the server directly, as anyone could.
-import server/scenarios { anonymous }
+import tasks
+import server/scenarios { anonymous, kill, start, wait }
 import ../share/days { february, march }
 import ./closures
 import ./dryings
 import ./farm
+import ./people { invited }
 import ./test_farm { on_farm, refusal }
 
 with scenarios
@@ -50,5 +52,104 @@ test "a stranger can't read a slip or request one" {
     expect anonymous().send(Server.slips.one(id)) fails e and e.kind is :signed_out
     expect anonymous().send(Server.slips.request(farm.a1, 1, march(2), "")) fails e
       and e.kind is :signed_out
+  })
+}
+
+// ## Signing
+
+test "the yard lead signs first and the manager second, and nobody else can" {
+  on_farm(farm => {
+    id = farm.requested(farm.a1, march(2))
+    confirming = Server.slips.confirm(farm.seen(id))
+    expect refusal(farm.mara, Server.slips.release(farm.seen(id)))
+      == "The yard lead has to sign first."
+    for person in [farm.sam, farm.mara] {
+      expect refusal(person, confirming) == "Only a yard lead can sign for the handling dates."
+    }
+
+    farm.lena.send(confirming)
+    expect refusal(farm.lena, confirming) == "Lena has already signed for the dates."
+    releasing = Server.slips.release(farm.seen(id))
+    for person in [farm.sam, farm.lena] {
+      expect refusal(person, releasing) == "Only a manager can sign that the area is open."
+    }
+
+    farm.mara.send(releasing)
+    expect farm.slip(id).stage is :released and farm.slip(id).release_number == 1
+  })
+}
+
+test "nobody approves their own request" {
+  on_farm(farm => {
+    request = Server.slips.request(farm.a1, 500, march(2), "")
+    (lenas, maras) = (farm.lena.send(request), farm.mara.send(request))
+    expect refusal(farm.lena, Server.slips.confirm(farm.seen(lenas)))
+      == "You can't approve your own request."
+    farm.lena.send(Server.slips.confirm(farm.seen(maras)))
+    expect refusal(farm.mara, Server.slips.release(farm.seen(maras)))
+      == "You can't approve your own request."
+  })
+}
+
+test "a yard lead who is made a manager can't give a slip its second signature too" {
+  on_farm(farm => {
+    ((leo, leo_id), id) = (invited("Leo", :yard_lead), farm.requested(farm.a1, march(2)))
+    leo.send(Server.slips.confirm(farm.seen(id)))
+    farm.mara.send(Server.people.set_role(leo_id, :manager))
+    expect refusal(leo, Server.slips.release(farm.seen(id)))
+      == "You signed for the dates, so another manager has to release it."
+  })
+}
+
+test "a slip can be signed until midnight at the farm, and then it expires" {
+  on_farm(farm => {
+    (early, late) = (farm.confirmed(farm.a1, march(1)), farm.confirmed(farm.a2, march(1)))
+    wait(19h)  // It's 11 at night in New York, and March 2 in UTC.
+    expect refusal(farm.mara, Server.slips.release(farm.seen(early))) == ""
+    wait(1h)
+    expect refusal(farm.mara, Server.slips.release(farm.seen(late)))
+      == "This slip expired when its day passed."
+    expect farm.slip(late).stage is :expired and farm.slip(early).stage is :unlogged
+  })
+}
+
+test "the yard lead can't confirm dates that changed after they looked" {
+  on_farm(farm => {
+    id = farm.requested(farm.a1, march(20))
+    stale = farm.seen(id)
+    _ = farm.sam.send(Server.dryings.record(farm.a1, february(27), february(28)))
+    expect farm.lena.send(Server.slips.confirm(stale)) fails e and e.code == "changed_elsewhere"
+    farm.lena.send(Server.slips.confirm(farm.seen(id)))
+
+    _ = farm.sam.send(Server.dryings.record(farm.a1, march(1), march(1)))
+    expect farm.slip(id).handling.eligible_day() == march(14)
+    expect farm.slip(id).newer_handling?.eligible_day() == march(15)
+  })
+}
+
+test "two managers release the same two slips at once, and each slip gets one number" {
+  on_farm(farm => {
+    managers = [farm.mara, invited("Max", :manager).0]
+    ids = [farm.confirmed(farm.a1, march(2)), farm.confirmed(farm.a2, march(2))]
+    releasing = ids.map(id => Server.slips.release(farm.seen(id)))
+    answers =
+      simulate(only: [], () => tasks.map_index(4, i => refusal(managers[i % 2], releasing[i / 2])))
+    expect answers.count(answer => answer.ends_with("has already released it.")) == 2
+    expect ids.filter_map(id => farm.slip(id).release_number).sorted() == [1, 2]
+  })
+}
+
+test "no number is skipped or repeated, even if the server crashes or its disk fails" {
+  set_time_limit(3m)
+  on_farm(farm => {
+    first = farm.confirmed(farm.a1, march(2))
+    releasing = Server.slips.release(farm.seen(first))
+    same_call = farm.mara.with_header("idempotency-key", "first-release")
+    _ = simulate(() => same_call.post_call(releasing))
+    same_call.send(releasing)
+    kill()
+    start([])
+    second = farm.released(farm.a2, march(2))
+    expect farm.slip(first).release_number == 1 and farm.slip(second).release_number == 2
   })
 }

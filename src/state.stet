@@ -9,6 +9,7 @@ import ./date_rules
 import ./farm_rules
 import ./records { Area, Closure, ClosureIndexes, Drying, DryingIndexes, Line, Settings }
 import ./slip_record { Slip, SlipIndexes }
+import ./slip_rules
 
 pub type State {
   pub settings: Settings = Settings {},
@@ -18,6 +19,7 @@ pub type State {
   pub dryings: store.Table<Text, Drying, store.InMemory, DryingIndexes> = store.Table(),
   pub closures: store.Table<Text, Closure, store.InMemory, ClosureIndexes> = store.Table(),
   pub slips: store.Table<Int, Slip, store.InMemory, SlipIndexes> = store.Table(),
+  pub release_count: Int = 0,
 }
 
 pub State is store.Tables
@@ -42,7 +44,16 @@ pub State is saved_state.Stored {
   // saved. Each `proved require` has the prover show that no mutation ever breaks that rule.
   fn rules(before: State, after: State, edit tx: saved_state.Tx) {
     // A new table won't compile until it's listed here, as a reminder to give it a rule.
-    State { settings: _, names: _, areas: _, lines: _, dryings: _, closures: _, slips: _ } = after
+    State {
+      settings: _,
+      names: _,
+      areas: _,
+      lines: _,
+      dryings: _,
+      closures: _,
+      slips: _,
+      release_count: _,
+    } = after
 
     setup = tx.keeps_rule(
       "only a manager sets up the farm",
@@ -67,6 +78,36 @@ pub State is saved_state.Stored {
       farm_rules.managers_keep_closures(before, after, tx),
     )
     proved require closing
+
+    genuine = tx.keeps_rule(
+      "everyone signs in their own name and role",
+      slip_rules.signatures_are_genuine(before, after, tx),
+    )
+    proved require genuine
+
+    order = tx.keeps_rule(
+      "the yard lead signs before the manager",
+      slip_rules.signatures_come_in_order(before, after),
+    )
+    proved require order
+
+    three_people = tx.keeps_rule(
+      "nobody approves their own request, or signs twice",
+      slip_rules.signers_are_different(before, after),
+    )
+    proved require three_people
+
+    ink = tx.keeps_rule(
+      "nothing on a slip is erased or rewritten",
+      slip_rules.writing_is_kept(before, after),
+    )
+    proved require ink
+
+    numbering = tx.keeps_rule(
+      "releases are numbered in order",
+      slip_rules.releases_are_numbered(before, after),
+    )
+    proved require numbering
 
     clear_days = tx.keeps_rule(
       "a slip only goes ahead on a clear day",

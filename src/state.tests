@@ -62,6 +62,12 @@ pub fn ended_by(user_id: Str, slip: Slip, outcome: Outcome) -> Slip {
 
 pub fn with_slip(slip: Slip) -> State {
   var db = State {}
-  db.slips.put(1, slip)
+  put_slip(edit db, 1, slip)
   db
+}
+
+// Saves a slip with none of the mutations' checks, and counts its release if it has one.
+pub fn put_slip(edit db: State, id: Int, slip: Slip) {
+  db.release_count = slip.release?.number else db.release_count
+  db.slips.put(id, slip)
 }

@@ -1,5 +1,5 @@
 // The farm that most scenes begin with. It waits 14 days, and today is Monday, March 1, 2027.
-import calls { ExportCall }
+import calls { ExportCall, Seen }
 import time { Date }
 import server/scenarios { TestClient }
 import ./farm
@@ -54,3 +54,16 @@ pub fn TestFarm.requested(self, line_id: Str, day: Date) -> Int {
 }
 
 pub fn TestFarm.slip(self, id: Int) -> ShownSlip { @sam.send(Server.slips.one(id)).slip }
+pub fn TestFarm.seen(self, id: Int) -> Seen<ShownSlip> { Seen.of(@slip(id)) }
+
+pub fn TestFarm.confirmed(self, line_id: Str, day: Date) -> Int {
+  id = @requested(line_id, day)
+  @lena.send(Server.slips.confirm(@seen(id)))
+  id
+}
+
+pub fn TestFarm.released(self, line_id: Str, day: Date) -> Int {
+  id = @confirmed(line_id, day)
+  @mara.send(Server.slips.release(@seen(id)))
+  id
+}

@@ -1,0 +1,69 @@
+// The rules about who writes what on a slip, which `State.rules` applies to every change.
+import server/saved_state { Tx }
+import ../share/roles { Role }
+import ./slip_record { Slip }
+import ./state { State }
+
+pub fn signatures_are_genuine(before: State, after: State, tx: Tx) -> Bool {
+  role = roles.with_rank(tx.role)
+  after.slips.all_new_values(
+    before.slips,
+    slip => slip.request.signature.user_id,
+    id => id == tx.user_id,
+  )
+    and after.slips.all_new_values(
+      before.slips,
+      slip => slip.yard_signature?.user_id,
+      id => id is none or (id == tx.user_id and role is :yard_lead),
+    )
+    and after.slips.all_new_values(
+      before.slips,
+      slip => slip.release?.signature.user_id,
+      id => id is none or (id == tx.user_id and role is :manager),
+    )
+}
+
+pub fn signatures_come_in_order(before: State, after: State) -> Bool {
+  after.slips.all_changes(before.slips, (_, old_row, new_row) => {
+    is_newly_released = is_released(new_row) and not is_released(old_row)
+    not is_newly_released or (old_row is some(was) and was.yard_signature is not none)
+  })
+}
+
+fn is_released(row: Slip?) -> Bool { row is some(slip) and slip.release is not none }
+
+pub fn signers_are_different(before: State, after: State) -> Bool {
+  after.slips.all_changes(before.slips, (_, old_row, new_row) => {
+    slip = new_row else return true
+    requester = slip.request.signature.user_id
+    (lead, manager) = (slip.yard_signature?.user_id, slip.release?.signature.user_id)
+    (slip.yard_signature == old_row?.yard_signature or lead != requester)
+      and (slip.release == old_row?.release or (manager != requester and manager != lead))
+  })
+}
+
+pub fn writing_is_kept(before: State, after: State) -> Bool {
+  after.slips.all_changes(before.slips, (_, old_row, new_row) => {
+    was = old_row else return true
+    new_row is some(slip) and only_adds_to(was, slip)
+  })
+}
+
+fn only_adds_to(was: Slip, slip: Slip) -> Bool {
+  keeps_confirmation = slip.yard_signature == was.yard_signature and slip.handling == was.handling
+  slip.request == was.request
+    and (was.yard_signature is none or keeps_confirmation)
+    and (was.release is none or slip.release == was.release)
+}
+
+// A new release takes the next number, and the count goes up by one for each. So one change can't
+// give two slips the same number.
+pub fn releases_are_numbered(before: State, after: State) -> Bool {
+  added = after.slips.total_change(before.slips, slip => if slip.release is none { 0 } else { 1 })
+  added == i128(after.release_count) - i128(before.release_count)
+    and after.slips.all_new_values(
+      before.slips,
+      slip => slip.release?.number,
+      number => number is none or (added == 1 and number == after.release_count),
+    )
+}

@@ -1,0 +1,65 @@
+import ../share/days { march }
+import ./state { broken_by, confirmed_by, put_slip, released_by, requested_slip, with_slip }
+
+fn requested() -> Slip { requested_slip("sam", march(14)) }
+fn confirmed() -> Slip { confirmed_by("lena", requested()) }
+fn released() -> Slip { released_by("mara", confirmed()) }
+
+fn broken_by_edit(user_id: Str, was: Slip, slip: Slip) -> Text {
+  broken_by(user_id, with_slip(was), db => put_slip(edit db, 1, slip))
+}
+
+test "everyone signs in their own name and role" {
+  rule = "everyone signs in their own name and role"
+  expect broken_by("mara", State {}, db => put_slip(edit db, 1, requested())) == rule
+  expect broken_by_edit("leo", requested(), confirmed()) == rule
+  expect broken_by_edit("max", confirmed(), released()) == rule
+  expect broken_by_edit("mara", requested(), confirmed_by("mara", requested())) == rule
+  expect broken_by_edit("leo", confirmed(), released_by("leo", confirmed())) == rule
+}
+
+test "the yard lead signs before the manager" {
+  expect broken_by_edit("mara", requested(), released_by("mara", requested()))
+    == "the yard lead signs before the manager"
+}
+
+test "nobody approves their own request, or signs twice" {
+  rule = "nobody approves their own request, or signs twice"
+  lenas = requested_slip("lena", march(14))
+  expect broken_by_edit("lena", lenas, confirmed_by("lena", lenas)) == rule
+  maras =
+    each(confirmed_by("lena", requested_slip("mara", march(14))), confirmed_by("mara", requested()))
+  expect broken_by_edit("mara", maras, released_by("mara", maras)) == rule
+}
+
+test "nothing on a slip is erased or rewritten" {
+  rule = "nothing on a slip is erased or rewritten"
+  var slip = released()
+  match each(0..4) {
+    0 => slip.request.count = 5000
+    1 => slip.handling.waiting_days = 1
+    2 => slip.yard_signature = none
+    else => slip.release = none
+  }
+
+  expect broken_by_edit("mara", released(), slip) == rule
+  expect broken_by("sam", with_slip(requested()), db => db.slips.remove(1)) == rule
+}
+
+test "releases are numbered in order" {
+  rule = "releases are numbered in order"
+  var before = with_slip(released())
+  for id in [2, 3] { put_slip(edit before, id, confirmed()) }
+  next = released_by("mara", confirmed(), 2)
+  expect broken_by("mara", before, db => put_slip(edit db, 2, next)) == ""
+  expect broken_by(
+    "mara",
+    before,
+    db => put_slip(edit db, 2, released_by("mara", confirmed(), each(1, 3))),
+  ) == rule
+  expect broken_by("mara", before, db => {
+    for id in [2, 3] { put_slip(edit db, id, next) }
+  }) == rule
+
+  expect broken_by("mara", before, db => { db.release_count += 1 }) == rule
+}
