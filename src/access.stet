@@ -3,18 +3,21 @@
 import calls
 import time { Date }
 import server/backend { User }
+import ../share/days
 import ../share/roles { Role }
 import ./records { Area, Closure, Drying, Line }
-import ./slip_record { Slip }
+import ./slip_record { Ending, Slip }
 import ./state { State }
 
 // The jobs that aren't open to everyone, and what anyone else is told.
-pub table Duty  | refusal: Str {
-  set_up_farm   | "Only a manager can change how the farm is set up."
-  confirm_dates | "Only a yard lead can sign for the handling dates."
-  release_slip  | "Only a manager can sign that the area is open."
-  close_area    | "Only a manager can close or reopen an area."
-  strike_drying | "Only a yard lead or a manager can strike out a drying."
+pub table Duty        | refusal: Str {
+  set_up_farm         | "Only a manager can change how the farm is set up."
+  confirm_dates       | "Only a yard lead can sign for the handling dates."
+  release_slip        | "Only a manager can sign that the area is open."
+  withdraw_for_others | "Only whoever requested it, or a manager, can withdraw a slip."
+  log_for_others      | "Only whoever requested it, a yard lead or a manager can log a harvest."
+  close_area          | "Only a manager can close or reopen an area."
+  strike_drying       | "Only a yard lead or a manager can strike out a drying."
 }
 
 table has_duty(role: Role, duty: Duty) -> Bool {
@@ -52,14 +55,36 @@ pub fn slip(db: State, id: Int) -> Slip {
   db.slips.get(id) else fail calls.not_found("There's no such slip.")
 }
 
-pub type SlipAction = confirm | release
+pub type SlipAction = confirm | release | decline | withdraw | log_harvest
 
 // Returns why `user` may not do this to the slip, or none if they may. The slip's screen asks this
 // too, so it offers only what the server would allow.
 pub fn slip_refusal(user: User, saved: Slip, action: SlipAction, today: Date) -> Text? {
+  if saved.ending is some(ending) { return ended_refusal(ending) }
   match action {
     :confirm => confirm_refusal(user, saved) else signer_refusal(user, saved, today)
     :release => release_refusal(user, saved) else signer_refusal(user, saved, today)
+    :decline => turn_refusal(user, saved) else signer_refusal(user, saved, today)
+    :withdraw => owner_refusal(user, saved, :withdraw_for_others)
+    :log_harvest => owner_refusal(user, saved, :log_for_others) else harvest_refusal(saved, today)
+  }
+}
+
+fn ended_refusal(ending: Ending) -> Text {
+  name = ending.signature.name
+  match ending.outcome {
+    :harvested(_) => "{name} has already logged this harvest."
+    :voided(_, reason) => "This slip is void. {reason}"
+    :declined(_) => "{name} has declined this slip."
+    :withdrawn => "{name} has withdrawn this slip."
+  }
+}
+
+fn turn_refusal(user: User, saved: Slip) -> Text? {
+  if saved.yard_signature is none {
+    confirm_refusal(user, saved)
+  } else {
+    release_refusal(user, saved)
   }
 }
 
@@ -79,6 +104,19 @@ fn release_refusal(user: User, saved: Slip) -> Text? {
 fn signer_refusal(user: User, saved: Slip, today: Date) -> Text? {
   if is_own(user, saved) { return "You can't approve your own request." }
   if saved.request.day < today { "This slip expired when its day passed." } else { none }
+}
+
+fn owner_refusal(user: User, saved: Slip, duty: Duty) -> Text? {
+  if is_own(user, saved) or may(user, duty) { none } else { duty.refusal }
+}
+
+fn harvest_refusal(saved: Slip, today: Date) -> Text? {
+  if saved.release is none { return "This slip hasn't been released." }
+  if today < saved.request.day {
+    "This release isn't good until {days.short(saved.request.day)}."
+  } else {
+    none
+  }
 }
 
 pub fn is_own(user: User, saved: Slip) -> Bool { saved.request.signature.user_id == user.id }

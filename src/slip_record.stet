@@ -39,6 +39,10 @@ pub data Slip {
 
 pub fn Slip.is_unused(self) -> Bool { @ending is none }
 
+pub fn Slip.ended(self, outcome: Outcome, signature: Signature) -> Slip {
+  Slip { ..self, ending: Ending { outcome, signature } }
+}
+
 pub data SlipIndexes { unused: store.Index<Date>, day: store.Index<Date> }
 
 pub SlipIndexes is store.Indexes<Int, Slip> {

@@ -21,6 +21,11 @@ pub fn signatures_are_genuine(before: State, after: State, tx: Tx) -> Bool {
       slip => slip.release?.signature.user_id,
       id => id is none or (id == tx.user_id and role is :manager),
     )
+    and after.slips.all_new_values(
+      before.slips,
+      slip => slip.ending?.signature.user_id,
+      id => id is none or id == tx.user_id,
+    )
 }
 
 pub fn signatures_come_in_order(before: State, after: State) -> Bool {
@@ -54,6 +59,13 @@ fn only_adds_to(was: Slip, slip: Slip) -> Bool {
   slip.request == was.request
     and (was.yard_signature is none or keeps_confirmation)
     and (was.release is none or slip.release == was.release)
+}
+
+pub fn harvests_are_released(before: State, after: State) -> Bool {
+  after.slips.all_changes(before.slips, (_, old_row, new_row) => {
+    some(:harvested(landed)) = new_row?.ending?.outcome else return true
+    old_row is some(was) and was.release is not none and landed <= was.request.count
+  })
 }
 
 // A new release takes the next number, and the count goes up by one for each. So one change can't

@@ -1,5 +1,7 @@
 import ../share/days { march }
-import ./state { broken_by, confirmed_by, put_slip, released_by, requested_slip, with_slip }
+import ./state {
+  broken_by, confirmed_by, ended_by, put_slip, released_by, requested_slip, with_slip,
+}
 
 fn requested() -> Slip { requested_slip("sam", march(14)) }
 fn confirmed() -> Slip { confirmed_by("lena", requested()) }
@@ -16,6 +18,7 @@ test "everyone signs in their own name and role" {
   expect broken_by_edit("max", confirmed(), released()) == rule
   expect broken_by_edit("mara", requested(), confirmed_by("mara", requested())) == rule
   expect broken_by_edit("leo", confirmed(), released_by("leo", confirmed())) == rule
+  expect broken_by_edit("mara", requested(), ended_by("sam", requested(), :withdrawn)) == rule
 }
 
 test "the yard lead signs before the manager" {
@@ -62,4 +65,17 @@ test "releases are numbered in order" {
   }) == rule
 
   expect broken_by("mara", before, db => { db.release_count += 1 }) == rule
+}
+
+test "a finished slip stays as it is" {
+  finished =
+    ended_by("sam", released(), each(:harvested(500), :voided(:drying, "Dried."), :withdrawn))
+  changed = each(released(), ended_by("sam", released(), :harvested(499)))
+  expect broken_by_edit("sam", finished, changed) == "a finished slip stays as it is"
+}
+
+test "a harvest needs a release for that many" {
+  rule = "a harvest needs a release for that many"
+  expect broken_by_edit("sam", confirmed(), ended_by("sam", confirmed(), :harvested(500))) == rule
+  expect broken_by_edit("sam", released(), ended_by("sam", released(), :harvested(501))) == rule
 }

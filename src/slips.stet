@@ -2,7 +2,7 @@
 import calls { Seen }
 import time { Date }
 import server/backend { Now, Tx, User }
-import ../share/inputs { Count, Note }
+import ../share/inputs { Count, Note, Reason }
 import ./access { SlipAction }
 import ./account
 import ./farm_settings { FarmClock }
@@ -29,7 +29,8 @@ pub fn actions_for(db: State, user: User, slip: Slip, today: Date) -> List<SlipA
 }
 
 fn refusal_of(db: State, user: User, slip: Slip, action: SlipAction, today: Date) -> Text? {
-  access.slip_refusal(user, slip, action, today) else obstacles.find(db, slip.request)
+  if access.slip_refusal(user, slip, action, today) is some(reason) { return reason }
+  if action is :decline | :withdraw { none } else { obstacles.find(db, slip.request) }
 }
 
 // Returns the saved slip, if the user may do this to it and it still reads as they saw it.
@@ -104,4 +105,36 @@ export mutation release(user: User, edit db: State, edit tx: Tx, seen: Seen<Show
   }
 
   db.slips.put(seen.value.id, slip)
+}
+
+export mutation decline(
+  user: User,
+  edit db: State,
+  edit tx: Tx,
+  seen: Seen<ShownSlip>,
+  reason: Reason,
+) {
+  slip = slip_to(:decline, db, user, tx.now, seen)
+  db.slips.put(seen.value.id, slip.ended(:declined(reason), account.signature(db, user, tx.now)))
+}
+
+export mutation withdraw(user: User, edit db: State, edit tx: Tx, seen: Seen<ShownSlip>) {
+  slip = slip_to(:withdraw, db, user, tx.now, seen)
+  db.slips.put(seen.value.id, slip.ended(:withdrawn, account.signature(db, user, tx.now)))
+}
+
+export mutation log_harvest(
+  user: User,
+  edit db: State,
+  edit tx: Tx,
+  seen: Seen<ShownSlip>,
+  landed: Count,
+) {
+  slip = slip_to(:log_harvest, db, user, tx.now, seen)
+  released = slip.request.count
+  if landed > released {
+    fail calls.invalid("This release only covers {released.with_commas()}.", field: "landed")
+  }
+
+  db.slips.put(seen.value.id, slip.ended(:harvested(landed), account.signature(db, user, tx.now)))
 }

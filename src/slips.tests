@@ -1,4 +1,5 @@
 // These scenes call the server directly, as anyone could.
+import calls { Edit }
 import tasks
 import server/scenarios { anonymous, kill, start, wait }
 import ../share/days { february, march }
@@ -151,5 +152,66 @@ test "no number is skipped or repeated, even if the server crashes or its disk f
     start([])
     second = farm.released(farm.a2, march(2))
     expect farm.slip(first).release_number == 1 and farm.slip(second).release_number == 2
+  })
+}
+
+// ## Finishing
+
+test "a harvest is logged once, after its release, from its day, and within its count" {
+  on_farm(farm => {
+    (id, other_skipper) = (farm.confirmed(farm.a1, march(2)), invited("Sue").0)
+    expect refusal(farm.sam, Server.slips.log_harvest(farm.seen(id), 500))
+      == "This slip hasn't been released."
+    farm.mara.send(Server.slips.release(farm.seen(id)))
+    logging = Server.slips.log_harvest(farm.seen(id), 480)
+    expect refusal(farm.sam, logging) == "This release isn't good until Tue Mar 2."
+
+    wait(24h)
+    expect refusal(other_skipper, logging)
+      == "Only whoever requested it, a yard lead or a manager can log a harvest."
+    expect refusal(farm.sam, Server.slips.log_harvest(farm.seen(id), 501))
+      == "This release only covers 500."
+    farm.sam.send(logging)
+    expect farm.slip(id).stamp?.detail == "480 landed."
+    expect refusal(farm.lena, logging) == "Sam has already logged this harvest."
+  })
+}
+
+test "only the person whose turn it is can decline a slip" {
+  on_farm(farm => {
+    (fresh, confirmed) = (farm.requested(farm.a1, march(2)), farm.confirmed(farm.a1, march(2)))
+    for (id, signer, other) in [(fresh, farm.lena, farm.mara), (confirmed, farm.mara, farm.lena)] {
+      declining = Server.slips.decline(farm.seen(id), "Too small")
+      expect farm.sam.send(declining) fails e and e.kind is :forbidden
+      expect other.send(declining) fails e and e.kind is :forbidden
+      signer.send(declining)
+      expect farm.slip(id).stage is :declined and farm.slip(id).stamp?.detail == "Too small"
+    }
+  })
+}
+
+test "a slip is withdrawn by its skipper or a manager, and then can't be signed" {
+  on_farm(farm => {
+    for (name, person) in [("Sam", farm.sam), ("Mara", farm.mara)] {
+      seen = farm.seen(farm.requested(farm.a1, march(2)))
+      expect refusal(farm.lena, Server.slips.withdraw(seen))
+        == "Only whoever requested it, or a manager, can withdraw a slip."
+      person.send(Server.slips.withdraw(seen))
+      expect refusal(farm.lena, Server.slips.confirm(seen)) == "{name} has withdrawn this slip."
+    }
+  })
+}
+
+test "a completed harvest reads the same, whatever is recorded or renamed afterward" {
+  on_farm(farm => {
+    id = farm.released(farm.a1, march(1))
+    farm.sam.send(Server.slips.log_harvest(farm.seen(id), 500))
+    as_logged = farm.slip(id)
+    _ = farm.sam.send(Server.dryings.record(farm.a1, february(27), february(28)))
+    _ = farm.mara.send(Server.closures.record(farm.cove, "Rain", february(28), none))
+    _ = farm.mara.send(Server.farm.rename_line(farm.a1, Edit.of("A1", "Z9")))
+    _ = farm.mara.send(Server.farm.rename_area(farm.cove, Edit.of("Mill Cove", "The Mill")))
+    wait(48h)
+    expect farm.slip(id) == as_logged
   })
 }

@@ -103,6 +103,18 @@ pub State is saved_state.Stored {
     )
     proved require ink
 
+    endings = tx.keeps_rule(
+      "a finished slip stays as it is",
+      after.slips.all_old_rows(before.slips, slip => slip.ending is none),
+    )
+    proved require endings
+
+    harvests = tx.keeps_rule(
+      "a harvest needs a release for that many",
+      slip_rules.harvests_are_released(before, after),
+    )
+    proved require harvests
+
     numbering = tx.keeps_rule(
       "releases are numbered in order",
       slip_rules.releases_are_numbered(before, after),

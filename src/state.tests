@@ -4,7 +4,7 @@ import time { Date }
 import ../share/closed_days { ClosedDays }
 import ../share/waiting { DryingDates, Handling }
 import ./records { Signature }
-import ./slip_record { Ending, Outcome, Release, Request }
+import ./slip_record { Outcome, Release, Request }
 
 table role_of(user_id: Str) -> Role {
   "mara" or "max" => :manager
@@ -57,7 +57,7 @@ pub fn released_by(user_id: Str, slip: Slip, number: Int = 1) -> Slip {
 }
 
 pub fn ended_by(user_id: Str, slip: Slip, outcome: Outcome) -> Slip {
-  Slip { ..slip, ending: Ending { outcome, signature: signed(user_id) } }
+  slip.ended(outcome, signed(user_id))
 }
 
 pub fn with_slip(slip: Slip) -> State {
