@@ -9,6 +9,7 @@ import ./account
 import ./farm_settings
 import ./records { Closure }
 import ./state { State }
+import ./voiding { Recorded }
 
 const max_days_away = 366
 
@@ -24,21 +25,15 @@ export mutation record(
   reason: Reason,
   first: Date,
   reopens: Date?,
-) -> Text {
+) -> Recorded {
   access.permit(user, :close_area)
   _ = access.area(db, area_id)
   days = ClosedDays { first, reopens }
   check_days(days, farm_settings.today(db, tx.now))
 
-  id = tx.new_id()
-  db.closures.insert(id, Closure {
-    area_id,
-    days,
-    reason,
-    recorded: account.signature(db, user, tx.now),
-  })
-
-  id
+  (id, recorded) = (tx.new_id(), account.signature(db, user, tx.now))
+  db.closures.insert(id, Closure { area_id, days, reason, recorded })
+  Recorded { id, voided: voiding.void_affected(edit db, :closure, recorded) }
 }
 
 // Ends a closure as of today, or calls it off if it hasn't begun.

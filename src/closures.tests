@@ -7,7 +7,7 @@ with scenarios
 test "only a manager closes an area, or reopens it" {
   on_farm(farm => {
     closing = Server.closures.record(farm.cove, "Rain", february(27), none)
-    reopening = Server.closures.reopen(farm.mara.send(closing))
+    reopening = Server.closures.reopen(farm.mara.send(closing).id)
     for person in [farm.sam, farm.lena] {
       expect refusal(person, closing) == "Only a manager can close or reopen an area."
       expect refusal(person, reopening) == "Only a manager can close or reopen an area."

@@ -35,3 +35,21 @@ test "a slip only goes ahead on a clear day" {
     expect broken_by(user_id, before, db => put_slip(edit db, 1, slip)) == ""
   }
 }
+
+test "every unused slip that's ruled out is voided" {
+  rule = "every unused slip that's ruled out is voided"
+  var before = with_slip(requested_slip("sam", march(14)))
+  before.dryings.put("old", drying_of("a1", february(27), february(28)))
+  (drying, closure) = (drying_of("a1", march(1), none), closure_of("cove", march(14), none))
+  expect broken_by("sam", before, db => db.dryings.put("new", drying)) == rule
+  expect broken_by("mara", before, db => db.closures.put("rain", closure)) == rule
+  expect broken_by("mara", before, db => { db.settings.waiting_days = 15 }) == rule
+}
+
+test "only a slip that's ruled out is voided" {
+  (slip, trouble) = (requested_slip("sam", march(14)), each(Trouble.waiting, :still_up, :closed))
+  voided = ended_by("sam", slip, :voided(:drying, "Dried."))
+  expected = if trouble is :still_up { "only a slip that's ruled out is voided" } else { "" }
+  before = with_trouble(with_slip(slip), trouble)
+  expect broken_by("sam", before, db => put_slip(edit db, 1, voided)) == expected
+}

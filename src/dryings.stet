@@ -9,6 +9,7 @@ import ./account
 import ./farm_settings
 import ./records { Drying }
 import ./state { State }
+import ./voiding { Recorded }
 
 const max_days_back = 366
 
@@ -26,7 +27,7 @@ export mutation record(
   line_id: Text,
   lifted: Date,
   returned: Date?,
-) -> Text {
+) -> Recorded {
   line = access.line(db, line_id)
   today = farm_settings.today(db, tx.now)
   check_lift(lifted, today)
@@ -41,12 +42,18 @@ export mutation record(
     if other == dates { fail calls.invalid("That drying is already in the log.") }
   }
 
-  id = tx.new_id()
-  db.dryings.insert(id, Drying { line_id, dates, recorded: account.signature(db, user, tx.now) })
-  id
+  (id, recorded) = (tx.new_id(), account.signature(db, user, tx.now))
+  db.dryings.insert(id, Drying { line_id, dates, recorded })
+  Recorded { id, voided: voiding.void_affected(edit db, :drying, recorded) }
 }
 
-export mutation record_return(user: User, edit db: State, edit tx: Tx, id: Text, returned: Date) {
+export mutation record_return(
+  user: User,
+  edit db: State,
+  edit tx: Tx,
+  id: Text,
+  returned: Date,
+) -> Recorded {
   var drying = access.drying(db, id)
   if drying.dates.returned is some(day) {
     fail calls.invalid(
@@ -55,9 +62,11 @@ export mutation record_return(user: User, edit db: State, edit tx: Tx, id: Text,
   }
 
   check_return(drying.dates.lifted, returned, farm_settings.today(db, tx.now))
+  signature = account.signature(db, user, tx.now)
   drying.dates.returned = returned
-  drying.return_recorded = account.signature(db, user, tx.now)
+  drying.return_recorded = signature
   db.dryings.put(id, drying)
+  Recorded { id, voided: voiding.void_affected(edit db, :drying, signature) }
 }
 
 // For an entry that was a mistake. It stays in the log, and no longer holds up its line.

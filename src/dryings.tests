@@ -34,7 +34,7 @@ test "if two people record the same lift at once, one is told that it's done" {
 
 test "a return is recorded once, and can't be moved earlier" {
   on_farm(farm => {
-    id = farm.sam.send(Server.dryings.record(farm.a1, february(27), none))
+    id = farm.sam.send(Server.dryings.record(farm.a1, february(27), none)).id
     expect refusal(farm.sam, Server.dryings.record_return(id, february(26)))
       == "The cages can't go back before they were lifted."
     expect refusal(farm.lena, Server.dryings.record_return(id, march(1))) == ""
@@ -45,7 +45,7 @@ test "a return is recorded once, and can't be moved earlier" {
 
 test "a yard lead can strike out a drying, and a skipper can't" {
   on_farm(farm => {
-    id = farm.sam.send(Server.dryings.record(farm.a1, march(1), none))
+    id = farm.sam.send(Server.dryings.record(farm.a1, march(1), none)).id
     striking =
       Server.dryings.strike_out(id, Seen.of(DryingDates { lifted: march(1), returned: none }))
     expect refusal(farm.sam, striking) == "Only a yard lead or a manager can strike out a drying."

@@ -5,6 +5,7 @@ import extra/text_order
 import server/backend { Tx, User }
 import ../share/inputs { Name }
 import ./access
+import ./farm_settings
 import ./records { Area, Line }
 import ./state { State }
 
@@ -73,10 +74,25 @@ export mutation rename_line(user: User, edit db: State, id: Text, change: Edit<N
   name
 }
 
-export mutation set_retired(user: User, edit db: State, line_id: Text, is_retired: Bool) {
+export mutation set_retired(
+  user: User,
+  edit db: State,
+  edit tx: Tx,
+  line_id: Text,
+  is_retired: Bool,
+) {
   access.permit(user, :set_up_farm)
   line = access.line(db, line_id)
+  if is_retired and has_slip_ahead(db, line_id, tx.now) {
+    fail calls.invalid("{line.name} still has an unused slip. Withdraw or harvest that first.")
+  }
+
   db.lines.put(line_id, Line { ..line, is_retired })
+}
+
+fn has_slip_ahead(db: State, line_id: Str, now: Moment) -> Bool {
+  ahead = db.slips.all_by(it => it.day).from(farm_settings.today(db, now)).values()
+  ahead.any(slip => slip.is_unused() and slip.request.line_id == line_id)
 }
 
 fn save_area(edit db: State, id: Str, area: Area) {

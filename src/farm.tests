@@ -1,7 +1,10 @@
 import test_tabs { css }
 import server/scenarios
+import ../share/days { march }
 import ./account { signed_in }
 import ./main { play }
+import ./test_farm { on_farm, refusal }
+import ./slips
 
 with scenarios
 
@@ -40,5 +43,15 @@ test "a manager adds lines, renames one and retires another" with test_tabs {
     tab.click("Change A2")
     tab.click("Retire line")
     expect tab.texts(css(".retired")) == ["A2"]
+  })
+}
+
+test "a line can't be retired while a slip is waiting to use it" {
+  on_farm(farm => {
+    (id, retiring) = (farm.requested(farm.a1, march(1)), Server.farm.set_retired(farm.a1, true))
+    expect refusal(farm.mara, retiring)
+      == "A1 still has an unused slip. Withdraw or harvest that first."
+    farm.sam.send(Server.slips.withdraw(farm.seen(id)))
+    expect refusal(farm.mara, retiring) == ""
   })
 }

@@ -3,11 +3,13 @@ import calls { Edit }
 import time { Date }
 import tzdata
 import zone
-import server/backend { User }
+import server/backend { Tx, User }
 import ../share/inputs { Name, WaitingDays }
 import ./access
+import ./account
 import ./records
 import ./state { State }
+import ./voiding
 
 pub data Settings { name: Name, waiting_days: WaitingDays, time_zone: Text }
 
@@ -37,10 +39,16 @@ export query time_zones(user: User) -> List<Text> {
   tzdata.names().filter(name => name.has('/') and not name.starts_with("Etc/"))
 }
 
-export mutation update(user: User, edit db: State, change: Edit<Settings>) -> Settings {
+export mutation update(
+  user: User,
+  edit db: State,
+  edit tx: Tx,
+  change: Edit<Settings>,
+) -> Settings {
   access.permit(user, :set_up_farm)
   Settings { name, waiting_days, time_zone } = change.over(shown(db.settings))
   if tzdata.load(time_zone) is none { fail calls.invalid("Choose a time zone from the list.") }
   db.settings = records.Settings { name, waiting_days, time_zone }
+  _ = voiding.void_affected(edit db, :longer_wait, account.signature(db, user, tx.now))
   shown(db.settings)
 }

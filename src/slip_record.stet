@@ -43,11 +43,11 @@ pub fn Slip.ended(self, outcome: Outcome, signature: Signature) -> Slip {
   Slip { ..self, ending: Ending { outcome, signature } }
 }
 
-pub data SlipIndexes { unused: store.Index<Date>, day: store.Index<Date> }
+pub data SlipIndexes { is_unused: store.Index<Bool>, day: store.Index<Date> }
 
 pub SlipIndexes is store.Indexes<Int, Slip> {
   fn add_keys(edit self, _id: Int, slip: Slip) {
     @day.add(slip.request.day)
-    if slip.is_unused() { @unused.add(slip.request.day) }
+    @is_unused.add(slip.is_unused())
   }
 }

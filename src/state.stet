@@ -24,6 +24,10 @@ pub type State {
 
 pub State is store.Tables
 
+pub fn State.unused_slip_ids(self) -> List<Int> {
+  @slips.all_with_key(it => it.is_unused, true).keys()
+}
+
 pub const database = saved_state.Database<State>.new()
 
 // People sign in with an email address that they've shown is theirs. Their session is in a cookie.
@@ -126,5 +130,24 @@ pub State is saved_state.Stored {
       date_rules.slips_advance_on_clear_days(before, after),
     )
     proved require clear_days
+
+    no_others = tx.keeps_rule(
+      "only a slip that's ruled out is voided",
+      date_rules.voids_have_cause(before, after),
+    )
+    proved require no_others
+  }
+
+  // This also runs on all of the saved rows when a new release starts.
+  fn invariants(before: State, after: State, edit checks: saved_state.Checks) {
+    every_one = checks.keeps_rule(
+      "every unused slip that's ruled out is voided",
+      date_rules.none_is_left_ruled_out(before, after),
+    )
+    proved require every_one
+
+    proved require if date_rules.is_safe(before) and checks.have_passed() {
+      date_rules.is_safe(after)
+    }
   }
 }

@@ -1,12 +1,17 @@
 // The farm that most scenes begin with. It waits 14 days, and today is Monday, March 1, 2027.
-import calls { ExportCall, Seen }
+import calls { Edit, ExportCall, Seen }
 import time { Date }
 import server/scenarios { TestClient }
+import ../share/inputs { WaitingDays }
+import ./closures
+import ./dryings
 import ./farm
+import ./farm_settings { Settings }
 import ./main { play }
 import ./people { invited }
 import ./shown_slip { ShownSlip }
 import ./slips
+import ./voiding { Recorded }
 
 pub data TestFarm {
   sam: TestClient,   // a skipper
@@ -66,4 +71,17 @@ pub fn TestFarm.released(self, line_id: Str, day: Date) -> Int {
   id = @confirmed(line_id, day)
   @mara.send(Server.slips.release(@seen(id)))
   id
+}
+
+pub fn TestFarm.dry(self, line_id: Str, lifted: Date, returned: Date?) -> Recorded {
+  @sam.send(Server.dryings.record(line_id, lifted, returned))
+}
+
+pub fn TestFarm.close(self, area_id: Str, first: Date, reopens: Date?) -> Recorded {
+  @mara.send(Server.closures.record(area_id, "Heavy rain", first, reopens))
+}
+
+pub fn TestFarm.set_wait(self, waiting_days: WaitingDays) {
+  was = @mara.send(Server.farm_settings.current())
+  _ = @mara.send(Server.farm_settings.update(Edit.of(was, Settings { ..was, waiting_days })))
 }
