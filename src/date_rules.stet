@@ -1,29 +1,8 @@
 // The rules about a slip's day, which `State.rules` applies to every change. They read the tables
 // for themselves, and not through obstacles.stet, so that a mistake there can't hide here too.
-import time
+import ./safety
 import ./slip_record { Request }
 import ./state { State }
-
-// The harm that must never happen: a slip that could still be used is for oysters that haven't had
-// their days underwater, or for water that's closed. This uses no index, and no helper of ours.
-pub spec fn is_safe(db: State) -> Bool {
-  every slip_id: Int, id: Text {
-    if db.slips.row(slip_id) is some(slip) and slip.ending is none {
-      day = slip.request.day
-      is_too_soon = db.dryings.row(id) is some(drying)
-        and drying.line_id == slip.request.line_id
-        and drying.struck_out is none
-        and drying.dates.lifted <= day
-        and time.days_between(drying.dates.returned else drying.dates.lifted, day)
-          < db.settings.waiting_days
-      is_closed = db.closures.row(id) is some(closure)
-        and closure.area_id == slip.request.area_id
-        and closure.days.first <= day
-        and not (closure.days.reopens is some(reopens) and reopens <= day)
-      not is_too_soon and not is_closed
-    }
-  }
-}
 
 // An unused slip only changes when it's requested, signed or harvested.
 pub fn slips_advance_on_clear_days(before: State, after: State) -> Bool {
@@ -58,6 +37,8 @@ fn is_sound(db: State, id: Int) -> Bool {
 }
 
 fn is_ruled_out(db: State, request: Request) -> Bool {
+  claim result == safety.is_unsafe(db, request)
+
   dryings = db.dryings.all_with_key(it => it.line, request.line_id).values()
   closures = db.closures.all_with_key(it => it.area, request.area_id).values()
   wait = db.settings.waiting_days

@@ -4,6 +4,7 @@ import ../share/days
 import ../share/waiting { Handling }
 import ./closures
 import ./dryings
+import ./safety
 import ./slip_record { Request }
 import ./state { State }
 
@@ -30,8 +31,11 @@ pub fn reason_to_void(db: State, request: Request) -> Text? {
 }
 
 fn too_early(db: State, request: Request) -> Text? {
+  claim (result is not none) == safety.is_too_soon(db, request)
+
+  logged = db.dryings.all_with_key(it => it.line, request.line_id).values()
   wait = db.settings.waiting_days
-  if not dryings.of_line(db, request.line_id).any(drying => drying.rules_out(request.day, wait)) {
+  if not logged.any(it => it.struck_out is none and it.dates.rules_out(request.day, wait)) {
     return none
   }
 
@@ -39,6 +43,8 @@ fn too_early(db: State, request: Request) -> Text? {
 }
 
 fn closed(db: State, request: Request) -> Text? {
+  claim (result is not none) == safety.is_closed(db, request)
+
   closure = try closures.of_area(db, request.area_id).first_where(it => it.days.covers(request.day))
   "{request.area_name} is closed {closure.days.describe()}: {closure.reason}"
 }

@@ -8,6 +8,7 @@ import ../share/roles { Role }
 import ./date_rules
 import ./farm_rules
 import ./records { Area, Closure, ClosureIndexes, Drying, DryingIndexes, Line, Settings }
+import ./safety
 import ./slip_record { Slip, SlipIndexes }
 import ./slip_rules
 
@@ -136,18 +137,17 @@ pub State is saved_state.Stored {
       date_rules.voids_have_cause(before, after),
     )
     proved require no_others
+
+    if not tx.skips_proof {
+      proved require if safety.is_safe(before) { safety.is_safe(after) }
+    }
   }
 
-  // This also runs on all of the saved rows when a new release starts.
+  // This also runs on all of the saved rows when a new release starts, which no proof covers.
   fn invariants(before: State, after: State, edit checks: saved_state.Checks) {
-    every_one = checks.keeps_rule(
+    checks.guard_rule(
       "every unused slip that's ruled out is voided",
       date_rules.none_is_left_ruled_out(before, after),
     )
-    proved require every_one
-
-    proved require if date_rules.is_safe(before) and checks.have_passed() {
-      date_rules.is_safe(after)
-    }
   }
 }

@@ -1,7 +1,8 @@
 // Voids the slips that a change to the farm's records has ruled out, as part of that change.
 import ./obstacles
 import ./records { Signature }
-import ./slip_record { VoidCause }
+import ./safety
+import ./slip_record { Slip, VoidCause }
 import ./state { State }
 
 // The id of a drying or a closure, and the ids of the slips that recording it voided.
@@ -9,14 +10,47 @@ pub data Recorded { id: Text, voided: List<Int> }
 
 // No unused slip was ruled out before the change, so any that is now was ruled out by `cause`.
 pub fn void_affected(edit db: State, cause: VoidCause, signature: Signature) -> List<Int> {
+  claim identical(db, State { ..old db, slips: db.slips })
+  claim every id: Int { is_settled(old db, id, db.slips.row(id), cause, signature) }
+
   var voided = List<Int>()
-  for id in db.unused_slip_ids() {
-    slip = db.slips.get(id) else panic("the index has just listed it")
-    if obstacles.reason_to_void(db, slip.request) is some(reason) {
+  before = copy db
+  ids = before.unused_slip_ids()
+  for done, id in ids {
+    invariant every other: Int {
+      if ids[..done].has(other) {
+        is_settled(before, other, db.slips.row(other), cause, signature)
+      } else {
+        identical(db.slips.row(other), before.slips.row(other))
+      }
+    }
+
+    slip = before.slips.get(id) else panic("the index has just listed it")
+    if obstacles.reason_to_void(before, slip.request) is some(reason) {
       db.slips.put(id, slip.ended(:voided(cause, reason), signature))
       voided.push(id)
     }
   }
 
   voided
+}
+
+// Whether `row` is that slip with a void stamp if it was unused and unsafe, and otherwise
+// untouched.
+spec fn is_settled(
+  before: State,
+  id: Int,
+  row: Slip?,
+  cause: VoidCause,
+  signature: Signature,
+) -> Bool {
+  if before.slips.row(id) is some(was)
+      and was.ending is none
+      and safety.is_unsafe(before, was.request) {
+    row is some(slip)
+      and slip.ending?.outcome is some(:voided(_, reason))
+      and identical(slip, was.ended(:voided(cause, reason), signature))
+  } else {
+    identical(row, before.slips.row(id))
+  }
 }
