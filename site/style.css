@@ -4,8 +4,18 @@
 
 :root {
   --font-heading: "Iowan Old Style", Charter, Georgia, "Liberation Serif", serif;
+  --font-typed: "Courier Prime", "Courier New", "Liberation Mono", monospace;
   --radius: 6px;
+
+  /* Paper is the same in dark mode, so these are fixed. */
+  --print: #2b2b29;
+  --carbon: #27348b;
+  --stamp-red: #b3201b;
 }
+
+.canary { --sheet: #fdf5c9 }
+.white { --sheet: #fffefa }
+.pink { --sheet: #fde9e7 }
 
 h1 { font-size: 2rem }
 h2 { font-size: 1.3rem }
@@ -18,6 +28,8 @@ h2 { font-size: 1.3rem }
 @media screen and (width >= 60rem) {
   .with-aside { grid-template-columns: minmax(0, 1fr) 20rem }
 }
+
+@media print { .screen-only, .account { display: none } }
 
 /* Signing in */
 .doorway { display: grid; place-items: center; min-height: 100dvh; padding: 1rem; background: linear-gradient(#0e3441, #17566b 60%, #3d8291) }

@@ -7,6 +7,7 @@ import ./farm_screen
 import ./people_screen
 import ./reset_screens
 import ./sign_in { SignInForm }
+import ./slip_screen
 
 // The page's settings, which an ordinary app leaves as they are.
 const config = site.Config {}

@@ -1,0 +1,88 @@
+.paper {
+  container-type: inline-size;
+  position: relative;
+  display: grid;
+  grid-template-columns: minmax(0, 1fr);
+  gap: 1rem;
+  margin: 0 10px 12px 0;
+  padding: 2.75rem clamp(1rem, 3vw, 2rem) 1.25rem;
+  background: var(--sheet);
+  color: var(--print);
+  /* The two copies underneath show at the edges. */
+  box-shadow: 0 0 0 1px #0002, 5px 6px 0 #f8dcdc, 5px 6px 0 1px #0002, 10px 12px 0 #f9edb4, 10px 12px 8px #0003;
+}
+
+/* The perforation where it's torn from the pad. */
+.paper::before { content: ""; position: absolute; inset: 1.4rem 0 auto; border-top: 2px dotted #0004 }
+
+header { display: flex; flex-wrap: wrap; gap: .25rem 1rem; justify-content: space-between; align-items: end }
+h2 { font-size: clamp(1.1rem, 4.5cqi, 1.75rem); font-weight: 700; letter-spacing: .04em; text-transform: uppercase }
+.farm-name { font-size: .8rem; font-weight: 600; letter-spacing: .14em; text-transform: uppercase }
+.serial { display: grid; text-align: end; font-family: var(--font-typed); line-height: 1.2 }
+.serial b { font-size: clamp(1.1rem, 4.5cqi, 1.75rem); color: var(--stamp-red) }
+.serial .unnumbered { font-weight: 400 }
+
+.entries { display: grid; grid-template-columns: 1fr 1fr; margin: 0; border: solid var(--print); border-width: 1px 0 0 1px }
+.entries > div { min-width: 0; padding: .4rem .65rem .5rem; border: solid var(--print); border-width: 0 1px 1px 0 }
+.note { grid-template-columns: 1fr }
+.handling { background: #0000000a }
+dt, .signatures b { font-size: .68rem; font-weight: 700; letter-spacing: .07em; text-transform: uppercase; color: var(--print) }
+dd {
+  min-height: 1.5em;
+  margin: 0;
+  font: 700 1rem / 1.5 var(--font-typed);
+  color: var(--carbon);
+  text-shadow: 0 0 1px #27348b66;
+  overflow-wrap: anywhere;
+}
+.large dd { font-size: clamp(1.05rem, 3.8cqi, 1.5rem) }
+
+.signatures { display: grid; gap: .5rem 1.5rem; margin: 0; padding: 0; list-style: none; font-size: .8rem }
+.signatures li { display: grid; grid-row: span 4; grid-template-rows: subgrid; gap: 0; margin: 0 }
+.signatures small { font-family: var(--font-typed); font-size: .75rem }
+.autograph {
+  display: flex;
+  align-items: end;
+  min-height: 2.9rem;
+  margin-bottom: .35rem;
+  border-bottom: 1px solid;
+  font: italic 1.55rem / 1.25 "Segoe Script", "Snell Roundhand", var(--font-heading);
+  color: var(--carbon);
+  overflow-wrap: anywhere;
+}
+
+.correction { font: 700 .85rem var(--font-typed); color: var(--carbon) }
+.small-print { padding-top: .6rem; border-top: 3px double; font-size: .8rem; text-align: center }
+
+.stamp {
+  position: absolute;
+  top: 50%;
+  left: 50%;
+  width: min(29rem, 86%);
+  padding: .5rem 1rem .6rem;
+  translate: -50% -42%;
+  rotate: -7deg;
+  border: 6px double;
+  border-radius: 10px;
+  background: color-mix(in srgb, var(--sheet) 88%, transparent);
+  color: var(--stamp-red);
+  font-weight: 700;
+  line-height: 1.3;
+  text-align: center;
+  overflow-wrap: anywhere;
+}
+.stamp strong { font-size: clamp(1.2rem, 5cqi, 2rem); font-weight: 900; letter-spacing: .08em; text-transform: uppercase }
+.stamp-with_yard, .stamp-with_manager, .stamp-released, .stamp-unlogged { color: #8a4b00 }
+
+/* A completed harvest is a record that people go back to, so its stamp covers nothing. */
+.stamp-harvested, .stamp-unlogged { position: static; justify-self: center; width: auto; translate: none; rotate: -3deg }
+.stamp-harvested { color: #1d6b3c }
+
+@container (width >= 34rem) {
+  .handling { grid-template-columns: repeat(4, 1fr) }
+  .signatures { grid-template-columns: repeat(3, 1fr) }
+}
+
+@media print {
+  .paper { --sheet: white; margin: 0; border: 1px solid; box-shadow: none; break-inside: avoid }
+}

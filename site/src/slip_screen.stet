@@ -1,0 +1,31 @@
+// One slip, and beside it whatever the reader can do to it next.
+import icons { Icon }
+import ../../src/slips
+import ./layout { Shell }
+import ./paper { FilledSlip }
+import ./slip_actions { SlipActions }
+
+view SlipScreen(id: Int) at "/slips/{id}" in Shell {
+  live page = await Server.slips.one(id)
+  live slip = @page.slip
+
+  <title>"Slip {id}: {@slip.line}"</title>
+  <header class="screen-only">
+    <hgroup>
+      <h1>"Slip {id}"</h1>
+      <p>
+        {@slip.stage.label} if @slip.is_held { ", on hold" }
+      </p>
+    </hgroup>
+    if @slip.release_number is not none {
+      <button class.primary={@slip.stamp is none} on.click={Window.print()}>
+        <Icon name={icons.printer}/>
+        if @slip.stamp is none { "Print release" } else { "Print a copy" }
+      </button>
+    }
+  </header>
+  <div class="with-aside">
+    <FilledSlip farm={@page.farm} slip={@slip}/>
+    <SlipActions slip={@slip} actions={@page.actions}/>
+  </div>
+}
