@@ -11,7 +11,7 @@ import ./shown_slip { ShownSlip }
 import ./slip_record { Release, Request, Slip }
 import ./state { State }
 
-const max_days_ahead = 120
+pub const max_days_ahead = 120
 
 pub data SlipPage { farm: Text, slip: ShownSlip, actions: List<SlipAction> }
 

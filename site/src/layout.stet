@@ -5,6 +5,7 @@ import router
 import widgets/dialog
 import widgets/menus
 import widgets/toasts
+import widgets/tooltips
 import ../../src/account { Me }
 import ./sign_in { SignInAgain }
 
@@ -26,10 +27,20 @@ pub view Shell(children: view()) in Layout {
 
   task live { await Server.follow_changes() }
 
+  // Nothing is saved at midnight, so a screen that's left on in the shed has to ask for the new
+  // day.
+  task follow_the_day {
+    loop {
+      await sleep(5m)
+      Server.refresh()
+    }
+  }
+
   <div class="shell">
     <header>
       <a class="brand" href="/"><Icon name={icons.shell}/>"Harvest slips"</a>
       <nav>
+        <a href="/lines" aria-current={current("lines")}><Icon name={icons.waves}/>"Lines"</a>
         if @me.may_set_up_farm {
           <a href="/" aria-current={current("")}><Icon name={icons.settings}/>"Farm"</a>
           <a href="/people" aria-current={current("people")}><Icon name={icons.users}/>"Crew"</a>
@@ -41,6 +52,7 @@ pub view Shell(children: view()) in Layout {
   </div>
   <dialog.ConfirmDialog/>
   <toasts.ToastList/>
+  <tooltips.Tooltips/>
 }
 
 fn current(section: Str) -> Literal? {
