@@ -29,6 +29,7 @@ h2 { font-size: 1.3rem }
   .with-aside { grid-template-columns: minmax(0, 1fr) 20rem }
 }
 
+@media (width < 60rem) { .aside-first > :last-child { order: -1 } }
 @media print { .screen-only, .account { display: none } }
 
 /* Signing in */
@@ -44,3 +45,6 @@ h2 { font-size: 1.3rem }
 /* The farm's setup */
 .line-chips { display: flex; flex-wrap: wrap; gap: .5rem }
 .line-chips .retired { text-decoration: line-through; color: var(--muted-foreground) }
+
+.void-warning { padding: .75rem 1rem; border-inline-start: 4px solid var(--destructive); background: light-dark(#fde9e7, #3c1a18); font-size: .9rem }
+.void-warning ul { margin-block: .25rem; padding: 0; list-style: none }

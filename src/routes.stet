@@ -4,6 +4,7 @@ import server/http
 import ./account
 import ./account_mail
 import ./closures
+import ./drying_log
 import ./dryings
 import ./farm
 import ./farm_settings
@@ -24,6 +25,7 @@ pub fn config() -> http.Config {
 pub fn add(edit router: backend.Router) {
   account.add_routes(edit router)
   closures.add_routes(edit router)
+  drying_log.add_routes(edit router)
   dryings.add_routes(edit router)
   farm.add_routes(edit router)
   farm_settings.add_routes(edit router)

@@ -43,7 +43,7 @@ pub fn ShownSlip.new(db: State, clock: FarmClock, id: Int, slip: Slip) -> ShownS
   request = slip.request
   stage = stage_of(slip, clock.today)
   is_open = slip.is_unused() and stage is not :expired
-  latest = if is_open {
+  latest = if slip.is_unused() {
     obstacles.handling_for(db, request.line_id, request.day)
   } else {
     slip.handling

@@ -24,6 +24,12 @@ export query one(user: User, db: State, now: Now, id: Int) -> SlipPage {
   }
 }
 
+// Every slip that a drying or a closure could still void.
+export query unused(_user: User, db: State, now: Now) -> List<ShownSlip> {
+  clock = FarmClock(db, now)
+  db.unused_slip_ids().map(id => ShownSlip(db, clock, id, access.slip(db, id)))
+}
+
 pub fn actions_for(db: State, user: User, slip: Slip, today: Date) -> List<SlipAction> {
   SlipAction.all.filter(action => refusal_of(db, user, slip, action, today) is none)
 }

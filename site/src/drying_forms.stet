@@ -1,0 +1,80 @@
+// Recording that a line's cages went up, and that they came back.
+import time { Date }
+import ../../share/days
+import ../../share/waiting { DryingDates }
+import ../../src/drying_log { DryingLog, LoggedDrying }
+import ../../src/dryings
+import ../../src/shown_slip { ShownSlip }
+import ../../src/whiteboard { LineStatus }
+import ./layout { Field }
+import ./void_warning { VoidWarning }
+
+pub view DryingForm(log: DryingLog, unused: List<ShownSlip>) {
+  // These follow the fields, for the warning.
+  var typed_lift: Date? = none
+  var typed_return: Date? = none
+  live dates = DryingDates { lifted: @typed_lift else log.today, returned: @typed_return }
+
+  // allow(unchecked-edit): It only suggests today's date.
+  <form
+    class="card"
+    on.submit={
+      recorded = await Server.dryings.record(log.line.id, form)
+      void_warning.announce("The drying is in the log.", recorded)
+      form.reset()
+      (@typed_lift, @typed_return) = (none, none)
+    }
+  >
+    <h2>"Record a drying"</h2>
+    <Field
+      label="Cages lifted"
+      name="lifted"
+      type="date"
+      value="{log.today}"
+      required
+      on.input={@typed_lift = Date.parse(value)}
+    />
+    <Field
+      label="Back in the water"
+      name="returned"
+      type="date"
+      on.input={@typed_return = Date.parse(value)}
+    />
+    <small class="muted">"Leave that blank if they're still up."</small>
+    <VoidWarning slips={voided_by(@dates, log.line, unused)}/>
+    <button class="primary">"Record drying"</button>
+  </form>
+}
+
+pub view ReturnForm(log: DryingLog, drying: LoggedDrying, unused: List<ShownSlip>) {
+  var typed_return: Date? = none
+  live dates = DryingDates { lifted: drying.dates.lifted, returned: @typed_return else log.today }
+
+  // allow(unchecked-edit): It only suggests today's date.
+  <form
+    class="card"
+    on.submit={
+      recorded = await Server.dryings.record_return(drying.id, form)
+      void_warning.announce("The cages are back.", recorded)
+    }
+  >
+    <h2>"Up since {days.short(drying.dates.lifted)}"</h2>
+    <p class="muted">"The waiting period starts when the cages go back."</p>
+    <Field
+      label="Back in the water"
+      name="returned"
+      type="date"
+      value="{log.today}"
+      required
+      on.input={@typed_return = Date.parse(value)}
+    />
+    <VoidWarning slips={voided_by(@dates, log.line, unused)}/>
+    <button class="primary">"Record return"</button>
+  </form>
+}
+
+fn voided_by(dates: DryingDates, line: LineStatus, unused: [ShownSlip]) -> List<ShownSlip> {
+  unused.filter(
+    slip => slip.line_id == line.id and dates.rules_out(slip.day, line.handling.waiting_days)
+  )
+}

@@ -1,0 +1,55 @@
+import test_tabs { css }
+import server/scenarios
+import ../share/days { february, march }
+import ./test_farm { on_farm }
+
+with scenarios, test_tabs
+
+test "a skipper records a lift and then the return, and is warned of what each will void" {
+  on_farm(farm => {
+    _ = farm.released(farm.a1, march(12))
+    for day in [13, 14, 15] { _ = farm.requested(farm.a1, march(day)) }
+    _ = farm.requested(farm.a2, march(2))
+    tab = farm.sam.open_tab("/lines/{farm.a1}")
+    expect tab.is_visible("No drying has been recorded for this line.")
+    expect tab.is_visible("This will void 3 slips")
+
+    tab.type("Cages lifted", "2027-02-27")
+    expect tab.texts(css(".void-warning li")) == ["Release No. 0001: A1, Fri Mar 12"]
+    tab.click("Record drying")
+    expect tab.is_visible("The drying is in the log. That voided 1 slip.")
+    expect tab.is_visible("Lifted Sat Feb 27, 2027, and still up")
+
+    tab.type("Back in the water", "2027-02-28")
+    expect tab.texts(css(".void-warning li")) == ["Slip 2: A1, Sat Mar 13"]
+    tab.click("Record return")
+    expect tab.is_visible("The cages are back. That voided 1 slip.")
+    expect tab.is_visible("Lifted Sat Feb 27, back Sun Feb 28, 2027")
+    expect tab.is_visible("From Sun Mar 14")
+    expect not tab.is_visible("Strike out Sat Feb 27")
+  })
+}
+
+test "a mistaken date is explained, and what was typed stays" {
+  on_farm(farm => {
+    tab = farm.sam.open_tab("/lines/{farm.a1}")
+    tab.type("Back in the water", "9999-12-31")
+    tab.click("Record drying")
+    expect tab.is_visible("Record this once the cages are back, and not ahead.")
+    expect tab.value("Back in the water") == "9999-12-31"
+  })
+}
+
+test "a yard lead strikes out a drying, and the one before it counts again" {
+  on_farm(farm => {
+    _ = farm.dry(farm.a1, february(27), february(28))
+    _ = farm.dry(farm.a1, february(19), february(20))
+    tab = farm.lena.open_tab("/lines/{farm.a1}")
+    tab.click("Strike out Sat Feb 27")
+    tab.click("Strike it out")
+    expect tab.texts(css(".list li:first-child del"))
+      == ["Lifted Sat Feb 27, back Sun Feb 28, 2027"]
+    expect tab.is_visible("Struck out by Lena, Mar 1, 2027, 4:00 AM")
+    expect tab.is_visible("From Sat Mar 6")
+  })
+}
