@@ -1,7 +1,9 @@
-import test_tabs
+import test_tabs { css }
 import server/scenarios
+import ../share/days { february, march }
 import ./account { signed_in }
 import ./main { play }
+import ./test_farm { on_farm }
 
 test "the farm's day changes at its own midnight" {
   (db, midnight) = (State {}, time.parse("2027-03-02T00:00:00-05:00") else never)
@@ -28,5 +30,16 @@ test "a manager changes the settings, and is told of each mistake" with scenario
     tab.click("Save settings")
     expect manager.send(Server.farm_settings.current())
       == Settings { name: "Oyster farm", waiting_days: 10, time_zone: "America/Los_Angeles" }
+  })
+}
+
+test "a manager is warned of the slips that a longer wait would void" with scenarios, test_tabs {
+  on_farm(farm => {
+    _ = farm.dry(farm.a1, february(14), february(15))
+    for day in [7, 8] { _ = farm.requested(farm.a1, march(day)) }
+    tab = farm.mara.open_tab("/")
+    expect tab.count(css(".void-warning")) == 0
+    tab.type("Days underwater after drying", "21")
+    expect tab.texts(css(".void-warning li")) == ["Slip 1: A1, Sun Mar 7"]
   })
 }

@@ -3,6 +3,7 @@ import server/backend
 import server/http
 import ./account
 import ./account_mail
+import ./closure_log
 import ./closures
 import ./drying_log
 import ./dryings
@@ -24,6 +25,7 @@ pub fn config() -> http.Config {
 // A file's add_routes serves its queries and mutations.
 pub fn add(edit router: backend.Router) {
   account.add_routes(edit router)
+  closure_log.add_routes(edit router)
   closures.add_routes(edit router)
   drying_log.add_routes(edit router)
   dryings.add_routes(edit router)

@@ -3,6 +3,7 @@ import calls { CallError }
 import site
 import ./layout { Layout }
 import ./account_screen
+import ./closures_screen
 import ./farm_screen
 import ./line_screen
 import ./lines_screen

@@ -2,6 +2,7 @@
 import widgets/menus
 import ../../src/farm { AreaSetup, LineSetup }
 import ../../src/farm_settings
+import ../../src/slips
 import ./layout { Shell }
 import ./rename_dialog { RenameDialog }
 import ./settings_form { SettingsForm }
@@ -10,6 +11,7 @@ view FarmScreen() at "/" in Shell {
   live areas = await Server.farm.areas()
   live settings = await Server.farm_settings.current()
   live time_zones = await Server.farm_settings.time_zones()
+  live unused = await Server.slips.unused()
 
   <title>"Farm"</title>
   <header>
@@ -34,7 +36,7 @@ view FarmScreen() at "/" in Shell {
         <button>"Add area"</button>
       </form>
     </div>
-    <SettingsForm settings={@settings} time_zones={@time_zones}/>
+    <SettingsForm settings={@settings} time_zones={@time_zones} unused={@unused}/>
   </div>
 }
 

@@ -41,6 +41,9 @@ pub view Shell(children: view()) in Layout {
       <a class="brand" href="/"><Icon name={icons.shell}/>"Harvest slips"</a>
       <nav>
         <a href="/lines" aria-current={current("lines")}><Icon name={icons.waves}/>"Lines"</a>
+        <a href="/closures" aria-current={current("closures")}>
+          <Icon name={icons.cloud_rain}/>"Closures"
+        </a>
         if @me.may_set_up_farm {
           <a href="/" aria-current={current("")}><Icon name={icons.settings}/>"Farm"</a>
           <a href="/people" aria-current={current("people")}><Icon name={icons.users}/>"Crew"</a>

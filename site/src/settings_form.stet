@@ -3,10 +3,13 @@ import editing { Draft }
 import text_search
 import widgets/combobox
 import widgets/toasts
+import ../../share/inputs { WaitingDays }
 import ../../src/farm_settings { Settings }
+import ../../src/shown_slip { ShownSlip }
 import ./layout { Field }
+import ./void_warning { VoidWarning }
 
-pub view SettingsForm(settings: Settings, time_zones: List<Text>) {
+pub view SettingsForm(settings: Settings, time_zones: List<Text>, unused: List<ShownSlip>) {
   var draft = Draft.of(settings)
   live typed_zone = @draft.time_zone.text()
   live matching_zones =
@@ -29,6 +32,9 @@ pub view SettingsForm(settings: Settings, time_zones: List<Text>) {
       value={edit @draft.waiting_days}
       required
     />
+    if @draft.waiting_days.value() is some(wait) {
+      <VoidWarning slips={unused.filter(slip => is_too_soon(slip, wait))}/>
+    }
     <label>
       "Time zone"
       <combobox.Combobox
@@ -43,4 +49,9 @@ pub view SettingsForm(settings: Settings, time_zones: List<Text>) {
     </label>
     <button class="primary">"Save settings"</button>
   </form>
+}
+
+fn is_too_soon(slip: ShownSlip, waiting_days: WaitingDays) -> Bool {
+  handling = slip.newer_handling else slip.handling
+  handling.last_drying is some(drying) and drying.rules_out(slip.day, waiting_days)
 }

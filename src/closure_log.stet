@@ -1,0 +1,66 @@
+// The closures, as people see them.
+import time { Date }
+import server/backend { Now, User }
+import ../share/closed_days { ClosedDays }
+import ./access
+import ./farm
+import ./farm_settings { FarmClock }
+import ./records { Closure }
+import ./shown_slip { Mark }
+import ./state { State }
+
+pub data AreaChoice { key id: Text, name: Text }
+pub data Harvest { key slip_id: Int, release_number: Int }
+
+pub data LoggedClosure {
+  key id: Text,
+  area: Text,
+  days: ClosedDays,
+  reason: Text,
+  recorded: Mark,
+  reopened: Mark?,
+  harvests: List<Harvest>,
+}
+
+pub data ClosureLog {
+  today: Date,
+  areas: List<AreaChoice>,
+  closures: List<LoggedClosure>,
+  may_close: Bool,
+}
+
+// The one that begins latest comes first.
+export query all(user: User, db: State, now: Now) -> ClosureLog {
+  clock = FarmClock(db, now)
+  closures = db.closures.all().to_list().map(((id, closure)) => LoggedClosure {
+    id,
+    area: access.area(db, closure.area_id).name,
+    days: closure.days,
+    reason: closure.reason,
+    recorded: Mark(closure.recorded, clock),
+    reopened: closure.reopened.map(signature => Mark(signature, clock)),
+    harvests: harvests_during(db, closure),
+  })
+
+  ClosureLog {
+    today: clock.today,
+    areas: farm.layout(db).map(area => AreaChoice { id: area.id, name: area.name }),
+    closures: closures.sorted_by(closure => closure.days.first).reversed(),
+    may_close: access.may(user, :close_area),
+  }
+}
+
+// A backdated closure leaves completed harvests as they were, but the farm may have to recall them.
+fn harvests_during(db: State, closure: Closure) -> List<Harvest> {
+  var found = List<Harvest>()
+  for row in db.slips.all_by(it => it.day).from(closure.days.first) {
+    slip = row.value()
+    if not closure.days.covers(slip.request.day) { break }
+    release = slip.release else continue
+    if slip.request.area_id == closure.area_id and slip.ending?.outcome is some(:harvested(_)) {
+      found.push(Harvest { slip_id: row.key(), release_number: release.number })
+    }
+  }
+
+  found
+}

@@ -1,0 +1,48 @@
+import test_tabs { css }
+import server/scenarios
+import ../share/days { february, march }
+import ./slips
+import ./test_farm { on_farm }
+
+with scenarios, test_tabs
+
+test "a manager closes an area, and sees what it voids and what was already harvested" {
+  on_farm(farm => {
+    for line_id in [farm.a1, farm.b1] {
+      farm.sam.send(Server.slips.log_harvest(farm.seen(farm.released(line_id, march(1))), 500))
+      for day in [2, 3] { _ = farm.released(line_id, march(day)) }
+    }
+
+    tab = farm.mara.open_tab("/closures")
+    expect tab.is_visible("Every area is open.")
+    tab.type("Growing area", "Mill Cove")
+    tab.type("Reason", "Sewage spill")
+    tab.type("Open again on", "2027-03-03")
+    expect tab.texts(css(".void-warning li")) == ["Release No. 0002: A1, Tue Mar 2"]
+    tab.click("Close area")
+    expect tab.is_visible("The closure is recorded. That voided 1 slip.")
+    expect tab.texts(css(".list p")) == ["Closed from Mon Mar 1 through Tue Mar 2"]
+    expect tab.texts(css(".harvested-then a")) == ["No. 0001"]
+  })
+}
+
+test "a manager ends one closure and calls off another, which the others can only read" {
+  on_farm(farm => {
+    _ = farm.close(farm.cove, february(26), none)
+    _ = farm.close(farm.pond, march(9), march(11))
+    lena = farm.lena.open_tab("/closures")
+    expect lena.texts(css(".list p"))
+      == ["Closed from Tue Mar 9 through Wed Mar 10", "Closed from Fri Feb 26 until further notice"]
+    expect lena.count(css(".list .badge")) == 1 and lena.count(css("main button")) == 0
+
+    tab = farm.mara.open_tab("/closures")
+    for button in ["Reopen Mill Cove: Heavy rain", "Call off Salt Pond: Heavy rain"] {
+      tab.click(button)
+      tab.click("End it")
+    }
+
+    expect tab.is_visible("Every area is open.")
+    expect tab.texts(css(".list p"))
+      == ["Closed from Tue Mar 9, but called off", "Closed from Fri Feb 26 through Sun Feb 28"]
+  })
+}
