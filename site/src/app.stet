@@ -8,6 +8,7 @@ import ./farm_screen
 import ./line_screen
 import ./lines_screen
 import ./people_screen
+import ./request_screen
 import ./reset_screens
 import ./sign_in { SignInForm }
 import ./slip_screen

@@ -34,6 +34,8 @@
   color: light-dark(#861a15, #f8c4bf);
 }
 .booked::after { content: ""; position: absolute; inset: auto 0 0; height: 4px; border-radius: 0 0 4px 4px; background: light-dark(var(--carbon), #a5b1ff) }
+button.day { opacity: 1; box-shadow: none }
+.day[aria-pressed=true] { background: var(--carbon); color: white }
 
 .legend { display: flex; flex-wrap: wrap; gap: .35rem 1.25rem; padding: 0; list-style: none; font-size: .85rem }
 .legend li { display: flex; gap: .4rem; align-items: center; margin: 0 }

@@ -31,6 +31,24 @@ pub view DayStrip(line: LineStatus) {
   </div>
 }
 
+pub view DayPicker(line: LineStatus, edit chosen: Date?) {
+  <div class="strip" role="group" aria-label="Choose a day">
+    for day in line.days {
+      <button
+        type="button"
+        class="day {day.state.name}"
+        class.booked={day.oysters > 0}
+        aria-label={describe(day)}
+        aria-pressed={@chosen == day.day}
+        disabled={day.state is not :clear}
+        on.click={@chosen = day.day}
+      >
+        <DayFace day={day.day}/>
+      </button>
+    }
+  </div>
+}
+
 view DayFace(day: Date) {
   <small>{days.weekday(day).first_bytes(2)}</small>"{day.day}"
 }
