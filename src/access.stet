@@ -21,10 +21,10 @@ pub table Duty        | refusal: Str {
 }
 
 table has_duty(role: Role, duty: Duty) -> Bool {
-  :manager   | :confirm_dates                   => false
-  :manager   | _                                => true
-  :yard_lead | :confirm_dates or :strike_drying => true
-  _          | _                                => false
+  :manager   | :confirm_dates => false
+  :manager   | _              => true
+  :yard_lead | :confirm_dates or :log_for_others or :strike_drying => true
+  _          | _              => false
 }
 
 pub fn may(user: User, duty: Duty) -> Bool { has_duty(roles.with_rank(user.role), duty) }
