@@ -10,7 +10,7 @@ with scenarios
 
 test "a manager adds areas, but not the same one twice" with test_tabs {
   play(() => {
-    tab = signed_in("manager").open_tab("/")
+    tab = signed_in("manager").open_tab("/farm")
     for name in ["Salt Pond", "Mill Cove", "mill cove"] {
       tab.type("New growing area", name)
       tab.click("Add area")
@@ -25,7 +25,7 @@ test "a manager adds lines, renames one and retires another" with test_tabs {
   play(() => {
     manager = signed_in("manager")
     _ = manager.send(Server.farm.add_area("Cove"))
-    tab = manager.open_tab("/")
+    tab = manager.open_tab("/farm")
     for name in ["A10", "A2", "A1"] {
       tab.type("New line in Cove", name)
       tab.click("Add line to Cove")

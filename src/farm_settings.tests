@@ -14,7 +14,7 @@ test "the farm's day changes at its own midnight" {
 test "a manager changes the settings, and is told of each mistake" with scenarios, test_tabs {
   play(() => {
     manager = signed_in("manager")
-    tab = manager.open_tab("/")
+    tab = manager.open_tab("/farm")
     tab.type("Days underwater after drying", "0")
     tab.click("Save settings")
     expect tab.is_visible("Choose from 1 to 90 days.")
@@ -37,7 +37,7 @@ test "a manager is warned of the slips that a longer wait would void" with scena
   on_farm(farm => {
     _ = farm.dry(farm.a1, february(14), february(15))
     for day in [7, 8] { _ = farm.requested(farm.a1, march(day)) }
-    tab = farm.mara.open_tab("/")
+    tab = farm.mara.open_tab("/farm")
     expect tab.count(css(".void-warning")) == 0
     tab.type("Days underwater after drying", "21")
     expect tab.texts(css(".void-warning li")) == ["Slip 1: A1, Sun Mar 7"]

@@ -4,6 +4,7 @@ import site
 import ./layout { Layout }
 import ./account_screen
 import ./closures_screen
+import ./desk_screen
 import ./farm_screen
 import ./line_screen
 import ./lines_screen

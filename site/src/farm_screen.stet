@@ -7,7 +7,7 @@ import ./layout { Shell }
 import ./rename_dialog { RenameDialog }
 import ./settings_form { SettingsForm }
 
-view FarmScreen() at "/" in Shell {
+view FarmScreen() at "/farm" in Shell {
   live areas = await Server.farm.areas()
   live settings = await Server.farm_settings.current()
   live time_zones = await Server.farm_settings.time_zones()

@@ -40,12 +40,13 @@ pub view Shell(children: view()) in Layout {
     <header>
       <a class="brand" href="/"><Icon name={icons.shell}/>"Harvest slips"</a>
       <nav>
+        <a href="/" aria-current={current("")}><Icon name={icons.receipt_text}/>"Slips"</a>
         <a href="/lines" aria-current={current("lines")}><Icon name={icons.waves}/>"Lines"</a>
         <a href="/closures" aria-current={current("closures")}>
           <Icon name={icons.cloud_rain}/>"Closures"
         </a>
         if @me.may_set_up_farm {
-          <a href="/" aria-current={current("")}><Icon name={icons.settings}/>"Farm"</a>
+          <a href="/farm" aria-current={current("farm")}><Icon name={icons.settings}/>"Farm"</a>
           <a href="/people" aria-current={current("people")}><Icon name={icons.users}/>"Crew"</a>
         }
       </nav>

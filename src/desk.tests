@@ -1,0 +1,47 @@
+import test_tabs { BrowserTab, becomes_true, css }
+import server/scenarios { wait }
+import ../share/days { march }
+import ./test_farm { on_farm }
+
+with scenarios, test_tabs
+
+fn slip_ids(tab: BrowserTab, within: Str) -> List<Int> {
+  tab.texts(css("{within} small")).map(text => text.cut(',').0["Slip ".size..].to_int() else never)
+}
+
+test "each slip is in the tray of whoever has it, and each person sees their own work" {
+  on_farm(farm => {
+    (overdue, _expired) = (farm.released(farm.a1, march(1)), farm.requested(farm.a1, march(1)))
+    (later, sooner) = (farm.requested(farm.a1, march(9)), farm.requested(farm.a2, march(2)))
+    lenas = farm.lena.send(Server.slips.request(farm.a1, 70, march(10), ""))
+    confirmed = farm.confirmed(farm.a1, march(2))
+    released = [2, 2, 3].map(day => farm.released(farm.a1, march(day)))
+    landed = farm.released(farm.a2, march(2))
+    wait(24h)
+    farm.sam.send(Server.slips.log_harvest(farm.seen(landed), 400))
+    _ = farm.dry(farm.b1, march(2), none)
+
+    sam = farm.sam.open_tab("/")
+    expect slip_ids(sam, ".tray-with_yard") == [sooner, later, lenas]
+    expect slip_ids(sam, ".tray-with_manager") == [confirmed]
+    expect slip_ids(sam, ".tray-released") == [overdue] + released
+    expect slip_ids(sam, ".finished") == [landed]
+    expect sam.texts(css(".stats dd")) == ["3", "1,000", "2 of 3", "1"]
+    expect sam.texts(css(".tray-with_yard .typed b")) == ["A2", "500", "A1", "500", "A1", "70"]
+    expect sam.texts(css(".tray-with_yard .when")) == ["Today", "Tue Mar 9", "Wed Mar 10"]
+
+    expect slip_ids(farm.lena.open_tab("/"), ".stub:has(.to-do)") == [sooner, later, overdue]
+    expect slip_ids(farm.mara.open_tab("/"), ".stub:has(.to-do)") == [confirmed, overdue]
+  })
+}
+
+test "a skipper hears at once that a release of theirs is void" {
+  on_farm(farm => {
+    _ = farm.released(farm.a1, march(1))
+    tab = farm.sam.open_tab("/")
+    _ = farm.close(farm.cove, march(1), none)
+    expect becomes_true(15s, () => tab.is_visible("Don't use release No. 0001 for A1."))
+    expect tab.texts(css(".stats dd")) == ["0", "0", "1 of 3", "0"]
+    expect farm.lena.open_tab("/").count(css(".alert")) == 0
+  })
+}
