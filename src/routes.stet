@@ -10,6 +10,7 @@ import ./drying_log
 import ./dryings
 import ./farm
 import ./farm_settings
+import ./logbook
 import ./people
 import ./reset
 import ./slips
@@ -33,6 +34,7 @@ pub fn add(edit router: backend.Router) {
   dryings.add_routes(edit router)
   farm.add_routes(edit router)
   farm_settings.add_routes(edit router)
+  logbook.add_routes(edit router)
   people.add_routes(edit router)
   reset.add_routes(edit router)
   slips.add_routes(edit router)

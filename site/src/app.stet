@@ -8,6 +8,7 @@ import ./desk_screen
 import ./farm_screen
 import ./line_screen
 import ./lines_screen
+import ./logbook_screen
 import ./people_screen
 import ./request_screen
 import ./reset_screens

@@ -45,6 +45,9 @@ pub view Shell(children: view()) in Layout {
         <a href="/closures" aria-current={current("closures")}>
           <Icon name={icons.cloud_rain}/>"Closures"
         </a>
+        <a href="/logbook" aria-current={current("logbook")}>
+          <Icon name={icons.book_open}/>"Logbook"
+        </a>
         if @me.may_set_up_farm {
           <a href="/farm" aria-current={current("farm")}><Icon name={icons.settings}/>"Farm"</a>
           <a href="/people" aria-current={current("people")}><Icon name={icons.users}/>"Crew"</a>

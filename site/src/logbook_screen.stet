@@ -1,0 +1,97 @@
+// Every slip, in a table whose search, filter and order are kept in the address.
+import icons { Icon }
+import extra/data_table { DataTable, FilterOption, Query }
+import ../../share/days
+import ../../share/stages { Stage }
+import ../../src/logbook { LogEntry }
+import ./layout { Shell }
+
+fn columns() -> List<data_table.Column> {
+  options = Stage.all.map(stage => FilterOption { value: stage.name, label: stage.label })
+  [
+    data_table.column("id", "Slip"),
+    data_table.column("release", "Release"),
+    data_table.column("day", "Harvest day"),
+    data_table.column("line", "Line"),
+    data_table.column("area", "Area", sortable: false),
+    data_table.column("count", "Count", numeric: true),
+    data_table.column("landed", "Landed", sortable: false, numeric: true),
+    data_table.column("requester", "Requested by", sortable: false),
+    data_table.column("stage", "Status", sortable: false, filter: true, options: options),
+  ]
+}
+
+view LogbookScreen(
+  edit search: Text = "",
+  edit filter: Text = "",
+  edit sort: Text = "",
+  edit page: Int = 1,
+  edit page_size: Int = 25,
+) at "/logbook" in Shell {
+  live query = Query {
+    search: @search,
+    filter: @filter,
+    sort: @sort,
+    page: @page,
+    page_size: @page_size,
+  }
+
+  live found = await Server.logbook.page(Query {
+    search: @search,
+    filter: @filter,
+    sort: @sort,
+    page: @page,
+    page_size: @page_size,
+  })
+
+  live table = data_table.table(
+    @found.rows,
+    entry => "{entry.id}",
+    columns(),
+    @query,
+    default_sort: "-id",
+    server_total: @found.total,
+    is_loading: @found.query != @query,
+    on.query: (@search, @filter, @sort, @page, @page_size) = value.parts(),
+  )
+
+  <title>"Logbook"</title>
+  <header>
+    <hgroup>
+      <h1>"Logbook"</h1><p>"Every slip that was ever written, void ones included."</p>
+    </hgroup>
+    <button
+      on.click={
+        sheet = await Server.logbook.sheet(@query)
+        Files.download(Files.from_bytes("harvest-slips.csv", "text/csv", sheet))
+      }
+    >
+      <Icon name={icons.download}/>"Download CSV"
+    </button>
+  </header>
+  <DataTable table={@table} label="Slips" empty="No slips have been written yet.">
+    view cell(entry, field) { <Cell entry={entry} field={field}/> }
+  </DataTable>
+}
+
+view Cell(entry: LogEntry, field: Text) {
+  match field {
+    "id" => <a class="row-link" href="/slips/{entry.id}">"Slip {entry.id}"</a>
+    "release" => if entry.release is some(number) { {stages.release_label(number)} }
+    "day" => "{days.long(entry.day)}"
+    "line" => "{entry.line}"
+    "area" => "{entry.area}"
+    "count" => "{entry.count.with_commas()}"
+    "landed" => "{entry.landed?.with_commas() else ""}"
+    "requester" => "{entry.requester}"
+    else => <span class="badge {tone(entry.stage)}">{entry.stage.label}</span>
+  }
+}
+
+table tone(stage: Stage) -> Literal {
+  :with_yard or :with_manager or :unlogged => "warning"
+  :released                                => "primary"
+  :harvested                               => "success"
+  :voided or :declined                     => "danger"
+  :expired or :withdrawn                   => ""
+}

@@ -1,0 +1,119 @@
+// Every slip that was ever written, to search or to hand to an inspector.
+import csv
+import fields
+import text_search
+import time { Date }
+import extra/data_table { Query }
+import extra/text_order
+import server/backend { Now, User }
+import ../share/stages { Stage }
+import ./access
+import ./farm_settings { FarmClock }
+import ./shown_slip { ShownSlip }
+import ./slip_record { Slip }
+import ./state { State }
+
+pub data LogEntry {
+  id: Int,
+  release: Int?,
+  day: Date,
+  line: Text,
+  area: Text,
+  count: Int,
+  landed: Int?,
+  requester: Text,
+  stage: Stage,
+}
+
+pub LogEntry is fields.Fields
+
+export query page(
+  _user: User,
+  db: State,
+  now: Now,
+  query: Query,
+) -> data_table.ServerPage<LogEntry> {
+  query.page_of(matching(db, farm_settings.today(db, now), query))
+}
+
+const sheet_headings: List<Text> = [
+  "Slip", "Release", "Harvest day", "Line", "Area", "Requested", "Landed", "Last drying",
+  "Back in the water", "Waiting days", "Crew", "Yard lead", "Manager", "Status", "Stamp", "Note",
+]
+
+// The same slips as CSV, with every page of them.
+export query sheet(_user: User, db: State, now: Now, query: Query) -> Text {
+  clock = FarmClock(db, now)
+  var writer = csv.Writer.for_people(',')
+  writer.write_row(sheet_headings)
+  for entry in matching(db, clock.today, query) {
+    slip = ShownSlip(db, clock, entry.id, access.slip(db, entry.id))
+    writer.write_row(sheet_row(slip, entry.landed))
+  }
+
+  "\u{feff}{writer.take_text()}"  // Without that mark, Excel garbles accented names.
+}
+
+fn sheet_row(slip: ShownSlip, landed: Int?) -> List<Text> {
+  drying = slip.handling.last_drying
+  [
+    "{slip.id}",
+    number_cell(slip.release_number),
+    "{slip.day}",
+    slip.line,
+    slip.area,
+    "{slip.count}",
+    number_cell(landed),
+    day_cell(drying?.lifted),
+    day_cell(drying?.returned),
+    "{slip.handling.waiting_days}",
+    slip.requested.name,
+    slip.confirmed?.name else "",
+    slip.released?.name else "",
+    slip.stage.label,
+    slip.stamp?.detail else "",
+    slip.note,
+  ]
+}
+
+fn number_cell(number: Int?) -> Text { number.map(it => "{it}") else "" }
+fn day_cell(day: Date?) -> Text { day.map(it => "{it}") else "" }
+
+fn matching(db: State, today: Date, query: Query) -> List<LogEntry> {
+  (words, wanted) = (query.search_words(), query.filter_values("stage"))
+  var found = db.slips.all().map(row => entry_for(row.key(), row.value(), today))
+  found.retain(entry => wanted.is_empty() or wanted.has(entry.stage.name))
+  found.retain(entry => words.all(word => text_search.contains(searched_text(entry), word)))
+
+  order = query.order("-id")
+  match order.field {
+    "release" => found.sort_by(entry => entry.release else 0)
+    "day" => found.sort_by(entry => entry.day)
+    "count" => found.sort_by(entry => entry.count)
+    "line" => text_order.sort_by(edit found, entry => entry.line)
+    else => {}  // They're already in the order of their ids.
+  }
+
+  if order.is_descending { found.reverse() }
+  found
+}
+
+fn searched_text(entry: LogEntry) -> Text {
+  release = entry.release.map(number => stages.release_label(number)) else ""
+  "{release} {entry.day} {entry.line} {entry.area} {entry.requester}"
+}
+
+fn entry_for(id: Int, slip: Slip, today: Date) -> LogEntry {
+  request = slip.request
+  LogEntry {
+    id,
+    release: slip.release?.number,
+    day: request.day,
+    line: request.line_name,
+    area: request.area_name,
+    count: request.count,
+    landed: if slip.ending?.outcome is some(:harvested(landed)) { landed } else { none },
+    requester: request.signature.name,
+    stage: shown_slip.stage_of(slip, today),
+  }
+}

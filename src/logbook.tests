@@ -1,0 +1,48 @@
+import test_tabs { css }
+import server/scenarios
+import ../share/days { february, march }
+import ./slips
+import ./test_farm { TestFarm, on_farm }
+
+with scenarios, test_tabs
+
+fn write_three_slips(farm: TestFarm) {
+  _ = farm.dry(farm.a2, february(1), february(2))
+  _ = farm.requested(farm.b1, march(9))
+  farm.sam.send(Server.slips.log_harvest(farm.seen(farm.released(farm.a2, march(1))), 450))
+  _ = farm.lena.send(Server.slips.request(farm.a1, 1200, march(4), "=1+1"))
+  _ = farm.close(farm.pond, march(1), none)
+}
+
+test "the logbook lists every slip, and can be sorted, searched and filtered" {
+  on_farm(farm => {
+    tab = farm.sam.open_tab("/logbook")
+    expect tab.is_visible("No slips have been written yet.")
+    write_three_slips(farm)
+    tab.reload()
+    expect tab.texts(css("tbody .badge")) == ["With the yard lead", "Harvested", "Void"]
+    expect tab.texts(css("tbody tr:nth-child(2) td")) == [
+      "Slip 2", "No. 0001", "Mon Mar 1, 2027", "A2", "Mill Cove", "500", "450", "Sam", "Harvested",
+    ]
+
+    tab.click(css("th button", text: "Harvest day"))
+    expect tab.texts(css(".row-link")) == ["Slip 2", "Slip 3", "Slip 1"]
+    tab.visit("/logbook?search=mill+sam")
+    expect tab.texts(css(".row-link")) == ["Slip 2"]
+    void_only = Query {}.with_filter_value("stage", "voided")
+    expect farm.sam.send(Server.logbook.page(void_only)).rows.map(entry => entry.id) == [1]
+  })
+}
+
+test "the download has the slips that match, with their dates and signatures" {
+  on_farm(farm => {
+    write_three_slips(farm)
+    tab = farm.mara.open_tab("/logbook?search=cove")
+    tab.click("Download CSV")
+    expect tab.downloads()[0].text().lines()[1..] == [
+      // A note that looks like a formula is disarmed, and its row is quoted.
+      `"3","","2027-03-04","A1","Mill Cove","1200","","","","14","Lena","","","With the yard lead","","'=1+1"`,
+      "2,1,2027-03-01,A2,Mill Cove,500,450,2027-02-01,2027-02-02,14,Sam,Lena,Mara,Harvested,450 landed.,",
+    ]
+  })
+}
