@@ -4,6 +4,7 @@ import server/two_worlds
 import ./account { signed_in }
 import ./main { play }
 import ./people { invited }
+import ./sample
 
 // The whole crew works on the same records, so every route is shared. What's left to test is that
 // visitors, people who have left and lower roles are refused. This finds each export by itself.
@@ -24,11 +25,14 @@ test "only a manager can tell what someone's email address is" with scenarios {
       () => manager.post_call(Server.people.invite("Ann", "ann@example.com", :skipper)),
       () => manager.post_call(Server.people.invite("Ann", "amy@example.com", :skipper)),
     )
+
+    // The test can't find this call by itself.
+    for outsider in [bo, anonymous()] { _ = outsider.post_call(Server.sample.load()) }
   })
 }
 
 const only_for_managers = """
-  /_calls/people/* /_calls/farm/* /_calls/farm_settings/*
+  /_calls/people/* /_calls/sample/* /_calls/farm/* /_calls/farm_settings/*
   /_calls/closures/record /_calls/closures/reopen
   """
 

@@ -11,6 +11,7 @@ import ../share/inputs { Name }
 import ../share/roles { Role }
 import ./account
 import ./account_mail
+import ./sample
 import ./state { database, State }
 
 // If the role went to whoever came first, a stranger could take over a new server. If no manager
@@ -32,6 +33,7 @@ pub data Person {
   role: Role,
   is_invited: Bool,
   is_disabled: Bool,
+  is_sample: Bool,
   may_change: Bool,
 }
 
@@ -43,6 +45,7 @@ export query list(staff: Staff) -> List<Person> {
     role: roles.with_rank(member.role),
     is_invited: member.invited,
     is_disabled: member.disabled,
+    is_sample: sample.is_sample_address(member.name),
     may_change: member.id != staff.id,
   })
 }

@@ -13,6 +13,7 @@ import ./farm_settings
 import ./logbook
 import ./people
 import ./reset
+import ./sample
 import ./slips
 import ./state { database }
 import ./whiteboard
@@ -37,6 +38,7 @@ pub fn add(edit router: backend.Router) {
   logbook.add_routes(edit router)
   people.add_routes(edit router)
   reset.add_routes(edit router)
+  sample.add_routes(edit router)
   slips.add_routes(edit router)
   whiteboard.add_routes(edit router)
   backend.add_sign_out(edit router, database)

@@ -3,14 +3,17 @@ import icons { Icon }
 import time { Date }
 import ../../share/days
 import ../../share/stages { Stage }
+import ../../src/account
 import ../../src/desk { DeskSlip }
 import ../../src/whiteboard
+import ./first_steps { FirstSteps }
 import ./layout { Shell }
 import ./slip_stub { SlipStub }
 
 view DeskScreen() at "/" in Shell {
   live current = await Server.desk.current()
   live board = await Server.whiteboard.all()
+  live me = await Server.account.me()
   live lines = @board.areas.flat_map(area => area.lines)
   live today = @current.today
   live going_out = in_stages(@current.slips, [:released])
@@ -21,6 +24,7 @@ view DeskScreen() at "/" in Shell {
     <hgroup><h1>{@current.farm}</h1><p>{days.long(@today)}</p></hgroup>
     <a class="button primary" href="/request"><Icon name={icons.plus}/>"Request a harvest"</a>
   </header>
+  if @lines.is_empty() and @me.may_set_up_farm { <FirstSteps/> }
   for listed in @finished if listed.is_mine { <StoppedRelease listed={listed}/> }
   <dl class="stats">
     <div>

@@ -5,6 +5,7 @@ import widgets/menus
 import widgets/toasts
 import ../../share/roles { Role }
 import ../../src/people { Person }
+import ../../src/sample
 import ./layout { Field, Shell }
 import ./rename_dialog { RenameDialog }
 
@@ -51,12 +52,27 @@ view InviteForm() {
 
 view PersonRow(person: Person) {
   var is_renaming = false
+  var sample_code: Text? = none
 
   <li tabindex="-1">
     <Avatar name={person.name}/>
     <div>{person.name}<small>{person.email}</small></div>
+    if person.is_sample and person.is_invited {
+      if @sample_code is some(code) {
+        <a href="/reset#{code}">"Choose their password"</a>
+      } else {
+        <button
+          class="small"
+          aria-label="Try out {person.name}"
+          on.click={@sample_code = await Server.sample.crew_code(person.id)}
+        >
+          "Try out"
+        </button>
+      }
+    } else if person.is_invited {
+      <span class="badge warning">"Invited"</span>
+    }
     if person.is_disabled { <span class="badge danger">"Disabled"</span> }
-    if person.is_invited { <span class="badge warning">"Invited"</span> }
     <span class="badge">{person.role.title}</span>
     <menus.Menu class="ghost icon" aria-label="Change {person.name}">
       view label() { <Icon name={icons.ellipsis}/> }

@@ -1,0 +1,40 @@
+import test_tabs { css }
+import server/scenarios
+import ./account { signed_in }
+import ./main { play }
+import ./people
+import ./test_farm { refusal }
+
+with scenarios
+
+test "a new manager loads the sample, and signs in as one of its crew" with test_tabs {
+  play(() => {
+    manager = signed_in("manager")
+    tab = manager.open_tab("/")
+    tab.click("Load a sample farm")
+    expect tab.texts(css(".stats dd")) == ["0", "0", "3 of 9", "1"]
+    expect refusal(manager, Server.sample.load())
+      == "The sample can only be loaded before the farm has any areas."
+
+    tab.click("Crew")
+    tab.click("Try out Linh Tran")
+    tab.click("Choose their password")
+    tab.type("Password", "a-password")
+    tab.click("Set password")
+    tab.click("Sign in with it")
+    tab.type("Email", "linh@sample.invalid")
+    tab.type("Password", "a-password")
+    tab.click("Sign in")
+    expect tab.is_visible("Yard lead")
+  })
+}
+
+test "a manager can't get a real person's invitation that way" {
+  play(() => {
+    manager = signed_in("manager")
+    manager.send(Server.people.invite("Lena", "lena@example.com", :yard_lead))
+    for person in manager.send(Server.people.list()) {
+      expect manager.send(Server.sample.crew_code(person.id)) fails e and e.kind is :forbidden
+    }
+  })
+}
