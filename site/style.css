@@ -5,6 +5,7 @@
 :root {
   --font-heading: "Iowan Old Style", Charter, Georgia, "Liberation Serif", serif;
   --font-typed: "Courier Prime", "Courier New", "Liberation Mono", monospace;
+  --font-size: 15px;
   --radius: 6px;
 
   /* Paper is the same in dark mode, so these are fixed. */
@@ -23,14 +24,15 @@ h2 { font-size: 1.3rem }
 /* The frame */
 .account button { height: auto; text-align: start }
 .account small { display: block; font-weight: 400; color: var(--muted-foreground) }
+.list small { white-space: normal; overflow-wrap: anywhere }
 .short-form { max-width: 28rem }
 .with-aside { display: grid; grid-template-columns: minmax(0, 1fr); gap: 2rem; align-items: start }
 @media screen and (width >= 60rem) {
-  .with-aside { grid-template-columns: minmax(0, 1fr) 20rem }
+  .with-aside { grid-template-columns: minmax(0, 1fr) 22rem }
 }
 
 @media (width < 60rem) { .aside-first > :last-child { order: -1 } }
-@media print { .screen-only, .account { display: none } }
+@media print { .screen-only, .shell > header { display: none } }
 
 /* Signing in */
 .doorway { display: grid; place-items: center; min-height: 100dvh; padding: 1rem; background: linear-gradient(#0e3441, #17566b 60%, #3d8291) }
@@ -46,5 +48,6 @@ h2 { font-size: 1.3rem }
 .line-chips { display: flex; flex-wrap: wrap; gap: .5rem }
 .line-chips .retired { text-decoration: line-through; color: var(--muted-foreground) }
 
+/* The list of slips that a form would void */
 .void-warning { padding: .75rem 1rem; border-inline-start: 4px solid var(--destructive); background: light-dark(#fde9e7, #3c1a18); font-size: .9rem }
 .void-warning ul { margin-block: .25rem; padding: 0; list-style: none }

@@ -37,6 +37,6 @@
 button.day { opacity: 1; box-shadow: none }
 .day[aria-pressed=true] { background: var(--carbon); color: white }
 
-.legend { display: flex; flex-wrap: wrap; gap: .35rem 1.25rem; padding: 0; list-style: none; font-size: .85rem }
+.legend { margin-bottom: .75rem; display: flex; flex-wrap: wrap; gap: .35rem 1.25rem; padding: 0; list-style: none; font-size: .85rem }
 .legend li { display: flex; gap: .4rem; align-items: center; margin: 0 }
 .legend .day { width: 1.15rem; height: 1.15rem }

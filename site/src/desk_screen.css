@@ -1,3 +1,4 @@
+.stats { margin-bottom: 1.75rem }
 .trays { display: grid; grid-template-columns: minmax(0, 1fr); gap: 1rem }
 @media (width >= 52rem) { .trays { grid-template-columns: repeat(3, minmax(0, 1fr)) } }
 

@@ -40,7 +40,9 @@ pub view Shell(children: view()) in Layout {
     <header>
       <a class="brand" href="/"><Icon name={icons.shell}/>"Harvest slips"</a>
       <nav>
-        <a href="/" aria-current={current("")}><Icon name={icons.receipt_text}/>"Slips"</a>
+        <a href="/" aria-current={current("") else current("slips") else current("request")}>
+          <Icon name={icons.receipt_text}/>"Slips"
+        </a>
         <a href="/lines" aria-current={current("lines")}><Icon name={icons.waves}/>"Lines"</a>
         <a href="/closures" aria-current={current("closures")}>
           <Icon name={icons.cloud_rain}/>"Closures"

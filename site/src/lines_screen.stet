@@ -13,7 +13,7 @@ view LinesScreen() at "/lines" in Shell {
   <header>
     <hgroup>
       <h1>"Lines"</h1>
-      <p>"Three weeks from {days.short(@board.today)}. Open a line to record a drying."</p>
+      <p>"Today is {days.short(@board.today)}. Open a line to record a drying."</p>
     </hgroup>
   </header>
   if @board.areas.is_empty() { <NoLines/> } else { <Legend/> }

@@ -15,10 +15,10 @@
 /* The perforation where it's torn from the pad. */
 .paper::before { content: ""; position: absolute; inset: 1.4rem 0 auto; border-top: 2px dotted #0004 }
 
-header { display: flex; flex-wrap: wrap; gap: .25rem 1rem; justify-content: space-between; align-items: end }
-h2 { font-size: clamp(1.1rem, 4.5cqi, 1.75rem); font-weight: 700; letter-spacing: .04em; text-transform: uppercase }
+header { display: flex; gap: .75rem; justify-content: space-between; align-items: end }
+h2 { margin: 0; font-size: clamp(1.1rem, 4.5cqi, 1.75rem); font-weight: 700; letter-spacing: .04em; text-transform: uppercase }
 .farm-name { font-size: .8rem; font-weight: 600; letter-spacing: .14em; text-transform: uppercase }
-.serial { display: grid; text-align: end; font-family: var(--font-typed); line-height: 1.2 }
+.serial { flex: none; display: grid; text-align: end; font-family: var(--font-typed); line-height: 1.2 }
 .serial b { font-size: clamp(1.1rem, 4.5cqi, 1.75rem); color: var(--stamp-red) }
 .serial .unnumbered { font-weight: 400 }
 
@@ -52,31 +52,31 @@ dd {
 }
 
 .correction { font: 700 .85rem var(--font-typed); color: var(--carbon) }
-.small-print { padding-top: .6rem; border-top: 3px double; font-size: .8rem; text-align: center }
+.small-print { max-width: none; padding-top: .6rem; border-top: 3px double; font-size: .8rem; text-align: center }
 
+/* It lands across the boxes, but has room of its own, so a void slip can still be read. */
 .stamp {
-  position: absolute;
-  top: 50%;
-  left: 50%;
-  width: min(29rem, 86%);
+  justify-self: center;
+  width: min(34rem, 96%);
+  margin-block: -.8rem;
   padding: .5rem 1rem .6rem;
-  translate: -50% -42%;
-  rotate: -7deg;
+  rotate: -4deg;
   border: 6px double;
   border-radius: 10px;
-  background: color-mix(in srgb, var(--sheet) 88%, transparent);
   color: var(--stamp-red);
   font-weight: 700;
   line-height: 1.3;
   text-align: center;
   overflow-wrap: anywhere;
 }
-.stamp strong { font-size: clamp(1.2rem, 5cqi, 2rem); font-weight: 900; letter-spacing: .08em; text-transform: uppercase }
+.stamp strong { font-size: clamp(1.2rem, 5.5cqi, 2.4rem); font-weight: 900; letter-spacing: .08em; text-transform: uppercase }
 .stamp-with_yard, .stamp-with_manager, .stamp-released, .stamp-unlogged { color: #8a4b00 }
+.stamp-harvested { width: auto; color: #1d6b3c }
 
-/* A completed harvest is a record that people go back to, so its stamp covers nothing. */
-.stamp-harvested, .stamp-unlogged { position: static; justify-self: center; width: auto; translate: none; rotate: -3deg }
-.stamp-harvested { color: #1d6b3c }
+@container (width < 34rem) {
+  dt { letter-spacing: 0 }
+  .autograph { min-height: 1.5rem }
+}
 
 @container (width >= 34rem) {
   .handling { grid-template-columns: repeat(4, 1fr) }

@@ -20,6 +20,7 @@ pub view FilledSlip(farm: Str, slip: ShownSlip) {
       <Entry label="Count" value={slip.count.with_commas()}/>
       <Entry label="Harvest day" value={days.long(slip.day)}/>
     </dl>
+    if slip.stamp is some(stamp) { <RubberStamp stamp={stamp} stage={slip.stage}/> }
     <HandlingEntries handling={slip.handling}/>
     if not slip.note.is_blank() {
       <dl class="entries note"><Entry label="Boat, buyer or note" value={slip.note}/></dl>
@@ -29,11 +30,11 @@ pub view FilledSlip(farm: Str, slip: ShownSlip) {
       <p class="correction">"Changed since the yard lead signed: {newer.describe()}"</p>
     }
     <p class="small-print">{small_print(slip)}</p>
-    if slip.stamp is some(stamp) { <RubberStamp stamp={stamp} stage={slip.stage}/> }
   </Paper>
 }
 
 fn small_print(slip: ShownSlip) -> Text {
+  if slip.stage is :harvested { return "This release has been used. Keep it as the record." }
   if slip.stamp is not none { return "Don't harvest on this slip." }
   if slip.release_number is none { return "Not a release until it has all three signatures." }
   "Good only on {days.long(slip.day)}. Check that it still stands before you cast off."
@@ -46,7 +47,7 @@ pub view Paper(
   release_number: Int? = none,
   children: view(),
 ) {
-  <article class="paper light {tint(stage)}">
+  <div class="paper light {tint(stage)}">
     <header>
       <div>
         <p class="farm-name">{farm}</p>
@@ -64,7 +65,7 @@ pub view Paper(
       </p>
     </header>
     children()
-  </article>
+  </div>
 }
 
 view Entry(label: Str, value: Str) { <div><dt>{label}</dt><dd>{value}</dd></div> }

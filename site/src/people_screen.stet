@@ -21,7 +21,9 @@ view PeopleScreen() at "/people" in Shell {
   </header>
   <div class="with-aside">
     <ul class="list">
-      for person in @everyone { <PersonRow person={person}/> }
+      for person in @everyone.sorted_by(it => (-it.role.rank, it.name[..])) {
+        <PersonRow person={person}/>
+      }
     </ul>
     <InviteForm/>
   </div>
@@ -56,7 +58,7 @@ view PersonRow(person: Person) {
 
   <li tabindex="-1">
     <Avatar name={person.name}/>
-    <div>{person.name}<small>{person.email}</small></div>
+    <div><b>{person.name}</b><small>"{person.role.title} · {person.email}"</small></div>
     if person.is_sample and person.is_invited {
       if @sample_code is some(code) {
         <a href="/reset#{code}">"Choose their password"</a>
@@ -73,7 +75,6 @@ view PersonRow(person: Person) {
       <span class="badge warning">"Invited"</span>
     }
     if person.is_disabled { <span class="badge danger">"Disabled"</span> }
-    <span class="badge">{person.role.title}</span>
     <menus.Menu class="ghost icon" aria-label="Change {person.name}">
       view label() { <Icon name={icons.ellipsis}/> }
       <menus.MenuItem on.click={@is_renaming = true}>"Rename"</menus.MenuItem>

@@ -86,7 +86,7 @@ view RequestForm(board: Whiteboard, first_line_id: Text, count: Int?) {
       <div class="blanks note">
         <div><label>"Boat, buyer or note" <input name="note"/></label></div>
       </div>
-      <Signatures/>
+      <div class="wide-only"><Signatures/></div>
       <button class="primary"><Icon name={icons.pen_line}/>"Sign and send to the yard"</button>
     </Paper>
   </form>

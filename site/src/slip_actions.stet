@@ -12,7 +12,7 @@ pub view SlipActions(slip: ShownSlip, actions: List<SlipAction>) {
   live decision = calls.deciding_on(slip)
 
   <aside class="stack screen-only">
-    <div class="card stack next-step">
+    <div class="card stack">
       if actions.has(:confirm) {
         <h2>"Are the dates right?"</h2>
         <p>{slip.handling.describe()}</p>
