@@ -39,7 +39,8 @@ fn too_early(db: State, request: Request) -> Text? {
     return none
   }
 
-  handling_for(db, request.line_id, request.day).describe()
+  in_the_way = dryings.of_line(db, request.line_id).filter(it => it.rules_out(request.day, wait))
+  waiting.handling(in_the_way, wait).describe()
 }
 
 fn closed(db: State, request: Request) -> Text? {

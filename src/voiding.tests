@@ -108,3 +108,12 @@ test "if a release and a drying race, the slip ends up void either way" {
     expect answers[0].starts_with("This slip is void.") == (farm.slip(id).release_number is none)
   })
 }
+
+test "the stamp names the drying that voided the slip, even if an older one was left open" {
+  on_farm(farm => {
+    id = farm.requested(farm.a1, march(10))
+    expect farm.dry(farm.a1, february(1), none).voided.is_empty()
+    expect farm.dry(farm.a1, february(27), february(28)).voided == [id]
+    expect farm.slip(id).stamp?.detail.ends_with("before Sun Mar 14.") == true
+  })
+}
