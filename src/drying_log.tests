@@ -1,5 +1,5 @@
 import test_tabs { css }
-import server/scenarios
+import server/scenarios { wait }
 import ../share/days { february, march }
 import ./test_farm { on_farm }
 
@@ -51,5 +51,27 @@ test "a yard lead strikes out a drying, and the one before it counts again" {
       == ["Lifted Sat Feb 27, back Sun Feb 28, 2027"]
     expect tab.is_visible("Struck out by Lena, Mar 1, 2027, 4:00 AM")
     expect tab.is_visible("From Sat Mar 6")
+  })
+}
+
+test "the warning still matches the dates after a reload" {
+  on_farm(farm => {
+    _ = farm.requested(farm.a1, march(14))
+    tab = farm.sam.open_tab("/lines/{farm.a1}")
+    tab.type("Cages lifted", "2027-02-20")
+    wait(5s)
+    tab.reload()
+    is_today = tab.value("Cages lifted") == "2027-03-01"
+    expect tab.is_visible("This will void 1 slip") == is_today
+  })
+}
+
+test "a form that's left open overnight suggests the new day for the return" {
+  on_farm(farm => {
+    _ = farm.dry(farm.a1, march(1), none)
+    wait(19h + 58m)
+    tab = farm.sam.open_tab("/lines/{farm.a1}")
+    wait(6m)
+    expect tab.value("Back in the water") == "2027-03-02"
   })
 }

@@ -1,7 +1,7 @@
 import test_tabs { BrowserTab, css }
 import server/scenarios { wait }
 import ../share/days { february, march }
-import ./test_farm { on_farm }
+import ./test_farm { on_farm, refusal }
 
 with scenarios, test_tabs
 
@@ -41,5 +41,22 @@ test "a screen that's left open moves on to the new day, and leaves out a retire
     expect tab.texts(css(".summary .badge")) == ["From Tue Mar 2", "Closed"]
     wait(6m)
     expect tab.texts(css(".summary .badge")) == ["Clear today", "Closed"]
+  })
+}
+
+test "the days that are shown as clear are just the ones that the server accepts" {
+  on_farm(farm => {
+    farm.set_wait(10)
+    _ = farm.dry(farm.a1, february(20), february(26))
+    _ = farm.dry(farm.a1, february(22), february(23))
+    _ = farm.dry(farm.a2, february(1), none)
+    _ = farm.close(farm.cove, march(12), march(14))
+    _ = farm.close(farm.pond, march(20), none)
+    for line in farm.sam.send(Server.whiteboard.all()).areas.flat_map(area => area.lines) {
+      for shown in line.days {
+        answer = refusal(farm.sam, Server.slips.request(line.id, 1, shown.day, ""))
+        expect (answer == "") == (shown.state is :clear)
+      }
+    }
   })
 }
