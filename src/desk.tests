@@ -1,6 +1,6 @@
 import test_tabs { BrowserTab, becomes_true, css }
 import server/scenarios { wait }
-import ../share/days { march }
+import ../share/days { february, march }
 import ./test_farm { on_farm }
 
 with scenarios, test_tabs
@@ -43,5 +43,15 @@ test "a skipper hears at once that a release of theirs is void" {
     expect becomes_true(15s, () => tab.is_visible("Don't use release No. 0001 for A1."))
     expect tab.texts(css(".stats dd")) == ["0", "0", "1 of 3", "0"]
     expect farm.lena.open_tab("/").count(css(".alert")) == 0
+  })
+}
+
+test "a release that's on hold gets the same warning, and isn't counted as going out" {
+  on_farm(farm => {
+    _ = farm.released(farm.a1, march(1))
+    _ = farm.dry(farm.a1, february(1), none)
+    tab = farm.sam.open_tab("/")
+    expect tab.is_visible("Don't use release No. 0001 for A1.") and tab.is_visible("On hold")
+    expect tab.texts(css(".stats dd")) == ["0", "0", "2 of 3", "1"]
   })
 }

@@ -25,7 +25,7 @@ view DeskScreen() at "/" in Shell {
     <a class="button primary" href="/request"><Icon name={icons.plus}/>"Request a harvest"</a>
   </header>
   if @lines.is_empty() and @me.may_set_up_farm { <FirstSteps/> }
-  for listed in @finished if listed.is_mine { <StoppedRelease listed={listed}/> }
+  for listed in @current.slips if listed.is_mine { <StoppedRelease listed={listed}/> }
   <dl class="stats">
     <div>
       <dt>"Waiting for you"</dt><dd>"{@current.slips.count(it => it.to_do is not none)}"</dd>
@@ -63,8 +63,9 @@ fn in_stages(slips: [DeskSlip], wanted: [Stage]) -> List<DeskSlip> {
 // A printed release still looks good on the boat, so its skipper has to hear that it isn't.
 view StoppedRelease(listed: DeskSlip) {
   live slip = listed.slip
+  live is_stopped = @slip.is_held or @slip.stage is :voided | :withdrawn
 
-  if @slip.stage is :voided | :withdrawn and @slip.release_number is some(number) {
+  if @is_stopped and @slip.release_number is some(number) {
     <p class="alert danger">
       <Icon name={icons.octagon_x}/>
       <span>
