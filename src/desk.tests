@@ -26,6 +26,8 @@ test "each slip is in the tray of whoever has it, and each person sees their own
     expect slip_ids(sam, ".tray-with_manager") == [confirmed]
     expect slip_ids(sam, ".tray-released") == [overdue] + released
     expect slip_ids(sam, ".finished") == [landed]
+    expect sam.texts(css(".tray .badge")) == ["3", "1", "4"]
+    expect sam.texts(css(".tray .serial")) == ["No. 0001", "No. 0002", "No. 0003", "No. 0004"]
     expect sam.texts(css(".stats dd")) == ["3", "1,000", "2 of 3", "1"]
     expect sam.texts(css(".tray-with_yard .typed b")) == ["A2", "500", "A1", "500", "A1", "70"]
     expect sam.texts(css(".tray-with_yard .when")) == ["Today", "Tue Mar 9", "Wed Mar 10"]

@@ -35,11 +35,12 @@ test "a manager changes the settings, and is told of each mistake" with scenario
 
 test "a manager is warned of the slips that a longer wait would void" with scenarios, test_tabs {
   on_farm(farm => {
-    _ = farm.dry(farm.a1, february(14), february(15))
     for day in [7, 8] { _ = farm.requested(farm.a1, march(day)) }
+    _ = farm.confirmed(farm.a1, march(6))  // This one keeps its dates from before the drying.
+    _ = farm.dry(farm.a1, february(14), february(15))
     tab = farm.mara.open_tab("/farm")
     expect tab.count(css(".void-warning")) == 0
     tab.type("Days underwater after drying", "21")
-    expect tab.texts(css(".void-warning li")) == ["Slip 1: A1, Sun Mar 7"]
+    expect tab.texts(css(".void-warning li")) == ["Slip 1: A1, Sun Mar 7", "Slip 3: A1, Sat Mar 6"]
   })
 }

@@ -8,7 +8,7 @@ with scenarios, test_tabs
 
 fn write_three_slips(farm: TestFarm) {
   _ = farm.dry(farm.a2, february(1), february(2))
-  _ = farm.requested(farm.b1, march(9))
+  _ = farm.sam.send(Server.slips.request(farm.b1, 9000, march(9), ""))
   farm.sam.send(Server.slips.log_harvest(farm.seen(farm.released(farm.a2, march(1))), 450))
   _ = farm.lena.send(Server.slips.request(farm.a1, 1200, march(4), "=1+1"))
   _ = farm.close(farm.pond, march(1), none)
@@ -27,6 +27,11 @@ test "the logbook lists every slip, and can be sorted, searched and filtered" {
 
     tab.click(css("th button", text: "Harvest day"))
     expect tab.texts(css(".row-link")) == ["Slip 2", "Slip 3", "Slip 1"]
+    for (order, first) in [("line", "Slip 3"), ("-release", "Slip 2"), ("-count", "Slip 1")] {
+      tab.visit("/logbook?sort={order}")
+      expect tab.texts(css(".row-link"))[0] == first
+    }
+
     tab.visit("/logbook?search=mill+sam")
     expect tab.texts(css(".row-link")) == ["Slip 2"]
     void_only = Query {}.with_filter_value("stage", "voided")
