@@ -79,7 +79,7 @@ dd {
 }
 
 @container (width >= 34rem) {
-  .handling { grid-template-columns: repeat(4, 1fr) }
+  .handling { grid-template-columns: 1fr 1.1fr .9fr 1.2fr }
   .signatures { grid-template-columns: repeat(3, 1fr) }
 }
 
