@@ -8,7 +8,7 @@ import ./safety
 import ./slip_record { Request }
 import ./state { State }
 
-// The line's handling dates for a harvest on `day`, which no later drying changes.
+// The line's handling dates for a harvest on `day`. A lift after that day has no bearing on it.
 pub fn handling_for(db: State, line_id: Str, day: Date) -> Handling {
   begun = dryings.of_line(db, line_id).filter(drying => drying.lifted <= day)
   waiting.handling(begun, db.settings.waiting_days)
