@@ -1,5 +1,8 @@
 // The rules about a slip's day, which `State.rules` applies to every change. They read the tables
 // for themselves, and not through obstacles.stet, so that a mistake there can't hide here too.
+import time { Date }
+import tzdata
+import server/saved_state { Tx }
 import ./safety
 import ./slip_record { Request }
 import ./state { State }
@@ -11,6 +14,34 @@ pub fn slips_advance_on_clear_days(before: State, after: State) -> Bool {
     is_stopped = slip.ending is some(ending) and ending.outcome is not :harvested(_)
     is_stopped or not (is_ruled_out(after, slip.request) or is_held(after, slip.request))
   })
+}
+
+// That goes for the request and for declining too.
+pub fn signatures_come_in_time(before: State, after: State, tx: Tx) -> Bool {
+  after.slips.all_changes(before.slips, (_, old_row, new_row) => {
+    slip = new_row else return true
+    is_signed = old_row is none
+      or slip.yard_signature != old_row?.yard_signature
+      or slip.release != old_row?.release
+      or slip.ending?.outcome is some(:declined(_))
+    not is_signed or (farm_day(before, tx.now) is some(today) and today <= slip.request.day)
+  })
+}
+
+// A harvested slip can't be voided, so one that was logged early would escape every later drying
+// and closure.
+pub fn harvests_wait_for_their_day(before: State, after: State, tx: Tx) -> Bool {
+  after.slips.all_changes(before.slips, (_, _, new_row) => {
+    slip = new_row else return true
+    slip.ending?.outcome is not some(:harvested(_))
+      or (farm_day(before, tx.now) is some(today) and slip.request.day <= today)
+  })
+}
+
+// The rules work this out for themselves, so they'd catch a mutation that went by the day in UTC.
+// It loads the time zone, so only call it for a row that needs it.
+pub fn farm_day(db: State, now: Moment) -> Date? {
+  tzdata.load(db.settings.time_zone)?.to_local(now).date
 }
 
 pub fn voids_have_cause(before: State, after: State) -> Bool {

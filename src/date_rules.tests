@@ -53,3 +53,29 @@ test "only a slip that's ruled out is voided" {
   before = with_trouble(with_slip(slip), trouble)
   expect broken_by("sam", before, db => put_slip(edit db, 1, voided)) == expected
 }
+
+test "nobody signs a slip once its day has passed" {
+  day = each(13, 14, 15)
+  expected = if day == 13 { "nobody signs a slip once its day has passed" } else { "" }
+  requested = requested_slip("sam", march(day))
+  confirmed = confirmed_by("lena", requested)
+  for (user_id, before, slip) in [
+    ("sam", State {}, requested),
+    ("lena", with_slip(requested), confirmed),
+    ("mara", with_slip(confirmed), released_by("mara", confirmed)),
+    ("mara", with_slip(confirmed), ended_by("mara", confirmed, :declined("Too small"))),
+  ] {
+    expect broken_by(user_id, before, db => put_slip(edit db, 1, slip)) == expected
+  }
+
+  withdrawn = ended_by("sam", requested, :withdrawn)
+  expect broken_by("sam", with_slip(requested), db => put_slip(edit db, 1, withdrawn)) == ""
+}
+
+test "a harvest isn't logged before its day" {
+  day = each(13, 14, 15)
+  expected = if day == 15 { "a harvest isn't logged before its day" } else { "" }
+  released = released_by("mara", confirmed_by("lena", requested_slip("sam", march(day))))
+  harvested = ended_by("sam", released, :harvested(500))
+  expect broken_by("sam", with_slip(released), db => put_slip(edit db, 1, harvested)) == expected
+}

@@ -68,6 +68,27 @@ pub fn harvests_are_released(before: State, after: State) -> Bool {
   })
 }
 
+// Anyone's drying can void a slip, so date_rules.stet says when that's allowed.
+pub fn endings_are_permitted(before: State, after: State, tx: Tx) -> Bool {
+  role = roles.with_rank(tx.role)
+  after.slips.all_changes(before.slips, (_, old_row, new_row) => {
+    ending = new_row?.ending else return true
+    was = old_row else return false
+    is_own = was.request.signature.user_id == tx.user_id
+    match ending.outcome {
+      :harvested(_) => is_own or role is :yard_lead | :manager
+      :withdrawn => is_own or role is :manager
+      :declined(_) => not is_own and is_turn_of(tx.user_id, role, was)
+      :voided(_, _) => true
+    }
+  })
+}
+
+fn is_turn_of(user_id: Str, role: Role, slip: Slip) -> Bool {
+  lead = slip.yard_signature else return role is :yard_lead
+  slip.release is none and role is :manager and lead.user_id != user_id
+}
+
 // A new release takes the next number, and the count goes up by one for each. So one change can't
 // give two slips the same number.
 pub fn releases_are_numbered(before: State, after: State) -> Bool {

@@ -1,4 +1,5 @@
 import ../share/days { march }
+import ./slip_record { Outcome }
 import ./state {
   broken_by, confirmed_by, ended_by, put_slip, released_by, requested_slip, with_slip,
 }
@@ -78,4 +79,36 @@ test "a harvest needs a release for that many" {
   rule = "a harvest needs a release for that many"
   expect broken_by_edit("sam", confirmed(), ended_by("sam", confirmed(), :harvested(500))) == rule
   expect broken_by_edit("sam", released(), ended_by("sam", released(), :harvested(501))) == rule
+}
+
+// Whoever of the crew can end this slip that way without breaking a rule.
+fn who_may_end(slip: Slip, outcome: Outcome) -> List<Text> {
+  rule = "only the right person declines, withdraws or logs a harvest"
+  var allowed = List<Text>()
+  for user_id in ["sam", "sue", "lena", "leo", "mara", "max"] {
+    broken = broken_by_edit(user_id, slip, ended_by(user_id, slip, outcome))
+    if broken == "" { allowed.push(user_id) } else { expect broken == rule }
+  }
+
+  allowed
+}
+
+test "a slip is declined by whoever could sign it next" {
+  declined = Outcome.declined("Too small")
+  (lenas, maras) = (requested_slip("lena", march(14)), requested_slip("mara", march(14)))
+  expect who_may_end(requested(), declined) == ["lena", "leo"]
+  expect who_may_end(lenas, declined) == ["leo"]
+  expect who_may_end(confirmed(), declined) == ["mara", "max"]
+  expect who_may_end(confirmed_by("lena", maras), declined) == ["max"]
+  expect who_may_end(confirmed_by("mara", requested()), declined) == ["max"]
+  expect who_may_end(released(), declined).is_empty()
+}
+
+test "a slip is withdrawn by whoever requested it, or a manager" {
+  expect who_may_end(each(requested(), confirmed(), released()), :withdrawn)
+    == ["sam", "mara", "max"]
+}
+
+test "a harvest is logged by whoever requested it, a yard lead or a manager" {
+  expect who_may_end(released(), :harvested(500)) == ["sam", "lena", "leo", "mara", "max"]
 }

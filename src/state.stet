@@ -120,6 +120,12 @@ pub State is saved_state.Stored {
     )
     proved require harvests
 
+    enders = tx.keeps_rule(
+      "only the right person declines, withdraws or logs a harvest",
+      slip_rules.endings_are_permitted(before, after, tx),
+    )
+    proved require enders
+
     numbering = tx.keeps_rule(
       "releases are numbered in order",
       slip_rules.releases_are_numbered(before, after),
@@ -131,6 +137,18 @@ pub State is saved_state.Stored {
       date_rules.slips_advance_on_clear_days(before, after),
     )
     proved require clear_days
+
+    in_time = tx.keeps_rule(
+      "nobody signs a slip once its day has passed",
+      date_rules.signatures_come_in_time(before, after, tx),
+    )
+    proved require in_time
+
+    not_early = tx.keeps_rule(
+      "a harvest isn't logged before its day",
+      date_rules.harvests_wait_for_their_day(before, after, tx),
+    )
+    proved require not_early
 
     no_others = tx.keeps_rule(
       "only a slip that's ruled out is voided",

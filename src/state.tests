@@ -12,16 +12,19 @@ table role_of(user_id: Str) -> Role {
   else            => :skipper
 }
 
+// Each edit is made late on March 14 at the farm, when it's already March 15 in UTC.
+fn now() -> Moment { time.parse("2027-03-14T23:30:00-04:00") else panic("that isn't a time") }
+
 // Returns the name of the rule that `user_id` would break by this edit, or "" if it's allowed.
 pub fn broken_by(user_id: Str, before: State, make_edit: fn(edit State)) -> Text {
-  var after = copy before, tx = saved_state.fake_tx(user_id, Moment.epoch(), role_of(user_id).rank)
+  var after = copy before, tx = saved_state.fake_tx(user_id, now(), role_of(user_id).rank)
   make_edit(edit after)
   saved_state.run_rules(before, after, edit tx)
   if tx.broken_rule is some(rule) { "{rule.text()}" } else { "" }
 }
 
 pub fn signed(user_id: Str) -> Signature {
-  Signature { user_id, name: user_id, at: Moment.epoch() }
+  Signature { user_id, name: user_id, at: now() }
 }
 
 pub fn drying_of(line_id: Str, lifted: Date, returned: Date?) -> Drying {
