@@ -1,5 +1,6 @@
-import server/scenarios
+import server/scenarios { wait }
 import ../share/days { february, march }
+import ./closure_log
 import ./test_farm { on_farm, refusal }
 
 with scenarios
@@ -25,5 +26,15 @@ test "a closure needs at least one day, and a likely year" {
     far_off = Date { year: each(27, 9999), month: 3, day: 1 }
     expect refusal(farm.mara, Server.closures.record(farm.cove, "Rain", far_off, none))
       == "That's more than a year from today. Check the year."
+  })
+}
+
+test "an area that's reopened late in the evening is open from that day, and no earlier" {
+  on_farm(farm => {
+    id = farm.close(farm.cove, february(27), none).id
+    wait(19h)  // It's 11 at night in New York, and March 2 in UTC.
+    farm.mara.send(Server.closures.reopen(id))
+    expect farm.sam.send(Server.closure_log.all()).closures.map(closure => closure.days)
+      == [ClosedDays { first: february(27), reopens: march(1) }]
   })
 }

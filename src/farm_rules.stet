@@ -1,7 +1,9 @@
 // The rules about the farm's own records, which `State.rules` applies to every change.
+import time { Date }
 import server/saved_state { Tx }
 import ../share/roles
-import ./records { Drying, Signature }
+import ./date_rules
+import ./records { Closure, Drying, Signature }
 import ./state { State }
 
 pub fn only_managers_set_up(before: State, after: State, tx: Tx) -> Bool {
@@ -39,4 +41,29 @@ pub fn managers_keep_closures(before: State, after: State, tx: Tx) -> Bool {
   after.closures.all_changes(before.closures, (_, _, new_row) => {
     new_row is not none and roles.with_rank(tx.role) is :manager
   })
+}
+
+// Only a closure's end can move, and never so that a day before today reads differently.
+pub fn closures_keep_their_past(before: State, after: State, tx: Tx) -> Bool {
+  after.closures.all_changes(before.closures, (_, old_row, new_row) => {
+    was = old_row else return true
+    closure = new_row else return false
+    today = date_rules.farm_day(before, tx.now) else return false
+    keeps_past(was, closure, today)
+  })
+}
+
+fn keeps_past(was: Closure, closure: Closure, today: Date) -> Bool {
+  claim if result {
+    every day: Date {
+      day >= today or closure.days.covers(day) == was.days.covers(day)
+    }
+  }
+
+  (old_end, new_end) = (was.days.reopens, closure.days.reopens)
+  closure.area_id == was.area_id
+    and closure.days.first == was.days.first
+    and closure.reason == was.reason
+    and closure.recorded == was.recorded
+    and (new_end == old_end or ((old_end else today) >= today and (new_end else today) >= today))
 }

@@ -43,8 +43,49 @@ test "only a manager closes or reopens an area, and no closure is erased" {
   rule = "only a manager closes or reopens an area, and no closure is erased"
   var closed = State {}
   closed.closures.put("rain", closure_of("cove", march(1), none))
-  (id, ended) = (each("rain", "another"), closure_of("cove", march(1), march(2)))
+  (id, ended) = (each("rain", "another"), closure_of("cove", march(1), march(14)))
   expect broken_by("mara", closed, db => db.closures.put(id, ended)) == ""
   expect broken_by(each("sam", "lena"), closed, db => db.closures.put(id, ended)) == rule
   expect broken_by("mara", closed, db => db.closures.remove("rain")) == rule
+}
+
+const closure_rule = "a closure is never rewritten, and keeps the days that have passed"
+
+fn broken_by_rewriting(was: Closure, closure: Closure) -> Text {
+  var before = State {}
+  before.closures.put("rain", was)
+  broken_by("mara", before, db => db.closures.put("rain", closure))
+}
+
+test "not even a manager can rewrite a closure" {
+  was = closure_of("cove", march(each(10, 20)), none)
+  var closure = copy was
+  match each(0..5) {
+    0 => closure.area_id = "pond"
+    1 => closure.days.first = march(9)
+    2 => closure.days.first = march(21)
+    3 => closure.reason = "Nothing much"
+    else => closure.recorded = signed("max")
+  }
+
+  expect broken_by_rewriting(was, closure) == closure_rule
+}
+
+// This moves the end of a closure that began on March 10. Today is March 14.
+fn broken_by_moving(old_end: Int?, new_end: Int?) -> Text {
+  broken_by_rewriting(
+    closure_of("cove", march(10), old_end.map(march)),
+    closure_of("cove", march(10), new_end.map(march)),
+  )
+}
+
+test broken_by_moving {
+  none, 14 => ""
+  20, 14   => ""
+  14, none => ""
+  none, 13 => closure_rule
+  20, 10   => closure_rule
+  13, 12   => closure_rule
+  13, 14   => closure_rule
+  13, none => closure_rule
 }

@@ -84,6 +84,12 @@ pub State is saved_state.Stored {
     )
     proved require closing
 
+    closure_log = tx.keeps_rule(
+      "a closure is never rewritten, and keeps the days that have passed",
+      farm_rules.closures_keep_their_past(before, after, tx),
+    )
+    proved require closure_log
+
     genuine = tx.keeps_rule(
       "everyone signs in their own name and role",
       slip_rules.signatures_are_genuine(before, after, tx),
