@@ -29,6 +29,11 @@ pub fn Handling.is_up(self) -> Bool { @last_drying is some(drying) and drying.re
 
 // This is none if the line has never been dried, or is still up.
 pub fn Handling.eligible_day(self) -> Date? {
+  claim (result is none) == (@last_drying?.returned is none)
+  claim if result is some(day) and @last_drying?.returned is some(back) {
+    time.days_between(back, day) == @waiting_days
+  }
+
   drying = try @last_drying
   days.after(try drying.returned, @waiting_days)
 }

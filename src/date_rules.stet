@@ -3,9 +3,12 @@
 import time { Date }
 import tzdata
 import server/saved_state { Tx }
+import ../share/waiting { Handling }
+import ./dryings
 import ./safety
 import ./slip_record { Request }
 import ./state { State }
+import ./true_dates
 
 // An unused slip only changes when it's requested, signed or harvested.
 pub fn slips_advance_on_clear_days(before: State, after: State) -> Bool {
@@ -14,6 +17,26 @@ pub fn slips_advance_on_clear_days(before: State, after: State) -> Bool {
     is_stopped = slip.ending is some(ending) and ending.outcome is not :harvested(_)
     is_stopped or not (is_ruled_out(after, slip.request) or is_held(after, slip.request))
   })
+}
+
+// The dates are written on a slip when it's requested, and again when the yard lead signs for them.
+pub fn slips_get_latest_dates(before: State, after: State) -> Bool {
+  after.slips.all_changes(before.slips, (_, old_row, new_row) => {
+    slip = new_row else return true
+    is_same = slip.handling == old_row?.handling and slip.yard_signature == old_row?.yard_signature
+    is_same or has_latest_dates(after, slip.request, slip.handling)
+  })
+}
+
+fn has_latest_dates(db: State, request: Request, handling: Handling) -> Bool {
+  claim result == true_dates.are_latest(db, request.line_id, request.day, handling)
+
+  if handling.waiting_days != db.settings.waiting_days { return false }
+  logged = dryings.of_line(db, request.line_id)
+  last = handling.last_drying else return logged.all(it => it.lifted > request.day)
+  if not logged.has(last) or last.lifted > request.day { return false }
+  end = last.returned else return true
+  logged.all(it => it.lifted > request.day or (it.returned is some(back) and back <= end))
 }
 
 // That goes for the request and for declining too.

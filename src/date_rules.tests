@@ -1,7 +1,11 @@
 import ../share/days { february, march }
+import ../share/inputs { WaitingDays }
+import ../share/waiting { DryingDates }
+import ./records { Drying }
+import ./slip_record { Slip }
 import ./state {
   broken_by, closure_of, confirmed_by, drying_of, ended_by, put_slip, released_by, requested_slip,
-  with_slip,
+  signed, with_slip,
 }
 
 type Trouble = waiting | still_up | closed
@@ -78,4 +82,40 @@ test "a harvest isn't logged before its day" {
   released = released_by("mara", confirmed_by("lena", requested_slip("sam", march(day))))
   harvested = ended_by("sam", released, :harvested(500))
   expect broken_by("sam", with_slip(released), db => put_slip(edit db, 1, harvested)) == expected
+}
+
+// A1's last drying for a harvest on March 14 is the one that ended on February 20.
+fn with_dryings(take db: State) -> State {
+  struck_out = Drying { ..drying_of("a1", february(22), february(23)), struck_out: signed("lena") }
+  db.dryings.put("last", drying_of("a1", february(10), february(20)))
+  db.dryings.put("inside it", drying_of("a1", february(15), february(16)))
+  db.dryings.put("a mistake", struck_out)
+  db.dryings.put("another line", drying_of("a2", february(24), february(25)))
+  db.dryings.put("after the harvest", drying_of("a1", march(15), none))
+  db
+}
+
+fn dried(lifted: Date, returned: Date?, waiting_days: WaitingDays = 14) -> Handling {
+  Handling { last_drying: DryingDates { lifted, returned }, waiting_days }
+}
+
+test "a slip is requested and confirmed with its line's latest dates" {
+  (blank, latest) = (requested_slip("sam", march(14)), dried(february(10), february(20)))
+  handling = each(
+    latest,
+    blank.handling,
+    dried(february(10), february(20), waiting_days: 7),
+    dried(february(11), february(20)),
+    dried(february(15), february(16)),
+    dried(february(22), february(23)),
+    dried(february(24), february(25)),
+    dried(march(15), none),
+  )
+  rule = "a slip is requested and confirmed with its line's latest dates"
+  expected = if handling == latest { "" } else { rule }
+  slip = Slip { ..blank, handling }
+  expect broken_by("sam", with_dryings(State {}), db => put_slip(edit db, 1, slip)) == expected
+  before = with_dryings(with_slip(blank))
+  expect broken_by("lena", before, db => put_slip(edit db, 1, confirmed_by("lena", slip)))
+    == expected
 }

@@ -9,14 +9,25 @@ import ./account
 import ./farm_settings
 import ./records { Drying }
 import ./state { State }
+import ./true_dates
 import ./voiding { Recorded }
 
 const max_days_back = 366
 
 // The line's dryings that count, which are those that haven't been struck out.
 pub fn of_line(db: State, line_id: Str) -> List<DryingDates> {
+  claim every dates: DryingDates {
+    result.has(dates) == true_dates.is_logged(db, line_id, dates)
+  }
+
   logged = db.dryings.all_with_key(it => it.line, line_id).values()
-  logged.filter(drying => drying.struck_out is none).map(drying => drying.dates)
+  counted = logged.filter(drying => drying.struck_out is none)
+  prove every drying in logged {
+    any id: Text { db.dryings.row(id) == drying and drying.line_id == line_id }
+  }
+
+  prove every drying in counted { true_dates.is_logged(db, line_id, drying.dates) }
+  counted.map(drying => drying.dates)
 }
 
 // `returned` is none if the cages are still up.

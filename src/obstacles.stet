@@ -7,9 +7,12 @@ import ./dryings
 import ./safety
 import ./slip_record { Request }
 import ./state { State }
+import ./true_dates
 
 // The line's handling dates for a harvest on `day`. A lift after that day has no bearing on it.
 pub fn handling_for(db: State, line_id: Str, day: Date) -> Handling {
+  claim true_dates.are_latest(db, line_id, day, result)
+
   begun = dryings.of_line(db, line_id).filter(drying => drying.lifted <= day)
   waiting.handling(begun, db.settings.waiting_days)
 }

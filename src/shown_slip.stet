@@ -8,6 +8,7 @@ import ./obstacles
 import ./records { Signature }
 import ./slip_record { Outcome, Slip, VoidCause }
 import ./state { State }
+import ./true_dates
 
 // A signature, with its time by the farm's clock.
 pub data Mark { name: Text, when: Text }
@@ -40,6 +41,22 @@ pub data ShownSlip {
 }
 
 pub fn ShownSlip.new(db: State, clock: FarmClock, id: Int, slip: Slip) -> ShownSlip {
+  // An unused slip always shows the latest dates, if only as a correction to those that were
+  // signed.
+  claim if slip.ending is none {
+    true_dates.are_latest(
+      db,
+      slip.request.line_id,
+      slip.request.day,
+      result.newer_handling else result.handling,
+    )
+  }
+
+  claim if slip.yard_signature is none { result.newer_handling is none }
+  claim if slip.yard_signature is not none or slip.ending is not none {
+    result.handling == slip.handling
+  }
+
   request = slip.request
   stage = stage_of(slip, clock.today)
   is_open = slip.is_unused() and stage is not :expired

@@ -95,6 +95,9 @@ fn check_day(day: Date, today: Date) {
 
 // The yard lead signs for the handling dates, which the slip keeps from then on.
 export mutation confirm(user: User, edit db: State, edit tx: Tx, seen: Seen<ShownSlip>) {
+  // They're the dates that were on the yard lead's screen.
+  claim if succeeds { db.slips.row(seen.value.id)?.handling == seen.value.handling }
+
   var slip = slip_to(:confirm, db, user, tx.now, seen)
   slip.handling = obstacles.handling_for(db, slip.request.line_id, slip.request.day)
   slip.yard_signature = account.signature(db, user, tx.now)

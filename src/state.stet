@@ -144,6 +144,12 @@ pub State is saved_state.Stored {
     )
     proved require clear_days
 
+    latest_dates = tx.keeps_rule(
+      "a slip is requested and confirmed with its line's latest dates",
+      date_rules.slips_get_latest_dates(before, after),
+    )
+    proved require latest_dates
+
     in_time = tx.keeps_rule(
       "nobody signs a slip once its day has passed",
       date_rules.signatures_come_in_time(before, after, tx),

@@ -13,7 +13,9 @@ table role_of(user_id: Str) -> Role {
 }
 
 // Each edit is made late on March 14 at the farm, when it's already March 15 in UTC.
-fn now() -> Moment { time.parse("2027-03-14T23:30:00-04:00") else panic("that isn't a time") }
+fn now() -> Moment {
+  time.parse("2027-03-14T23:30:00-04:00") else panic("that isn't a time")
+}
 
 // Returns the name of the rule that `user_id` would break by this edit, or "" if it's allowed.
 pub fn broken_by(user_id: Str, before: State, make_edit: fn(edit State)) -> Text {
@@ -23,9 +25,7 @@ pub fn broken_by(user_id: Str, before: State, make_edit: fn(edit State)) -> Text
   if tx.broken_rule is some(rule) { "{rule.text()}" } else { "" }
 }
 
-pub fn signed(user_id: Str) -> Signature {
-  Signature { user_id, name: user_id, at: now() }
-}
+pub fn signed(user_id: Str) -> Signature { Signature { user_id, name: user_id, at: now() } }
 
 pub fn drying_of(line_id: Str, lifted: Date, returned: Date?) -> Drying {
   Drying { line_id, dates: DryingDates { lifted, returned }, recorded: signed("sam") }

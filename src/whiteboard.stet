@@ -12,6 +12,7 @@ import ./farm
 import ./farm_settings
 import ./slips
 import ./state { State }
+import ./true_dates
 
 const days_shown = 21
 
@@ -63,6 +64,11 @@ pub fn booked_from(db: State, today: Date) -> Booked {
 }
 
 pub fn line_status(db: State, id: Text, today: Date, booked: Booked) -> LineStatus {
+  // A blank slip is filled in from these dates.
+  claim if succeeds {
+    true_dates.are_latest(db, id, Date { year: 9999, month: 12, day: 31 }, result.handling)
+  }
+
   line = access.line(db, id)
   calendar = Calendar {
     dryings: dryings.of_line(db, id),
