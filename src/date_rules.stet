@@ -9,6 +9,7 @@ import ./safety
 import ./slip_record { Request }
 import ./state { State }
 import ./true_dates
+import ./true_stamps
 
 // An unused slip only changes when it's requested, signed or harvested.
 pub fn slips_advance_on_clear_days(before: State, after: State) -> Bool {
@@ -72,6 +73,38 @@ pub fn voids_have_cause(before: State, after: State) -> Bool {
     slip = new_row else return true
     slip.ending?.outcome is not some(:voided(_, _)) or is_ruled_out(after, slip.request)
   })
+}
+
+// The stamp's headline is what this change did, and its words describe a drying or a closure that
+// rules the day out. None did before, so that's the one that voided the slip.
+pub fn stamps_are_true(before: State, after: State) -> Bool {
+  (old_wait, wait) = (before.settings.waiting_days, after.settings.waiting_days)
+  after.slips.all_changes(before.slips, (_, _, new_row) => {
+    slip = new_row else return true
+    some(:voided(cause, reason)) = slip.ending?.outcome else return true
+    not is_ruled_out(before, slip.request) and match cause {
+      :drying => wait == old_wait and names_drying(after, slip.request, reason)
+      :longer_wait => wait > old_wait and names_drying(after, slip.request, reason)
+      :closure => names_closure(after, slip.request, reason)
+    }
+  })
+}
+
+fn names_drying(db: State, request: Request, reason: Str) -> Bool {
+  claim result == true_stamps.names_drying(db, request, reason)
+
+  waiting_days = db.settings.waiting_days
+  dryings.of_line(db, request.line_id).any(dates => {
+    dates.rules_out(request.day, waiting_days)
+      and reason == (Handling { last_drying: dates, waiting_days }).describe()
+  })
+}
+
+fn names_closure(db: State, request: Request, reason: Str) -> Bool {
+  claim result == true_stamps.names_closure(db, request, reason)
+
+  closures = db.closures.all_with_key(it => it.area, request.area_id).values()
+  closures.any(it => it.days.covers(request.day) and reason == it.describe(request.area_name))
 }
 
 pub fn none_is_left_ruled_out(before: State, after: State) -> Bool {

@@ -2,7 +2,7 @@ import ../share/days { february, march }
 import ../share/inputs { WaitingDays }
 import ../share/waiting { DryingDates }
 import ./records { Drying }
-import ./slip_record { Slip }
+import ./slip_record { Slip, VoidCause }
 import ./state {
   broken_by, closure_of, confirmed_by, drying_of, ended_by, put_slip, released_by, requested_slip,
   signed, with_slip,
@@ -50,12 +50,50 @@ test "every unused slip that's ruled out is voided" {
   expect broken_by("mara", before, db => { db.settings.waiting_days = 15 }) == rule
 }
 
-test "only a slip that's ruled out is voided" {
-  (slip, trouble) = (requested_slip("sam", march(14)), each(Trouble.waiting, :still_up, :closed))
-  voided = ended_by("sam", slip, :voided(:drying, "Dried."))
-  expected = if trouble is :still_up { "only a slip that's ruled out is voided" } else { "" }
+// Mara records `trouble`, and stamps a slip for March 14 in the same change.
+fn broken_by_voiding(trouble: Trouble, cause: VoidCause, reason: Text) -> Text {
+  slip = requested_slip("sam", march(14))
+  broken_by("mara", with_slip(slip), db => {
+    db = with_trouble(copy db, trouble)
+    put_slip(edit db, 1, ended_by("mara", slip, :voided(cause, reason)))
+  })
+}
+
+const dried_words: Text = "The cages went back in the water on Mon Mar 1. The 14-day wait allows no harvest before Mon Mar 15."
+const closed_words: Text = "Mill Cove is closed on Sun Mar 14: Rain"
+const stamp_rule = "a void is stamped with what caused it"
+
+test broken_by_voiding {
+  :waiting, :drying, dried_words                                 => ""
+  :closed, :closure, closed_words                                => ""
+  :still_up, :drying, dried_words                                => "only a slip that's ruled out is voided"
+  :waiting, :closure, dried_words                                => stamp_rule
+  :waiting, :longer_wait, dried_words                            => stamp_rule
+  :waiting, :drying, closed_words                                => stamp_rule
+  :waiting, :drying, dried_words.replace("Mar 15", "Mar 16")     => stamp_rule
+  :closed, :drying, closed_words                                 => stamp_rule
+  :closed, :closure, "Mill Cove is closed on Sun Mar 14: Sewage" => stamp_rule
+}
+
+test "a void isn't blamed on a change that didn't cause it" {
+  (trouble, cause, reason) = each(
+    (Trouble.waiting, VoidCause.drying, dried_words),
+    (Trouble.closed, VoidCause.closure, closed_words),
+  )
+  slip = requested_slip("sam", march(14))
+  voided = ended_by("sam", slip, :voided(cause, reason))
   before = with_trouble(with_slip(slip), trouble)
-  expect broken_by("sam", before, db => put_slip(edit db, 1, voided)) == expected
+  expect broken_by("sam", before, db => put_slip(edit db, 1, voided)) == stamp_rule
+}
+
+test "a slip that a longer wait voids isn't blamed on a new drying" {
+  (slip, cause) = (requested_slip("sam", march(14)), each(VoidCause.all))
+  var before = with_trouble(with_slip(slip), :waiting)
+  before.settings.waiting_days = 13
+  expect broken_by("mara", before, db => {
+    db.settings.waiting_days = 14
+    put_slip(edit db, 1, ended_by("mara", slip, :voided(cause, dried_words)))
+  }) == if cause is :longer_wait { "" } else { stamp_rule }
 }
 
 test "nobody signs a slip once its day has passed" {

@@ -8,6 +8,7 @@ import ./safety
 import ./slip_record { Request }
 import ./state { State }
 import ./true_dates
+import ./true_stamps
 
 // The line's handling dates for a harvest on `day`. A lift after that day has no bearing on it.
 pub fn handling_for(db: State, line_id: Str, day: Date) -> Handling {
@@ -35,6 +36,7 @@ pub fn reason_to_void(db: State, request: Request) -> Text? {
 
 fn too_early(db: State, request: Request) -> Text? {
   claim (result is not none) == safety.is_too_soon(db, request)
+  claim if result is some(reason) { true_stamps.names_drying(db, request, reason) }
 
   logged = db.dryings.all_with_key(it => it.line, request.line_id).values()
   wait = db.settings.waiting_days
@@ -48,7 +50,8 @@ fn too_early(db: State, request: Request) -> Text? {
 
 fn closed(db: State, request: Request) -> Text? {
   claim (result is not none) == safety.is_closed(db, request)
+  claim if result is some(reason) { true_stamps.names_closure(db, request, reason) }
 
   closure = try closures.of_area(db, request.area_id).first_where(it => it.days.covers(request.day))
-  "{request.area_name} is closed {closure.days.describe()}: {closure.reason}"
+  closure.describe(request.area_name)
 }

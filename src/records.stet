@@ -41,6 +41,10 @@ pub data Closure {
   reopened: Signature? = none,  // if a manager ended it
 }
 
+pub fn Closure.describe(self, area_name: Str) -> Text {
+  "{area_name} is closed {@days.describe()}: {@reason}"
+}
+
 pub data ClosureIndexes { area: store.Index<Text> }
 
 pub ClosureIndexes is store.Indexes<Text, Closure> {

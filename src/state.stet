@@ -168,8 +168,13 @@ pub State is saved_state.Stored {
     )
     proved require no_others
 
+    // This rests on no slip having been ruled out before the change, so it's proved below.
+    true_stamps = date_rules.stamps_are_true(before, after)
+    tx.guard_rule("a void is stamped with what caused it", true_stamps)
+
     if not tx.skips_proof {
       proved require if safety.is_safe(before) { safety.is_safe(after) }
+      proved require if safety.is_safe(before) { true_stamps }
     }
   }
 

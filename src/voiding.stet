@@ -4,6 +4,7 @@ import ./records { Signature }
 import ./safety
 import ./slip_record { Slip, VoidCause }
 import ./state { State }
+import ./true_stamps
 
 // The id of a drying or a closure, and the ids of the slips that recording it voided.
 pub data Recorded { id: Text, voided: List<Int> }
@@ -50,6 +51,8 @@ spec fn is_settled(
     row is some(slip)
       and slip.ending?.outcome is some(:voided(_, reason))
       and identical(slip, was.ended(:voided(cause, reason), signature))
+      and (true_stamps.names_drying(before, was.request, reason)
+        or true_stamps.names_closure(before, was.request, reason))
   } else {
     identical(row, before.slips.row(id))
   }
