@@ -4,8 +4,8 @@ import ../share/waiting { DryingDates }
 import ./records { Drying }
 import ./slip_record { Slip, VoidCause }
 import ./state {
-  broken_by, closure_of, confirmed_by, drying_of, ended_by, put_slip, released_by, requested_slip,
-  signed, with_slip,
+  broken_by, closure_of, confirmed_by, drying_of, ended_by, new_farm, put_slip, released_by,
+  requested_slip, signed, with_slip,
 }
 
 type Trouble = waiting | still_up | closed
@@ -29,7 +29,7 @@ test "a slip only goes ahead on a clear day" {
   released = released_by("mara", confirmed)
   harvested = ended_by("sam", released, :harvested(500))
   for (user_id, before, slip) in [
-    ("sam", State {}, requested),
+    ("sam", new_farm(), requested),
     ("lena", with_slip(requested), confirmed),
     ("mara", with_slip(confirmed), released),
     ("sam", with_slip(released), harvested),
@@ -102,7 +102,7 @@ test "nobody signs a slip once its day has passed" {
   requested = requested_slip("sam", march(day))
   confirmed = confirmed_by("lena", requested)
   for (user_id, before, slip) in [
-    ("sam", State {}, requested),
+    ("sam", new_farm(), requested),
     ("lena", with_slip(requested), confirmed),
     ("mara", with_slip(confirmed), released_by("mara", confirmed)),
     ("mara", with_slip(confirmed), ended_by("mara", confirmed, :declined("Too small"))),
@@ -152,7 +152,7 @@ test "a slip is requested and confirmed with its line's latest dates" {
   rule = "a slip is requested and confirmed with its line's latest dates"
   expected = if handling == latest { "" } else { rule }
   slip = Slip { ..blank, handling }
-  expect broken_by("sam", with_dryings(State {}), db => put_slip(edit db, 1, slip)) == expected
+  expect broken_by("sam", with_dryings(new_farm()), db => put_slip(edit db, 1, slip)) == expected
   before = with_dryings(with_slip(blank))
   expect broken_by("lena", before, db => put_slip(edit db, 1, confirmed_by("lena", slip)))
     == expected

@@ -62,6 +62,7 @@ export mutation add_line(
   access.permit(user, :set_up_farm)
   _ = access.area(db, area_id)
   id = tx.new_id()
+  if db.lines.has(id) { panic("a new id is never in use") }
   save_line(edit db, id, Line { name, area_id })
   id
 }

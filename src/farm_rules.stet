@@ -14,6 +14,21 @@ pub fn only_managers_set_up(before: State, after: State, tx: Tx) -> Bool {
     and after.lines.all_changes(before.lines, (_, _, _) => false)
 }
 
+pub fn lines_stay_put(before: State, after: State) -> Bool {
+  after.lines.all_changes(before.lines, (_, old_row, new_row) => {
+    old_row is none or new_row?.area_id == old_row?.area_id
+  })
+}
+
+// The wait runs from the return, so one that came before the lift would cut it short.
+pub fn returns_follow_lifts(before: State, after: State) -> Bool {
+  after.dryings.all_new_values(
+    before.dryings,
+    drying => drying.dates,
+    dates => dates.lifted <= (dates.returned else dates.lifted),
+  )
+}
+
 pub fn dryings_are_kept(before: State, after: State) -> Bool {
   after.dryings.all_changes(before.dryings, (_, old_row, new_row) => {
     was = old_row else return true

@@ -1,6 +1,6 @@
 import ../share/days { march }
 import ./records { Area, Line }
-import ./state { broken_by, closure_of, drying_of, signed }
+import ./state { broken_by, closure_of, drying_of, new_farm, signed }
 
 test "only a manager sets up the farm" {
   user_id = each("sam", "lena", "mara")
@@ -10,6 +10,21 @@ test "only a manager sets up the farm" {
   expect broken_by(user_id, State {}, db => db.areas.put("pond", Area { name: "Pond" })) == expected
   expect broken_by(user_id, State {}, db => db.lines.put("a1", line)) == expected
   expect broken_by(user_id, State {}, db => { db.settings.waiting_days = 1 }) == expected
+}
+
+test "a line is never removed, or moved to another area" {
+  rule = "a line is never removed, or moved to another area"
+  (renamed, moved) = (Line { name: "Z9", area_id: "cove" }, Line { name: "A1", area_id: "pond" })
+  expect broken_by("mara", new_farm(), db => db.lines.put("a1", renamed)) == ""
+  expect broken_by("mara", new_farm(), db => db.lines.put("a1", moved)) == rule
+  expect broken_by("mara", new_farm(), db => db.lines.remove("a1")) == rule
+}
+
+test "cages don't go back before they're lifted" {
+  (before, day) = (each(State {}, with_drying(drying_of("a1", march(2), none))), each(1, 2))
+  expected = if day == 1 { "cages don't go back before they're lifted" } else { "" }
+  drying = drying_of("a1", march(2), march(day))
+  expect broken_by("sam", before, db => db.dryings.put("first", drying)) == expected
 }
 
 fn with_drying(drying: Drying) -> State {

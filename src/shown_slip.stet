@@ -42,7 +42,9 @@ pub data ShownSlip {
 
 pub fn ShownSlip.new(db: State, clock: FarmClock, id: Int, slip: Slip) -> ShownSlip {
   claim if slip.ending?.outcome is some(:voided(cause, reason)) {
-    result.stamp is some(stamp) and stamp.headline == void_headline(cause) and stamp.detail == reason
+    result.stamp is some(stamp)
+      and stamp.headline == void_headline(cause)
+      and stamp.detail == reason
   }
 
   // An unused slip always shows the latest dates, if only as a correction to those that were

@@ -1,6 +1,7 @@
 // The rules about who writes what on a slip, which `State.rules` applies to every change.
 import server/saved_state { Tx }
 import ../share/roles { Role }
+import ./records { Signature }
 import ./slip_record { Slip }
 import ./state { State }
 
@@ -26,6 +27,32 @@ pub fn signatures_are_genuine(before: State, after: State, tx: Tx) -> Bool {
       slip => slip.ending?.signature.user_id,
       id => id is none or id == tx.user_id,
     )
+}
+
+// What's printed is the name and the time, and not the account.
+pub fn signatures_read_true(before: State, after: State, tx: Tx) -> Bool {
+  name = before.names.get(tx.user_id) else "Farm manager"
+  own = Signature { user_id: tx.user_id, name, at: tx.now }
+  after.slips.all_changes(before.slips, (_, old_row, new_row) => {
+    slip = new_row else return true
+    (old_row is not none or slip.request.signature == own)
+      and (slip.yard_signature == old_row?.yard_signature or slip.yard_signature == own)
+      and (slip.release == old_row?.release or slip.release?.signature == own)
+      and (slip.ending is none or slip.ending?.signature == own)
+  })
+}
+
+// Closures find a slip by its area, so one with the wrong area would escape them.
+pub fn requests_name_their_line(before: State, after: State) -> Bool {
+  after.slips.all_changes(before.slips, (_, old_row, new_row) => {
+    if old_row is not none { return true }
+    request = new_row?.request else return true
+    line = after.lines.get(request.line_id) else return false
+    not line.is_retired
+      and request.line_name == line.name
+      and request.area_id == line.area_id
+      and request.area_name == after.areas.get(line.area_id)?.name
+  })
 }
 
 pub fn signatures_come_in_order(before: State, after: State) -> Bool {

@@ -1,7 +1,9 @@
 import ../share/days { march }
-import ./slip_record { Outcome }
+import ./records { Area, Line }
+import ./slip_record { Outcome, Release }
 import ./state {
-  broken_by, confirmed_by, ended_by, put_slip, released_by, requested_slip, with_slip,
+  broken_by, confirmed_by, crew, ended_by, new_farm, put_slip, released_by, requested_slip, signed,
+  with_slip,
 }
 
 fn requested() -> Slip { requested_slip("sam", march(14)) }
@@ -14,12 +16,52 @@ fn broken_by_edit(user_id: Str, was: Slip, slip: Slip) -> Text {
 
 test "everyone signs in their own name and role" {
   rule = "everyone signs in their own name and role"
-  expect broken_by("mara", State {}, db => put_slip(edit db, 1, requested())) == rule
+  expect broken_by("mara", new_farm(), db => put_slip(edit db, 1, requested())) == rule
   expect broken_by_edit("leo", requested(), confirmed()) == rule
   expect broken_by_edit("max", confirmed(), released()) == rule
   expect broken_by_edit("mara", requested(), confirmed_by("mara", requested())) == rule
   expect broken_by_edit("leo", confirmed(), released_by("leo", confirmed())) == rule
   expect broken_by_edit("mara", requested(), ended_by("sam", requested(), :withdrawn)) == rule
+}
+
+fn forged(user_id: Str, flaw: Flaw) -> Signature {
+  signature = signed(user_id)
+  match flaw {
+    :other_name => Signature { ..signature, name: "max" }
+    :backdated => Signature { ..signature, at: signature.at - 1h }
+  }
+}
+
+type Flaw = other_name | backdated
+
+test "a signature has its signer's name, and the time that it was made" {
+  (rule, flaw) =
+    ("a signature has its signer's name, and the time that it was made", each(Flaw.all))
+  var request = requested()
+  request.request.signature = forged("sam", flaw)
+  expect broken_by("sam", new_farm(), db => put_slip(edit db, 1, request)) == rule
+
+  yard_signature = forged("lena", flaw)
+  release = Release { number: 1, signature: forged("mara", flaw) }
+  expect broken_by_edit("lena", requested(), Slip { ..requested(), yard_signature }) == rule
+  expect broken_by_edit("mara", confirmed(), Slip { ..confirmed(), release }) == rule
+  expect broken_by_edit("sam", released(), released().ended(:withdrawn, forged("sam", flaw)))
+    == rule
+}
+
+test "a request names a line that's in use, and that line's area" {
+  var before = new_farm(), slip = requested()
+  before.areas.put("pond", Area { name: "Mill Cove" })
+  match each(0..5) {
+    0 => slip.request.line_id = "a9"
+    1 => slip.request.line_name = "A2"
+    2 => slip.request.area_id = "pond"
+    3 => slip.request.area_name = "Salt Pond"
+    else => before.lines.put("a1", Line { name: "A1", area_id: "cove", is_retired: true })
+  }
+
+  expect broken_by("sam", before, db => put_slip(edit db, 1, slip))
+    == "a request names a line that's in use, and that line's area"
 }
 
 test "the yard lead signs before the manager" {
@@ -85,7 +127,7 @@ test "a harvest needs a release for that many" {
 fn who_may_end(slip: Slip, outcome: Outcome) -> List<Text> {
   rule = "only the right person declines, withdraws or logs a harvest"
   var allowed = List<Text>()
-  for user_id in ["sam", "sue", "lena", "leo", "mara", "max"] {
+  for user_id in crew {
     broken = broken_by_edit(user_id, slip, ended_by(user_id, slip, outcome))
     if broken == "" { allowed.push(user_id) } else { expect broken == rule }
   }

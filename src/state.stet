@@ -66,6 +66,18 @@ pub State is saved_state.Stored {
     )
     proved require setup
 
+    moorings = tx.keeps_rule(
+      "a line is never removed, or moved to another area",
+      farm_rules.lines_stay_put(before, after),
+    )
+    proved require moorings
+
+    drying_order = tx.keeps_rule(
+      "cages don't go back before they're lifted",
+      farm_rules.returns_follow_lifts(before, after),
+    )
+    proved require drying_order
+
     drying_log = tx.keeps_rule(
       "a drying is never erased or rewritten",
       farm_rules.dryings_are_kept(before, after),
@@ -125,6 +137,18 @@ pub State is saved_state.Stored {
       slip_rules.harvests_are_released(before, after),
     )
     proved require harvests
+
+    true_names = tx.keeps_rule(
+      "a signature has its signer's name, and the time that it was made",
+      slip_rules.signatures_read_true(before, after, tx),
+    )
+    proved require true_names
+
+    true_line = tx.keeps_rule(
+      "a request names a line that's in use, and that line's area",
+      slip_rules.requests_name_their_line(before, after),
+    )
+    proved require true_line
 
     enders = tx.keeps_rule(
       "only the right person declines, withdraws or logs a harvest",

@@ -6,6 +6,8 @@ import ../share/waiting { DryingDates, Handling }
 import ./records { Signature }
 import ./slip_record { Outcome, Release, Request }
 
+pub const crew: List<Name> = ["sam", "sue", "lena", "leo", "mara", "max"]
+
 table role_of(user_id: Str) -> Role {
   "mara" or "max" => :manager
   "lena" or "leo" => :yard_lead
@@ -63,8 +65,17 @@ pub fn ended_by(user_id: Str, slip: Slip, outcome: Outcome) -> Slip {
   slip.ended(outcome, signed(user_id))
 }
 
-pub fn with_slip(slip: Slip) -> State {
+// This has the crew, and the line "a1" in the area "cove".
+pub fn new_farm() -> State {
   var db = State {}
+  for user_id in crew { db.names.put(user_id, user_id) }
+  db.areas.put("cove", Area { name: "Mill Cove" })
+  db.lines.put("a1", Line { name: "A1", area_id: "cove" })
+  db
+}
+
+pub fn with_slip(slip: Slip) -> State {
+  var db = new_farm()
   put_slip(edit db, 1, slip)
   db
 }
