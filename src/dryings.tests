@@ -1,8 +1,8 @@
 import calls { Seen }
-import tasks
 import server/scenarios
 import ../share/days { february, march }
-import ./test_farm { on_farm, refusal }
+import ./drying_log
+import ./test_farm { Lag, on_farm, race, refusal }
 
 with scenarios
 
@@ -24,12 +24,13 @@ test "a drying's dates have to be ones that could have happened" {
   })
 }
 
-test "if two people record the same lift at once, one is told that it's done" {
-  on_farm(farm => simulate(only: [], () => {
+test "if two people record the same lift at once, one is told that it's done" (lags: [Lag; 2]) {
+  on_farm(farm => {
     (crew, lift) = ([farm.sam, farm.lena], Server.dryings.record(farm.a1, march(1), none))
-    answers = tasks.map_index(2, i => refusal(crew[i], lift))
+    answers = race(lags, i => refusal(crew[i], lift))
     expect answers.sorted() == ["", "A1 is already recorded as up, since Mon Mar 1."]
-  }))
+    expect farm.sam.send(Server.drying_log.of_line(farm.a1)).dryings.size == 1
+  })
 }
 
 test "a return is recorded once, and can't be moved earlier" {

@@ -1,13 +1,12 @@
 // These scenes call the server directly, as anyone could.
 import calls { Edit }
-import tasks
 import server/scenarios { anonymous, kill, start, wait }
 import ../share/days { february, march }
 import ./closures
 import ./dryings
 import ./farm
 import ./people { invited }
-import ./test_farm { on_farm, refusal }
+import ./test_farm { Lag, on_farm, race, refusal }
 
 with scenarios
 
@@ -128,13 +127,14 @@ test "the yard lead can't confirm dates that changed after they looked" {
   })
 }
 
-test "two managers release the same two slips at once, and each slip gets one number" {
+test "two managers release the same two slips at once, and each slip gets one number" (
+  lags: [Lag; 4],
+) {
   on_farm(farm => {
     managers = [farm.mara, invited("Max", :manager).0]
     ids = [farm.confirmed(farm.a1, march(2)), farm.confirmed(farm.a2, march(2))]
     releasing = ids.map(id => Server.slips.release(farm.seen(id)))
-    answers =
-      simulate(only: [], () => tasks.map_index(4, i => refusal(managers[i % 2], releasing[i / 2])))
+    answers = race(lags, i => refusal(managers[i % 2], releasing[i / 2]))
     expect answers.count(answer => answer.ends_with("has already released it.")) == 2
     expect ids.filter_map(id => farm.slip(id).release_number).sorted() == [1, 2]
   })

@@ -1,5 +1,7 @@
 // The farm that most scenes begin with. It waits 14 days, and today is Monday, March 1, 2027.
 import calls { Edit, ExportCall, Seen }
+import sim
+import tasks
 import time { Date }
 import server/scenarios { TestClient }
 import ../share/inputs { WaitingDays }
@@ -51,6 +53,18 @@ pub fn set_up_farm() -> TestFarm {
 pub fn refusal<T: Owned>(person: TestClient, call: ExportCall<T>) -> Text {
   _ = person.send(call) catch error { return error.message }
   ""
+}
+
+// How many milliseconds each person in a race holds back. A scene is too long for `simulate` to try
+// many orders of it, but a test that takes these gets a new order with each set that's generated.
+pub type Lag = Int where 0 <= it <= 5
+
+// Has one person act for each lag, all at about the same time, and returns what each got.
+pub fn race<T: Owned>(lags: [Lag], act: concurrent fn(Int) -> T) -> List<T> {
+  simulate(only: [], () => tasks.map_index(lags.size, i => {
+    sim.sleep(1ms * lags[i])
+    act(i)
+  }))
 }
 
 // Sam asks for 500 oysters. This returns the slip's id.

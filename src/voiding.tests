@@ -1,9 +1,8 @@
 import calls { Seen }
-import tasks
 import server/scenarios { wait }
 import ../share/days { february, march }
 import ../share/waiting { DryingDates }
-import ./test_farm { on_farm, refusal }
+import ./test_farm { Lag, on_farm, race, refusal }
 import ./slips
 import ./dryings
 import ./closures
@@ -95,14 +94,14 @@ test "striking out a drying or reopening an area frees the days, but brings no s
   })
 }
 
-test "if a release and a drying race, the slip ends up void either way" {
+test "if a release and a drying race, the slip ends up void either way" (lags: [Lag; 2]) {
   on_farm(farm => {
     id = farm.confirmed(farm.a1, march(2))
     releasing = Server.slips.release(farm.seen(id))
     lifting = Server.dryings.record(farm.a1, march(1), none)
-    answers = simulate(only: [], () => tasks.map_index(2, i => {
+    answers = race(lags, i => {
       if i == 0 { refusal(farm.mara, releasing) } else { refusal(farm.sam, lifting) }
-    }))
+    })
 
     expect answers[1] == "" and farm.slip(id).stage is :voided
     expect answers[0].starts_with("This slip is void.") == (farm.slip(id).release_number is none)
