@@ -1,0 +1,193 @@
+// Takes generated steps on both the server and the plain farm. The proofs say what can never
+// happen, and this shows that everything else goes through.
+import calls { Edit, ExportCall, Seen }
+import time { Date }
+import server/scenarios { TestClient, move_clock }
+import ../share/days { march }
+import ../share/waiting { DryingDates, Handling }
+import ./closures
+import ./dryings
+import ./farm_settings { Settings }
+import ./plain_farm { Dates, Face, Line, Person, PlainFarm, Step }
+import ./shown_slip { ShownSlip }
+import ./slips
+import ./test_farm { on_farm, TestFarm }
+
+with scenarios
+
+type Turn = step(Step) | next_day
+type Turns = List<Turn> where it.size <= 24
+
+// Few generated steps would get a slip as far as its release, so every run begins with these.
+const opening: List<Step> = [
+  :set_wait(2),
+  :dry(:a1, 4, 1),
+  :close(:mara, :pond, 2, 2),
+  :request(:sam, :a1, 0),
+  :request(:sam, :a2, 4),
+  :request(:sam, :b1, 1),
+  :request(:mara, :a1, 2),
+  :request(:sam, :a1, 1),
+  :request(:lena, :b1, 4),
+  :act(:lena, :confirm, 0),
+  :act(:lena, :confirm, 1),
+  :act(:lena, :confirm, 2),
+  :act(:mara, :release, 0),
+  :dry(:a2, 1, none),
+]
+
+test "the server agrees with the plain farm" (turns: Turns) {
+  set_time_limit(5m)
+  on_farm(farm => {
+    var both = opened(farm)
+    for turn in turns {
+      match turn {
+        :step(step) => both.take_step(step)
+        :next_day => both.pass_a_day()
+      }
+    }
+  })
+}
+
+// The server, the plain farm, and what's on everyone's screen. The ids are in the plain farm's
+// order.
+data Both {
+  farm: TestFarm,
+  plain: PlainFarm = PlainFarm {},
+  slips: List<ShownSlip> = [],
+  drying_ids: List<Text> = [],
+  closure_ids: List<Text> = [],
+}
+
+fn opened(farm: TestFarm) -> Both {
+  var both = Both { farm }
+  for step in opening { both.take_step(step) }
+  both
+}
+
+fn Both.take_step(edit self, step: Step) {
+  (answer, seen) = (@send(step), copy @plain)
+  expect (step, answer is not none) == (step, @plain.apply(step, seen))
+  if answer is some(id) and step is :dry(_, _, _) { @drying_ids.push(id) }
+  if answer is some(id) and step is :close(_, _, _, _) { @closure_ids.push(id) }
+  @compare_slips()
+}
+
+fn Both.pass_a_day(edit self) {
+  move_clock(24h)
+  @plain.today += 1
+  @compare_slips()
+}
+
+fn Both.compare_slips(edit self) {
+  @slips = @read_slips(@plain.slips.size)
+  expect @slips.map(face_of) == @plain.faces()
+}
+
+fn Both.read_slips(self, count: Size) -> List<ShownSlip> {
+  List.filled_by(count, at => @farm.slip(at + 1))
+}
+
+// Returns none if the server refuses, and otherwise the id of any drying or closure that it added.
+fn Both.send(self, step: Step) -> Text? {
+  (farm, today) = (@farm, @plain.today)
+  match step {
+    :request(by, line, ahead) => {
+      attempt(@client(by), Server.slips.request(@line_id(line), 500, date(today + ahead), ""))
+        .map(_ => "")
+    }
+    :act(by, action, pick) => {
+      seen = Seen.of(@slips[Int(pick) % @slips.size])
+      call = match action {
+        :confirm => Server.slips.confirm(seen)
+        :release => Server.slips.release(seen)
+        :decline => Server.slips.decline(seen, "Too small")
+        :withdraw => Server.slips.withdraw(seen)
+        :log_harvest => Server.slips.log_harvest(seen, 500)
+      }
+
+      attempt(@client(by), call).map(_ => "")
+    }
+    :dry(line, ago, days_up) => {
+      back = days_up.map(up => date(today - ago + up))
+      attempt(farm.sam, Server.dryings.record(@line_id(line), date(today - ago), back))?.id
+    }
+    :put_back(pick, ago) => {
+      id = @drying_ids[Int(pick) % @drying_ids.size]
+      attempt(farm.sam, Server.dryings.record_return(id, date(today - ago))).map(_ => "")
+    }
+    :strike_out(by, pick) => {
+      at = Int(pick) % @drying_ids.size
+      drying = @plain.dryings[at]
+      seen = Seen.of(DryingDates { lifted: date(drying.lifted), returned: drying.back.map(date) })
+      attempt(@client(by), Server.dryings.strike_out(@drying_ids[at], seen)).map(_ => "")
+    }
+    :close(by, area, ahead, length) => {
+      area_id = if area is :cove { farm.cove } else { farm.pond }
+      reopens = length.map(count => date(today + ahead + count))
+      attempt(
+        @client(by),
+        Server.closures.record(area_id, "Rain", date(today + ahead), reopens),
+      )?.id
+    }
+    :reopen(by, pick) => {
+      id = @closure_ids[Int(pick) % @closure_ids.size]
+      attempt(@client(by), Server.closures.reopen(id)).map(_ => "")
+    }
+    :set_wait(waiting_days) => {
+      was = Settings {
+        name: "Oyster farm",
+        waiting_days: @plain.wait,
+        time_zone: "America/New_York",
+      }
+
+      change = Edit.of(was, Settings { ..was, waiting_days })
+      attempt(farm.mara, Server.farm_settings.update(change)).map(_ => "")
+    }
+  }
+}
+
+// A panic or a broken rule of the store doesn't count as a refusal.
+fn attempt<T: Owned>(person: TestClient, call: ExportCall<T>) -> T? {
+  person.send(call) catch error {
+    expect error.kind is :invalid | :forbidden
+    return none
+  }
+}
+
+fn Both.client(self, person: Person) -> TestClient {
+  match person {
+    :sam => @farm.sam
+    :lena => @farm.lena
+    :mara => @farm.mara
+  }
+}
+
+fn Both.line_id(self, line: Line) -> Text {
+  match line {
+    :a1 => @farm.a1
+    :a2 => @farm.a2
+    :b1 => @farm.b1
+  }
+}
+
+fn date(day: Int) -> Date { days.after(march(1), day) }
+fn day_number(day: Date) -> Int { time.days_between(march(1), day) }
+
+fn face_of(slip: ShownSlip) -> Face {
+  Face {
+    stage: slip.stage,
+    number: slip.release_number,
+    dates: dates_of(slip.handling),
+    newer: slip.newer_handling.map(dates_of),
+    stamp: slip.stamp?.headline,
+  }
+}
+
+fn dates_of(handling: Handling) -> Dates {
+  Dates {
+    lifted: handling.last_drying.map(drying => day_number(drying.lifted)),
+    eligible: handling.eligible_day().map(day_number),
+    wait: handling.waiting_days,
+  }
+}

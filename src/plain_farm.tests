@@ -1,0 +1,231 @@
+// A slow, plain farm, written from SPEC.md and NOTES.md for the server to be compared with. It uses
+// none of the server's logic, so don't share any. Its days are numbers, and March 1 is day 0.
+import ../share/stages { Stage }
+import ./access { SlipAction }
+
+pub type Person = sam | lena | mara  // a skipper, a yard lead and a manager
+pub type Area = cove | pond
+
+pub table Line | area: Area {
+  a1           | :cove
+  a2           | :cove
+  b1           | :pond
+}
+
+// These are small, so that steps often fall on one another's days.
+pub type Offset = Int where -2 <= it <= 6
+pub type Span = Int where 0 <= it <= 3
+pub type Wait = Int where 1 <= it <= 5
+
+// A `pick` is one of the slips, dryings or closures that the person can see, counting round.
+pub type Step =
+  | request(by: Person, line: Line, ahead: Offset)
+  | act(by: Person, action: SlipAction, pick: u8)
+  | dry(line: Line, ago: Offset, days_up: Span?)
+  | put_back(pick: u8, ago: Offset)
+  | strike_out(by: Person, pick: u8)
+  | close(by: Person, area: Area, ahead: Offset, length: Span?)
+  | reopen(by: Person, pick: u8)
+  | set_wait(days: Wait)
+
+pub data Dates { lifted: Int?, eligible: Int?, wait: Int }
+
+// What the test compares of a slip.
+pub data Face { stage: Stage, number: Int?, dates: Dates, newer: Dates?, stamp: Text? }
+
+data Slip {
+  by: Person,
+  line: Line,
+  day: Int,
+  dates: Dates,
+  is_confirmed: Bool = false,
+  number: Int? = none,
+  ending: (Stage, Text)? = none,  // with its stamp
+}
+
+pub data Drying { line: Line, lifted: Int, back: Int?, is_struck: Bool = false }
+data Closure { area: Area, first: Int, reopens: Int? }
+
+pub data PlainFarm {
+  today: Int = 0,
+  wait: Int = 14,
+  slips: List<Slip> = [],
+  dryings: List<Drying> = [],
+  closures: List<Closure> = [],
+}
+
+// Takes the step and returns true, or returns false if it should be refused. `seen` is the farm as
+// it was on the person's screen.
+pub fn PlainFarm.apply(edit self, step: Step, seen: PlainFarm) -> Bool {
+  match step {
+    :request(by, line, ahead) => @request(by, line, @today + ahead)
+    :act(by, action, pick) => {
+      at = Int(pick) % seen.slips.size
+      @face(at) == seen.face(at) and @act(by, action, at)
+    }
+    :dry(line, ago, days_up) => {
+      @dry(Drying { line, lifted: @today - ago, back: days_up.map(up => @today - ago + up) })
+    }
+    :put_back(pick, ago) => @put_back(Int(pick) % seen.dryings.size, @today - ago)
+    :strike_out(by, pick) => {
+      at = Int(pick) % seen.dryings.size
+      if by is :sam or @dryings[at].is_struck or @dryings[at] != seen.dryings[at] { return false }
+      @dryings[at].is_struck = true
+      true
+    }
+    :close(by, area, ahead, length) => {
+      if by is not :mara or length == 0 { return false }
+      first = @today + ahead
+      @closures.push(Closure { area, first, reopens: length.map(days => first + days) })
+      @void("Void: area closed")
+    }
+    :reopen(by, pick) => by is :mara and @reopen(Int(pick) % seen.closures.size)
+    :set_wait(days) => {
+      if @wait != seen.wait { return false }
+      @wait = days
+      @void("Void: longer wait")
+    }
+  }
+}
+
+fn PlainFarm.request(edit self, by: Person, line: Line, day: Int) -> Bool {
+  slip = Slip { by, line, day, dates: @latest_dates(line, day) }
+  if day < @today or not @is_clear(slip) { return false }
+  @slips.push(slip)
+  true
+}
+
+fn PlainFarm.act(edit self, by: Person, action: SlipAction, at: Int) -> Bool {
+  var slip = @slips[at]
+  signer: Person = if slip.is_confirmed { :mara } else { :lena }
+  may_sign = by == signer and by != slip.by and slip.number is none and @today <= slip.day
+  is_allowed = slip.ending is none and match action {
+    :confirm => may_sign and not slip.is_confirmed and @is_clear(slip)
+    :release => may_sign and slip.is_confirmed and @is_clear(slip)
+    :decline => may_sign
+    :withdraw => by == slip.by or by is :mara
+    :log_harvest => {
+      (by == slip.by or by is not :sam)
+        and slip.number is not none
+        and slip.day <= @today
+        and @is_clear(slip)
+    }
+  }
+
+  if not is_allowed { return false }
+  match action {
+    :confirm => slip = Slip {
+      ..slip,
+      is_confirmed: true,
+      dates: @latest_dates(slip.line, slip.day),
+    }
+    :release => slip.number = @slips.count(it => it.number is not none) + 1
+    :decline => slip.ending = (Stage.declined, "Declined")
+    :withdraw => slip.ending = (Stage.withdrawn, "Withdrawn")
+    :log_harvest => slip.ending = (Stage.harvested, "Harvested")
+  }
+
+  @slips[at] = slip
+  true
+}
+
+fn PlainFarm.dry(edit self, drying: Drying) -> Bool {
+  is_already_up = drying.back is none and @dryings_of(drying.line).any(it => it.back is none)
+  if (drying.back else drying.lifted) > @today or is_already_up or @dryings.has(drying) {
+    return false
+  }
+
+  @dryings.push(drying)
+  @void("Void: line dried")
+}
+
+fn PlainFarm.put_back(edit self, at: Int, day: Int) -> Bool {
+  drying = copy @dryings[at]
+  if drying.is_struck or drying.back is not none or not (drying.lifted <= day <= @today) {
+    return false
+  }
+
+  @dryings[at].back = day
+  @void("Void: line dried")
+}
+
+fn PlainFarm.reopen(edit self, at: Int) -> Bool {
+  from = max(@today, @closures[at].first)
+  if @closures[at].reopens is some(day) and day <= from { return false }
+  @closures[at].reopens = from
+  true
+}
+
+fn PlainFarm.void(edit self, stamp: Str) -> Bool {
+  for at in 0..@slips.size {
+    if @slips[at].ending is none and @is_ruled_out(@slips[at]) {
+      @slips[at].ending = (Stage.voided, Text(stamp))
+    }
+  }
+
+  true
+}
+
+fn PlainFarm.dryings_of(self, line: Line) -> List<Drying> {
+  @dryings.filter(it => it.line == line and not it.is_struck)
+}
+
+fn PlainFarm.is_ruled_out(self, slip: Slip) -> Bool {
+  @dryings_of(slip.line).any(it => it.lifted <= slip.day < (it.back else it.lifted) + @wait)
+    or @closures.any(
+      it => it.area == slip.line.area and it.first <= slip.day < (it.reopens else 999)
+    )
+}
+
+fn PlainFarm.is_held(self, slip: Slip) -> Bool {
+  @dryings_of(slip.line).any(it => it.back is none and it.lifted <= slip.day)
+}
+
+fn PlainFarm.is_clear(self, slip: Slip) -> Bool { not @is_ruled_out(slip) and not @is_held(slip) }
+
+fn PlainFarm.latest_dates(self, line: Line, day: Int) -> Dates {
+  var dates = Dates { lifted: none, eligible: none, wait: @wait }, latest_end = -999
+  for drying in @dryings_of(line) {
+    if drying.lifted <= day and (drying.back else 999) > latest_end {
+      latest_end = drying.back else 999
+      dates = Dates {
+        lifted: drying.lifted,
+        eligible: drying.back.map(it => it + @wait),
+        wait: @wait,
+      }
+    }
+  }
+
+  dates
+}
+
+pub fn PlainFarm.faces(self) -> List<Face> { List.filled_by(@slips.size, at => @face(at)) }
+
+fn PlainFarm.face(self, at: Int) -> Face {
+  slip = @slips[at]
+  if slip.ending is some((stage, stamp)) {
+    return Face { stage, number: slip.number, dates: slip.dates, newer: none, stamp }
+  }
+
+  (latest, is_past) = (@latest_dates(slip.line, slip.day), slip.day < @today)
+  dates = if slip.is_confirmed { slip.dates } else { latest }
+  stage = unused_stage(slip.is_confirmed, slip.number is not none, is_past)
+  var stamp: Text? = none
+  if is_past { stamp = "Day has passed" }
+  if @is_held(slip) and stage is not :expired { stamp = "On hold" }
+  Face {
+    stage,
+    number: slip.number,
+    dates,
+    newer: if latest == dates { none } else { latest },
+    stamp,
+  }
+}
+
+table unused_stage(is_confirmed: Bool, is_released: Bool, is_past: Bool) -> Stage {
+  _     | true  | false => :released
+  _     | true  | true  => :unlogged
+  _     | false | true  => :expired
+  true  | false | false => :with_manager
+  false | false | false => :with_yard
+}
