@@ -11,7 +11,7 @@ import ./farm_settings { Settings }
 import ./plain_farm { Dates, Face, Line, Person, PlainFarm, Step }
 import ./shown_slip { ShownSlip }
 import ./slips
-import ./test_farm { on_farm, TestFarm }
+import ./test_farm { Lag, on_farm, race, TestFarm }
 
 with scenarios
 
@@ -49,6 +49,41 @@ test "the server agrees with the plain farm" (turns: Turns) {
   })
 }
 
+// Each of these would go through if it came first, and most get in the way of some other.
+table Rival          | step: Step {
+  logs_harvest       | :act(:sam, :log_harvest, 0)
+  withdraws_release  | :act(:mara, :withdraw, 0)
+  releases           | :act(:mara, :release, 2)
+  declines           | :act(:mara, :decline, 2)
+  withdraws          | :act(:sam, :withdraw, 2)
+  confirms           | :act(:lena, :confirm, 3)
+  requests           | :request(:sam, :a1, 1)
+  lifts              | :dry(:a1, 0, none)
+  records_old_drying | :dry(:a1, 3, 1)
+  puts_back          | :put_back(1, 0)
+  strikes_out        | :strike_out(:lena, 1)
+  closes_cove        | :close(:mara, :cove, 0, none)
+  closes_pond        | :close(:mara, :pond, 1, 1)
+  lengthens_wait     | :set_wait(5)
+}
+
+const orders = [[0, 1, 2], [0, 2, 1], [1, 0, 2], [1, 2, 0], [2, 0, 1], [2, 1, 0]]
+
+test "three steps at once end as they would one at a time" (rivals: [Rival; 3], lags: [Lag; 3]) {
+  set_time_limit(5m)
+  on_farm(farm => {
+    (both, steps) = (opened(farm), rivals.map(rival => rival.step))
+    went_through = race(lags, i => both.send(steps[i]) is not none)
+    faces = both.read_slips().map(face_of)
+    expect went_through.has(true)
+    expect orders.any(order => {
+      var plain = copy both.plain
+      order.all(i => plain.apply(steps[i], both.plain) == went_through[i])
+        and plain.faces() == faces
+    })
+  })
+}
+
 // The server, the plain farm, and what's on everyone's screen. The ids are in the plain farm's
 // order.
 data Both {
@@ -80,12 +115,20 @@ fn Both.pass_a_day(edit self) {
 }
 
 fn Both.compare_slips(edit self) {
-  @slips = @read_slips(@plain.slips.size)
+  @slips = @read_slips()
   expect @slips.map(face_of) == @plain.faces()
 }
 
-fn Both.read_slips(self, count: Size) -> List<ShownSlip> {
-  List.filled_by(count, at => @farm.slip(at + 1))
+fn Both.read_slips(self) -> List<ShownSlip> {
+  var found = List<ShownSlip>()
+  loop {
+    page = @farm.sam.send(Server.slips.one(found.size + 1)) catch error {
+      expect error.kind is :not_found
+      return found
+    }
+
+    found.push(page.slip)
+  }
 }
 
 // Returns none if the server refuses, and otherwise the id of any drying or closure that it added.
