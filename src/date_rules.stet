@@ -1,5 +1,5 @@
-// The rules about a slip's day, which `State.rules` applies to every change. They read the tables
-// for themselves, and not through obstacles.stet, so that a mistake there can't hide here too.
+// The rules about a slip's day, which `State.rules` applies to every change. They don't go
+// through obstacles.stet, so that a mistake there can't hide here too.
 import time { Date }
 import tzdata
 import server/saved_state { Tx }

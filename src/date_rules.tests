@@ -50,6 +50,14 @@ test "every unused slip that's ruled out is voided" {
   expect broken_by("mara", before, db => { db.settings.waiting_days = 15 }) == rule
 }
 
+// The proofs take it that the saved rows were safe to begin with, and this is what checks them.
+test "a start refuses saved rows that have an unused slip for a day that's ruled out" {
+  (empty, day) = (State {}, each(14, 15))
+  var saved = with_trouble(copy empty, each(Trouble.waiting, :closed))
+  put_slip(edit saved, 1, requested_slip("sam", march(day)))
+  expect none_is_left_ruled_out(empty, saved) == (day == 15)
+}
+
 // Mara records `trouble`, and stamps a slip for March 14 in the same change.
 fn broken_by_voiding(trouble: Trouble, cause: VoidCause, reason: Text) -> Text {
   slip = requested_slip("sam", march(14))
