@@ -14,30 +14,56 @@ To check a change, run `stet prove --thorough` and then `stet test --thorough --
 
 ## What's proved
 
-These hold for every change that the server can make, provided that Stet's store works as documented.
+These hold for every change that the server can make, provided that Stet's store works as documented. "Today" is the server's clock in the farm's time zone, and both that clock and Stet's table of zones are trusted.
 
+Days:
 - No unused slip is ever for a day inside the waiting period of a recorded drying, or for a day when its area is recorded as closed. A drying that's struck out doesn't count.
-- No slip is requested, signed or logged as harvested for such a day, or for a day when its cages are recorded as still up.
+- No slip is requested, approved or logged as harvested for such a day, or for a day when its cages are recorded as still up.
+- No slip is requested, approved or declined once its day has passed, and no harvest is logged before its day.
+
+The dates on a slip:
+- A slip is requested, and then confirmed, with the farm's waiting period and its line's last drying. That's the one that ended last, of those that had begun by the harvest day. The yard lead signs for the dates that their page said it was showing.
+- The server sends the line's latest dates for a blank slip and for every unused one. If they've changed since the yard lead signed, it sends them as a correction, beside the signed ones.
+- The earliest eligible day for those dates is the first day after that lift that the waiting period allows, counting the line's earlier dryings too. Putting the dates on the screen and on paper is only tested.
+
+Voiding:
 - Voiding stamps every unused slip that's inside a waiting period or a closure, and leaves every other slip untouched.
-- The yard lead signs before the manager. Each signature on a slip is made by its own account, in the right role. Nobody approves their own request, or gives both approvals.
-- A request, a signature and the dates that were confirmed never change. Nor does a slip that's harvested, void, declined or withdrawn, and no slip is deleted.
+- A void's stamp has the cause that voided it: a drying, a closure or a longer wait. Its reason describes a drying or a closure that rules out the slip's day, and didn't before that change. The wording is only tested.
+
+People:
+- The yard lead signs before the manager. Each signature on a slip is made by its own account, in the right role, and has that person's name and the time. Nobody approves their own request, or gives both approvals.
+- Only someone whose turn it is to sign declines a slip. Only its requester or a manager withdraws it. Only its requester, a yard lead or a manager logs its harvest.
+- Only a manager changes the settings, areas, lines, names or closures. A skipper can't strike out a drying.
+
+Records:
+- A request is for a line that's in use, and has that line's name and area. A line is never removed, or moved to another area.
+- A request, a signature on a slip and the dates that were confirmed never change. Nor does a slip that's harvested, void, declined or withdrawn, and no slip is deleted.
 - Each release takes the next number. A harvest is only logged against a release, for no more than its count.
-- Only a manager changes the settings, areas, lines, names or closures. A skipper can't strike out a drying. No drying or closure is erased, and a drying's dates aren't rewritten.
+- No drying is erased, its dates aren't rewritten, and its cages don't go back before they were lifted.
+- No closure is erased, and its area, first day and reason never change. Its end can move, but a day before today stays as it was, closed or open.
+
+## What's checked as it runs
+
+- The proofs are about changes, so they take it that no saved slip was already ruled out. That's checked of all the saved slips when a release starts on rows that other code may have saved.
+- The store also checks every change against the rules in src/state.stet, and saves nothing if one is broken.
 
 ## What's only tested
 
-- That a request or a signature that should go through does, and that each refusal says why.
-- Which drying a slip shows, its earliest eligible day, the names and times on it, and the words of its stamp.
-- Everything that depends on today's date, such as a slip expiring.
-- Who may withdraw, decline, log a harvest or manage accounts, that visitors see nothing, and that only managers see email addresses. No table is private, since the whole crew may read every row.
-- Stale screens, people acting at once, lost replies, crashes and restarts.
-- The whole page, including the list of slips that a form warns it will void.
+- That a step that should go through does. A server that refused everything would pass the proofs, so src/comparison.tests takes generated steps on both the server and a plain farm, and compares every answer and slip.
+- That each refusal says why, that a slip has the line, count and day that were typed, and that the page is sent its saved number, signatures and status.
+- Whose name is on a drying or a closure, and the limits on how far off a date can be.
+- Who may manage accounts, that visitors see nothing, and that only managers see email addresses. No table is private, since the whole crew may read every row.
+- People acting at once. Three chosen races each run about 200 times with `--thorough`. So does a race of three generated steps, which has to end as it would if they came one at a time.
+- Stale screens, lost replies, crashes and restarts.
+- What goes on paper, in Chromium's print styles: a release's number, day, dates and three signatures, the stamp on a void or held slip, and that they fit the sheet. No test looks at the ink's color, or uses a printer.
+- The rest of the page, including the list of slips that a form warns it will void.
 
 ## What it can't do
 
 - It can't reach paper. A skipper whose release is voided is warned when they open the app, and gets no mail or text.
 - It tells people apart by account, so a manager who invites a second address of their own could sign twice.
 - It only knows the closures that a manager records.
+- A manager who changes the farm's time zone can move "today" by a day, and every rule about today moves with it.
 
 ## Finding your way
 
@@ -45,6 +71,8 @@ These hold for every change that the server can make, provided that Stet's store
 |-|-|
 | share/waiting.stet, share/closed_days.stet | Which days a drying or a closure rules out |
 | src/state.stet, src/*_rules.stet, src/safety.stet | What's saved, the rules for every change, and the harm that they prevent |
+| src/true_dates.stet, src/true_stamps.stet | What the proofs mean by a slip's right dates, and by a void's right reason |
+| src/plain_farm.tests | A plain farm, which the tests compare the server with |
 | src/access.stet | Who may do what |
 | src/slips.stet, src/voiding.stet | A slip's way from request to harvest, and how it's voided |
 | site/src/ | The screens. paper.stet draws the slip |

@@ -40,7 +40,7 @@ fn has_latest_dates(db: State, request: Request, handling: Handling) -> Bool {
   logged.all(it => it.lifted > request.day or (it.returned is some(back) and back <= end))
 }
 
-// That goes for the request and for declining too.
+// A slip is requested, approved or declined by the end of its day.
 pub fn signatures_come_in_time(before: State, after: State, tx: Tx) -> Bool {
   after.slips.all_changes(before.slips, (_, old_row, new_row) => {
     slip = new_row else return true

@@ -156,6 +156,7 @@ fn PlainFarm.reopen(edit self, at: Int) -> Bool {
   true
 }
 
+// This ends a step that went through, so it returns true.
 fn PlainFarm.void(edit self, stamp: Str) -> Bool {
   for at in 0..@slips.size {
     if @slips[at].ending is none and @is_ruled_out(@slips[at]) {
