@@ -57,3 +57,12 @@ test "a release that's on hold gets the same warning, and isn't counted as going
     expect tab.texts(css(".stats dd")) == ["0", "0", "2 of 3", "1"]
   })
 }
+
+test "a skipper whose release was voided while they were out is warned the next morning" {
+  on_farm(farm => {
+    _ = farm.released(farm.a1, march(1))
+    _ = farm.close(farm.cove, march(1), none)
+    wait(24h)
+    expect farm.sam.open_tab("/").is_visible("Don't use release No. 0001 for A1.")
+  })
+}
