@@ -1,6 +1,7 @@
 import test_tabs { BrowserTab, becomes_true, css }
-import server/scenarios { wait }
+import server/scenarios { move_clock, wait }
 import ../share/days { february, march }
+import ./slips
 import ./test_farm { on_farm }
 
 with scenarios, test_tabs
@@ -64,5 +65,37 @@ test "a skipper whose release was voided while they were out is warned the next 
     _ = farm.close(farm.cove, march(1), none)
     wait(24h)
     expect farm.sam.open_tab("/").is_visible("Don't use release No. 0001 for A1.")
+  })
+}
+
+type Stop = drying | closure | longer_wait | manager_withdraws | skipper_withdraws
+type DayOfMarch = Int where 1 <= it <= 12
+
+// The paper copy may have been used, however the release was stopped and whenever that was.
+test "a skipper is warned until a week after both the release's day and its stop" (
+  stop: Stop,
+  day: DayOfMarch,
+  stopped_on: DayOfMarch,
+) {
+  on_farm(farm => {
+    _ = farm.dry(farm.a1, february(14), february(15))
+    (id, _never_released) =
+      (farm.released(farm.a1, march(day)), farm.requested(farm.a1, march(day)))
+    move_clock(24h * (stopped_on - 1))
+    match stop {
+      :drying => _ = farm.dry(farm.a1, march(1), march(1))
+      :closure => _ = farm.close(farm.cove, march(1), none)
+      :longer_wait => farm.set_wait(30)
+      :manager_withdraws => farm.mara.send(Server.slips.withdraw(farm.seen(id)))
+      :skipper_withdraws => farm.sam.send(Server.slips.withdraw(farm.seen(id)))
+    }
+
+    last_warned = if stop is :skipper_withdraws { day } else { max(day, stopped_on) + 7 }
+    tab = farm.sam.open_tab("/")
+    for today in stopped_on..=20 {
+      expect (today, tab.count(css(".alert"))) == (today, if today <= last_warned { 1 } else { 0 })
+      move_clock(24h)
+      tab.reload()
+    }
   })
 }
