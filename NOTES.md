@@ -44,6 +44,7 @@ Records:
 - A slip's last drying is the one that ended last, of those that had begun by its harvest day. If two ended on the same day, it's the one that was recorded first.
 - Until the yard lead signs, a slip shows the line's latest dates. After that it keeps the dates that were signed, and says so if they have changed since. One that ends before the yard lead signs shows the dates that it was requested with.
 - A release counts as unused until its harvest is logged. So log a morning's harvest before recording that afternoon's drying.
+- A skipper's first screen warns them off a release that was voided, or that a manager withdrew, until a week after its day, or a week after it was stopped if that came later.
 - A drying is recorded once it has begun, up to a year back. A line can't be lifted while it's already up, and the same dates can't be recorded twice.
 - A drying that's struck out stays in the log and no longer counts. The slips that it voided stay void.
 - A closure can begin up to a year before or after today. One with no end covers every later day until a manager reopens the area, and reopening brings no slip back.

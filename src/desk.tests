@@ -64,7 +64,9 @@ test "a skipper whose release was voided while they were out is warned the next 
     _ = farm.released(farm.a1, march(1))
     _ = farm.close(farm.cove, march(1), none)
     wait(24h)
-    expect farm.sam.open_tab("/").is_visible("Don't use release No. 0001 for A1.")
+    tab = farm.sam.open_tab("/")
+    expect tab.is_visible("Don't use release No. 0001 for A1.")
+    expect tab.has_text(css(".alert"), "If you've already harvested on it, tell a manager.")
   })
 }
 
@@ -91,11 +93,11 @@ test "a skipper is warned until a week after both the release's day and its stop
     }
 
     last_warned = if stop is :skipper_withdraws { day } else { max(day, stopped_on) + 7 }
-    tab = farm.sam.open_tab("/")
     for today in stopped_on..=20 {
-      expect (today, tab.count(css(".alert"))) == (today, if today <= last_warned { 1 } else { 0 })
+      times_listed = farm.sam.send(Server.desk.current()).slips.count(it => it.id == id)
+      expect (today, times_listed) == (today, if today <= last_warned { 1 } else { 0 })
+      if today == last_warned { expect farm.sam.open_tab("/").count(css(".alert")) == 1 }
       move_clock(24h)
-      tab.reload()
     }
   })
 }

@@ -27,6 +27,8 @@ pub fn FarmClock.new(db: State, now: Moment) -> FarmClock {
 
 pub fn FarmClock.describe(self, at: Moment) -> Text { @local.format("%b %-d, %Y, %-I:%M %p", at) }
 
+pub fn FarmClock.start_of(self, day: Date) -> Moment { @local.start_of_day(day) }
+
 pub fn today(db: State, now: Moment) -> Date { FarmClock(db, now).today }
 
 export query current(user: User, db: State) -> Settings {

@@ -43,11 +43,25 @@ pub fn Slip.ended(self, outcome: Outcome, signature: Signature) -> Slip {
   Slip { ..self, ending: Ending { outcome, signature } }
 }
 
-pub data SlipIndexes { is_unused: store.Index<Bool>, day: store.Index<Date> }
+// When a release was taken from its skipper, who may still have had the paper copy.
+pub fn Slip.revoked_at(self) -> Moment? {
+  if @release is none { return none }
+  Ending { outcome, signature } = try @ending
+  is_by_another = signature.user_id != @request.signature.user_id
+  is_revoked = outcome is :voided(_, _) or (outcome is :withdrawn and is_by_another)
+  if is_revoked { signature.at } else { none }
+}
+
+pub data SlipIndexes {
+  is_unused: store.Index<Bool>,
+  day: store.Index<Date>,
+  revoked_at: store.Index<Moment>,
+}
 
 pub SlipIndexes is store.Indexes<Int, Slip> {
   fn add_keys(edit self, _id: Int, slip: Slip) {
     @day.add(slip.request.day)
     @is_unused.add(slip.is_unused())
+    if slip.revoked_at() is some(at) { @revoked_at.add(at) }
   }
 }

@@ -25,7 +25,7 @@ view DeskScreen() at "/" in Shell {
     <a class="button primary" href="/request"><Icon name={icons.plus}/>"Request a harvest"</a>
   </header>
   if @lines.is_empty() and @me.may_set_up_farm { <FirstSteps/> }
-  for listed in @current.slips if listed.is_mine { <StoppedRelease listed={listed}/> }
+  for listed in @current.slips if listed.is_mine { <StoppedRelease listed={listed} today={@today}/> }
   <dl class="stats">
     <div>
       <dt>"Waiting for you"</dt><dd>"{@current.slips.count(it => it.to_do is not none)}"</dd>
@@ -61,7 +61,7 @@ fn in_stages(slips: [DeskSlip], wanted: [Stage]) -> List<DeskSlip> {
 }
 
 // A printed release still looks good on the boat, so its skipper has to hear that it isn't.
-view StoppedRelease(listed: DeskSlip) {
+view StoppedRelease(listed: DeskSlip, today: Date) {
   live slip = listed.slip
   live is_stopped = @slip.is_held or @slip.stage is :voided | :withdrawn
 
@@ -73,6 +73,7 @@ view StoppedRelease(listed: DeskSlip) {
           <b>"Don't use release {stages.release_label(number)} for {@slip.line}."</b>
         </a>
         " {@slip.stamp?.detail else ""}"
+        if @slip.day <= today { <br/>"If you've already harvested on it, tell a manager." }
       </span>
     </p>
   }
