@@ -51,3 +51,24 @@ test "the download has the slips that match, with their dates and signatures" {
     ]
   })
 }
+
+test "a harvest's record has a drying that came after the yard lead signed" {
+  on_farm(farm => {
+    id = farm.released(farm.a1, march(1))
+    _ = farm.dry(farm.a1, february(10), february(11))
+    farm.sam.send(Server.slips.log_harvest(farm.seen(id), 500))
+    expect farm.sam.open_tab("/slips/{id}").texts(css(".correction")) == [
+      "Changed since the yard lead signed: The cages went back in the water on Thu Feb 11. The 14-day wait allows no harvest before Thu Feb 25.",
+    ]
+  })
+}
+
+test "the download has a drying that came after the yard lead signed" {
+  on_farm(farm => {
+    id = farm.released(farm.a1, march(1))
+    _ = farm.dry(farm.a1, february(10), february(11))
+    if each(false, true) { farm.sam.send(Server.slips.log_harvest(farm.seen(id), 500)) }
+    row = copy farm.sam.send(Server.logbook.sheet(Query {})).lines()[1]
+    expect row.split(',').list()[7..10] == ["2027-02-10", "2027-02-11", "14"]
+  })
+}
