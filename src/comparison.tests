@@ -2,12 +2,14 @@
 // happen, and this shows that everything else goes through.
 import calls { Edit, ExportCall, Seen }
 import time { Date }
+import extra/data_table { Query }
 import server/scenarios { TestClient, move_clock }
 import ../share/days { march }
 import ../share/waiting { DryingDates, Handling }
 import ./closures
 import ./dryings
 import ./farm_settings { Settings }
+import ./logbook
 import ./plain_farm { Dates, Face, Line, Person, PlainFarm, Step }
 import ./shown_slip { ShownSlip }
 import ./slips
@@ -46,6 +48,8 @@ test "the server agrees with the plain farm" (turns: Turns) {
         :next_day => both.pass_a_day()
       }
     }
+
+    both.compare_download()
   })
 }
 
@@ -117,6 +121,22 @@ fn Both.pass_a_day(edit self) {
 fn Both.compare_slips(edit self) {
   @slips = @read_slips()
   expect @slips.map(face_of) == @plain.faces()
+}
+
+// The download has each slip's latest dates, whether or not those are the ones that were signed.
+fn Both.compare_download(self) {
+  sheet = @farm.sam.send(Server.logbook.sheet(Query { sort: "id" }))
+  found = sheet.lines()[1..].map(row => {
+    cells = row.split(',').list()
+    wait = cells[9].to_int() else never
+    Dates {
+      lifted: Date.parse(cells[7]).map(day_number),
+      eligible: Date.parse(cells[8]).map(back => day_number(back) + wait),
+      wait,
+    }
+  })
+
+  expect found == @plain.faces().map(face => face.newer else face.dates)
 }
 
 fn Both.read_slips(self) -> List<ShownSlip> {

@@ -29,6 +29,16 @@ pub fn slips_get_latest_dates(before: State, after: State) -> Bool {
   })
 }
 
+// The line may have been dried again since the yard lead signed, and the record has to say so.
+pub fn harvests_get_latest_dates(before: State, after: State) -> Bool {
+  after.slips.all_changes(before.slips, (_, _, new_row) => {
+    slip = new_row else return true
+    ending = slip.ending else return true
+    if ending.outcome is not :harvested(_) { return ending.handling is none }
+    ending.handling is some(handling) and has_latest_dates(after, slip.request, handling)
+  })
+}
+
 fn has_latest_dates(db: State, request: Request, handling: Handling) -> Bool {
   claim result == true_dates.are_latest(db, request.line_id, request.day, handling)
 

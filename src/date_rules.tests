@@ -2,7 +2,7 @@ import ../share/days { february, march }
 import ../share/inputs { WaitingDays }
 import ../share/waiting { DryingDates }
 import ./records { Drying }
-import ./slip_record { Slip, VoidCause }
+import ./slip_record { Ending, Outcome, Slip, VoidCause }
 import ./state {
   broken_by, closure_of, confirmed_by, drying_of, ended_by, new_farm, put_slip, released_by,
   requested_slip, signed, with_slip,
@@ -164,4 +164,16 @@ test "a slip is requested and confirmed with its line's latest dates" {
   before = with_dryings(with_slip(blank))
   expect broken_by("lena", before, db => put_slip(edit db, 1, confirmed_by("lena", slip)))
     == expected
+}
+
+test "a harvest is logged with its line's latest dates, and no other ending has any" {
+  released = released_by("mara", confirmed_by("lena", requested_slip("sam", march(14))))
+  latest = dried(february(10), february(20))
+  handling =
+    each(none, some(latest), some(released.handling), some(dried(february(15), february(16))))
+  outcome = each(Outcome.harvested(500), :withdrawn)
+  is_right = if outcome is :withdrawn { handling is none } else { handling == latest }
+  ended = Slip { ..released, ending: Ending { outcome, signature: signed("sam"), handling } }
+  expect broken_by("sam", with_dryings(with_slip(released)), db => put_slip(edit db, 1, ended))
+    == if is_right { "" } else { "a harvest is logged with its line's latest dates" }
 }

@@ -41,6 +41,7 @@ data Slip {
   is_confirmed: Bool = false,
   number: Int? = none,
   ending: (Stage, Text)? = none,  // with its stamp
+  at_harvest: Dates? = none,
 }
 
 pub data Drying { line: Line, lifted: Int, back: Int?, is_struck: Bool = false }
@@ -122,7 +123,10 @@ fn PlainFarm.act(edit self, by: Person, action: SlipAction, at: Int) -> Bool {
     :release => slip.number = @slips.count(it => it.number is not none) + 1
     :decline => slip.ending = (Stage.declined, "Declined")
     :withdraw => slip.ending = (Stage.withdrawn, "Withdrawn")
-    :log_harvest => slip.ending = (Stage.harvested, "Harvested")
+    :log_harvest => {
+      slip.ending = (Stage.harvested, "Harvested")
+      slip.at_harvest = @latest_dates(slip.line, slip.day)
+    }
   }
 
   @slips[at] = slip
@@ -205,7 +209,8 @@ pub fn PlainFarm.faces(self) -> List<Face> { List.filled_by(@slips.size, at => @
 fn PlainFarm.face(self, at: Int) -> Face {
   slip = @slips[at]
   if slip.ending is some((stage, stamp)) {
-    return Face { stage, number: slip.number, dates: slip.dates, newer: none, stamp }
+    newer = if slip.at_harvest == slip.dates { none } else { slip.at_harvest }
+    return Face { stage, number: slip.number, dates: slip.dates, newer, stamp }
   }
 
   (latest, is_past) = (@latest_dates(slip.line, slip.day), slip.day < @today)

@@ -58,7 +58,15 @@ pub fn ShownSlip.new(db: State, clock: FarmClock, id: Int, slip: Slip) -> ShownS
     )
   }
 
-  claim if slip.yard_signature is none { result.newer_handling is none }
+  // A harvested one goes on showing the dates that its line had then.
+  claim if slip.ending?.handling is some(at_harvest) {
+    (result.newer_handling else result.handling) == at_harvest
+  }
+
+  claim if slip.yard_signature is none and slip.ending?.handling is none {
+    result.newer_handling is none
+  }
+
   claim if slip.yard_signature is not none or slip.ending is not none {
     result.handling == slip.handling
   }

@@ -27,7 +27,14 @@ pub type Outcome =
   | declined(reason: Reason)
   | withdrawn
 
-pub data Ending { outcome: Outcome, signature: Signature }
+pub data Ending {
+  outcome: Outcome,
+  signature: Signature,
+
+  // The line's dates when a harvest was logged. It's none for any other ending, and for a harvest
+  // that was saved before these were kept.
+  handling: Handling? = none,
+}
 
 pub data Slip {
   request: Request,
@@ -46,7 +53,7 @@ pub fn Slip.ended(self, outcome: Outcome, signature: Signature) -> Slip {
 // When a release was taken from its skipper, who may still have had the paper copy.
 pub fn Slip.revoked_at(self) -> Moment? {
   if @release is none { return none }
-  Ending { outcome, signature } = try @ending
+  Ending { outcome, signature, .. } = try @ending
   is_by_another = signature.user_id != @request.signature.user_id
   is_revoked = outcome is :voided(_, _) or (outcome is :withdrawn and is_by_another)
   if is_revoked { signature.at } else { none }

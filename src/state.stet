@@ -174,6 +174,12 @@ pub State is saved_state.Stored {
     )
     proved require latest_dates
 
+    harvest_dates = tx.keeps_rule(
+      "a harvest is logged with its line's latest dates",
+      date_rules.harvests_get_latest_dates(before, after),
+    )
+    proved require harvest_dates
+
     in_time = tx.keeps_rule(
       "nobody signs a slip once its day has passed",
       date_rules.signatures_come_in_time(before, after, tx),

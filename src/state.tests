@@ -4,7 +4,7 @@ import time { Date }
 import ../share/closed_days { ClosedDays }
 import ../share/waiting { DryingDates, Handling }
 import ./records { Signature }
-import ./slip_record { Outcome, Release, Request }
+import ./slip_record { Ending, Outcome, Release, Request }
 
 pub const crew: List<Name> = ["sam", "sue", "lena", "leo", "mara", "max"]
 
@@ -62,7 +62,8 @@ pub fn released_by(user_id: Str, slip: Slip, number: Int = 1) -> Slip {
 }
 
 pub fn ended_by(user_id: Str, slip: Slip, outcome: Outcome) -> Slip {
-  slip.ended(outcome, signed(user_id))
+  handling: Handling? = if outcome is :harvested(_) { slip.handling } else { none }
+  Slip { ..slip, ending: Ending { outcome, signature: signed(user_id), handling } }
 }
 
 // This has the crew, and the line "a1" in the area "cove".

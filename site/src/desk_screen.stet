@@ -25,7 +25,9 @@ view DeskScreen() at "/" in Shell {
     <a class="button primary" href="/request"><Icon name={icons.plus}/>"Request a harvest"</a>
   </header>
   if @lines.is_empty() and @me.may_set_up_farm { <FirstSteps/> }
-  for listed in @current.slips if listed.is_mine { <StoppedRelease listed={listed} today={@today}/> }
+  for listed in @current.slips if listed.is_mine {
+    <StoppedRelease listed={listed} today={@today}/>
+  }
   <dl class="stats">
     <div>
       <dt>"Waiting for you"</dt><dd>"{@current.slips.count(it => it.to_do is not none)}"</dd>
