@@ -23,6 +23,7 @@ Slips:
 - Nobody approves their own request, and nobody signs a slip twice.
 - Nobody signs in someone else's name.
 - A slip is requested and confirmed with its line's last drying. Its earliest eligible day is the first that the waiting period then allows.
+- A harvest is logged with its line's last drying and the waiting period as they are then.
 - What was requested never changes, and nor does a signature or the dates that it confirmed.
 - No slip is signed, released or harvested for a day inside the waiting period, a day when its area is closed, or while its cages are up.
 - A slip that isn't released by the end of its day has expired, and can't be signed or declined.
@@ -42,7 +43,8 @@ Records:
 - A harvest can be requested for today or up to 120 days ahead. A request for a day that couldn't be released is refused at once.
 - A line with no drying on record is eligible on any day.
 - A slip's last drying is the one that ended last, of those that had begun by its harvest day. If two ended on the same day, it's the one that was recorded first.
-- Until the yard lead signs, a slip shows the line's latest dates. After that it keeps the dates that were signed, and says so if they have changed since. One that ends before the yard lead signs shows the dates that it was requested with.
+- Until the yard lead signs, a slip shows the line's latest dates. After that it keeps the dates that were signed, and says so if they have changed since. A harvested slip keeps that correction as it stood when the harvest was logged. One that ends before the yard lead signs shows the dates that it was requested with.
+- The CSV has a slip's corrected dates, and its last column has the signed ones if they differ.
 - A release counts as unused until its harvest is logged. So log a morning's harvest before recording that afternoon's drying.
 - A skipper's first screen warns them off a release that was voided, or that a manager withdrew, until a week after its day, or a week after it was stopped if that came later.
 - A drying is recorded once it has begun, up to a year back. A line can't be lifted while it's already up, and the same dates can't be recorded twice.

@@ -24,6 +24,7 @@ Days:
 The dates on a slip:
 - A slip is requested, and then confirmed, with the farm's waiting period and its line's last drying. That's the one that ended last, of those that had begun by the harvest day. The yard lead signs for the dates that their page said it was showing.
 - The server sends the line's latest dates for a blank slip and for every unused one. If they've changed since the yard lead signed, it sends them as a correction, beside the signed ones.
+- A harvest is logged with its line's latest dates, and the server goes on sending those in the same way. A harvest that was saved before the app kept them only has the signed ones.
 - The earliest eligible day for those dates is the first day after that lift that the waiting period allows, counting the line's earlier dryings too. Putting the dates on the screen and on paper is only tested.
 
 Voiding:

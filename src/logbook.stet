@@ -7,6 +7,7 @@ import extra/data_table { Query }
 import extra/text_order
 import server/backend { Now, User }
 import ../share/stages { Stage }
+import ../share/waiting { Handling }
 import ./access
 import ./farm_settings { FarmClock }
 import ./shown_slip { ShownSlip }
@@ -39,6 +40,7 @@ export query page(
 const sheet_headings: List<Text> = [
   "Slip", "Release", "Harvest day", "Line", "Area", "Requested", "Landed", "Last drying",
   "Back in the water", "Waiting days", "Crew", "Yard lead", "Manager", "Status", "Stamp", "Note",
+  "Signed dates, if different",
 ]
 
 // The same slips as CSV, with every page of them.
@@ -55,7 +57,8 @@ export query sheet(_user: User, db: State, now: Now, query: Query) -> Text {
 }
 
 fn sheet_row(slip: ShownSlip, landed: Int?) -> List<Text> {
-  drying = slip.handling.last_drying
+  latest = slip.newer_handling else slip.handling
+  drying = latest.last_drying
   [
     "{slip.id}",
     number_cell(slip.release_number),
@@ -66,14 +69,21 @@ fn sheet_row(slip: ShownSlip, landed: Int?) -> List<Text> {
     number_cell(landed),
     day_cell(drying?.lifted),
     day_cell(drying?.returned),
-    "{slip.handling.waiting_days}",
+    "{latest.waiting_days}",
     slip.requested.name,
     slip.confirmed?.name else "",
     slip.released?.name else "",
     slip.stage.label,
     slip.stamp?.detail else "",
     slip.note,
+    if slip.newer_handling is none { "" } else { dates_cell(slip.handling) },
   ]
+}
+
+fn dates_cell(handling: Handling) -> Text {
+  wait: Text = "{handling.waiting_days}-day wait"
+  drying = handling.last_drying else return "No drying and a {wait}"
+  "Dried {drying.lifted} to {day_cell(drying.returned)} and a {wait}"
 }
 
 fn number_cell(number: Int?) -> Text { number.map(it => "{it}") else "" }

@@ -30,7 +30,7 @@ pub data ShownSlip {
   day: Date,
   note: Text,
   handling: Handling,
-  newer_handling: Handling?,  // if an unused slip's dates have changed since they were confirmed
+  newer_handling: Handling?,  // if the dates changed after they were signed, and before any harvest
   requested: Mark,
   confirmed: Mark?,
   released: Mark?,
@@ -77,10 +77,10 @@ pub fn ShownSlip.new(db: State, clock: FarmClock, id: Int, slip: Slip) -> ShownS
   latest = if slip.is_unused() {
     obstacles.handling_for(db, request.line_id, request.day)
   } else {
-    slip.handling
+    slip.ending?.handling else slip.handling
   }
 
-  handling = if slip.yard_signature is none { latest } else { slip.handling }
+  handling = if slip.is_unused() and slip.yard_signature is none { latest } else { slip.handling }
   hold = if is_open { obstacles.reason_to_hold(db, request) } else { none }
   ShownSlip {
     id,

@@ -8,7 +8,7 @@ import ./account
 import ./farm_settings { FarmClock }
 import ./obstacles
 import ./shown_slip { ShownSlip }
-import ./slip_record { Release, Request, Slip }
+import ./slip_record { Ending, Release, Request, Slip }
 import ./state { State }
 
 pub const max_days_ahead = 120
@@ -145,5 +145,11 @@ export mutation log_harvest(
     fail calls.invalid("This release only covers {released.with_commas()}.", field: "landed")
   }
 
-  db.slips.put(seen.value.id, slip.ended(:harvested(landed), account.signature(db, user, tx.now)))
+  ending = Ending {
+    outcome: :harvested(landed),
+    signature: account.signature(db, user, tx.now),
+    handling: obstacles.handling_for(db, slip.request.line_id, slip.request.day),
+  }
+
+  db.slips.put(seen.value.id, Slip { ..slip, ending })
 }

@@ -27,10 +27,17 @@ pub view FilledSlip(farm: Str, slip: ShownSlip) {
     }
     <Signatures requested={slip.requested} confirmed={slip.confirmed} released={slip.released}/>
     if slip.newer_handling is some(newer) {
-      <p class="correction">"Changed since the yard lead signed: {newer.describe()}"</p>
+      <p class="correction">
+        "Changed since the yard lead signed: {correction(slip.handling, newer)}"
+      </p>
     }
     <p class="small-print">{small_print(slip)}</p>
   </Paper>
+}
+
+fn correction(signed: Handling, newer: Handling) -> Text {
+  if signed.last_drying is not none or newer.last_drying is not none { return newer.describe() }
+  "The waiting period became {newer.waiting_days.with_noun("day", "days")}."
 }
 
 fn small_print(slip: ShownSlip) -> Text {
