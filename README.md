@@ -57,7 +57,8 @@ Records:
 - People acting at once. Three chosen races each run about 200 times with `--thorough`. So does a race of three generated steps, which has to end as it would if they came one at a time.
 - Stale screens, lost replies, crashes and restarts.
 - What goes on paper, in Chromium's print styles: a release's number, day, dates and three signatures, the stamp on a void or held slip, and that they fit the sheet. No test looks at the ink's color, or uses a printer.
-- The rest of the page, including the list of slips that a form warns it will void.
+- That the slips which a form warns of are just those that it then voids, on generated dates.
+- The rest of the page.
 
 ## What it can't do
 

@@ -3,8 +3,10 @@ import calls { Seen }
 import time { Date }
 import server/backend { Now, Tx, User }
 import ../share/inputs { Count, Note, Reason }
+import ../share/waiting { DryingDates }
 import ./access { SlipAction }
 import ./account
+import ./dryings
 import ./farm_settings { FarmClock }
 import ./obstacles
 import ./shown_slip { ShownSlip }
@@ -25,7 +27,19 @@ export query one(user: User, db: State, now: Now, id: Int) -> SlipPage {
 }
 
 // Every slip that a drying or a closure could still void.
-export query unused(_user: User, db: State, now: Now) -> List<ShownSlip> {
+export query unused(_user: User, db: State, now: Now) -> List<ShownSlip> { unused_slips(db, now) }
+
+pub data DriedSlip { slip: ShownSlip, closest_drying: DryingDates }
+
+// Every slip that a longer waiting period could still void.
+export query unused_after_drying(_user: User, db: State, now: Now) -> List<DriedSlip> {
+  unused_slips(db, now).filter_map(slip => {
+    closest_drying = try waiting.closest_drying(dryings.of_line(db, slip.line_id), slip.day)
+    some(DriedSlip { slip, closest_drying })
+  })
+}
+
+fn unused_slips(db: State, now: Moment) -> List<ShownSlip> {
   clock = FarmClock(db, now)
   db.unused_slip_ids().map(id => ShownSlip(db, clock, id, access.slip(db, id)))
 }

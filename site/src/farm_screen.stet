@@ -11,7 +11,7 @@ view FarmScreen() at "/farm" in Shell {
   live areas = await Server.farm.areas()
   live settings = await Server.farm_settings.current()
   live time_zones = await Server.farm_settings.time_zones()
-  live unused = await Server.slips.unused()
+  live dried = await Server.slips.unused_after_drying()
 
   <title>"Farm"</title>
   <header>
@@ -36,7 +36,7 @@ view FarmScreen() at "/farm" in Shell {
         <button>"Add area"</button>
       </form>
     </div>
-    <SettingsForm settings={@settings} time_zones={@time_zones} unused={@unused}/>
+    <SettingsForm settings={@settings} time_zones={@time_zones} dried={@dried}/>
   </div>
 }
 

@@ -6,10 +6,11 @@ import widgets/toasts
 import ../../share/inputs { WaitingDays }
 import ../../src/farm_settings { Settings }
 import ../../src/shown_slip { ShownSlip }
+import ../../src/slips { DriedSlip }
 import ./layout { Field }
 import ./void_warning { VoidWarning }
 
-pub view SettingsForm(settings: Settings, time_zones: List<Text>, unused: List<ShownSlip>) {
+pub view SettingsForm(settings: Settings, time_zones: List<Text>, dried: List<DriedSlip>) {
   var draft = Draft.of(settings)
   live typed_zone = @draft.time_zone.text()
   live matching_zones =
@@ -33,7 +34,7 @@ pub view SettingsForm(settings: Settings, time_zones: List<Text>, unused: List<S
       required
     />
     if @draft.waiting_days.value() is some(wait) {
-      <VoidWarning slips={unused.filter(slip => is_too_soon(slip, wait))}/>
+      <VoidWarning slips={voided_by(wait, dried)}/>
     }
     <label>
       "Time zone"
@@ -51,7 +52,6 @@ pub view SettingsForm(settings: Settings, time_zones: List<Text>, unused: List<S
   </form>
 }
 
-fn is_too_soon(slip: ShownSlip, waiting_days: WaitingDays) -> Bool {
-  handling = slip.newer_handling else slip.handling
-  handling.last_drying is some(drying) and drying.rules_out(slip.day, waiting_days)
+fn voided_by(wait: WaitingDays, dried: [DriedSlip]) -> List<ShownSlip> {
+  dried.filter(it => it.closest_drying.rules_out(it.slip.day, wait)).map(it => it.slip)
 }
