@@ -38,3 +38,11 @@ test "an area that's reopened late in the evening is open from that day, and no 
       == [ClosedDays { first: february(27), reopens: march(1) }]
   })
 }
+
+test "yesterday's closure is refused if it's typed with next year's date" {
+  on_farm(farm => {
+    next_year = Date { year: 2028, month: 2, day: 28 }
+    expect refusal(farm.mara, Server.closures.record(farm.cove, "Rain", next_year, none))
+      .ends_with("Check the year.")
+  })
+}

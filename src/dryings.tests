@@ -56,3 +56,11 @@ test "a yard lead can strike out a drying, and a skipper can't" {
     expect refusal(farm.sam, Server.dryings.record(farm.a1, march(1), none)) == ""
   })
 }
+
+test "today's drying is refused if it's typed with last year's date" {
+  on_farm(farm => {
+    a_year_ago = Date { year: 2026, month: 3, day: 1 }
+    expect refusal(farm.sam, Server.dryings.record(farm.a1, a_year_ago, a_year_ago))
+      .ends_with("Check the year.")
+  })
+}
