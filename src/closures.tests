@@ -1,5 +1,5 @@
 import server/scenarios { wait }
-import ../share/days { february, march }
+import ../share/days { DayNumber, february, march }
 import ./closure_log
 import ./test_farm { on_farm, refusal }
 
@@ -45,4 +45,23 @@ test "yesterday's closure is refused if it's typed with next year's date" {
     expect refusal(farm.mara, Server.closures.record(farm.cove, "Rain", next_year, none))
       .ends_with("Check the year.")
   })
+}
+
+// A slip can be for up to 120 days ahead.
+test "a closure's days are accepted in their own year, and in no other" (number: DayNumber) {
+  today = days.numbered(number)
+  for first in days.after(today, -120).through(days.after(today, 120)) {
+    check_days(ClosedDays { first, reopens: none }, today)
+    for typed in days.in_wrong_year(first) {
+      expect check_days(ClosedDays { first: typed, reopens: none }, today) fails _
+    }
+  }
+
+  yesterday = days.after(today, -1)
+  for reopens in today.through(days.after(today, 120)) {
+    check_days(ClosedDays { first: yesterday, reopens }, today)
+    for typed in days.in_wrong_year(reopens) {
+      expect check_days(ClosedDays { first: yesterday, reopens: typed }, today) fails _
+    }
+  }
 }

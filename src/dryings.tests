@@ -1,6 +1,6 @@
 import calls { Seen }
 import server/scenarios
-import ../share/days { february, march }
+import ../share/days { DayNumber, february, march }
 import ./drying_log
 import ./test_farm { Lag, on_farm, race, refusal }
 
@@ -63,4 +63,13 @@ test "today's drying is refused if it's typed with last year's date" {
     expect refusal(farm.sam, Server.dryings.record(farm.a1, a_year_ago, a_year_ago))
       .ends_with("Check the year.")
   })
+}
+
+// The longest waiting period is 90 days, so these are the lifts that can still matter.
+test "a recent lift is accepted in its own year, and in no other" (number: DayNumber) {
+  today = days.numbered(number)
+  for lifted in days.after(today, -90).through(today) {
+    check_lift(lifted, today)
+    for typed in days.in_wrong_year(lifted) { expect check_lift(typed, today) fails _ }
+  }
 }
