@@ -47,8 +47,8 @@ Records:
 - The CSV has a slip's corrected dates, and its last column has the signed ones if they differ.
 - A release counts as unused until its harvest is logged. So log a morning's harvest before recording that afternoon's drying.
 - A skipper's first screen warns them off a release that was voided, or that a manager withdrew, until a week after its day, or a week after it was stopped if that came later.
-- A drying is recorded once it has begun, up to a year back. A line can't be lifted while it's already up, and the same dates can't be recorded twice.
+- A drying is recorded once it has begun, and less than a year back. A line can't be lifted while it's already up, and the same dates can't be recorded twice.
 - A drying that's struck out stays in the log and no longer counts. The slips that it voided stay void.
-- A closure can begin up to a year before or after today. One with no end covers every later day until a manager reopens the area, and reopening brings no slip back.
+- A closure can begin up to six months before or after today, and any end is less than a year away. That catches a mistyped year. One with no end covers every later day until a manager reopens the area, and reopening brings no slip back.
 - No two areas share a name, and no two lines do. A slip keeps the names that it was written with.
 - A line can be retired once it has no unused slip for today or later. A retired line takes no requests.

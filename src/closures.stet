@@ -11,7 +11,10 @@ import ./records { Closure }
 import ./state { State }
 import ./voiding { Recorded }
 
-const max_days_away = 366
+// A closure can be recorded late or ahead, so a first day in the wrong year can be less than a year
+// from today. It can't be within half of one.
+const max_days_to_first = 182
+const max_days_to_reopen = 364
 
 pub fn of_area(db: State, area_id: Str) -> List<Closure> {
   db.closures.all_with_key(it => it.area, area_id).values()
@@ -49,16 +52,16 @@ export mutation reopen(user: User, edit db: State, edit tx: Tx, id: Text) {
 }
 
 fn check_days(days: ClosedDays, today: Date) {
-  check_is_near(days.first, today, "first")
+  if time.days_between(today, days.first).abs() > max_days_to_first {
+    fail calls.invalid("That's more than six months from today. Check the year.", field: "first")
+  }
+
   reopens = days.reopens else return
-  check_is_near(reopens, today, "reopens")
+  if time.days_between(today, reopens).abs() > max_days_to_reopen {
+    fail calls.invalid("That's a year or more from today. Check the year.", field: "reopens")
+  }
+
   if reopens <= days.first {
     fail calls.invalid("It has to reopen after its first closed day.", field: "reopens")
-  }
-}
-
-fn check_is_near(day: Date, today: Date, field: Str) {
-  if time.days_between(today, day).abs() > max_days_away {
-    fail calls.invalid("That's more than a year from today. Check the year.", field: field)
   }
 }

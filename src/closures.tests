@@ -25,7 +25,7 @@ test "a closure needs at least one day, and a likely year" {
       == "It has to reopen after its first closed day."
     far_off = Date { year: each(27, 9999), month: 3, day: 1 }
     expect refusal(farm.mara, Server.closures.record(farm.cove, "Rain", far_off, none))
-      == "That's more than a year from today. Check the year."
+      == "That's more than six months from today. Check the year."
   })
 }
 

@@ -12,7 +12,9 @@ import ./state { State }
 import ./true_dates
 import ./voiding { Recorded }
 
-const max_days_back = 366
+// A drying that's typed with last year's date would void nothing, so even today's has to be
+// refused.
+const max_days_back = 364
 
 // The line's dryings that count, which are those that haven't been struck out.
 pub fn of_line(db: State, line_id: Str) -> List<DryingDates> {
@@ -101,7 +103,7 @@ fn check_lift(lifted: Date, today: Date) {
   }
 
   if time.days_between(lifted, today) > max_days_back {
-    fail calls.invalid("That's more than a year ago. Check the year.", field: "lifted")
+    fail calls.invalid("That's a year ago or more. Check the year.", field: "lifted")
   }
 }
 

@@ -17,7 +17,7 @@ test "a drying's dates have to be ones that could have happened" {
     expect refusal(sam, Server.dryings.record(line, march(1), february(28)))
       == "The cages can't go back before they were lifted."
     expect refusal(sam, Server.dryings.record(line, Date { year: 27, month: 3, day: 1 }, none))
-      == "That's more than a year ago. Check the year."
+      == "That's a year ago or more. Check the year."
     expect refusal(sam, Server.dryings.record(line, march(1), march(1))) == ""
     expect refusal(sam, Server.dryings.record(line, march(1), march(1)))
       == "That drying is already in the log."
