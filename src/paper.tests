@@ -1,4 +1,5 @@
 // What goes on paper. These run in Chromium, with the page's print styles.
+import calls { Edit }
 import test_tabs { BrowserTab, css }
 import server/scenarios { wait }
 import ../share/days { february, march }
@@ -6,6 +7,7 @@ import ./slips
 import ./test_farm { on_farm, TestFarm }
 import ./farm
 import ./closures
+import ./farm_settings { Settings }
 
 with scenarios, test_tabs
 
@@ -119,5 +121,17 @@ test "with the longest names and reason, the stamp is still on the sheet that ha
     tab = printed(farm, id, on_first_sheet: ".serial, .large, .stamp")
     expect stamp_on(tab)[1] == "{name} is closed on Wed Mar 3: {words}"
     expect tab.texts(css(".autograph")) == ["Sam", "Lena", "Mara"]
+  })
+}
+
+fn name_farm(farm: TestFarm, name: Str) {
+  was = farm.mara.send(Server.farm_settings.current())
+  _ = farm.mara.send(Server.farm_settings.update(Edit.of(was, Settings { ..was, name })))
+}
+
+test "a long farm name doesn't push the release's number off the sheet" {
+  on_farm(farm => {
+    name_farm(farm, "W".repeat(60))
+    expect printed(farm, farm.released(farm.a1, march(3))).texts(css(".serial b")) == ["No. 0001"]
   })
 }
