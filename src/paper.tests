@@ -8,6 +8,7 @@ import ./test_farm { on_farm, TestFarm }
 import ./farm
 import ./closures
 import ./farm_settings { Settings }
+import ./people
 
 with scenarios, test_tabs
 
@@ -15,17 +16,14 @@ with scenarios, test_tabs
 const sheet_width = 700
 const sheet_height = 960
 
-// Opens a slip as it's printed, and checks that nothing runs off the side of the sheet.
-fn printed(farm: TestFarm, id: Int, on_first_sheet: Str = ".paper") -> BrowserTab {
+// Opens a slip as it's printed, and checks that nothing runs off the sheet.
+fn printed(farm: TestFarm, id: Int) -> BrowserTab {
   tab = farm.sam.open_tab("/slips/{id}")
   tab.resize(sheet_width, sheet_height)
   tab.set_printing(true)
   expect tab.texts(css("nav, button, a, h1")).is_empty()
   for part in tab.bounding_boxes(css(".paper, .paper *")) {
     expect 0.0 <= part.x and part.x + part.width <= F64(sheet_width)
-  }
-
-  for part in tab.bounding_boxes(css(on_first_sheet)) {
     expect 0.0 <= part.y and part.y + part.height <= F64(sheet_height)
   }
 
@@ -108,22 +106,6 @@ test "a printed release that's void or on hold keeps its stamp" {
   })
 }
 
-// This slip is a little too tall for one sheet.
-test "with the longest names and reason, the stamp is still on the sheet that has the number" {
-  on_farm(farm => {
-    (name, words) = ("W".repeat(60), "W".repeat(120))
-    area = farm.mara.send(Server.farm.add_area(name))
-    line = farm.mara.send(Server.farm.add_line(area, name))
-    id = farm.sam.send(Server.slips.request(line, 1_000_000, march(3), words))
-    farm.lena.send(Server.slips.confirm(farm.seen(id)))
-    farm.mara.send(Server.slips.release(farm.seen(id)))
-    _ = farm.mara.send(Server.closures.record(area, words, march(3), march(4)))
-    tab = printed(farm, id, on_first_sheet: ".serial, .large, .stamp")
-    expect stamp_on(tab)[1] == "{name} is closed on Wed Mar 3: {words}"
-    expect tab.texts(css(".autograph")) == ["Sam", "Lena", "Mara"]
-  })
-}
-
 fn name_farm(farm: TestFarm, name: Str) {
   was = farm.mara.send(Server.farm_settings.current())
   _ = farm.mara.send(Server.farm_settings.update(Edit.of(was, Settings { ..was, name })))
@@ -133,5 +115,38 @@ test "a long farm name doesn't push the release's number off the sheet" {
   on_farm(farm => {
     name_farm(farm, "W".repeat(60))
     expect printed(farm, farm.released(farm.a1, march(3))).texts(css(".serial b")) == ["No. 0001"]
+  })
+}
+
+type Fate = stands | held | dried | closed | harvested
+
+test "with every text at its longest, a release fits one sheet, whatever becomes of it" {
+  (fate, name, words) = (each(Fate.all), "W".repeat(60), "W".repeat(120))
+  on_farm(farm => {
+    name_farm(farm, name)
+    for person in farm.mara.send(Server.people.list()) {
+      _ = farm.mara.send(Server.people.rename(person.id, Edit.of(person.name, name)))
+    }
+
+    area = farm.mara.send(Server.farm.add_area(name))
+    line = farm.mara.send(Server.farm.add_line(area, name))
+    id = farm.sam.send(Server.slips.request(line, 1_000_000, march(1), words))
+    farm.lena.send(Server.slips.confirm(farm.seen(id)))
+    farm.mara.send(Server.slips.release(farm.seen(id)))
+    _ = farm.dry(line, february(1), february(2))  // This adds a correction.
+    match fate {
+      :stands => {}
+      :held => _ = farm.dry(line, february(3), none)
+      :dried => _ = farm.dry(line, february(27), february(28))
+      :closed => _ = farm.mara.send(Server.closures.record(area, words, march(1), march(4)))
+      :harvested => farm.sam.send(Server.slips.log_harvest(farm.seen(id), 1_000_000))
+    }
+
+    tab = printed(farm, id)
+    expect tab.texts(css(".autograph")) == [name, name, name]
+    if fate is not :stands { expect stamp_on(tab)[1] == farm.slip(id).stamp?.detail }
+    if fate is :closed {
+      expect stamp_on(tab)[1] == "{name} is closed from Mon Mar 1 through Wed Mar 3: {words}"
+    }
   })
 }
