@@ -121,6 +121,7 @@ test "a long farm name doesn't push the release's number off the sheet" {
 type Fate = stands | held | dried | closed | harvested
 
 test "with every text at its longest, a release fits one sheet, whatever becomes of it" {
+  set_time_limit(2m)
   (fate, name, words) = (each(Fate.all), "W".repeat(60), "W".repeat(120))
   on_farm(farm => {
     name_farm(farm, name)

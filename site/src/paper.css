@@ -17,7 +17,7 @@
 
 header { display: flex; gap: .75rem; justify-content: space-between; align-items: end }
 h2 { margin: 0; font-size: clamp(1.1rem, 4.5cqi, 1.75rem); font-weight: 700; letter-spacing: .04em; text-transform: uppercase }
-.farm-name { font-size: .8rem; font-weight: 600; letter-spacing: .14em; text-transform: uppercase }
+.farm-name { font-size: .8rem; font-weight: 600; letter-spacing: .14em; text-transform: uppercase; overflow-wrap: anywhere }
 .serial { flex: none; display: grid; text-align: end; font-family: var(--font-typed); line-height: 1.2 }
 .serial b { font-size: clamp(1.1rem, 4.5cqi, 1.75rem); color: var(--stamp-red) }
 .serial .unnumbered { font-weight: 400 }
@@ -85,4 +85,9 @@ dd {
 
 @media print {
   .paper { --sheet: white; margin: 0; border: 1px solid; box-shadow: none; break-inside: avoid }
+
+  /* These keep the longest slip on one sheet. */
+  .paper { gap: .75rem }
+  dd.long, .autograph.long { font-size: .95rem; line-height: 1.25 }
+  .stamp p { font-size: .9rem }
 }

@@ -75,7 +75,9 @@ pub view Paper(
   </div>
 }
 
-view Entry(label: Str, value: Str) { <div><dt>{label}</dt><dd>{value}</dd></div> }
+view Entry(label: Str, value: Str) { <div><dt>{label}</dt><dd class.long={is_long(value)}>{value}</dd></div> }
+
+fn is_long(text: Str) -> Bool { text.char_count() > 20 }
 
 pub view HandlingEntries(handling: Handling?) {
   <dl class="entries handling">
@@ -111,7 +113,8 @@ pub view Signatures(requested: Mark? = none, confirmed: Mark? = none, released: 
 
 view SignatureLine(role: Str, statement: Str, mark: Mark?) {
   <li>
-    <span class="autograph">{mark?.name else ""}</span>
+    name = mark?.name else ""
+    <span class="autograph" class.long={is_long(name)}>{name}</span>
     <b>{role}</b>
     <span>{statement}</span>
     <small>{mark?.when else "Not signed"}</small>
