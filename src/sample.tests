@@ -38,3 +38,11 @@ test "a manager can't get a real person's invitation that way" {
     }
   })
 }
+
+test "a manager can't make up a yard lead to sign as" {
+  play(() => {
+    manager = signed_in("manager")
+    expect refusal(manager, Server.people.invite("Lena", "lena@sample.invalid", :yard_lead))
+      == "That address is only for the sample farm. Use one that gets their mail."
+  })
+}
