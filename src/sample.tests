@@ -29,10 +29,13 @@ test "a new manager loads the sample, and signs in as one of its crew" with test
   })
 }
 
-test "a manager can't get a real person's invitation that way" {
+test "a manager can't get the code of anyone whom they invite, however the address is written" {
+  mailbox = each("lena", "linh", " linh")
+  domain = each("sample.invalid", "SAMPLE.invalid", "sample.invalid ", "sample.invalid.")
   play(() => {
     manager = signed_in("manager")
     manager.send(Server.people.invite("Lena", "lena@example.com", :yard_lead))
+    _ = refusal(manager, Server.people.invite("Linh Tran", "{mailbox}@{domain}", :yard_lead))
     for person in manager.send(Server.people.list()) {
       expect manager.send(Server.sample.crew_code(person.id)) fails e and e.kind is :forbidden
     }
