@@ -50,5 +50,6 @@ Records:
 - A drying is recorded once it has begun, and less than a year back. A line can't be lifted while it's already up, and the same dates can't be recorded twice.
 - A drying that's struck out stays in the log and no longer counts. The slips that it voided stay void.
 - A closure can begin up to six months before or after today, and any end is less than a year away. That catches a mistyped year. One with no end covers every later day until a manager reopens the area, and reopening brings no slip back.
+- Nobody can be invited at an address that ends in @sample.invalid, since a manager can sign in as the sample's crew.
 - No two areas share a name, and no two lines do. A slip keeps the names that it was written with.
 - A line can be retired once it has no unused slip for today or later. A retired line takes no requests.

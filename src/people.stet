@@ -63,6 +63,15 @@ data Invitation { name: Name, email: Text, role: Role }
 Invitation is backend.Change {
   fn save(self, staff: Staff, edit db: State, edit tx: Tx) {
     member = password_reset.invite(edit tx, @email, members.as_staff(staff), database)
+
+    // A manager can sign in as anyone who has such an address.
+    if sample.is_sample_address(member.name) {
+      fail calls.invalid(
+        "That address is only for the sample farm. Use one that gets their mail.",
+        field: "email",
+      )
+    }
+
     members.set_role(edit tx, member.id, @role.rank, members.as_staff(staff), database)
     db.names.put(member.id, @name)
   }
