@@ -70,3 +70,13 @@ test "a void slip can be requested again, for the line's next clear day" {
     expect tab.texts(css(".large dd")) == ["A2", "Mill Cove", "500", "Thu Mar 4, 2027"]
   })
 }
+
+test "a day that's typed before the line is chosen is the one that's requested" {
+  on_farm(farm => {
+    tab = farm.sam.open_tab("/request?count=300")
+    tab.type("Harvest day", "2027-03-20")
+    tab.type("Line", "A1")
+    tab.click(send)
+    expect farm.slip(1).day == march(20)
+  })
+}
