@@ -1,4 +1,5 @@
 import test_tabs { css }
+import time { Date }
 import server/scenarios { wait }
 import ../share/days { february, march }
 import ./slips
@@ -78,5 +79,44 @@ test "a day that's typed before the line is chosen is the one that's requested" 
     tab.type("Line", "A1")
     tab.click(send)
     expect farm.slip(1).day == march(20)
+  })
+}
+
+type Entry = dried_line | clear_line | typed_day | picked_day | count
+type Entries = List<Entry> where it.size <= 6
+
+test "in any order, the form keeps what was entered, and only suggests a day until then" (
+  entries: Entries,
+) {
+  on_farm(farm => {
+    _ = farm.dry(farm.a1, february(18), february(20))
+    tab = farm.sam.open_tab("/request?line={farm.b1}")
+    var suggested = march(1), chosen: Date? = none, count: Text = ""
+    for entry in entries {
+      match entry {
+        :dried_line => {
+          tab.type("Line", "A1")
+          suggested = march(6)
+        }
+        :clear_line => {
+          tab.type("Line", "A2")
+          suggested = march(1)
+        }
+        :typed_day => {
+          tab.type("Harvest day", "2027-03-06")
+          chosen = march(6)
+        }
+        :picked_day => {
+          tab.click("Mon Mar 8: Clear to harvest")
+          chosen = march(8)
+        }
+        :count => {
+          tab.type("Count", "300")
+          count = "300"
+        }
+      }
+
+      expect tab.value("Harvest day") == "{chosen else suggested}" and tab.value("Count") == count
+    }
   })
 }
