@@ -31,7 +31,7 @@ pub view DayStrip(line: LineStatus) {
   </div>
 }
 
-pub view DayPicker(line: LineStatus, edit chosen: Date?) {
+pub view DayPicker(line: LineStatus, chosen: Date?, on.pick: Date) {
   <div class="strip" role="group" aria-label="Choose a day">
     for day in line.days {
       <button
@@ -39,9 +39,9 @@ pub view DayPicker(line: LineStatus, edit chosen: Date?) {
         class="day {day.state.name}"
         class.booked={day.oysters > 0}
         aria-label={describe(day)}
-        aria-pressed={@chosen == day.day}
+        aria-pressed={chosen == day.day}
         disabled={day.state is not :clear}
-        on.click={@chosen = day.day}
+        on.click={on.pick(day.day)}
       >
         <DayFace day={day.day}/>
       </button>

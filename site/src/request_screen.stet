@@ -1,4 +1,5 @@
-// A blank slip to fill in. Choosing a line fills in its handling dates and its first clear day.
+// A blank slip to fill in. Choosing a line fills in its handling dates, and its first clear day
+// unless a day has been chosen.
 import icons { Icon }
 import router
 import time { Date }
@@ -33,6 +34,7 @@ view RequestScreen(line: Text = "", count: Int? = none) at "/request" in Shell {
 view RequestForm(board: Whiteboard, first_line_id: Text, count: Int?) {
   var line_id = find_line(board, first_line_id)?.id else ""
   var day: Date? = find_line(board, first_line_id)?.first_clear_day
+  var is_day_chosen = false
   live line = find_line(board, @line_id)
 
   // allow(unchecked-edit): This adds a slip, and only suggests what to write on it.
@@ -51,7 +53,7 @@ view RequestForm(board: Whiteboard, first_line_id: Text, count: Int?) {
               name="line_id"
               required
               value={edit @line_id}
-              on.change={@day = @line?.first_clear_day}
+              on.change={if @day is none or not @is_day_chosen { @day = @line?.first_clear_day }}
             >
               <option value="">"Choose a line"</option>
               for area in board.areas {
@@ -75,12 +77,12 @@ view RequestForm(board: Whiteboard, first_line_id: Text, count: Int?) {
           </label>
         </div>
         <div>
-          <label>"Harvest day" <input name="day" type="date" value={edit @day} required/></label>
+          <label>"Harvest day" <input name="day" type="date" value={edit @day} required on.input={@is_day_chosen = true}/></label>
         </div>
       </div>
       <HandlingEntries handling={@line?.handling}/>
       if @line is some(line) {
-        <DayPicker line={line} chosen={edit @day}/>
+        <DayPicker line={line} chosen={@day} on.pick={(@day, @is_day_chosen) = (some(value), true)}/>
         <Legend/>
       }
       <div class="blanks note">
