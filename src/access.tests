@@ -1,10 +1,14 @@
+import calls { Seen }
 import server/access_test { Customer }
 import server/scenarios { anonymous }
 import server/two_worlds
+import ../share/days { march }
 import ./account { signed_in }
+import ./farm
 import ./main { play }
 import ./people { invited }
 import ./sample
+import ./slips
 
 // The whole crew works on the same records, so every route is shared. What's left to test is that
 // visitors, people who have left and lower roles are refused. This finds each export by itself.
@@ -36,6 +40,13 @@ const only_for_managers = """
   /_calls/closures/record /_calls/closures/reopen
   """
 
+// The test's own `leavers` may use whatever is shared, so someone who has left is listed as
+// refused.
+const all_but_signing_in = """
+  /_calls/* except /_calls/account/sign_in /_calls/reset/* /_calls/session /_calls/sign_out
+  /_calls/live
+  """
+
 // This is called for each of two skippers, on one server.
 fn set_up_users(name: Str) -> Customer {
   ((skipper, _), (signed_out, _)) = (invited(name), invited("old-{name}"))
@@ -43,11 +54,24 @@ fn set_up_users(name: Str) -> Customer {
   ((lead, _), (leaver, leaver_id)) =
     (invited("lead-{name}", :yard_lead), invited("left-{name}", :yard_lead))
   manager = signed_in("manager")
+  manager.send(Server.people.set_disabled(leaver_id, true))
+
+  // The test can't be relied on to get a slip this far by itself.
+  area = manager.send(Server.farm.add_area("{name}'s cove"))
+  line = manager.send(Server.farm.add_line(area, "{name}'s line"))
+  id = skipper.send(Server.slips.request(line, 500, march(2), ""))
+  lead.send(Server.slips.confirm(Seen.of(lead.send(Server.slips.one(id)).slip)))
+  manager.send(Server.slips.release(Seen.of(manager.send(Server.slips.one(id)).slip)))
+  unwanted = skipper.send(Server.slips.request(line, 500, march(3), ""))
+  lead.send(Server.slips.decline(Seen.of(lead.send(Server.slips.one(unwanted)).slip), "Too small"))
   Customer {
     people: [skipper],
     staff: [copy manager, copy lead],
     staff_only: [only_for_managers],
-    refused: [(signed_out, "/_calls/account/me"), (lead, only_for_managers)],
-    leavers: [(leaver, manager.new_call(Server.people.set_disabled(leaver_id, true)))],
+    refused: [
+      (signed_out, "/_calls/account/me"),
+      (lead, only_for_managers),
+      (leaver, all_but_signing_in),
+    ],
   }
 }

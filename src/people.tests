@@ -1,6 +1,7 @@
 import test_tabs { open_tab }
-import server/scenarios { TestClient, anonymous, checkpoint }
+import server/scenarios { TestClient, anonymous, checkpoint, wait }
 import ./account { mailed_code, signed_in }
+import ./farm
 import ./main { play }
 import ./people
 import ./reset
@@ -69,5 +70,21 @@ test "the first manager gives themselves a name" with scenarios, test_tabs {
     tab.type("New name", "Mara")
     tab.click("Save name")
     expect manager.send(Server.account.me()).name == "Mara"
+  })
+}
+
+test "a screen that's left open by someone who is disabled is sent nothing more"
+    with scenarios, test_tabs {
+  play(() => {
+    ((ann, ann_id), manager) = (invited("ann", :manager), signed_in("manager"))
+    tab = ann.open_tab("/farm")
+    _ = manager.send(Server.farm.add_area("Mill Cove"))
+    wait(15s)
+    manager.send(Server.people.set_disabled(ann_id, true))
+    _ = manager.send(Server.farm.add_area("Salt Pond"))
+    wait(1m)
+    expect tab.received_text().contains("Mill Cove")
+    expect not tab.received_text().contains("Salt Pond")
+    expect tab.is_visible("Your session has ended.")
   })
 }
