@@ -25,15 +25,17 @@ pub fn handling(dryings: [DryingDates], waiting_days: WaitingDays) -> Handling {
   Handling { last_drying, waiting_days }
 }
 
-// The drying that a longer wait would reach first. It isn't always the one on the slip, which may be
-// an old lift whose return was never recorded.
+// The drying that a longer wait would reach first. It isn't always the one on the slip, which may
+// be an old lift whose return was never recorded.
 pub fn closest_drying(dryings: [DryingDates], day: Date) -> DryingDates? {
   claim every wait: WaitingDays {
     (result is some(closest) and closest.rules_out(day, wait))
       == dryings.any(drying => drying.rules_out(day, wait))
   }
 
-  dryings.filter(drying => drying.lifted <= day).max_by(drying => drying.returned else drying.lifted)
+  dryings
+    .filter(drying => drying.lifted <= day)
+    .max_by(drying => drying.returned else drying.lifted)
 }
 
 pub fn Handling.is_up(self) -> Bool { @last_drying is some(drying) and drying.returned is none }

@@ -75,7 +75,9 @@ pub view Paper(
   </div>
 }
 
-view Entry(label: Str, value: Str) { <div><dt>{label}</dt><dd class.long={is_long(value)}>{value}</dd></div> }
+view Entry(label: Str, value: Str) {
+  <div><dt>{label}</dt><dd class.long={is_long(value)}>{value}</dd></div>
+}
 
 fn is_long(text: Str) -> Bool { text.char_count() > 20 }
 

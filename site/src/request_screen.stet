@@ -77,12 +77,25 @@ view RequestForm(board: Whiteboard, first_line_id: Text, count: Int?) {
           </label>
         </div>
         <div>
-          <label>"Harvest day" <input name="day" type="date" value={edit @day} required on.input={@is_day_chosen = true}/></label>
+          <label>
+            "Harvest day"
+            <input
+              name="day"
+              type="date"
+              value={edit @day}
+              required
+              on.input={@is_day_chosen = true}
+            />
+          </label>
         </div>
       </div>
       <HandlingEntries handling={@line?.handling}/>
       if @line is some(line) {
-        <DayPicker line={line} chosen={@day} on.pick={(@day, @is_day_chosen) = (some(value), true)}/>
+        <DayPicker
+          line={line}
+          chosen={@day}
+          on.pick={(@day, @is_day_chosen) = (some(value), true)}
+        />
         <Legend/>
       }
       <div class="blanks note">
