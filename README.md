@@ -45,7 +45,7 @@ Records:
 
 ## What's checked as it runs
 
-- The proofs are about changes, so they take it that no saved slip was already ruled out. That's checked of all the saved slips when a release starts on rows that other code may have saved.
+- The proofs are about changes, so they take it that no saved slip was already ruled out. That's checked of all the saved slips when a release starts on rows that other code may have saved. It's proved that the check misses no such slip.
 - The store also checks every change against the rules in src/state.stet, and saves nothing if one is broken.
 
 ## What's only tested

@@ -118,10 +118,13 @@ fn names_closure(db: State, request: Request, reason: Str) -> Bool {
 }
 
 pub fn none_is_left_ruled_out(before: State, after: State) -> Bool {
+  // A start compares the saved rows with an empty farm.
+  claim if result and before.slips.size() == 0 { safety.is_safe(after) }
+
   has_same_dates = after.settings.waiting_days == before.settings.waiting_days
     and after.dryings.all_changes(before.dryings, (_, _, _) => false)
     and after.closures.all_changes(before.closures, (_, _, _) => false)
-  if has_same_dates {
+  if has_same_dates and before.slips.size() > 0 {
     return after.slips.all_changes(before.slips, (id, _, _) => is_sound(after, id))
   }
 

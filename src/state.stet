@@ -208,7 +208,8 @@ pub State is saved_state.Stored {
     }
   }
 
-  // This also runs on all of the saved rows when a new release starts, which no proof covers.
+  // This also runs on all of the saved rows when a new release starts. It's proved that rows which
+  // pass are safe, as the proofs in `rules` take them to be.
   fn invariants(before: State, after: State, edit checks: saved_state.Checks) {
     checks.guard_rule(
       "every unused slip that's ruled out is voided",
