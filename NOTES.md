@@ -1,6 +1,13 @@
 # Notes
 
 ## Open questions for the owner
+The first five are harms that the rules allow today, so answer them before the farm relies on the app.
+- **Should a release need the yard lead again when its dates change?** For now, no: it stands, with a correction. So a skipper whose release is on hold can record that the cages went back days earlier than they did, and that frees it with nobody else's signature. The alternative is to hold it until a yard lead signs for the new dates.
+- **What should happen to a harvest that was made, but not logged before its release was voided?** For now it can never be logged, and a closure's list of harvests to recall leaves it out. An afternoon's drying or a longer wait can do that to a lawful harvest. The skipper is told to tell a manager. The alternative is to let a manager log it on the void slip. Nor does anything list the logged harvests that a late-recorded drying shows were too early.
+- **Must the app stop one manager from giving all three signatures?** For now it trusts managers. One can invite a second address of their own, sign in as the sample's crew if that was ever loaded, or rename themselves as a colleague before signing. The alternative is that a second manager approves each invitation and rename, and that the sample's crew can only sign for the sample's lines.
+- **Should the time zone be locked once there are slips?** For now, no, so that a wrong one can be put right. A change can move "today" by up to two days, which lets a harvest be logged early and escape a closure. It also shifts the times that are shown on old slips, harvested ones included.
+- **Should there be a limit on one person's slips and dryings?** For now there's none. With 5,000 of each on one line, which a script can add in minutes, no closure can be recorded and the first screen doesn't load. The alternative is a daily quota.
+- **Should a slip that ends before the yard lead signs keep the dates that were last on it?** For now it shows those that it was requested with, so a declined slip may not show the dates that it was declined for.
 - **Should a longer waiting period void slips that are already signed?** The brief names only dryings and closures. For now it does, since those slips would be for a day inside the waiting period. A shorter period brings none back.
 - **May a manager sign in the yard lead's place?** For now, no. So a yard lead's own request needs a second yard lead, and a manager's needs a second manager.
 - **Does the day that the cages go back count as a day underwater?** For now, no. Cages that go back on March 1, with a 14-day period, can be harvested from March 15.
@@ -21,7 +28,7 @@ Who may do what:
 Slips:
 - The yard lead signs first, and the manager second.
 - Nobody approves their own request, and nobody signs a slip twice.
-- Nobody signs in someone else's name.
+- Nobody signs for someone else's account. A signature has the name that its account had then.
 - A slip is requested and confirmed with its line's last drying. Its earliest eligible day is the first that the waiting period then allows.
 - A harvest is logged with its line's last drying and the waiting period as they are then.
 - What was requested never changes, and nor does a signature or the dates that it confirmed.
@@ -47,9 +54,9 @@ Records:
 - The CSV has a slip's corrected dates, and its last column has the signed ones if they differ.
 - A release counts as unused until its harvest is logged. So log a morning's harvest before recording that afternoon's drying.
 - A skipper's first screen warns them off a release that was voided, or that a manager withdrew, until a week after its day, or a week after it was stopped if that came later.
-- A drying is recorded once it has begun, and less than a year back. A line can't be lifted while it's already up, and the same dates can't be recorded twice.
+- A drying is recorded once it has begun, and less than a year back. A line that's up can't be recorded as up again, and a new entry can't have another's dates. A return is accepted even if that makes two entries alike.
 - A drying that's struck out stays in the log and no longer counts. The slips that it voided stay void.
 - A closure can begin up to six months before or after today, and any end is less than a year away. That catches a mistyped year. One with no end covers every later day until a manager reopens the area, and reopening brings no slip back.
 - Nobody can be invited at an address that ends in @sample.invalid, since a manager can sign in as the sample's crew.
-- No two areas share a name, and no two lines do. A slip keeps the names that it was written with.
+- No two areas share a name, and no two lines do. A slip keeps the names that they had when it was written, but always has the farm's current name.
 - A line can be retired once it has no unused slip for today or later. A retired line takes no requests.

@@ -38,7 +38,7 @@ People:
 
 Records:
 - A request is for a line that's in use, and has that line's name and area. A line is never removed, or moved to another area.
-- A request, a signature on a slip and the dates that were confirmed never change. Nor does a slip that's harvested, void, declined or withdrawn, and no slip is deleted.
+- A request, a signature on a slip and the dates that were confirmed never change. Nor does a slip that's harvested, void, declined or withdrawn, and no slip is deleted. That's proved of what's saved. A slip is shown with the farm's current name, and its times in the current zone.
 - Each release takes the next number. A harvest is only logged against a release, for no more than its count.
 - No drying is erased, its dates aren't rewritten, and its cages don't go back before they were lifted.
 - No closure is erased, and its area, first day and reason never change. Its end can move, but a day before today stays as it was, closed or open.
@@ -52,20 +52,22 @@ Records:
 
 - That a step that should go through does. A server that refused everything would pass the proofs, so src/comparison.tests takes generated steps on both the server and a plain farm, and compares every answer and slip.
 - That each refusal says why, that a slip has the line, count and day that were typed, and that the page is sent its saved number, signatures and status.
-- Whose name is on a drying or a closure, and the limits on how far off a date can be.
-- Who may manage accounts, that visitors see nothing, and that only managers see email addresses. No table is private, since the whole crew may read every row.
+- Whose name is on a drying or a closure, and that a date in the wrong year is refused.
+- The warning to a skipper whose release was stopped, and the dates in the CSV.
+- Who may manage accounts, that visitors and people who have left see nothing, and that only managers see email addresses. No table is private, since the whole crew may read every row.
 - People acting at once. Three chosen races each run about 200 times with `--thorough`. So does a race of three generated steps, which has to end as it would if they came one at a time.
 - Stale screens, lost replies, crashes and restarts.
-- What goes on paper, in Chromium's print styles: a release's number, day, dates and three signatures, the stamp on a void or held slip, and that they fit the sheet. No test looks at the ink's color, or uses a printer.
+- What goes on paper, in Chromium's print styles: a release's number, day, dates and three signatures, the stamp on a void or held slip, and that a release fits one sheet with every text at its longest. No test looks at the ink's color, or uses a printer.
 - That the slips which a form warns of are just those that it then voids, on generated dates.
 - The rest of the page.
 
 ## What it can't do
 
-- It can't reach paper. A skipper whose release is voided is warned when they open the app, and gets no mail or text.
-- It tells people apart by account, so a manager who invites a second address of their own could sign twice.
+- It can't reach paper. A skipper whose release is voided is warned in the app, until at least a week after its day, and gets no mail or text.
+- It tells people apart by account, so a manager could sign twice, by inviting a second address of their own or as one of the sample's crew. A manager can also change any name, including their own.
 - It only knows the closures that a manager records.
-- A manager who changes the farm's time zone can move "today" by a day, and every rule about today moves with it.
+- A manager who changes the farm's time zone can move "today" by up to two days, and every rule about today moves with it.
+- It has no quotas. Recording a drying or a closure looks at each unused slip's dryings, and an expired slip counts as unused. That took a quarter of a second with 1,000 unused slips and 150 dryings on each line. With 5,000 of each on one line, it's refused for taking too long.
 
 ## Finding your way
 
