@@ -119,11 +119,15 @@ fn is_turn_of(user_id: Str, role: Role, slip: Slip) -> Bool {
 // A new release takes the next number, and the count goes up by one for each. So one change can't
 // give two slips the same number.
 pub fn releases_are_numbered(before: State, after: State) -> Bool {
-  added = after.slips.total_change(before.slips, slip => if slip.release is none { 0 } else { 1 })
+  added = after.slips.total_change(before.slips, numbers_used)
   added == i128(after.release_count) - i128(before.release_count)
     and after.slips.all_new_values(
       before.slips,
       slip => slip.release?.number,
       number => number is none or (added == 1 and number == after.release_count),
     )
+}
+
+pub fn numbers_used(slip: Slip) -> Int {
+  if slip.release is none { 0 } else { 1 }
 }

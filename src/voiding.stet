@@ -3,6 +3,7 @@ import ./obstacles
 import ./records { Signature }
 import ./safety
 import ./slip_record { Slip, VoidCause }
+import ./slip_rules
 import ./state { State }
 import ./true_stamps
 
@@ -13,11 +14,13 @@ pub data Recorded { id: Text, voided: List<Int> }
 pub fn void_affected(edit db: State, cause: VoidCause, signature: Signature) -> List<Int> {
   claim identical(db, State { ..old db, slips: db.slips })
   claim every id: Int { is_settled(old db, id, db.slips.row(id), cause, signature) }
+  claim db.slips.sum_change(old db.slips, slip_rules.numbers_used) == 0
 
   var voided = List<Int>()
   before = copy db
   ids = before.unused_slip_ids()
   for done, id in ids {
+    invariant db.slips.sum_change(before.slips, slip_rules.numbers_used) == 0
     invariant every other: Int {
       if ids[..done].has(other) {
         is_settled(before, other, db.slips.row(other), cause, signature)
