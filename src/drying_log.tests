@@ -2,6 +2,7 @@ import test_tabs { css }
 import server/scenarios { wait }
 import ../share/days { february, march }
 import ./test_farm { on_farm }
+import ./farm
 
 with scenarios, test_tabs
 
@@ -73,5 +74,24 @@ test "a form that's left open overnight suggests the new day for the return" {
     tab = farm.sam.open_tab("/lines/{farm.a1}")
     wait(6m)
     expect tab.value("Back in the water") == "2027-03-02"
+  })
+}
+
+test "a retired line's page says so and offers no harvest, until it's put back in use" {
+  on_farm(farm => {
+    _ = farm.dry(farm.a2, february(1), february(2))
+    tab = farm.sam.open_tab("/lines/{farm.a2}")
+    in_use = tab.screen()
+    expect tab.is_visible("Clear today") and tab.is_visible("Request a harvest")
+
+    farm.mara.send(Server.farm.set_retired(farm.a2, true))
+    tab.reload()
+    expect tab.texts(css("hgroup .badge")) == ["Retired"]
+    expect tab.count(css(".day.clear")) == 0 and not tab.is_visible("Request a harvest")
+    expect tab.is_visible("Lifted Mon Feb 1, back Tue Feb 2, 2027")
+
+    farm.mara.send(Server.farm.set_retired(farm.a2, false))
+    tab.reload()
+    expect tab.screen() == in_use
   })
 }
