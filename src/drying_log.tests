@@ -1,8 +1,9 @@
 import test_tabs { css }
 import server/scenarios { wait }
 import ../share/days { february, march }
-import ./test_farm { on_farm }
+import ./test_farm { on_farm, refusal }
 import ./farm
+import ./slips
 
 with scenarios, test_tabs
 
@@ -93,5 +94,28 @@ test "a retired line's page says so and offers no harvest, until it's put back i
     farm.mara.send(Server.farm.set_retired(farm.a2, false))
     tab.reload()
     expect tab.screen() == in_use
+  })
+}
+
+// Whatever stands in a line's way, its page mustn't promise a harvest that would be refused.
+test "a line's page offers just the harvests that the server accepts" {
+  set_time_limit(2m)
+  (is_retired, is_closed) = (each(false, true), each(false, true))
+  returned: Date? = each(some(february(2)), some(february(20)), none)
+  on_farm(farm => {
+    _ = farm.dry(farm.a1, february(1), returned)
+    if is_closed { _ = farm.close(farm.cove, march(1), march(3)) }
+    farm.mara.send(Server.farm.set_retired(farm.a1, is_retired))
+
+    tab = farm.sam.open_tab("/lines/{farm.a1}")
+    shown_clear = tab.texts(css(".strip .clear")).map(text => text[2..].trim().to_int() else never)
+    (says_today, has_button) = (tab.is_visible("Clear today"), tab.is_visible("Request a harvest"))
+    accepted = List.filled_by(21, i => i + 1).filter(day => {
+      refusal(farm.sam, Server.slips.request(farm.a1, 1, march(day), "")) == ""
+    })
+
+    expect shown_clear == accepted
+    expect says_today == accepted.has(1)
+    expect has_button == not accepted.is_empty()
   })
 }
