@@ -25,9 +25,10 @@ pub data LineStatus {
   key id: Text,
   name: Text,
   area: Text,
+  is_retired: Bool,
   handling: Handling,
   first_clear_day: Date?,  // none if no day can be requested
-  days: List<LineDay>,
+  days: List<LineDay>,     // empty if it's retired
 }
 
 pub data AreaStatus { key id: Text, name: Text, lines: List<LineStatus> }
@@ -76,14 +77,16 @@ pub fn line_status(db: State, id: Text, today: Date, booked: Booked) -> LineStat
     waiting_days: db.settings.waiting_days,
   }
 
-  ahead = today.through(days.after(today, slips.max_days_ahead))
+  last_day = days.after(today, slips.max_days_ahead)
+  ahead: List<Date> = if line.is_retired { [] } else { today.through(last_day) }
   LineStatus {
     id,
     name: line.name,
     area: access.area(db, line.area_id).name,
+    is_retired: line.is_retired,
     handling: waiting.handling(calendar.dryings, calendar.waiting_days),
     first_clear_day: ahead.first_where(day => calendar.state_on(day) is :clear),
-    days: ahead[..days_shown].map(day => LineDay {
+    days: ahead[..min(days_shown, ahead.size)].map(day => LineDay {
       day,
       state: calendar.state_on(day),
       oysters: booked.get((id, day)) else 0,

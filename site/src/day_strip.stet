@@ -66,6 +66,7 @@ pub view LineBadge(line: LineStatus, today: Date) {
   match line.first_clear_day {
     some(day) if day == today => <span class="badge success">"Clear today"</span>
     some(day) => <span class="badge warning">"From {days.short(day)}"</span>
+    none if line.is_retired => <span class="badge">"Retired"</span>
     none if line.handling.is_up() => <span class="badge primary">"Cages up"</span>
     none => <span class="badge danger">"Closed"</span>
   }

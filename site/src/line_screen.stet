@@ -27,7 +27,9 @@ view LineScreen(id: Text) at "/lines/{id}" in Shell {
       <a class="button" href="/request?line={id}">"Request a harvest"</a>
     }
   </header>
-  <div class="stack"><DayStrip line={@line}/><Legend/></div>
+  if not @line.is_retired {
+    <div class="stack"><DayStrip line={@line}/><Legend/></div>
+  }
   <div class="with-aside aside-first">
     <div class="stack">
       <h2>"Drying log"</h2>
