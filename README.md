@@ -57,7 +57,7 @@ Records:
 - Who may manage accounts, that visitors and people who have left see nothing, and that only managers see email addresses. No table is private, since the whole crew may read every row.
 - People acting at once. Three chosen races each run about 200 times with `--thorough`. So does a race of three generated steps, which has to end as it would if they came one at a time.
 - Stale screens, lost replies, crashes and restarts.
-- What goes on paper, in Chromium's print styles: a release's number, day, dates and three signatures, the stamp on a void or held slip, and that a release fits one sheet with every text at its longest. No test looks at the ink's color, or uses a printer.
+- What goes on paper, in Chromium's print styles: a release's number, day, dates and three signatures, the stamp on a void or held slip, and that a release fits one sheet with every text at its longest. No test can see ink or uses a printer, so src/ink.tests reads the style sheets to check that a stamp is dark enough for white paper.
 - That the slips which a form warns of are just those that it then voids, on generated dates.
 - The rest of the page.
 

@@ -3,6 +3,7 @@ import calls { Edit }
 import test_tabs { BrowserTab, css }
 import server/scenarios { wait }
 import ../share/days { february, march }
+import ./ink
 import ./slips
 import ./test_farm { on_farm, TestFarm }
 import ./farm
@@ -30,10 +31,11 @@ fn printed(farm: TestFarm, id: Int) -> BrowserTab {
   tab
 }
 
-// The stamp's lines, once it's known to be large enough to notice and to hide no entry.
+// The stamp's lines, once it's known to be large and dark enough to read, and to hide no entry.
 fn stamp_on(tab: BrowserTab) -> List<Text> {
   headline = tab.bounding_box(css(".stamp strong"))
   expect headline.height >= 24.0
+  expect ink.faint_stamp_styles() == []
   expect not tab.bounding_boxes(css(".paper dd, .autograph")).any(it => it.overlaps(headline))
   tab.texts(css(".stamp > *"))
 }
