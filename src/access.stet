@@ -55,7 +55,7 @@ pub fn slip(db: State, id: Int) -> Slip {
   db.slips.get(id) else fail calls.not_found("There's no such slip.")
 }
 
-pub type SlipAction = confirm | release | decline | withdraw | log_harvest
+pub type SlipAction = confirm | reconfirm | release | decline | withdraw | log_harvest
 
 // Returns why `user` may not do this to the slip, or none if they may. The slip's screen asks this
 // too, so it offers only what the server would allow.
@@ -63,6 +63,7 @@ pub fn slip_refusal(user: User, saved: Slip, action: SlipAction, today: Date) ->
   if saved.ending is some(ending) { return ended_refusal(ending) }
   match action {
     :confirm => confirm_refusal(user, saved) else signer_refusal(user, saved, today)
+    :reconfirm => reconfirm_refusal(user, saved, today)
     :release => release_refusal(user, saved) else signer_refusal(user, saved, today)
     :decline => turn_refusal(user, saved) else signer_refusal(user, saved, today)
     :withdraw => owner_refusal(user, saved, :withdraw_for_others)
@@ -93,17 +94,33 @@ fn confirm_refusal(user: User, saved: Slip) -> Text? {
   saved.yard_signature.map(signature => "{signature.name} has already signed for the dates.")
 }
 
+fn reconfirm_refusal(user: User, saved: Slip, today: Date) -> Text? {
+  if not may(user, :confirm_dates) { return Duty.confirm_dates.refusal }
+  if saved.yard_signature is none { return "No yard lead has signed for the dates yet." }
+  release = saved.release else return signer_refusal(user, saved, today)
+
+  // A release can be signed for after its day, so that its harvest can be logged.
+  if release.signature.user_id != user.id { return requester_refusal(user, saved) }
+  "You released it, so another yard lead has to sign for the dates."
+}
+
 fn release_refusal(user: User, saved: Slip) -> Text? {
   if not may(user, :release_slip) { return Duty.release_slip.refusal }
   confirmed = saved.yard_signature else return "The yard lead has to sign first."
   if saved.release is some(release) { return "{release.signature.name} has already released it." }
-  if confirmed.user_id != user.id { return none }
+  has_signed =
+    confirmed.user_id == user.id or saved.reconfirmations.any(it => it.signature.user_id == user.id)
+  if not has_signed { return none }
   "You signed for the dates, so another manager has to release it."
 }
 
 fn signer_refusal(user: User, saved: Slip, today: Date) -> Text? {
-  if is_own(user, saved) { return "You can't approve your own request." }
+  if requester_refusal(user, saved) is some(reason) { return reason }
   if saved.request.day < today { "This slip expired when its day passed." } else { none }
+}
+
+fn requester_refusal(user: User, saved: Slip) -> Text? {
+  if is_own(user, saved) { "You can't approve your own request." } else { none }
 }
 
 fn owner_refusal(user: User, saved: Slip, duty: Duty) -> Text? {

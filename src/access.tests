@@ -2,13 +2,14 @@ import calls { Seen }
 import server/access_test { Customer }
 import server/scenarios { anonymous }
 import server/two_worlds
-import ../share/days { march }
+import ../share/days { february, march }
 import ./account { signed_in }
 import ./farm
 import ./main { play }
 import ./people { invited }
 import ./sample
 import ./slips
+import ./dryings
 
 // The whole crew works on the same records, so every route is shared. What's left to test is that
 // visitors, people who have left and lower roles are refused. This finds each export by itself.
@@ -62,6 +63,8 @@ fn set_up_users(name: Str) -> Customer {
   id = skipper.send(Server.slips.request(line, 500, march(2), ""))
   lead.send(Server.slips.confirm(Seen.of(lead.send(Server.slips.one(id)).slip)))
   manager.send(Server.slips.release(Seen.of(manager.send(Server.slips.one(id)).slip)))
+  _ = skipper.send(Server.dryings.record(line, february(1), february(2)))
+  lead.send(Server.slips.reconfirm(Seen.of(lead.send(Server.slips.one(id)).slip)))
   unwanted = skipper.send(Server.slips.request(line, 500, march(3), ""))
   lead.send(Server.slips.decline(Seen.of(lead.send(Server.slips.one(unwanted)).slip), "Too small"))
   Customer {

@@ -36,6 +36,14 @@ const opening: List<Step> = [
   :act(:lena, :confirm, 2),
   :act(:mara, :release, 0),
   :dry(:a2, 1, none),
+  :request(:sam, :b1, 0),
+  :request(:sam, :b1, 5),
+  :act(:lena, :confirm, 6),
+  :act(:lena, :confirm, 7),
+  :act(:mara, :release, 6),
+  :dry(:b1, 6, 1),
+  :act(:lena, :reconfirm, 2),
+  :act(:lena, :reconfirm, 7),
 ]
 
 test "the server agrees with the plain farm" (turns: Turns) {
@@ -61,6 +69,8 @@ table Rival          | step: Step {
   declines           | :act(:mara, :decline, 2)
   withdraws          | :act(:sam, :withdraw, 2)
   confirms           | :act(:lena, :confirm, 3)
+  signs_again        | :act(:lena, :reconfirm, 6)
+  changes_dates      | :dry(:b1, 4, 1)
   requests           | :request(:sam, :a1, 1)
   lifts              | :dry(:a1, 0, none)
   records_old_drying | :dry(:a1, 3, 1)
@@ -136,7 +146,7 @@ fn Both.compare_download(self) {
     }
   })
 
-  expect found == @plain.faces().map(face => face.newer else face.dates)
+  expect found == @plain.faces().map(face => face.newer else face.signed_again else face.dates)
 }
 
 fn Both.read_slips(self) -> List<ShownSlip> {
@@ -163,6 +173,7 @@ fn Both.send(self, step: Step) -> Text? {
       seen = Seen.of(@slips[Int(pick) % @slips.size])
       call = match action {
         :confirm => Server.slips.confirm(seen)
+        :reconfirm => Server.slips.reconfirm(seen)
         :release => Server.slips.release(seen)
         :decline => Server.slips.decline(seen, "Too small")
         :withdraw => Server.slips.withdraw(seen)
@@ -242,6 +253,7 @@ fn face_of(slip: ShownSlip) -> Face {
     stage: slip.stage,
     number: slip.release_number,
     dates: dates_of(slip.handling),
+    signed_again: slip.reconfirmed.map(it => dates_of(it.handling)),
     newer: slip.newer_handling.map(dates_of),
     stamp: slip.stamp?.headline,
   }

@@ -7,6 +7,7 @@ import ../share/waiting { Handling }
 import ./dryings
 import ./safety
 import ./slip_record { Request }
+import ./slip_rules
 import ./state { State }
 import ./true_dates
 import ./true_stamps
@@ -26,6 +27,17 @@ pub fn slips_get_latest_dates(before: State, after: State) -> Bool {
     slip = new_row else return true
     is_same = slip.handling == old_row?.handling and slip.yard_signature == old_row?.yard_signature
     is_same or has_latest_dates(after, slip.request, slip.handling)
+  })
+}
+
+// This is the only way for anyone to sign a slip twice.
+pub fn reconfirmations_are_for_new_dates(before: State, after: State) -> Bool {
+  after.slips.all_changes(before.slips, (_, old_row, new_row) => {
+    added = slip_rules.added_reconfirmation(old_row, new_row) else return true
+    was = old_row else return false
+    signed = was.reconfirmations.last()?.handling else was.handling
+    added.handling.last_drying != signed.last_drying
+      and has_latest_dates(after, was.request, added.handling)
   })
 }
 
@@ -50,13 +62,15 @@ fn has_latest_dates(db: State, request: Request, handling: Handling) -> Bool {
   logged.all(it => it.lifted > request.day or (it.returned is some(back) and back <= end))
 }
 
-// A slip is requested, approved or declined by the end of its day.
+// A slip is requested, approved or declined by the end of its day. Only a release can be signed
+// later, for changed dates.
 pub fn signatures_come_in_time(before: State, after: State, tx: Tx) -> Bool {
   after.slips.all_changes(before.slips, (_, old_row, new_row) => {
     slip = new_row else return true
     is_signed = old_row is none
       or slip.yard_signature != old_row?.yard_signature
       or slip.release != old_row?.release
+      or (slip.release is none and slip_rules.added_reconfirmation(old_row, new_row) is not none)
       or slip.ending?.outcome is some(:declined(_))
     not is_signed or (farm_day(before, tx.now) is some(today) and today <= slip.request.day)
   })

@@ -4,8 +4,8 @@ import ../share/waiting { DryingDates }
 import ./records { Drying }
 import ./slip_record { Ending, Outcome, Slip, VoidCause }
 import ./state {
-  broken_by, closure_of, confirmed_by, drying_of, ended_by, new_farm, put_slip, released_by,
-  requested_slip, signed, with_slip,
+  broken_by, closure_of, confirmed_by, drying_of, ended_by, new_farm, put_slip, reconfirmed_by,
+  released_by, requested_slip, signed, with_slip,
 }
 
 type Trouble = waiting | still_up | closed
@@ -176,4 +176,29 @@ test "a harvest is logged with its line's latest dates, and no other ending has 
   ended = Slip { ..released, ending: Ending { outcome, signature: signed("sam"), handling } }
   expect broken_by("sam", with_dryings(with_slip(released)), db => put_slip(edit db, 1, ended))
     == if is_right { "" } else { "a harvest is logged with its line's latest dates" }
+}
+
+test "a slip is only signed again for a new last drying" {
+  rule = "a slip is only signed again for a new last drying"
+  (was, latest) =
+    (confirmed_by("lena", requested_slip("sam", march(14))), dried(february(10), february(20)))
+  expect broken_by_signing_again(was, latest) == ""
+  expect broken_by_signing_again(was, dried(february(15), february(16))) == rule
+  expect broken_by_signing_again(reconfirmed_by("leo", copy was, latest), latest) == rule
+
+  other_wait = dried(february(10), february(20), waiting_days: 7)
+  expect broken_by_signing_again(was, other_wait) == rule
+  expect broken_by_signing_again(Slip { ..was, handling: other_wait }, latest) == rule
+}
+
+fn broken_by_signing_again(was: Slip, handling: Handling) -> Text {
+  slip = reconfirmed_by("lena", copy was, handling)
+  broken_by("lena", with_dryings(with_slip(was)), db => put_slip(edit db, 1, slip))
+}
+
+test "only a release is signed again after its day" {
+  (was, latest) =
+    (confirmed_by("lena", requested_slip("sam", march(13))), dried(february(10), february(20)))
+  expect broken_by_signing_again(was, latest) == "nobody signs a slip once its day has passed"
+  expect broken_by_signing_again(released_by("mara", was), latest) == ""
 }

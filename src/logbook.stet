@@ -40,7 +40,7 @@ export query page(
 const sheet_headings: List<Text> = [
   "Slip", "Release", "Harvest day", "Line", "Area", "Requested", "Landed", "Last drying",
   "Back in the water", "Waiting days", "Crew", "Yard lead", "Manager", "Status", "Stamp", "Note",
-  "Signed dates, if different",
+  "Signed dates, if different", "Signed again by",
 ]
 
 // The same slips as CSV, with every page of them.
@@ -57,7 +57,7 @@ export query sheet(_user: User, db: State, now: Now, query: Query) -> Text {
 }
 
 fn sheet_row(slip: ShownSlip, landed: Int?) -> List<Text> {
-  latest = slip.newer_handling else slip.handling
+  latest = slip.newest_handling()
   drying = latest.last_drying
   [
     "{slip.id}",
@@ -76,7 +76,8 @@ fn sheet_row(slip: ShownSlip, landed: Int?) -> List<Text> {
     slip.stage.label,
     slip.stamp?.detail else "",
     slip.note,
-    if slip.newer_handling is none { "" } else { dates_cell(slip.handling) },
+    if latest == slip.handling { "" } else { dates_cell(slip.handling) },
+    slip.reconfirmed?.by.name else "",
   ]
 }
 

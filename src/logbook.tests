@@ -46,8 +46,8 @@ test "the download has the slips that match, with their dates and signatures" {
     tab.click("Download CSV")
     expect tab.downloads()[0].text().lines()[1..] == [
       // A note that looks like a formula is disarmed, and its row is quoted.
-      `"3","","2027-03-04","A1","Mill Cove","1200","","","","14","Lena","","","With the yard lead","","'=1+1",""`,
-      "2,1,2027-03-01,A2,Mill Cove,500,450,2027-02-01,2027-02-02,14,Sam,Lena,Mara,Harvested,450 landed.,,",
+      `"3","","2027-03-04","A1","Mill Cove","1200","","","","14","Lena","","","With the yard lead","","'=1+1","",""`,
+      "2,1,2027-03-01,A2,Mill Cove,500,450,2027-02-01,2027-02-02,14,Sam,Lena,Mara,Harvested,450 landed.,,,",
     ]
   })
 }
@@ -70,7 +70,7 @@ test "the download has a drying that came after the yard lead signed" {
     if each(false, true) { farm.sam.send(Server.slips.log_harvest(farm.seen(id), 500)) }
     row = copy farm.sam.send(Server.logbook.sheet(Query {})).lines()[1]
     expect row.split(',').list()[7..10] == ["2027-02-10", "2027-02-11", "14"]
-    expect row.ends_with(",No drying and a 14-day wait")
+    expect row.ends_with(",No drying and a 14-day wait,")
   })
 }
 
@@ -86,7 +86,7 @@ test "a harvest's record has the waiting period that it was logged under, and no
     expect farm.sam.send(Server.logbook.sheet(Query {}))
       .lines()[1]
       .ends_with(
-        ",10,Sam,Lena,Mara,Harvested,500 landed.,,Dried 2027-02-01 to 2027-02-02 and a 14-day wait"
+        ",10,Sam,Lena,Mara,Harvested,500 landed.,,Dried 2027-02-01 to 2027-02-02 and a 14-day wait,"
       )
   })
 }

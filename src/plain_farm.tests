@@ -31,7 +31,14 @@ pub type Step =
 pub data Dates { lifted: Int?, eligible: Int?, wait: Int }
 
 // What the test compares of a slip.
-pub data Face { stage: Stage, number: Int?, dates: Dates, newer: Dates?, stamp: Text? }
+pub data Face {
+  stage: Stage,
+  number: Int?,
+  dates: Dates,
+  signed_again: Dates?,
+  newer: Dates?,
+  stamp: Text?,
+}
 
 data Slip {
   by: Person,
@@ -39,6 +46,7 @@ data Slip {
   day: Int,
   dates: Dates,
   is_confirmed: Bool = false,
+  signed_again: Dates? = none,
   number: Int? = none,
   ending: (Stage, Text)? = none,  // with its stamp
   at_harvest: Dates? = none,
@@ -102,6 +110,13 @@ fn PlainFarm.act(edit self, by: Person, action: SlipAction, at: Int) -> Bool {
   may_sign = by == signer and by != slip.by and slip.number is none and @today <= slip.day
   is_allowed = slip.ending is none and match action {
     :confirm => may_sign and not slip.is_confirmed and @is_clear(slip)
+    :reconfirm => {
+      by is :lena
+        and by != slip.by
+        and (slip.number is not none or @today <= slip.day)
+        and @has_new_drying(slip)
+        and @is_clear(slip)
+    }
     :release => may_sign and slip.is_confirmed and @is_clear(slip)
     :decline => may_sign
     :withdraw => by == slip.by or by is :mara
@@ -120,6 +135,7 @@ fn PlainFarm.act(edit self, by: Person, action: SlipAction, at: Int) -> Bool {
       is_confirmed: true,
       dates: @latest_dates(slip.line, slip.day),
     }
+    :reconfirm => slip.signed_again = @latest_dates(slip.line, slip.day)
     :release => slip.number = @slips.count(it => it.number is not none) + 1
     :decline => slip.ending = (Stage.declined, "Declined")
     :withdraw => slip.ending = (Stage.withdrawn, "Withdrawn")
@@ -188,6 +204,13 @@ fn PlainFarm.is_held(self, slip: Slip) -> Bool {
 
 fn PlainFarm.is_clear(self, slip: Slip) -> Bool { not @is_ruled_out(slip) and not @is_held(slip) }
 
+fn PlainFarm.has_new_drying(self, slip: Slip) -> Bool {
+  (signed, latest) = (slip.signed_again else slip.dates, @latest_dates(slip.line, slip.day))
+  slip.is_confirmed and (signed.lifted != latest.lifted or signed.back() != latest.back())
+}
+
+fn Dates.back(self) -> Int? { @eligible.map(day => day - @wait) }
+
 fn PlainFarm.latest_dates(self, line: Line, day: Int) -> Dates {
   var dates = Dates { lifted: none, eligible: none, wait: @wait }, latest_end = -999
   for drying in @dryings_of(line) {
@@ -208,9 +231,10 @@ pub fn PlainFarm.faces(self) -> List<Face> { List.filled_by(@slips.size, at => @
 
 fn PlainFarm.face(self, at: Int) -> Face {
   slip = @slips[at]
+  signed_again = slip.signed_again
   if slip.ending is some((stage, stamp)) {
-    newer = if slip.at_harvest == slip.dates { none } else { slip.at_harvest }
-    return Face { stage, number: slip.number, dates: slip.dates, newer, stamp }
+    newer = if slip.at_harvest == (signed_again else slip.dates) { none } else { slip.at_harvest }
+    return Face { stage, number: slip.number, dates: slip.dates, signed_again, newer, stamp }
   }
 
   (latest, is_past) = (@latest_dates(slip.line, slip.day), slip.day < @today)
@@ -223,7 +247,8 @@ fn PlainFarm.face(self, at: Int) -> Face {
     stage,
     number: slip.number,
     dates,
-    newer: if latest == dates { none } else { latest },
+    signed_again,
+    newer: if latest == (signed_again else dates) { none } else { latest },
     stamp,
   }
 }

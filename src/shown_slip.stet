@@ -20,6 +20,9 @@ pub fn Mark.new(signature: Signature, clock: FarmClock) -> Mark {
 // What's stamped across a slip that can't be used.
 pub data Stamp { headline: Text, detail: Text, by: Mark? = none }
 
+// A yard lead's signature for changed dates.
+pub data Reconfirmed { handling: Handling, by: Mark }
+
 pub data ShownSlip {
   key id: Int,
   line_id: Text,
@@ -30,14 +33,19 @@ pub data ShownSlip {
   day: Date,
   note: Text,
   handling: Handling,
-  newer_handling: Handling?,  // if the dates changed after they were signed, and before any harvest
+  newer_handling: Handling?,  // if they changed after they were last signed, and before any harvest
   requested: Mark,
   confirmed: Mark?,
+  reconfirmed: Reconfirmed?,  // the latest
   released: Mark?,
   release_number: Int?,
   stage: Stage,
   is_held: Bool,
   stamp: Stamp?,
+}
+
+pub fn ShownSlip.newest_handling(self) -> Handling {
+  @newer_handling else @reconfirmed?.handling else @handling
 }
 
 pub fn ShownSlip.new(db: State, clock: FarmClock, id: Int, slip: Slip) -> ShownSlip {
@@ -50,20 +58,16 @@ pub fn ShownSlip.new(db: State, clock: FarmClock, id: Int, slip: Slip) -> ShownS
   // An unused slip always shows the latest dates, if only as a correction to those that were
   // signed.
   claim if slip.ending is none {
-    true_dates.are_latest(
-      db,
-      slip.request.line_id,
-      slip.request.day,
-      result.newer_handling else result.handling,
-    )
+    true_dates.are_latest(db, slip.request.line_id, slip.request.day, result.newest_handling())
   }
 
   // A harvested one goes on showing the dates that its line had then.
   claim if slip.ending?.handling is some(at_harvest) {
-    (result.newer_handling else result.handling) == at_harvest
+    result.newest_handling() == at_harvest
   }
 
-  claim if slip.yard_signature is none and slip.ending?.handling is none {
+  spec is_unsigned = slip.yard_signature is none and slip.reconfirmations.is_empty()
+  claim if is_unsigned and slip.ending?.handling is none {
     result.newer_handling is none
   }
 
@@ -71,13 +75,16 @@ pub fn ShownSlip.new(db: State, clock: FarmClock, id: Int, slip: Slip) -> ShownS
     result.handling == slip.handling
   }
 
+  claim result.reconfirmed?.handling == slip.reconfirmations.last()?.handling
+
   request = slip.request
   stage = stage_of(slip, clock.today)
   is_open = slip.is_unused() and stage is not :expired
+  reconfirmed = slip.reconfirmations.last()
   latest = if slip.is_unused() {
     obstacles.handling_for(db, request.line_id, request.day)
   } else {
-    slip.ending?.handling else slip.handling
+    slip.ending?.handling else slip.signed_handling()
   }
 
   handling = if slip.is_unused() and slip.yard_signature is none { latest } else { slip.handling }
@@ -92,9 +99,13 @@ pub fn ShownSlip.new(db: State, clock: FarmClock, id: Int, slip: Slip) -> ShownS
     day: request.day,
     note: request.note,
     handling,
-    newer_handling: if latest == handling { none } else { latest },
+    newer_handling: if latest == (reconfirmed?.handling else handling) { none } else { latest },
     requested: Mark(request.signature, clock),
     confirmed: slip.yard_signature.map(signature => Mark(signature, clock)),
+    reconfirmed: reconfirmed.map(it => Reconfirmed {
+      handling: it.handling,
+      by: Mark(it.signature, clock),
+    }),
     released: slip.release.map(release => Mark(release.signature, clock)),
     release_number: slip.release?.number,
     stage,

@@ -1,4 +1,4 @@
-// A slip as it's saved. It only ever gains things: two signatures, and then an ending.
+// A slip as it's saved. It only ever gains things: signatures, and then an ending.
 import time { Date }
 import server/store
 import ../share/inputs { Count, Note, Reason }
@@ -18,6 +18,9 @@ pub data Request {
 }
 
 pub data Release { number: Int, signature: Signature }
+
+// A yard lead's signature for a last drying that changed after the slip was confirmed.
+pub data Reconfirmation { handling: Handling, signature: Signature }
 
 pub type VoidCause = drying | closure | longer_wait
 
@@ -42,9 +45,13 @@ pub data Slip {
   yard_signature: Signature? = none,
   release: Release? = none,
   ending: Ending? = none,
+  reconfirmations: List<Reconfirmation> = [],  // oldest first
 }
 
 pub fn Slip.is_unused(self) -> Bool { @ending is none }
+
+// The dates that a yard lead last signed for, if one has signed.
+pub fn Slip.signed_handling(self) -> Handling { @reconfirmations.last()?.handling else @handling }
 
 pub fn Slip.ended(self, outcome: Outcome, signature: Signature) -> Slip {
   Slip { ..self, ending: Ending { outcome, signature } }

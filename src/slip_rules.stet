@@ -2,7 +2,7 @@
 import server/saved_state { Tx }
 import ../share/roles { Role }
 import ./records { Signature }
-import ./slip_record { Slip }
+import ./slip_record { Reconfirmation, Slip }
 import ./state { State }
 
 pub fn signatures_are_genuine(before: State, after: State, tx: Tx) -> Bool {
@@ -17,6 +17,10 @@ pub fn signatures_are_genuine(before: State, after: State, tx: Tx) -> Bool {
       slip => slip.yard_signature?.user_id,
       id => id is none or (id == tx.user_id and role is :yard_lead),
     )
+    and after.slips.all_changes(before.slips, (_, old_row, new_row) => {
+      added = added_reconfirmation(old_row, new_row) else return true
+      added.signature.user_id == tx.user_id and role is :yard_lead
+    })
     and after.slips.all_new_values(
       before.slips,
       slip => slip.release?.signature.user_id,
@@ -29,6 +33,13 @@ pub fn signatures_are_genuine(before: State, after: State, tx: Tx) -> Bool {
     )
 }
 
+// `writing_is_kept` lets a change add just one, at the end.
+pub fn added_reconfirmation(old_row: Slip?, new_row: Slip?) -> Reconfirmation? {
+  slip = try new_row
+  if slip.reconfirmations.size == (old_row?.reconfirmations.size else 0) { return none }
+  slip.reconfirmations.last()
+}
+
 // What's printed is the name and the time, and not the account.
 pub fn signatures_read_true(before: State, after: State, tx: Tx) -> Bool {
   name = before.names.get(tx.user_id) else "Farm manager"
@@ -37,6 +48,7 @@ pub fn signatures_read_true(before: State, after: State, tx: Tx) -> Bool {
     slip = new_row else return true
     (old_row is not none or slip.request.signature == own)
       and (slip.yard_signature == old_row?.yard_signature or slip.yard_signature == own)
+      and (added_reconfirmation(old_row, new_row)?.signature else own) == own
       and (slip.release == old_row?.release or slip.release?.signature == own)
       and (slip.ending is none or slip.ending?.signature == own)
   })
@@ -58,7 +70,8 @@ pub fn requests_name_their_line(before: State, after: State) -> Bool {
 pub fn signatures_come_in_order(before: State, after: State) -> Bool {
   after.slips.all_changes(before.slips, (_, old_row, new_row) => {
     is_newly_released = is_released(new_row) and not is_released(old_row)
-    not is_newly_released or (old_row is some(was) and was.yard_signature is not none)
+    comes_later = is_newly_released or added_reconfirmation(old_row, new_row) is not none
+    not comes_later or (old_row is some(was) and was.yard_signature is not none)
   })
 }
 
@@ -69,9 +82,17 @@ pub fn signers_are_different(before: State, after: State) -> Bool {
     slip = new_row else return true
     requester = slip.request.signature.user_id
     (lead, manager) = (slip.yard_signature?.user_id, slip.release?.signature.user_id)
+    again = added_reconfirmation(old_row, new_row)?.signature.user_id
     (slip.yard_signature == old_row?.yard_signature or lead != requester)
-      and (slip.release == old_row?.release or (manager != requester and manager != lead))
+      and (again is none or (again != requester and again != manager))
+      and (slip.release == old_row?.release
+        or (manager != requester and not has_signed_for_dates(manager, slip)))
   })
+}
+
+fn has_signed_for_dates(user_id: Text?, slip: Slip) -> Bool {
+  slip.yard_signature?.user_id == user_id
+    or slip.reconfirmations.any(it => it.signature.user_id == user_id)
 }
 
 pub fn writing_is_kept(before: State, after: State) -> Bool {
@@ -83,7 +104,9 @@ pub fn writing_is_kept(before: State, after: State) -> Bool {
 
 fn only_adds_to(was: Slip, slip: Slip) -> Bool {
   keeps_confirmation = slip.yard_signature == was.yard_signature and slip.handling == was.handling
+  (earlier, now) = (was.reconfirmations, slip.reconfirmations)
   slip.request == was.request
+    and (now == earlier or (now.size == earlier.size + 1 and now[..earlier.size] == earlier))
     and (was.yard_signature is none or keeps_confirmation)
     and (was.release is none or slip.release == was.release)
 }
@@ -112,8 +135,8 @@ pub fn endings_are_permitted(before: State, after: State, tx: Tx) -> Bool {
 }
 
 fn is_turn_of(user_id: Str, role: Role, slip: Slip) -> Bool {
-  lead = slip.yard_signature else return role is :yard_lead
-  slip.release is none and role is :manager and lead.user_id != user_id
+  if slip.yard_signature is none { return role is :yard_lead }
+  slip.release is none and role is :manager and not has_signed_for_dates(Text(user_id), slip)
 }
 
 // A new release takes the next number, and the count goes up by one for each. So one change can't

@@ -1,10 +1,12 @@
-import ../share/days { march }
+import ../share/days { february, march }
+import ../share/waiting { DryingDates, Handling }
 import ./records { Area, Line }
 import ./slip_record { Outcome, Release }
 import ./state {
-  broken_by, confirmed_by, crew, ended_by, new_farm, put_slip, released_by, requested_slip, signed,
-  with_slip,
+  broken_by, confirmed_by, crew, drying_of, ended_by, new_farm, put_slip, reconfirmed_by,
+  released_by, requested_slip, signed, with_slip,
 }
+import ../share/inputs { Name }
 
 fn requested() -> Slip { requested_slip("sam", march(14)) }
 fn confirmed() -> Slip { confirmed_by("lena", requested()) }
@@ -69,8 +71,8 @@ test "the yard lead signs before the manager" {
     == "the yard lead signs before the manager"
 }
 
-test "nobody approves their own request, or signs twice" {
-  rule = "nobody approves their own request, or signs twice"
+test "nobody approves their own request, or signs as both yard lead and manager" {
+  rule = "nobody approves their own request, or signs as both yard lead and manager"
   lenas = requested_slip("lena", march(14))
   expect broken_by_edit("lena", lenas, confirmed_by("lena", lenas)) == rule
   maras =
@@ -153,4 +155,55 @@ test "a slip is withdrawn by whoever requested it, or a manager" {
 
 test "a harvest is logged by whoever requested it, a yard lead or a manager" {
   expect who_may_end(released(), :harvested(500)) == ["sam", "lena", "leo", "mara", "max"]
+}
+
+// ## Signing again
+
+fn dried(day: Int) -> Handling {
+  last_drying = DryingDates { lifted: february(day), returned: february(day) }
+  Handling { last_drying, waiting_days: 14 }
+}
+
+// The line was last dried on February 20.
+fn broken_after_drying(user_id: Str, was: Slip, slip: Slip) -> Text {
+  var before = with_slip(was)
+  before.dryings.put("last", drying_of("a1", february(20), february(20)))
+  broken_by(user_id, before, db => put_slip(edit db, 1, slip))
+}
+
+fn who_may_sign_again(was: Slip) -> List<Name> {
+  crew.filter(id => broken_after_drying(id, was, reconfirmed_by(id, copy was, dried(20))) == "")
+}
+
+test "any yard lead signs again, unless they requested or released the slip" {
+  expect who_may_sign_again(each(confirmed(), released())) == ["lena", "leo"]
+  expect who_may_sign_again(reconfirmed_by("leo", released(), dried(10))) == ["lena", "leo"]
+  expect who_may_sign_again(confirmed_by("leo", requested_slip("lena", march(14)))) == ["leo"]
+  expect who_may_sign_again(released_by("leo", confirmed())) == ["lena"]
+  expect who_may_sign_again(requested()).is_empty()
+}
+
+test "a signature for new dates is its signer's own" {
+  var slip = reconfirmed_by("leo", released(), dried(20))
+  expect broken_after_drying("lena", released(), slip)
+    == "everyone signs in their own name and role"
+  slip.reconfirmations[0].signature = forged("leo", each(Flaw.all))
+  expect broken_after_drying("leo", released(), slip)
+    == "a signature has its signer's name, and the time that it was made"
+}
+
+test "a manager who ever signed for a slip's dates can't release or decline it" {
+  was = reconfirmed_by("leo", reconfirmed_by("mara", confirmed(), dried(10)), dried(20))
+  expect broken_after_drying("max", was, released_by("max", was)) == ""
+  expect broken_after_drying("mara", was, released_by("mara", was))
+    == "nobody approves their own request, or signs as both yard lead and manager"
+  expect broken_after_drying("mara", was, ended_by("mara", was, :declined("Too small")))
+    == "only the right person declines, withdraws or logs a harvest"
+}
+
+test "an earlier signature for new dates is never erased or rewritten" {
+  was = reconfirmed_by("leo", released(), dried(10))
+  replaced = reconfirmed_by("lena", released(), dried(20))
+  slip = each(released(), replaced, reconfirmed_by("lena", copy replaced, dried(20)))
+  expect broken_after_drying("lena", was, slip) == "nothing on a slip is erased or rewritten"
 }

@@ -10,7 +10,7 @@ import ./dryings
 import ./farm_settings { FarmClock }
 import ./obstacles
 import ./shown_slip { ShownSlip }
-import ./slip_record { Ending, Release, Request, Slip }
+import ./slip_record { Ending, Reconfirmation, Release, Request, Slip }
 import ./state { State }
 
 pub const max_days_ahead = 120
@@ -50,6 +50,10 @@ pub fn actions_for(db: State, user: User, slip: Slip, today: Date) -> List<SlipA
 
 fn refusal_of(db: State, user: User, slip: Slip, action: SlipAction, today: Date) -> Text? {
   if access.slip_refusal(user, slip, action, today) is some(reason) { return reason }
+  if action is :reconfirm and not obstacles.has_unsigned_drying(db, slip) {
+    return "A yard lead has already signed for this drying."
+  }
+
   if action is :decline | :withdraw { none } else { obstacles.find(db, slip.request) }
 }
 
@@ -115,6 +119,20 @@ export mutation confirm(user: User, edit db: State, edit tx: Tx, seen: Seen<Show
   var slip = slip_to(:confirm, db, user, tx.now, seen)
   slip.handling = obstacles.handling_for(db, slip.request.line_id, slip.request.day)
   slip.yard_signature = account.signature(db, user, tx.now)
+  db.slips.put(seen.value.id, slip)
+}
+
+// A yard lead signs for a last drying that has changed since the slip was last signed.
+export mutation reconfirm(user: User, edit db: State, edit tx: Tx, seen: Seen<ShownSlip>) {
+  // They're the dates that were on the yard lead's screen.
+  claim if succeeds {
+    db.slips.row(seen.value.id)?.reconfirmations.last()?.handling == seen.value.newer_handling
+  }
+
+  var slip = slip_to(:reconfirm, db, user, tx.now, seen)
+  handling = obstacles.handling_for(db, slip.request.line_id, slip.request.day)
+  signature = account.signature(db, user, tx.now)
+  slip.reconfirmations.push(Reconfirmation { handling, signature })
   db.slips.put(seen.value.id, slip)
 }
 

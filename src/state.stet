@@ -115,7 +115,7 @@ pub State is saved_state.Stored {
     proved require order
 
     three_people = tx.keeps_rule(
-      "nobody approves their own request, or signs twice",
+      "nobody approves their own request, or signs as both yard lead and manager",
       slip_rules.signers_are_different(before, after),
     )
     proved require three_people
@@ -173,6 +173,12 @@ pub State is saved_state.Stored {
       date_rules.slips_get_latest_dates(before, after),
     )
     proved require latest_dates
+
+    new_dates = tx.keeps_rule(
+      "a slip is only signed again for a new last drying",
+      date_rules.reconfirmations_are_for_new_dates(before, after),
+    )
+    proved require new_dates
 
     harvest_dates = tx.keeps_rule(
       "a harvest is logged with its line's latest dates",

@@ -4,7 +4,7 @@ import time { Date }
 import ../share/closed_days { ClosedDays }
 import ../share/waiting { DryingDates, Handling }
 import ./records { Signature }
-import ./slip_record { Ending, Outcome, Release, Request }
+import ./slip_record { Ending, Outcome, Reconfirmation, Release, Request }
 
 pub const crew: List<Name> = ["sam", "sue", "lena", "leo", "mara", "max"]
 
@@ -57,12 +57,17 @@ pub fn confirmed_by(user_id: Str, slip: Slip) -> Slip {
   Slip { ..slip, yard_signature: signed(user_id) }
 }
 
+pub fn reconfirmed_by(user_id: Str, take slip: Slip, handling: Handling) -> Slip {
+  slip.reconfirmations.push(Reconfirmation { handling, signature: signed(user_id) })
+  slip
+}
+
 pub fn released_by(user_id: Str, slip: Slip, number: Int = 1) -> Slip {
   Slip { ..slip, release: Release { number, signature: signed(user_id) } }
 }
 
 pub fn ended_by(user_id: Str, slip: Slip, outcome: Outcome) -> Slip {
-  handling: Handling? = if outcome is :harvested(_) { slip.handling } else { none }
+  handling: Handling? = if outcome is :harvested(_) { slip.signed_handling() } else { none }
   Slip { ..slip, ending: Ending { outcome, signature: signed(user_id), handling } }
 }
 

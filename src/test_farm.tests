@@ -87,6 +87,8 @@ pub fn TestFarm.released(self, line_id: Str, day: Date) -> Int {
   id
 }
 
+pub fn TestFarm.reconfirm(self, id: Int) { @lena.send(Server.slips.reconfirm(@seen(id))) }
+
 pub fn TestFarm.dry(self, line_id: Str, lifted: Date, returned: Date?) -> Recorded {
   @sam.send(Server.dryings.record(line_id, lifted, returned))
 }
