@@ -65,6 +65,28 @@ test "a printed release has its number, its day, its dates and three signatures"
   })
 }
 
+test "a printed release keeps its first signatures and dates, and adds the latest for new dates" {
+  on_farm(farm => {
+    _ = farm.dry(farm.a1, february(9), february(11))
+    id = farm.released(farm.a1, march(20))
+    _ = farm.dry(farm.a1, february(20), february(21))
+    farm.reconfirm(id)
+    _ = farm.dry(farm.a1, february(26), february(27))
+    wait(1h)
+    people.invited("Hal", :yard_lead).0.send(Server.slips.reconfirm(farm.seen(id)))
+
+    tab = printed(farm, id)
+    expect tab.texts(css(".autograph")) == ["Sam", "Lena", "Mara"]
+    expect tab.texts(css(".paper > .handling dd"))
+      == ["Feb 9, 2027", "Feb 11, 2027", "14 days", "Feb 25, 2027"]
+    expect tab.texts(css(".signed-again p > *"))
+      == ["Yard lead, for the new dates", "Hal", "Mar 1, 2027, 5:00 AM"]
+    expect tab.texts(css(".signed-again dd"))
+      == ["Feb 26, 2027", "Feb 27, 2027", "14 days", "Mar 13, 2027"]
+    expect tab.count(css(".stamp, .correction")) == 0
+  })
+}
+
 test "a printed request can't be mistaken for a release" {
   on_farm(farm => {
     tab = printed(farm, farm.confirmed(farm.a1, march(3)))
@@ -120,11 +142,12 @@ test "a long farm name doesn't push the release's number off the sheet" {
   })
 }
 
-type Fate = stands | held | dried | closed | harvested
+type Fate = stands | held | changed | dried | closed | harvested
 
 test "with every text at its longest, a release fits one sheet, whatever becomes of it" {
   set_time_limit(2m)
   (fate, name, words) = (each(Fate.all), "W".repeat(60), "W".repeat(120))
+  is_signed_again = each(false, true)
   on_farm(farm => {
     name_farm(farm, name)
     for person in farm.mara.send(Server.people.list()) {
@@ -136,10 +159,16 @@ test "with every text at its longest, a release fits one sheet, whatever becomes
     id = farm.sam.send(Server.slips.request(line, 1_000_000, march(1), words))
     farm.lena.send(Server.slips.confirm(farm.seen(id)))
     farm.mara.send(Server.slips.release(farm.seen(id)))
-    _ = farm.dry(line, february(1), february(2))  // This adds a correction.
+    if is_signed_again {
+      _ = farm.dry(line, february(1), february(2))
+      farm.reconfirm(id)
+    }
+
+    farm.set_wait(13)  // This adds a correction.
     match fate {
       :stands => {}
       :held => _ = farm.dry(line, february(3), none)
+      :changed => _ = farm.dry(line, february(3), february(4))
       :dried => _ = farm.dry(line, february(27), february(28))
       :closed => _ = farm.mara.send(Server.closures.record(area, words, march(1), march(4)))
       :harvested => farm.sam.send(Server.slips.log_harvest(farm.seen(id), 1_000_000))
@@ -147,7 +176,8 @@ test "with every text at its longest, a release fits one sheet, whatever becomes
 
     tab = printed(farm, id)
     expect tab.texts(css(".autograph")) == [name, name, name]
-    if fate is not :stands { expect stamp_on(tab)[1] == farm.slip(id).stamp?.detail }
+    if is_signed_again { expect tab.texts(css(".signed-again span")) == [name] }
+    if fate is not :stands | :changed { expect stamp_on(tab)[1] == farm.slip(id).stamp?.detail }
     if fate is :closed {
       expect stamp_on(tab)[1] == "{name} is closed from Mon Mar 1 through Wed Mar 3: {words}"
     }

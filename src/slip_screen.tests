@@ -72,6 +72,22 @@ test "a release that's on hold says so, and afterward shows the newer drying" {
   })
 }
 
+test "a yard lead is shown the new dates, and signs for them" {
+  on_farm(farm => {
+    id = farm.released(farm.a1, march(20))
+    _ = farm.dry(farm.a1, february(26), february(27))
+    tab = farm.lena.open_tab("/slips/{id}")
+    expect tab.texts(css("main button")) == ["Print release", "Sign for the new dates"]
+    expect tab.texts(css(".new-dates")) == [
+      "The line was lifted on Fri Feb 26. The cages went back in the water on Sat Feb 27. The 14-day wait allows no harvest before Sat Mar 13.",
+    ]
+
+    tab.click("Sign for the new dates")
+    expect tab.texts(css(".signed-again span")) == ["Lena"]
+    expect tab.texts(css("main button")) == ["Print release"]
+  })
+}
+
 test "a yard lead declines one slip, and its skipper withdraws another" {
   on_farm(farm => {
     lena = farm.lena.open_tab("/slips/{farm.requested(farm.a1, march(2))}")

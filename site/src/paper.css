@@ -1,4 +1,5 @@
 .paper {
+  --font-signed: "Segoe Script", "Snell Roundhand", var(--font-heading);
   container-type: inline-size;
   position: relative;
   display: grid;
@@ -26,7 +27,7 @@ h2 { margin: 0; font-size: clamp(1.1rem, 4.5cqi, 1.75rem); font-weight: 700; let
 .entries > div { min-width: 0; padding: .4rem .65rem .5rem; border: solid var(--print); border-width: 0 1px 1px 0 }
 .note { grid-template-columns: 1fr }
 .handling { background: #0000000a }
-dt, .signatures b { font-size: .68rem; font-weight: 700; letter-spacing: .07em; text-transform: uppercase; color: var(--print) }
+dt, .signatures b, .added b { font-size: .68rem; font-weight: 700; letter-spacing: .07em; text-transform: uppercase; color: var(--print) }
 dd {
   min-height: 1.5em;
   margin: 0;
@@ -39,17 +40,22 @@ dd {
 
 .signatures { display: grid; gap: .5rem 1.5rem; margin: 0; padding: 0; list-style: none; font-size: .8rem }
 .signatures li { display: grid; grid-row: span 4; grid-template-rows: subgrid; gap: 0; margin: 0 }
-.signatures small { font-family: var(--font-typed); font-size: .75rem }
+.signatures small, .added small { font-family: var(--font-typed); font-size: .75rem }
 .autograph {
   display: flex;
   align-items: end;
   min-height: 2.9rem;
   margin-bottom: .35rem;
   border-bottom: 1px solid;
-  font: italic 1.55rem / 1.25 "Segoe Script", "Snell Roundhand", var(--font-heading);
+  font: italic 1.55rem / 1.25 var(--font-signed);
   color: var(--carbon);
   overflow-wrap: anywhere;
 }
+
+.signed-again { display: grid; gap: .25rem }
+.added { max-width: none; margin: 0; line-height: 1.25 }
+.added small { white-space: nowrap }
+.added span { margin-inline: .4rem; font: italic 1.2rem / 1.25 var(--font-signed); color: var(--carbon); overflow-wrap: anywhere }
 
 .correction { font: 700 .85rem var(--font-typed); color: var(--carbon) }
 .small-print { max-width: none; padding-top: .6rem; border-top: 3px double; font-size: .8rem; text-align: center }
@@ -90,4 +96,12 @@ dd {
   .paper { gap: .75rem }
   dd.long, .autograph.long { font-size: .95rem; line-height: 1.25 }
   .stamp p { font-size: .9rem }
+
+  /* A slip that has had something added is set tighter, to make room. */
+  .paper:has(.added) { gap: .45rem; padding-block: .75rem .5rem }
+  .paper:has(.added)::before { content: none }
+  .paper:has(.added) .entries > div { padding-block: .2rem }
+  .paper:has(.added) .handling dd { font-size: .9rem }
+  .paper:has(.added) :is(.long, .stamp p) { font-size: .8rem }
+  .paper:has(.added) .stamp { margin-block: 0 }
 }

@@ -3,7 +3,7 @@ import time { Date }
 import ../../share/days
 import ../../share/stages { Stage }
 import ../../share/waiting { Handling }
-import ../../src/shown_slip { Mark, ShownSlip, Stamp }
+import ../../src/shown_slip { Mark, Reconfirmed, ShownSlip, Stamp }
 
 // The color of the copy on top: canary while it's being signed, and pink if it can't be used.
 pub table tint(stage: Stage) -> Literal {
@@ -26,9 +26,11 @@ pub view FilledSlip(farm: Str, slip: ShownSlip) {
       <dl class="entries note"><Entry label="Boat, buyer or note" value={slip.note}/></dl>
     }
     <Signatures requested={slip.requested} confirmed={slip.confirmed} released={slip.released}/>
+    if slip.reconfirmed is some(again) { <SignedAgain again={again}/> }
     if slip.newer_handling is some(newer) {
+      signed = slip.reconfirmed?.handling else slip.handling
       <p class="correction">
-        "Changed since the yard lead signed: {correction(slip.handling, newer)}"
+        "Changed since the yard lead signed: {correction(signed, newer)}"
       </p>
     }
     <p class="small-print">{small_print(slip)}</p>
@@ -121,6 +123,16 @@ view SignatureLine(role: Str, statement: Str, mark: Mark?) {
     <span>{statement}</span>
     <small>{mark?.when else "Not signed"}</small>
   </li>
+}
+
+view SignedAgain(again: Reconfirmed) {
+  <div class="signed-again">
+    <p class="added">
+      <b>"Yard lead, for the new dates"</b>
+      " "<span class.long={is_long(again.by.name)}>{again.by.name}</span>" "<small>{again.by.when}</small>
+    </p>
+    <HandlingEntries handling={again.handling}/>
+  </div>
 }
 
 view RubberStamp(stamp: Stamp, stage: Stage) {

@@ -3,6 +3,7 @@ import calls
 import icons { Icon }
 import widgets/dialog
 import ../../share/days
+import ../../share/waiting { Handling }
 import ../../src/access { SlipAction }
 import ../../src/shown_slip { ShownSlip }
 import ../../src/slips
@@ -19,6 +20,13 @@ pub view SlipActions(slip: ShownSlip, actions: List<SlipAction>) {
         <p class="muted">"If a drying is missing, add it to the line's log before you sign."</p>
         <button class="primary" on.click={await Server.slips.confirm(@decision.seen)}>
           <Icon name={icons.pen_line}/>"Sign for the dates"
+        </button>
+      } else if actions.has(:reconfirm) and slip.newer_handling is some(newer) {
+        <h2>"Are the new dates right?"</h2>
+        <p class="new-dates">{with_lift(newer)}</p>
+        <p class="muted">"If they're wrong, put the line's log right before you sign."</p>
+        <button class="primary" on.click={await Server.slips.reconfirm(@decision.seen)}>
+          <Icon name={icons.pen_line}/>"Sign for the new dates"
         </button>
       } else if actions.has(:release) {
         <h2>"Is {slip.area} open?"</h2>
@@ -80,6 +88,12 @@ pub view SlipActions(slip: ShownSlip, actions: List<SlipAction>) {
       }
     </div>
   </aside>
+}
+
+// The slip's own boxes still have the dates that were signed, so this has to give all the new ones.
+fn with_lift(handling: Handling) -> Text {
+  drying = handling.last_drying else return handling.describe()
+  "The line was lifted on {days.short(drying.lifted)}. {handling.describe()}"
 }
 
 fn what_is_next(slip: ShownSlip) -> Text {
