@@ -1,12 +1,28 @@
 // A slip whose last drying changes after a yard lead has signed it.
-import server/scenarios
+import server/scenarios { move_clock }
 import ../share/days { february, march }
 import ../share/waiting { DryingDates }
 import ./people { invited }
 import ./slips
 import ./test_farm { Lag, on_farm, race, refusal }
+import ./dryings
 
 with scenarios
+
+const unsigned =
+  "The line's last drying has changed, and a yard lead has to sign for the new dates."
+
+test "a skipper can't free their own release by backdating the cages' return" {
+  on_farm(farm => {
+    id = farm.released(farm.a1, march(20))
+    lift = farm.dry(farm.a1, march(1), none)
+    move_clock(24h * 10)
+    _ = farm.sam.send(Server.dryings.record_return(lift.id, march(2)))
+    move_clock(24h * 9)
+    expect refusal(farm.sam, Server.slips.log_harvest(farm.seen(id), 480)) == unsigned
+    expect farm.slip(id).stamp?.headline == "On hold" and farm.slip(id).stamp?.detail == unsigned
+  })
+}
 
 test "whoever requested or released a slip can't sign again, and nobody signs for stale dates" {
   on_farm(farm => {
