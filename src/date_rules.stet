@@ -6,7 +6,7 @@ import server/saved_state { Tx }
 import ../share/waiting { Handling }
 import ./dryings
 import ./safety
-import ./slip_record { Request }
+import ./slip_record { Request, Slip }
 import ./slip_rules
 import ./state { State }
 import ./true_dates
@@ -35,13 +35,30 @@ pub fn reconfirmations_are_for_new_dates(before: State, after: State) -> Bool {
   after.slips.all_changes(before.slips, (_, old_row, new_row) => {
     added = slip_rules.added_reconfirmation(old_row, new_row) else return true
     was = old_row else return false
-    signed = was.reconfirmations.last()?.handling else was.handling
-    added.handling.last_drying != signed.last_drying
+    added.handling.last_drying != was.signed_handling().last_drying
       and has_latest_dates(after, was.request, added.handling)
   })
 }
 
-// The line may have been dried again since the yard lead signed, and the record has to say so.
+// Anyone can write in the drying log, so its word alone never clears a harvest.
+pub fn last_drying_is_signed_for(before: State, after: State) -> Bool {
+  after.slips.all_changes(before.slips, (_, old_row, new_row) => {
+    slip = new_row else return true
+    is_used = slip.release != old_row?.release or slip.ending?.outcome is some(:harvested(_))
+    not is_used or is_signed_for(after, slip)
+  })
+}
+
+// A change of waiting period needs no signature, so this only compares the drying.
+fn is_signed_for(db: State, slip: Slip) -> Bool {
+  signed = slip.reconfirmations.last()?.handling else slip.handling
+  slip.yard_signature is not none and has_latest_dates(db, slip.request, Handling {
+    last_drying: signed.last_drying,
+    waiting_days: db.settings.waiting_days,
+  })
+}
+
+// The waiting period may have changed since the yard lead signed, and the record has to say so.
 pub fn harvests_get_latest_dates(before: State, after: State) -> Bool {
   after.slips.all_changes(before.slips, (_, _, new_row) => {
     slip = new_row else return true

@@ -167,8 +167,9 @@ test "a slip is requested and confirmed with its line's latest dates" {
 }
 
 test "a harvest is logged with its line's latest dates, and no other ending has any" {
-  released = released_by("mara", confirmed_by("lena", requested_slip("sam", march(14))))
   latest = dried(february(10), february(20))
+  confirmed = confirmed_by("lena", requested_slip("sam", march(14)))
+  released = reconfirmed_by("lena", released_by("mara", confirmed), latest)
   handling =
     each(none, some(latest), some(released.handling), some(dried(february(15), february(16))))
   outcome = each(Outcome.harvested(500), :withdrawn)
@@ -201,4 +202,25 @@ test "only a release is signed again after its day" {
     (confirmed_by("lena", requested_slip("sam", march(13))), dried(february(10), february(20)))
   expect broken_by_signing_again(was, latest) == "nobody signs a slip once its day has passed"
   expect broken_by_signing_again(released_by("mara", was), latest) == ""
+}
+
+test "no slip is released or harvested until a yard lead has signed for its last drying" {
+  rule = "no slip is released or harvested until a yard lead has signed for its last drying"
+  (latest, older) = (dried(february(10), february(20)), dried(february(15), february(16)))
+  other_wait = dried(february(10), february(20), waiting_days: 7)
+  first = each(latest, other_wait, older, Handling { last_drying: none, waiting_days: 14 })
+  again: Handling? = each(none, some(latest), some(older))
+  var slip = confirmed_by("lena", Slip { ..requested_slip("sam", march(14)), handling: first })
+  if again is some(handling) { slip = reconfirmed_by("leo", slip, handling) }
+  expected = if [latest, other_wait].has(again else first) { "" } else { rule }
+
+  released = released_by("mara", slip)
+  ending = Ending { outcome: :harvested(500), signature: signed("sam"), handling: latest }
+  for (user_id, was, next) in [
+    ("mara", slip, released),
+    ("sam", released, Slip { ..released, ending }),
+  ] {
+    expect broken_by(user_id, with_dryings(with_slip(was)), db => put_slip(edit db, 1, next))
+      == expected
+  }
 }

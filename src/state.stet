@@ -186,6 +186,12 @@ pub State is saved_state.Stored {
     )
     proved require harvest_dates
 
+    signed_dates = tx.keeps_rule(
+      "no slip is released or harvested until a yard lead has signed for its last drying",
+      date_rules.last_drying_is_signed_for(before, after),
+    )
+    proved require signed_dates
+
     in_time = tx.keeps_rule(
       "nobody signs a slip once its day has passed",
       date_rules.signatures_come_in_time(before, after, tx),
