@@ -128,7 +128,10 @@ fn owner_refusal(user: User, saved: Slip, duty: Duty) -> Text? {
 }
 
 fn harvest_refusal(saved: Slip, today: Date) -> Text? {
-  if saved.release is none { return "This slip hasn't been released." }
+  if saved.yard_signature is none or saved.release is none {
+    return "This slip hasn't been released."
+  }
+
   if today < saved.request.day {
     "This release isn't good until {days.short(saved.request.day)}."
   } else {

@@ -70,6 +70,7 @@ table Rival          | step: Step {
   withdraws          | :act(:sam, :withdraw, 2)
   confirms           | :act(:lena, :confirm, 3)
   signs_again        | :act(:lena, :reconfirm, 6)
+  releases_changed   | :act(:mara, :release, 7)
   changes_dates      | :dry(:b1, 4, 1)
   requests           | :request(:sam, :a1, 1)
   lifts              | :dry(:a1, 0, none)

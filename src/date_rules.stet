@@ -49,6 +49,15 @@ pub fn last_drying_is_signed_for(before: State, after: State) -> Bool {
   })
 }
 
+// It's then a yard lead's turn, and that step has no decline.
+pub fn changed_dates_are_not_declined(before: State, after: State) -> Bool {
+  after.slips.all_changes(before.slips, (_, _, new_row) => {
+    slip = new_row else return true
+    if slip.ending?.outcome is not some(:declined(_)) { return true }
+    slip.yard_signature is none or is_held(after, slip.request) or is_signed_for(after, slip)
+  })
+}
+
 // A change of waiting period needs no signature, so this only compares the drying.
 fn is_signed_for(db: State, slip: Slip) -> Bool {
   signed = slip.reconfirmations.last()?.handling else slip.handling

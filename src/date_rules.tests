@@ -224,3 +224,12 @@ test "no slip is released or harvested until a yard lead has signed for its last
       == expected
   }
 }
+
+test "nobody declines a slip that waits to be signed again" {
+  was = confirmed_by("lena", requested_slip("sam", march(14)))
+  declined = ended_by("mara", was, :declined("Too small"))
+  expect broken_by("mara", with_dryings(with_slip(was)), db => put_slip(edit db, 1, declined))
+    == "nobody declines a slip that waits to be signed again"
+  still_up = with_trouble(with_slip(was), :still_up)
+  expect broken_by("mara", still_up, db => put_slip(edit db, 1, declined)) == ""
+}

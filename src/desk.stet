@@ -50,6 +50,6 @@ fn lately_revoked(db: State, clock: FarmClock) -> List<(Int, Slip)> {
 fn to_do(db: State, user: User, slip: Slip, today: Date) -> SlipAction? {
   should_log = access.is_own(user, slip) or slip.request.day < today
   slips.actions_for(db, user, slip, today).first_where(action => {
-    action is :confirm | :release or (action is :log_harvest and should_log)
+    action is :confirm | :reconfirm | :release or (action is :log_harvest and should_log)
   })
 }

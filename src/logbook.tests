@@ -56,10 +56,10 @@ test "a harvest's record has a drying that came after the yard lead signed" {
   on_farm(farm => {
     id = farm.released(farm.a1, march(1))
     _ = farm.dry(farm.a1, february(10), february(11))
+    farm.reconfirm(id)
     farm.sam.send(Server.slips.log_harvest(farm.seen(id), 500))
-    expect farm.sam.open_tab("/slips/{id}").texts(css(".correction")) == [
-      "Changed since the yard lead signed: The cages went back in the water on Thu Feb 11. The 14-day wait allows no harvest before Thu Feb 25.",
-    ]
+    expect farm.sam.open_tab("/slips/{id}").texts(css(".signed-again dd"))
+      == ["Feb 10, 2027", "Feb 11, 2027", "14 days", "Feb 25, 2027"]
   })
 }
 
@@ -67,10 +67,15 @@ test "the download has a drying that came after the yard lead signed" {
   on_farm(farm => {
     id = farm.released(farm.a1, march(1))
     _ = farm.dry(farm.a1, february(10), february(11))
-    if each(false, true) { farm.sam.send(Server.slips.log_harvest(farm.seen(id), 500)) }
+    is_harvested = each(false, true)
+    if is_harvested {
+      farm.reconfirm(id)
+      farm.sam.send(Server.slips.log_harvest(farm.seen(id), 500))
+    }
+
     row = copy farm.sam.send(Server.logbook.sheet(Query {})).lines()[1]
     expect row.split(',').list()[7..10] == ["2027-02-10", "2027-02-11", "14"]
-    expect row.ends_with(",No drying and a 14-day wait,")
+    expect row.ends_with(",No drying and a 14-day wait,{if is_harvested { "Lena" } else { "" }}")
   })
 }
 

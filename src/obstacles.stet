@@ -5,10 +5,13 @@ import ../share/waiting { Handling }
 import ./closures
 import ./dryings
 import ./safety
-import ./slip_record { Request, Slip }
+import ./slip_record { Request }
 import ./state { State }
 import ./true_dates
 import ./true_stamps
+
+pub const unsigned_drying =
+  "The line's last drying has changed, and a yard lead has to sign for the new dates."
 
 // The line's handling dates for a harvest on `day`. A lift after that day has no bearing on it.
 pub fn handling_for(db: State, line_id: Str, day: Date) -> Handling {
@@ -16,13 +19,6 @@ pub fn handling_for(db: State, line_id: Str, day: Date) -> Handling {
 
   begun = dryings.of_line(db, line_id).filter(drying => drying.lifted <= day)
   waiting.handling(begun, db.settings.waiting_days)
-}
-
-// Whether a yard lead has signed this slip, but last did so for another drying than its line's last.
-pub fn has_unsigned_drying(db: State, slip: Slip) -> Bool {
-  if slip.yard_signature is none { return false }
-  latest = handling_for(db, slip.request.line_id, slip.request.day)
-  latest.last_drying != slip.signed_handling().last_drying
 }
 
 // Why this request can't go ahead now, or none if it can.

@@ -177,7 +177,7 @@ test "with every text at its longest, a release fits one sheet, whatever becomes
     tab = printed(farm, id)
     expect tab.texts(css(".autograph")) == [name, name, name]
     if is_signed_again { expect tab.texts(css(".signed-again span")) == [name] }
-    if fate is not :stands | :changed { expect stamp_on(tab)[1] == farm.slip(id).stamp?.detail }
+    if fate is not :stands { expect stamp_on(tab)[1] == farm.slip(id).stamp?.detail }
     if fate is :closed {
       expect stamp_on(tab)[1] == "{name} is closed from Mon Mar 1 through Wed Mar 3: {words}"
     }

@@ -108,6 +108,7 @@ fn PlainFarm.act(edit self, by: Person, action: SlipAction, at: Int) -> Bool {
   var slip = @slips[at]
   signer: Person = if slip.is_confirmed { :mara } else { :lena }
   may_sign = by == signer and by != slip.by and slip.number is none and @today <= slip.day
+  is_signed_for = not @has_new_drying(slip)
   is_allowed = slip.ending is none and match action {
     :confirm => may_sign and not slip.is_confirmed and @is_clear(slip)
     :reconfirm => {
@@ -117,13 +118,14 @@ fn PlainFarm.act(edit self, by: Person, action: SlipAction, at: Int) -> Bool {
         and @has_new_drying(slip)
         and @is_clear(slip)
     }
-    :release => may_sign and slip.is_confirmed and @is_clear(slip)
-    :decline => may_sign
+    :release => may_sign and slip.is_confirmed and @is_clear(slip) and is_signed_for
+    :decline => may_sign and (is_signed_for or @is_held(slip))
     :withdraw => by == slip.by or by is :mara
     :log_harvest => {
       (by == slip.by or by is not :sam)
         and slip.number is not none
         and slip.day <= @today
+        and is_signed_for
         and @is_clear(slip)
     }
   }
@@ -242,7 +244,7 @@ fn PlainFarm.face(self, at: Int) -> Face {
   stage = unused_stage(slip.is_confirmed, slip.number is not none, is_past)
   var stamp: Text? = none
   if is_past { stamp = "Day has passed" }
-  if @is_held(slip) and stage is not :expired { stamp = "On hold" }
+  if (@is_held(slip) or @has_new_drying(slip)) and stage is not :expired { stamp = "On hold" }
   Face {
     stage,
     number: slip.number,

@@ -41,6 +41,7 @@ pub data ShownSlip {
   release_number: Int?,
   stage: Stage,
   is_held: Bool,
+  awaits_yard_lead: Bool,  // if it's held until one signs for changed dates
   stamp: Stamp?,
 }
 
@@ -62,20 +63,21 @@ pub fn ShownSlip.new(db: State, clock: FarmClock, id: Int, slip: Slip) -> ShownS
   }
 
   // A harvested one goes on showing the dates that its line had then.
-  claim if slip.ending?.handling is some(at_harvest) {
-    result.newest_handling() == at_harvest
-  }
+  claim if slip.ending?.handling is some(at_harvest) { result.newest_handling() == at_harvest }
 
   spec is_unsigned = slip.yard_signature is none and slip.reconfirmations.is_empty()
-  claim if is_unsigned and slip.ending?.handling is none {
-    result.newer_handling is none
-  }
+  claim if is_unsigned and slip.ending?.handling is none { result.newer_handling is none }
 
   claim if slip.yard_signature is not none or slip.ending is not none {
     result.handling == slip.handling
   }
 
   claim result.reconfirmed?.handling == slip.reconfirmations.last()?.handling
+
+  // A signed slip that could still be used never looks good on a drying that nobody signed for.
+  claim if slip.ending is none and slip.yard_signature is not none and result.stamp is none {
+    result.newest_handling().last_drying == slip.signed_handling().last_drying
+  }
 
   request = slip.request
   stage = stage_of(slip, clock.today)
@@ -88,7 +90,15 @@ pub fn ShownSlip.new(db: State, clock: FarmClock, id: Int, slip: Slip) -> ShownS
   }
 
   handling = if slip.is_unused() and slip.yard_signature is none { latest } else { slip.handling }
-  hold = if is_open { obstacles.reason_to_hold(db, request) } else { none }
+  awaits_yard_lead = is_open and slip.awaits_yard_lead(latest)
+  hold: Text? = if awaits_yard_lead {
+    obstacles.unsigned_drying
+  } else if is_open {
+    obstacles.reason_to_hold(db, request)
+  } else {
+    none
+  }
+
   ShownSlip {
     id,
     line_id: request.line_id,
@@ -110,6 +120,7 @@ pub fn ShownSlip.new(db: State, clock: FarmClock, id: Int, slip: Slip) -> ShownS
     release_number: slip.release?.number,
     stage,
     is_held: hold is not none,
+    awaits_yard_lead,
     stamp: stamp_on(slip, hold, clock),
   }
 }

@@ -53,6 +53,16 @@ pub fn Slip.is_unused(self) -> Bool { @ending is none }
 // The dates that a yard lead last signed for, if one has signed.
 pub fn Slip.signed_handling(self) -> Handling { @reconfirmations.last()?.handling else @handling }
 
+// Whether it's signed, but was last signed for another drying than the one in `latest`.
+pub fn Slip.has_unsigned_drying(self, latest: Handling) -> Bool {
+  @yard_signature is not none and latest.last_drying != @signed_handling().last_drying
+}
+
+// Nobody can sign for a drying until its cages are back.
+pub fn Slip.awaits_yard_lead(self, latest: Handling) -> Bool {
+  @has_unsigned_drying(latest) and not latest.is_up()
+}
+
 pub fn Slip.ended(self, outcome: Outcome, signature: Signature) -> Slip {
   Slip { ..self, ending: Ending { outcome, signature } }
 }

@@ -66,8 +66,12 @@ test "a release that's on hold says so, and afterward shows the newer drying" {
     expect tab.is_visible("Don't harvest on this slip.")
 
     _ = farm.sam.send(Server.dryings.record_return(lift.id, march(1)))
-    expect becomes_true(15s, () => tab.count(css(".stamp")) == 0)
+    expect becomes_true(15s, () => tab.has_text(css(".stamp"), "a yard lead has to sign"))
     expect tab.has_text(css(".correction"), "allows no harvest before Mon Mar 15.")
+    expect tab.is_visible("Don't harvest on this slip.")
+
+    farm.reconfirm(id)
+    expect becomes_true(15s, () => tab.count(css(".stamp, .correction")) == 0)
     expect tab.has_text(css(".small-print"), "Good only on Sat Mar 20, 2027.")
   })
 }
@@ -77,7 +81,7 @@ test "a yard lead is shown the new dates, and signs for them" {
     id = farm.released(farm.a1, march(20))
     _ = farm.dry(farm.a1, february(26), february(27))
     tab = farm.lena.open_tab("/slips/{id}")
-    expect tab.texts(css("main button")) == ["Print release", "Sign for the new dates"]
+    expect tab.texts(css("main button")) == ["Print a copy", "Sign for the new dates"]
     expect tab.texts(css(".new-dates")) == [
       "The line was lifted on Fri Feb 26. The cages went back in the water on Sat Feb 27. The 14-day wait allows no harvest before Sat Mar 13.",
     ]

@@ -3,7 +3,7 @@ import calls { Seen }
 import time { Date }
 import server/backend { Now, Tx, User }
 import ../share/inputs { Count, Note, Reason }
-import ../share/waiting { DryingDates }
+import ../share/waiting { DryingDates, Handling }
 import ./access { SlipAction }
 import ./account
 import ./dryings
@@ -50,11 +50,23 @@ pub fn actions_for(db: State, user: User, slip: Slip, today: Date) -> List<SlipA
 
 fn refusal_of(db: State, user: User, slip: Slip, action: SlipAction, today: Date) -> Text? {
   if access.slip_refusal(user, slip, action, today) is some(reason) { return reason }
-  if action is :reconfirm and not obstacles.has_unsigned_drying(db, slip) {
-    return "A yard lead has already signed for this drying."
+  match action {
+    :confirm => obstacles.find(db, slip.request)
+    :reconfirm if slip.has_unsigned_drying(latest_for(db, slip)) => obstacles.find(db, slip.request)
+    :reconfirm => "A yard lead has already signed for this drying."
+    :release | :log_harvest => obstacles.find(db, slip.request) else signature_refusal(db, slip)
+    :decline => signature_refusal(db, slip)
+    :withdraw => none
   }
+}
 
-  if action is :decline | :withdraw { none } else { obstacles.find(db, slip.request) }
+// While a slip waits for a yard lead to sign again, it's nobody else's turn.
+fn signature_refusal(db: State, slip: Slip) -> Text? {
+  if slip.awaits_yard_lead(latest_for(db, slip)) { obstacles.unsigned_drying } else { none }
+}
+
+fn latest_for(db: State, slip: Slip) -> Handling {
+  obstacles.handling_for(db, slip.request.line_id, slip.request.day)
 }
 
 // Returns the saved slip, if the user may do this to it and it still reads as they saw it.
@@ -117,7 +129,7 @@ export mutation confirm(user: User, edit db: State, edit tx: Tx, seen: Seen<Show
   claim if succeeds { db.slips.row(seen.value.id)?.handling == seen.value.handling }
 
   var slip = slip_to(:confirm, db, user, tx.now, seen)
-  slip.handling = obstacles.handling_for(db, slip.request.line_id, slip.request.day)
+  slip.handling = latest_for(db, slip)
   slip.yard_signature = account.signature(db, user, tx.now)
   db.slips.put(seen.value.id, slip)
 }
@@ -130,7 +142,7 @@ export mutation reconfirm(user: User, edit db: State, edit tx: Tx, seen: Seen<Sh
   }
 
   var slip = slip_to(:reconfirm, db, user, tx.now, seen)
-  handling = obstacles.handling_for(db, slip.request.line_id, slip.request.day)
+  handling = latest_for(db, slip)
   signature = account.signature(db, user, tx.now)
   slip.reconfirmations.push(Reconfirmation { handling, signature })
   db.slips.put(seen.value.id, slip)
@@ -180,7 +192,7 @@ export mutation log_harvest(
   ending = Ending {
     outcome: :harvested(landed),
     signature: account.signature(db, user, tx.now),
-    handling: obstacles.handling_for(db, slip.request.line_id, slip.request.day),
+    handling: latest_for(db, slip),
   }
 
   db.slips.put(seen.value.id, Slip { ..slip, ending })

@@ -192,6 +192,12 @@ pub State is saved_state.Stored {
     )
     proved require signed_dates
 
+    no_decline = tx.keeps_rule(
+      "nobody declines a slip that waits to be signed again",
+      date_rules.changed_dates_are_not_declined(before, after),
+    )
+    proved require no_decline
+
     in_time = tx.keeps_rule(
       "nobody signs a slip once its day has passed",
       date_rules.signatures_come_in_time(before, after, tx),

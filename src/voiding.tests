@@ -39,7 +39,7 @@ test "yesterday's harvest can still be logged after today's drying and closure" 
   })
 }
 
-test "while cages are up, later slips are held, and the return voids or frees each" {
+test "while cages are up, later slips are held, and the return voids each or sends it to a yard lead" {
   on_farm(farm => {
     ids = [14, 16, 17].map(day => farm.confirmed(farm.a1, march(day)))
     lift = farm.dry(farm.a1, march(1), none)
@@ -49,6 +49,7 @@ test "while cages are up, later slips are held, and the return voids or frees ea
 
     wait(48h)
     expect farm.sam.send(Server.dryings.record_return(lift.id, march(3))).voided == [ids[1]]
+    farm.reconfirm(ids[2])
     expect refusal(farm.mara, Server.slips.release(farm.seen(ids[2]))) == ""
   })
 }

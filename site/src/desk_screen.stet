@@ -58,8 +58,9 @@ view DeskScreen() at "/" in Shell {
   }
 }
 
+// A slip goes back to the yard lead's tray while it waits for one to sign again.
 fn in_stages(slips: [DeskSlip], wanted: [Stage]) -> List<DeskSlip> {
-  slips.filter(it => wanted.has(it.slip.stage))
+  slips.filter(it => wanted.has(if it.slip.awaits_yard_lead { :with_yard } else { it.slip.stage }))
 }
 
 // A printed release still looks good on the boat, so its skipper has to hear that it isn't.
@@ -75,7 +76,14 @@ view StoppedRelease(listed: DeskSlip, today: Date) {
           <b>"Don't use release {stages.release_label(number)} for {@slip.line}."</b>
         </a>
         " {@slip.stamp?.detail else ""}"
-        if @slip.day <= today { <br/>"If you've already harvested on it, tell a manager." }
+        if @slip.day <= today {
+          <br/>
+          if @slip.awaits_yard_lead {
+            "If you've already harvested on it, log that once they've signed."
+          } else {
+            "If you've already harvested on it, tell a manager."
+          }
+        }
       </span>
     </p>
   }

@@ -29,9 +29,7 @@ pub view FilledSlip(farm: Str, slip: ShownSlip) {
     if slip.reconfirmed is some(again) { <SignedAgain again={again}/> }
     if slip.newer_handling is some(newer) {
       signed = slip.reconfirmed?.handling else slip.handling
-      <p class="correction">
-        "Changed since the yard lead signed: {correction(signed, newer)}"
-      </p>
+      <p class="correction">"Changed since the yard lead signed: {correction(signed, newer)}"</p>
     }
     <p class="small-print">{small_print(slip)}</p>
   </Paper>
@@ -129,7 +127,9 @@ view SignedAgain(again: Reconfirmed) {
   <div class="signed-again">
     <p class="added">
       <b>"Yard lead, for the new dates"</b>
-      " "<span class.long={is_long(again.by.name)}>{again.by.name}</span>" "<small>{again.by.when}</small>
+      " "
+      <span class.long={is_long(again.by.name)}>{again.by.name}</span>" "
+      <small>{again.by.when}</small>
     </p>
     <HandlingEntries handling={again.handling}/>
   </div>

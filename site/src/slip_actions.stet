@@ -97,6 +97,10 @@ fn with_lift(handling: Handling) -> Text {
 }
 
 fn what_is_next(slip: ShownSlip) -> Text {
+  if slip.awaits_yard_lead {
+    return "A yard lead who didn't request or release it has to sign for the new dates."
+  }
+
   if slip.is_held {
     return "Someone has to record that the cages are back in the water."
   }
