@@ -16,6 +16,7 @@ pub table Duty        | refusal: Str {
   release_slip        | "Only a manager can sign that the area is open."
   withdraw_for_others | "Only whoever requested it, or a manager, can withdraw a slip."
   log_for_others      | "Only whoever requested it, a yard lead or a manager can log a harvest."
+  record_landing      | "Only a manager can record a landing on a stopped release."
   close_area          | "Only a manager can close or reopen an area."
   strike_drying       | "Only a yard lead or a manager can strike out a drying."
 }
@@ -55,12 +56,19 @@ pub fn slip(db: State, id: Int) -> Slip {
   db.slips.get(id) else fail calls.not_found("There's no such slip.")
 }
 
-pub type SlipAction = confirm | reconfirm | release | decline | withdraw | log_harvest
+pub type SlipAction =
+  | confirm
+  | reconfirm
+  | release
+  | decline
+  | withdraw
+  | log_harvest
+  | record_landing
 
 // Returns why `user` may not do this to the slip, or none if they may. The slip's screen asks this
 // too, so it offers only what the server would allow.
 pub fn slip_refusal(user: User, saved: Slip, action: SlipAction, today: Date) -> Text? {
-  if saved.ending is some(ending) { return ended_refusal(ending) }
+  if action is not :record_landing and saved.ending is some(ending) { return ended_refusal(ending) }
   match action {
     :confirm => confirm_refusal(user, saved) else signer_refusal(user, saved, today)
     :reconfirm => reconfirm_refusal(user, saved, today)
@@ -68,6 +76,7 @@ pub fn slip_refusal(user: User, saved: Slip, action: SlipAction, today: Date) ->
     :decline => turn_refusal(user, saved) else signer_refusal(user, saved, today)
     :withdraw => owner_refusal(user, saved, :withdraw_for_others)
     :log_harvest => owner_refusal(user, saved, :log_for_others) else harvest_refusal(saved, today)
+    :record_landing => landing_refusal(user, saved, today)
   }
 }
 
@@ -134,6 +143,24 @@ fn harvest_refusal(saved: Slip, today: Date) -> Text? {
 
   if today < saved.request.day {
     "This release isn't good until {days.short(saved.request.day)}."
+  } else {
+    none
+  }
+}
+
+fn landing_refusal(user: User, saved: Slip, today: Date) -> Text? {
+  if not may(user, :record_landing) { return Duty.record_landing.refusal }
+  if saved.release is none { return "This slip was never released." }
+  if saved.ending?.outcome is not some(:voided(_, _) | :withdrawn) {
+    return "This release hasn't been voided or withdrawn."
+  }
+
+  if saved.landing is some(landing) {
+    return "{landing.signature.name} has already recorded a landing."
+  }
+
+  if today < saved.request.day {
+    "This release was for {days.short(saved.request.day)}, which hasn't come yet."
   } else {
     none
   }

@@ -1,6 +1,6 @@
 import calls { Seen }
 import server/access_test { Customer }
-import server/scenarios { anonymous }
+import server/scenarios { TestClient, anonymous }
 import server/two_worlds
 import ../share/days { february, march }
 import ./account { signed_in }
@@ -8,6 +8,7 @@ import ./farm
 import ./main { play }
 import ./people { invited }
 import ./sample
+import ./shown_slip { ShownSlip }
 import ./slips
 import ./dryings
 
@@ -38,7 +39,7 @@ test "only a manager can tell what someone's email address is" with scenarios {
 
 const only_for_managers = """
   /_calls/people/* /_calls/sample/* /_calls/farm/* /_calls/farm_settings/*
-  /_calls/closures/record /_calls/closures/reopen
+  /_calls/closures/record /_calls/closures/reopen /_calls/slips/record_landing
   """
 
 // The test's own `leavers` may use whatever is shared, so someone who has left is listed as
@@ -61,12 +62,17 @@ fn set_up_users(name: Str) -> Customer {
   area = manager.send(Server.farm.add_area("{name}'s cove"))
   line = manager.send(Server.farm.add_line(area, "{name}'s line"))
   id = skipper.send(Server.slips.request(line, 500, march(2), ""))
-  lead.send(Server.slips.confirm(Seen.of(lead.send(Server.slips.one(id)).slip)))
-  manager.send(Server.slips.release(Seen.of(manager.send(Server.slips.one(id)).slip)))
+  lead.send(Server.slips.confirm(seen_by(lead, id)))
+  manager.send(Server.slips.release(seen_by(manager, id)))
   _ = skipper.send(Server.dryings.record(line, february(1), february(2)))
-  lead.send(Server.slips.reconfirm(Seen.of(lead.send(Server.slips.one(id)).slip)))
+  lead.send(Server.slips.reconfirm(seen_by(lead, id)))
   unwanted = skipper.send(Server.slips.request(line, 500, march(3), ""))
-  lead.send(Server.slips.decline(Seen.of(lead.send(Server.slips.one(unwanted)).slip), "Too small"))
+  lead.send(Server.slips.decline(seen_by(lead, unwanted), "Too small"))
+  stopped = skipper.send(Server.slips.request(line, 500, march(1), ""))
+  lead.send(Server.slips.confirm(seen_by(lead, stopped)))
+  manager.send(Server.slips.release(seen_by(manager, stopped)))
+  skipper.send(Server.slips.withdraw(seen_by(skipper, stopped)))
+  manager.send(Server.slips.record_landing(seen_by(manager, stopped), 480))
   Customer {
     people: [skipper],
     staff: [copy manager, copy lead],
@@ -77,4 +83,8 @@ fn set_up_users(name: Str) -> Customer {
       (leaver, all_but_signing_in),
     ],
   }
+}
+
+fn seen_by(person: TestClient, id: Int) -> Seen<ShownSlip> {
+  Seen.of(person.send(Server.slips.one(id)).slip)
 }

@@ -44,6 +44,10 @@ const opening: List<Step> = [
   :dry(:b1, 6, 1),
   :act(:lena, :reconfirm, 2),
   :act(:lena, :reconfirm, 7),
+  :request(:sam, :a1, 0),
+  :act(:lena, :confirm, 8),
+  :act(:mara, :release, 8),
+  :act(:sam, :withdraw, 8),
 ]
 
 test "the server agrees with the plain farm" (turns: Turns) {
@@ -71,6 +75,7 @@ table Rival          | step: Step {
   confirms           | :act(:lena, :confirm, 3)
   signs_again        | :act(:lena, :reconfirm, 6)
   releases_changed   | :act(:mara, :release, 7)
+  records_landing    | :act(:mara, :record_landing, 8)
   changes_dates      | :dry(:b1, 4, 1)
   requests           | :request(:sam, :a1, 1)
   lifts              | :dry(:a1, 0, none)
@@ -179,6 +184,7 @@ fn Both.send(self, step: Step) -> Text? {
         :decline => Server.slips.decline(seen, "Too small")
         :withdraw => Server.slips.withdraw(seen)
         :log_harvest => Server.slips.log_harvest(seen, 500)
+        :record_landing => Server.slips.record_landing(seen, 480)
       }
 
       attempt(@client(by), call).map(_ => "")
@@ -257,6 +263,7 @@ fn face_of(slip: ShownSlip) -> Face {
     signed_again: slip.reconfirmed.map(it => dates_of(it.handling)),
     newer: slip.newer_handling.map(dates_of),
     stamp: slip.stamp?.headline,
+    has_landing: slip.landing is not none,
   }
 }
 

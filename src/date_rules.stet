@@ -69,9 +69,9 @@ fn is_signed_for(db: State, slip: Slip) -> Bool {
 
 // The waiting period may have changed since the yard lead signed, and the record has to say so.
 pub fn harvests_get_latest_dates(before: State, after: State) -> Bool {
-  after.slips.all_changes(before.slips, (_, _, new_row) => {
+  after.slips.all_changes(before.slips, (_, old_row, new_row) => {
     slip = new_row else return true
-    ending = slip.ending else return true
+    ending = slip_rules.added_ending(old_row, new_row) else return true
     if ending.outcome is not :harvested(_) { return ending.handling is none }
     ending.handling is some(handling) and has_latest_dates(after, slip.request, handling)
   })
@@ -105,10 +105,11 @@ pub fn signatures_come_in_time(before: State, after: State, tx: Tx) -> Bool {
 // A harvested slip can't be voided, so one that was logged early would escape every later drying
 // and closure.
 pub fn harvests_wait_for_their_day(before: State, after: State, tx: Tx) -> Bool {
-  after.slips.all_changes(before.slips, (_, _, new_row) => {
+  after.slips.all_changes(before.slips, (_, old_row, new_row) => {
     slip = new_row else return true
-    slip.ending?.outcome is not some(:harvested(_))
-      or (farm_day(before, tx.now) is some(today) and slip.request.day <= today)
+    is_landed = slip.ending?.outcome is some(:harvested(_))
+      or slip_rules.added_landing(old_row, new_row) is not none
+    not is_landed or (farm_day(before, tx.now) is some(today) and slip.request.day <= today)
   })
 }
 
@@ -119,9 +120,10 @@ pub fn farm_day(db: State, now: Moment) -> Date? {
 }
 
 pub fn voids_have_cause(before: State, after: State) -> Bool {
-  after.slips.all_changes(before.slips, (_, _, new_row) => {
+  after.slips.all_changes(before.slips, (_, old_row, new_row) => {
     slip = new_row else return true
-    slip.ending?.outcome is not some(:voided(_, _)) or is_ruled_out(after, slip.request)
+    outcome = slip_rules.added_ending(old_row, new_row)?.outcome
+    outcome is not some(:voided(_, _)) or is_ruled_out(after, slip.request)
   })
 }
 
@@ -129,9 +131,10 @@ pub fn voids_have_cause(before: State, after: State) -> Bool {
 // rules the day out. None did before, so that's the one that voided the slip.
 pub fn stamps_are_true(before: State, after: State) -> Bool {
   (old_wait, wait) = (before.settings.waiting_days, after.settings.waiting_days)
-  after.slips.all_changes(before.slips, (_, _, new_row) => {
+  after.slips.all_changes(before.slips, (_, old_row, new_row) => {
     slip = new_row else return true
-    some(:voided(cause, reason)) = slip.ending?.outcome else return true
+    outcome = slip_rules.added_ending(old_row, new_row)?.outcome
+    some(:voided(cause, reason)) = outcome else return true
     not is_ruled_out(before, slip.request) and match cause {
       :drying => wait == old_wait and names_drying(after, slip.request, reason)
       :longer_wait => wait > old_wait and names_drying(after, slip.request, reason)

@@ -4,8 +4,8 @@ import ../share/waiting { DryingDates }
 import ./records { Drying }
 import ./slip_record { Ending, Outcome, Slip, VoidCause }
 import ./state {
-  broken_by, closure_of, confirmed_by, drying_of, ended_by, new_farm, put_slip, reconfirmed_by,
-  released_by, requested_slip, signed, with_slip,
+  broken_by, closure_of, confirmed_by, drying_of, ended_by, landed_by, new_farm, put_slip,
+  reconfirmed_by, released_by, requested_slip, signed, with_slip,
 }
 
 type Trouble = waiting | still_up | closed
@@ -122,12 +122,15 @@ test "nobody signs a slip once its day has passed" {
   expect broken_by("sam", with_slip(requested), db => put_slip(edit db, 1, withdrawn)) == ""
 }
 
-test "a harvest isn't logged before its day" {
+test "no harvest or landing is recorded before its day" {
   day = each(13, 14, 15)
-  expected = if day == 15 { "a harvest isn't logged before its day" } else { "" }
+  expected = if day == 15 { "no harvest or landing is recorded before its day" } else { "" }
   released = released_by("mara", confirmed_by("lena", requested_slip("sam", march(day))))
   harvested = ended_by("sam", released, :harvested(500))
   expect broken_by("sam", with_slip(released), db => put_slip(edit db, 1, harvested)) == expected
+  stopped = ended_by("sam", released, :withdrawn)
+  landed = landed_by("mara", stopped)
+  expect broken_by("mara", with_slip(stopped), db => put_slip(edit db, 1, landed)) == expected
 }
 
 // A1's last drying for a harvest on March 14 is the one that ended on February 20.

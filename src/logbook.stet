@@ -123,7 +123,7 @@ fn entry_for(id: Int, slip: Slip, today: Date) -> LogEntry {
     line: request.line_name,
     area: request.area_name,
     count: request.count,
-    landed: if slip.ending?.outcome is some(:harvested(landed)) { landed } else { none },
+    landed: slip.landed(),
     requester: request.signature.name,
     stage: shown_slip.stage_of(slip, today),
   }

@@ -38,6 +38,7 @@ pub data Face {
   signed_again: Dates?,
   newer: Dates?,
   stamp: Text?,
+  has_landing: Bool = false,
 }
 
 data Slip {
@@ -50,6 +51,7 @@ data Slip {
   number: Int? = none,
   ending: (Stage, Text)? = none,  // with its stamp
   at_harvest: Dates? = none,
+  has_landing: Bool = false,
 }
 
 pub data Drying { line: Line, lifted: Int, back: Int?, is_struck: Bool = false }
@@ -109,7 +111,7 @@ fn PlainFarm.act(edit self, by: Person, action: SlipAction, at: Int) -> Bool {
   signer: Person = if slip.is_confirmed { :mara } else { :lena }
   may_sign = by == signer and by != slip.by and slip.number is none and @today <= slip.day
   is_signed_for = not @has_new_drying(slip)
-  is_allowed = slip.ending is none and match action {
+  is_allowed = (slip.ending is none or action is :record_landing) and match action {
     :confirm => may_sign and not slip.is_confirmed and @is_clear(slip)
     :reconfirm => {
       by is :lena
@@ -128,6 +130,13 @@ fn PlainFarm.act(edit self, by: Person, action: SlipAction, at: Int) -> Bool {
         and is_signed_for
         and @is_clear(slip)
     }
+    :record_landing => {
+      by is :mara
+        and slip.number is not none
+        and slip.ending is some((:voided | :withdrawn, _))
+        and slip.day <= @today
+        and not slip.has_landing
+    }
   }
 
   if not is_allowed { return false }
@@ -139,6 +148,7 @@ fn PlainFarm.act(edit self, by: Person, action: SlipAction, at: Int) -> Bool {
     }
     :reconfirm => slip.signed_again = @latest_dates(slip.line, slip.day)
     :release => slip.number = @slips.count(it => it.number is not none) + 1
+    :record_landing => slip.has_landing = true
     :decline => slip.ending = (Stage.declined, "Declined")
     :withdraw => slip.ending = (Stage.withdrawn, "Withdrawn")
     :log_harvest => {
@@ -236,7 +246,15 @@ fn PlainFarm.face(self, at: Int) -> Face {
   signed_again = slip.signed_again
   if slip.ending is some((stage, stamp)) {
     newer = if slip.at_harvest == (signed_again else slip.dates) { none } else { slip.at_harvest }
-    return Face { stage, number: slip.number, dates: slip.dates, signed_again, newer, stamp }
+    return Face {
+      stage,
+      number: slip.number,
+      dates: slip.dates,
+      signed_again,
+      newer,
+      stamp,
+      has_landing: slip.has_landing,
+    }
   }
 
   (latest, is_past) = (@latest_dates(slip.line, slip.day), slip.day < @today)

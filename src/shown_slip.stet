@@ -23,6 +23,9 @@ pub data Stamp { headline: Text, detail: Text, by: Mark? = none }
 // A yard lead's signature for changed dates.
 pub data Reconfirmed { handling: Handling, by: Mark }
 
+// A landing on a stopped release.
+pub data Landed { count: Int, by: Mark }
+
 pub data ShownSlip {
   key id: Int,
   line_id: Text,
@@ -43,6 +46,7 @@ pub data ShownSlip {
   is_held: Bool,
   awaits_yard_lead: Bool,  // if it's held until one signs for changed dates
   stamp: Stamp?,
+  landing: Landed?,
 }
 
 pub fn ShownSlip.newest_handling(self) -> Handling {
@@ -122,6 +126,7 @@ pub fn ShownSlip.new(db: State, clock: FarmClock, id: Int, slip: Slip) -> ShownS
     is_held: hold is not none,
     awaits_yard_lead,
     stamp: stamp_on(slip, hold, clock),
+    landing: slip.landing.map(it => Landed { count: it.count, by: Mark(it.signature, clock) }),
   }
 }
 

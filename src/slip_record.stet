@@ -1,4 +1,4 @@
-// A slip as it's saved. It only ever gains things: signatures, and then an ending.
+// A slip as it's saved. It only ever gains things: signatures, an ending, and perhaps a landing.
 import time { Date }
 import server/store
 import ../share/inputs { Count, Note, Reason }
@@ -39,6 +39,9 @@ pub data Ending {
   handling: Handling? = none,
 }
 
+// Oysters that came ashore on a release that was then voided or withdrawn.
+pub data Landing { count: Count, signature: Signature }
+
 pub data Slip {
   request: Request,
   handling: Handling,  // as the yard lead confirmed it, or until then as it was at the request
@@ -46,6 +49,7 @@ pub data Slip {
   release: Release? = none,
   ending: Ending? = none,
   reconfirmations: List<Reconfirmation> = [],  // oldest first
+  landing: Landing? = none,
 }
 
 pub fn Slip.is_unused(self) -> Bool { @ending is none }
@@ -65,6 +69,11 @@ pub fn Slip.awaits_yard_lead(self, latest: Handling) -> Bool {
 
 pub fn Slip.ended(self, outcome: Outcome, signature: Signature) -> Slip {
   Slip { ..self, ending: Ending { outcome, signature } }
+}
+
+// How many came ashore, whether as a harvest or on a stopped release.
+pub fn Slip.landed(self) -> Count? {
+  if @ending?.outcome is some(:harvested(count)) { count } else { @landing?.count }
 }
 
 // When a release was taken from its skipper, who may still have had the paper copy.

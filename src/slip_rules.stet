@@ -2,7 +2,7 @@
 import server/saved_state { Tx }
 import ../share/roles { Role }
 import ./records { Signature }
-import ./slip_record { Reconfirmation, Slip }
+import ./slip_record { Ending, Landing, Reconfirmation, Slip }
 import ./state { State }
 
 pub fn signatures_are_genuine(before: State, after: State, tx: Tx) -> Bool {
@@ -31,6 +31,11 @@ pub fn signatures_are_genuine(before: State, after: State, tx: Tx) -> Bool {
       slip => slip.ending?.signature.user_id,
       id => id is none or id == tx.user_id,
     )
+    and after.slips.all_new_values(
+      before.slips,
+      slip => slip.landing?.signature.user_id,
+      id => id is none or (id == tx.user_id and role is :manager),
+    )
 }
 
 // `writing_is_kept` lets a change add just one, at the end.
@@ -38,6 +43,15 @@ pub fn added_reconfirmation(old_row: Slip?, new_row: Slip?) -> Reconfirmation? {
   slip = try new_row
   if slip.reconfirmations.size == (old_row?.reconfirmations.size else 0) { return none }
   slip.reconfirmations.last()
+}
+
+// A slip that gains a landing keeps the ending that someone else gave it earlier.
+pub fn added_ending(old_row: Slip?, new_row: Slip?) -> Ending? {
+  if new_row?.ending == old_row?.ending { none } else { new_row?.ending }
+}
+
+pub fn added_landing(old_row: Slip?, new_row: Slip?) -> Landing? {
+  if new_row?.landing == old_row?.landing { none } else { new_row?.landing }
 }
 
 // What's printed is the name and the time, and not the account.
@@ -50,7 +64,8 @@ pub fn signatures_read_true(before: State, after: State, tx: Tx) -> Bool {
       and (slip.yard_signature == old_row?.yard_signature or slip.yard_signature == own)
       and (added_reconfirmation(old_row, new_row)?.signature else own) == own
       and (slip.release == old_row?.release or slip.release?.signature == own)
-      and (slip.ending is none or slip.ending?.signature == own)
+      and (added_ending(old_row, new_row)?.signature else own) == own
+      and (added_landing(old_row, new_row)?.signature else own) == own
   })
 }
 
@@ -109,6 +124,25 @@ fn only_adds_to(was: Slip, slip: Slip) -> Bool {
     and (now == earlier or (now.size == earlier.size + 1 and now[..earlier.size] == earlier))
     and (was.yard_signature is none or keeps_confirmation)
     and (was.release is none or slip.release == was.release)
+    and (was.landing is none or slip.landing == was.landing)
+}
+
+pub fn endings_are_final(before: State, after: State) -> Bool {
+  after.slips.all_changes(before.slips, (_, old_row, new_row) => {
+    was = old_row else return true
+    was.ending is none or new_row == Slip { ..was, landing: new_row?.landing }
+  })
+}
+
+// The slip had already ended, so `endings_are_final` keeps the rest of it as it was.
+pub fn landings_are_on_stopped_releases(before: State, after: State) -> Bool {
+  after.slips.all_changes(before.slips, (_, old_row, new_row) => {
+    landing = added_landing(old_row, new_row) else return true
+    was = old_row else return false
+    was.release is not none
+      and was.ending?.outcome is some(:voided(_, _) | :withdrawn)
+      and landing.count <= was.request.count
+  })
 }
 
 pub fn harvests_are_released(before: State, after: State) -> Bool {
@@ -122,7 +156,7 @@ pub fn harvests_are_released(before: State, after: State) -> Bool {
 pub fn endings_are_permitted(before: State, after: State, tx: Tx) -> Bool {
   role = roles.with_rank(tx.role)
   after.slips.all_changes(before.slips, (_, old_row, new_row) => {
-    ending = new_row?.ending else return true
+    ending = added_ending(old_row, new_row) else return true
     was = old_row else return false
     is_own = was.request.signature.user_id == tx.user_id
     match ending.outcome {

@@ -1,9 +1,9 @@
 import ../share/days { february, march }
 import ../share/waiting { DryingDates, Handling }
 import ./records { Area, Line }
-import ./slip_record { Outcome, Release }
+import ./slip_record { Landing, Outcome, Release }
 import ./state {
-  broken_by, confirmed_by, crew, drying_of, ended_by, new_farm, put_slip, reconfirmed_by,
+  broken_by, confirmed_by, crew, drying_of, ended_by, landed_by, new_farm, put_slip, reconfirmed_by,
   released_by, requested_slip, signed, with_slip,
 }
 import ../share/inputs { Name }
@@ -116,7 +116,8 @@ test "a finished slip stays as it is" {
   finished =
     ended_by("sam", released(), each(:harvested(500), :voided(:drying, "Dried."), :withdrawn))
   changed = each(released(), ended_by("sam", released(), :harvested(499)))
-  expect broken_by_edit("sam", finished, changed) == "a finished slip stays as it is"
+  expect broken_by_edit("sam", finished, changed)
+    == "a finished slip stays as it is, but for a landing"
 }
 
 test "a harvest needs a release for that many" {
@@ -206,4 +207,38 @@ test "an earlier signature for new dates is never erased or rewritten" {
   replaced = reconfirmed_by("lena", released(), dried(20))
   slip = each(released(), replaced, reconfirmed_by("lena", copy replaced, dried(20)))
   expect broken_after_drying("lena", was, slip) == "nothing on a slip is erased or rewritten"
+}
+
+// ## Landing on a stopped release
+
+fn stopped() -> Slip { ended_by("sam", released(), :voided(:drying, "Dried.")) }
+
+test "only a manager records a landing, and in their own name" {
+  was = each(stopped(), ended_by("sam", released(), :withdrawn))
+  expect crew.filter(id => broken_by_edit(id, was, landed_by(id, was)) == "") == ["mara", "max"]
+  expect broken_by_edit("max", was, landed_by("mara", was))
+    == "everyone signs in their own name and role"
+  landing = Landing { count: 500, signature: forged("mara", each(Flaw.all)) }
+  expect broken_by_edit("mara", was, Slip { ..was, landing })
+    == "a signature has its signer's name, and the time that it was made"
+}
+
+test "a landing needs a stopped release for that many" {
+  rule = "a landing needs a stopped release for that many"
+  expect broken_by_edit("mara", stopped(), landed_by("mara", stopped(), 501)) == rule
+  was = each(
+    released(),
+    ended_by("sam", released(), :harvested(500)),
+    ended_by("sam", confirmed(), :withdrawn),
+  )
+  expect broken_by_edit("mara", was, landed_by("mara", was)) == rule
+}
+
+test "a landing changes nothing else, and is never changed or removed" {
+  restamped = landed_by("mara", ended_by("mara", released(), :withdrawn))
+  expect broken_by_edit("mara", stopped(), restamped)
+    == "a finished slip stays as it is, but for a landing"
+  changed = each(stopped(), landed_by("mara", stopped(), 499))
+  expect broken_by_edit("mara", landed_by("mara", stopped()), changed)
+    == "nothing on a slip is erased or rewritten"
 }

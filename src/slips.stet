@@ -10,7 +10,7 @@ import ./dryings
 import ./farm_settings { FarmClock }
 import ./obstacles
 import ./shown_slip { ShownSlip }
-import ./slip_record { Ending, Reconfirmation, Release, Request, Slip }
+import ./slip_record { Ending, Landing, Reconfirmation, Release, Request, Slip }
 import ./state { State }
 
 pub const max_days_ahead = 120
@@ -56,7 +56,7 @@ fn refusal_of(db: State, user: User, slip: Slip, action: SlipAction, today: Date
     :reconfirm => "A yard lead has already signed for this drying."
     :release | :log_harvest => obstacles.find(db, slip.request) else signature_refusal(db, slip)
     :decline => signature_refusal(db, slip)
-    :withdraw => none
+    :withdraw | :record_landing => none
   }
 }
 
@@ -184,11 +184,7 @@ export mutation log_harvest(
   landed: Count,
 ) {
   slip = slip_to(:log_harvest, db, user, tx.now, seen)
-  released = slip.request.count
-  if landed > released {
-    fail calls.invalid("This release only covers {released.with_commas()}.", field: "landed")
-  }
-
+  check_landed(landed, slip.request.count)
   ending = Ending {
     outcome: :harvested(landed),
     signature: account.signature(db, user, tx.now),
@@ -196,4 +192,26 @@ export mutation log_harvest(
   }
 
   db.slips.put(seen.value.id, Slip { ..slip, ending })
+}
+
+// A manager records what came ashore on a release that was stopped before its harvest was logged.
+export mutation record_landing(
+  user: User,
+  edit db: State,
+  edit tx: Tx,
+  seen: Seen<ShownSlip>,
+  landed: Count,
+) {
+  claim if succeeds { db.slips.row(seen.value.id)?.landed() == landed }
+
+  var slip = slip_to(:record_landing, db, user, tx.now, seen)
+  check_landed(landed, slip.request.count)
+  slip.landing = Landing { count: landed, signature: account.signature(db, user, tx.now) }
+  db.slips.put(seen.value.id, slip)
+}
+
+fn check_landed(landed: Count, released: Count) {
+  if landed > released {
+    fail calls.invalid("This release only covers {released.with_commas()}.", field: "landed")
+  }
 }

@@ -127,10 +127,16 @@ pub State is saved_state.Stored {
     proved require ink
 
     endings = tx.keeps_rule(
-      "a finished slip stays as it is",
-      after.slips.all_old_rows(before.slips, slip => slip.ending is none),
+      "a finished slip stays as it is, but for a landing",
+      slip_rules.endings_are_final(before, after),
     )
     proved require endings
+
+    landings = tx.keeps_rule(
+      "a landing needs a stopped release for that many",
+      slip_rules.landings_are_on_stopped_releases(before, after),
+    )
+    proved require landings
 
     harvests = tx.keeps_rule(
       "a harvest needs a release for that many",
@@ -205,7 +211,7 @@ pub State is saved_state.Stored {
     proved require in_time
 
     not_early = tx.keeps_rule(
-      "a harvest isn't logged before its day",
+      "no harvest or landing is recorded before its day",
       date_rules.harvests_wait_for_their_day(before, after, tx),
     )
     proved require not_early

@@ -2,9 +2,10 @@
 // would notice if a rule were weakened or removed.
 import time { Date }
 import ../share/closed_days { ClosedDays }
+import ../share/inputs { Count }
 import ../share/waiting { DryingDates, Handling }
 import ./records { Signature }
-import ./slip_record { Ending, Outcome, Reconfirmation, Release, Request }
+import ./slip_record { Ending, Landing, Outcome, Reconfirmation, Release, Request }
 
 pub const crew: List<Name> = ["sam", "sue", "lena", "leo", "mara", "max"]
 
@@ -69,6 +70,10 @@ pub fn released_by(user_id: Str, slip: Slip, number: Int = 1) -> Slip {
 pub fn ended_by(user_id: Str, slip: Slip, outcome: Outcome) -> Slip {
   handling: Handling? = if outcome is :harvested(_) { slip.signed_handling() } else { none }
   Slip { ..slip, ending: Ending { outcome, signature: signed(user_id), handling } }
+}
+
+pub fn landed_by(user_id: Str, slip: Slip, count: Count = 500) -> Slip {
+  Slip { ..slip, landing: Landing { count, signature: signed(user_id) } }
 }
 
 // This has the crew, and the line "a1" in the area "cove".

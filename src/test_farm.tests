@@ -4,7 +4,7 @@ import sim
 import tasks
 import time { Date }
 import server/scenarios { TestClient }
-import ../share/inputs { WaitingDays }
+import ../share/inputs { Count, WaitingDays }
 import ./closures
 import ./dryings
 import ./farm
@@ -88,6 +88,10 @@ pub fn TestFarm.released(self, line_id: Str, day: Date) -> Int {
 }
 
 pub fn TestFarm.reconfirm(self, id: Int) { @lena.send(Server.slips.reconfirm(@seen(id))) }
+
+pub fn TestFarm.land(self, id: Int, count: Count) {
+  @mara.send(Server.slips.record_landing(@seen(id), count))
+}
 
 pub fn TestFarm.dry(self, line_id: Str, lifted: Date, returned: Date?) -> Recorded {
   @sam.send(Server.dryings.record(line_id, lifted, returned))
