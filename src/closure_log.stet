@@ -10,7 +10,7 @@ import ./shown_slip { Mark }
 import ./state { State }
 
 pub data AreaChoice { key id: Text, name: Text }
-pub data Harvest { key slip_id: Int, release_number: Int }
+pub data Harvest { key slip_id: Int, release_number: Int, is_stopped: Bool }
 
 pub data LoggedClosure {
   key id: Text,
@@ -50,15 +50,17 @@ export query all(user: User, db: State, now: Now) -> ClosureLog {
   }
 }
 
-// A backdated closure leaves completed harvests as they were, but the farm may have to recall them.
+// A backdated closure leaves completed harvests as they were, but the farm may have to recall them,
+// and whatever was landed on a stopped release.
 fn harvests_during(db: State, closure: Closure) -> List<Harvest> {
   var found = List<Harvest>()
   for row in db.slips.all_by(it => it.day).from(closure.days.first) {
     slip = row.value()
     if not closure.days.covers(slip.request.day) { break }
     release = slip.release else continue
-    if slip.request.area_id == closure.area_id and slip.ending?.outcome is some(:harvested(_)) {
-      found.push(Harvest { slip_id: row.key(), release_number: release.number })
+    if slip.request.area_id == closure.area_id and slip.landed() is not none {
+      is_stopped = slip.landing is not none
+      found.push(Harvest { slip_id: row.key(), release_number: release.number, is_stopped })
     }
   }
 

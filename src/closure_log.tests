@@ -1,4 +1,4 @@
-import test_tabs { css }
+import test_tabs { css, in_row }
 import server/scenarios
 import ../share/days { february, march }
 import ./slips
@@ -44,5 +44,29 @@ test "a manager ends one closure and calls off another, which the others can onl
     expect tab.is_visible("Every area is open.")
     expect tab.texts(css(".list p"))
       == ["Closed from Tue Mar 9, but called off", "Closed from Fri Feb 26 through Sun Feb 28"]
+  })
+}
+
+test "each closure that covers a landing's area and day lists it, marked as stopped" {
+  on_farm(farm => {
+    (dried, harvested) = (farm.released(farm.a1, march(1)), farm.released(farm.a2, march(1)))
+    (_not_landed, elsewhere) = (farm.released(farm.a1, march(1)), farm.released(farm.b1, march(1)))
+    farm.sam.send(Server.slips.log_harvest(farm.seen(harvested), 500))
+    _ = farm.dry(farm.a1, march(1), none)
+    _ = farm.close(farm.cove, february(28), march(2))
+    farm.land(dried, 500)
+    farm.mara.send(Server.slips.withdraw(farm.seen(elsewhere)))
+    farm.land(elsewhere, 200)
+    _ = farm.close(farm.cove, march(1), none)
+    _ = farm.close(farm.cove, february(27), march(1))
+    _ = farm.close(farm.cove, march(2), none)
+
+    tab = farm.sam.open_tab("/closures")
+    for days in ["from Mon Mar 1 until further notice", "from Sun Feb 28 through Mon Mar 1"] {
+      expect tab.texts(in_row("Closed {days}", css("a"))) == ["No. 0001 (stopped)", "No. 0002"]
+    }
+
+    expect tab.count(css(".harvested-then")) == 2
+    expect farm.slip(dried).stamp?.headline == "Void: line dried"
   })
 }

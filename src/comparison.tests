@@ -6,11 +6,12 @@ import extra/data_table { Query }
 import server/scenarios { TestClient, move_clock }
 import ../share/days { march }
 import ../share/waiting { DryingDates, Handling }
+import ./closure_log
 import ./closures
 import ./dryings
 import ./farm_settings { Settings }
 import ./logbook
-import ./plain_farm { Dates, Face, Line, Person, PlainFarm, Step }
+import ./plain_farm { Area, Dates, Face, Line, Person, PlainFarm, Step }
 import ./shown_slip { ShownSlip }
 import ./slips
 import ./test_farm { Lag, on_farm, race, TestFarm }
@@ -48,6 +49,11 @@ const opening: List<Step> = [
   :act(:lena, :confirm, 8),
   :act(:mara, :release, 8),
   :act(:sam, :withdraw, 8),
+  :request(:sam, :b1, 0),
+  :act(:lena, :confirm, 9),
+  :act(:mara, :release, 9),
+  :act(:mara, :withdraw, 9),
+  :act(:mara, :record_landing, 9),
 ]
 
 test "the server agrees with the plain farm" (turns: Turns) {
@@ -62,6 +68,7 @@ test "the server agrees with the plain farm" (turns: Turns) {
     }
 
     both.compare_download()
+    both.compare_recalls()
   })
 }
 
@@ -153,6 +160,18 @@ fn Both.compare_download(self) {
   })
 
   expect found == @plain.faces().map(face => face.newer else face.signed_again else face.dates)
+}
+
+// Few generated closures would cover a landing, so this adds one to each area.
+fn Both.compare_recalls(edit self) {
+  for area in Area.all { @take_step(:close(:mara, area, -2, none)) }
+  logged = @farm.sam.send(Server.closure_log.all()).closures
+  found = @closure_ids.map(id => {
+    closure = logged.first_where(it => it.id == id) else never
+    closure.harvests.map(it => (it.release_number, it.is_stopped)).sorted()
+  })
+
+  expect found == @plain.recalls()
 }
 
 fn Both.read_slips(self) -> List<ShownSlip> {

@@ -239,6 +239,19 @@ fn PlainFarm.latest_dates(self, line: Line, day: Int) -> Dates {
   dates
 }
 
+// For each closure, the releases whose oysters came ashore from its area on its days, and whether
+// each had been stopped.
+pub fn PlainFarm.recalls(self) -> List<List<(Int, Bool)>> {
+  @closures.map(closure => {
+    ashore = @slips.filter(slip => slip.at_harvest is not none or slip.has_landing)
+    covered = ashore.filter(
+      slip => slip.line.area == closure.area
+        and closure.first <= slip.day < (closure.reopens else 999)
+    )
+    covered.map(slip => (slip.number else never, slip.has_landing)).sorted()
+  })
+}
+
 pub fn PlainFarm.faces(self) -> List<Face> { List.filled_by(@slips.size, at => @face(at)) }
 
 fn PlainFarm.face(self, at: Int) -> Face {

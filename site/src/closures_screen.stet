@@ -61,7 +61,10 @@ view ClosureDetails(closure: LoggedClosure) {
       <div class="row harvested-then">
         <b class="danger">"Already harvested on those days:"</b>
         for harvest in closure.harvests {
-          <a href="/slips/{harvest.slip_id}">{stages.release_label(harvest.release_number)}</a>
+          <a href="/slips/{harvest.slip_id}">
+            {stages.release_label(harvest.release_number)}
+            if harvest.is_stopped { " (stopped)" }
+          </a>
         }
       </div>
     }
