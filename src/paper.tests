@@ -142,10 +142,10 @@ test "a long farm name doesn't push the release's number off the sheet" {
   })
 }
 
-type Fate = stands | held | changed | dried | closed | harvested
+type Fate = stands | held | changed | dried | closed | landed | harvested
 
 test "with every text at its longest, a release fits one sheet, whatever becomes of it" {
-  set_time_limit(2m)
+  set_time_limit(4m)
   (fate, name, words) = (each(Fate.all), "W".repeat(60), "W".repeat(120))
   is_signed_again = each(false, true)
   on_farm(farm => {
@@ -170,15 +170,22 @@ test "with every text at its longest, a release fits one sheet, whatever becomes
       :held => _ = farm.dry(line, february(3), none)
       :changed => _ = farm.dry(line, february(3), february(4))
       :dried => _ = farm.dry(line, february(27), february(28))
-      :closed => _ = farm.mara.send(Server.closures.record(area, words, march(1), march(4)))
+      :closed | :landed =>
+        _ = farm.mara.send(Server.closures.record(area, words, march(1), march(4)))
       :harvested => farm.sam.send(Server.slips.log_harvest(farm.seen(id), 1_000_000))
     }
 
+    if fate is :landed { farm.land(id, 1_000_000) }
     tab = printed(farm, id)
     expect tab.texts(css(".autograph")) == [name, name, name]
+    if fate is :landed {
+      expect tab.texts(css(".landing > *"))
+        == ["Landed on a stopped release", "1,000,000", name, "Mar 1, 2027, 4:00 AM"]
+    }
+
     if is_signed_again { expect tab.texts(css(".signed-again span")) == [name] }
     if fate is not :stands { expect stamp_on(tab)[1] == farm.slip(id).stamp?.detail }
-    if fate is :closed {
+    if fate is :closed | :landed {
       expect stamp_on(tab)[1] == "{name} is closed from Mon Mar 1 through Wed Mar 3: {words}"
     }
   })

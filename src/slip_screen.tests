@@ -92,6 +92,36 @@ test "a yard lead is shown the new dates, and signs for them" {
   })
 }
 
+test "only a manager is offered a landing on a void release, and then everyone sees it" {
+  on_farm(farm => {
+    address = "/slips/{farm.released(farm.a1, march(1))}"
+    _ = farm.close(farm.cove, march(1), march(4))
+    for person in [farm.sam, farm.lena] {
+      expect not person.open_tab(address).is_visible("Oysters came ashore on it")
+    }
+
+    tab = farm.mara.open_tab(address)
+    tab.click("Oysters came ashore on it")
+    for (typed, answer) in [
+      ("0", "Enter a count from 1 to 1,000,000."),
+      ("501", "This release only covers 500."),
+    ] {
+      tab.type("Oysters landed", typed)
+      tab.click("Record the landing")
+      expect tab.is_visible(answer) and tab.count(css(".landing")) == 0
+    }
+
+    tab.type("Oysters landed", "480")
+    tab.click("Record the landing")
+    expect not tab.is_visible("Oysters came ashore on it")
+    sam = farm.sam.open_tab(address)
+    expect sam.texts(css(".stamp strong, .landing > *"))
+      == ["Void: area closed", "Landed on a stopped release", "480", "Mara", "Mar 1, 2027, 4:00 AM"]
+    sam.visit("/")
+    expect sam.has_text(css(".alert"), "Mara has recorded 480 landed on it.")
+  })
+}
+
 test "a yard lead declines one slip, and its skipper withdraws another" {
   on_farm(farm => {
     lena = farm.lena.open_tab("/slips/{farm.requested(farm.a1, march(2))}")

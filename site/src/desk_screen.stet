@@ -78,7 +78,9 @@ view StoppedRelease(listed: DeskSlip, today: Date) {
         " {@slip.stamp?.detail else ""}"
         if @slip.day <= today {
           <br/>
-          if @slip.awaits_yard_lead {
+          if @slip.landing is some(landing) {
+            "{landing.by.name} has recorded {landing.count.with_commas()} landed on it."
+          } else if @slip.awaits_yard_lead {
             "If you've already harvested on it, log that once they've signed."
           } else {
             "If you've already harvested on it, tell a manager."

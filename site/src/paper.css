@@ -56,6 +56,7 @@ dd {
 .added { max-width: none; margin: 0; line-height: 1.25 }
 .added small { white-space: nowrap }
 .added span { margin-inline: .4rem; font: italic 1.2rem / 1.25 var(--font-signed); color: var(--carbon); overflow-wrap: anywhere }
+.landing strong { margin-inline-start: .4rem; font: 700 1.2rem / 1 var(--font-typed); color: var(--carbon) }
 
 .correction { font: 700 .85rem var(--font-typed); color: var(--carbon) }
 .small-print { max-width: none; padding-top: .6rem; border-top: 3px double; font-size: .8rem; text-align: center }
@@ -103,5 +104,5 @@ dd {
   .paper:has(.added) .entries > div { padding-block: .2rem }
   .paper:has(.added) .handling dd { font-size: .9rem }
   .paper:has(.added) :is(.long, .stamp p) { font-size: .8rem }
-  .paper:has(.added) .stamp { margin-block: 0 }
+  .paper:has(.added) .stamp { width: 96%; margin-block: 0; rotate: -2deg }
 }

@@ -3,7 +3,7 @@ import time { Date }
 import ../../share/days
 import ../../share/stages { Stage }
 import ../../share/waiting { Handling }
-import ../../src/shown_slip { Mark, Reconfirmed, ShownSlip, Stamp }
+import ../../src/shown_slip { Landed, Mark, Reconfirmed, ShownSlip, Stamp }
 
 // The color of the copy on top: canary while it's being signed, and pink if it can't be used.
 pub table tint(stage: Stage) -> Literal {
@@ -31,6 +31,7 @@ pub view FilledSlip(farm: Str, slip: ShownSlip) {
       signed = slip.reconfirmed?.handling else slip.handling
       <p class="correction">"Changed since the yard lead signed: {correction(signed, newer)}"</p>
     }
+    if slip.landing is some(landing) { <StoppedLanding landing={landing}/> }
     <p class="small-print">{small_print(slip)}</p>
   </Paper>
 }
@@ -125,14 +126,20 @@ view SignatureLine(role: Str, statement: Str, mark: Mark?) {
 
 view SignedAgain(again: Reconfirmed) {
   <div class="signed-again">
-    <p class="added">
-      <b>"Yard lead, for the new dates"</b>
-      " "
-      <span class.long={is_long(again.by.name)}>{again.by.name}</span>" "
-      <small>{again.by.when}</small>
-    </p>
+    <p class="added"><b>"Yard lead, for the new dates"</b>" "<AddedMark mark={again.by}/></p>
     <HandlingEntries handling={again.handling}/>
   </div>
+}
+
+view StoppedLanding(landing: Landed) {
+  <p class="added landing">
+    <b>"Landed on a stopped release"</b>" "<strong>{landing.count.with_commas()}</strong>" "
+    <AddedMark mark={landing.by}/>
+  </p>
+}
+
+view AddedMark(mark: Mark) {
+  <span class.long={is_long(mark.name)}>{mark.name}</span>" "<small>{mark.when}</small>
 }
 
 view RubberStamp(stamp: Stamp, stage: Stage) {
