@@ -97,11 +97,11 @@ test "only a manager is offered a landing on a void release, and then everyone s
     address = "/slips/{farm.released(farm.a1, march(1))}"
     _ = farm.close(farm.cove, march(1), march(4))
     for person in [farm.sam, farm.lena] {
-      expect not person.open_tab(address).is_visible("Oysters came ashore on it")
+      expect not person.open_tab(address).is_visible("Record a landing")
     }
 
     tab = farm.mara.open_tab(address)
-    tab.click("Oysters came ashore on it")
+    tab.click("Record a landing")
     for (typed, answer) in [
       ("0", "Enter a count from 1 to 1,000,000."),
       ("501", "This release only covers 500."),
@@ -113,7 +113,7 @@ test "only a manager is offered a landing on a void release, and then everyone s
 
     tab.type("Oysters landed", "480")
     tab.click("Record the landing")
-    expect not tab.is_visible("Oysters came ashore on it")
+    expect not tab.is_visible("Record a landing")
     sam = farm.sam.open_tab(address)
     expect sam.texts(css(".stamp strong, .landing > *"))
       == ["Void: area closed", "Landed on a stopped release", "480", "Mara", "Mar 1, 2027, 4:00 AM"]

@@ -60,7 +60,7 @@ pub view SlipActions(slip: ShownSlip, actions: List<SlipAction>) {
     </div>
     if actions.has(:record_landing) {
       <details>
-        <summary>"Oysters came ashore on it"</summary>
+        <summary>"Record a landing"</summary>
         <form on.submit={await Server.slips.record_landing(@decision.seen, form)}>
           <Field label="Oysters landed" name="landed" inputmode="numeric" required/>
           <small class="muted">"This can only be recorded once, and can't be changed."</small>
