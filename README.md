@@ -1,8 +1,8 @@
 # Harvest slips
 
-A web app for one oyster farm. A skipper requests a harvest on a carbon-copy slip that already has the line's last drying and earliest eligible day. The yard lead signs for those dates, the manager signs that the area is open, and the slip becomes a numbered release to print for the boat. A new drying or a closure voids the unused slips that it affects, and stamps the reason across them.
+A web app for one oyster farm. A skipper requests a harvest on a carbon-copy slip that already has the line's last drying and earliest eligible day. The yard lead signs for those dates, the manager signs that the area is open, and the slip becomes a numbered release to print for the boat. A new drying or a closure voids the unused slips that it affects, and stamps the reason across them. If a signed slip's last drying changes, it's on hold until a yard lead signs again. If oysters came ashore on a release that was then stopped, a manager records the landing, so that they can be traced.
 
-It also has a three-week board of every line, logs of dryings and closures, and a logbook of every slip, which downloads as CSV. NOTES.md has the rules, and some questions for the owner.
+It also has a three-week board of every line, logs of dryings and closures, and a logbook of every slip, which downloads as CSV. NOTES.md has the rules, and a question for the owner.
 
 ## Starting it
 
@@ -19,11 +19,13 @@ These hold for every change that the server can make, provided that Stet's store
 Days:
 - No unused slip is ever for a day inside the waiting period of a recorded drying, or for a day when its area is recorded as closed. A drying that's struck out doesn't count.
 - No slip is requested, approved or logged as harvested for such a day, or for a day when its cages are recorded as still up.
-- No slip is requested, approved or declined once its day has passed, and no harvest is logged before its day.
+- No slip is requested, approved or declined once its day has passed, except that a release can be signed for changed dates. No harvest or landing is recorded before its day.
 
 The dates on a slip:
-- A slip is requested, and then confirmed, with the farm's waiting period and its line's last drying. That's the one that ended last, of those that had begun by the harvest day. The yard lead signs for the dates that their page said it was showing.
-- The server sends the line's latest dates for a blank slip and for every unused one. If they've changed since the yard lead signed, it sends them as a correction, beside the signed ones.
+- A slip is requested, confirmed and signed again with the farm's waiting period and its line's last drying. That's the one that ended last, of those that had begun by the harvest day. The yard lead signs for the dates that their page said it was showing.
+- No slip is released or harvested unless the drying that a yard lead last signed for is its line's last. If two ended on the same day, the proof accepts either, and that it's the first recorded is only tested.
+- A slip is only signed again for a different drying. Until then it can't be declined, unless its cages are still up.
+- The server sends the line's latest dates for a blank slip and for every unused one, beside those that were first and last signed for. If the last drying isn't the one that was last signed for, it sends a stamp too.
 - A harvest is logged with its line's latest dates, and the server goes on sending those in the same way. A harvest that was saved before the app kept them only has the signed ones.
 - The earliest eligible day for those dates is the first day after that lift that the waiting period allows, counting the line's earlier dryings too. Putting the dates on the screen and on paper is only tested.
 
@@ -32,14 +34,15 @@ Voiding:
 - A void's stamp has the cause that voided it: a drying, a closure or a longer wait. Its reason describes a drying or a closure that rules out the slip's day, and didn't before that change. The wording is only tested.
 
 People:
-- The yard lead signs before the manager. Each signature on a slip is made by its own account, in the right role, and has that person's name and the time. Nobody approves their own request, or gives both approvals.
-- Only someone whose turn it is to sign declines a slip. Only its requester or a manager withdraws it. Only its requester, a yard lead or a manager logs its harvest.
+- The yard lead signs before the manager. Each signature on a slip is made by its own account, in the right role, and has that person's name and the time. Nobody approves their own request, or signs one slip as both yard lead and manager, counting every signature for changed dates.
+- Only someone whose turn it is to sign declines a slip. Only its requester or a manager withdraws it. Only its requester, a yard lead or a manager logs its harvest. Only a manager records a landing, in their own name and with the time.
 - Only a manager changes the settings, areas, lines, names or closures. A skipper can't strike out a drying.
 
 Records:
 - A request is for a line that's in use, and has that line's name and area. A line is never removed, or moved to another area.
-- A request, a signature on a slip and the dates that were confirmed never change. Nor does a slip that's harvested, void, declined or withdrawn, and no slip is deleted. That's proved of what's saved. A slip is shown with the farm's current name, and its times in the current zone.
+- A request, a signature on a slip and the dates that were confirmed never change. Nor does a slip that's harvested, void, declined or withdrawn, except to gain a landing, and no slip is deleted. That's proved of what's saved. A slip is shown with the farm's current name, and its times in the current zone.
 - Each release takes the next number. A harvest is only logged against a release, for no more than its count.
+- A landing is only recorded on a release that's void or withdrawn, for 1 up to its count. It changes nothing else on the slip, and is never changed or removed.
 - No drying is erased, its dates aren't rewritten, and its cages don't go back before they were lifted.
 - No closure is erased, and its area, first day and reason never change. Its end can move, but a day before today stays as it was, closed or open.
 
@@ -53,11 +56,13 @@ Records:
 - That a step that should go through does. A server that refused everything would pass the proofs, so src/comparison.tests takes generated steps on both the server and a plain farm, and compares every answer and slip.
 - That each refusal says why, that a slip has the line, count and day that were typed, and that the page is sent its saved number, signatures and status.
 - Whose name is on a drying or a closure, and that a date in the wrong year is refused.
-- The warning to a skipper whose release was stopped, and the dates in the CSV.
+- The warning to a skipper whose release was stopped, which slips wait on a yard lead's first screen, and what's in the logbook and the CSV.
+- That a closure lists every harvest and landing from its area and days.
+- That a line's page offers just the harvests that the server accepts.
 - Who may manage accounts, that visitors and people who have left see nothing, and that only managers see email addresses. No table is private, since the whole crew may read every row.
-- People acting at once. Three chosen races each run about 200 times with `--thorough`. So does a race of three generated steps, which has to end as it would if they came one at a time.
+- People acting at once. Five chosen races each run about 200 times with `--thorough`. So does a race of three generated steps, which has to end as it would if they came one at a time.
 - Stale screens, lost replies, crashes and restarts.
-- What goes on paper, in Chromium's print styles: a release's number, day, dates and three signatures, the stamp on a void or held slip, and that a release fits one sheet with every text at its longest. No test can see ink or uses a printer, so src/ink.tests reads the style sheets to check that a stamp is dark enough for white paper.
+- What goes on paper, in Chromium's print styles: a release's number, day, dates and signatures, a landing, the stamp on a void or held slip, and that a release fits one sheet with every text at its longest. No test can see ink or uses a printer, so src/ink.tests reads the style sheets to check that a stamp is dark enough for white paper.
 - That the slips which a form warns of are just those that it then voids, on generated dates.
 - The rest of the page.
 
