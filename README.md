@@ -24,7 +24,7 @@ Days:
 The dates on a slip:
 - A slip is requested, confirmed and signed again with the farm's waiting period and its line's last drying. That's the one that ended last, of those that had begun by the harvest day. The yard lead signs for the dates that their page said it was showing.
 - No slip is released or harvested unless the drying that a yard lead last signed for is its line's last. If two ended on the same day, the proof accepts either, and that it's the first recorded is only tested.
-- A slip is only signed again for a different drying. Until then it can't be declined, unless its cages are still up.
+- A slip is only signed again for a different drying. Once the cages are back, nobody can decline it until that's done.
 - The server sends the line's latest dates for a blank slip and for every unused one, beside those that were first and last signed for. If the last drying isn't the one that was last signed for, it sends a stamp too.
 - A harvest is logged with its line's latest dates, and the server goes on sending those in the same way. A harvest that was saved before the app kept them only has the signed ones.
 - The earliest eligible day for those dates is the first day after that lift that the waiting period allows, counting the line's earlier dryings too. Putting the dates on the screen and on paper is only tested.
