@@ -1,20 +1,23 @@
 # Notes
 
 ## Open questions for the owner
-- **May a manager decline a request that's waiting for a yard lead to sign for changed dates?** For now, no: it's the yard lead's turn, and that step has no decline. The manager can withdraw it. While its cages are still up they can decline it, as they always could.
+- **Should a cleared recall's CSV stay as it was on the day it was cleared?** For now, no: it lists the lot's deliveries that count today, with the answers that this recall got.
 
 ## Rules that must always hold
 Who may do what:
 - Only people whom a manager has invited can see or do anything.
-- Everyone on the farm sees every line, drying, closure and slip. Only managers see email addresses.
+- Everyone on the farm sees every line, drying, closure, slip, delivery and recall. Only managers see email addresses.
 - Anyone on the farm can request a harvest, record a drying, and record that the cages are back.
 - Only a yard lead signs for the handling dates, and a manager never signs in their place. Only a manager signs that the area is open.
-- Whoever's turn it is to sign can decline instead, with a reason. Nobody else can. Signing for changed dates has no decline.
+- Whoever's turn it is to sign can decline instead, with a reason. Nobody else can. Signing for changed dates has no decline, so a manager can't decline a slip that waits for a yard lead.
 - An unused slip can only be withdrawn by the person who requested it, or by a manager.
 - A harvest can only be logged by the person who requested it, a yard lead or a manager.
 - Only a manager records a landing on a stopped release.
 - Only a yard lead or a manager can strike out a drying.
 - Only a manager closes or reopens an area, or changes the settings, the lines or the crew.
+- A delivery is recorded by the slip's requester, a yard lead or a manager, and struck out by a yard lead or a manager. While the lot is under a recall, only a manager does either.
+- Only a yard lead or a manager records a recall's answers.
+- Only a manager ends a recall, and never on a slip that they requested.
 
 Slips:
 - The yard lead signs first, and the manager second.
@@ -33,6 +36,16 @@ Slips:
 - That landing is recorded on the release's day or later, for 1 up to the count released. It changes nothing else on the slip, and is never changed or removed.
 - Releases are numbered 1, 2, 3 and so on, with no gap and no number used twice.
 
+Lots, each of which is what was landed on one release:
+- A lot has a cause for recall if a closure covers its area and day, if a drying that isn't struck out puts its day inside the waiting period or has its cages up that day, or if it was landed on a stopped release. The period is the latest one on its slip.
+- A lot with a cause is under an open recall, unless a manager has closed its recall or cleared that very cause. No other lot gets one. That includes lots saved before there were recalls.
+- A lot has one open recall at most, and further causes join it. Only a manager's closing or clearing ends it.
+- A lot's deliveries never add up to more than was landed. One that's struck out counts for nothing. Each is for a day from the harvest day to the day it's recorded.
+- An answer is from 0 to its delivery's count. A recall is only closed once every delivery that counts has one, and with no more of the undelivered recovered than there are.
+- Once its recall is closed, a lot takes no more deliveries, strike-outs, answers or recalls. A recall that follows a cleared one begins with no answers.
+- Every delivery, strike-out, answer and ending has who made it and when.
+- No delivery or recall changes a slip, or is ever erased.
+
 Records:
 - A drying or a closure is never erased, and a drying's dates are never rewritten. Its cages don't go back before they were lifted.
 - A closure's area, first day and reason never change, and reopening takes away no day that has passed.
@@ -41,7 +54,7 @@ Records:
 ## Other rules that a user would notice
 - "Today" is the day in the farm's time zone, wherever the reader is.
 - Managers are trusted with accounts, names and the time zone. Nothing stops one from having a second account, taking a colleague's name, or moving "today" by changing the zone.
-- There are no quotas on slips or dryings.
+- There are no quotas on slips, dryings or deliveries.
 - A new farm waits 14 days and is on New York time. The period can be from 1 to 90 days.
 - The day that the cages go back doesn't count. Cages that go back on March 1, with a 14-day period, can be harvested from March 15.
 - A longer period voids the slips that are now inside it, signed or not. A shorter one brings none back.
@@ -55,7 +68,16 @@ Records:
 - Once its cages are back, that slip waits in the yard lead's tray. Any yard lead can sign for the new dates, including one who signed before, but not whoever requested or released it. The slip keeps its number and every signature, and shows the first three and the latest.
 - The CSV has a slip's newest dates. Its last two columns have the dates that were first signed, if they differ, and whoever last signed for changed dates.
 - A release counts as unused until its harvest is logged. If it's voided or withdrawn first, any manager can record what was landed, even one whose name is already on it. The slip keeps its status and stamp, and the logbook and CSV show the count as landed.
-- A closure lists the harvests to recall from its area and days, with a landing on a stopped release marked as stopped. Nothing lists the harvests that a late-recorded drying shows were too early.
+- A closure lists the harvests from its area and days, with a landing on a stopped release marked as stopped.
+- A slip's screen has its lot's deliveries and recalls, and none of that is printed. A buyer's name has up to 60 characters, and a reason for clearing has up to 120, like any other reason.
+- A harvest's waiting period is the one that it was logged with. A stopped release's is the one that a yard lead last signed for, even if a longer wait voided it.
+- A recall shows each cause as its log has it now, with whoever has since struck it out or ended it. A stopped release counts as recorded by whoever recorded the landing.
+- A lot that was saved before there were recalls is judged by the logs as they stand at the upgrade, so a drying that was already struck out doesn't recall it.
+- The drying and closure forms list the lots that they will recall, and mark those whose open recall they will join. Recording a return never recalls a lot, since the lift already has.
+- A later answer replaces an earlier one, which stays on show. A delivery that's struck out takes no answer, and any that it had counts for nothing.
+- Ending a recall is refused if its causes, deliveries or answers have changed since the manager's screen showed them.
+- Open recalls head everyone's first screen. The Recalls screen has the open ones first, and then goes by the latest harvest day.
+- A recall's CSV has a row for each delivery that counts, and a last one whose buyer is "Undelivered", even if that's 0. The number recovered is blank until it's known.
 - A skipper's first screen warns them off a release that was voided, or that a manager withdrew, until a week after its day, or a week after it was stopped if that came later.
 - A drying is recorded once it has begun, and less than a year back. A line that's up can't be recorded as up again, and a new entry can't have another's dates. A return is accepted even if that makes two entries alike.
 - A drying that's struck out stays in the log and no longer counts. The slips that it voided stay void.
