@@ -4,7 +4,9 @@ import calls
 import time { Date }
 import server/backend { User }
 import ../share/days
+import ../share/inputs { Count }
 import ../share/roles { Role }
+import ./lot_record { Delivery, Lot }
 import ./records { Area, Closure, Drying, Line }
 import ./slip_record { Ending, Slip }
 import ./state { State }
@@ -19,13 +21,16 @@ pub table Duty        | refusal: Str {
   record_landing      | "Only a manager can record a landing on a stopped release."
   close_area          | "Only a manager can close or reopen an area."
   strike_drying       | "Only a yard lead or a manager can strike out a drying."
+  deliver_for_others  | "Only whoever requested it, a yard lead or a manager can record a delivery."
+  strike_delivery     | "Only a yard lead or a manager can strike out a delivery."
 }
 
 table has_duty(role: Role, duty: Duty) -> Bool {
-  :manager   | :confirm_dates => false
-  :manager   | _              => true
+  :manager   | :confirm_dates                          => false
+  :manager   | _                                       => true
   :yard_lead | :confirm_dates or :log_for_others or :strike_drying => true
-  _          | _              => false
+  :yard_lead | :deliver_for_others or :strike_delivery => true
+  _          | _                                       => false
 }
 
 pub fn may(user: User, duty: Duty) -> Bool { has_duty(roles.with_rank(user.role), duty) }
@@ -54,6 +59,15 @@ pub fn closure(db: State, id: Str) -> Closure {
 
 pub fn slip(db: State, id: Int) -> Slip {
   db.slips.get(id) else fail calls.not_found("There's no such slip.")
+}
+
+pub fn delivery(lot: Lot, id: Int) -> Delivery {
+  found = lot.deliveries.get(id) else fail calls.not_found("There's no such delivery.")
+  if found.struck_out is some(by) {
+    fail calls.invalid("{by.name} has struck that delivery out.")
+  }
+
+  found
 }
 
 pub type SlipAction =
@@ -167,3 +181,25 @@ fn landing_refusal(user: User, saved: Slip, today: Date) -> Text? {
 }
 
 pub fn is_own(user: User, saved: Slip) -> Bool { saved.request.signature.user_id == user.id }
+
+pub type LotAction = deliver | strike_out
+
+// Returns the slip and how many were landed on it, if `user` may do this to its lot.
+pub fn landed_slip(db: State, user: User, id: Int, action: LotAction) -> (Slip, Count) {
+  saved = slip(db, id)
+  landed = saved.landed() else fail calls.invalid("Nothing has been landed on this slip.")
+  if lot_refusal(user, saved, action) is some(reason) { fail calls.forbidden(reason) }
+  (saved, landed)
+}
+
+// Like `slip_refusal`, for what was landed on the slip.
+pub fn lot_refusal(user: User, saved: Slip, action: LotAction) -> Text? {
+  match action {
+    :deliver => owner_refusal(user, saved, :deliver_for_others)
+    :strike_out => duty_refusal(user, :strike_delivery)
+  }
+}
+
+fn duty_refusal(user: User, duty: Duty) -> Text? {
+  if may(user, duty) { none } else { duty.refusal }
+}

@@ -4,6 +4,7 @@ import server/scenarios { TestClient, anonymous }
 import server/two_worlds
 import ../share/days { february, march }
 import ./account { signed_in }
+import ./deliveries
 import ./farm
 import ./main { play }
 import ./people { invited }
@@ -32,8 +33,12 @@ test "only a manager can tell what someone's email address is" with scenarios {
       () => manager.post_call(Server.people.invite("Ann", "amy@example.com", :skipper)),
     )
 
-    // The test can't find this call by itself.
-    for outsider in [bo, anonymous()] { _ = outsider.post_call(Server.sample.load()) }
+    // The test can't find these calls by itself.
+    for outsider in [bo, anonymous()] {
+      _ = outsider.post_call(Server.sample.load())
+      _ = outsider.post_call(Server.deliveries.record(1, "The Pearl", 1, march(1)))
+      _ = outsider.post_call(Server.deliveries.strike_out(1, 0))
+    }
   })
 }
 
@@ -73,6 +78,11 @@ fn set_up_users(name: Str) -> Customer {
   manager.send(Server.slips.release(seen_by(manager, stopped)))
   skipper.send(Server.slips.withdraw(seen_by(skipper, stopped)))
   manager.send(Server.slips.record_landing(seen_by(manager, stopped), 480))
+  for _ in 0..2 {
+    manager.send(Server.deliveries.record(stopped, "The Pearl", 10, march(1)))
+  }
+
+  manager.send(Server.deliveries.strike_out(stopped, 1))
   Customer {
     people: [skipper],
     staff: [copy manager, copy lead],

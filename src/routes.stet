@@ -5,6 +5,7 @@ import ./account
 import ./account_mail
 import ./closure_log
 import ./closures
+import ./deliveries
 import ./desk
 import ./drying_log
 import ./dryings
@@ -30,6 +31,7 @@ pub fn add(edit router: backend.Router) {
   account.add_routes(edit router)
   closure_log.add_routes(edit router)
   closures.add_routes(edit router)
+  deliveries.add_routes(edit router)
   desk.add_routes(edit router)
   drying_log.add_routes(edit router)
   dryings.add_routes(edit router)

@@ -7,6 +7,7 @@ import ../share/inputs { Name }
 import ../share/roles { Role }
 import ./date_rules
 import ./farm_rules
+import ./lot_record { Lot }
 import ./records { Area, Closure, ClosureIndexes, Drying, DryingIndexes, Line, Settings }
 import ./safety
 import ./slip_record { Slip, SlipIndexes }
@@ -21,6 +22,7 @@ pub type State {
   pub closures: store.Table<Text, Closure, store.InMemory, ClosureIndexes> = store.Table(),
   pub slips: store.Table<Int, Slip, store.InMemory, SlipIndexes> = store.Table(),
   pub release_count: Int = 0,
+  pub lots: store.Table<Int, Lot> = store.Table(),  // by slip id
 }
 
 pub State is store.Tables
@@ -28,6 +30,9 @@ pub State is store.Tables
 pub fn State.unused_slip_ids(self) -> List<Int> {
   @slips.all_with_key(it => it.is_unused, true).keys()
 }
+
+// A lot has no row until something happens to it.
+pub fn State.lot(self, slip_id: Int) -> Lot { @lots.get(slip_id) else Lot {} }
 
 pub const database = saved_state.Database<State>.new()
 
@@ -58,6 +63,7 @@ pub State is saved_state.Stored {
       closures: _,
       slips: _,
       release_count: _,
+      lots: _,
     } = after
 
     setup = tx.keeps_rule(

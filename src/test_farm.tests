@@ -4,13 +4,16 @@ import sim
 import tasks
 import time { Date }
 import server/scenarios { TestClient }
-import ../share/inputs { Count, WaitingDays }
+import ../share/days { march }
+import ../share/inputs { Count, Name, WaitingDays }
 import ./closures
+import ./deliveries
 import ./dryings
 import ./farm
 import ./farm_settings { Settings }
 import ./main { play }
 import ./people { invited }
+import ./shown_lot { ShownLot }
 import ./shown_slip { ShownSlip }
 import ./slips
 import ./voiding { Recorded }
@@ -85,6 +88,21 @@ pub fn TestFarm.released(self, line_id: Str, day: Date) -> Int {
   id = @confirmed(line_id, day)
   @mara.send(Server.slips.release(@seen(id)))
   id
+}
+
+// Sam logs 480 on a release for March 1.
+pub fn TestFarm.harvested(self, line_id: Str) -> Int {
+  id = @released(line_id, march(1))
+  @sam.send(Server.slips.log_harvest(@seen(id), 480))
+  id
+}
+
+pub fn TestFarm.lot(self, id: Int) -> ShownLot {
+  @sam.send(Server.deliveries.of_slip(id))?.lot else panic("nothing was landed on that slip")
+}
+
+pub fn TestFarm.deliver(self, id: Int, buyer: Name, count: Count) {
+  @sam.send(Server.deliveries.record(id, buyer, count, march(1)))
 }
 
 pub fn TestFarm.reconfirm(self, id: Int) { @lena.send(Server.slips.reconfirm(@seen(id))) }
