@@ -8,10 +8,12 @@ import ../share/roles { Role }
 import ./date_rules
 import ./farm_rules
 import ./lot_record { Lot }
+import ./lot_rules
 import ./records { Area, Closure, ClosureIndexes, Drying, DryingIndexes, Line, Settings }
 import ./safety
 import ./slip_record { Slip, SlipIndexes }
 import ./slip_rules
+import ./true_lots
 
 pub type State {
   pub settings: Settings = Settings {},
@@ -228,13 +230,44 @@ pub State is saved_state.Stored {
     )
     proved require no_others
 
+    delivery_log = tx.keeps_rule(
+      "a delivery is never erased or rewritten",
+      lot_rules.deliveries_are_kept(before, after),
+    )
+    proved require delivery_log
+
+    deliverers = tx.keeps_rule(
+      "only the right person records or strikes out a delivery, in their own name",
+      lot_rules.deliveries_are_permitted(before, after, tx),
+    )
+    proved require deliverers
+
+    delivery_days = tx.keeps_rule(
+      "a delivery is for a day from the harvest to today",
+      lot_rules.deliveries_follow_the_harvest(before, after, tx),
+    )
+    proved require delivery_days
+
+    slips_apart = tx.keeps_rule(
+      "a delivery changes no slip",
+      lot_rules.deliveries_change_no_slip(before, after),
+    )
+    proved require slips_apart
+
     // This rests on no slip having been ruled out before the change, so it's proved below.
     true_stamps = date_rules.stamps_are_true(before, after)
     tx.guard_rule("a void is stamped with what caused it", true_stamps)
 
+    // This one rests on the deliveries having fitted before.
+    deliveries_fit = lot_rules.deliveries_fit(before, after)
+    tx.guard_rule("a lot's deliveries never add up to more than was landed", deliveries_fit)
+
     if not tx.skips_proof {
       proved require if safety.is_safe(before) { safety.is_safe(after) }
       proved require if safety.is_safe(before) { true_stamps }
+      proved require if true_lots.none_is_overdelivered(before) {
+        true_lots.none_is_overdelivered(after) and deliveries_fit
+      }
     }
   }
 

@@ -2,8 +2,10 @@
 // would notice if a rule were weakened or removed.
 import time { Date }
 import ../share/closed_days { ClosedDays }
+import ../share/days { march }
 import ../share/inputs { Count }
 import ../share/waiting { DryingDates, Handling }
+import ./lot_record { Delivery }
 import ./records { Signature }
 import ./slip_record { Ending, Landing, Outcome, Reconfirmation, Release, Request }
 
@@ -95,4 +97,21 @@ pub fn with_slip(slip: Slip) -> State {
 pub fn put_slip(edit db: State, id: Int, slip: Slip) {
   db.release_count = slip.release?.number else db.release_count
   db.slips.put(id, slip)
+}
+
+// 480 were landed on it, on March 10.
+pub fn harvested_slip(user_id: Str) -> Slip {
+  released = released_by("max", confirmed_by("lena", requested_slip(user_id, march(10))))
+  ended_by(user_id, released, :harvested(480))
+}
+
+pub fn delivery_by(user_id: Str) -> Delivery {
+  Delivery { buyer: "The Pearl", count: 200, day: march(11), recorded: signed(user_id) }
+}
+
+// This is for the lot of a harvest that Sam requested.
+pub fn broken_by_lot_edit(user_id: Str, was: Lot, lot: Lot) -> Text {
+  var before = with_slip(harvested_slip("sam"))
+  before.lots.put(1, was)
+  broken_by(user_id, before, db => db.lots.put(1, lot))
 }
