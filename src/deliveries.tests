@@ -1,11 +1,12 @@
-import server/scenarios { wait }
+import test_tabs { css }
+import server/scenarios { move_clock, wait }
 import ../share/days { february, march }
 import ./people { invited }
 import ./shown_slip { Mark }
 import ./slips
 import ./test_farm { Lag, on_farm, race, refusal }
 
-with scenarios
+with scenarios, test_tabs
 
 test "deliveries are taken from what was landed, until they're struck out" {
   on_farm(farm => {
@@ -67,5 +68,54 @@ test "two deliveries at once can't both take the same oysters" (lags: [Lag; 2]) 
       race(lags, i => refusal(people[i], Server.deliveries.record(id, "The Pearl", 200, march(1))))
     expect answers.sorted() == ["", "That's more than the 80 undelivered."]
     expect farm.lot(id).undelivered == 80
+  })
+}
+
+test "a slip's screen takes deliveries, and shows who recorded and struck out each" {
+  on_farm(farm => {
+    expect farm.sam.open_tab("/slips/{farm.released(farm.a2, march(1))}").count(css(".deliveries"))
+      == 0
+    id = farm.harvested(farm.a1)
+    wait(24h)
+    sam = farm.sam.open_tab("/slips/{id}")
+    expect sam.is_visible("No delivery has been recorded.")
+      and sam.is_visible("480 of 480 undelivered")
+    for (buyer, count, message) in [
+      ("  ", "200", "Enter a name of up to 60 characters."),
+      ("é".repeat(61), "200", "Enter a name of up to 60 characters."),
+      ("Dock Street Fish", "0", "Enter a count from 1 to 1,000,000."),
+    ] {
+      sam.type("Buyer", buyer)
+      sam.type("Oysters delivered", count)
+      sam.click("Record delivery")
+      expect sam.is_visible(message) and farm.lot(id).deliveries.is_empty()
+    }
+
+    sam.type("Oysters delivered", "200")
+    sam.type("Delivery day", "2027-03-01")
+    sam.set_network(:lost_reply(1))
+    sam.click("Record delivery")
+    wait(10s)
+    move_clock(1h)
+    expect sam.count(css(".deliveries li button")) == 0
+
+    lena = farm.lena.open_tab("/slips/{id}")
+    lena.type("Buyer", "The Pearl")
+    lena.type("Oysters delivered", "250")
+    lena.click("Record delivery")
+    expect lena.is_visible("30 of 480 undelivered")
+    lena.click("Strike out 250 to The Pearl, Tue Mar 2, 2027")
+    lena.click("Strike it out")
+
+    tess = invited("Tess").0.open_tab("/slips/{id}")
+    expect tess.is_visible("280 of 480 undelivered") and tess.count(css(".deliveries button")) == 0
+    expect tess.texts(css(".deliveries del")) == ["250 to The Pearl, Tue Mar 2, 2027"]
+    expect tess.texts(css(".deliveries li div > *")) == [
+      "200 to Dock Street Fish, Mon Mar 1, 2027",
+      "Recorded by Sam, Mar 2, 2027, 4:00 AM",
+      "250 to The Pearl, Tue Mar 2, 2027",
+      "Recorded by Lena, Mar 2, 2027, 5:00 AM",
+      "Struck out by Lena, Mar 2, 2027, 5:00 AM",
+    ]
   })
 }

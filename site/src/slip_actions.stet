@@ -121,7 +121,7 @@ fn what_is_next(slip: ShownSlip) -> Text {
     :with_manager => "A manager whose name isn't on it yet has to sign that the area is open."
     :released => "Print it for the boat. The harvest can be logged from {days.short(slip.day)}."
     :unlogged => "{requester} hasn't logged this harvest yet."
-    :harvested => "Nothing. This harvest is done, and its record won't change."
+    :harvested => "This harvest is done, and its slip won't change. Its deliveries go below."
     else => "This slip can't be used. The harvest needs a new one."
   }
 }

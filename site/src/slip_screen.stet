@@ -1,12 +1,15 @@
-// One slip, and beside it whatever the reader can do to it next.
+// One slip, whatever the reader can do to it next, and what became of any oysters landed on it.
 import icons { Icon }
+import ../../src/deliveries
 import ../../src/slips
+import ./delivery_list { Deliveries }
 import ./layout { Shell }
 import ./paper { FilledSlip }
 import ./slip_actions { SlipActions }
 
 view SlipScreen(id: Int) at "/slips/{id}" in Shell {
   live page = await Server.slips.one(id)
+  live landed = await Server.deliveries.of_slip(id)
   live slip = @page.slip
 
   <title>"Slip {id}: {@slip.line}"</title>
@@ -28,4 +31,5 @@ view SlipScreen(id: Int) at "/slips/{id}" in Shell {
     <FilledSlip farm={@page.farm} slip={@slip}/>
     <SlipActions slip={@slip} actions={@page.actions}/>
   </div>
+  if @landed is some(lot_page) { <Deliveries slip_id={id} page={lot_page}/> }
 }
