@@ -23,6 +23,7 @@ pub table Duty        | refusal: Str {
   strike_drying       | "Only a yard lead or a manager can strike out a drying."
   deliver_for_others  | "Only whoever requested it, a yard lead or a manager can record a delivery."
   strike_delivery     | "Only a yard lead or a manager can strike out a delivery."
+  change_recalled     | "This lot is recalled, so only a manager can change its deliveries."
 }
 
 table has_duty(role: Role, duty: Duty) -> Bool {
@@ -188,13 +189,14 @@ pub type LotAction = deliver | strike_out
 pub fn landed_slip(db: State, user: User, id: Int, action: LotAction) -> (Slip, Count) {
   saved = slip(db, id)
   landed = saved.landed() else fail calls.invalid("Nothing has been landed on this slip.")
-  if lot_refusal(user, saved, action) is some(reason) { fail calls.forbidden(reason) }
+  if lot_refusal(user, saved, db.lot(id), action) is some(reason) { fail calls.forbidden(reason) }
   (saved, landed)
 }
 
 // Like `slip_refusal`, for what was landed on the slip.
-pub fn lot_refusal(user: User, saved: Slip, action: LotAction) -> Text? {
+pub fn lot_refusal(user: User, saved: Slip, lot: Lot, action: LotAction) -> Text? {
   match action {
+    :deliver | :strike_out if lot.open_recall is not none => duty_refusal(user, :change_recalled)
     :deliver => owner_refusal(user, saved, :deliver_for_others)
     :strike_out => duty_refusal(user, :strike_delivery)
   }

@@ -7,6 +7,7 @@ import ../share/inputs { Reason }
 import ./access
 import ./account
 import ./farm_settings
+import ./recalling
 import ./records { Closure }
 import ./state { State }
 import ./voiding { Recorded }
@@ -36,7 +37,9 @@ export mutation record(
 
   (id, recorded) = (tx.new_id(), account.signature(db, user, tx.now))
   db.closures.insert(id, Closure { area_id, days, reason, recorded })
-  Recorded { id, voided: voiding.void_affected(edit db, :closure, recorded) }
+  voided = voiding.void_affected(edit db, :closure, recorded)
+  recalled = recalling.recall_affected(edit db, :closure(id), :closure(area_id, days))
+  Recorded { id, voided, recalled }
 }
 
 // Ends a closure as of today, or calls it off if it hasn't begun.

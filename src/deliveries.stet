@@ -19,8 +19,8 @@ export query of_slip(user: User, db: State, now: Now, slip_id: Int) -> LotPage? 
   (landed, lot, clock) = (try slip.landed(), db.lot(slip_id), FarmClock(db, now))
   LotPage {
     today: clock.today,
-    lot: ShownLot(clock, lot, landed),
-    actions: LotAction.all.filter(action => access.lot_refusal(user, slip, action) is none),
+    lot: ShownLot(db, clock, slip, lot, landed),
+    actions: LotAction.all.filter(action => access.lot_refusal(user, slip, lot, action) is none),
   }
 }
 

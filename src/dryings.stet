@@ -7,6 +7,7 @@ import ../share/waiting { DryingDates }
 import ./access
 import ./account
 import ./farm_settings
+import ./recalling
 import ./records { Drying }
 import ./state { State }
 import ./true_dates
@@ -57,9 +58,12 @@ export mutation record(
 
   (id, recorded) = (tx.new_id(), account.signature(db, user, tx.now))
   db.dryings.insert(id, Drying { line_id, dates, recorded })
-  Recorded { id, voided: voiding.void_affected(edit db, :drying, recorded) }
+  voided = voiding.void_affected(edit db, :drying, recorded)
+  recalled = recalling.recall_affected(edit db, :drying(id), :drying(line_id, dates))
+  Recorded { id, voided, recalled }
 }
 
+// This recalls nothing. While the cages were up, they were a cause for every lot since the lift.
 export mutation record_return(
   user: User,
   edit db: State,

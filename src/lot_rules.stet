@@ -35,8 +35,10 @@ pub fn deliveries_are_kept(before: State, after: State) -> Bool {
 pub fn deliveries_are_permitted(before: State, after: State, tx: Tx) -> Bool {
   (role, own) = (roles.with_rank(tx.role), own_signature(before, tx))
   all_lot_changes(before, after, (id, was, lot) => {
-    may_strike = role is :yard_lead | :manager
-    may_add = may_strike or after.slips.get(id)?.request.signature.user_id == tx.user_id
+    is_free = was.open_recall is none
+    is_own = after.slips.get(id)?.request.signature.user_id == tx.user_id
+    may_strike = role is :manager or (is_free and role is :yard_lead)
+    may_add = may_strike or (is_free and is_own)
     paired_deliveries(was, lot).all(((earlier, delivery)) => {
       (earlier is not none or (may_add and delivery.recorded == own))
         and (delivery.struck_out == earlier?.struck_out

@@ -2,7 +2,10 @@
 import time { Date }
 import ./farm_settings { FarmClock }
 import ./lot_record { Lot }
+import ./shown_recall { ShownRecall }
 import ./shown_slip { Mark }
+import ./slip_record { Slip }
+import ./state { State }
 
 pub data ShownDelivery {
   key id: Int,
@@ -13,9 +16,14 @@ pub data ShownDelivery {
   struck_out: Mark?,
 }
 
-pub data ShownLot { landed: Int, undelivered: Int, deliveries: List<ShownDelivery> }
+pub data ShownLot {
+  landed: Int,
+  undelivered: Int,
+  deliveries: List<ShownDelivery>,
+  recalls: List<ShownRecall>,
+}
 
-pub fn ShownLot.new(clock: FarmClock, lot: Lot, landed: Int) -> ShownLot {
+pub fn ShownLot.new(db: State, clock: FarmClock, slip: Slip, lot: Lot, landed: Int) -> ShownLot {
   deliveries = List.filled_by(lot.deliveries.size, id => {
     delivery = lot.deliveries[id]
     ShownDelivery {
@@ -28,5 +36,7 @@ pub fn ShownLot.new(clock: FarmClock, lot: Lot, landed: Int) -> ShownLot {
     }
   })
 
-  ShownLot { landed, undelivered: landed - lot.delivered(), deliveries }
+  var recalls = List<ShownRecall>()
+  if lot.open_recall is some(recall) { recalls.push(ShownRecall(db, clock, slip, recall)) }
+  ShownLot { landed, undelivered: landed - lot.delivered(), deliveries, recalls }
 }

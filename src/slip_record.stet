@@ -1,7 +1,7 @@
 // A slip as it's saved. It only ever gains things: signatures, an ending, and perhaps a landing.
 import time { Date }
 import server/store
-import ../share/inputs { Count, Note, Reason }
+import ../share/inputs { Count, Note, Reason, WaitingDays }
 import ../share/waiting { Handling }
 import ./records { Signature }
 
@@ -56,6 +56,11 @@ pub fn Slip.is_unused(self) -> Bool { @ending is none }
 
 // The dates that a yard lead last signed for, if one has signed.
 pub fn Slip.signed_handling(self) -> Handling { @reconfirmations.last()?.handling else @handling }
+
+// The latest waiting period on a slip that has ended.
+pub fn Slip.latest_wait(self) -> WaitingDays {
+  (@ending?.handling else @signed_handling()).waiting_days
+}
 
 // Whether it's signed, but was last signed for another drying than the one in `latest`.
 pub fn Slip.has_unsigned_drying(self, latest: Handling) -> Bool {

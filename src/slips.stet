@@ -9,6 +9,7 @@ import ./account
 import ./dryings
 import ./farm_settings { FarmClock }
 import ./obstacles
+import ./recalling
 import ./shown_slip { ShownSlip }
 import ./slip_record { Ending, Landing, Reconfirmation, Release, Request, Slip }
 import ./state { State }
@@ -208,6 +209,7 @@ export mutation record_landing(
   check_landed(landed, slip.request.count)
   slip.landing = Landing { count: landed, signature: account.signature(db, user, tx.now) }
   db.slips.put(seen.value.id, slip)
+  recalling.recall_if_affected(edit db, [seen.value.id])
 }
 
 fn check_landed(landed: Count, released: Count) {

@@ -101,6 +101,13 @@ pub fn TestFarm.lot(self, id: Int) -> ShownLot {
   @sam.send(Server.deliveries.of_slip(id))?.lot else panic("nothing was landed on that slip")
 }
 
+// The causes of each of the lot's recalls, with a line for everyone who has had a hand in each.
+pub fn TestFarm.causes(self, id: Int) -> List<List<Text>> {
+  @lot(id).recalls.map(recall => recall.causes.map(cause => {
+    ([cause.text] + cause.entries.map(it => "{it.what} {it.by.name}, {it.by.when}")).join("\n")
+  }))
+}
+
 pub fn TestFarm.deliver(self, id: Int, buyer: Name, count: Count) {
   @sam.send(Server.deliveries.record(id, buyer, count, march(1)))
 }

@@ -1,5 +1,5 @@
-// What has to be true of every lot, as the proofs state it. Like safety.stet, none of this runs, and
-// it uses none of the program's own helpers.
+// What has to be true of every lot, as the proofs state it. Like safety.stet, none of this runs,
+// and it uses none of the program's own helpers.
 import ./slip_record { Slip }
 import ./state { State }
 
