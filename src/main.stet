@@ -10,8 +10,10 @@ import server/compression
 import server/config
 import server/earlier_pages
 import server/http
+import server/rules
 import server/saved_state
 import ./people
+import ./recalling
 import ./routes
 import ./state { database }
 
@@ -25,6 +27,9 @@ fn main() {
     // After a deploy, a returning visitor then downloads only what has changed in the scripts.
     earlier_pages.remember(edit page, database.upload_folder().path)
     people.add_first_manager()
+
+    // The data may be from before there were recalls.
+    database.change(rules.no_caller(), (db, _) => recalling.recall_saved_lots(edit db))
 
     // Up to four cores serve requests. They share what's provided above, and each has its own
     // copy of anything that's created inside this call (stet doc SERVICE.cores).

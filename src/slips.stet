@@ -209,7 +209,7 @@ export mutation record_landing(
   check_landed(landed, slip.request.count)
   slip.landing = Landing { count: landed, signature: account.signature(db, user, tx.now) }
   db.slips.put(seen.value.id, slip)
-  recalling.recall_if_affected(edit db, [seen.value.id])
+  recalling.recall_landing(edit db, seen.value.id)
 }
 
 fn check_landed(landed: Count, released: Count) {

@@ -1,0 +1,2 @@
+
+3344409506 15062 6 3 14257
