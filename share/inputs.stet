@@ -5,6 +5,7 @@ pub type Name = Text where is_filled(it, 60), "Enter a name of up to 60 characte
 pub type Reason = Text where is_filled(it, 120), "Give a reason of up to 120 characters."
 pub type Note = Text where it.char_count() <= 120, "Keep the note to 120 characters."
 pub type Count = Int where 1 <= it <= 1_000_000, "Enter a count from 1 to 1,000,000."
+pub type Recovered = Int where 0 <= it, "Enter how many, or 0 for none."
 pub type WaitingDays = Int where 1 <= it <= 90, "Choose from 1 to 90 days."
 
 fn is_filled(text: Str, max_characters: Int) -> Bool {

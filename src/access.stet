@@ -6,7 +6,7 @@ import server/backend { User }
 import ../share/days
 import ../share/inputs { Count }
 import ../share/roles { Role }
-import ./lot_record { Delivery, Lot }
+import ./lot_record { Delivery, Lot, Recall }
 import ./records { Area, Closure, Drying, Line }
 import ./slip_record { Ending, Slip }
 import ./state { State }
@@ -24,14 +24,16 @@ pub table Duty        | refusal: Str {
   deliver_for_others  | "Only whoever requested it, a yard lead or a manager can record a delivery."
   strike_delivery     | "Only a yard lead or a manager can strike out a delivery."
   change_recalled     | "This lot is recalled, so only a manager can change its deliveries."
+  answer_recall       | "Only a yard lead or a manager can record what was recovered."
+  end_recall          | "Only a manager can end a recall."
 }
 
 table has_duty(role: Role, duty: Duty) -> Bool {
-  :manager   | :confirm_dates                          => false
-  :manager   | _                                       => true
+  :manager   | :confirm_dates => false
+  :manager   | _              => true
   :yard_lead | :confirm_dates or :log_for_others or :strike_drying => true
-  :yard_lead | :deliver_for_others or :strike_delivery => true
-  _          | _                                       => false
+  :yard_lead | :deliver_for_others or :strike_delivery or :answer_recall => true
+  _          | _              => false
 }
 
 pub fn may(user: User, duty: Duty) -> Bool { has_duty(roles.with_rank(user.role), duty) }
@@ -66,6 +68,15 @@ pub fn delivery(lot: Lot, id: Int) -> Delivery {
   found = lot.deliveries.get(id) else fail calls.not_found("There's no such delivery.")
   if found.struck_out is some(by) {
     fail calls.invalid("{by.name} has struck that delivery out.")
+  }
+
+  found
+}
+
+pub fn open_recall(lot: Lot, id: Int) -> Recall {
+  found = lot.open_recall else fail calls.invalid("This lot has no open recall.")
+  if id != lot.ended_recalls.size {
+    fail calls.invalid("That recall has ended, and another has opened since.")
   }
 
   found
@@ -183,7 +194,7 @@ fn landing_refusal(user: User, saved: Slip, today: Date) -> Text? {
 
 pub fn is_own(user: User, saved: Slip) -> Bool { saved.request.signature.user_id == user.id }
 
-pub type LotAction = deliver | strike_out
+pub type LotAction = deliver | strike_out | answer | end_recall
 
 // Returns the slip and how many were landed on it, if `user` may do this to its lot.
 pub fn landed_slip(db: State, user: User, id: Int, action: LotAction) -> (Slip, Count) {
@@ -195,10 +206,19 @@ pub fn landed_slip(db: State, user: User, id: Int, action: LotAction) -> (Slip, 
 
 // Like `slip_refusal`, for what was landed on the slip.
 pub fn lot_refusal(user: User, saved: Slip, lot: Lot, action: LotAction) -> Text? {
+  if lot.is_closed() {
+    return "This lot's recall is closed, so its record can't change."
+  }
+
   match action {
     :deliver | :strike_out if lot.open_recall is not none => duty_refusal(user, :change_recalled)
     :deliver => owner_refusal(user, saved, :deliver_for_others)
     :strike_out => duty_refusal(user, :strike_delivery)
+    :answer => duty_refusal(user, :answer_recall)
+    :end_recall if may(user, :end_recall) and is_own(user, saved) => {
+      "You requested this harvest, so another manager has to end its recall."
+    }
+    :end_recall => duty_refusal(user, :end_recall)
   }
 }
 

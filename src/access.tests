@@ -4,11 +4,14 @@ import server/scenarios { TestClient, anonymous }
 import server/two_worlds
 import ../share/days { february, march }
 import ./account { signed_in }
+import ./closures
 import ./deliveries
 import ./farm
 import ./main { play }
 import ./people { invited }
+import ./recalls
 import ./sample
+import ./shown_lot { ShownRecall }
 import ./shown_slip { ShownSlip }
 import ./slips
 import ./dryings
@@ -38,6 +41,7 @@ test "only a manager can tell what someone's email address is" with scenarios {
       _ = outsider.post_call(Server.sample.load())
       _ = outsider.post_call(Server.deliveries.record(1, "The Pearl", 1, march(1)))
       _ = outsider.post_call(Server.deliveries.strike_out(1, 0))
+      _ = outsider.post_call(Server.recalls.answer(1, 0, 0, 0))
     }
   })
 }
@@ -45,6 +49,7 @@ test "only a manager can tell what someone's email address is" with scenarios {
 const only_for_managers = """
   /_calls/people/* /_calls/sample/* /_calls/farm/* /_calls/farm_settings/*
   /_calls/closures/record /_calls/closures/reopen /_calls/slips/record_landing
+  /_calls/recalls/close /_calls/recalls/clear
   """
 
 // The test's own `leavers` may use whatever is shared, so someone who has left is listed as
@@ -83,6 +88,11 @@ fn set_up_users(name: Str) -> Customer {
   }
 
   manager.send(Server.deliveries.strike_out(stopped, 1))
+  lead.send(Server.recalls.answer(stopped, 0, 0, 5))
+  manager.send(Server.recalls.clear(recall_seen_by(manager, stopped), "Stopped by mistake"))
+  _ = manager.send(Server.closures.record(area, "Rain", march(1), march(2)))
+  lead.send(Server.recalls.answer(stopped, 1, 0, 5))
+  manager.send(Server.recalls.close(recall_seen_by(manager, stopped), 0))
   Customer {
     people: [skipper],
     staff: [copy manager, copy lead],
@@ -97,4 +107,8 @@ fn set_up_users(name: Str) -> Customer {
 
 fn seen_by(person: TestClient, id: Int) -> Seen<ShownSlip> {
   Seen.of(person.send(Server.slips.one(id)).slip)
+}
+
+fn recall_seen_by(person: TestClient, slip_id: Int) -> Seen<ShownRecall> {
+  Seen.of(person.send(Server.deliveries.of_slip(slip_id))?.lot.recalls.last() else never)
 }

@@ -16,10 +16,11 @@ pub data LotPage { today: Date, lot: ShownLot, actions: List<LotAction> }
 // This is none if nothing was landed on the slip.
 export query of_slip(user: User, db: State, now: Now, slip_id: Int) -> LotPage? {
   slip = access.slip(db, slip_id)
-  (landed, lot, clock) = (try slip.landed(), db.lot(slip_id), FarmClock(db, now))
+  if slip.landed() is none { return none }
+  (lot, clock) = (db.lot(slip_id), FarmClock(db, now))
   LotPage {
     today: clock.today,
-    lot: ShownLot(db, clock, slip, lot, landed),
+    lot: ShownLot(db, clock, slip_id),
     actions: LotAction.all.filter(action => access.lot_refusal(user, slip, lot, action) is none),
   }
 }

@@ -1,7 +1,7 @@
 // A lot is what was landed on one release. What became of it is saved apart from the slip, and only
 // ever gains things.
 import time { Date }
-import ../share/inputs { Count, Name }
+import ../share/inputs { Count, Name, Reason, Recovered }
 import ./records { Signature }
 
 pub data Delivery {
@@ -21,18 +21,35 @@ pub fn Delivery.counted(self) -> Int {
 // recorded.
 pub type Cause = stopped_release | drying(id: Text) | closure(id: Text)
 
-pub data Recall { causes: List<Cause> = [] }
+pub data Answer { delivery_id: Int, recovered: Recovered, signature: Signature }
 
+// Both lists have the oldest first.
+pub data Recall { causes: List<Cause> = [], answers: List<Answer> = [] }
+
+// A later answer replaces an earlier one.
+pub fn Recall.recovered_from(self, delivery_id: Int) -> Recovered? {
+  @answers.last_where(it => it.delivery_id == delivery_id)?.recovered
+}
+
+pub type Verdict = closed(undelivered_recovered: Recovered) | cleared(reason: Reason)
+pub data EndedRecall { recall: Recall, verdict: Verdict, signature: Signature }
+
+// Both lists have the oldest first. A delivery's or a recall's id is its position, and the open
+// recall comes after those that have ended.
 pub data Lot {
-  deliveries: List<Delivery> = [],  // oldest first, and a delivery's id is its position
+  deliveries: List<Delivery> = [],
+  ended_recalls: List<EndedRecall> = [],
   open_recall: Recall? = none,
 }
 
+pub fn Lot.is_closed(self) -> Bool { @ended_recalls.any(it => it.verdict is :closed(_)) }
 pub fn Lot.delivered(self) -> Int { @deliveries.sum(it => it.counted()) }
 
 // Whether there's no need to recall the lot for this cause.
 pub fn Lot.accounts_for(self, cause: Cause) -> Bool {
-  @open_recall is some(recall) and recall.causes.has(cause)
+  @is_closed()
+    or @ended_recalls.any(it => it.recall.causes.has(cause))
+    or (@open_recall is some(recall) and recall.causes.has(cause))
 }
 
 // The causes join its open recall, or open a new one.
@@ -40,4 +57,9 @@ pub fn Lot.recalled_for(self, causes: [Cause]) -> Lot {
   var recall = @open_recall else Recall {}
   recall.causes.extend(causes)
   Lot { ..self, open_recall: recall }
+}
+
+pub fn Lot.ended(self, recall: Recall, verdict: Verdict, signature: Signature) -> Lot {
+  ended_recalls = @ended_recalls + [EndedRecall { recall, verdict, signature }]
+  Lot { ..self, ended_recalls, open_recall: none }
 }

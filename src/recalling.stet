@@ -43,10 +43,14 @@ pub fn recall_affected(edit db: State, cause: Cause, hazard: Hazard) -> List<Int
 }
 
 // For a landing that has just been recorded, which may have any number of causes already.
-pub fn recall_landing(edit db: State, slip_id: Int) { _ = recall(edit db, [slip_id], on_record(db)) }
+pub fn recall_landing(edit db: State, slip_id: Int) {
+  _ = recall(edit db, [slip_id], on_record(db))
+}
 
 // This changes nothing if every cause already has its recall.
-pub fn recall_saved_lots(edit db: State) { _ = recall(edit db, db.slips.all().keys(), on_record(db)) }
+pub fn recall_saved_lots(edit db: State) {
+  _ = recall(edit db, db.slips.all().keys(), on_record(db))
+}
 
 fn on_record(db: State) -> List<(Cause, Hazard)> {
   stopped: List<(Cause, Hazard)> = [(:stopped_release, :stopped_release)]

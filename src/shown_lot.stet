@@ -1,10 +1,9 @@
-// A lot as people see it.
+// A lot and its recalls as people see them.
 import time { Date }
 import ./farm_settings { FarmClock }
-import ./lot_record { Lot }
-import ./shown_recall { ShownRecall }
+import ./lot_record { EndedRecall, Lot, Recall }
+import ./shown_cause { ShownCause }
 import ./shown_slip { Mark }
-import ./slip_record { Slip }
 import ./state { State }
 
 pub data ShownDelivery {
@@ -16,15 +15,56 @@ pub data ShownDelivery {
   struck_out: Mark?,
 }
 
+pub data ShownAnswer { recovered: Int, by: Mark }
+
+// The last answer is the one that counts.
+pub data RecalledDelivery { delivery: ShownDelivery, answers: List<ShownAnswer> }
+
+// `recovered` and `missing` are of the whole lot.
+pub data Tally { undelivered_recovered: Int, recovered: Int, missing: Int }
+pub type RecallStatus = open | closed(tally: Tally, by: Mark) | cleared(reason: Text, by: Mark)
+
+// This has all that a manager goes by in ending it.
+pub data ShownRecall {
+  slip_id: Int,
+  key id: Int,
+  causes: List<ShownCause>,
+  deliveries: List<RecalledDelivery>,
+  undelivered: Int,
+  status: RecallStatus,
+}
+
 pub data ShownLot {
   landed: Int,
   undelivered: Int,
   deliveries: List<ShownDelivery>,
-  recalls: List<ShownRecall>,
+  recalls: List<ShownRecall>,  // oldest first
 }
 
-pub fn ShownLot.new(db: State, clock: FarmClock, slip: Slip, lot: Lot, landed: Int) -> ShownLot {
-  deliveries = List.filled_by(lot.deliveries.size, id => {
+pub fn ShownLot.new(db: State, clock: FarmClock, slip_id: Int) -> ShownLot {
+  slip = db.slips.get(slip_id) else panic("only a saved slip has a lot")
+  landed = slip.landed() else panic("only a slip that something was landed on has a lot")
+  lot = db.lot(slip_id)
+  (deliveries, undelivered) = (shown_deliveries(lot, clock), landed - lot.delivered())
+  var saved = lot.ended_recalls.map(it => (it.recall, status_of(it, lot, landed, clock)))
+  if lot.open_recall is some(recall) { saved.push((recall, :open)) }
+  recalls = List.filled_by(saved.size, id => {
+    (recall, status) = saved[id]
+    ShownRecall {
+      slip_id,
+      id,
+      causes: recall.causes.map(cause => ShownCause(db, clock, slip, cause)),
+      deliveries: with_answers(deliveries, recall, clock),
+      undelivered,
+      status,
+    }
+  })
+
+  ShownLot { landed, undelivered, deliveries, recalls }
+}
+
+fn shown_deliveries(lot: Lot, clock: FarmClock) -> List<ShownDelivery> {
+  List.filled_by(lot.deliveries.size, id => {
     delivery = lot.deliveries[id]
     ShownDelivery {
       id,
@@ -35,8 +75,30 @@ pub fn ShownLot.new(db: State, clock: FarmClock, slip: Slip, lot: Lot, landed: I
       struck_out: delivery.struck_out.map(signature => Mark(signature, clock)),
     }
   })
+}
 
-  var recalls = List<ShownRecall>()
-  if lot.open_recall is some(recall) { recalls.push(ShownRecall(db, clock, slip, recall)) }
-  ShownLot { landed, undelivered: landed - lot.delivered(), deliveries, recalls }
+fn with_answers(deliveries: [ShownDelivery], recall: Recall, clock: FarmClock) -> List<RecalledDelivery> {
+  var listed = deliveries.map(delivery => RecalledDelivery { delivery, answers: [] })
+  for answer in recall.answers {
+    shown = ShownAnswer { recovered: answer.recovered, by: Mark(answer.signature, clock) }
+    listed[answer.delivery_id].answers.push(shown)
+  }
+
+  listed
+}
+
+fn status_of(ended: EndedRecall, lot: Lot, landed: Int, clock: FarmClock) -> RecallStatus {
+  by = Mark(ended.signature, clock)
+  match ended.verdict {
+    :cleared(reason) => :cleared(reason, by)
+    :closed(undelivered_recovered) => {
+      var recovered: Int = undelivered_recovered
+      for id, delivery in lot.deliveries {
+        if delivery.struck_out is not none { continue }
+        recovered += ended.recall.recovered_from(id) else panic("it was closed with every answer")
+      }
+
+      :closed(Tally { undelivered_recovered, recovered, missing: landed - recovered }, by)
+    }
+  }
 }

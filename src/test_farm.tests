@@ -5,7 +5,7 @@ import tasks
 import time { Date }
 import server/scenarios { TestClient }
 import ../share/days { march }
-import ../share/inputs { Count, Name, WaitingDays }
+import ../share/inputs { Count, Name, Recovered, WaitingDays }
 import ./closures
 import ./deliveries
 import ./dryings
@@ -13,7 +13,8 @@ import ./farm
 import ./farm_settings { Settings }
 import ./main { play }
 import ./people { invited }
-import ./shown_lot { ShownLot }
+import ./recalls
+import ./shown_lot { ShownLot, ShownRecall }
 import ./shown_slip { ShownSlip }
 import ./slips
 import ./voiding { Recorded }
@@ -110,6 +111,15 @@ pub fn TestFarm.causes(self, id: Int) -> List<List<Text>> {
 
 pub fn TestFarm.deliver(self, id: Int, buyer: Name, count: Count) {
   @sam.send(Server.deliveries.record(id, buyer, count, march(1)))
+}
+
+// The lot's latest recall.
+pub fn TestFarm.recall(self, id: Int) -> Seen<ShownRecall> {
+  Seen.of(@lot(id).recalls.last() else panic("that lot has no recall"))
+}
+
+pub fn TestFarm.answer(self, id: Int, delivery_id: Int, recovered: Recovered) {
+  @lena.send(Server.recalls.answer(id, @recall(id).value.id, delivery_id, recovered))
 }
 
 pub fn TestFarm.reconfirm(self, id: Int) { @lena.send(Server.slips.reconfirm(@seen(id))) }

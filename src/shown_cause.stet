@@ -1,8 +1,8 @@
-// A recall as people see it.
+// Why a lot was recalled, as people see it.
 import ../share/days
 import ../share/waiting { DryingDates }
 import ./farm_settings { FarmClock }
-import ./lot_record { Cause, Recall }
+import ./lot_record { Cause }
 import ./records { Signature }
 import ./shown_slip { Mark }
 import ./slip_record { Slip }
@@ -13,12 +13,6 @@ pub data Entry { what: Text, by: Mark }
 
 // The first entry is whoever recorded it, and any others are what has been done to it since.
 pub data ShownCause { text: Text, entries: List<Entry> }
-
-pub data ShownRecall { causes: List<ShownCause> }
-
-pub fn ShownRecall.new(db: State, clock: FarmClock, slip: Slip, recall: Recall) -> ShownRecall {
-  ShownRecall { causes: recall.causes.map(cause => ShownCause(db, clock, slip, cause)) }
-}
 
 pub fn ShownCause.new(db: State, clock: FarmClock, slip: Slip, cause: Cause) -> ShownCause {
   match cause {

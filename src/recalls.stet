@@ -1,0 +1,80 @@
+// Working through a recall, and ending it.
+import calls { Seen }
+import server/backend { Tx, User }
+import ../share/inputs { Reason, Recovered }
+import ./access
+import ./account
+import ./farm_settings { FarmClock }
+import ./lot_record { Answer, Lot, Recall }
+import ./shown_lot { ShownLot, ShownRecall }
+import ./state { State }
+
+// This names the recall, so that an answer from an old screen can't go to a later one.
+export mutation answer(
+  user: User,
+  edit db: State,
+  edit tx: Tx,
+  slip_id: Int,
+  recall_id: Int,
+  delivery_id: Int,
+  recovered: Recovered,
+) {
+  _ = access.landed_slip(db, user, slip_id, :answer)
+  var lot = db.lot(slip_id)
+  var recall = access.open_recall(lot, recall_id)
+  check_recovered(recovered, access.delivery(lot, delivery_id).count, "delivered")
+  signature = account.signature(db, user, tx.now)
+  recall.answers.push(Answer { delivery_id, recovered, signature })
+  lot.open_recall = recall
+  db.lots.put(slip_id, lot)
+}
+
+// `recovered` is how many of the undelivered were.
+export mutation close(
+  user: User,
+  edit db: State,
+  edit tx: Tx,
+  seen: Seen<ShownRecall>,
+  recovered: Recovered,
+) {
+  (_, landed) = access.landed_slip(db, user, seen.value.slip_id, :end_recall)
+  (lot, recall) = recall_as_seen(db, tx.now, seen)
+  for id, delivery in lot.deliveries {
+    if delivery.struck_out is none and recall.recovered_from(id) is none {
+      fail calls.invalid("The delivery to {delivery.buyer} has no answer yet.")
+    }
+  }
+
+  check_recovered(recovered, landed - lot.delivered(), "undelivered")
+  signature = account.signature(db, user, tx.now)
+  db.lots.put(seen.value.slip_id, lot.ended(recall, :closed(recovered), signature))
+}
+
+// For a false alarm.
+export mutation clear(
+  user: User,
+  edit db: State,
+  edit tx: Tx,
+  seen: Seen<ShownRecall>,
+  reason: Reason,
+) {
+  _ = access.landed_slip(db, user, seen.value.slip_id, :end_recall)
+  (lot, recall) = recall_as_seen(db, tx.now, seen)
+  signature = account.signature(db, user, tx.now)
+  db.lots.put(seen.value.slip_id, lot.ended(recall, :cleared(reason), signature))
+}
+
+// Returns the lot and its open recall, if that still reads as the manager saw it.
+fn recall_as_seen(db: State, now: Moment, seen: Seen<ShownRecall>) -> (Lot, Recall) {
+  (slip_id, id) = (seen.value.slip_id, seen.value.id)
+  lot = db.lot(slip_id)
+  recall = access.open_recall(lot, id)
+  seen.check_unchanged(ShownLot(db, FarmClock(db, now), slip_id).recalls[id])
+  (lot, recall)
+}
+
+fn check_recovered(recovered: Recovered, count: Int, which: Str) {
+  if recovered > count {
+    fail calls.invalid("That's more than the {count.with_commas()} {which}.", field: "recovered")
+  }
+}
