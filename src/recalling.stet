@@ -5,6 +5,7 @@ import ../share/waiting { DryingDates }
 import ./lot_record { Cause }
 import ./slip_record { Slip }
 import ./state { State }
+import ./true_lots
 
 // What a cause says happened.
 pub type Hazard =
@@ -49,6 +50,8 @@ pub fn recall_landing(edit db: State, slip_id: Int) {
 
 // This changes nothing if every cause already has its recall.
 pub fn recall_saved_lots(edit db: State) {
+  claim true_lots.every_cause_is_dealt_with(db)
+
   _ = recall(edit db, db.slips.all().keys(), on_record(db))
 }
 

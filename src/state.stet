@@ -9,6 +9,7 @@ import ./date_rules
 import ./farm_rules
 import ./lot_record { Lot }
 import ./lot_rules
+import ./recall_rules
 import ./records { Area, Closure, ClosureIndexes, Drying, DryingIndexes, Line, Settings }
 import ./safety
 import ./slip_record { Slip, SlipIndexes }
@@ -254,6 +255,48 @@ pub State is saved_state.Stored {
     )
     proved require slips_apart
 
+    recall_log = tx.keeps_rule(
+      "a recall is never erased or rewritten",
+      recall_rules.recalls_are_kept(before, after),
+    )
+    proved require recall_log
+
+    closed_lots = tx.keeps_rule(
+      "a lot whose recall is closed never changes",
+      recall_rules.closed_lots_are_final(before, after),
+    )
+    proved require closed_lots
+
+    no_other_lots = tx.keeps_rule(
+      "a lot is only recalled for a cause that it has, and that wasn't cleared",
+      recall_rules.recalls_have_cause(before, after),
+    )
+    proved require no_other_lots
+
+    answers = tx.keeps_rule(
+      "a yard lead or a manager answers for a delivery, for no more than its count",
+      recall_rules.answers_are_sound(before, after, tx),
+    )
+    proved require answers
+
+    recall_enders = tx.keeps_rule(
+      "only a manager ends a recall, and never on their own request",
+      recall_rules.endings_are_permitted(before, after, tx),
+    )
+    proved require recall_enders
+
+    all_answered = tx.keeps_rule(
+      "a recall is only closed with every oyster answered for",
+      recall_rules.closing_needs_every_answer(before, after),
+    )
+    proved require all_answered
+
+    recalls_apart = tx.keeps_rule(
+      "a recall changes no slip",
+      recall_rules.recalls_change_no_slip(before, after),
+    )
+    proved require recalls_apart
+
     // This rests on no slip having been ruled out before the change, so it's proved below.
     true_stamps = date_rules.stamps_are_true(before, after)
     tx.guard_rule("a void is stamped with what caused it", true_stamps)
@@ -262,11 +305,18 @@ pub State is saved_state.Stored {
     deliveries_fit = lot_rules.deliveries_fit(before, after)
     tx.guard_rule("a lot's deliveries never add up to more than was landed", deliveries_fit)
 
+    // And this one rests on every earlier cause having had its recall.
+    recalled = recall_rules.causes_are_recalled(before, after)
+    tx.guard_rule("a lot that gets a cause is recalled", recalled)
+
     if not tx.skips_proof {
       proved require if safety.is_safe(before) { safety.is_safe(after) }
       proved require if safety.is_safe(before) { true_stamps }
       proved require if true_lots.none_is_overdelivered(before) {
         true_lots.none_is_overdelivered(after) and deliveries_fit
+      }
+      proved require if true_lots.every_cause_is_dealt_with(before) {
+        true_lots.every_cause_is_dealt_with(after) and recalled
       }
     }
   }

@@ -93,10 +93,11 @@ pub fn with_slip(slip: Slip) -> State {
   db
 }
 
-// Saves a slip with none of the mutations' checks, and counts its release if it has one.
+// Saves a slip with none of the mutations' checks, and counts any release and recalls any landing.
 pub fn put_slip(edit db: State, id: Int, slip: Slip) {
   db.release_count = slip.release?.number else db.release_count
   db.slips.put(id, slip)
+  if slip.landing is not none { db.lots.put(id, Lot {}.recalled_for([:stopped_release])) }
 }
 
 // 480 were landed on it, on March 10.
