@@ -190,3 +190,14 @@ test "with every text at its longest, a release fits one sheet, whatever becomes
     }
   })
 }
+
+test "deliveries and a recall leave a slip's paper as it was" {
+  on_farm(farm => {
+    id = farm.harvested(farm.a1)
+    before = printed(farm, id).screen()
+    farm.deliver(id, "The Pearl", 200)
+    _ = farm.dry(farm.a1, february(15), february(16))
+    tab = printed(farm, id)
+    expect tab.screen() == before and not before.contains("undelivered")
+  })
+}

@@ -5,6 +5,7 @@ import ../../src/slips
 import ./delivery_list { Deliveries }
 import ./layout { Shell }
 import ./paper { FilledSlip }
+import ./recall_card { RecallCard }
 import ./slip_actions { SlipActions }
 
 view SlipScreen(id: Int) at "/slips/{id}" in Shell {
@@ -27,6 +28,11 @@ view SlipScreen(id: Int) at "/slips/{id}" in Shell {
       </button>
     }
   </header>
+  if @landed is some(lot_page) {
+    for recall in lot_page.lot.recalls.reversed() {
+      <RecallCard recall={recall} actions={lot_page.actions}/>
+    }
+  }
   <div class="with-aside">
     <FilledSlip farm={@page.farm} slip={@slip}/>
     <SlipActions slip={@slip} actions={@page.actions}/>
