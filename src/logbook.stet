@@ -53,8 +53,11 @@ export query sheet(_user: User, db: State, now: Now, query: Query) -> Text {
     writer.write_row(sheet_row(slip, entry.landed))
   }
 
-  "\u{feff}{writer.take_text()}"  // Without that mark, Excel garbles accented names.
+  for_excel(writer)
 }
+
+// Without this mark, Excel garbles accented names.
+pub fn for_excel(take writer: csv.Writer) -> Text { "\u{feff}{writer.take_text()}" }
 
 fn sheet_row(slip: ShownSlip, landed: Int?) -> List<Text> {
   latest = slip.newest_handling()
@@ -87,8 +90,8 @@ fn dates_cell(handling: Handling) -> Text {
   "Dried {drying.lifted} to {day_cell(drying.returned)} and a {wait}"
 }
 
-fn number_cell(number: Int?) -> Text { number.map(it => "{it}") else "" }
-fn day_cell(day: Date?) -> Text { day.map(it => "{it}") else "" }
+pub fn number_cell(number: Int?) -> Text { number.map(it => "{it}") else "" }
+pub fn day_cell(day: Date?) -> Text { day.map(it => "{it}") else "" }
 
 fn matching(db: State, today: Date, query: Query) -> List<LogEntry> {
   (words, wanted) = (query.search_words(), query.filter_values("stage"))

@@ -1,6 +1,7 @@
 // A lot is what was landed on one release. What became of it is saved apart from the slip, and only
 // ever gains things.
 import time { Date }
+import server/store
 import ../share/inputs { Count, Name, Reason, Recovered }
 import ./records { Signature }
 
@@ -62,4 +63,14 @@ pub fn Lot.recalled_for(self, causes: [Cause]) -> Lot {
 pub fn Lot.ended(self, recall: Recall, verdict: Verdict, signature: Signature) -> Lot {
   ended_recalls = @ended_recalls + [EndedRecall { recall, verdict, signature }]
   Lot { ..self, ended_recalls, open_recall: none }
+}
+
+// A lot that was never recalled isn't in this.
+pub data LotIndexes { has_open_recall: store.Index<Bool> }
+
+pub LotIndexes is store.Indexes<Int, Lot> {
+  fn add_keys(edit self, _slip_id: Int, lot: Lot) {
+    is_open = lot.open_recall is not none
+    if is_open or not lot.ended_recalls.is_empty() { @has_open_recall.add(is_open) }
+  }
 }

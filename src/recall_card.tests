@@ -3,9 +3,7 @@ import test_tabs { BrowserTab, becomes_true, css }
 import server/scenarios { move_clock }
 import ../share/days { february, march }
 import ./closures
-import ./deliveries
 import ./people { invited }
-import ./slips
 import ./test_farm { on_farm }
 
 with scenarios, test_tabs

@@ -13,6 +13,7 @@ import ./farm
 import ./farm_settings
 import ./logbook
 import ./people
+import ./recall_log
 import ./recalls
 import ./reset
 import ./sample
@@ -40,6 +41,7 @@ pub fn add(edit router: backend.Router) {
   farm_settings.add_routes(edit router)
   logbook.add_routes(edit router)
   people.add_routes(edit router)
+  recall_log.add_routes(edit router)
   recalls.add_routes(edit router)
   reset.add_routes(edit router)
   sample.add_routes(edit router)

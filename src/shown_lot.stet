@@ -77,7 +77,11 @@ fn shown_deliveries(lot: Lot, clock: FarmClock) -> List<ShownDelivery> {
   })
 }
 
-fn with_answers(deliveries: [ShownDelivery], recall: Recall, clock: FarmClock) -> List<RecalledDelivery> {
+fn with_answers(
+  deliveries: [ShownDelivery],
+  recall: Recall,
+  clock: FarmClock,
+) -> List<RecalledDelivery> {
   var listed = deliveries.map(delivery => RecalledDelivery { delivery, answers: [] })
   for answer in recall.answers {
     shown = ShownAnswer { recovered: answer.recovered, by: Mark(answer.signature, clock) }

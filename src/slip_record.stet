@@ -57,6 +57,11 @@ pub fn Slip.is_unused(self) -> Bool { @ending is none }
 // The dates that a yard lead last signed for, if one has signed.
 pub fn Slip.signed_handling(self) -> Handling { @reconfirmations.last()?.handling else @handling }
 
+// This is for a slip that something was landed on.
+pub fn Slip.release_number(self) -> Int {
+  @release?.number else panic("nothing is landed without a release")
+}
+
 // The latest waiting period on a slip that has ended.
 pub fn Slip.latest_wait(self) -> WaitingDays {
   (@ending?.handling else @signed_handling()).waiting_days

@@ -7,7 +7,7 @@ import ../share/inputs { Name }
 import ../share/roles { Role }
 import ./date_rules
 import ./farm_rules
-import ./lot_record { Lot }
+import ./lot_record { Lot, LotIndexes }
 import ./lot_rules
 import ./recall_rules
 import ./records { Area, Closure, ClosureIndexes, Drying, DryingIndexes, Line, Settings }
@@ -25,7 +25,7 @@ pub type State {
   pub closures: store.Table<Text, Closure, store.InMemory, ClosureIndexes> = store.Table(),
   pub slips: store.Table<Int, Slip, store.InMemory, SlipIndexes> = store.Table(),
   pub release_count: Int = 0,
-  pub lots: store.Table<Int, Lot> = store.Table(),  // by slip id
+  pub lots: store.Table<Int, Lot, store.InMemory, LotIndexes> = store.Table(),  // by slip id
 }
 
 pub State is store.Tables
@@ -291,10 +291,8 @@ pub State is saved_state.Stored {
     )
     proved require all_answered
 
-    recalls_apart = tx.keeps_rule(
-      "a recall changes no slip",
-      recall_rules.recalls_change_no_slip(before, after),
-    )
+    recalls_apart =
+      tx.keeps_rule("a recall changes no slip", recall_rules.recalls_change_no_slip(before, after))
     proved require recalls_apart
 
     // This rests on no slip having been ruled out before the change, so it's proved below.
@@ -315,6 +313,7 @@ pub State is saved_state.Stored {
       proved require if true_lots.none_is_overdelivered(before) {
         true_lots.none_is_overdelivered(after) and deliveries_fit
       }
+
       proved require if true_lots.every_cause_is_dealt_with(before) {
         true_lots.every_cause_is_dealt_with(after) and recalled
       }

@@ -51,8 +51,8 @@ pub fn has_cause(db: State, slip: Slip, cause: Cause) -> Bool {
   }
 }
 
-// Whether the lot's open recall gives this cause, or a manager has closed its recall or cleared this
-// very cause.
+// Whether the lot's open recall gives this cause, or a manager has closed its recall or cleared
+// this very cause.
 pub fn is_dealt_with(lot: Lot, cause: Cause) -> Bool {
   (lot.open_recall is some(recall) and recall.causes.has(cause))
     or lot.ended_recalls.any(it => it.verdict is :closed(_) or it.recall.causes.has(cause))

@@ -10,6 +10,7 @@ import ./line_screen
 import ./lines_screen
 import ./logbook_screen
 import ./people_screen
+import ./recalls_screen
 import ./request_screen
 import ./reset_screens
 import ./sign_in { SignInForm }

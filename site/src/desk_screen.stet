@@ -1,17 +1,20 @@
-// The first screen: each slip in the tray of whoever has it now.
+// The first screen: any open recalls, and then each slip in the tray of whoever has it now.
 import icons { Icon }
 import time { Date }
 import ../../share/days
 import ../../share/stages { Stage }
 import ../../src/account
 import ../../src/desk { DeskSlip }
+import ../../src/recall_log
 import ../../src/whiteboard
 import ./first_steps { FirstSteps }
 import ./layout { Shell }
+import ./recalls_screen { OpenRecalls }
 import ./slip_stub { SlipStub }
 
 view DeskScreen() at "/" in Shell {
   live current = await Server.desk.current()
+  live recalls = await Server.recall_log.open()
   live board = await Server.whiteboard.all()
   live me = await Server.account.me()
   live lines = @board.areas.flat_map(area => area.lines)
@@ -24,6 +27,7 @@ view DeskScreen() at "/" in Shell {
     <hgroup><h1>{@current.farm}</h1><p>{days.long(@today)}</p></hgroup>
     <a class="button primary" href="/request"><Icon name={icons.plus}/>"Request a harvest"</a>
   </header>
+  <OpenRecalls recalls={@recalls}/>
   if @lines.is_empty() and @me.may_set_up_farm { <FirstSteps/> }
   for listed in @current.slips if listed.is_mine {
     <StoppedRelease listed={listed} today={@today}/>

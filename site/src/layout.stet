@@ -47,6 +47,7 @@ pub view Shell(children: view()) in Layout {
         <a href="/closures" aria-current={current("closures")}>
           <Icon name={icons.cloud_rain}/>"Closures"
         </a>
+        <a href="/recalls" aria-current={current("recalls")}><Icon name={icons.siren}/>"Recalls"</a>
         <a href="/logbook" aria-current={current("logbook")}>
           <Icon name={icons.book_open}/>"Logbook"
         </a>

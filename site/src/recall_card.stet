@@ -1,6 +1,8 @@
 // One recall, on its slip's screen: why it was opened, what has come back, and how it ended.
 import calls
+import icons { Icon }
 import ../../src/access { LotAction }
+import ../../src/recall_log
 import ../../src/recalls
 import ../../src/shown_cause { ShownCause }
 import ../../src/shown_lot { RecalledDelivery, ShownRecall }
@@ -24,6 +26,16 @@ pub view RecallCard(recall: ShownRecall, actions: List<LotAction>) {
           :cleared(_, _) => "Recall cleared as a false alarm"
         }
       </h2>
+      <button
+        class="small end"
+        on.click={
+          sheet = await Server.recall_log.sheet(recall.slip_id, recall.id)
+          name = "slip-{recall.slip_id}-recall-{recall.id + 1}.csv"
+          Files.download(Files.from_bytes(name, "text/csv", sheet))
+        }
+      >
+        <Icon name={icons.download}/>"Download CSV"
+      </button>
     </header>
     <Outcome recall={recall}/>
     <h3>"Why it was opened"</h3>
@@ -42,7 +54,9 @@ pub view RecallCard(recall: ShownRecall, actions: List<LotAction>) {
     if @is_open and actions.has(:end_recall) {
       <EndingForms recall={recall}/>
     } else if @is_open {
-      <p class="muted">"A manager who didn't request this harvest has to close or clear the recall."</p>
+      <p class="muted">
+        "A manager who didn't request this harvest has to close or clear the recall."
+      </p>
     }
   </article>
 }
@@ -52,7 +66,9 @@ view Outcome(recall: ShownRecall) {
     :open => {}
     :closed(tally, by) => {
       <div class="outcome">
-        <p><b>"{tally.recovered.with_commas()} recovered, and {tally.missing.with_commas()} not."</b></p>
+        <p>
+          <b>"{tally.recovered.with_commas()} recovered, and {tally.missing.with_commas()} not."</b>
+        </p>
         <p>
           "That includes {tally.undelivered_recovered.with_commas()} recovered of the {recall.undelivered.with_commas()} undelivered."
         </p>

@@ -1,0 +1,121 @@
+// The recalls of every lot, to look through or to hand to an inspector.
+import calls
+import csv
+import fields
+import time { Date }
+import server/backend { Now, User }
+import ./access
+import ./farm_settings { FarmClock }
+import ./logbook
+import ./lot_record { Cause, Lot, Recall }
+import ./shown_lot { ShownDelivery, ShownLot }
+import ./slip_record { Slip }
+import ./state { State }
+
+pub type RecallStage = open | closed | cleared
+
+pub data ListedRecall {
+  slip_id: Int,
+  id: Int,
+  release: Int,
+  day: Date,
+  line: Text,
+  area: Text,
+  landed: Int,
+  causes: Text,
+  stage: RecallStage,
+}
+
+pub ListedRecall is fields.Fields
+
+export query all(_user: User, db: State) -> List<ListedRecall> {
+  in_order(db, db.lots.all_by(it => it.has_open_recall).to_list())
+}
+
+export query open(_user: User, db: State) -> List<ListedRecall> {
+  lots = db.lots.all_with_key(it => it.has_open_recall, true).to_list()
+  in_order(db, lots).filter(recall => recall.stage is :open)
+}
+
+// The open ones come first, and then the latest harvest day.
+fn in_order(db: State, lots: [(Int, Lot)]) -> List<ListedRecall> {
+  var found = List<ListedRecall>()
+  for (slip_id, lot) in lots {
+    slip = access.slip(db, slip_id)
+    for id, ended in lot.ended_recalls {
+      stage: RecallStage = if ended.verdict is :closed(_) { :closed } else { :cleared }
+      found.push(listed(slip_id, slip, id, ended.recall, stage))
+    }
+
+    if lot.open_recall is some(recall) {
+      found.push(listed(slip_id, slip, lot.ended_recalls.size, recall, :open))
+    }
+  }
+
+  found.sorted_by(it => (it.stage is :open, it.day, it.release, it.id)).reversed()
+}
+
+fn listed(slip_id: Int, slip: Slip, id: Int, recall: Recall, stage: RecallStage) -> ListedRecall {
+  ListedRecall {
+    slip_id,
+    id,
+    release: slip.release_number(),
+    day: slip.request.day,
+    line: slip.request.line_name,
+    area: slip.request.area_name,
+    landed: slip.landed() else panic("only what was landed is recalled"),
+    causes: recall.causes.map(cause => kind_of(cause)).join(", "),
+    stage,
+  }
+}
+
+table kind_of(cause: Cause) -> Str {
+  :stopped_release => "Stopped release"
+  :drying(_)       => "Drying"
+  :closure(_)      => "Closure"
+}
+
+const sheet_headings: List<Text> = [
+  "Release", "Line", "Area", "Harvest day", "Buyer", "Delivery day", "Count", "Recovered",
+]
+
+// One recall as CSV.
+export query sheet(_user: User, db: State, now: Now, slip_id: Int, id: Int) -> Text {
+  slip = access.slip(db, slip_id)
+  recalls = if slip.landed() is none {
+    []
+  } else {
+    ShownLot(db, FarmClock(db, now), slip_id).recalls
+  }
+
+  recall = recalls.get(id) else fail calls.not_found("There's no such recall.")
+  var writer = csv.Writer.for_people(',')
+  writer.write_row(sheet_headings)
+  for it in recall.deliveries {
+    ShownDelivery { buyer, day, count, struck_out, .. } = it.delivery
+    if struck_out is not none { continue }
+    writer.write_row(sheet_row(slip, buyer, day, count, it.answers.last()?.recovered))
+  }
+
+  recovered: Int? = if recall.status is :closed(tally, _) {
+    tally.undelivered_recovered
+  } else {
+    none
+  }
+
+  writer.write_row(sheet_row(slip, "Undelivered", none, recall.undelivered, recovered))
+  logbook.for_excel(writer)
+}
+
+fn sheet_row(slip: Slip, buyer: Str, day: Date?, count: Int, recovered: Int?) -> List<Text> {
+  [
+    "{slip.release_number()}",
+    slip.request.line_name,
+    slip.request.area_name,
+    "{slip.request.day}",
+    buyer,
+    logbook.day_cell(day),
+    "{count}",
+    logbook.number_cell(recovered),
+  ]
+}
