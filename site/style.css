@@ -48,6 +48,6 @@ h2 { font-size: 1.3rem }
 .line-chips { display: flex; flex-wrap: wrap; gap: .5rem }
 .line-chips .retired { text-decoration: line-through; color: var(--muted-foreground) }
 
-/* The list of slips that a form would void */
-.void-warning { padding: .75rem 1rem; border-inline-start: 4px solid var(--destructive); background: light-dark(#fde9e7, #3c1a18); font-size: .9rem }
-.void-warning ul { margin-block: .25rem; padding: 0; list-style: none }
+/* The list of slips that a form would void, or of lots that it would recall */
+.void-warning, .recall-warning { padding: .75rem 1rem; border-inline-start: 4px solid var(--destructive); background: light-dark(#fde9e7, #3c1a18); font-size: .9rem }
+:is(.void-warning, .recall-warning) ul { margin-block: .25rem; padding: 0; list-style: none }

@@ -8,6 +8,7 @@ import ./access
 import ./farm_settings { FarmClock }
 import ./logbook
 import ./lot_record { Cause, Lot, Recall }
+import ./recalling { Hazard }
 import ./shown_lot { ShownDelivery, ShownLot }
 import ./slip_record { Slip }
 import ./state { State }
@@ -73,6 +74,25 @@ table kind_of(cause: Cause) -> Str {
   :stopped_release => "Stopped release"
   :drying(_)       => "Drying"
   :closure(_)      => "Closure"
+}
+
+pub data AffectedLot { key slip_id: Int, release: Int, line: Text, day: Date, is_recalled: Bool }
+
+// The lots that a drying or a closure would recall, if it were recorded now.
+export query affected_by(_user: User, db: State, hazard: Hazard) -> List<AffectedLot> {
+  hazard.slips_in_reach(db).filter_map(slip_id => {
+    slip = access.slip(db, slip_id)
+    if not hazard.affects(slip) { return none }
+    lot = db.lot(slip_id)
+    if lot.is_closed() { return none }
+    some(AffectedLot {
+      slip_id,
+      release: slip.release_number(),
+      line: slip.request.line_name,
+      day: slip.request.day,
+      is_recalled: lot.open_recall is not none,
+    })
+  })
 }
 
 const sheet_headings: List<Text> = [

@@ -8,6 +8,7 @@ import ../../src/closures
 import ../../src/shown_slip { ShownSlip }
 import ../../src/slips
 import ./layout { Field, Shell }
+import ./recall_warning { RecallWarning }
 import ./void_warning { VoidWarning }
 
 view ClosuresScreen() at "/closures" in Shell {
@@ -20,7 +21,9 @@ view ClosuresScreen() at "/closures" in Shell {
   <header>
     <hgroup>
       <h1>"Closures"</h1>
-      <p>"A closure voids every unused slip for its area and its days."</p>
+      <p>
+        "A closure voids every unused slip for its area and its days, and recalls what was landed."
+      </p>
     </hgroup>
   </header>
   <div class="with-aside">
@@ -78,7 +81,7 @@ view ReopenButton(closure: LoggedClosure, has_begun: Bool) {
     class="small"
     aria-label="{@verb} {closure.area}: {closure.reason}"
     on.click={
-      detail = "It will no longer cover today or any later day. The slips that it voided stay void."
+      detail = "It will no longer cover today or any later day. The slips that it voided stay void, and its recalls go on."
       if await dialog.confirm("End this closure?", detail: detail, accept: "End it") {
         await Server.closures.reopen(closure.id)
       }
@@ -132,6 +135,7 @@ view ClosureForm(log: ClosureLog, unused: List<ShownSlip>) {
     <VoidWarning
       slips={unused.filter(slip => slip.area_id == @area_id and @closed.covers(slip.day))}
     />
+    <RecallWarning hazard={:closure(@area_id, @closed)}/>
     <button class="primary">"Close area"</button>
   </form>
 }

@@ -7,6 +7,7 @@ import ../../src/dryings
 import ../../src/shown_slip { ShownSlip }
 import ../../src/whiteboard { LineStatus }
 import ./layout { Field }
+import ./recall_warning { RecallWarning }
 import ./void_warning { VoidWarning }
 
 pub view DryingForm(log: DryingLog, unused: List<ShownSlip>) {
@@ -42,6 +43,7 @@ pub view DryingForm(log: DryingLog, unused: List<ShownSlip>) {
     />
     <small class="muted">"Leave that blank if they're still up."</small>
     <VoidWarning slips={voided_by(@dates, log.line, unused)}/>
+    <RecallWarning hazard={:drying(log.line.id, @dates)}/>
     <button class="primary">"Record drying"</button>
   </form>
 }

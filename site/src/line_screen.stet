@@ -70,7 +70,7 @@ view DryingRow(drying: LoggedDrying, may_strike_out: Bool) {
         on.click={
           if await dialog.confirm(
             "Strike out this drying?",
-            detail: "Only do this if the entry is wrong. It will stop holding up the line, and the slips that it voided will stay void.",
+            detail: "Only do this if the entry is wrong. It will stop holding up the line. The slips that it voided will stay void, and its recalls will go on.",
             accept: "Strike it out",
             is_destructive: true,
           ) {

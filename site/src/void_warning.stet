@@ -29,10 +29,14 @@ fn title(slip: ShownSlip) -> Text {
 }
 
 pub fn announce(what: Str, recorded: Recorded) {
-  count = recorded.voided.size
-  if count == 0 {
-    return toasts.show("{what} No slips were voided.", kind: :success)
+  (voided, recalled) = (recorded.voided.size, recorded.recalled.size)
+  if voided == 0 {
+    toasts.show("{what} No slips were voided.", kind: :success)
+  } else {
+    toasts.show("{what} That voided {voided.with_noun("slip", "slips")}.", kind: :warning)
   }
 
-  toasts.show("{what} That voided {count.with_noun("slip", "slips")}.", kind: :warning)
+  if recalled > 0 {
+    toasts.show("That recalled {recalled.with_noun("lot", "lots")}.", kind: :warning)
+  }
 }

@@ -1,0 +1,89 @@
+// Each form has to list just the lots that it goes on to recall.
+import test_tabs { BrowserTab, css }
+import time { Date }
+import server/scenarios { move_clock }
+import ../share/days { march }
+import ../share/inputs { WaitingDays }
+import ./recalls
+import ./slips
+import ./test_farm { on_farm, TestFarm }
+
+with scenarios, test_tabs
+
+test "the drying form warns of a lot, and says when it's recalled" {
+  on_farm(farm => {
+    _ = (farm.harvested(farm.a1), farm.harvested(farm.a2))
+    move_clock(48h)
+    tab = farm.sam.open_tab("/lines/{farm.a1}")
+    tab.type("Cages lifted", "2027-02-14")
+    tab.type("Back in the water", "2027-02-15")
+    expect tab.count(css(".recall-warning")) == 0
+    tab.type("Cages lifted", "2027-02-15")
+    tab.type("Back in the water", "2027-02-16")
+    expect tab.texts(css(".recall-warning b, .recall-warning li"))
+      == ["This will recall 1 lot", "Release No. 0001: A1, Mon Mar 1"]
+    tab.click("Record drying")
+    expect tab.is_visible("That recalled 1 lot.")
+
+    tab.type("Cages lifted", "2027-03-01")
+    expect tab.texts(css(".recall-warning li"))
+      == ["Release No. 0001: A1, Mon Mar 1 (joins its open recall)"]
+  })
+}
+
+type Offset = Int where -8 <= it <= 3
+type Span = Int where 0 <= it <= 3
+
+fn day(offset: Int) -> Date { days.after(march(1), offset) }
+
+// Each line has a harvest on each of three days, with a longer wait each day. Of A1's, one has a
+// closed recall and one a cleared one. The slips' ids are their release numbers.
+fn land_lots(farm: TestFarm) -> List<Int> {
+  var ids = List<Int>()
+  for offset in 0..3 {
+    farm.set_wait(WaitingDays(2 + 2 * offset))
+    for line_id in [farm.a1, farm.a2, farm.b1] {
+      ids.push(farm.released(line_id, day(offset)))
+      farm.sam.send(Server.slips.log_harvest(farm.seen(ids.size), 480))
+    }
+
+    move_clock(24h)
+  }
+
+  _ = farm.close(farm.cove, day(0), day(2))
+  farm.mara.send(Server.recalls.close(farm.recall(1), 0))
+  farm.mara.send(Server.recalls.clear(farm.recall(4), "The wrong day"))
+  farm.set_wait(30)
+  ids
+}
+
+fn cause_count(farm: TestFarm, id: Int) -> Int { farm.causes(id).sum(causes => causes.size) }
+
+fn expect_true_warning(farm: TestFarm, ids: [Int], tab: BrowserTab, button: Str) {
+  (before, warned) = (ids.map(id => cause_count(farm, id)), tab.texts(css(".recall-warning a")))
+  tab.click(button)
+  recalled = ids.filter(id => cause_count(farm, id) != before[id - 1])
+  expect warned == recalled.map(id => "Release No. {id.zero_pad(4)}")
+}
+
+test "the drying form lists what it will recall" (back: Offset, up: Span, is_recorded_late: Bool) {
+  on_farm(farm => {
+    (ids, tab) = (land_lots(farm), farm.sam.open_tab("/lines/{farm.a1}"))
+    tab.type("Cages lifted", "{day(back - up)}")
+    if not is_recorded_late { expect_true_warning(farm, ids, tab, "Record drying") }
+    tab.type("Back in the water", "{day(back)}")
+    button = if is_recorded_late { "Record drying" } else { "Record return" }
+    expect_true_warning(farm, ids, tab, button)
+  })
+}
+
+test "the closure form lists what it will recall" (first: Offset, length: Span?) {
+  on_farm(farm => {
+    (ids, tab) = (land_lots(farm), farm.mara.open_tab("/closures"))
+    tab.type("Growing area", "Mill Cove")
+    tab.type("Reason", "Rain")
+    tab.type("First closed day", "{day(first)}")
+    if length is some(more) { tab.type("Open again on", "{day(first + 1 + more)}") }
+    expect_true_warning(farm, ids, tab, "Close area")
+  })
+}
