@@ -5,13 +5,18 @@ import time { Date }
 import extra/data_table { Query }
 import server/scenarios { TestClient, move_clock }
 import ../share/days { march }
+import ../share/inputs { Recovered }
 import ../share/waiting { DryingDates, Handling }
 import ./closure_log
 import ./closures
+import ./deliveries
 import ./dryings
 import ./farm_settings { Settings }
 import ./logbook
 import ./plain_farm { Area, Dates, Face, Line, Person, PlainFarm, Step }
+import ./plain_lot { LotFace, LotStep, RecallFace, Status }
+import ./recalls
+import ./shown_lot { RecallStatus, ShownLot, ShownRecall }
 import ./shown_slip { ShownSlip }
 import ./slips
 import ./test_farm { Lag, on_farm, race, TestFarm }
@@ -60,14 +65,42 @@ test "the server agrees with the plain farm" (turns: Turns) {
   set_time_limit(5m)
   on_farm(farm => {
     var both = opened(farm)
+    for turn in turns { both.take_turn(turn) }
+    both.compare_download()
+    both.compare_recalls()
+  })
+}
+
+// Most steps on a lot are only for a manager, so she takes more than her share.
+type LotTurn = anyone(Person, u8, LotStep) | manager(u8, LotStep) | other(Turn)
+type LotTurns = List<LotTurn> where it.size <= 24
+
+// This leaves one lot that isn't recalled, one whose recall was cleared, and one that can be
+// closed.
+const lot_opening: List<Step> = [
+  :act(:sam, :log_harvest, 0),
+  :act(:mara, :record_landing, 8),
+  :on_lot(:sam, 0, :deliver(:many, 0)),
+  :on_lot(:mara, 1, :deliver(:many, 0)),
+  :on_lot(:lena, 1, :answer(0, :few)),
+  :on_lot(:mara, 1, :clear),
+  :on_lot(:mara, 2, :deliver(:many, 0)),
+  :on_lot(:lena, 2, :answer(0, :many)),
+]
+
+test "the server agrees with the plain farm on deliveries and recalls" (turns: LotTurns) {
+  set_time_limit(5m)
+  on_farm(farm => {
+    var both = opened(farm)
+    for step in lot_opening { both.take_step(step) }
     for turn in turns {
       match turn {
-        :step(step) => both.take_step(step)
-        :next_day => both.pass_a_day()
+        :anyone(by, pick, step) => both.take_step(:on_lot(by, pick, step))
+        :manager(pick, step) => both.take_step(:on_lot(:mara, pick, step))
+        :other(other) => both.take_turn(other)
       }
     }
 
-    both.compare_download()
     both.compare_recalls()
   })
 }
@@ -92,6 +125,10 @@ table Rival          | step: Step {
   closes_cove        | :close(:mara, :cove, 0, none)
   closes_pond        | :close(:mara, :pond, 1, 1)
   lengthens_wait     | :set_wait(5)
+  delivers           | :on_lot(:mara, 0, :deliver(:rest_of_480, 0))
+  closes_recall      | :on_lot(:mara, 0, :close(:few))
+  clears_recall      | :on_lot(:mara, 0, :clear)
+  adds_cause         | :close(:mara, :pond, -1, 2)
 }
 
 const orders = [[0, 1, 2], [0, 2, 1], [1, 0, 2], [1, 2, 0], [2, 0, 1], [2, 1, 0]]
@@ -101,12 +138,15 @@ test "three steps at once end as they would one at a time" (rivals: [Rival; 3], 
   on_farm(farm => {
     (both, steps) = (opened(farm), rivals.map(rival => rival.step))
     went_through = race(lags, i => both.send(steps[i]) is not none)
-    faces = both.read_slips().map(face_of)
+    shown = both.read_slips()
+    (faces, lot_faces) =
+      (shown.map(face_of), both.read_lots(shown).map(lot => lot.map(lot_face_of)))
     expect went_through.has(true)
     expect orders.any(order => {
       var plain = copy both.plain
       order.all(i => plain.apply(steps[i], both.plain) == went_through[i])
         and plain.faces() == faces
+        and plain.lot_faces() == lot_faces
     })
   })
 }
@@ -117,6 +157,7 @@ data Both {
   farm: TestFarm,
   plain: PlainFarm = PlainFarm {},
   slips: List<ShownSlip> = [],
+  lots: List<ShownLot?> = [],
   drying_ids: List<Text> = [],
   closure_ids: List<Text> = [],
 }
@@ -125,6 +166,13 @@ fn opened(farm: TestFarm) -> Both {
   var both = Both { farm }
   for step in opening { both.take_step(step) }
   both
+}
+
+fn Both.take_turn(edit self, turn: Turn) {
+  match turn {
+    :step(step) => @take_step(step)
+    :next_day => @pass_a_day()
+  }
 }
 
 fn Both.take_step(edit self, step: Step) {
@@ -144,6 +192,8 @@ fn Both.pass_a_day(edit self) {
 fn Both.compare_slips(edit self) {
   @slips = @read_slips()
   expect @slips.map(face_of) == @plain.faces()
+  @lots = @read_lots(@slips)
+  expect @lots.map(lot => lot.map(lot_face_of)) == @plain.lot_faces()
 }
 
 // The download has each slip's latest dates, whether or not those are the ones that were signed.
@@ -184,6 +234,16 @@ fn Both.read_slips(self) -> List<ShownSlip> {
 
     found.push(page.slip)
   }
+}
+
+fn Both.read_lots(self, shown: [ShownSlip]) -> List<ShownLot?> {
+  shown.map(slip => {
+    if slip.stage is :harvested or slip.landing is not none {
+      some(@farm.lot(slip.id))
+    } else {
+      none
+    }
+  })
 }
 
 // Returns none if the server refuses, and otherwise the id of any drying or closure that it added.
@@ -244,13 +304,38 @@ fn Both.send(self, step: Step) -> Text? {
       change = Edit.of(was, Settings { ..was, waiting_days })
       attempt(farm.mara, Server.farm_settings.update(change)).map(_ => "")
     }
+    :on_lot(by, pick, lot_step) => {
+      (at, lot) = @plain.picked_lot(pick)
+      (id, seen) = (at + 1, Seen.of(@lots[at]?.recalls.last() else made_up_recall(at + 1)))
+      call = match lot_step {
+        :deliver(amount, ago) =>
+          Server.deliveries.record(id, "The Pearl", amount.count, date(today - ago))
+        :strike_out(which) => Server.deliveries.strike_out(id, lot.position(which))
+        :answer(which, amount) => {
+          Server.recalls.answer(
+            id,
+            seen.value.id,
+            lot.position(which),
+            Recovered(amount?.count else 0),
+          )
+        }
+        :close(amount) => Server.recalls.close(seen, Recovered(amount?.count else 0))
+        :clear => Server.recalls.clear(seen, "A mistake")
+      }
+
+      attempt(@client(by), call).map(_ => "")
+    }
   }
+}
+
+fn made_up_recall(slip_id: Int) -> ShownRecall {
+  ShownRecall { slip_id, id: 0, causes: [], deliveries: [], undelivered: 0, status: :open }
 }
 
 // A panic or a broken rule of the store doesn't count as a refusal.
 fn attempt<T: Owned>(person: TestClient, call: ExportCall<T>) -> T? {
   person.send(call) catch error {
-    expect error.kind is :invalid | :forbidden
+    expect error.kind is :invalid | :forbidden or error.message == "There's no such delivery."
     return none
   }
 }
@@ -284,6 +369,23 @@ fn face_of(slip: ShownSlip) -> Face {
     stamp: slip.stamp?.headline,
     has_landing: slip.landing is not none,
   }
+}
+
+fn lot_face_of(lot: ShownLot) -> LotFace {
+  LotFace {
+    undelivered: lot.undelivered,
+    recalls: lot.recalls.map(recall => RecallFace {
+      cause_count: recall.causes.size,
+      answers: recall.deliveries.map(it => it.answers.last()?.recovered),
+      status: status_of(recall.status),
+    }),
+  }
+}
+
+table status_of(status: RecallStatus) -> Status {
+  :open             => :open
+  :closed(tally, _) => :closed(tally.recovered, tally.missing)
+  :cleared(_, _)    => :cleared
 }
 
 fn dates_of(handling: Handling) -> Dates {

@@ -2,6 +2,7 @@
 // none of the server's logic, so don't share any. Its days are numbers, and March 1 is day 0.
 import ../share/stages { Stage }
 import ./access { SlipAction }
+import ./plain_lot { LotFace, LotStep, PlainLot }
 
 pub type Person = sam | lena | mara  // a skipper, a yard lead and a manager
 pub type Area = cove | pond
@@ -17,7 +18,7 @@ pub type Offset = Int where -2 <= it <= 6
 pub type Span = Int where 0 <= it <= 3
 pub type Wait = Int where 1 <= it <= 5
 
-// A `pick` is one of the slips, dryings or closures that the person can see, counting round.
+// A `pick` is one of the slips, lots, dryings or closures that the person can see, counting round.
 pub type Step =
   | request(by: Person, line: Line, ahead: Offset)
   | act(by: Person, action: SlipAction, pick: u8)
@@ -27,6 +28,7 @@ pub type Step =
   | close(by: Person, area: Area, ahead: Offset, length: Span?)
   | reopen(by: Person, pick: u8)
   | set_wait(days: Wait)
+  | on_lot(by: Person, pick: u8, step: LotStep)
 
 pub data Dates { lifted: Int?, eligible: Int?, wait: Int }
 
@@ -52,6 +54,7 @@ data Slip {
   ending: (Stage, Text)? = none,  // with its stamp
   at_harvest: Dates? = none,
   has_landing: Bool = false,
+  lot: PlainLot? = none,
 }
 
 pub data Drying { line: Line, lifted: Int, back: Int?, is_struck: Bool = false }
@@ -68,6 +71,12 @@ pub data PlainFarm {
 // Takes the step and returns true, or returns false if it should be refused. `seen` is the farm as
 // it was on the person's screen.
 pub fn PlainFarm.apply(edit self, step: Step, seen: PlainFarm) -> Bool {
+  went_through = @take_step(step, seen)
+  @recall()
+  went_through
+}
+
+fn PlainFarm.take_step(edit self, step: Step, seen: PlainFarm) -> Bool {
   match step {
     :request(by, line, ahead) => @request(by, line, @today + ahead)
     :act(by, action, pick) => {
@@ -96,8 +105,51 @@ pub fn PlainFarm.apply(edit self, step: Step, seen: PlainFarm) -> Bool {
       @wait = days
       @void("Void: longer wait")
     }
+    :on_lot(by, pick, lot_step) => {
+      (at, seen_lot) = seen.picked_lot(pick)
+      today = @today
+      edit @slips[at].lot is some(lot) and lot.apply(by, lot_step, today, seen_lot)
+    }
   }
 }
+
+// Returns its slip's position too.
+pub fn PlainFarm.picked_lot(self, pick: u8) -> (Int, PlainLot) {
+  landed = List.filled_by(@slips.size, at => at).filter(at => @slips[at].lot is not none)
+  at = landed[Int(pick) % landed.size]
+  (at, @slips[at].lot else never)
+}
+
+// This looks at every lot after every step.
+fn PlainFarm.recall(edit self) {
+  for at in 0..@slips.size {
+    causes = @causes_of(@slips[at])
+    if edit @slips[at].lot is some(lot) {
+      for cause in causes { lot.recall_for(cause) }
+    }
+  }
+}
+
+fn PlainFarm.causes_of(self, slip: Slip) -> List<Text> {
+  var causes = List<Text>()
+  if slip.has_landing { causes.push("stopped") }
+  wait = (slip.at_harvest else slip.signed_again else slip.dates).wait
+  for at, it in @dryings {
+    if it.line == slip.line and not it.is_struck and it.lifted <= slip.day < (it.back else 999) + wait {
+      causes.push("drying {at}")
+    }
+  }
+
+  for at, it in @closures {
+    if it.area == slip.line.area and it.first <= slip.day < (it.reopens else 999) {
+      causes.push("closure {at}")
+    }
+  }
+
+  causes
+}
+
+pub fn PlainFarm.lot_faces(self) -> List<LotFace?> { @slips.map(slip => slip.lot?.face()) }
 
 fn PlainFarm.request(edit self, by: Person, line: Line, day: Int) -> Bool {
   slip = Slip { by, line, day, dates: @latest_dates(line, day) }
@@ -148,12 +200,16 @@ fn PlainFarm.act(edit self, by: Person, action: SlipAction, at: Int) -> Bool {
     }
     :reconfirm => slip.signed_again = @latest_dates(slip.line, slip.day)
     :release => slip.number = @slips.count(it => it.number is not none) + 1
-    :record_landing => slip.has_landing = true
+    :record_landing => {
+      slip.has_landing = true
+      slip.lot = PlainLot { requester: slip.by, day: slip.day, landed: 480 }
+    }
     :decline => slip.ending = (Stage.declined, "Declined")
     :withdraw => slip.ending = (Stage.withdrawn, "Withdrawn")
     :log_harvest => {
       slip.ending = (Stage.harvested, "Harvested")
       slip.at_harvest = @latest_dates(slip.line, slip.day)
+      slip.lot = PlainLot { requester: slip.by, day: slip.day, landed: 500 }
     }
   }
 
