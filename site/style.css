@@ -24,6 +24,9 @@ h2 { font-size: 1.3rem }
 /* The frame */
 .account button { height: auto; text-align: start }
 .account small { display: block; font-weight: 400; color: var(--muted-foreground) }
+/* A manager's links don't all fit a tablet's bar with their icons. */
+@media (48rem < width < 66rem) { .shell > header nav svg { display: none } }
+
 .list small { white-space: normal; overflow-wrap: anywhere }
 .short-form { max-width: 28rem }
 .with-aside { display: grid; grid-template-columns: minmax(0, 1fr); gap: 2rem; align-items: start }

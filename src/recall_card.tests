@@ -29,7 +29,8 @@ test "a yard lead records the answers, and a manager closes the recall" {
       "Recorded by Mara, Mar 1, 2027, 4:00 AM",
     ]
     expect sam.texts(css(".answers small")) == ["No answer yet", "No answer yet"]
-    expect sam.is_visible("30 undelivered")
+    expect sam.is_visible("No. 0001, from A1 on Mon Mar 1, 2027")
+      and sam.is_visible("30 undelivered")
 
     lena = farm.lena.open_tab("/slips/{id}")
     expect lena.count(css(".endings, .deliveries button")) == 0

@@ -1,15 +1,18 @@
 // One recall, on its slip's screen: why it was opened, what has come back, and how it ended.
 import calls
 import icons { Icon }
+import ../../share/days
+import ../../share/stages
 import ../../src/access { LotAction }
 import ../../src/recall_log
 import ../../src/recalls
 import ../../src/shown_cause { ShownCause }
 import ../../src/shown_lot { RecalledDelivery, ShownRecall }
+import ../../src/shown_slip { ShownSlip }
 import ./delivery_list
 import ./layout { Field }
 
-pub view RecallCard(recall: ShownRecall, actions: List<LotAction>) {
+pub view RecallCard(slip: ShownSlip, recall: ShownRecall, actions: List<LotAction>) {
   live is_open = recall.status is :open
 
   // An answer stays on show even if its delivery is struck out.
@@ -19,13 +22,18 @@ pub view RecallCard(recall: ShownRecall, actions: List<LotAction>) {
 
   <article class="card stack recall screen-only" class.open={@is_open}>
     <header class="row">
-      <h2>
-        match recall.status {
-          :open => "This lot is recalled"
-          :closed(_, _) => "Recall closed"
-          :cleared(_, _) => "Recall cleared as a false alarm"
+      <hgroup>
+        <h2>
+          match recall.status {
+            :open => "This lot is recalled"
+            :closed(_, _) => "Recall closed"
+            :cleared(_, _) => "Recall cleared as a false alarm"
+          }
+        </h2>
+        if slip.release_number is some(number) {
+          <p>"{stages.release_label(number)}, from {slip.line} on {days.long(slip.day)}"</p>
         }
-      </h2>
+      </hgroup>
       <button
         class="small end"
         on.click={
@@ -102,7 +110,7 @@ view AnswerRow(recall: ShownRecall, listed: RecalledDelivery, may_answer: Bool) 
   <li>
     <div>
       if @counts { <span>{@summary}</span> } else { <del>{@summary}</del> }
-      if listed.answers.is_empty() { <small class="danger">"No answer yet"</small> }
+      if listed.answers.is_empty() { <small>"No answer yet"</small> }
       for i, answer in listed.answers key i {
         <small>
           if @counts and i == listed.answers.size - 1 {

@@ -30,7 +30,7 @@ view SlipScreen(id: Int) at "/slips/{id}" in Shell {
   </header>
   if @landed is some(lot_page) {
     for recall in lot_page.lot.recalls.reversed() {
-      <RecallCard recall={recall} actions={lot_page.actions}/>
+      <RecallCard slip={@slip} recall={recall} actions={lot_page.actions}/>
     }
   }
   <div class="with-aside">
