@@ -38,7 +38,7 @@ export mutation record(
   (id, recorded) = (tx.new_id(), account.signature(db, user, tx.now))
   db.closures.insert(id, Closure { area_id, days, reason, recorded })
   voided = voiding.void_affected(edit db, :closure, recorded)
-  recalled = recalling.recall_affected(edit db, :closure(id), :closure(area_id, days))
+  recalled = recalling.recall_affected(edit db, :closure(id))
   Recorded { id, voided, recalled }
 }
 

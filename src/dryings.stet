@@ -59,7 +59,7 @@ export mutation record(
   (id, recorded) = (tx.new_id(), account.signature(db, user, tx.now))
   db.dryings.insert(id, Drying { line_id, dates, recorded })
   voided = voiding.void_affected(edit db, :drying, recorded)
-  recalled = recalling.recall_affected(edit db, :drying(id), :drying(line_id, dates))
+  recalled = recalling.recall_affected(edit db, :drying(id))
   Recorded { id, voided, recalled }
 }
 

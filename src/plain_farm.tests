@@ -135,7 +135,9 @@ fn PlainFarm.causes_of(self, slip: Slip) -> List<Text> {
   if slip.has_landing { causes.push("stopped") }
   wait = (slip.at_harvest else slip.signed_again else slip.dates).wait
   for at, it in @dryings {
-    if it.line == slip.line and not it.is_struck and it.lifted <= slip.day < (it.back else 999) + wait {
+    if it.line == slip.line
+        and not it.is_struck
+        and it.lifted <= slip.day < (it.back else 999) + wait {
       causes.push("drying {at}")
     }
   }

@@ -52,8 +52,8 @@ pub fn PlainLot.recall_for(edit self, cause: Text) {
   @recalls[@recalls.size - 1].causes.push(cause)
 }
 
-// Takes the step and returns true, or returns false if it should be refused. `seen` is the lot as it
-// was on the person's screen.
+// Takes the step and returns true, or returns false if it should be refused. `seen` is the lot as
+// it was on the person's screen.
 pub fn PlainLot.apply(edit self, by: Person, step: LotStep, today: Int, seen: PlainLot) -> Bool {
   if @status() is some(:closed(_, _)) { return false }
   (is_open, latest) = (@status() is some(:open), @recalls.size - 1)
@@ -76,14 +76,19 @@ pub fn PlainLot.apply(edit self, by: Person, step: LotStep, today: Int, seen: Pl
     :answer(pick, amount) => {
       (at, recovered) = (seen.position(pick), Int(amount?.count else 0))
       delivery = copy @deliveries.get(at) else return false
-      if not is_open or by is :sam or delivery.is_struck or recovered > delivery.count { return false }
+      if not is_open or by is :sam or delivery.is_struck or recovered > delivery.count {
+        return false
+      }
+
       @recalls[latest].answers[at] = recovered
     }
     :close(amount) => {
       var recovered = Int(amount?.count else 0)
       if not may_end or recovered > @undelivered() { return false }
       for at, delivery in @deliveries {
-        if not delivery.is_struck { recovered += @recalls[latest].answers.get(at) else return false }
+        if not delivery.is_struck {
+          recovered += @recalls[latest].answers.get(at) else return false
+        }
       }
 
       @recalls[latest].status = :closed(recovered, @landed - recovered)

@@ -70,7 +70,8 @@ pub fn causes_are_recalled(before: State, after: State) -> Bool {
 }
 
 fn is_recalled_from(db: State, day: Date, cause: Cause) -> Bool {
-  db.slips.all_by(it => it.day).from(day).keys().all(id => is_recalled(db, id, cause))
+  lots = db.slips.all_by(it => it.lot_day).from(Int(day.day_number())).keys()
+  lots.all(id => is_recalled(db, id, cause))
 }
 
 // This is also true if the lot doesn't have that cause.

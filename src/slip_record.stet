@@ -99,6 +99,9 @@ pub data SlipIndexes {
   is_unused: store.Index<Bool>,
   day: store.Index<Date>,
   revoked_at: store.Index<Moment>,
+
+  // The harvest day of each lot. It's a number, since a proof can't follow a walk by dates.
+  lot_day: store.Index<Int>,
 }
 
 pub SlipIndexes is store.Indexes<Int, Slip> {
@@ -106,5 +109,6 @@ pub SlipIndexes is store.Indexes<Int, Slip> {
     @day.add(slip.request.day)
     @is_unused.add(slip.is_unused())
     if slip.revoked_at() is some(at) { @revoked_at.add(at) }
+    if slip.landed() is not none { @lot_day.add(slip.request.day.day_number()) }
   }
 }

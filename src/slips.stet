@@ -185,6 +185,7 @@ export mutation log_harvest(
   landed: Count,
 ) {
   slip = slip_to(:log_harvest, db, user, tx.now, seen)
+  if slip.landing is not none { panic("only a slip that has ended has a landing") }
   check_landed(landed, slip.request.count)
   ending = Ending {
     outcome: :harvested(landed),
