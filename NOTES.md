@@ -75,7 +75,7 @@ Records:
 - A lot that was saved before there were recalls is judged by the logs as they stand at the upgrade, so a drying that was already struck out doesn't recall it.
 - The drying and closure forms list the lots that they will recall, and mark those whose open recall they will join. Recording a return never recalls a lot, since the lift already has.
 - A later answer replaces an earlier one, which stays on show. A delivery that's struck out takes no answer, and any that it had counts for nothing.
-- Ending a recall is refused if its causes, deliveries or answers have changed since the manager's screen showed them.
+- Ending a recall is refused if its causes, their entries in the logs, its deliveries or its answers have changed since the manager's screen showed them.
 - Open recalls head everyone's first screen. The Recalls screen has the open ones first, and then goes by the latest harvest day.
 - A recall's CSV has a row for each delivery that counts, and a last one whose buyer is "Undelivered", even if that's 0. The number recovered is blank until it's known.
 - A skipper's first screen warns them off a release that was voided, or that a manager withdrew, until a week after its day, or a week after it was stopped if that came later.

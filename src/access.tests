@@ -11,7 +11,7 @@ import ./main { play }
 import ./people { invited }
 import ./recalls
 import ./sample
-import ./shown_lot { ShownRecall }
+import ./shown_lot { RecallVersion }
 import ./shown_slip { ShownSlip }
 import ./slips
 import ./dryings
@@ -109,6 +109,6 @@ fn seen_by(person: TestClient, id: Int) -> Seen<ShownSlip> {
   Seen.of(person.send(Server.slips.one(id)).slip)
 }
 
-fn recall_seen_by(person: TestClient, slip_id: Int) -> Seen<ShownRecall> {
-  Seen.of(person.send(Server.deliveries.of_slip(slip_id))?.lot.recalls.last() else never)
+fn recall_seen_by(person: TestClient, slip_id: Int) -> Seen<RecallVersion> {
+  Seen.of(person.send(Server.deliveries.of_slip(slip_id))?.lot.recalls.last()?.version() else never)
 }

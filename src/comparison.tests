@@ -16,7 +16,7 @@ import ./logbook
 import ./plain_farm { Area, Dates, Face, Line, Person, PlainFarm, Step }
 import ./plain_lot { LotFace, LotStep, RecallFace, Status }
 import ./recalls
-import ./shown_lot { RecallStatus, ShownLot, ShownRecall }
+import ./shown_lot { RecallStatus, RecallVersion, ShownLot }
 import ./shown_slip { ShownSlip }
 import ./slips
 import ./test_farm { Lag, on_farm, race, TestFarm }
@@ -306,7 +306,8 @@ fn Both.send(self, step: Step) -> Text? {
     }
     :on_lot(by, pick, lot_step) => {
       (at, lot) = @plain.picked_lot(pick)
-      (id, seen) = (at + 1, Seen.of(@lots[at]?.recalls.last() else made_up_recall(at + 1)))
+      (id, version) = (at + 1, @lots[at]?.recalls.last()?.version())
+      seen = Seen.of(version else RecallVersion { slip_id: id, id: 0, revision: 0 })
       call = match lot_step {
         :deliver(amount, ago) =>
           Server.deliveries.record(id, "The Pearl", amount.count, date(today - ago))
@@ -326,10 +327,6 @@ fn Both.send(self, step: Step) -> Text? {
       attempt(@client(by), call).map(_ => "")
     }
   }
-}
-
-fn made_up_recall(slip_id: Int) -> ShownRecall {
-  ShownRecall { slip_id, id: 0, causes: [], deliveries: [], undelivered: 0, status: :open }
 }
 
 // A panic or a broken rule of the store doesn't count as a refusal.

@@ -96,8 +96,8 @@ test "a cause that comes while a manager has the recall on screen stops their ne
     }
 
     tab.click("Clear the recall")
-    expect farm.recall(id).value.status is :open and tab.count(css(".causes li")) == 2
+    expect farm.recall(id).status is :open and tab.count(css(".causes li")) == 2
     tab.click("Clear the recall")
-    expect farm.recall(id).value.status is :cleared(_, _)
+    expect farm.recall(id).status is :cleared(_, _)
   })
 }

@@ -20,7 +20,7 @@ test "an open recall heads everyone's first screen until it's ended" {
     tess.click(css(".open-recalls a"))
     expect tess.is_visible("This lot is recalled")
 
-    farm.mara.send(Server.recalls.clear(farm.recall(id), "The wrong line"))
+    farm.mara.send(Server.recalls.clear(farm.seen_recall(id), "The wrong line"))
     tess.visit("/")
     expect tess.count(css(".open-recalls")) == 0
   })
@@ -33,8 +33,8 @@ test "the Recalls screen lists them all, with the open ones first" {
     farm.deliver(farm.harvested(farm.b1), "The Pearl", 10)
     later = farm.released(farm.a2, march(2))
     _ = farm.close(farm.cove, march(1), none)
-    farm.mara.send(Server.recalls.clear(farm.recall(first), "The wrong cove"))
-    farm.mara.send(Server.recalls.close(farm.recall(second), 480))
+    farm.mara.send(Server.recalls.clear(farm.seen_recall(first), "The wrong cove"))
+    farm.mara.send(Server.recalls.close(farm.seen_recall(second), 480))
     _ = farm.dry(farm.a1, march(1), none)
     wait(24h)
     farm.land(later, 70)
@@ -76,7 +76,7 @@ test "a recall's download has each delivery that counts, and the undelivered oys
     farm.answer(id, 0, 200)
     farm.answer(id, 2, 120)
     farm.answer(id, 3, 0)
-    farm.mara.send(Server.recalls.close(farm.recall(id), 20))
+    farm.mara.send(Server.recalls.close(farm.seen_recall(id), 20))
     if each(false, true) {
       kill()
       start([])

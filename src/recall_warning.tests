@@ -51,8 +51,8 @@ fn land_lots(farm: TestFarm) -> List<Int> {
   }
 
   _ = farm.close(farm.cove, day(0), day(2))
-  farm.mara.send(Server.recalls.close(farm.recall(1), 0))
-  farm.mara.send(Server.recalls.clear(farm.recall(4), "The wrong day"))
+  farm.mara.send(Server.recalls.close(farm.seen_recall(1), 0))
+  farm.mara.send(Server.recalls.clear(farm.seen_recall(4), "The wrong day"))
   farm.set_wait(30)
   ids
 }

@@ -6,7 +6,7 @@ import ./access
 import ./account
 import ./farm_settings { FarmClock }
 import ./lot_record { Answer, Lot, Recall }
-import ./shown_lot { ShownLot, ShownRecall }
+import ./shown_lot { RecallVersion, ShownLot }
 import ./state { State }
 
 // This names the recall, so that an answer from an old screen can't go to a later one.
@@ -34,7 +34,7 @@ export mutation close(
   user: User,
   edit db: State,
   edit tx: Tx,
-  seen: Seen<ShownRecall>,
+  seen: Seen<RecallVersion>,
   recovered: Recovered,
 ) {
   (_, landed) = access.landed_slip(db, user, seen.value.slip_id, :end_recall)
@@ -55,7 +55,7 @@ export mutation clear(
   user: User,
   edit db: State,
   edit tx: Tx,
-  seen: Seen<ShownRecall>,
+  seen: Seen<RecallVersion>,
   reason: Reason,
 ) {
   _ = access.landed_slip(db, user, seen.value.slip_id, :end_recall)
@@ -65,11 +65,11 @@ export mutation clear(
 }
 
 // Returns the lot and its open recall, if that still reads as the manager saw it.
-fn recall_as_seen(db: State, now: Moment, seen: Seen<ShownRecall>) -> (Lot, Recall) {
+fn recall_as_seen(db: State, now: Moment, seen: Seen<RecallVersion>) -> (Lot, Recall) {
   (slip_id, id) = (seen.value.slip_id, seen.value.id)
   lot = db.lot(slip_id)
   recall = access.open_recall(lot, id)
-  seen.check_unchanged(ShownLot(db, FarmClock(db, now), slip_id).recalls[id])
+  seen.check_unchanged(ShownLot(db, FarmClock(db, now), slip_id).recalls[id].version())
   (lot, recall)
 }
 

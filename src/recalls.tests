@@ -3,6 +3,7 @@ import calls
 import server/scenarios { kill, start, wait }
 import ../share/days { february, march }
 import ../share/inputs { Count }
+import ../share/waiting { DryingDates }
 import ./closures
 import ./deliveries
 import ./dryings
@@ -15,7 +16,7 @@ import ./test_farm { Lag, TestFarm, on_farm, race, refusal }
 with scenarios
 
 fn answers_to(farm: TestFarm, id: Int) -> List<List<Int>> {
-  farm.recall(id).value.deliveries.map(it => it.answers.map(answer => answer.recovered))
+  farm.recall(id).deliveries.map(it => it.answers.map(answer => answer.recovered))
 }
 
 test "a recall is closed once every delivery has an answer, and the lot then takes nothing more" {
@@ -34,14 +35,14 @@ test "a recall is closed once every delivery has an answer, and the lot then tak
     farm.answer(id, 0, 200)
     farm.answer(id, 1, 100)
     farm.answer(id, 1, 120)
-    expect refusal(farm.mara, Server.recalls.close(farm.recall(id), 20))
+    expect refusal(farm.mara, Server.recalls.close(farm.seen_recall(id), 20))
       == "The delivery to Harbor Inn has no answer yet."
     farm.answer(id, 2, 0)
-    expect refusal(farm.lena, Server.recalls.close(farm.recall(id), 20))
+    expect refusal(farm.lena, Server.recalls.close(farm.seen_recall(id), 20))
       == "Only a manager can end a recall."
-    expect refusal(farm.mara, Server.recalls.close(farm.recall(id), 21))
+    expect refusal(farm.mara, Server.recalls.close(farm.seen_recall(id), 21))
       == "That's more than the 20 undelivered."
-    farm.mara.send(Server.recalls.close(farm.recall(id), 20))
+    farm.mara.send(Server.recalls.close(farm.seen_recall(id), 20))
     if each(false, true) {
       kill()
       start([])
@@ -56,8 +57,8 @@ test "a recall is closed once every delivery has an answer, and the lot then tak
       Server.deliveries.record(id, "Harbor Inn", 10, march(2)),
       Server.deliveries.strike_out(id, 0),
       Server.recalls.answer(id, 0, 1, 130),
-      Server.recalls.close(farm.recall(id), 0),
-      Server.recalls.clear(farm.recall(id), "A mistake"),
+      Server.recalls.close(farm.seen_recall(id), 0),
+      Server.recalls.clear(farm.seen_recall(id), "A mistake"),
     ] {
       expect refusal(farm.mara, call) == "This lot's recall is closed, so its record can't change."
     }
@@ -76,8 +77,8 @@ test "a delivery that's struck out needs no answer, takes none, and counts for n
     for struck in [0, 1] { farm.mara.send(Server.deliveries.strike_out(id, struck)) }
     expect refusal(farm.lena, Server.recalls.answer(id, 0, 1, 5))
       == "Mara has struck that delivery out."
-    farm.mara.send(Server.recalls.close(farm.recall(id), 430))
-    expect farm.recall(id).value.status is :closed(Tally { recovered: 437, missing: 43, .. }, _)
+    farm.mara.send(Server.recalls.close(farm.seen_recall(id), 430))
+    expect farm.recall(id).status is :closed(Tally { recovered: 437, missing: 43, .. }, _)
     expect answers_to(farm, id) == [[200], [], [7]]
   })
 }
@@ -86,7 +87,7 @@ test "a cause that was cleared never recalls the lot again, and any other does" 
   on_farm(farm => {
     id = farm.harvested(farm.a1)
     lift = farm.dry(farm.a1, march(1), none)
-    clearing = Server.recalls.clear(farm.recall(id), "Lifted after the boat left")
+    clearing = Server.recalls.clear(farm.seen_recall(id), "Lifted after the boat left")
     expect refusal(farm.lena, clearing) == "Only a manager can end a recall."
     farm.mara.send(clearing)
     farm.deliver(id, "The Pearl", 100)
@@ -104,7 +105,7 @@ test "a cause that was cleared never recalls the lot again, and any other does" 
 
     _ = farm.close(farm.cove, march(1), none)
     expect farm.lot(id).recalls.map(it => it.status) == [cleared, :open]
-    expect farm.recall(id).value.causes.map(it => it.text)
+    expect farm.recall(id).causes.map(it => it.text)
       == ["Mill Cove is closed from Mon Mar 1 until further notice: Heavy rain"]
   })
 }
@@ -115,7 +116,7 @@ test "a second recall has no answers yet, and takes none that were meant for the
     farm.deliver(id, "The Pearl", 100)
     _ = farm.close(farm.cove, march(1), none)
     farm.answer(id, 0, 60)
-    first = farm.recall(id)
+    first = farm.seen_recall(id)
     farm.mara.send(Server.recalls.clear(first, "The wrong cove"))
     _ = farm.close(farm.cove, march(1), none)
     for call in [Server.recalls.answer(id, 0, 0, 70), Server.recalls.clear(first, "Again")] {
@@ -134,19 +135,25 @@ test "a manager can't end the recall of their own request, or one that has chang
     farm.mara.send(Server.slips.release(farm.seen(id)))
     noor.send(Server.slips.log_harvest(farm.seen(id), 500))
     noor.send(Server.deliveries.record(id, "The Pearl", 100, march(1)))
-    _ = farm.dry(farm.a1, february(26), february(27))
+    (drying, lift) =
+      (farm.dry(farm.a1, february(26), february(27)), farm.dry(farm.a1, march(1), none))
     farm.answer(id, 0, 100)
-    seen = farm.recall(id)
+    seen = farm.seen_recall(id)
     endings = [Server.recalls.close(seen, 0), Server.recalls.clear(seen, "The wrong line")]
     for call in endings {
       expect refusal(noor, call)
         == "You requested this harvest, so another manager has to end its recall."
     }
 
-    match each(0..4) {
+    match each(0..6) {
       0 => _ = noor.send(Server.closures.record(farm.cove, "Rain", march(1), none))
       1 => noor.send(Server.deliveries.record(id, "Harbor Inn", 10, march(1)))
       2 => noor.send(Server.deliveries.strike_out(id, 0))
+      3 => _ = noor.send(Server.dryings.record_return(lift.id, march(1)))
+      4 => {
+        dates = DryingDates { lifted: february(26), returned: february(27) }
+        noor.send(Server.dryings.strike_out(drying.id, calls.Seen.of(dates)))
+      }
       else => farm.answer(id, 0, 100)
     }
 
@@ -154,8 +161,8 @@ test "a manager can't end the recall of their own request, or one that has chang
       expect farm.mara.send(call) fails calls.CallError { code: some("changed_elsewhere"), .. }
     }
 
-    farm.mara.send(Server.recalls.clear(farm.recall(id), "The wrong line"))
-    expect farm.lot(id).recalls.size == 1 and farm.recall(id).value.status is :cleared(_, _)
+    farm.mara.send(Server.recalls.clear(farm.seen_recall(id), "The wrong line"))
+    expect farm.lot(id).recalls.size == 1 and farm.recall(id).status is :cleared(_, _)
   })
 }
 
@@ -163,7 +170,7 @@ test "a cause that comes as a recall is cleared is never cleared unseen" (lags: 
   on_farm(farm => {
     id = farm.harvested(farm.a1)
     _ = farm.close(farm.cove, march(1), none)
-    clearing = Server.recalls.clear(farm.recall(id), "The wrong cove")
+    clearing = Server.recalls.clear(farm.seen_recall(id), "The wrong cove")
     answers = race(lags, i => {
       if i == 0 {
         refusal(farm.mara, clearing)
@@ -172,7 +179,7 @@ test "a cause that comes as a recall is cleared is never cleared unseen" (lags: 
       }
     })
 
-    expect farm.recall(id).value.status is :open
+    expect farm.recall(id).status is :open
     expect farm.causes(id).map(causes => causes.size)
       == if answers[0] == "" { [1, 1][..] } else { [2][..] }
   })

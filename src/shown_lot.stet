@@ -24,7 +24,6 @@ pub data RecalledDelivery { delivery: ShownDelivery, answers: List<ShownAnswer> 
 pub data Tally { undelivered_recovered: Int, recovered: Int, missing: Int }
 pub type RecallStatus = open | closed(tally: Tally, by: Mark) | cleared(reason: Text, by: Mark)
 
-// This has all that a manager goes by in ending it.
 pub data ShownRecall {
   slip_id: Int,
   key id: Int,
@@ -32,6 +31,14 @@ pub data ShownRecall {
   deliveries: List<RecalledDelivery>,
   undelivered: Int,
   status: RecallStatus,
+  revision: Int,
+}
+
+// A manager ends the recall that they saw. The whole of a long one wouldn't fit in a request.
+pub data RecallVersion { slip_id: Int, id: Int, revision: Int }
+
+pub fn ShownRecall.version(self) -> RecallVersion {
+  RecallVersion { slip_id: @slip_id, id: @id, revision: @revision }
 }
 
 pub data ShownLot {
@@ -50,17 +57,28 @@ pub fn ShownLot.new(db: State, clock: FarmClock, slip_id: Int) -> ShownLot {
   if lot.open_recall is some(recall) { saved.push((recall, :open)) }
   recalls = List.filled_by(saved.size, id => {
     (recall, status) = saved[id]
+    causes = recall.causes.map(cause => ShownCause(db, clock, slip, cause))
+    revision = revision_of(lot, recall, causes)
     ShownRecall {
       slip_id,
       id,
-      causes: recall.causes.map(cause => ShownCause(db, clock, slip, cause)),
+      causes,
       deliveries: with_answers(deliveries, recall, clock),
       undelivered,
       status,
+      revision,
     }
   })
 
   ShownLot { landed, undelivered, deliveries, recalls }
+}
+
+// Nothing that a recall shows is ever taken away, so each change to it adds to this count.
+fn revision_of(lot: Lot, recall: Recall, causes: [ShownCause]) -> Int {
+  causes.sum(cause => Int(cause.entries.size))
+    + lot.deliveries.size
+    + lot.deliveries.count(delivery => delivery.struck_out is not none)
+    + recall.answers.size
 }
 
 fn shown_deliveries(lot: Lot, clock: FarmClock) -> List<ShownDelivery> {

@@ -14,7 +14,7 @@ import ./farm_settings { Settings }
 import ./main { play }
 import ./people { invited }
 import ./recalls
-import ./shown_lot { ShownLot, ShownRecall }
+import ./shown_lot { RecallVersion, ShownLot, ShownRecall }
 import ./shown_slip { ShownSlip }
 import ./slips
 import ./voiding { Recorded }
@@ -114,12 +114,14 @@ pub fn TestFarm.deliver(self, id: Int, buyer: Name, count: Count) {
 }
 
 // The lot's latest recall.
-pub fn TestFarm.recall(self, id: Int) -> Seen<ShownRecall> {
-  Seen.of(@lot(id).recalls.last() else panic("that lot has no recall"))
+pub fn TestFarm.recall(self, id: Int) -> ShownRecall {
+  @lot(id).recalls.last() else panic("that lot has no recall")
 }
 
+pub fn TestFarm.seen_recall(self, id: Int) -> Seen<RecallVersion> { Seen.of(@recall(id).version()) }
+
 pub fn TestFarm.answer(self, id: Int, delivery_id: Int, recovered: Recovered) {
-  @lena.send(Server.recalls.answer(id, @recall(id).value.id, delivery_id, recovered))
+  @lena.send(Server.recalls.answer(id, @recall(id).id, delivery_id, recovered))
 }
 
 pub fn TestFarm.reconfirm(self, id: Int) { @lena.send(Server.slips.reconfirm(@seen(id))) }

@@ -7,7 +7,7 @@ import ../../src/access { LotAction }
 import ../../src/recall_log
 import ../../src/recalls
 import ../../src/shown_cause { ShownCause }
-import ../../src/shown_lot { RecalledDelivery, ShownRecall }
+import ../../src/shown_lot { RecalledDelivery, RecallVersion, ShownRecall }
 import ../../src/shown_slip { ShownSlip }
 import ./delivery_list
 import ./layout { Field }
@@ -144,7 +144,8 @@ view AnswerRow(recall: ShownRecall, listed: RecalledDelivery, may_answer: Bool) 
 }
 
 view EndingForms(recall: ShownRecall) {
-  live decision = calls.deciding_on(recall)
+  live version = RecallVersion { slip_id: recall.slip_id, id: recall.id, revision: recall.revision }
+  live decision = calls.deciding_on(@version)
 
   <div class="columns endings">
     <form on.submit={await Server.recalls.close(@decision.seen, form)}>
