@@ -2,7 +2,9 @@
 
 A web app for one oyster farm. A skipper requests a harvest on a carbon-copy slip that already has the line's last drying and earliest eligible day. The yard lead signs for those dates, the manager signs that the area is open, and the slip becomes a numbered release to print for the boat. A new drying or a closure voids the unused slips that it affects, and stamps the reason across them. If a signed slip's last drying changes, it's on hold until a yard lead signs again. If oysters came ashore on a release that was then stopped, a manager records the landing, so that they can be traced.
 
-It also has a three-week board of every line, logs of dryings and closures, and a logbook of every slip, which downloads as CSV. NOTES.md has the rules, and a question for the owner.
+What was landed on one release is a lot, and the slip's screen keeps its deliveries. If a closure or a drying turns out to rule out its day, or its release had been stopped, the lot is recalled. The yard records what each buyer sent back, and a manager closes the recall or clears it as a false alarm. The log has no hours, so a lift or a closure on the harvest day counts, even if it came after the boat left. A manager clears those.
+
+It also has a three-week board of every line, logs of dryings and closures, and a logbook of every slip, which downloads as CSV, as each recall does. NOTES.md has the rules, and a question for the owner.
 
 ## Starting it
 
@@ -46,6 +48,18 @@ Records:
 - No drying is erased, its dates aren't rewritten, and its cages don't go back before they were lifted.
 - No closure is erased, and its area, first day and reason never change. Its end can move, but a day before today stays as it was, closed or open.
 
+Deliveries:
+- A lot's deliveries that aren't struck out never add up to more than was landed. Each is for a day from the harvest day to the day it's recorded.
+- Only the slip's requester, a yard lead or a manager records one, and only a yard lead or a manager strikes one out. While the lot has an open recall, only a manager does either.
+
+Recalls:
+- A lot with a cause is under an open recall that has that cause, unless a manager has closed its recall or cleared that very cause. Every change keeps that true, and the step that runs at each start makes it true of whatever was saved. That the server runs that step is only tested.
+- A recall is only opened for, or joined by, a cause that the lot has at that moment and that none of its earlier recalls had. A lot has one open recall at most.
+- Only a yard lead or a manager records an answer. It's for a delivery that counts, from 0 to its count, and a new recall has none.
+- Only a manager ends a recall, and never on a slip that they requested. It's only closed once every delivery that counts has an answer, with no more of the undelivered recovered than there are. That lot then never changes.
+- Every delivery, strike-out, answer and ending is saved with the name of whoever made it, and the time.
+- No delivery or recall changes a slip. No delivery, strike-out, cause, answer or ending is ever erased or rewritten.
+
 ## What's checked as it runs
 
 - The proofs are about changes, so they take it that no saved slip was already ruled out. That's checked of all the saved slips when a release starts on rows that other code may have saved. It's proved that the check misses no such slip.
@@ -53,26 +67,31 @@ Records:
 
 ## What's only tested
 
-- That a step that should go through does. A server that refused everything would pass the proofs, so src/comparison.tests takes generated steps on both the server and a plain farm, and compares every answer and slip.
+- That a step that should go through does. A server that refused everything would pass the proofs, so src/comparison.tests takes generated steps on both the server and a plain farm, and compares every answer, slip and lot.
 - That each refusal says why, that a slip has the line, count and day that were typed, and that the page is sent its saved number, signatures and status.
 - Whose name is on a drying or a closure, and that a date in the wrong year is refused.
 - The warning to a skipper whose release was stopped, which slips wait on a yard lead's first screen, and what's in the logbook and the CSV.
 - That a closure lists every harvest and landing from its area and days.
+- That a delivery, an answer or an ending has what was typed, and that an ending is refused if the recall has changed since it was shown.
+- What a recall shows: each cause's words and who recorded it, which answer counts, the totals recovered and not, and its CSV. Also which recalls are on the first screen and the Recalls screen, and in what order.
+- That data from before there were recalls opens, with its lots recalled. src/old_farm/ is a small data folder that the earlier build saved.
 - That a line's page offers just the harvests that the server accepts.
 - Who may manage accounts, that visitors and people who have left see nothing, and that only managers see email addresses. No table is private, since the whole crew may read every row.
-- People acting at once. Five chosen races each run about 200 times with `--thorough`. So does a race of three generated steps, which has to end as it would if they came one at a time.
+- People acting at once. Eight chosen races each run about 200 times with `--thorough`. So does a race of three generated steps, which has to end as it would if they came one at a time.
 - Stale screens, lost replies, crashes and restarts.
-- What goes on paper, in Chromium's print styles: a release's number, day, dates and signatures, a landing, the stamp on a void or held slip, and that a release fits one sheet with every text at its longest. No test can see ink or uses a printer, so src/ink.tests reads the style sheets to check that a stamp is dark enough for white paper.
-- That the slips which a form warns of are just those that it then voids, on generated dates.
+- What goes on paper, in Chromium's print styles: a release's number, day, dates and signatures, a landing, the stamp on a void or held slip, that a recall adds nothing, and that a release fits one sheet with every text at its longest. No test can see ink or uses a printer, so src/ink.tests reads the style sheets to check that a stamp is dark enough for white paper.
+- That the slips which a form warns of are just those that it then voids, and the lots just those that it then recalls, on generated dates.
 - The rest of the page.
 
 ## What it can't do
 
 - It can't reach paper. A skipper whose release is voided is warned in the app, until at least a week after its day, and gets no mail or text.
+- It doesn't contact buyers, and only knows the deliveries that are recorded.
 - It tells people apart by account, so a manager could sign twice, by inviting a second address of their own or as one of the sample's crew. A manager can also change any name, including their own.
 - It only knows the closures that a manager records.
 - A manager who changes the farm's time zone can move "today" by up to two days, and every rule about today moves with it.
 - It has no quotas. Recording a drying or a closure looks at each unused slip's dryings, and an expired slip counts as unused. That took a quarter of a second with 1,000 unused slips and 150 dryings on each line. With 5,000 of each on one line, it's refused for taking too long.
+- Each start compares every lot with every drying and closure, which added a third of a second with 10,000 lots and 3,000 dryings. A form asks the server which lots it will recall, so on a slow connection that warning comes late.
 
 ## Finding your way
 
@@ -81,12 +100,14 @@ Records:
 | share/waiting.stet, share/closed_days.stet | Which days a drying or a closure rules out |
 | src/state.stet, src/*_rules.stet, src/safety.stet | What's saved, the rules for every change, and the harm that they prevent |
 | src/true_dates.stet, src/true_stamps.stet | What the proofs mean by a slip's right dates, and by a void's right reason |
-| src/plain_farm.tests | A plain farm, which the tests compare the server with |
+| src/true_lots.stet | What they mean by a lot's causes, and by too many delivered |
+| src/plain_farm.tests, src/plain_lot.tests | A plain farm, which the tests compare the server with |
 | src/access.stet | Who may do what |
 | src/slips.stet, src/voiding.stet | A slip's way from request to harvest, and how it's voided |
+| src/deliveries.stet, src/recalling.stet, src/recalls.stet | A lot's deliveries, what opens its recall, and how that's answered and ended |
 | site/src/ | The screens. paper.stet draws the slip |
 
-The page uses Stet's look, data table, dialogs, menus, toasts, tooltips, combobox and icons. It leaves out tabs, since the three trays of slips are meant to be seen together. The logbook is the only data table: the line board is a calendar drawing, and the crew, dryings and closures are lists with nothing to sort. A line is chosen with a plain select and not the combobox, since a phone's own picker needs no typing with wet hands.
+The page uses Stet's look, data table, dialogs, menus, toasts, tooltips, combobox and icons. It leaves out tabs, since the three trays of slips are meant to be seen together. The logbook and the recalls are data tables. The line board is a calendar drawing, and the crew, dryings, closures and a lot's deliveries are lists with nothing to sort. A line is chosen with a plain select and not the combobox, since a phone's own picker needs no typing with wet hands.
 
 ## Putting it online
 Stet's pages are experimental, and `stet doc KNOWN.pages` lists their known bugs.
