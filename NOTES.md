@@ -1,7 +1,7 @@
 # Notes
 
 ## Open questions for the owner
-- **Should a cleared recall's CSV stay as it was on the day it was cleared?** For now, no: it lists the lot's deliveries that count today, with the answers that this recall got.
+- **Should "Clear its recalls" also clear a recall on a slip that the manager requested?** For now, no, since a manager never ends one of those. It clears the rest, and leaves that one open for another manager.
 
 ## Rules that must always hold
 Who may do what:
@@ -17,7 +17,7 @@ Who may do what:
 - Only a manager closes or reopens an area, or changes the settings, the lines or the crew.
 - A delivery is recorded by the slip's requester, a yard lead or a manager, and struck out by a yard lead or a manager. While the lot is under a recall, only a manager does either.
 - Only a yard lead or a manager records a recall's answers.
-- Only a manager ends a recall, and never on a slip that they requested.
+- Only a manager ends a recall, and never on a slip that they requested. That includes clearing an entry's recalls.
 
 Slips:
 - The yard lead signs first, and the manager second.
@@ -40,6 +40,7 @@ Lots, each of which is what was landed on one release:
 - A lot has a cause for recall if a closure covers its area and day, if a drying that isn't struck out puts its day inside the waiting period or has its cages up that day, or if it was landed on a stopped release. The period is the latest one on its slip.
 - A lot with a cause is under an open recall, unless a manager has closed its recall or cleared that very cause. No other lot gets one. That includes lots saved before there were recalls.
 - A lot has one open recall at most, and further causes join it. Only a manager's closing or clearing ends it.
+- Clearing the recalls of an entry, which is a drying or a closure, never ends a recall that has any other cause. If it's refused, it clears nothing.
 - A lot's deliveries never add up to more than was landed. One that's struck out counts for nothing. Each is for a day from the harvest day to the day it's recorded.
 - An answer is from 0 to its delivery's count. A recall is only closed once every delivery that counts has one, and with no more of the undelivered recovered than there are.
 - Once its recall is closed, a lot takes no more deliveries, strike-outs, answers or recalls. A recall that follows a cleared one begins with no answers.
@@ -76,8 +77,11 @@ Records:
 - The drying and closure forms list the lots that they will recall, and mark those whose open recall they will join. Recording a return never recalls a lot, since the lift already has.
 - A later answer replaces an earlier one, which stays on show. A delivery that's struck out takes no answer, and any that it had counts for nothing.
 - Ending a recall is refused if its causes, their entries in the logs, its deliveries or its answers have changed since the manager's screen showed them.
+- An entry in the closure log or a drying log lists the open recalls that it's a cause of, by release number, even once it's struck out or ended. It marks those that have another cause, even one that has itself been struck out or ended, and for a manager those on their own requests.
+- A manager is offered "Clear its recalls" if any of them is unmarked. One reason clears all of those as false alarms, and changes neither the entry nor any slip. The entry then says which were cleared and which are still open.
+- That's refused if there's nothing for that manager to clear. It's also refused if the entry has gained or lost an open recall since their screen showed it, or if any of them has changed, even one that would stay open.
 - Open recalls head everyone's first screen. The Recalls screen has the open ones first, and then goes by the latest harvest day.
-- A recall's CSV has a row for each delivery that counts, and a last one whose buyer is "Undelivered", even if that's 0. The number recovered is blank until it's known.
+- A recall's CSV has a row for each delivery that counts, and a last one whose buyer is "Undelivered", even if that's 0. The number recovered is blank until it's known. A cleared recall's has the deliveries that count today, with the answers that this recall got.
 - A skipper's first screen warns them off a release that was voided, or that a manager withdrew, until a week after its day, or a week after it was stopped if that came later.
 - A drying is recorded once it has begun, and less than a year back. A line that's up can't be recorded as up again, and a new entry can't have another's dates. A return is accepted even if that makes two entries alike.
 - A drying that's struck out stays in the log and no longer counts. The slips that it voided stay void.
