@@ -3,6 +3,7 @@ import time { Date }
 import server/backend { Now, User }
 import ../share/closed_days { ClosedDays }
 import ./access
+import ./entry_recalls { EntryRecalls }
 import ./farm
 import ./farm_settings { FarmClock }
 import ./records { Closure }
@@ -20,6 +21,7 @@ pub data LoggedClosure {
   recorded: Mark,
   reopened: Mark?,
   harvests: List<Harvest>,
+  recalls: EntryRecalls,
 }
 
 pub data ClosureLog {
@@ -40,6 +42,7 @@ export query all(user: User, db: State, now: Now) -> ClosureLog {
     recorded: Mark(closure.recorded, clock),
     reopened: closure.reopened.map(signature => Mark(signature, clock)),
     harvests: harvests_during(db, closure),
+    recalls: EntryRecalls(db, :closure(id)),
   })
 
   ClosureLog {

@@ -63,7 +63,12 @@ test "each closure that covers a landing's area and day lists it, marked as stop
 
     tab = farm.sam.open_tab("/closures")
     for days in ["from Mon Mar 1 until further notice", "from Sun Feb 28 through Mon Mar 1"] {
-      expect tab.texts(in_row("Closed {days}", css("a"))) == ["No. 0001 (stopped)", "No. 0002"]
+      expect tab.texts(in_row("Closed {days}", css("a"))) == [
+        "No. 0001 (stopped)",
+        "No. 0002",
+        "No. 0001 (another cause too)",
+        "No. 0002 (another cause too)",
+      ]
     }
 
     expect tab.count(css(".harvested-then")) == 2

@@ -3,6 +3,7 @@ import time { Date }
 import server/backend { Now, User }
 import ../share/waiting { DryingDates }
 import ./access
+import ./entry_recalls { EntryRecalls }
 import ./farm_settings { FarmClock }
 import ./shown_slip { Mark }
 import ./state { State }
@@ -14,6 +15,7 @@ pub data LoggedDrying {
   recorded: Mark,
   return_recorded: Mark?,
   struck_out: Mark?,
+  recalls: EntryRecalls,
 }
 
 pub data DryingLog {
@@ -33,6 +35,7 @@ export query of_line(user: User, db: State, now: Now, line_id: Text) -> DryingLo
     recorded: Mark(drying.recorded, clock),
     return_recorded: drying.return_recorded.map(signature => Mark(signature, clock)),
     struck_out: drying.struck_out.map(signature => Mark(signature, clock)),
+    recalls: EntryRecalls(db, :drying(id)),
   })
 
   DryingLog {

@@ -22,6 +22,14 @@ pub fn Delivery.counted(self) -> Int {
 // recorded.
 pub type Cause = stopped_release | drying(id: Text) | closure(id: Text)
 
+// No drying has a closure's id. A stopped release has no entry in the logs.
+pub fn Cause.entry_id(self) -> Text? {
+  match self {
+    :stopped_release => none
+    :drying(id) | :closure(id) => id
+  }
+}
+
 pub data Answer { delivery_id: Int, recovered: Recovered, signature: Signature }
 
 // Both lists have the oldest first.
@@ -31,6 +39,8 @@ pub data Recall { causes: List<Cause> = [], answers: List<Answer> = [] }
 pub fn Recall.recovered_from(self, delivery_id: Int) -> Recovered? {
   @answers.last_where(it => it.delivery_id == delivery_id)?.recovered
 }
+
+fn Recall.entry_ids(self) -> List<Text> { @causes.filter_map(cause => cause.entry_id()) }
 
 pub type Verdict = closed(undelivered_recovered: Recovered) | cleared(reason: Reason)
 pub data EndedRecall { recall: Recall, verdict: Verdict, signature: Signature }
@@ -65,12 +75,18 @@ pub fn Lot.ended(self, recall: Recall, verdict: Verdict, signature: Signature) -
   Lot { ..self, ended_recalls, open_recall: none }
 }
 
-// A lot that was never recalled isn't in this.
-pub data LotIndexes { has_open_recall: store.Index<Bool> }
+// A lot that was never recalled isn't in these.
+pub data LotIndexes {
+  has_open_recall: store.Index<Bool>,
+  open_for: store.Index<Text>,  // each entry that's a cause of its open recall
+}
 
 pub LotIndexes is store.Indexes<Int, Lot> {
   fn add_keys(edit self, _slip_id: Int, lot: Lot) {
     is_open = lot.open_recall is not none
     if is_open or not lot.ended_recalls.is_empty() { @has_open_recall.add(is_open) }
+    if lot.open_recall is some(recall) {
+      for id in recall.entry_ids() { @open_for.add(id) }
+    }
   }
 }

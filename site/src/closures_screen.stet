@@ -7,6 +7,7 @@ import ../../src/closure_log { ClosureLog, LoggedClosure }
 import ../../src/closures
 import ../../src/shown_slip { ShownSlip }
 import ../../src/slips
+import ./entry_recall_list { EntryRecallList }
 import ./layout { Field, Shell }
 import ./recall_warning { RecallWarning }
 import ./void_warning { VoidWarning }
@@ -71,6 +72,7 @@ view ClosureDetails(closure: LoggedClosure) {
         }
       </div>
     }
+    <EntryRecallList recalls={closure.recalls}/>
   </div>
 }
 

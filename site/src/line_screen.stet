@@ -8,6 +8,7 @@ import ../../src/dryings
 import ../../src/slips
 import ./day_strip { DayStrip, Legend, LineBadge }
 import ./drying_forms { DryingForm, ReturnForm }
+import ./entry_recall_list { EntryRecallList }
 import ./layout { Shell }
 
 view LineScreen(id: Text) at "/lines/{id}" in Shell {
@@ -62,6 +63,7 @@ view DryingRow(drying: LoggedDrying, may_strike_out: Bool) {
         <small>"Return recorded by {mark.name}, {mark.when}"</small>
       }
       if drying.struck_out is some(mark) { <small>"Struck out by {mark.name}, {mark.when}"</small> }
+      <EntryRecallList recalls={drying.recalls}/>
     </div>
     if may_strike_out and drying.struck_out is none {
       <button
