@@ -6,6 +6,7 @@ import ../share/days { february, march }
 import ./account { signed_in }
 import ./closures
 import ./deliveries
+import ./entry_recalls { EntryVersion }
 import ./farm
 import ./main { play }
 import ./people { invited }
@@ -15,6 +16,7 @@ import ./shown_lot { RecallVersion }
 import ./shown_slip { ShownSlip }
 import ./slips
 import ./dryings
+import ./test_farm { entry_seen_by }
 
 // The whole crew works on the same records, so every route is shared. What's left to test is that
 // visitors, people who have left and lower roles are refused. This finds each export by itself.
@@ -42,6 +44,8 @@ test "only a manager can tell what someone's email address is" with scenarios {
       _ = outsider.post_call(Server.deliveries.record(1, "The Pearl", 1, march(1)))
       _ = outsider.post_call(Server.deliveries.strike_out(1, 0))
       _ = outsider.post_call(Server.recalls.answer(1, 0, 0, 0))
+      version = EntryVersion { entry: :closure("unknown"), ended: 0, revision: 1 }
+      _ = outsider.post_call(Server.recalls.clear_entry(Seen.of(version), "A mistake"))
     }
   })
 }
@@ -49,7 +53,7 @@ test "only a manager can tell what someone's email address is" with scenarios {
 const only_for_managers = """
   /_calls/people/* /_calls/sample/* /_calls/farm/* /_calls/farm_settings/*
   /_calls/closures/record /_calls/closures/reopen /_calls/slips/record_landing
-  /_calls/recalls/close /_calls/recalls/clear
+  /_calls/recalls/close /_calls/recalls/clear /_calls/recalls/clear_entry
   """
 
 // The test's own `leavers` may use whatever is shared, so someone who has left is listed as
@@ -90,8 +94,11 @@ fn set_up_users(name: Str) -> Customer {
   manager.send(Server.deliveries.strike_out(stopped, 1))
   lead.send(Server.recalls.answer(stopped, 0, 0, 5))
   manager.send(Server.recalls.clear(recall_seen_by(manager, stopped), "Stopped by mistake"))
+  mistake = manager.send(Server.closures.record(area, "A mistake", march(1), march(2)))
+  offer = entry_seen_by(manager, :closure(mistake.id)).offer else never
+  _ = manager.send(Server.recalls.clear_entry(Seen.of(offer), "Wrong area"))
   _ = manager.send(Server.closures.record(area, "Rain", march(1), march(2)))
-  lead.send(Server.recalls.answer(stopped, 1, 0, 5))
+  lead.send(Server.recalls.answer(stopped, 2, 0, 5))
   manager.send(Server.recalls.close(recall_seen_by(manager, stopped), 0))
   Customer {
     people: [skipper],

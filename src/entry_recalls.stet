@@ -1,29 +1,57 @@
 // The open recalls that one entry in the logs is a cause of. An entry is a drying or a closure.
+import server/backend { User }
 import ./access
-import ./lot_record { Cause }
+import ./farm_settings { FarmClock }
+import ./lot_record { Cause, Lot, Recall }
+import ./shown_cause { ShownCause }
+import ./shown_lot
+import ./slip_record { Slip }
 import ./state { State }
 
-pub data OpenRecall { key slip_id: Int, release: Int, has_other_cause: Bool }
+// Whether the reader can clear a recall from its entry, or else why not.
+pub type Standing = clearable | has_other_cause | needs_manager | needs_other_manager
+
+pub fn standing(db: State, user: User, entry: Cause, slip_id: Int) -> Standing {
+  (slip, lot) = (access.slip(db, slip_id), db.lot(slip_id))
+  if lot.open_recall?.causes != [entry] { return :has_other_cause }
+  if access.lot_refusal(user, slip, lot, :end_recall) is none { return :clearable }
+  if access.may(user, :end_recall) { :needs_other_manager } else { :needs_manager }
+}
+
+pub data OpenRecall { key slip_id: Int, release: Int, standing: Standing }
+
+// A manager clears the recalls that they saw, and a list of thousands wouldn't fit in a request.
+// Losing one adds to `ended`. Gaining one, or a change to one, adds to `revision`.
+pub data EntryVersion { entry: Cause, ended: Int, revision: Int }
 
 pub data EntryRecalls {
   open: List<OpenRecall>,  // by release number
+  offer: EntryVersion?,    // if the reader can clear any of them
 }
 
-pub fn EntryRecalls.new(db: State, entry: Cause) -> EntryRecalls {
-  open = recalled_lots(db, entry).map(slip_id => {
-    recall = db.lot(slip_id).open_recall else panic("the index has just listed it")
-    OpenRecall {
-      slip_id,
-      release: access.slip(db, slip_id).release_number(),
-      has_other_cause: recall.causes != [entry],
-    }
+pub fn EntryRecalls.new(db: State, clock: FarmClock, user: User, entry: Cause) -> EntryRecalls {
+  id = entry.entry_id() else return EntryRecalls { open: [], offer: none }
+  slip_ids = db.lots.all_with_key(it => it.open_for, id).keys()
+  open = slip_ids.map(slip_id => OpenRecall {
+    slip_id,
+    release: access.slip(db, slip_id).release_number(),
+    standing: standing(db, user, entry, slip_id),
   })
 
-  EntryRecalls { open: open.sorted_by(it => it.release) }
+  var offer: EntryVersion? = none
+  if open.any(it => it.standing is :clearable) {
+    offer = EntryVersion {
+      entry,
+      ended: db.lots.count_by(it => it.ended_for, id),
+      revision: slip_ids.sum(slip_id => revision_of(db, clock, slip_id)),
+    }
+  }
+
+  EntryRecalls { open: open.sorted_by(it => it.release), offer }
 }
 
-// These are slip ids.
-fn recalled_lots(db: State, entry: Cause) -> List<Int> {
-  id = entry.entry_id() else return []
-  db.lots.all_with_key(it => it.open_for, id).keys()
+fn revision_of(db: State, clock: FarmClock, slip_id: Int) -> Int {
+  (slip, lot) = (access.slip(db, slip_id), db.lot(slip_id))
+  recall = lot.open_recall else panic("the index has just listed it")
+  shown_lot.revision_of(lot, recall, recall.causes.map(it => ShownCause(db, clock, slip, it)))
 }

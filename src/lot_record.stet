@@ -78,7 +78,8 @@ pub fn Lot.ended(self, recall: Recall, verdict: Verdict, signature: Signature) -
 // A lot that was never recalled isn't in these.
 pub data LotIndexes {
   has_open_recall: store.Index<Bool>,
-  open_for: store.Index<Text>,  // each entry that's a cause of its open recall
+  open_for: store.Index<Text>,   // each entry that's a cause of its open recall
+  ended_for: store.Index<Text>,  // and each that was a cause of one that has ended
 }
 
 pub LotIndexes is store.Indexes<Int, Lot> {
@@ -88,5 +89,7 @@ pub LotIndexes is store.Indexes<Int, Lot> {
     if lot.open_recall is some(recall) {
       for id in recall.entry_ids() { @open_for.add(id) }
     }
+
+    for id in lot.ended_recalls.flat_map(it => it.recall.entry_ids()) { @ended_for.add(id) }
   }
 }

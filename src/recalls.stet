@@ -4,6 +4,7 @@ import server/backend { Tx, User }
 import ../share/inputs { Reason, Recovered }
 import ./access
 import ./account
+import ./entry_recalls { EntryRecalls, EntryVersion, OpenRecall }
 import ./farm_settings { FarmClock }
 import ./lot_record { Answer, Lot, Recall }
 import ./shown_lot { RecallVersion, ShownLot }
@@ -62,6 +63,32 @@ export mutation clear(
   (lot, recall) = recall_as_seen(db, tx.now, seen)
   signature = account.signature(db, user, tx.now)
   db.lots.put(seen.value.slip_id, lot.ended(recall, :cleared(reason), signature))
+}
+
+// For a drying or a closure that was a mistake. Returns the recalls that it cleared.
+export mutation clear_entry(
+  user: User,
+  edit db: State,
+  edit tx: Tx,
+  seen: Seen<EntryVersion>,
+  reason: Reason,
+) -> List<OpenRecall> {
+  access.permit(user, :end_recall)
+  current = EntryRecalls(db, FarmClock(db, tx.now), user, seen.value.entry)
+  version = current.offer else fail calls.invalid(
+    "This entry isn't the only cause of any open recall that you can clear."
+  )
+
+  seen.check_unchanged(version)
+  cleared = current.open.filter(it => it.standing is :clearable)
+  signature = account.signature(db, user, tx.now)
+  for it in cleared {
+    lot = db.lot(it.slip_id)
+    recall = lot.open_recall else panic("it has just been listed as open")
+    db.lots.put(it.slip_id, lot.ended(recall, :cleared(reason), signature))
+  }
+
+  cleared
 }
 
 // Returns the lot and its open recall, if that still reads as the manager saw it.

@@ -6,11 +6,15 @@ import time { Date }
 import server/scenarios { TestClient }
 import ../share/days { march }
 import ../share/inputs { Count, Name, Recovered, WaitingDays }
+import ./closure_log
 import ./closures
 import ./deliveries
+import ./drying_log
 import ./dryings
+import ./entry_recalls { EntryRecalls }
 import ./farm
 import ./farm_settings { Settings }
+import ./lot_record { Cause }
 import ./main { play }
 import ./people { invited }
 import ./recalls
@@ -18,6 +22,7 @@ import ./shown_lot { RecallVersion, ShownLot, ShownRecall }
 import ./shown_slip { ShownSlip }
 import ./slips
 import ./voiding { Recorded }
+import ./whiteboard
 
 pub data TestFarm {
   sam: TestClient,   // a skipper
@@ -119,6 +124,18 @@ pub fn TestFarm.recall(self, id: Int) -> ShownRecall {
 }
 
 pub fn TestFarm.seen_recall(self, id: Int) -> Seen<RecallVersion> { Seen.of(@recall(id).version()) }
+
+// An entry's recalls, as its log shows them to this person.
+pub fn entry_seen_by(person: TestClient, entry: Cause) -> EntryRecalls {
+  if entry is :closure(id) {
+    logged = person.send(Server.closure_log.all()).closures
+    return logged.first_where(it => it.id == id)?.recalls else panic("there's no such closure")
+  }
+
+  lines = person.send(Server.whiteboard.all()).areas.flat_map(area => area.lines)
+  dryings = lines.flat_map(line => person.send(Server.drying_log.of_line(line.id)).dryings)
+  dryings.first_where(it => entry == :drying(it.id))?.recalls else panic("there's no such drying")
+}
 
 pub fn TestFarm.answer(self, id: Int, delivery_id: Int, recovered: Recovered) {
   @lena.send(Server.recalls.answer(id, @recall(id).id, delivery_id, recovered))

@@ -9,7 +9,7 @@ pub view EntryRecallList(recalls: EntryRecalls) {
       for recall in recalls.open {
         <a href="/slips/{recall.slip_id}">
           {stages.release_label(recall.release)}
-          if recall.has_other_cause { " (another cause too)" }
+          if recall.standing is :has_other_cause { " (another cause too)" }
         </a>
       }
     </div>
