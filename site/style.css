@@ -28,6 +28,9 @@ h2 { font-size: 1.3rem }
 @media (48rem < width < 66rem) { .shell > header nav svg { display: none } }
 
 .list small { white-space: normal; overflow-wrap: anywhere }
+/* On a phone, an entry's buttons go below its recalls. */
+.list > li:has(.entry-recalls) { flex-wrap: wrap }
+.list > li:has(.entry-recalls) > div { flex: 1 1 18rem }
 .short-form { max-width: 28rem }
 .with-aside { display: grid; grid-template-columns: minmax(0, 1fr); gap: 2rem; align-items: start }
 @media screen and (width >= 60rem) {

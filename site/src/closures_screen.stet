@@ -72,7 +72,7 @@ view ClosureDetails(closure: LoggedClosure) {
         }
       </div>
     }
-    <EntryRecallList recalls={closure.recalls}/>
+    <EntryRecallList entry={closure.recalls}/>
   </div>
 }
 

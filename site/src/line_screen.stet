@@ -63,7 +63,7 @@ view DryingRow(drying: LoggedDrying, may_strike_out: Bool) {
         <small>"Return recorded by {mark.name}, {mark.when}"</small>
       }
       if drying.struck_out is some(mark) { <small>"Struck out by {mark.name}, {mark.when}"</small> }
-      <EntryRecallList recalls={drying.recalls}/>
+      <EntryRecallList entry={drying.recalls}/>
     </div>
     if may_strike_out and drying.struck_out is none {
       <button
