@@ -10,9 +10,12 @@ import ../share/waiting { DryingDates, Handling }
 import ./closure_log
 import ./closures
 import ./deliveries
+import ./drying_log
 import ./dryings
+import ./entry_recalls { EntryRecalls, EntryVersion }
 import ./farm_settings { Settings }
 import ./logbook
+import ./lot_record { Cause }
 import ./plain_farm { Area, Dates, Face, Line, Person, PlainFarm, Step }
 import ./plain_lot { LotFace, LotStep, RecallFace, Status }
 import ./recalls
@@ -135,19 +138,40 @@ const orders = [[0, 1, 2], [0, 2, 1], [1, 0, 2], [1, 2, 0], [2, 0, 1], [2, 1, 0]
 
 test "three steps at once end as they would one at a time" (rivals: [Rival; 3], lags: [Lag; 3]) {
   set_time_limit(5m)
+  on_farm(farm => opened(farm).compare_race(rivals.map(rival => rival.step), lags))
+}
+
+// These follow a closure of the cove, which is entry 4 and the only cause of lots 0 and 1.
+table ClearingRival | step: Step {
+  clears_entry      | :clear_entry(:mara, 4)
+  clears_one        | :on_lot(:mara, 1, :clear)
+  delivers          | :on_lot(:mara, 0, :deliver(:few, 0))
+  answers           | :on_lot(:lena, 1, :answer(0, :few))
+  answers_elsewhere | :on_lot(:lena, 2, :answer(0, :few))
+  adds_cause        | :dry(:a1, 0, none)
+  reopens           | :reopen(:mara, 1)
+}
+
+test "so do a clearing of an entry and two others" (rivals: [ClearingRival; 2], lags: [Lag; 3]) {
+  set_time_limit(5m)
   on_farm(farm => {
-    (both, steps) = (opened(farm), rivals.map(rival => rival.step))
-    went_through = race(lags, i => both.send(steps[i]) is not none)
-    shown = both.read_slips()
-    (faces, lot_faces) =
-      (shown.map(face_of), both.read_lots(shown).map(lot => lot.map(lot_face_of)))
-    expect went_through.has(true)
-    expect orders.any(order => {
-      var plain = copy both.plain
-      order.all(i => plain.apply(steps[i], both.plain) == went_through[i])
-        and plain.faces() == faces
-        and plain.lot_faces() == lot_faces
-    })
+    var both = opened(farm)
+    for step in lot_opening + [:close(:mara, :cove, 0, none)] { both.take_step(step) }
+    expect both.entries[4].open.map(it => it.standing) == [:clearable, :clearable]
+    both.compare_race([ClearingRival.clears_entry.step, rivals[0].step, rivals[1].step], lags)
+  })
+}
+
+fn Both.compare_race(self, steps: [Step], lags: [Lag]) {
+  went_through = race(lags, i => @send(steps[i]) is not none)
+  shown = @read_slips()
+  (faces, lot_faces) = (shown.map(face_of), @read_lots(shown).map(lot => lot.map(lot_face_of)))
+  expect went_through.has(true)
+  expect orders.any(order => {
+    var plain = copy @plain
+    order.all(i => plain.apply(steps[i], @plain) == went_through[i])
+      and plain.faces() == faces
+      and plain.lot_faces() == lot_faces
   })
 }
 
@@ -158,6 +182,7 @@ data Both {
   plain: PlainFarm = PlainFarm {},
   slips: List<ShownSlip> = [],
   lots: List<ShownLot?> = [],
+  entries: List<EntryRecalls> = [],
   drying_ids: List<Text> = [],
   closure_ids: List<Text> = [],
 }
@@ -194,6 +219,9 @@ fn Both.compare_slips(edit self) {
   expect @slips.map(face_of) == @plain.faces()
   @lots = @read_lots(@slips)
   expect @lots.map(lot => lot.map(lot_face_of)) == @plain.lot_faces()
+  if @lots.all(lot => lot is none) { return }  // This only saves time in the opening.
+  @entries = @read_entries()
+  expect @entries.map(entry_face_of) == @plain.entry_faces()
 }
 
 // The download has each slip's latest dates, whether or not those are the ones that were signed.
@@ -212,7 +240,8 @@ fn Both.compare_download(self) {
   expect found == @plain.faces().map(face => face.newer else face.signed_again else face.dates)
 }
 
-// Few generated closures would cover a landing, so this adds one to each area.
+// Few generated closures would cover a landing, so this adds one to each area. It then tries to
+// clear each entry that has an open recall.
 fn Both.compare_recalls(edit self) {
   for area in Area.all { @take_step(:close(:mara, area, -2, none)) }
   logged = @farm.sam.send(Server.closure_log.all()).closures
@@ -222,6 +251,9 @@ fn Both.compare_recalls(edit self) {
   })
 
   expect found == @plain.recalls()
+  for at in 0..@entries.size {
+    if not @entries[at].open.is_empty() { @take_step(:clear_entry(:mara, u8(at))) }
+  }
 }
 
 fn Both.read_slips(self) -> List<ShownSlip> {
@@ -244,6 +276,18 @@ fn Both.read_lots(self, shown: [ShownSlip]) -> List<ShownLot?> {
       none
     }
   })
+}
+
+// The dryings and then the closures, as the manager sees them.
+fn Both.read_entries(self) -> List<EntryRecalls> {
+  var found = Map<Text, EntryRecalls>()
+  for it in @farm.mara.send(Server.closure_log.all()).closures { found[it.id] = it.recalls }
+  for line in Line.all {
+    log = @farm.mara.send(Server.drying_log.of_line(@line_id(line)))
+    for it in log.dryings { found[it.id] = it.recalls }
+  }
+
+  (@drying_ids + @closure_ids).map(id => found.get(id) else never)
 }
 
 // Returns none if the server refuses, and otherwise the id of any drying or closure that it added.
@@ -326,6 +370,17 @@ fn Both.send(self, step: Step) -> Text? {
 
       attempt(@client(by), call).map(_ => "")
     }
+    :clear_entry(by, pick) => {
+      at = Int(pick) % @entries.size
+      entry: Cause = if at < @drying_ids.size {
+        :drying(@drying_ids[at])
+      } else {
+        :closure(@closure_ids[at - @drying_ids.size])
+      }
+
+      seen = Seen.of(@entries[at].offer else EntryVersion { entry, ended: 0, revision: 0 })
+      attempt(@client(by), Server.recalls.clear_entry(seen, "A mistake")).map(_ => "")
+    }
   }
 }
 
@@ -377,6 +432,10 @@ fn lot_face_of(lot: ShownLot) -> LotFace {
       status: status_of(recall.status),
     }),
   }
+}
+
+fn entry_face_of(entry: EntryRecalls) -> List<(Int, Bool)> {
+  entry.open.map(it => (it.release, it.standing is :has_other_cause))
 }
 
 table status_of(status: RecallStatus) -> Status {

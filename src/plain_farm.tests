@@ -29,6 +29,7 @@ pub type Step =
   | reopen(by: Person, pick: u8)
   | set_wait(days: Wait)
   | on_lot(by: Person, pick: u8, step: LotStep)
+  | clear_entry(by: Person, pick: u8)
 
 pub data Dates { lifted: Int?, eligible: Int?, wait: Int }
 
@@ -91,6 +92,7 @@ fn PlainFarm.take_step(edit self, step: Step, seen: PlainFarm) -> Bool {
       at = Int(pick) % seen.dryings.size
       if by is :sam or @dryings[at].is_struck or @dryings[at] != seen.dryings[at] { return false }
       @dryings[at].is_struck = true
+      @note_change("drying {at}")
       true
     }
     :close(by, area, ahead, length) => {
@@ -110,7 +112,49 @@ fn PlainFarm.take_step(edit self, step: Step, seen: PlainFarm) -> Bool {
       today = @today
       edit @slips[at].lot is some(lot) and lot.apply(by, lot_step, today, seen_lot)
     }
+    :clear_entry(by, pick) => {
+      entries = seen.entries()
+      @clear_entry(by, entries[Int(pick) % entries.size], seen)
+    }
   }
+}
+
+// The dryings and then the closures, by the names that they have as causes.
+fn PlainFarm.entries(self) -> List<Text> {
+  List.filled_by(@dryings.size, at => Text("drying {at}"))
+    + List.filled_by(@closures.size, at => Text("closure {at}"))
+}
+
+fn PlainFarm.note_change(edit self, entry: Text) {
+  for edit slip in @slips {
+    if edit slip.lot is some(lot) and lot.open_causes().has(entry) { lot.entry_changes += 1 }
+  }
+}
+
+fn PlainFarm.clear_entry(edit self, by: Person, entry: Text, seen: PlainFarm) -> Bool {
+  for at, slip in @slips {
+    (lot, was) = (slip.lot else continue, seen.slips.get(at)?.lot)
+    is_new = lot.has_had(entry) and was?.has_had(entry) != true
+    if is_new or (was?.open_causes().has(entry) == true and was != lot) { return false }
+  }
+
+  var has_cleared = false
+  today = @today
+  for edit slip in @slips {
+    if edit slip.lot is some(lot) and lot.open_causes() == [entry] {
+      if lot.apply(by, :clear, today, copy lot) { has_cleared = true }
+    }
+  }
+
+  has_cleared
+}
+
+// For each entry, the releases whose open recalls give it, and whether each has another cause.
+pub fn PlainFarm.entry_faces(self) -> List<List<(Int, Bool)>> {
+  @entries().map(entry => {
+    recalled = @slips.filter(slip => slip.lot?.open_causes().has(entry) == true)
+    recalled.map(slip => (slip.number else never, slip.lot?.open_causes().size != 1)).sorted()
+  })
 }
 
 // Returns its slip's position too.
@@ -236,6 +280,7 @@ fn PlainFarm.put_back(edit self, at: Int, day: Int) -> Bool {
   }
 
   @dryings[at].back = day
+  @note_change("drying {at}")
   @void("Void: line dried")
 }
 
@@ -243,6 +288,7 @@ fn PlainFarm.reopen(edit self, at: Int) -> Bool {
   from = max(@today, @closures[at].first)
   if @closures[at].reopens is some(day) and day <= from { return false }
   @closures[at].reopens = from
+  @note_change("closure {at}")
   true
 }
 

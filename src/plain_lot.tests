@@ -35,6 +35,7 @@ pub data PlainLot {
   landed: Int,
   deliveries: List<Delivery> = [],
   recalls: List<Recall> = [],
+  entry_changes: Int = 0,  // to the dryings and closures that its open recall gave
 }
 
 fn PlainLot.status(self) -> Status? { @recalls.last()?.status }
@@ -51,6 +52,12 @@ pub fn PlainLot.recall_for(edit self, cause: Text) {
   if @status() is not some(:open) { @recalls.push(Recall {}) }
   @recalls[@recalls.size - 1].causes.push(cause)
 }
+
+pub fn PlainLot.open_causes(self) -> List<Text> {
+  if @status() is some(:open) { @recalls[@recalls.size - 1].causes } else { [] }
+}
+
+pub fn PlainLot.has_had(self, cause: Text) -> Bool { @recalls.any(it => it.causes.has(cause)) }
 
 // Takes the step and returns true, or returns false if it should be refused. `seen` is the lot as
 // it was on the person's screen.
