@@ -11,8 +11,7 @@ import ./state { State }
 // Whether the reader can clear a recall from its entry, or else why not.
 pub type Standing = clearable | has_other_cause | needs_manager | needs_other_manager
 
-pub fn standing(db: State, user: User, entry: Cause, slip_id: Int) -> Standing {
-  (slip, lot) = (access.slip(db, slip_id), db.lot(slip_id))
+fn standing(user: User, slip: Slip, lot: Lot, entry: Cause) -> Standing {
   if lot.open_recall?.causes != [entry] { return :has_other_cause }
   if access.lot_refusal(user, slip, lot, :end_recall) is none { return :clearable }
   if access.may(user, :end_recall) { :needs_other_manager } else { :needs_manager }
@@ -30,12 +29,31 @@ pub data EntryRecalls {
 }
 
 pub fn EntryRecalls.new(db: State, clock: FarmClock, user: User, entry: Cause) -> EntryRecalls {
+  claim every it in result.open {
+    db.slips.row(it.slip_id) is some(slip)
+      and slip.landed() is not none
+      and it.standing == standing(user, slip, db.lot(it.slip_id), entry)
+  }
+
+  claim every i in 0..result.open.size, j in 0..i {
+    result.open[i].slip_id != result.open[j].slip_id
+  }
+
+  claim every slip_id: Int {
+    if entry is not :stopped_release and db.lots.row(slip_id)?.open_recall?.causes == [entry] {
+      result.open.any(it => it.slip_id == slip_id)
+    }
+  }
+
   id = entry.entry_id() else return EntryRecalls { open: [], offer: none }
   slip_ids = db.lots.all_with_key(it => it.open_for, id).keys()
-  open = slip_ids.map(slip_id => OpenRecall {
-    slip_id,
-    release: access.slip(db, slip_id).release_number(),
-    standing: standing(db, user, entry, slip_id),
+  open = slip_ids.map(slip_id => {
+    slip = slip_of(db, slip_id)
+    OpenRecall {
+      slip_id,
+      release: slip.release_number(),
+      standing: standing(user, slip, db.lot(slip_id), entry),
+    }
   })
 
   var offer: EntryVersion? = none
@@ -51,7 +69,13 @@ pub fn EntryRecalls.new(db: State, clock: FarmClock, user: User, entry: Cause) -
 }
 
 fn revision_of(db: State, clock: FarmClock, slip_id: Int) -> Int {
-  (slip, lot) = (access.slip(db, slip_id), db.lot(slip_id))
+  (slip, lot) = (slip_of(db, slip_id), db.lot(slip_id))
   recall = lot.open_recall else panic("the index has just listed it")
   shown_lot.revision_of(lot, recall, recall.causes.map(it => ShownCause(db, clock, slip, it)))
+}
+
+fn slip_of(db: State, id: Int) -> Slip {
+  slip = db.slips.get(id) else panic("only a saved slip has a lot")
+  if slip.landed() is none { panic("only what was landed is recalled") }
+  slip
 }

@@ -84,10 +84,21 @@ pub data LotIndexes {
 
 pub LotIndexes is store.Indexes<Int, Lot> {
   fn add_keys(edit self, _slip_id: Int, lot: Lot) {
+    claim every id: Text {
+      @open_for.has(id) == ((old @open_for).has(id) or lot.open_recall?.entry_ids().has(id) == true)
+    }
+
     is_open = lot.open_recall is not none
     if is_open or not lot.ended_recalls.is_empty() { @has_open_recall.add(is_open) }
     if lot.open_recall is some(recall) {
-      for id in recall.entry_ids() { @open_for.add(id) }
+      ids = recall.entry_ids()
+      for done, id in ids {
+        invariant every other: Text {
+          @open_for.has(other) == ((old @open_for).has(other) or ids[..done].has(other))
+        }
+
+        @open_for.add(id)
+      }
     }
 
     for id in lot.ended_recalls.flat_map(it => it.recall.entry_ids()) { @ended_for.add(id) }

@@ -6,7 +6,8 @@ import ./access
 import ./account
 import ./entry_recalls { EntryRecalls, EntryVersion, OpenRecall }
 import ./farm_settings { FarmClock }
-import ./lot_record { Answer, Lot, Recall }
+import ./lot_record { Answer, Cause, EndedRecall, Lot, Recall }
+import ./records { Signature }
 import ./shown_lot { RecallVersion, ShownLot }
 import ./state { State }
 
@@ -73,6 +74,25 @@ export mutation clear_entry(
   seen: Seen<EntryVersion>,
   reason: Reason,
 ) -> List<OpenRecall> {
+  claim if fails { identical(db, old db) }
+  claim identical(db, State { ..old db, lots: db.lots }) and identical(tx, old tx)
+
+  // Oysters that are recalled for anything else stay recalled.
+  claim every id: Int {
+    if (old db).lots.row(id)?.open_recall is some(recall)
+        and recall.causes.any(cause => cause != seen.value.entry) {
+      identical(db.lots.row(id), (old db).lots.row(id))
+    }
+  }
+
+  spec own = account.signature(old db, user, old tx.now)
+  claim if succeeds { access.may(user, :end_recall) }
+  claim if succeeds {
+    every id: Int {
+      is_cleared_if_due(old db, id, db.lots.row(id), seen.value.entry, reason, own)
+    }
+  }
+
   access.permit(user, :end_recall)
   current = EntryRecalls(db, FarmClock(db, tx.now), user, seen.value.entry)
   version = current.offer else fail calls.invalid(
@@ -82,13 +102,47 @@ export mutation clear_entry(
   seen.check_unchanged(version)
   cleared = current.open.filter(it => it.standing is :clearable)
   signature = account.signature(db, user, tx.now)
-  for it in cleared {
+  spec before = db
+  for done, it in cleared {
+    invariant every id: Int {
+      if cleared[..done].any(other => other.slip_id == id) {
+        is_cleared_if_due(before, id, db.lots.row(id), seen.value.entry, reason, signature)
+      } else {
+        identical(db.lots.row(id), before.lots.row(id))
+      }
+    }
+
     lot = db.lot(it.slip_id)
     recall = lot.open_recall else panic("it has just been listed as open")
     db.lots.put(it.slip_id, lot.ended(recall, :cleared(reason), signature))
   }
 
   cleared
+}
+
+// Whether `row` is that lot with its recall cleared, if the entry was its only cause and someone
+// else requested it, and otherwise untouched.
+spec fn is_cleared_if_due(
+  before: State,
+  id: Int,
+  row: Lot?,
+  entry: Cause,
+  reason: Reason,
+  signature: Signature,
+) -> Bool {
+  if before.lots.row(id) is some(was)
+      and was.open_recall is some(recall)
+      and recall.causes == [entry]
+      and not was.is_closed()
+      and before.slips.row(id)?.request.signature.user_id != signature.user_id {
+    before.slips.row(id)?.landed() is not none
+      and row is some(lot)
+      and identical(lot, Lot { ..was, ended_recalls: lot.ended_recalls, open_recall: none })
+      and lot.ended_recalls
+        == was.ended_recalls + [EndedRecall { recall, verdict: :cleared(reason), signature }]
+  } else {
+    identical(row, before.lots.row(id))
+  }
 }
 
 // Returns the lot and its open recall, if that still reads as the manager saw it.
