@@ -4,6 +4,8 @@ A web app for one oyster farm. A skipper requests a harvest on a carbon-copy sli
 
 What was landed on one release is a lot, and the slip's screen keeps its deliveries. If a closure or a drying turns out to rule out its day, or its release had been stopped, the lot is recalled. The yard records what each buyer sent back, and a manager closes the recall or clears it as a false alarm. The log has no hours, so a lift or a closure on the harvest day counts, even if it came after the boat left. A manager clears those.
 
+An entry in the closure log or a drying log lists its open recalls. If it was a mistake, a manager clears all those that have no other cause with one reason. Any on their own requests are left for another manager.
+
 It also has a three-week board of every line, logs of dryings and closures, and a logbook of every slip, which downloads as CSV, as each recall does. NOTES.md has the rules, and a question for the owner.
 
 ## Starting it
@@ -57,6 +59,7 @@ Recalls:
 - A recall is only opened for, or joined by, a cause that the lot has at that moment and that none of its earlier recalls had. A lot has one open recall at most.
 - Only a yard lead or a manager records an answer. It's for a delivery that counts, from 0 to its count, and a new recall has none.
 - Only a manager ends a recall, and never on a slip that they requested. It's only closed once every delivery that counts has an answer, with no more of the undelivered recovered than there are. That lot then never changes.
+- Clearing an entry's recalls clears every open one whose only cause is that entry, with the manager's reason, apart from those on their own requests. It changes nothing else, so a recall with any other cause stays as it is. If it's refused, it changes nothing at all.
 - Every delivery, strike-out, answer and ending is saved with the name of whoever made it, and the time.
 - No delivery or recall changes a slip. No delivery, strike-out, cause, answer or ending is ever erased or rewritten.
 
@@ -73,11 +76,12 @@ Recalls:
 - The warning to a skipper whose release was stopped, which slips wait on a yard lead's first screen, and what's in the logbook and the CSV.
 - That a closure lists every harvest and landing from its area and days.
 - That a delivery, an answer or an ending has what was typed, and that an ending is refused if the recall has changed since it was shown.
+- Which recalls an entry lists, who is offered its clearing, and what the screen says afterward. Also that the clearing is refused if there's nothing to clear, or if its recalls have changed since they were shown.
 - What a recall shows: each cause's words and who recorded it, which answer counts, the totals recovered and not, and its CSV. Also which recalls are on the first screen and the Recalls screen, and in what order.
 - That data from before there were recalls opens, with its lots recalled. src/old_farm/ is a small data folder that the earlier build saved.
 - That a line's page offers just the harvests that the server accepts.
 - Who may manage accounts, that visitors and people who have left see nothing, and that only managers see email addresses. No table is private, since the whole crew may read every row.
-- People acting at once. Eight chosen races each run about 200 times with `--thorough`. So does a race of three generated steps, which has to end as it would if they came one at a time.
+- People acting at once. Nine chosen races each run about 200 times with `--thorough`. So do two races of three generated steps, which have to end as they would if they came one at a time.
 - Stale screens, lost replies, crashes and restarts.
 - What goes on paper, in Chromium's print styles: a release's number, day, dates and signatures, a landing, the stamp on a void or held slip, that a recall adds nothing, and that a release fits one sheet with every text at its longest. No test can see ink or uses a printer, so src/ink.tests reads the style sheets to check that a stamp is dark enough for white paper.
 - That the slips which a form warns of are just those that it then voids, and the lots just those that it then recalls, on generated dates.
@@ -105,6 +109,7 @@ Recalls:
 | src/access.stet | Who may do what |
 | src/slips.stet, src/voiding.stet | A slip's way from request to harvest, and how it's voided |
 | src/deliveries.stet, src/recalling.stet, src/recalls.stet | A lot's deliveries, what opens its recall, and how that's answered and ended |
+| src/entry_recalls.stet | An entry's open recalls, and which of them a manager can clear at once |
 | site/src/ | The screens. paper.stet draws the slip |
 
 The page uses Stet's look, data table, dialogs, menus, toasts, tooltips, combobox and icons. It leaves out tabs, since the three trays of slips are meant to be seen together. The logbook and the recalls are data tables. The line board is a calendar drawing, and the crew, dryings, closures and a lot's deliveries are lists with nothing to sort. A line is chosen with a plain select and not the combobox, since a phone's own picker needs no typing with wet hands.
