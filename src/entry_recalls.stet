@@ -2,7 +2,7 @@
 import server/backend { User }
 import ./access
 import ./farm_settings { FarmClock }
-import ./lot_record { Cause, Lot, Recall }
+import ./lot_record { Cause, Lot }
 import ./shown_cause { ShownCause }
 import ./shown_lot
 import ./slip_record { Slip }
@@ -19,7 +19,7 @@ fn standing(user: User, slip: Slip, lot: Lot, entry: Cause) -> Standing {
 
 pub data OpenRecall { key slip_id: Int, release: Int, standing: Standing }
 
-// A manager clears the recalls that they saw, and a list of thousands wouldn't fit in a request.
+// A manager clears the recalls that they saw. This stands for them, however many there are.
 // Losing one adds to `ended`. Gaining one, or a change to one, adds to `revision`.
 pub data EntryVersion { entry: Cause, ended: Int, revision: Int }
 
