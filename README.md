@@ -18,50 +18,60 @@ To check a change, run `stet prove --thorough` and then `stet test --thorough --
 
 ## What's proved
 
-These hold for every change that the server can make, provided that Stet's store works as documented. "Today" is the server's clock in the farm's time zone, and both that clock and Stet's table of zones are trusted.
+These rules hold for every change that the server can make. They all share these limits:
+- They're about what's saved. That a slip, a drying, a closure, a setting or anything else is saved as it was typed is only tested. So is what a screen, a printout or a CSV shows.
+- They don't promise that a valid step is accepted. That's only tested.
+- A person is an account. That the server knows who is signed in, and reads their role correctly, is only tested.
+- "Today" is the server's clock in the farm's time zone. That clock, Stet's table of zones and Stet's store are trusted.
+
+A slip is *unused* until it's harvested, voided, declined or withdrawn. Its *last drying* is the one on its line that ended last, of those that had begun by its harvest day. A drying that's struck out doesn't count.
 
 Days:
-- No unused slip is ever for a day inside the waiting period of a recorded drying, or for a day when its area is recorded as closed. A drying that's struck out doesn't count.
+- No unused slip is ever for a day inside the waiting period of a recorded drying, or for a day when its area is recorded as closed.
 - No slip is requested, approved or logged as harvested for such a day, or for a day when its cages are recorded as still up.
 - No slip is requested, approved or declined once its day has passed, except that a release can be signed for changed dates. No harvest or landing is recorded before its day.
 
 The dates on a slip:
-- A slip is requested, confirmed and signed again with the farm's waiting period and its line's last drying. That's the one that ended last, of those that had begun by the harvest day. The yard lead signs for the dates that their page said it was showing.
-- No slip is released or harvested unless the drying that a yard lead last signed for is its line's last. If two ended on the same day, the proof accepts either, and that it's the first recorded is only tested.
-- A slip is only signed again for a different drying. Once the cages are back, nobody can decline it until that's done.
-- The server sends the line's latest dates for a blank slip and for every unused one, beside those that were first and last signed for. If the last drying isn't the one that was last signed for, it sends a stamp too.
-- A harvest is logged with its line's latest dates, and the server goes on sending those in the same way. A harvest that was saved before the app kept them only has the signed ones.
-- The earliest eligible day for those dates is the first day after that lift that the waiting period allows, counting the line's earlier dryings too. Putting the dates on the screen and on paper is only tested.
+- A slip gets its last drying and the farm's waiting period when it's requested, each time a yard lead signs it, and when its harvest is logged. If two dryings ended on the same day, the proof accepts either.
+- A yard lead's signature is for the dates that their page sent with it.
+- No slip is released or harvested unless a yard lead's latest signature is for its last drying.
+- A slip is only signed again if its last drying has changed. While it waits for that signature, with its cages back, nobody can decline it.
+- The dates that the server works out for a blank or an unused slip are the latest ones, and it gives the signed ones beside them. If a signed slip's last drying has changed, it adds a stamp.
+- For a harvested slip it gives the dates that the harvest was logged with. One that was saved before the app kept those only has the signed ones.
+- The earliest eligible day is the first day after the last drying that the waiting period allows, counting the line's earlier dryings too.
 
 Voiding:
 - Voiding stamps every unused slip that's inside a waiting period or a closure, and leaves every other slip untouched.
-- A void's stamp has the cause that voided it: a drying, a closure or a longer wait. Its reason describes a drying or a closure that rules out the slip's day, and didn't before that change. The wording is only tested.
+- A void slip is saved with what voided it: a drying, a closure or a longer wait. Its stamp is written from a drying or a closure that has just ruled out its day. The stamp's words, and the dates in them, are only tested.
 
 People:
-- The yard lead signs before the manager. Each signature on a slip is made by its own account, in the right role, and has that person's name and the time. Nobody approves their own request, or signs one slip as both yard lead and manager, counting every signature for changed dates.
+- The yard lead signs before the manager. Each signature on a slip is made by its own account, in the right role, and has that person's name and the time.
+- Nobody approves their own request, or signs one slip as both yard lead and manager. That includes signing for changed dates.
 - Only someone whose turn it is to sign declines a slip. Only its requester or a manager withdraws it. Only its requester, a yard lead or a manager logs its harvest. Only a manager records a landing, in their own name and with the time.
 - Only a manager changes the settings, areas, lines, names or closures. A skipper can't strike out a drying.
 
 Records:
 - A request is for a line that's in use, and has that line's name and area. A line is never removed, or moved to another area.
-- A request, a signature on a slip and the dates that were confirmed never change. Nor does a slip that's harvested, void, declined or withdrawn, except to gain a landing, and no slip is deleted. That's proved of what's saved. A slip is shown with the farm's current name, and its times in the current zone.
+- No slip is deleted. Its request, its signatures and the dates that were signed for never change. Once it's harvested, void, declined or withdrawn, nothing on it changes, except that it may gain a landing. It's still shown with the farm's current name and time zone.
 - Each release takes the next number. A harvest is only logged against a release, for no more than its count.
 - A landing is only recorded on a release that's void or withdrawn, for 1 up to its count. It changes nothing else on the slip, and is never changed or removed.
 - No drying is erased, its dates aren't rewritten, and its cages don't go back before they were lifted.
-- No closure is erased, and its area, first day and reason never change. Its end can move, but a day before today stays as it was, closed or open.
+- No closure is erased, and its area, first day and reason never change. Moving its end never opens or closes a day before today.
 
 Deliveries:
 - A lot's deliveries that aren't struck out never add up to more than was landed. Each is for a day from the harvest day to the day it's recorded.
 - Only the slip's requester, a yard lead or a manager records one, and only a yard lead or a manager strikes one out. While the lot has an open recall, only a manager does either.
 
 Recalls:
-- A lot with a cause is under an open recall that has that cause, unless a manager has closed its recall or cleared that very cause. Every change keeps that true, and the step that runs at each start makes it true of whatever was saved. That the server runs that step is only tested.
-- A recall is only opened for, or joined by, a cause that the lot has at that moment and that none of its earlier recalls had. A lot has one open recall at most.
-- Only a yard lead or a manager records an answer. It's for a delivery that counts, from 0 to its count, and a new recall has none.
-- Only a manager ends a recall, and never on a slip that they requested. It's only closed once every delivery that counts has an answer, with no more of the undelivered recovered than there are. That lot then never changes.
-- Clearing an entry's recalls clears every open one whose only cause is that entry, with the manager's reason, apart from those on their own requests. It changes nothing else, so a recall with any other cause stays as it is. If it's refused, it changes nothing at all.
-- Every delivery, strike-out, answer and ending is saved with the name of whoever made it, and the time.
-- No delivery or recall changes a slip. No delivery, strike-out, cause, answer or ending is ever erased or rewritten.
+- A lot is recalled for each of its *causes*: a closure of its area on its day, a drying that rules out its day, or a landing on a stopped release. A drying is judged by the waiting period on the lot's slip, so a longer wait recalls nothing.
+- There are two exceptions. A cause that a manager has cleared never recalls that lot again, even if it's a drying whose return is recorded later. And once a lot's recall is closed, its record never changes, so no new cause recalls it.
+- A step at start-up recalls the lots that were saved before there were recalls. That the server runs that step is only tested.
+- A lot is never recalled for a cause that it doesn't have at that moment. It has one open recall at most, which further causes join.
+- Only a yard lead or a manager records an *answer*, which is how many came back from a delivery. It's from 0 to that delivery's count, and never for one that's struck out. A new recall has no answers.
+- Only a manager closes or clears a recall, and never on a slip that they requested. It's only closed once every delivery that isn't struck out has an answer, and with no more undelivered oysters recovered than there are.
+- When a manager clears an entry's recalls, each open recall that lists just that one cause is cleared with their reason, apart from those on their own requests. Nothing else changes, so a recall with any other cause stays as it is. A refusal changes nothing at all.
+- Whoever records or strikes out a delivery, records an answer or ends a recall has their name and the time saved with it.
+- None of that is ever erased or rewritten, and no recall loses a cause. No delivery or recall changes a slip.
 
 ## What's checked as it runs
 
@@ -71,11 +81,12 @@ Recalls:
 ## What's only tested
 
 - That a step that should go through does. A server that refused everything would pass the proofs, so src/comparison.tests takes generated steps on both the server and a plain farm, and compares every answer, slip and lot.
-- That each refusal says why, that a slip has the line, count and day that were typed, and that the page is sent its saved number, signatures and status.
-- Whose name is on a drying or a closure, and that a date in the wrong year is refused.
+- That each refusal says why, that what's saved is what was typed, and that the page is sent a slip's saved number, signatures and status.
+- That of two dryings that ended on the same day, a slip gets the one that was recorded first.
+- Whose name is on a drying or a closure, or on striking it out or ending it, and that a date in the wrong year is refused.
 - The warning to a skipper whose release was stopped, which slips wait on a yard lead's first screen, and what's in the logbook and the CSV.
 - That a closure lists every harvest and landing from its area and days.
-- That a delivery, an answer or an ending has what was typed, and that an ending is refused if the recall has changed since it was shown.
+- That closing or clearing a recall is refused if it has changed since it was shown.
 - Which recalls an entry lists, who is offered its clearing, and what the screen says afterward. Also that the clearing is refused if there's nothing to clear, or if its recalls have changed since they were shown.
 - What a recall shows: each cause's words and who recorded it, which answer counts, the totals recovered and not, and its CSV. Also which recalls are on the first screen and the Recalls screen, and in what order.
 - That data from before there were recalls opens, with its lots recalled. src/old_farm/ is a small data folder that the earlier build saved.
