@@ -16,7 +16,7 @@ import ./entry_recalls { EntryRecalls, EntryVersion }
 import ./farm_settings { Settings }
 import ./logbook
 import ./lot_record { Cause }
-import ./plain_farm { Area, Dates, Face, Line, Person, PlainFarm, Step }
+import ./plain_farm { Area, Dates, Face, Line, Person, PlainFarm, Span, Step }
 import ./plain_lot { LotFace, LotStep, RecallFace, Status }
 import ./recalls
 import ./shown_lot { RecallStatus, RecallVersion, ShownLot }
@@ -96,14 +96,21 @@ test "the server agrees with the plain farm on deliveries and recalls" (turns: L
   on_farm(farm => {
     var both = opened(farm)
     for step in lot_opening { both.take_step(step) }
-    for turn in turns {
-      match turn {
-        :anyone(by, pick, step) => both.take_step(:on_lot(by, pick, step))
-        :manager(pick, step) => both.take_step(:on_lot(:mara, pick, step))
-        :other(other) => both.take_turn(other)
-      }
-    }
+    for turn in turns { both.take_lot_turn(turn) }
+    both.compare_recalls()
+  })
+}
 
+type FewTurns = List<LotTurn> where it.size <= 3
+
+// The lift is entry 3, and the only cause of lots 0 and 1.
+test "and on a return that follows a clearing" (up: Span, back: Span, turns: FewTurns) {
+  set_time_limit(5m)
+  on_farm(farm => {
+    var both = opened(farm)
+    for step in lot_opening + [:dry(:a1, up, none), :clear_entry(:mara, 3)] { both.take_step(step) }
+    for turn in turns { both.take_lot_turn(turn) }
+    both.take_step(:put_back(3, back))
     both.compare_recalls()
   })
 }
@@ -197,6 +204,14 @@ fn Both.take_turn(edit self, turn: Turn) {
   match turn {
     :step(step) => @take_step(step)
     :next_day => @pass_a_day()
+  }
+}
+
+fn Both.take_lot_turn(edit self, turn: LotTurn) {
+  match turn {
+    :anyone(by, pick, step) => @take_step(:on_lot(by, pick, step))
+    :manager(pick, step) => @take_step(:on_lot(:mara, pick, step))
+    :other(other) => @take_turn(other)
   }
 }
 

@@ -134,7 +134,7 @@ fn PlainFarm.note_change(edit self, entry: Text) {
 fn PlainFarm.clear_entry(edit self, by: Person, entry: Text, seen: PlainFarm) -> Bool {
   for at, slip in @slips {
     (lot, was) = (slip.lot else continue, seen.slips.get(at)?.lot)
-    is_new = lot.has_had(entry) and was?.has_had(entry) != true
+    is_new = lot.times_recalled(entry) > (was?.times_recalled(entry) else 0)
     if is_new or (was?.open_causes().has(entry) == true and was != lot) { return false }
   }
 
@@ -280,6 +280,10 @@ fn PlainFarm.put_back(edit self, at: Int, day: Int) -> Bool {
   }
 
   @dryings[at].back = day
+  for edit slip in @slips {
+    if drying.lifted < slip.day and edit slip.lot is some(lot) { lot.doubt_clearing("drying {at}") }
+  }
+
   @note_change("drying {at}")
   @void("Void: line dried")
 }

@@ -27,7 +27,13 @@ pub data RecallFace { cause_count: Int, answers: List<Int?>, status: Status }
 pub data LotFace { undelivered: Int, recalls: List<RecallFace> }
 
 data Delivery { count: Int, is_struck: Bool = false }
-data Recall { causes: List<Text> = [], answers: Map<Int, Int> = Map(), status: Status = :open }
+
+data Recall {
+  causes: List<Text> = [],
+  answers: Map<Int, Int> = Map(),
+  status: Status = :open,
+  doubted: List<Text> = [],  // the causes whose clearing no longer counts
+}
 
 pub data PlainLot {
   requester: Person,
@@ -48,16 +54,23 @@ pub fn PlainLot.position(self, pick: u8) -> Int { Int(pick) % max(@deliveries.si
 
 // `cause` is any name that no other cause has.
 pub fn PlainLot.recall_for(edit self, cause: Text) {
-  if @status() is some(:closed(_, _)) or @recalls.any(it => it.causes.has(cause)) { return }
+  if @status() is some(:closed(_, _)) { return }
+  if @recalls.any(it => it.causes.has(cause) and not it.doubted.has(cause)) { return }
   if @status() is not some(:open) { @recalls.push(Recall {}) }
   @recalls[@recalls.size - 1].causes.push(cause)
+}
+
+pub fn PlainLot.doubt_clearing(edit self, cause: Text) {
+  for edit recall in @recalls {
+    if recall.status is :cleared and recall.causes.has(cause) { recall.doubted.push(cause) }
+  }
 }
 
 pub fn PlainLot.open_causes(self) -> List<Text> {
   if @status() is some(:open) { @recalls[@recalls.size - 1].causes } else { [] }
 }
 
-pub fn PlainLot.has_had(self, cause: Text) -> Bool { @recalls.any(it => it.causes.has(cause)) }
+pub fn PlainLot.times_recalled(self, cause: Text) -> Int { @recalls.count(it => it.causes.has(cause)) }
 
 // Takes the step and returns true, or returns false if it should be refused. `seen` is the lot as
 // it was on the person's screen.

@@ -70,14 +70,30 @@ pub fn causes_are_recalled(before: State, after: State) -> Bool {
 }
 
 fn is_recalled_from(db: State, day: Date, cause: Cause) -> Bool {
-  lots = db.slips.all_by(it => it.lot_day).from(Int(day.day_number())).keys()
-  lots.all(id => is_recalled(db, id, cause))
+  lots_from(db, day).all(id => is_recalled(db, id, cause))
+}
+
+fn lots_from(db: State, day: Date) -> List<Int> {
+  db.slips.all_by(it => it.lot_day).from(Int(day.day_number())).keys()
 }
 
 // This is also true if the lot doesn't have that cause.
 fn is_recalled(db: State, id: Int, cause: Cause) -> Bool {
   slip = db.slips.get(id) else return true
   not true_lots.has_cause(db, slip, cause) or true_lots.is_dealt_with(db.lot(id), cause)
+}
+
+// Whoever clears a lot while its cages are recorded as up can't know how long it waited. So once
+// their return shows that it was too soon, no earlier clearing counts.
+pub fn returns_are_not_hidden(before: State, after: State) -> Bool {
+  after.dryings.all_changes(before.dryings, (drying_id, _, row) => {
+    drying = row else return true
+    lots_from(after, drying.dates.lifted).all(id => {
+      slip = after.slips.get(id) else return true
+      not true_lots.is_shown_too_early(before, after, slip, :drying(drying_id))
+        or true_lots.is_open_or_closed(after.lot(id), :drying(drying_id))
+    })
+  })
 }
 
 // A new recall has none, since there was no open one to answer.

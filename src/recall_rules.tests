@@ -106,6 +106,29 @@ test "a lot isn't recalled again for a cause that was cleared" {
     == if cause is :closure(_) { needs_cause } else { "" }
 }
 
+// The lot was harvested on March 10, and cleared while these cages were up.
+fn broken_by_return(lifted: Date, returned: Date, is_recalled_again: Bool) -> Text {
+  cleared = ended("mara", Lot {}.recalled_for([:drying("up")]))
+  var before = with_slip(harvested_slip("sam"))
+  before.dryings.put("up", drying_of("a1", lifted, none))
+  before.lots.put(1, cleared)
+  broken_by("sam", before, db => {
+    db.dryings.put("up", drying_of("a1", lifted, returned))
+    if is_recalled_again { db.lots.put(1, cleared.recalled_for([:drying("up")])) }
+  })
+}
+
+const not_hidden = "a clearing never hides a return that rules out the harvest"
+
+test broken_by_return {
+  february(1), february(25), false => not_hidden
+  march(9), march(11), false       => not_hidden
+  february(1), february(24), false => ""
+  february(1), february(24), true  => needs_cause
+  march(10), march(11), false      => ""
+  march(10), march(11), true       => needs_cause
+}
+
 test "a lot that gets a cause is recalled" {
   (rule, before) = ("a lot that gets a cause is recalled", with_slip(harvested_slip("sam")))
   expect broken_by("sam", before, db => db.dryings.put("up", drying_of("a1", march(10), none)))

@@ -273,6 +273,12 @@ pub State is saved_state.Stored {
     )
     proved require no_other_lots
 
+    late_returns = tx.keeps_rule(
+      "a clearing never hides a return that rules out the harvest",
+      recall_rules.returns_are_not_hidden(before, after),
+    )
+    proved require late_returns
+
     answers = tx.keeps_rule(
       "a yard lead or a manager answers for a delivery, for no more than its count",
       recall_rules.answers_are_sound(before, after, tx),

@@ -51,11 +51,26 @@ pub fn has_cause(db: State, slip: Slip, cause: Cause) -> Bool {
   }
 }
 
-// Whether the lot's open recall gives this cause, or a manager has closed its recall or cleared
-// this very cause.
-pub fn is_dealt_with(lot: Lot, cause: Cause) -> Bool {
+// Whether this change records the return of cages that were lifted before the harvest day, and so
+// shows that the lot hadn't waited long enough.
+pub fn is_shown_too_early(before: State, after: State, slip: Slip, cause: Cause) -> Bool {
+  :drying(id) = cause else return false
+  was = before.dryings.get(id) else return false
+  was.dates.returned is none
+    and after.dryings.get(id)?.dates.returned is not none
+    and was.dates.lifted < slip.request.day
+    and has_cause(after, slip, cause)
+}
+
+// Whether the lot's open recall gives this cause, or a manager has closed its recall.
+pub fn is_open_or_closed(lot: Lot, cause: Cause) -> Bool {
   (lot.open_recall is some(recall) and recall.causes.has(cause))
-    or lot.ended_recalls.any(it => it.verdict is :closed(_) or it.recall.causes.has(cause))
+    or lot.ended_recalls.any(it => it.verdict is :closed(_))
+}
+
+// The same, or a manager has cleared this very cause.
+pub fn is_dealt_with(lot: Lot, cause: Cause) -> Bool {
+  is_open_or_closed(lot, cause) or lot.ended_recalls.any(it => it.recall.causes.has(cause))
 }
 
 // No lot has a cause that nobody has been told of. It's proved that each start makes this true of
