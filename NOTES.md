@@ -39,6 +39,7 @@ Slips:
 Lots, each of which is what was landed on one release:
 - A lot has a cause for recall if a closure covers its area and day, if a drying that isn't struck out puts its day inside the waiting period or has its cages up that day, or if it was landed on a stopped release. The period is the latest one on its slip.
 - A lot with a cause is under an open recall, unless a manager has closed its recall or cleared that very cause. No other lot gets one. That includes lots saved before there were recalls.
+- A clearing made while a drying's cages were recorded as up never hides a return that rules out the harvest, unless the lift was on the harvest day. Recording that return recalls the lot again, if its recall isn't closed. Nothing else undoes a clearing, and a return that's already saved recalls nothing.
 - A lot has one open recall at most, and further causes join it. Only a manager's closing or clearing ends it.
 - Clearing the recalls of an entry, which is a drying or a closure, never ends a recall that has any other cause. If it's refused, it clears nothing.
 - A lot's deliveries never add up to more than was landed. One that's struck out counts for nothing. Each is for a day from the harvest day to the day it's recorded.
@@ -74,7 +75,7 @@ Records:
 - A harvest's waiting period is the one that it was logged with. A stopped release's is the one that a yard lead last signed for, even if a longer wait voided it.
 - A recall shows each cause as its log has it now, with whoever has since struck it out or ended it. A stopped release counts as recorded by whoever recorded the landing.
 - A lot that was saved before there were recalls is judged by the logs as they stand at the upgrade, so a drying that was already struck out doesn't recall it.
-- The drying and closure forms list the lots that they will recall, and mark those whose open recall they will join. Recording a return never recalls a lot, since the lift already has.
+- The drying, return and closure forms list the lots that they will recall, and mark those whose open recall they will join. A return only recalls lots that were cleared of its drying, since the lift has already recalled the others.
 - A later answer replaces an earlier one, which stays on show. A delivery that's struck out takes no answer, and any that it had counts for nothing.
 - Ending a recall is refused if its causes, their entries in the logs, its deliveries or its answers have changed since the manager's screen showed them.
 - An entry in the closure log or a drying log lists the open recalls that it's a cause of, by release number, even once it's struck out or ended. It marks those that have another cause, even one that has itself been struck out or ended, and for a manager those on their own requests.

@@ -63,7 +63,8 @@ export mutation record(
   Recorded { id, voided, recalled }
 }
 
-// This recalls nothing. While the cages were up, they were a cause for every lot since the lift.
+// While the cages were up, they were a cause for every lot since the lift. So this only recalls lots
+// that were cleared of them.
 export mutation record_return(
   user: User,
   edit db: State,
@@ -83,7 +84,9 @@ export mutation record_return(
   drying.dates.returned = returned
   drying.return_recorded = signature
   db.dryings.put(id, drying)
-  Recorded { id, voided: voiding.void_affected(edit db, :drying, signature) }
+  voided = voiding.void_affected(edit db, :drying, signature)
+  recalled = recalling.recall_again(edit db, id, drying, returned)
+  Recorded { id, voided, recalled }
 }
 
 // For an entry that was a mistake. It stays in the log, and no longer holds up its line.

@@ -6,7 +6,7 @@ import ./deliveries
 import ./dryings
 import ./recall_log
 import ./recalls
-import ./test_farm { TestFarm, on_farm, refusal }
+import ./test_farm { Lag, TestFarm, on_farm, race, refusal }
 
 with scenarios, test_tabs
 
@@ -131,5 +131,18 @@ test "a return that's refused recalls nothing" {
     expect refusal(farm.sam, Server.dryings.record_return(id, march(2)))
       == "Record this once the cages are back, and not ahead."
     expect history(farm) == ["cleared: Drying"]
+  })
+}
+
+test "a clearing at the same moment as the return leaves the lot recalled" (lags: [Lag; 2]) {
+  after_lift((farm, id) => {
+    clearing = Server.recalls.clear(farm.seen_recall(1), "They went back on Feb 2")
+    answers = race(lags, i => {
+      if i == 0 { return refusal(farm.mara, clearing) }
+      refusal(farm.sam, Server.dryings.record_return(id, february(27)))
+    })
+
+    expect history(farm)
+      == if answers[0] == "" { ["open: Drying", "cleared: Drying"] } else { ["open: Drying"] }
   })
 }

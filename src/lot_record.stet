@@ -56,11 +56,13 @@ pub data Lot {
 pub fn Lot.is_closed(self) -> Bool { @ended_recalls.any(it => it.verdict is :closed(_)) }
 pub fn Lot.delivered(self) -> Int { @deliveries.sum(it => it.counted()) }
 
+pub fn Lot.is_open_for(self, cause: Cause) -> Bool {
+  @open_recall is some(recall) and recall.causes.has(cause)
+}
+
 // Whether there's no need to recall the lot for this cause.
 pub fn Lot.accounts_for(self, cause: Cause) -> Bool {
-  @is_closed()
-    or @ended_recalls.any(it => it.recall.causes.has(cause))
-    or (@open_recall is some(recall) and recall.causes.has(cause))
+  @is_closed() or @is_open_for(cause) or @ended_recalls.any(it => it.recall.causes.has(cause))
 }
 
 // The causes join its open recall, or open a new one.

@@ -80,19 +80,32 @@ pub data AffectedLot { key slip_id: Int, release: Int, line: Text, day: Date, is
 
 // The lots that a drying or a closure would recall, if it were recorded now.
 export query affected_by(_user: User, db: State, hazard: Hazard) -> List<AffectedLot> {
-  hazard.slips_in_reach(db).filter_map(slip_id => {
-    slip = access.slip(db, slip_id)
-    if not hazard.affects(slip) { return none }
-    lot = db.lot(slip_id)
-    if lot.is_closed() { return none }
-    some(AffectedLot {
-      slip_id,
-      release: slip.release_number(),
-      line: slip.request.line_name,
-      day: slip.request.day,
-      is_recalled: lot.open_recall is not none,
-    })
-  })
+  hazard.slips_in_reach(db)
+    .filter(id => hazard.affects(access.slip(db, id)) and not db.lot(id).is_closed())
+    .map(id => affected_lot(db, id))
+}
+
+// The same, for a drying's return. Someone may have just recorded one, or struck the drying out.
+export query affected_by_return(
+  _user: User,
+  db: State,
+  id: Text,
+  returned: Date,
+) -> List<AffectedLot> {
+  drying = db.dryings.get(id) else fail calls.not_found("There's no such drying.")
+  if drying.dates.returned is not none or drying.struck_out is not none { return [] }
+  recalling.cleared_too_soon(db, id, drying, returned).map(slip_id => affected_lot(db, slip_id))
+}
+
+fn affected_lot(db: State, slip_id: Int) -> AffectedLot {
+  slip = access.slip(db, slip_id)
+  AffectedLot {
+    slip_id,
+    release: slip.release_number(),
+    line: slip.request.line_name,
+    day: slip.request.day,
+    is_recalled: db.lot(slip_id).open_recall is not none,
+  }
 }
 
 const sheet_headings: List<Text> = [

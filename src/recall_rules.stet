@@ -46,6 +46,7 @@ pub fn recalls_have_cause(before: State, after: State) -> Bool {
     (was.open_recall is not none or not recall.causes.is_empty()) and recall.causes.all(cause => {
       earlier.has(cause)
         or (true_lots.has_cause(after, slip, cause) and not true_lots.is_dealt_with(was, cause))
+        or true_lots.is_shown_too_early(before, after, slip, cause)
     })
   })
 }

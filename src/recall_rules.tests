@@ -79,7 +79,8 @@ fn with_log() -> State {
   db
 }
 
-const needs_cause = "a lot is only recalled for a cause that it has, and that wasn't cleared"
+const needs_cause =
+  "a lot is only recalled for a cause that it has, and only a return undoes a clearing"
 
 fn broken_by_recalling(causes: List<Cause>) -> Text {
   broken_by("sam", with_log(), db => db.lots.put(1, Lot {}.recalled_for(causes)))
@@ -122,6 +123,7 @@ const not_hidden = "a clearing never hides a return that rules out the harvest"
 
 test broken_by_return {
   february(1), february(25), false => not_hidden
+  february(1), february(25), true  => ""
   march(9), march(11), false       => not_hidden
   february(1), february(24), false => ""
   february(1), february(24), true  => needs_cause

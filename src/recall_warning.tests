@@ -77,6 +77,20 @@ test "the drying form lists what it will recall" (back: Offset, up: Span, is_rec
   })
 }
 
+test "so does the return's, once the lift's recalls are cleared" (back: Offset, up: Span) {
+  on_farm(farm => {
+    ids = land_lots(farm)
+    lift = farm.dry(farm.a1, day(back - up), none)
+    for id in lift.recalled {
+      farm.mara.send(Server.recalls.clear(farm.seen_recall(id), "They went back in time"))
+    }
+
+    tab = farm.sam.open_tab("/lines/{farm.a1}")
+    tab.type("Back in the water", "{day(back)}")
+    expect_true_warning(farm, ids, tab, "Record return")
+  })
+}
+
 test "the closure form lists what it will recall" (first: Offset, length: Span?) {
   on_farm(farm => {
     (ids, tab) = (land_lots(farm), farm.mara.open_tab("/closures"))

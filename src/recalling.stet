@@ -3,6 +3,7 @@ import time { Date }
 import ../share/closed_days { ClosedDays }
 import ../share/waiting { DryingDates }
 import ./lot_record { Cause, Lot, Recall }
+import ./records { Drying }
 import ./slip_record { Slip }
 import ./state { State }
 import ./true_lots { has_cause, is_dealt_with }
@@ -72,6 +73,32 @@ fn hazard_of(db: State, cause: Cause) -> Hazard? {
 pub fn recall_affected(edit db: State, cause: Cause) -> List<Int> {
   hazard = hazard_of(db, cause) else panic("it has just been recorded")
   recall(edit db, hazard.slips_in_reach(db), [cause])
+}
+
+// The slips whose lots were cleared of this drying while its cages were up, and that this return
+// shows were harvested too early. It says nothing new about a lift on the harvest day, which may
+// have come after the boat left.
+pub fn cleared_too_soon(db: State, id: Text, drying: Drying, returned: Date) -> List<Int> {
+  lifted = drying.dates.lifted
+  hazard = Hazard.drying(drying.line_id, DryingDates { lifted, returned })
+  hazard.slips_in_reach(db).filter(slip_id => {
+    slip = db.slips.get(slip_id) else panic("only saved slips are listed")
+    if lifted == slip.request.day or not hazard.affects(slip) { return false }
+
+    // The lift recalled it, so if that's neither open nor closed, it was cleared.
+    lot = db.lot(slip_id)
+    not lot.is_open_for(:drying(id)) and not lot.is_closed()
+  })
+}
+
+// For a drying whose return has just been recorded. Returns the slips whose lots it recalled.
+pub fn recall_again(edit db: State, id: Text, drying: Drying, returned: Date) -> List<Int> {
+  (before, slip_ids) = (copy db, cleared_too_soon(db, id, drying, returned))
+  for slip_id in slip_ids {
+    db.lots.put(slip_id, before.lot(slip_id).recalled_for([:drying(id)]))
+  }
+
+  slip_ids
 }
 
 // For a landing that has just been recorded, which may have any number of causes already.

@@ -268,7 +268,7 @@ pub State is saved_state.Stored {
     proved require closed_lots
 
     no_other_lots = tx.keeps_rule(
-      "a lot is only recalled for a cause that it has, and that wasn't cleared",
+      "a lot is only recalled for a cause that it has, and only a return undoes a clearing",
       recall_rules.recalls_have_cause(before, after),
     )
     proved require no_other_lots

@@ -7,7 +7,7 @@ import ../../src/dryings
 import ../../src/shown_slip { ShownSlip }
 import ../../src/whiteboard { LineStatus }
 import ./layout { Field }
-import ./recall_warning { RecallWarning }
+import ./recall_warning { RecallWarning, ReturnRecallWarning }
 import ./void_warning { VoidWarning }
 
 pub view DryingForm(log: DryingLog, unused: List<ShownSlip>) {
@@ -50,7 +50,8 @@ pub view DryingForm(log: DryingLog, unused: List<ShownSlip>) {
 
 pub view ReturnForm(log: DryingLog, drying: LoggedDrying, unused: List<ShownSlip>) {
   var typed_return: Date? = none
-  live dates = DryingDates { lifted: drying.dates.lifted, returned: @typed_return else log.today }
+  live returned = @typed_return else log.today
+  live dates = DryingDates { lifted: drying.dates.lifted, returned: @returned }
 
   // allow(unchecked-edit): It only suggests today's date.
   <form
@@ -71,6 +72,7 @@ pub view ReturnForm(log: DryingLog, drying: LoggedDrying, unused: List<ShownSlip
       on.input={@typed_return = Date.parse(value)}
     />
     <VoidWarning slips={voided_by(@dates, log.line, unused)}/>
+    <ReturnRecallWarning drying_id={drying.id} returned={@returned}/>
     <button class="primary">"Record return"</button>
   </form>
 }

@@ -157,7 +157,9 @@ view EndingForms(recall: ShownRecall) {
     </form>
     <form on.submit={await Server.recalls.clear(@decision.seen, form)}>
       <Field label="Why it's a false alarm" name="reason" required/>
-      <small class="muted">"The causes above will never recall this lot again."</small>
+      <small class="muted">
+        "The causes above won't recall this lot again, unless one is a lift whose return turns out to be too late."
+      </small>
       <button>"Clear the recall"</button>
     </form>
   </div>

@@ -1,14 +1,25 @@
 // A form that would recall lots lists them before it's sent.
+import time { Date }
 import ../../share/days
 import ../../share/stages
-import ../../src/recall_log
+import ../../src/recall_log { AffectedLot }
 import ../../src/recalling { Hazard }
 
 pub view RecallWarning(hazard: Hazard) {
   // The farm has too many lots to send them all, so this asks as the fields change.
   live found = Server.recall_log.affected_by(hazard)
 
-  if @found is some(lots) and not lots.is_empty() {
+  <AffectedLots found={@found}/>
+}
+
+pub view ReturnRecallWarning(drying_id: Text, returned: Date) {
+  live found = Server.recall_log.affected_by_return(drying_id, returned)
+
+  <AffectedLots found={@found}/>
+}
+
+view AffectedLots(found: List<AffectedLot>?) {
+  if found is some(lots) and not lots.is_empty() {
     <div class="recall-warning" role="status">
       <b>"This will recall {lots.size.with_noun("lot", "lots")}"</b>
       <ul>
