@@ -154,6 +154,25 @@ test "so does any other change to the entry's recalls, even to one that would st
   })
 }
 
+test "so does losing a recall that a return had opened again" {
+  after_three_harvests((farm, noor) => {
+    _ = farm.harvested(farm.a1)
+    id = farm.dry(farm.a1, february(1), none).id
+    expect clear(farm.mara, :drying(id), "They went back in time") == [1, 4]
+    _ = farm.sam.send(Server.dryings.record_return(id, february(27)))
+    stale = clearing(farm.mara, :drying(id), "Other cages")
+
+    // The one that's left gains as many changes as the lost one had been through.
+    noor.send(Server.recalls.clear(farm.seen_recall(4), "Other cages"))
+    for _ in 0..2 {
+      noor.send(Server.deliveries.record(1, "The Pearl", 100, march(1)))
+    }
+
+    expect farm.mara.send(stale) fails calls.CallError { code: some("changed_elsewhere"), .. }
+    expect open_for(farm, :drying(id)) == [1]
+  })
+}
+
 test "a recall that has ended stays as it is, and so does a void slip" {
   after_three_harvests((farm, noor) => {
     void = farm.released(farm.a1, march(1))

@@ -60,12 +60,18 @@ pub fn EntryRecalls.new(db: State, clock: FarmClock, user: User, entry: Cause) -
   if open.any(it => it.standing is :clearable) {
     offer = EntryVersion {
       entry,
-      ended: db.lots.count_by(it => it.ended_for, id),
+      ended: ended_count(db, id, entry),
       revision: slip_ids.sum(slip_id => revision_of(db, clock, slip_id)),
     }
   }
 
   EntryRecalls { open: open.sorted_by(it => it.release), offer }
+}
+
+// A lot can have two, since a return can recall it again.
+fn ended_count(db: State, id: Text, entry: Cause) -> Int {
+  lots = db.lots.all_with_key(it => it.ended_for, id).values()
+  lots.sum(lot => Int(lot.ended_recalls.count(it => it.recall.causes.has(entry))))
 }
 
 fn revision_of(db: State, clock: FarmClock, slip_id: Int) -> Int {

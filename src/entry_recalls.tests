@@ -131,6 +131,21 @@ test "a manager strikes out a drying or ends a closure, and then clears its reca
   })
 }
 
+test "a lot that a return recalls again is no longer listed as cleared" {
+  on_farm(farm => {
+    _ = (farm.harvested(farm.a1), farm.dry(farm.a1, february(1), none))
+    tab = farm.mara.open_tab("/lines/{farm.a1}")
+    give_reason(tab, "They went back in time")
+    tab.click("Clear 1 recall")
+    expect listed(tab) == ["Cleared:", "No. 0001"]
+    tab.click("Record return")
+    expect listed(tab) == ["Open recalls:", "No. 0001"]
+    give_reason(tab, "Other cages")
+    tab.click("Clear 1 recall")
+    expect listed(tab) == ["Cleared:", "No. 0001"]
+  })
+}
+
 test "a delivery that comes while a manager has the entry on screen stops their next press" {
   on_farm(farm => {
     (noor, id) = (invited("Noor", :manager).0, farm.harvested(farm.a1))

@@ -10,9 +10,13 @@ pub view EntryRecallList(entry: EntryRecalls) {
   // These were cleared from this screen.
   var cleared: List<OpenRecall> = []
 
-  if not @cleared.is_empty() {
+  // A return may have recalled some of them again.
+  live open_ids = Set.of(entry.open.map(it => it.slip_id))
+  live still_cleared = @cleared.filter(it => not @open_ids.has(it.slip_id))
+
+  if not @still_cleared.is_empty() {
     <div class="stack clearing" role="status">
-      <RecallLinks label="Cleared:" listed={@cleared} is_open={false}/>
+      <RecallLinks label="Cleared:" listed={@still_cleared} is_open={false}/>
       if entry.open.is_empty() {
         <span>"None of its recalls is still open."</span>
       } else {
