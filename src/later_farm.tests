@@ -1,0 +1,48 @@
+// later_farm/ is a data folder that a later build than old_farm's saved, in a scene on the test
+// farm. That build recalled nothing for a return, and didn't refuse what's below.
+// - Sam logged 480 from A1 and then from A2. Each line was then recorded as lifted on February 1,
+//   and Mara cleared both lots. Only A1's return was recorded, as February 27.
+// - Salt Pond is closed from December 28, 2026, and open again on December 31, 2027.
+// - A lone U+200B is the name of the farm, Lena, a third area, a line in Mill Cove and slip 1's
+//   buyer. It's also the reason for the clearings, the closure and declining slip 3. Another line
+//   is named "A1" followed by one.
+import server/scenarios { TestClient, wait }
+import ../share/days { february }
+import ./account { signed_in }
+import ./drying_log
+import ./dryings
+import ./farm
+import ./main { play_from }
+import ./recall_log
+
+with scenarios
+
+const state_0: [u8] = embed "later_farm/state.0"
+const state_1: [u8] = embed "later_farm/state.1"
+const state_end: [u8] = embed "later_farm/state.end"
+const state_repeats: [u8] = embed "later_farm/state.repeats"
+
+const later_farm: [(Str, [u8])] = [
+  ("data/state.0", state_0),
+  ("data/state.1", state_1),
+  ("data/state.end", state_end),
+  ("data/state.repeats", state_repeats),
+]
+
+fn as_mara(scene: fn(TestClient)) {
+  play_from(later_farm, () => {
+    wait(48h)  // Until then, the store would take this scene's calls for repeats of that one's.
+    scene(signed_in("Mara"))
+  })
+}
+
+test "a return that was already saved recalls nothing, and a new one undoes an old clearing" {
+  as_mara(mara => {
+    expect mara.send(Server.recall_log.all()).map(it => it.stage) == [:cleared, :cleared]
+    lines = mara.send(Server.farm.areas()).flat_map(area => area.lines)
+    a2 = lines.first_where(line => line.name == "A2") else never
+    [lift] = mara.send(Server.drying_log.of_line(a2.id)).dryings else never
+    _ = mara.send(Server.dryings.record_return(lift.id, february(27)))
+    expect mara.send(Server.recall_log.open()).map(it => it.line) == ["A2"]
+  })
+}
