@@ -1,3 +1,4 @@
+import test_tabs
 import server/scenarios { wait }
 import ../share/days { DayNumber, february, march }
 import ./closure_log
@@ -44,6 +45,30 @@ test "yesterday's closure is refused if it's typed with next year's date" {
     next_year = Date { year: 2028, month: 2, day: 28 }
     expect refusal(farm.mara, Server.closures.record(farm.cove, "Rain", next_year, none))
       .ends_with("Check the year.")
+  })
+}
+
+fn december(day: Int, year: Int) -> Date { Date.of(year, 12, day) else never }
+
+test "a past closure's end is refused a year late, and then voids and recalls nothing"
+    with test_tabs {
+  on_farm(farm => {
+    (_, unused) = (farm.harvested(farm.a1), farm.released(farm.a2, march(4)))
+    tab = farm.mara.open_tab("/closures")
+    tab.type("Growing area", "Mill Cove")
+    tab.type("Reason", "Rain")
+    tab.type("First closed day", "2026-12-28")
+    tab.type("Open again on", each("2027-12-31", "2027-12-28"))
+    tab.click("Close area")
+    expect farm.sam.send(Server.closure_log.all()).closures == []
+    expect farm.slip(unused).stage is :released and farm.lot(1).recalls == []
+    expect tab.is_visible("That's a year or more after the first day. Check the year.")
+    expect tab.attribute("Open again on", "aria-invalid") == "true"
+
+    meant = farm.close(farm.cove, december(28, 2026), december(31, 2026))
+    expect meant.voided == [] and meant.recalled == []
+    longest = farm.close(farm.cove, december(28, 2026), december(27, 2027))
+    expect longest.voided == [unused] and longest.recalled == [1]
   })
 }
 
