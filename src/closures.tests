@@ -90,3 +90,20 @@ test "a closure's days are accepted in their own year, and in no other" (number:
     }
   }
 }
+
+type FirstOffset = Int where -182 <= it <= 182
+
+// A closure may have ended before it's recorded, so today alone can't tell which year was meant.
+test "so is the end of any closure, past or future" (number: DayNumber, offset: FirstOffset) {
+  today = days.numbered(number)
+  first = days.after(today, offset)
+  latest = days.after(today, min(offset, 0) + 364)
+  for reopens in days.after(first, 1).through(latest) {
+    check_days(ClosedDays { first, reopens }, today)
+    for typed in days.in_wrong_year(reopens) {
+      expect check_days(ClosedDays { first, reopens: typed }, today) fails _
+    }
+  }
+
+  expect check_days(ClosedDays { first, reopens: days.after(latest, 1) }, today) fails _
+}
