@@ -86,7 +86,7 @@ Records:
 - A skipper's first screen warns them off a release that was voided, or that a manager withdrew, until a week after its day, or a week after it was stopped if that came later.
 - A drying is recorded once it has begun, and less than a year back. A line that's up can't be recorded as up again, and a new entry can't have another's dates. A return is accepted even if that makes two entries alike.
 - A drying that's struck out stays in the log and no longer counts. The slips that it voided stay void.
-- A closure can begin up to six months before or after today, and any end is less than a year away. That catches a mistyped year. One with no end covers every later day until a manager reopens the area, and reopening brings no slip back.
+- A closure can begin up to six months before or after today, and any end is at most 364 days from today and from its first day. That catches a mistyped year. A longer one that's already saved stays as it is. One with no end covers every later day until a manager reopens the area, however long that takes, and reopening brings no slip back.
 - Nobody can be invited at an address that ends in @sample.invalid, since a manager can sign in as the sample's crew.
 - No two areas share a name, and no two lines do. A slip keeps the names that they had when it was written, but always has the farm's current name.
 - A line can be retired once it has no unused slip for today or later. A retired line takes no requests. Its page says "Retired", shows no days, and keeps its drying log.

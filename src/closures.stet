@@ -17,6 +17,9 @@ import ./voiding { Recorded }
 const max_days_to_first = 182
 const max_days_to_reopen = 364
 
+// A past closure's end can be a year late and still be near today, but not near its first day.
+const max_days_closed = 364
+
 pub fn of_area(db: State, area_id: Str) -> List<Closure> {
   db.closures.all_with_key(it => it.area, area_id).values()
 }
@@ -62,6 +65,13 @@ fn check_days(days: ClosedDays, today: Date) {
   reopens = days.reopens else return
   if time.days_between(today, reopens).abs() > max_days_to_reopen {
     fail calls.invalid("That's a year or more from today. Check the year.", field: "reopens")
+  }
+
+  if time.days_between(days.first, reopens) > max_days_closed {
+    fail calls.invalid(
+      "That's a year or more after the first day. Check the year.",
+      field: "reopens",
+    )
   }
 
   if reopens <= days.first {

@@ -9,6 +9,8 @@
 import server/scenarios { TestClient, wait }
 import ../share/days { february }
 import ./account { signed_in }
+import ./closure_log
+import ./closures
 import ./drying_log
 import ./dryings
 import ./farm
@@ -44,5 +46,13 @@ test "a return that was already saved recalls nothing, and a new one undoes an o
     [lift] = mara.send(Server.drying_log.of_line(a2.id)).dryings else never
     _ = mara.send(Server.dryings.record_return(lift.id, february(27)))
     expect mara.send(Server.recall_log.open()).map(it => it.line) == ["A2"]
+  })
+}
+
+test "a closure that was saved with an end over a year on stays as it is" {
+  as_mara(mara => {
+    [closure] = mara.send(Server.closure_log.all()).closures else never
+    expect "{closure.days.first} to {closure.days.reopens else never}" == "2026-12-28 to 2027-12-31"
+    mara.send(Server.closures.reopen(closure.id))
   })
 }
