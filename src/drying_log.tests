@@ -2,6 +2,7 @@ import test_tabs { css }
 import server/scenarios { wait }
 import ../share/days { february, march }
 import ./test_farm { on_farm, refusal }
+import ./dryings
 import ./farm
 import ./slips
 
@@ -29,6 +30,28 @@ test "a skipper records a lift and then the return, and is warned of what each w
     expect tab.is_visible("Lifted Sat Feb 27, back Sun Feb 28, 2027")
     expect tab.is_visible("From Sun Mar 14")
     expect not tab.is_visible("Strike out Sat Feb 27")
+  })
+}
+
+test "a line that's up takes an earlier drying, and stays up" {
+  on_farm(farm => {
+    id = farm.harvested(farm.a1)
+    wait(48h)
+    _ = farm.dry(farm.a1, march(3), none)
+    tab = farm.lena.open_tab("/lines/{farm.a1}")
+    expect tab.is_visible("Record drying")
+    tab.type("Lifted on", "2027-02-26")
+    tab.type("Went back on", "2027-02-27")
+    expect tab.texts(css(".recall-warning li")) == ["Release No. 0001: A1, Mon Mar 1"]
+    tab.click("Record drying")
+    expect tab.is_visible("That recalled 1 lot.") and farm.recall(id).status is :open
+    expect tab.is_visible("Lifted Fri Feb 26, back Sat Feb 27, 2027")
+    expect tab.is_visible("Up since Wed Mar 3") and tab.count(css(".recall-warning")) == 0
+    expect refusal(farm.lena, Server.dryings.record(farm.a1, march(2), none))
+      == "A1 is already recorded as up, since Wed Mar 3."
+
+    tab.click("Record return")
+    expect tab.is_visible("Lifted Wed Mar 3, back Wed Mar 3, 2027")
   })
 }
 
