@@ -142,3 +142,31 @@ test "a line's page offers just the harvests that the server accepts" {
     expect has_button == not accepted.is_empty()
   })
 }
+
+type Ago = Int where 0 <= it <= 20
+
+// A drying that can't be entered recalls nothing. A2 has the same history as A1, and is given the
+// drying without the page.
+test "a line's page takes any finished drying that the server does, with true warnings" (
+  lift: Ago,
+  back: Ago,
+  up_since: Ago?,
+) {
+  (lifted, returned) = (days.after(march(1), -max(lift, back)), days.after(march(1), -back))
+  on_farm(farm => {
+    for line_id in [farm.a1, farm.a2] {
+      _ = (farm.harvested(line_id), farm.requested(line_id, march(9)))
+      if up_since is some(ago) { _ = farm.dry(line_id, days.after(march(1), -ago), none) }
+    }
+
+    direct = farm.dry(farm.a2, lifted, returned)
+    tab = farm.sam.open_tab("/lines/{farm.a1}")
+    tab.type(css("[name=lifted]"), "{lifted}")
+    tab.type(css("form:has([name=lifted]) [name=returned]"), "{returned}")
+    expect tab.count(css("form:has([name=lifted]) .void-warning a")) == direct.voided.size
+    expect tab.count(css("form:has([name=lifted]) .recall-warning a")) == direct.recalled.size
+    tab.click("Record drying")
+    logs = [farm.a1, farm.a2].map(id => farm.sam.send(Server.drying_log.of_line(id)).dryings)
+    expect logs[0].map(it => it.dates) == logs[1].map(it => it.dates)
+  })
+}
