@@ -84,7 +84,7 @@ Records:
 - Open recalls head everyone's first screen. The Recalls screen has the open ones first, and then goes by the latest harvest day.
 - A recall's CSV has a row for each delivery that counts, and a last one whose buyer is "Undelivered", even if that's 0. The number recovered is blank until it's known. A cleared recall's has the deliveries that count today, with the answers that this recall got.
 - A skipper's first screen warns them off a release that was voided, or that a manager withdrew, until a week after its day, or a week after it was stopped if that came later.
-- A drying is recorded once it has begun, and less than a year back. A line that's up can't be recorded as up again, and a new entry can't have another's dates. A return is accepted even if that makes two entries alike.
+- A drying is recorded once it has begun, and less than a year back. A line that's up can't be recorded as up again, but its page takes a drying that has both dates, and it stays up. A new entry can't have another's dates. A return is accepted even if that makes two entries alike.
 - A drying that's struck out stays in the log and no longer counts. The slips that it voided stay void.
 - A closure can begin up to six months before or after today, and any end is at most 364 days from today and from its first day. That catches a mistyped year. A longer one that's already saved stays as it is. One with no end covers every later day until a manager reopens the area, however long that takes, and reopening brings no slip back.
 - Nobody can be invited at an address that ends in @sample.invalid, since a manager can sign in as the sample's crew.

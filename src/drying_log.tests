@@ -55,6 +55,22 @@ test "a line that's up takes an earlier drying, and stays up" {
   })
 }
 
+test "while a line is up, its drying form suggests no date and needs both" {
+  on_farm(farm => {
+    tab = farm.sam.open_tab("/lines/{farm.a1}")
+    tab.click("Record drying")
+    expect tab.value("Lifted on") == "" and tab.value("Back in the water") == "2027-03-01"
+    tab.type("Lifted on", "2027-02-26")
+    tab.click("Record drying")
+    expect tab.attribute("Went back on", "aria-invalid") == "true"
+    expect tab.count(css(".list > li")) == 1
+    tab.type("Went back on", "2027-02-27")
+    tab.click("Record drying")
+    tab.click("Record return")
+    expect tab.value("Cages lifted") == "2027-03-01" and tab.value("Back in the water") == ""
+  })
+}
+
 test "a mistaken date is explained, and what was typed stays" {
   on_farm(farm => {
     tab = farm.sam.open_tab("/lines/{farm.a1}")

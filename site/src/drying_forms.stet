@@ -10,7 +10,9 @@ import ./layout { Field }
 import ./recall_warning { RecallWarning, ReturnRecallWarning }
 import ./void_warning { VoidWarning }
 
-pub view DryingForm(log: DryingLog, unused: List<ShownSlip>) {
+// A line that's up can't be lifted again, so then this needs both dates. Its labels differ from
+// those of the return's form, which is beside it.
+pub view DryingForm(log: DryingLog, unused: List<ShownSlip>, is_up: Bool) {
   // These follow the fields, for the warning.
   var typed_lift: Date? = none
   var typed_return: Date? = none
@@ -26,25 +28,30 @@ pub view DryingForm(log: DryingLog, unused: List<ShownSlip>) {
       (@typed_lift, @typed_return) = (none, none)
     }
   >
-    <h2>"Record a drying"</h2>
+    <h2>{if is_up { "Add an earlier drying" } else { "Record a drying" }}</h2>
     <Field
-      label="Cages lifted"
+      label={if is_up { "Lifted on" } else { "Cages lifted" }}
       name="lifted"
       type="date"
-      value="{log.today}"
+      value={if is_up { "" } else { "{log.today}" }}
       required
       on.input={@typed_lift = Date.parse(value)}
     />
     <Field
-      label="Back in the water"
+      label={if is_up { "Went back on" } else { "Back in the water" }}
       name="returned"
       type="date"
+      required={is_up}
       on.input={@typed_return = Date.parse(value)}
     />
-    <small class="muted">"Leave that blank if they're still up."</small>
-    <VoidWarning slips={voided_by(@dates, log.line, unused)}/>
-    <RecallWarning hazard={:drying(log.line.id, @dates)}/>
-    <button class="primary">"Record drying"</button>
+    <small class="muted">
+      if is_up { "The line will stay up." } else { "Leave that blank if they're still up." }
+    </small>
+    if not is_up or (@typed_lift is not none and @typed_return is not none) {
+      <VoidWarning slips={voided_by(@dates, log.line, unused)}/>
+      <RecallWarning hazard={:drying(log.line.id, @dates)}/>
+    }
+    <button class.primary={not is_up}>"Record drying"</button>
   </form>
 }
 

@@ -43,11 +43,12 @@ view LineScreen(id: Text) at "/lines/{id}" in Shell {
         }
       </ul>
     </div>
-    if @still_up is some(drying) {
-      <ReturnForm key={drying.id} log={@log} drying={drying} unused={@unused}/>
-    } else {
-      <DryingForm log={@log} unused={@unused}/>
-    }
+    <div class="stack">
+      if @still_up is some(drying) {
+        <ReturnForm key={drying.id} log={@log} drying={drying} unused={@unused}/>
+      }
+      <DryingForm log={@log} unused={@unused} is_up={@still_up is not none}/>
+    </div>
   </div>
 }
 
