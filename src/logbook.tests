@@ -1,6 +1,8 @@
-import test_tabs { css }
+import calls { Edit }
+import test_tabs { becomes_true, css }
 import server/scenarios
 import ../share/days { february, march }
+import ./farm
 import ./slips
 import ./test_farm { TestFarm, on_farm }
 
@@ -36,6 +38,42 @@ test "the logbook lists every slip, and can be sorted, searched and filtered" {
     expect tab.texts(css(".row-link")) == ["Slip 2"]
     void_only = Query {}.with_filter_value("stage", "voided")
     expect farm.sam.send(Server.logbook.page(void_only)).rows.map(entry => entry.id) == [1]
+  })
+}
+
+// The ids of the slips that a search lists, which have to be the same in its CSV.
+fn searched(farm: TestFarm, search: Str) -> List<Int> {
+  query = Query { search, sort: "id" }
+  ids = farm.sam.send(Server.logbook.page(query)).rows.map(entry => entry.id)
+  rows = farm.sam.send(Server.logbook.sheet(query)).lines()[1..].map(row => Text(row.cut(',').0))
+  expect rows == ids.map(id => "{id}")
+  ids
+}
+
+test "a search for a day, a slip or a line lists just its slips" {
+  on_farm(farm => {
+    lines = [1, 2, 12].map(number => {
+      id = farm.mara.send(Server.farm.add_line(farm.cove, "Cove {number}"))
+      _ = farm.requested(id, march(number))
+      id
+    })
+
+    for search in [
+      "Mar 1", "mon mar 1", "Mar 1, 2027", "Mon Mar 1, 2027", "2027-03-01", "Slip 1", "cove 1",
+    ] {
+      expect (search, searched(farm, search)) == (search, [1])
+    }
+
+    expect searched(farm, "Mar 3") == [] and searched(farm, "Mar 1, 2026") == []
+    expect searched(farm, "mill sam") == [1, 2, 3]
+    _ = farm.mara.send(Server.farm.rename_line(lines[1], Edit.of("Cove 2", "North")))
+    expect searched(farm, "North") == [2] and searched(farm, "Cove 2") == [2]
+
+    tab = farm.sam.open_tab("/logbook")
+    tab.type(css("input[type=search]"), "Mon Mar 1, 2027")
+    expect becomes_true(5s, () => tab.texts(css(".row-link")) == ["Slip 1"])
+    tab.click("Download CSV")
+    expect tab.downloads()[0].text().lines()[1..].map(row => row.first_bytes(2)) == ["1,"]
   })
 }
 
