@@ -1,8 +1,11 @@
 import calls { Edit }
 import test_tabs { becomes_true, css }
+import unicode
 import server/scenarios
 import ../share/days { february, march }
+import ../share/inputs { Name }
 import ./farm
+import ./records { Line }
 import ./slips
 import ./test_farm { TestFarm, on_farm }
 
@@ -132,4 +135,60 @@ test "a harvest's record has the waiting period that it was logged under, and no
         ",10,Sam,Lena,Mara,Harvested,500 landed.,,Dried 2027-02-01 to 2027-02-02 and a 14-day wait,"
       )
   })
+}
+
+// These overlap on purpose, with each other and with the slips' area and requester.
+table LineName | text: Name {
+  cove_1       | "Cove 1"
+  cove_12      | "Cove 12"
+  day          | "Mar 1"
+  slip         | "Slip 2"
+  person       | "Mara"
+  accent       | "Étang"
+}
+
+table Day   | iso: Str     | weekday: Str | written: Str {
+  first     | "2027-03-01" | "Mon"        | "Mar 1"
+  twelfth   | "2027-03-12" | "Fri"        | "Mar 12"
+  next_year | "2028-03-01" | "Wed"        | "Mar 1"
+  monday    | "2032-03-01" | "Mon"        | "Mar 1"
+  leap      | "2028-02-29" | "Tue"        | "Feb 29"
+  january   | "2027-01-03" | "Sun"        | "Jan 3"
+}
+
+fn Day.searches(self) -> List<Text> {
+  short: Text = "{@weekday} {@written}"
+  [@written, short, "{@written}, {@iso[..4]}", "{short}, {@iso[..4]}"]
+}
+
+type LineNumber = Int where 0 <= it <= 2
+data Written { line: LineNumber, under: LineName, day: Day }
+
+test "any day, slip or line's name finds just the slips that it could mean" (
+  present: [LineName; 3],
+  slips: List<Written>,
+) {
+  var db = State {}, meanings = List<List<Text>>()
+  for at, name in present {
+    db.lines.put("{at}", Line { name: name.text, area_id: "cove" })
+  }
+
+  for at, it in slips {
+    var slip = state.requested_slip("mara", Date.parse(it.day.iso) else never)
+    (slip.request.line_id, slip.request.line_name) = ("{it.line}", it.under.text)
+    db.slips.put(at + 1, slip)
+    meanings.push(it.day.searches() + ["Slip {at + 1}", it.under.text, present[it.line].text])
+  }
+
+  searches = Day.all.flat_map(day => day.searches())
+    + ["Slip 1", "Slip 2", "Slip 12"]
+    + present.map(name => Text(name.text))
+    + slips.map(it => Text(it.under.text))
+  for search in Set.of(searches) {
+    meant = List.filled_by(slips.size, at => at + 1).filter(id => meanings[id - 1].has(search))
+    for typed in [search, unicode.upper(search), " {unicode.lower(search)} "] {
+      found = matching(db, march(1), Query { search: typed, sort: "id" })
+      expect (typed, found.map(entry => entry.id)) == (typed, meant)
+    }
+  }
 }
