@@ -68,6 +68,7 @@ Records:
 - Until the yard lead signs, a slip shows the line's latest dates. After that it keeps the dates that were signed, and says so if they have changed since they were last signed for. A harvested slip keeps that correction as it stood when the harvest was logged. One that ends before the yard lead signs shows the dates that it was requested with.
 - A signed, unused slip is on hold while its last drying differs from the one that a yard lead last signed for. It can still be voided or withdrawn. A change of waiting period alone needs no signature, and the hold ends by itself if the last drying is the signed one again.
 - Once its cages are back, that slip waits in the yard lead's tray. Any yard lead can sign for the new dates, including one who signed before, but not whoever requested or released it. The slip keeps its number and every signature, and shows the first three and the latest.
+- A logbook search that's just a harvest day, "Slip" and a number, or a line's name lists exactly those slips, and the slips of each if it can be read in several ways. README.md has the limits. Any other search lists the slips that have each of its words in their release number, their day as 2027-03-01, their line, their area or their requester.
 - The CSV has a slip's newest dates. Its last two columns have the dates that were first signed, if they differ, and whoever last signed for changed dates.
 - A release counts as unused until its harvest is logged. If it's voided or withdrawn first, any manager can record what was landed, even one whose name is already on it. The slip keeps its status and stamp, and the logbook and CSV show the count as landed.
 - A closure lists the harvests from its area and days, with a landing on a stopped release marked as stopped.

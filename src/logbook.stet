@@ -1,7 +1,6 @@
 // Every slip that was ever written, to search or to hand to an inspector.
 import csv
 import fields
-import text_search
 import time { Date }
 import extra/data_table { Query }
 import extra/text_order
@@ -10,6 +9,7 @@ import ../share/stages { Stage }
 import ../share/waiting { Handling }
 import ./access
 import ./farm_settings { FarmClock }
+import ./logbook_search
 import ./shown_slip { ShownSlip }
 import ./slip_record { Slip }
 import ./state { State }
@@ -18,6 +18,7 @@ pub data LogEntry {
   id: Int,
   release: Int?,
   day: Date,
+  line_id: Text,
   line: Text,
   area: Text,
   count: Int,
@@ -94,10 +95,12 @@ pub fn number_cell(number: Int?) -> Text { number.map(it => "{it}") else "" }
 pub fn day_cell(day: Date?) -> Text { day.map(it => "{it}") else "" }
 
 fn matching(db: State, today: Date, query: Query) -> List<LogEntry> {
-  (words, wanted) = (query.search_words(), query.filter_values("stage"))
+  wanted = query.filter_values("stage")
   var found = db.slips.all().map(row => entry_for(row.key(), row.value(), today))
+
+  // The search comes first, since it takes any slip's line name to be a line's.
+  logbook_search.narrow(edit found, db, query)
   found.retain(entry => wanted.is_empty() or wanted.has(entry.stage.name))
-  found.retain(entry => words.all(word => text_search.contains(searched_text(entry), word)))
 
   order = query.order("-id")
   match order.field {
@@ -112,17 +115,13 @@ fn matching(db: State, today: Date, query: Query) -> List<LogEntry> {
   found
 }
 
-fn searched_text(entry: LogEntry) -> Text {
-  release = entry.release.map(number => stages.release_label(number)) else ""
-  "{release} {entry.day} {entry.line} {entry.area} {entry.requester}"
-}
-
 fn entry_for(id: Int, slip: Slip, today: Date) -> LogEntry {
   request = slip.request
   LogEntry {
     id,
     release: slip.release?.number,
     day: request.day,
+    line_id: request.line_id,
     line: request.line_name,
     area: request.area_name,
     count: request.count,

@@ -80,6 +80,17 @@ test "a search for a day, a slip or a line lists just its slips" {
   })
 }
 
+test "a former name is still read as a line's when a filter hides its slips" {
+  on_farm(farm => {
+    a12 = farm.mara.send(Server.farm.add_line(farm.cove, "A12"))
+    _ = (farm.harvested(farm.a1), farm.requested(a12, march(2)))
+    _ = farm.mara.send(Server.farm.rename_line(farm.a1, Edit.of("A1", "North")))
+    query = Query { search: "A1" }.with_filter_value("stage", "with_yard")
+    expect farm.sam.send(Server.logbook.page(query)).rows == []
+    expect searched(farm, "A1") == [1] and searched(farm, "A1 sam") == [1, 2]
+  })
+}
+
 test "the download has the slips that match, with their dates and signatures" {
   on_farm(farm => {
     write_three_slips(farm)
