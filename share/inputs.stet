@@ -11,3 +11,16 @@ pub type WaitingDays = Int where 1 <= it <= 90, "Choose from 1 to 90 days."
 fn is_filled(text: Str, max_characters: Int) -> Bool {
   not unicode.trim(text).is_empty() and text.char_count() <= max_characters
 }
+
+pub fn is_visible(text: Str) -> Bool {
+  for c in text.chars {
+    if not c.is_space() and not is_ignored(c) { return true }
+  }
+
+  false
+}
+
+// Unlike a space, a control or an ignorable character doesn't even leave a gap.
+fn is_ignored(c: Char) -> Bool {
+  c is '\u{0}'..='\u{1f}' | '\u{7f}'..='\u{9f}' or unicode.is_default_ignorable(c)
+}

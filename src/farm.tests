@@ -55,3 +55,20 @@ test "a line can't be retired while a slip is waiting to use it" {
     expect refusal(farm.mara, retiring) == ""
   })
 }
+
+test "no control or ignorable character makes a name differ, wherever it is" {
+  var db = State {}
+  save_area(edit db, "first", Area { name: "Zoë 1" })
+  save_line(edit db, "first", Line { name: "Zoë 1", area_id: "first" })
+  for (first, last) in inputs.controls_and_ignorables {
+    for code in first..=last {
+      c = Char.of(u32(code)) else never
+      for name in ["{c} zoë 1", "Zoe{c}\u{308} 1", "Zoë {c}1", "Zoë 1 {c}"] {
+        expect save_area(edit db, "second", Area { name }) fails _
+        expect save_line(edit db, "second", Line { name, area_id: "first" }) fails _
+      }
+    }
+  }
+
+  for name in ["Zoe 1", "Zoë1"] { save_line(edit db, name, Line { name, area_id: "first" }) }
+}

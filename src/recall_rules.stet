@@ -11,7 +11,7 @@ import ./true_lots
 fn open_or_empty(lot: Lot) -> Recall { lot.open_recall else Recall {} }
 
 // `recalls_are_kept` lets a change end just one.
-fn added_ending(was: Lot, lot: Lot) -> EndedRecall? {
+pub fn added_ending(was: Lot, lot: Lot) -> EndedRecall? {
   if lot.ended_recalls.size == was.ended_recalls.size { none } else { lot.ended_recalls.last() }
 }
 

@@ -14,6 +14,7 @@ import ./records { Area, Closure, ClosureIndexes, Drying, DryingIndexes, Line, S
 import ./safety
 import ./slip_record { Slip, SlipIndexes }
 import ./slip_rules
+import ./text_rules
 import ./true_lots
 
 pub type State {
@@ -300,6 +301,12 @@ pub State is saved_state.Stored {
     recalls_apart =
       tx.keeps_rule("a recall changes no slip", recall_rules.recalls_change_no_slip(before, after))
     proved require recalls_apart
+
+    legible = tx.keeps_rule(
+      "no new name or reason is invisible",
+      text_rules.new_text_is_visible(before, after),
+    )
+    proved require legible
 
     // This rests on no slip having been ruled out before the change, so it's proved below.
     true_stamps = date_rules.stamps_are_true(before, after)
