@@ -52,6 +52,7 @@ Records:
 - A drying or a closure is never erased, and a drying's dates are never rewritten. Its cages don't go back before they were lifted.
 - A closure's area, first day and reason never change, and reopening takes away no day that has passed.
 - A line is never removed, or moved to another area.
+- No new name or reason is made only of spaces, control characters and Unicode's default-ignorable characters. One that's already saved still opens.
 
 ## Other rules that a user would notice
 - "Today" is the day in the farm's time zone, wherever the reader is.
@@ -89,5 +90,6 @@ Records:
 - A drying that's struck out stays in the log and no longer counts. The slips that it voided stay void.
 - A closure can begin up to six months before or after today, and any end is at most 364 days from today and from its first day. That catches a mistyped year. A longer one that's already saved stays as it is. One with no end covers every later day until a manager reopens the area, however long that takes, and reopening brings no slip back.
 - Nobody can be invited at an address that ends in @sample.invalid, since a manager can sign in as the sample's crew.
-- No two areas share a name, and no two lines do. A slip keeps the names that they had when it was written, but always has the farm's current name.
+- An invisible name or reason is refused as blank, and any other is kept as it was typed. The settings can still be saved with an invisible farm name that's left as it was.
+- No two areas share a name, and no two lines do. Case, spaces at either end, and control or ignorable characters don't make names differ. A slip keeps the names that they had when it was written, but always has the farm's current name.
 - A line can be retired once it has no unused slip for today or later. A retired line takes no requests. Its page says "Retired", shows no days, and keeps its drying log.

@@ -1,13 +1,13 @@
 // Signing in, and a person's own account.
 import server/backend { Password, Session, User }
-import ../share/inputs { Name }
+import ../share/inputs { SavedName }
 import ../share/roles { Role }
 import ./access
 import ./records { Signature }
 import ./state { database, State }
 
 // Everyone is named when they're invited, apart from a manager whom the server's settings added.
-pub fn name_of(db: State, user_id: Str) -> Name { db.names.get(user_id) else "Farm manager" }
+pub fn name_of(db: State, user_id: Str) -> SavedName { db.names.get(user_id) else "Farm manager" }
 
 pub fn signature(db: State, user: User, now: Moment) -> Signature {
   Signature { user_id: user.id, name: name_of(db, user.id), at: now }

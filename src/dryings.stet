@@ -63,8 +63,8 @@ export mutation record(
   Recorded { id, voided, recalled }
 }
 
-// While the cages were up, they were a cause for every lot since the lift. So this only recalls lots
-// that were cleared of them.
+// While the cages were up, they were a cause for every lot since the lift. So this only recalls
+// lots that were cleared of them.
 export mutation record_return(
   user: User,
   edit db: State,

@@ -1,16 +1,16 @@
 // The farm's growing areas, and the lines in each.
 import calls { Edit }
-import unicode
 import extra/text_order
 import server/backend { Tx, User }
-import ../share/inputs { Name }
+import ../share/inputs { Name, SavedName }
 import ./access
 import ./farm_settings
+import ./names
 import ./records { Area, Line }
 import ./state { State }
 
-pub data LineSetup { key id: Text, name: Name, is_retired: Bool }
-pub data AreaSetup { key id: Text, name: Name, lines: List<LineSetup> }
+pub data LineSetup { key id: Text, name: SavedName, is_retired: Bool }
+pub data AreaSetup { key id: Text, name: SavedName, lines: List<LineSetup> }
 
 // Every area with its lines, each in the order of their names.
 pub fn layout(db: State) -> List<AreaSetup> {
@@ -45,9 +45,14 @@ export mutation add_area(user: User, edit db: State, edit tx: Tx, name: Name) ->
   id
 }
 
-export mutation rename_area(user: User, edit db: State, id: Text, change: Edit<Name>) -> Name {
+export mutation rename_area(
+  user: User,
+  edit db: State,
+  id: Text,
+  change: Edit<SavedName>,
+) -> SavedName {
   access.permit(user, :set_up_farm)
-  name = change.over(access.area(db, id).name)
+  name = names.checked(change.over(access.area(db, id).name))
   save_area(edit db, id, Area { name })
   name
 }
@@ -67,10 +72,15 @@ export mutation add_line(
   id
 }
 
-export mutation rename_line(user: User, edit db: State, id: Text, change: Edit<Name>) -> Name {
+export mutation rename_line(
+  user: User,
+  edit db: State,
+  id: Text,
+  change: Edit<SavedName>,
+) -> SavedName {
   access.permit(user, :set_up_farm)
   line = access.line(db, id)
-  name = change.over(line.name)
+  name = names.checked(change.over(line.name))
   save_line(edit db, id, Line { ..line, name })
   name
 }
@@ -116,4 +126,4 @@ fn save_line(edit db: State, id: Str, line: Line) {
   db.lines.put(id, line)
 }
 
-fn is_same_name(a: Str, b: Str) -> Bool { unicode.name_key(a) == unicode.name_key(b) }
+fn is_same_name(a: Str, b: Str) -> Bool { names.key(a) == names.key(b) }

@@ -4,14 +4,15 @@ import time { Date }
 import tzdata
 import zone
 import server/backend { Tx, User }
-import ../share/inputs { Name, WaitingDays }
+import ../share/inputs { SavedName, WaitingDays }
 import ./access
 import ./account
+import ./names
 import ./records
 import ./state { State }
 import ./voiding
 
-pub data Settings { name: Name, waiting_days: WaitingDays, time_zone: Text }
+pub data Settings { name: SavedName, waiting_days: WaitingDays, time_zone: Text }
 
 fn shown(saved: records.Settings) -> Settings {
   Settings { name: saved.name, waiting_days: saved.waiting_days, time_zone: saved.time_zone }
@@ -49,6 +50,7 @@ export mutation update(
 ) -> Settings {
   access.permit(user, :set_up_farm)
   Settings { name, waiting_days, time_zone } = change.over(shown(db.settings))
+  if name != db.settings.name { _ = names.checked(name) }
   if tzdata.load(time_zone) is none { fail calls.invalid("Choose a time zone from the list.") }
   db.settings = records.Settings { name, waiting_days, time_zone }
   _ = voiding.void_affected(edit db, :longer_wait, account.signature(db, user, tx.now))

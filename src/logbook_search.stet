@@ -6,6 +6,7 @@ import extra/data_table { Query }
 import ../share/days
 import ../share/stages
 import ./logbook { LogEntry }
+import ./names
 import ./state { State }
 
 pub fn narrow(edit entries: List<LogEntry>, db: State, query: Query) {
@@ -26,16 +27,16 @@ fn searched_text(entry: LogEntry) -> Text {
 // The slips of each way that the search can be read as a day, a slip or a line. That may be no
 // slips at all, so this is only none if there's no such way.
 fn named_by(search: Str, db: State, entries: [LogEntry]) -> Set<Int>? {
-  name = unicode.name_key(search)
+  name = names.key(search)
   if name.is_empty() { return none }
   phrase = unicode.words(name).join(" ")
   (is_day, slip_id) = (is_a_day(phrase), phrase.strip_prefix("slip ")?.parse_digits(10))
-  lines = db.lines.all().to_list().filter(((_, line)) => unicode.name_key(line.name) == name)
+  lines = db.lines.all().to_list().filter(((_, line)) => names.key(line.name) == name)
   named = entries.filter(entry => {
     (is_day and is_written(entry.day, phrase))
       or entry.id == slip_id
       or lines.any(((id, _)) => id == entry.line_id)
-      or unicode.name_key(entry.line) == name
+      or names.key(entry.line) == name
   })
 
   if not is_day and slip_id is none and lines.is_empty() and named.is_empty() { return none }

@@ -2,11 +2,11 @@
 // ever gains things.
 import time { Date }
 import server/store
-import ../share/inputs { Count, Name, Reason, Recovered }
+import ../share/inputs { Count, SavedName, SavedReason, Recovered }
 import ./records { Signature }
 
 pub data Delivery {
-  buyer: Name,
+  buyer: SavedName,
   count: Count,
   day: Date,
   recorded: Signature,
@@ -42,7 +42,7 @@ pub fn Recall.recovered_from(self, delivery_id: Int) -> Recovered? {
 
 fn Recall.entry_ids(self) -> List<Text> { @causes.filter_map(cause => cause.entry_id()) }
 
-pub type Verdict = closed(undelivered_recovered: Recovered) | cleared(reason: Reason)
+pub type Verdict = closed(undelivered_recovered: Recovered) | cleared(reason: SavedReason)
 pub data EndedRecall { recall: Recall, verdict: Verdict, signature: Signature }
 
 // Both lists have the oldest first. A delivery's or a recall's id is its position, and the open

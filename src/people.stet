@@ -7,10 +7,11 @@ import calls { Edit }
 import server/backend { After, Staff, Tx }
 import server/members
 import server/password_reset
-import ../share/inputs { Name }
+import ../share/inputs { Name, SavedName }
 import ../share/roles { Role }
 import ./account
 import ./account_mail
+import ./names
 import ./sample
 import ./state { database, State }
 
@@ -28,7 +29,7 @@ pub fn add_first_manager() {
 
 pub data Person {
   key id: Text,
-  name: Name,
+  name: SavedName,
   email: Text,
   role: Role,
   is_invited: Bool,
@@ -89,10 +90,10 @@ export mutation rename(
   edit db: State,
   edit tx: Tx,
   id: Text,
-  change: Edit<Name>,
-) -> Name {
+  change: Edit<SavedName>,
+) -> SavedName {
   if tx.members.get(id) is none { fail calls.not_found("They're no longer on the crew.") }
-  name = change.over(account.name_of(db, id))
+  name = names.checked(change.over(account.name_of(db, id)))
   db.names.put(id, name)
   name
 }

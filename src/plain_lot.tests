@@ -70,7 +70,9 @@ pub fn PlainLot.open_causes(self) -> List<Text> {
   if @status() is some(:open) { @recalls[@recalls.size - 1].causes } else { [] }
 }
 
-pub fn PlainLot.times_recalled(self, cause: Text) -> Int { @recalls.count(it => it.causes.has(cause)) }
+pub fn PlainLot.times_recalled(self, cause: Text) -> Int {
+  @recalls.count(it => it.causes.has(cause))
+}
 
 // Takes the step and returns true, or returns false if it should be refused. `seen` is the lot as
 // it was on the person's screen.

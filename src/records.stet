@@ -1,20 +1,20 @@
 // The rows that describe the farm, and what has happened on the water.
 import server/store
 import ../share/closed_days { ClosedDays }
-import ../share/inputs { Name, Reason, WaitingDays }
+import ../share/inputs { SavedName, SavedReason, WaitingDays }
 import ../share/waiting { DryingDates }
 
 pub data Settings {
-  name: Name = "Oyster farm",
+  name: SavedName = "Oyster farm",
   waiting_days: WaitingDays = 14,
   time_zone: Text = "America/New_York",
 }
 
 // A stretch of water that's opened and closed as a whole.
-pub data Area { name: Name }
+pub data Area { name: SavedName }
 
 // A string of floating cages, which are dried and harvested together.
-pub data Line { name: Name, area_id: Text, is_retired: Bool = false }
+pub data Line { name: SavedName, area_id: Text, is_retired: Bool = false }
 
 // Who did something, and when. It keeps the name that they had then.
 pub data Signature { user_id: Text, name: Text, at: Moment }
@@ -36,7 +36,7 @@ pub DryingIndexes is store.Indexes<Text, Drying> {
 pub data Closure {
   area_id: Text,
   days: ClosedDays,
-  reason: Reason,
+  reason: SavedReason,
   recorded: Signature,
   reopened: Signature? = none,  // if a manager ended it
 }

@@ -1,7 +1,7 @@
 // A slip as it's saved. It only ever gains things: signatures, an ending, and perhaps a landing.
 import time { Date }
 import server/store
-import ../share/inputs { Count, Note, Reason, WaitingDays }
+import ../share/inputs { Count, Note, SavedReason, WaitingDays }
 import ../share/waiting { Handling }
 import ./records { Signature }
 
@@ -27,7 +27,7 @@ pub type VoidCause = drying | closure | longer_wait
 pub type Outcome =
   | harvested(landed: Count)
   | voided(cause: VoidCause, reason: Text)
-  | declined(reason: Reason)
+  | declined(reason: SavedReason)
   | withdrawn
 
 pub data Ending {

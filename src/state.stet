@@ -3,7 +3,7 @@
 import server/members
 import server/saved_state
 import server/store
-import ../share/inputs { Name }
+import ../share/inputs { SavedName }
 import ../share/roles { Role }
 import ./date_rules
 import ./farm_rules
@@ -19,7 +19,7 @@ import ./true_lots
 
 pub type State {
   pub settings: Settings = Settings {},
-  pub names: store.Table<Text, Name> = store.Table(),  // by account id
+  pub names: store.Table<Text, SavedName> = store.Table(),  // by account id
   pub areas: store.Table<Text, Area> = store.Table(),
   pub lines: store.Table<Text, Line> = store.Table(),
   pub dryings: store.Table<Text, Drying, store.InMemory, DryingIndexes> = store.Table(),

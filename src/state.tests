@@ -3,7 +3,7 @@
 import time { Date }
 import ../share/closed_days { ClosedDays }
 import ../share/days { march }
-import ../share/inputs { Count }
+import ../share/inputs { Count, Name }
 import ../share/waiting { DryingDates, Handling }
 import ./lot_record { Delivery }
 import ./records { Signature }

@@ -28,7 +28,9 @@ pub view DryingForm(log: DryingLog, unused: List<ShownSlip>, is_up: Bool) {
       (@typed_lift, @typed_return) = (none, none)
     }
   >
-    <h2>{if is_up { "Add an earlier drying" } else { "Record a drying" }}</h2>
+    <h2>
+      {if is_up { "Add an earlier drying" } else { "Record a drying" }}
+    </h2>
     <Field
       label={if is_up { "Lifted on" } else { "Cages lifted" }}
       name="lifted"

@@ -1,14 +1,14 @@
 // Corrects the name of an area, a line or a person.
 import editing { Draft }
 import widgets/dialog
-import ../../share/inputs { Name }
+import ../../share/inputs { SavedName }
 import ../../src/farm
 import ../../src/people
 import ./layout { Field }
 
 pub type Target = area | line | person
 
-pub view RenameDialog(target: Target, id: Text, name: Name, on.close) {
+pub view RenameDialog(target: Target, id: Text, name: SavedName, on.close) {
   var draft = Draft.of(name)
 
   <dialog.Dialog aria-label="Rename {name}" on.close={on.close()}>
