@@ -79,6 +79,12 @@ pub fn recall_affected(edit db: State, cause: Cause) -> List<Int> {
 // shows were harvested too early. It says nothing new about a lift on the harvest day, which may
 // have come after the boat left.
 pub fn cleared_too_soon(db: State, id: Text, drying: Drying, returned: Date) -> List<Int> {
+  claim if db.dryings.row(id) == drying
+      and drying.dates.returned == returned
+      and drying.struck_out is none {
+    every slip_id: Int { result.has(slip_id) == is_due_again(db, slip_id, id) }
+  }
+
   lifted = drying.dates.lifted
   hazard = Hazard.drying(drying.line_id, DryingDates { lifted, returned })
   hazard.slips_in_reach(db).filter(slip_id => {
@@ -93,12 +99,46 @@ pub fn cleared_too_soon(db: State, id: Text, drying: Drying, returned: Date) -> 
 
 // For a drying whose return has just been recorded. Returns the slips whose lots it recalled.
 pub fn recall_again(edit db: State, id: Text, drying: Drying, returned: Date) -> List<Int> {
+  proved require db.dryings.row(id) == drying
+  proved require drying.dates.returned == returned and drying.struck_out is none
+  claim identical(db, State { ..old db, lots: db.lots })
+  claim every slip_id: Int {
+    is_recalled_if(is_due_again(old db, slip_id, id), old db, slip_id, db.lots.row(slip_id), id)
+  }
+
   (before, slip_ids) = (copy db, cleared_too_soon(db, id, drying, returned))
-  for slip_id in slip_ids {
+  for done, slip_id in slip_ids {
+    invariant every other: Int {
+      is_recalled_if(slip_ids[..done].has(other), before, other, db.lots.row(other), id)
+    }
+
     db.lots.put(slip_id, before.lot(slip_id).recalled_for([:drying(id)]))
   }
 
   slip_ids
+}
+
+spec fn is_due_again(db: State, slip_id: Int, id: Text) -> Bool {
+  db.slips.row(slip_id) is some(slip)
+    and db.dryings.row(id) is some(drying)
+    and drying.dates.lifted < slip.request.day
+    and has_cause(db, slip, :drying(id))
+    and not true_lots.is_open_or_closed(db.lots.row(slip_id) else Lot {}, :drying(id))
+}
+
+// Whether `row` is that lot with the drying added to its open recall if it's due, and otherwise
+// untouched.
+spec fn is_recalled_if(is_due: Bool, before: State, slip_id: Int, row: Lot?, id: Text) -> Bool {
+  was = before.lots.row(slip_id) else Lot {}
+  earlier = was.open_recall else Recall {}
+  if is_due {
+    row is some(lot)
+      and lot.open_recall is some(recall)
+      and identical(lot, Lot { ..was, open_recall: Recall { ..earlier, causes: recall.causes } })
+      and recall.causes == earlier.causes + [Cause.drying(id)]
+  } else {
+    identical(row, before.lots.row(slip_id))
+  }
 }
 
 // For a landing that has just been recorded, which may have any number of causes already.

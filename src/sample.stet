@@ -7,7 +7,7 @@ import server/members
 import server/password_reset
 import ../share/closed_days { ClosedDays }
 import ../share/days
-import ../share/inputs { Name }
+import ../share/inputs { Name, Reason, is_visible }
 import ../share/roles { Role }
 import ../share/waiting { DryingDates }
 import ./farm_settings
@@ -34,6 +34,8 @@ const areas: List<(Name, List<SampleLine>)> = [
   ("Salt Pond", [("Pond 1", 28, 27), ("Pond 2", 8, 7)]),
 ]
 
+const closure_reason: Reason = "Over 2 inches of rain"
+
 export mutation load(staff: Staff, edit db: State, edit tx: Tx) {
   if db.areas.size() > 0 or db.slips.size() > 0 {
     fail calls.invalid("The sample can only be loaded before the farm has any areas.")
@@ -41,22 +43,32 @@ export mutation load(staff: Staff, edit db: State, edit tx: Tx) {
 
   today = farm_settings.today(db, tx.now)
   recorded = Signature { user_id: staff.id, name: "the sample", at: tx.now }
+  spec before = db
   for (name, lines) in areas {
+    invariant adds_visible_text(before, db)
+
     area_id = tx.new_id()
     db.areas.insert(area_id, Area { name })
-    for line in lines { add_line(edit db, edit tx, area_id, line, today, recorded) }
+    for line in lines {
+      invariant adds_visible_text(before, db)
+
+      add_line(edit db, edit tx, area_id, line, today, recorded)
+    }
+
     if name == "Salt Pond" {
       closed = ClosedDays { first: days.after(today, -1), reopens: days.after(today, 4) }
       db.closures.insert(tx.new_id(), Closure {
         area_id,
         days: closed,
-        reason: "Over 2 inches of rain",
+        reason: closure_reason,
         recorded,
       })
     }
   }
 
   for (name, mailbox, role) in crew {
+    invariant adds_visible_text(before, db)
+
     (member, _) = password_reset.invite_by_hand(
       edit tx,
       "{mailbox}@{crew_domain}",
@@ -66,6 +78,22 @@ export mutation load(staff: Staff, edit db: State, edit tx: Tx) {
     members.set_role(edit tx, member.id, role.rank, members.as_staff(staff), database)
     db.names.put(member.id, name)
   }
+}
+
+// What the loops above have to keep true, for the rule in text_rules.stet.
+spec fn adds_visible_text(before: State, db: State) -> Bool {
+  (every id: Text {
+    if db.names.row(id) is some(it) { before.names.row(id) == it or is_visible(it) }
+  })
+    and (every id: Text {
+      if db.areas.row(id) is some(it) { before.areas.row(id) == it or is_visible(it.name) }
+    })
+    and (every id: Text {
+      if db.lines.row(id) is some(it) { before.lines.row(id) == it or is_visible(it.name) }
+    })
+    and (every id: Text {
+      if db.closures.row(id) is some(it) { before.closures.row(id) == it or is_visible(it.reason) }
+    })
 }
 
 fn add_line(
