@@ -1,7 +1,7 @@
 # Notes
 
 ## Open questions for the owner
-- **Should "Clear its recalls" also clear a recall on a slip that the manager requested?** For now, no, since a manager never ends one of those. It clears the rest, and leaves that one open for another manager.
+- **Should a logbook search for `Mon Mar 1` also list a March 1 that fell on another weekday?** For now, no. It lists every March 1 that was a Monday, and `Mar 1` lists them all.
 
 ## Rules that must always hold
 Who may do what:
@@ -74,10 +74,12 @@ Records:
 - A release counts as unused until its harvest is logged. If it's voided or withdrawn first, any manager can record what was landed, even one whose name is already on it. The slip keeps its status and stamp, and the logbook and CSV show the count as landed.
 - A closure lists the harvests from its area and days, with a landing on a stopped release marked as stopped.
 - A slip's screen has its lot's deliveries and recalls, and none of that is printed. A buyer's name has up to 60 characters, and a reason for clearing has up to 120, like any other reason.
-- A harvest's waiting period is the one that it was logged with. A stopped release's is the one that a yard lead last signed for, even if a longer wait voided it.
+- A logged count can't be corrected. A release that was voided before its harvest was logged is only traced once a manager records a landing, and nothing prompts them to.
+- A harvest's waiting period is the one that it was logged with, even if it was logged after its day. A stopped release's is the one that a yard lead last signed for, even if a longer wait voided it.
 - A recall shows each cause as its log has it now, with whoever has since struck it out or ended it. A stopped release counts as recorded by whoever recorded the landing.
 - A lot that was saved before there were recalls is judged by the logs as they stand at the upgrade, so a drying that was already struck out doesn't recall it.
 - The drying, return and closure forms list the lots that they will recall, and mark those whose open recall they will join. A return only recalls lots that were cleared of its drying, since the lift has already recalled the others.
+- The logbook and its CSV don't say that a lot is recalled. A closure that's ended on its first day reads as called off.
 - A later answer replaces an earlier one, which stays on show. A delivery that's struck out takes no answer, and any that it had counts for nothing.
 - Ending a recall is refused if its causes, their entries in the logs, its deliveries or its answers have changed since the manager's screen showed them.
 - An entry in the closure log or a drying log lists the open recalls that it's a cause of, by release number, even once it's struck out or ended. It marks those that have another cause, even one that has itself been struck out or ended, and for a manager those on their own requests.

@@ -2,7 +2,7 @@
 
 A web app for one oyster farm. A skipper requests a harvest on a carbon-copy slip that already has the line's last drying and earliest eligible day. The yard lead signs for those dates, the manager signs that the area is open, and the slip becomes a numbered release to print for the boat. A new drying or a closure voids the unused slips that it affects, and stamps the reason across them. If a signed slip's last drying changes, it's on hold until a yard lead signs again. If oysters came ashore on a release that was then stopped, a manager records the landing, so that they can be traced.
 
-What was landed on one release is a lot, and the slip's screen keeps its deliveries. If a closure or a drying turns out to rule out its day, or its release had been stopped, the lot is recalled. The yard records what each buyer sent back, and a manager closes the recall or clears it as a false alarm. The log has no hours, so a lift or a closure on the harvest day counts, even if it came after the boat left. A manager clears those.
+What was landed on one release is a lot, and the slip's screen keeps its deliveries. If a closure or a drying turns out to rule out its day, or its release had been stopped, the lot is recalled. The yard records what each buyer sent back, and a manager closes the recall or clears it as a false alarm. The log has no hours, so a lift or a closure on the harvest day counts, even if it came after the boat left. A manager clears those. If a lot was cleared while its cages were recorded as up, and their return then shows that it was harvested too early, it's recalled again.
 
 An entry in the closure log or a drying log lists its open recalls. If it was a mistake, a manager clears all those that have no other cause with one reason. Any on their own requests are left for another manager.
 
@@ -15,6 +15,19 @@ It also has a three-week board of every line, logs of dryings and closures, and 
 Open http://127.0.0.1:8081 and sign in. You're the manager. Add your lines and invite your crew, whose mail is printed in the terminal. Or press **Load a sample farm**, and then **Try out** on the Crew screen to sign in as a skipper or a yard lead.
 
 To check a change, run `stet prove --thorough` and then `stet test --thorough --scripts`. After changing a saved type, run `stet accept`.
+
+## Limits on what's typed
+
+**A closure's days.** Its first day is at most 182 days before or after today. The day that it's open again is at most 364 days from today, and at most 364 days after the first day. That catches either date typed a year out. Leave the end blank for a longer closure. One that's already saved stays as it is.
+
+**The logbook's search.** A search that's just one of these lists exactly its slips, ignoring case, on the screen and in the CSV. If it can be read in several ways, it lists the slips of each.
+- A harvest day as the logbook writes it: `Mon Mar 1, 2027`, `Mar 1, 2027`, `Mon Mar 1` or `Mar 1`. With no year it's that day in every year, though a weekday still has to fit. `March 1` and `Mar 1 2027` aren't read as days.
+- `Slip` and a number.
+- A line's whole name, with any accents. Its present name finds all of its slips, and a former name finds those written under it. A former name that no slip has isn't remembered.
+
+Any other search, such as `mill sam` or `Cove 2 Mar 1`, lists the slips that have each of its words somewhere in their release number, line, area, requester or day, written as 2027-03-01.
+
+**Names and reasons.** A name has up to 60 characters, and a reason up to 120. Spaces, control characters and Unicode's default-ignorable characters, such as a zero-width space, count as invisible. One with nothing else is refused as blank, and any other is kept as it was typed. Control and ignorable characters don't make one line's or area's name differ from another's. Other characters that look blank or alike, such as a Cyrillic А for an A, aren't caught. Whatever is already saved still opens, and a manager can rename an invisible person, line, area or farm.
 
 ## What's proved
 
@@ -57,6 +70,7 @@ Records:
 - A landing is only recorded on a release that's void or withdrawn, for 1 up to its count. It changes nothing else on the slip, and is never changed or removed.
 - No drying is erased, its dates aren't rewritten, and its cages don't go back before they were lifted.
 - No closure is erased, and its area, first day and reason never change. Moving its end never opens or closes a day before today.
+- No new name of a person, a line, an area, the farm or a buyer is invisible, and nor is a new reason for a decline, a closure or a clearing. Which characters count as invisible is only tested, though on every one. A signature still copies an invisible name that was saved earlier.
 
 Deliveries:
 - A lot's deliveries that aren't struck out never add up to more than was landed. Each is for a day from the harvest day to the day it's recorded.
@@ -64,7 +78,8 @@ Deliveries:
 
 Recalls:
 - A lot is recalled for each of its *causes*: a closure of its area on its day, a drying that rules out its day, or a landing on a stopped release. A drying is judged by the waiting period on the lot's slip, so a longer wait recalls nothing.
-- There are two exceptions. A cause that a manager has cleared never recalls that lot again, even if it's a drying whose return is recorded later. And once a lot's recall is closed, its record never changes, so no new cause recalls it.
+- There are two exceptions. A cause that a manager has cleared doesn't recall that lot again, apart from the return below. And once a lot's recall is closed, its record never changes, so no new cause recalls it.
+- When a drying's return is recorded, each lot whose day it rules out is left under an open recall for that drying, whatever was cleared before. That leaves out a lot whose recall is closed, and one that was harvested on the day of the lift. Nothing else undoes a clearing, so a return that's already saved recalls nothing.
 - A step at start-up recalls the lots that were saved before there were recalls. That the server runs that step is only tested.
 - A lot is never recalled for a cause that it doesn't have at that moment. It has one open recall at most, which further causes join.
 - Only a yard lead or a manager records an *answer*, which is how many came back from a delivery. It's from 0 to that delivery's count, and never for one that's struck out. A new recall has no answers.
@@ -85,14 +100,15 @@ Recalls:
 - That of two dryings that ended on the same day, a slip gets the one that was recorded first.
 - Whose name is on a drying or a closure, or on striking it out or ending it, and that a date in the wrong year is refused.
 - The warning to a skipper whose release was stopped, which slips wait on a yard lead's first screen, and what's in the logbook and the CSV.
+- What the logbook's search finds, and that no two lines or areas get the same name.
 - That a closure lists every harvest and landing from its area and days.
 - That closing or clearing a recall is refused if it has changed since it was shown.
 - Which recalls an entry lists, who is offered its clearing, and what the screen says afterward. Also that the clearing is refused if there's nothing to clear, or if its recalls have changed since they were shown.
 - What a recall shows: each cause's words and who recorded it, which answer counts, the totals recovered and not, and its CSV. Also which recalls are on the first screen and the Recalls screen, and in what order.
-- That data from before there were recalls opens, with its lots recalled. src/old_farm/ is a small data folder that the earlier build saved.
-- That a line's page offers just the harvests that the server accepts.
+- That data from before there were recalls opens, with its lots recalled. src/old_farm/ is a small data folder that such a build saved. src/later_farm/ is another, with invisible names, a closure of over a year and a return that recalled nothing.
+- That a line's page offers just the harvests that the server accepts, and takes a finished drying even while the line is up.
 - Who may manage accounts, that visitors and people who have left see nothing, and that only managers see email addresses. No table is private, since the whole crew may read every row.
-- People acting at once. Nine chosen races each run about 200 times with `--thorough`. So do two races of three generated steps, which have to end as they would if they came one at a time.
+- People acting at once. Ten chosen races each run about 200 times with `--thorough`. So do two races of three generated steps, which have to end as they would if they came one at a time.
 - Stale screens, lost replies, crashes and restarts.
 - What goes on paper, in Chromium's print styles: a release's number, day, dates and signatures, a landing, the stamp on a void or held slip, that a recall adds nothing, and that a release fits one sheet with every text at its longest. No test can see ink or uses a printer, so src/ink.tests reads the style sheets to check that a stamp is dark enough for white paper.
 - That the slips which a form warns of are just those that it then voids, and the lots just those that it then recalls, on generated dates.
@@ -121,6 +137,8 @@ Recalls:
 | src/slips.stet, src/voiding.stet | A slip's way from request to harvest, and how it's voided |
 | src/deliveries.stet, src/recalling.stet, src/recalls.stet | A lot's deliveries, what opens its recall, and how that's answered and ended |
 | src/entry_recalls.stet | An entry's open recalls, and which of them a manager can clear at once |
+| share/inputs.stet, src/names.stet | What a name or a reason may be, and when two names are the same |
+| src/logbook_search.stet | What a search of the logbook finds |
 | site/src/ | The screens. paper.stet draws the slip |
 
 The page uses Stet's look, data table, dialogs, menus, toasts, tooltips, combobox and icons. It leaves out tabs, since the three trays of slips are meant to be seen together. The logbook and the recalls are data tables. The line board is a calendar drawing, and the crew, dryings, closures and a lot's deliveries are lists with nothing to sort. A line is chosen with a plain select and not the combobox, since a phone's own picker needs no typing with wet hands.

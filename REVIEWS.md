@@ -1,5 +1,7 @@
 # Reviews
 
+The owner has answered these. Both bugs are fixed, and questions 1, 5 and 11 led to changes. The other questions are settled as built.
+
 ## January 8, 2027: the whole app, at 7f0805b
 
 **No bug found.**
