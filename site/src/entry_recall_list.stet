@@ -67,7 +67,7 @@ view ClearingForm(version: EntryVersion, count: Int, on.clear: List<OpenRecall>)
     >
       <Field label="Why it's a false alarm" name="reason" required/>
       <small class="muted">
-        "The entry itself won't change, and won't recall these lots again, unless it's a lift whose return turns out to be too late."
+        "The entry itself won't change, and won't recall these lots again, though a return that isn't recorded yet may."
       </small>
       <button>"Clear {count.with_noun("recall", "recalls")}"</button>
     </form>

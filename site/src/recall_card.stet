@@ -158,7 +158,7 @@ view EndingForms(recall: ShownRecall) {
     <form on.submit={await Server.recalls.clear(@decision.seen, form)}>
       <Field label="Why it's a false alarm" name="reason" required/>
       <small class="muted">
-        "The causes above won't recall this lot again, unless one is a lift whose return turns out to be too late."
+        "The causes above won't recall this lot again, though a return that isn't recorded yet may."
       </small>
       <button>"Clear the recall"</button>
     </form>
