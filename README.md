@@ -6,28 +6,32 @@ What was landed on one release is a lot, and the slip's screen keeps its deliver
 
 An entry in the closure log or a drying log lists its open recalls. If it was a mistake, a manager clears all those that have no other cause with one reason. Any on their own requests are left for another manager.
 
-It also has a three-week board of every line, logs of dryings and closures, and a logbook of every slip, which downloads as CSV, as each recall does. NOTES.md has the rules, and a question for the owner.
+It also has a three-week board of every line, logs of dryings and closures, and a logbook of every slip, which downloads as CSV, as each recall does. NOTES.md has the rules.
 
 ## Starting it
 
     ADMIN_EMAIL=you@example.com ADMIN_PASSWORD=… stet run --watch    # needs Node 22.15 or later
 
-Open http://127.0.0.1:8081 and sign in. You're the manager. Add your lines and invite your crew, whose mail is printed in the terminal. Or press **Load a sample farm**, and then **Try out** on the Crew screen to sign in as a skipper or a yard lead.
+Open http://127.0.0.1:8081 and sign in. You're the manager, and a new farm waits 14 days and is on New York time. Add your lines and invite your crew, whose mail is printed in the terminal. Or press **Load a sample farm**, and then **Try out** on the Crew screen to sign in as a skipper or a yard lead.
 
 To check a change, run `stet prove --thorough` and then `stet test --thorough --scripts`. After changing a saved type, run `stet accept`.
 
 ## Limits on what's typed
 
+**A request.** Its day is from today to 120 days ahead, its count is from 1 to 1,000,000, and its note has up to 120 characters.
+
+**The waiting period.** It's from 1 to 90 days.
+
 **A closure's days.** Its first day is at most 182 days before or after today. The day that it's open again is at most 364 days from today, and at most 364 days after the first day. That catches either date typed a year out. Leave the end blank for a longer closure. One that's already saved stays as it is.
 
 **The logbook's search.** A search that's just one of these lists exactly its slips, ignoring case, on the screen and in the CSV. If it can be read in several ways, it lists the slips of each.
-- A harvest day as the logbook writes it: `Mon Mar 1, 2027`, `Mar 1, 2027`, `Mon Mar 1` or `Mar 1`. With no year it's that day in every year, though a weekday still has to fit. `March 1` and `Mar 1 2027` aren't read as days.
+- A harvest day as the logbook writes it: `Mon Mar 1, 2027`, `Mar 1, 2027`, `Mon Mar 1` or `Mar 1`. With no year it's that day in every year, though a weekday still has to fit, so `Mon Mar 1` lists only the Mondays. `March 1` and `Mar 1 2027` aren't read as days.
 - `Slip` and a number.
 - A line's whole name, with any accents. Its present name finds all of its slips, and a former name finds those written under it. A former name that no slip has isn't remembered.
 
 Any other search, such as `mill sam` or `Cove 2 Mar 1`, lists the slips that have each of its words somewhere in their release number, line, area, requester or day, written as 2027-03-01.
 
-**Names and reasons.** A name has up to 60 characters, and a reason up to 120. Spaces, control characters and Unicode's default-ignorable characters, such as a zero-width space, count as invisible. One with nothing else is refused as blank, and any other is kept as it was typed. Control and ignorable characters don't make one line's or area's name differ from another's. Other characters that look blank or alike, such as a Cyrillic А for an A, aren't caught. Whatever is already saved still opens, and a manager can rename an invisible person, line, area or farm.
+**Names and reasons.** A name has up to 60 characters, and a reason up to 120. Spaces, control characters and Unicode's default-ignorable characters, such as a zero-width space, count as invisible. One with nothing else is refused as blank, and any other is kept as it was typed. No two lines share a name, and no two areas do. Case, spaces at either end, and control or ignorable characters don't make names differ. Other characters that look blank or alike, such as a Cyrillic А for an A, aren't caught. Whatever is already saved still opens, and a manager can rename an invisible person, line, area or farm.
 
 ## What's proved
 
@@ -116,6 +120,15 @@ Recalls:
 
 ## What it can't do
 
+The owner has settled on these limits:
+- A closed recall is final, so a later cause doesn't reopen it.
+- A release that's voided before its harvest is logged is only traced if someone tells a manager, who then records the landing.
+- A count landed can't be corrected.
+- A harvest that's logged late goes by the waiting period when it's logged, and not the one on its own day.
+- The logbook and its CSV don't show recalls.
+- A closure that's ended on its first day reads as called off, and no longer lists that day's harvests.
+
+It has these limits too:
 - It can't reach paper. A skipper whose release is voided is warned in the app, until at least a week after its day, and gets no mail or text.
 - It doesn't contact buyers, and only knows the deliveries that are recorded.
 - It tells people apart by account, so a manager could sign twice, by inviting a second address of their own or as one of the sample's crew. A manager can also change any name, including their own.
