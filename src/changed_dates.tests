@@ -1,5 +1,5 @@
 // A slip whose last drying changes after a yard lead has signed it.
-import calls { Seen }
+import calls { Edit, Seen }
 import test_tabs { css }
 import extra/data_table { Query }
 import server/scenarios { TestClient, kill, move_clock, start }
@@ -162,6 +162,19 @@ test "a yard lead who ever signed for new dates can't release the slip as a mana
     farm.mara.send(Server.people.set_role(hal_id, :manager))
     expect refusal(hal, Server.slips.release(farm.seen(id)))
       == "You signed for the dates, so another manager has to release it."
+  })
+}
+
+test "a yard lead who is renamed keeps the old name on their first signature" {
+  on_farm(farm => {
+    id = farm.released(farm.a1, march(1))
+    lena = farm.mara.send(Server.people.list()).first_where(it => it.name == "Lena") else never
+    _ = farm.mara.send(Server.people.rename(lena.id, Edit.of("Lena", "Lena Ruiz")))
+    _ = farm.dry(farm.a1, february(10), february(11))
+    farm.reconfirm(id)
+    expect farm.sam.open_tab("/slips/{id}").texts(css(".autograph")) == ["Sam", "Lena", "Mara"]
+    expect farm.sam.send(Server.logbook.sheet(Query {})).lines()[1]
+      == "1,1,2027-03-01,A1,Mill Cove,500,,2027-02-10,2027-02-11,14,Sam,Lena,Mara,Released,,,No drying and a 14-day wait,Lena Ruiz"
   })
 }
 

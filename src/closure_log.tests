@@ -75,3 +75,17 @@ test "each closure that covers a landing's area and day lists it, marked as stop
     expect farm.slip(dried).stamp?.headline == "Void: line dried"
   })
 }
+
+test "a closure that's ended on its first day reads as called off, and keeps its recall" {
+  on_farm(farm => {
+    _ = (farm.harvested(farm.a1), farm.close(farm.cove, march(1), none))
+    tab = farm.mara.open_tab("/closures")
+    expect tab.texts(css(".harvested-then a")) == ["No. 0001"]
+    tab.click("Reopen Mill Cove: Heavy rain")
+    tab.click("End it")
+    expect tab.texts(css(".list p")) == ["Closed from Mon Mar 1, but called off"]
+    expect tab.count(css(".harvested-then")) == 0
+    expect tab.texts(css(".entry-recalls > *")) == ["Open recalls:", "No. 0001"]
+    expect farm.slip(farm.released(farm.a1, march(1))).release_number == 2
+  })
+}

@@ -6,6 +6,7 @@ import ./deliveries
 import ./dryings
 import ./recall_log
 import ./recalls
+import ./slips
 import ./test_farm { Lag, TestFarm, on_farm, race, refusal }
 
 with scenarios, test_tabs
@@ -144,5 +145,18 @@ test "a clearing at the same moment as the return leaves the lot recalled" (lags
 
     expect history(farm)
       == if answers[0] == "" { ["open: Drying", "cleared: Drying"] } else { ["open: Drying"] }
+  })
+}
+
+test "a return recalls a landing that was cleared of both its stop and its drying" {
+  on_farm(farm => {
+    id = farm.released(farm.a1, march(1))
+    lift = farm.dry(farm.a1, february(1), none)
+    farm.mara.send(Server.slips.withdraw(farm.seen(id)))
+    farm.land(id, 480)
+    clear(farm)
+    _ = farm.sam.send(Server.dryings.record_return(lift.id, february(27)))
+    expect farm.sam.open_tab("/recalls").texts(css("tbody td:nth-child(6), tbody .badge"))
+      == ["Drying", "Open", "Stopped release, Drying", "Cleared"]
   })
 }

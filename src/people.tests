@@ -1,10 +1,12 @@
-import test_tabs { open_tab }
+import test_tabs { css, open_tab }
 import server/scenarios { TestClient, anonymous, checkpoint, wait }
-import ./account { mailed_code, signed_in }
+import ../share/days { march }
+import ./account { mailed_code, sign_in_by_form, signed_in }
 import ./farm
 import ./main { play }
 import ./people
 import ./reset
+import ./test_farm { on_farm }
 
 // Returns someone whom the manager has invited, and their account's id.
 pub fn invited(name: Str, role: Role = :skipper) -> (TestClient, Text) {
@@ -86,5 +88,38 @@ test "a screen that's left open by someone who is disabled is sent nothing more"
     expect tab.received_text().contains("Mill Cove")
     expect not tab.received_text().contains("Salt Pond")
     expect tab.is_visible("Your session has ended.")
+  })
+}
+
+test "a yard lead who is enabled again signs in with the same password, and signs a slip"
+    with scenarios, test_tabs {
+  on_farm(farm => {
+    (office, tab) = (farm.mara.open_tab("/people"), open_tab("/", browser: "shed"))
+    office.click("Change Lena")
+    office.click("Disable")
+    sign_in_by_form(tab, "lena", "a-password")
+    expect tab.is_visible("Sign in") and not tab.is_visible("Your account")
+
+    office.click("Change Lena")
+    office.click("Enable")
+    sign_in_by_form(tab, "lena", "a-password")
+    id = farm.requested(farm.a1, march(1))
+    tab.visit("/slips/{id}")
+    tab.click("Sign for the dates")
+    expect farm.slip(id).confirmed?.name == "Lena"
+  })
+}
+
+test "an invitation that's withdrawn leaves the crew list, and its link sets no password"
+    with scenarios, test_tabs {
+  on_farm(farm => {
+    since = checkpoint()
+    farm.mara.send(Server.people.invite("Hal", "hal@example.com", :skipper))
+    (code, office) = (mailed_code("Hal", since), farm.mara.open_tab("/people"))
+    office.click("Change Hal")
+    office.click("Withdraw invitation")
+    expect office.texts(css(".list b")) == ["Farm manager", "Mara", "Lena", "Sam"]
+    expect anonymous().send(Server.reset.set_password(code, "a-password")) fails _
+    expect anonymous().send(Server.account.sign_in("hal@example.com", "a-password")) fails _
   })
 }

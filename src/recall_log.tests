@@ -110,3 +110,19 @@ test "a buyer that looks like a formula is disarmed in the download" {
     ]
   })
 }
+
+test "a cleared recall's download has today's deliveries, with the answers that it got" {
+  on_farm(farm => {
+    id = farm.harvested(farm.a1)
+    farm.deliver(id, "The Pearl", 100)
+    _ = farm.close(farm.cove, march(1), none)
+    farm.answer(id, 0, 60)
+    farm.mara.send(Server.recalls.clear(farm.seen_recall(id), "The wrong cove"))
+    farm.deliver(id, "Harbor Inn", 50)
+    expect farm.sam.send(Server.recall_log.sheet(id, 0)).lines()[1..] == [
+      "1,A1,Mill Cove,2027-03-01,The Pearl,2027-03-01,100,60",
+      "1,A1,Mill Cove,2027-03-01,Harbor Inn,2027-03-01,50,",
+      "1,A1,Mill Cove,2027-03-01,Undelivered,,330,",
+    ]
+  })
+}

@@ -58,6 +58,30 @@ test "a wait that changed between the signatures and the harvest is the one that
   })
 }
 
+test "a harvest that's logged late goes by the waiting period when it's logged" {
+  on_farm(farm => {
+    id = farm.released(farm.a1, march(1))
+    wait(24h)
+    farm.set_wait(7)
+    farm.sam.send(Server.slips.log_harvest(farm.seen(id), 480))
+    farm.set_wait(14)
+    expect farm.dry(farm.a1, february(21), february(22)).recalled == []
+    expect farm.dry(farm.a1, february(22), february(23)).recalled == [id]
+    [cause] = farm.recall(id).causes else never
+    expect cause.text.ends_with("The 7-day wait allows no harvest before Tue Mar 2.")
+  })
+}
+
+test "a release that a longer wait voided goes by the wait that was signed for" {
+  on_farm(farm => {
+    _ = farm.dry(farm.a1, february(14), february(15))
+    id = farm.released(farm.a1, march(1))
+    farm.set_wait(21)
+    farm.land(id, 480)
+    expect farm.recall(id).causes.map(it => it.text) == ["It was landed on a release that's void."]
+  })
+}
+
 test "cages that are still up recall a lot, however long ago they were lifted" {
   on_farm(farm => {
     id = farm.harvested(farm.a1)

@@ -120,3 +120,22 @@ test "in any order, the form keeps what was entered, and only suggests a day unt
     }
   })
 }
+
+test "a request is for up to 120 days ahead, with a note of up to 120 characters" {
+  (day, length, refused) = each(
+    ("2027-06-29", 120, ""),
+    ("2027-06-30", 120, "Choose a day in the next 120 days."),
+    ("2027-06-29", 121, "Keep the note to 120 characters."),
+  )
+  on_farm(farm => {
+    (tab, note) = (farm.sam.open_tab("/request?line={farm.a1}&count=500"), "é".repeat(length))
+    tab.type("Harvest day", day)
+    tab.type("Boat, buyer or note", note)
+    tab.click(send)
+    if refused == "" {
+      expect tab.address() == "/slips/1" and tab.texts(css(".note dd")) == [note]
+    } else {
+      expect tab.is_visible(refused) and farm.sam.send(Server.slips.unused()) == []
+    }
+  })
+}
