@@ -12,11 +12,9 @@ import ./main { play }
 import ./people { invited }
 import ./recalls
 import ./sample
-import ./shown_lot { RecallVersion }
-import ./shown_slip { ShownSlip }
 import ./slips
 import ./dryings
-import ./test_farm { entry_seen_by }
+import ./test_farm { entry_seen_by, recall_seen_by, slip_seen_by }
 
 // The whole crew works on the same records, so every route is shared. What's left to test is that
 // visitors, people who have left and lower roles are refused. This finds each export by itself.
@@ -76,17 +74,17 @@ fn set_up_users(name: Str) -> Customer {
   area = manager.send(Server.farm.add_area("{name}'s cove"))
   line = manager.send(Server.farm.add_line(area, "{name}'s line"))
   id = skipper.send(Server.slips.request(line, 500, march(2), ""))
-  lead.send(Server.slips.confirm(seen_by(lead, id)))
-  manager.send(Server.slips.release(seen_by(manager, id)))
+  lead.send(Server.slips.confirm(slip_seen_by(lead, id)))
+  manager.send(Server.slips.release(slip_seen_by(manager, id)))
   _ = skipper.send(Server.dryings.record(line, february(1), february(2)))
-  lead.send(Server.slips.reconfirm(seen_by(lead, id)))
+  lead.send(Server.slips.reconfirm(slip_seen_by(lead, id)))
   unwanted = skipper.send(Server.slips.request(line, 500, march(3), ""))
-  lead.send(Server.slips.decline(seen_by(lead, unwanted), "Too small"))
+  lead.send(Server.slips.decline(slip_seen_by(lead, unwanted), "Too small"))
   stopped = skipper.send(Server.slips.request(line, 500, march(1), ""))
-  lead.send(Server.slips.confirm(seen_by(lead, stopped)))
-  manager.send(Server.slips.release(seen_by(manager, stopped)))
-  skipper.send(Server.slips.withdraw(seen_by(skipper, stopped)))
-  manager.send(Server.slips.record_landing(seen_by(manager, stopped), 480))
+  lead.send(Server.slips.confirm(slip_seen_by(lead, stopped)))
+  manager.send(Server.slips.release(slip_seen_by(manager, stopped)))
+  skipper.send(Server.slips.withdraw(slip_seen_by(skipper, stopped)))
+  manager.send(Server.slips.record_landing(slip_seen_by(manager, stopped), 480))
   for _ in 0..2 {
     manager.send(Server.deliveries.record(stopped, "The Pearl", 10, march(1)))
   }
@@ -110,12 +108,4 @@ fn set_up_users(name: Str) -> Customer {
       (leaver, all_but_signing_in),
     ],
   }
-}
-
-fn seen_by(person: TestClient, id: Int) -> Seen<ShownSlip> {
-  Seen.of(person.send(Server.slips.one(id)).slip)
-}
-
-fn recall_seen_by(person: TestClient, slip_id: Int) -> Seen<RecallVersion> {
-  Seen.of(person.send(Server.deliveries.of_slip(slip_id))?.lot.recalls.last()?.version() else never)
 }

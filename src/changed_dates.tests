@@ -2,9 +2,10 @@
 import calls { Edit, Seen }
 import test_tabs { css }
 import extra/data_table { Query }
-import server/scenarios { TestClient, kill, move_clock, start }
+import server/scenarios { TestClient, move_clock }
 import ../share/days { february, march }
 import ../share/waiting { DryingDates }
+import ./main { restart }
 import ./people { invited }
 import ./shown_slip { ShownSlip }
 import ./slips
@@ -55,8 +56,7 @@ test "a release waits for a yard lead once its cages are back, and keeps all tha
     }
 
     hal.send(signing)
-    kill()
-    start([])
+    restart()
     again = farm.slip(id).reconfirmed else never
     expect farm.slip(id) == ShownSlip { ..as_released, reconfirmed: again }
     expect again.by.name == "Hal" and again.handling.eligible_day() == march(16)
@@ -88,13 +88,11 @@ test "only a change of last drying holds a slip, and only for as long as it coun
 
     mistake = farm.dry(farm.a1, march(1), march(1))
     expect farm.slip(id).stamp?.detail == unsigned
-    seen = Seen.of(DryingDates { lifted: march(1), returned: march(1) })
-    farm.lena.send(Server.dryings.strike_out(mistake.id, seen))
+    farm.strike_out(mistake.id)
     expect farm.slip(id) == free
 
     // Striking out the signed drying is a change too.
-    signed_dates = Seen.of(DryingDates { lifted: february(26), returned: february(27) })
-    farm.lena.send(Server.dryings.strike_out(signed.id, signed_dates))
+    farm.strike_out(signed.id)
     expect farm.slip(id).stamp?.detail == unsigned
   })
 }

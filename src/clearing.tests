@@ -1,14 +1,14 @@
 // Clearing all of an entry's recalls at once.
 import calls { ExportCall, Seen }
-import server/scenarios { TestClient, kill, start, wait }
+import server/scenarios { TestClient, wait }
 import ../share/days { february, march }
 import ../share/inputs { Reason }
-import ../share/waiting { DryingDates }
 import ./closures
 import ./deliveries
 import ./dryings
 import ./entry_recalls { EntryVersion, OpenRecall }
 import ./lot_record { Cause }
+import ./main { restart }
 import ./people { invited }
 import ./recall_log
 import ./recalls
@@ -68,11 +68,7 @@ test "only a manager clears a closure's recalls, and the area stays closed" {
 
     expect open_for(farm, entry) == [1, 2]
     expect clear(farm.mara, entry, "Wrong area") == [1, 2]
-    if each(false, true) {
-      kill()
-      start([])
-    }
-
+    if each(false, true) { restart() }
     for id in [1, 2] {
       expect statuses(farm, id) == [cleared("Wrong area", "Mara", when: "Mar 3, 2027, 4:00 AM")]
     }
@@ -103,8 +99,7 @@ test "a drying's recalls are cleared once it's struck out, and a later entry's a
   after_three_harvests((farm, noor) => {
     _ = farm.harvested(farm.a1)
     id = farm.dry(farm.a1, february(26), february(27)).id
-    dates = DryingDates { lifted: february(26), returned: february(27) }
-    farm.lena.send(Server.dryings.strike_out(id, Seen.of(dates)))
+    farm.strike_out(id)
     expect clear(farm.mara, :drying(id), "Wrong line") == [1, 4]
     expect clear(noor, closed(farm, farm.cove), "Wrong area") == [1, 2, 4]
 
@@ -203,10 +198,7 @@ test "of two managers who clear an entry at once, just one is accepted" (lags: [
 
 test "a recall on the manager's own request is left for another manager" {
   after_three_harvests((farm, noor) => {
-    own = noor.send(Server.slips.request(farm.a1, 500, march(1), ""))
-    farm.lena.send(Server.slips.confirm(farm.seen(own)))
-    farm.mara.send(Server.slips.release(farm.seen(own)))
-    noor.send(Server.slips.log_harvest(farm.seen(own), 480))
+    _ = farm.harvested_by(noor, farm.a1)
     entry = closed(farm, farm.cove)
     expect clear(noor, entry, "Wrong area") == [1, 2]
     expect open_for(farm, entry) == [4] and entry_seen_by(noor, entry).offer is none

@@ -337,6 +337,8 @@ fn Both.send(self, step: Step) -> Text? {
     }
     :strike_out(by, pick) => {
       at = Int(pick) % @drying_ids.size
+
+      // These dates come from the plain farm, so that in a race they can be out of date.
       drying = @plain.dryings[at]
       seen = Seen.of(DryingDates { lifted: date(drying.lifted), returned: drying.back.map(date) })
       attempt(@client(by), Server.dryings.strike_out(@drying_ids[at], seen)).map(_ => "")

@@ -47,8 +47,7 @@ test "a return is recorded once, and can't be moved earlier" {
 test "a yard lead can strike out a drying, and a skipper can't" {
   on_farm(farm => {
     id = farm.sam.send(Server.dryings.record(farm.a1, march(1), none)).id
-    striking =
-      Server.dryings.strike_out(id, Seen.of(DryingDates { lifted: march(1), returned: none }))
+    striking = farm.striking_out(id)
     expect refusal(farm.sam, striking) == "Only a yard lead or a manager can strike out a drying."
     expect refusal(farm.lena, striking) == ""
     expect refusal(farm.sam, Server.dryings.record_return(id, march(1)))

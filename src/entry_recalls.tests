@@ -3,10 +3,8 @@ import calls { Seen }
 import test_tabs { BrowserTab, becomes_true, css, in_row }
 import server/scenarios
 import ../share/days { february, march }
-import ../share/waiting { DryingDates }
 import ./closures
 import ./deliveries
-import ./dryings
 import ./people { invited }
 import ./recalls
 import ./slips
@@ -26,8 +24,7 @@ test "an entry lists its open recalls by release number, even once it's struck o
     farm.mara.send(Server.recalls.clear(farm.seen_recall(ended), "Harvested before that"))
     if each(false, true) {
       farm.mara.send(Server.closures.reopen(closure.id))
-      dates = DryingDates { lifted: february(26), returned: february(27) }
-      farm.lena.send(Server.dryings.strike_out(drying.id, Seen.of(dates)))
+      farm.strike_out(drying.id)
     }
 
     tab = farm.sam.open_tab("/closures")
@@ -88,10 +85,7 @@ test "the screen says which recalls are still open, and why" {
   on_farm(farm => {
     _ = (farm.harvested(farm.a1), farm.harvested(farm.a2))
     noor = invited("Noor", :manager).0
-    own = noor.send(Server.slips.request(farm.a2, 500, march(1), ""))
-    farm.lena.send(Server.slips.confirm(farm.seen(own)))
-    farm.mara.send(Server.slips.release(farm.seen(own)))
-    noor.send(Server.slips.log_harvest(farm.seen(own), 480))
+    _ = farm.harvested_by(noor, farm.a2)
     _ = (farm.close(farm.cove, march(1), none), farm.dry(farm.a1, february(26), february(27)))
     tab = noor.open_tab("/lines/{farm.a1}")
     expect listed(tab) == ["Open recalls:", "No. 0001 (another cause too)"]

@@ -1,8 +1,9 @@
 // Oysters that came ashore on a release that was then voided or withdrawn.
 import extra/data_table { Query }
-import server/scenarios { kill, start, wait }
+import server/scenarios { wait }
 import ../share/days { march }
 import ./logbook
+import ./main { restart }
 import ./people { invited }
 import ./shown_slip { Landed, Mark, ShownSlip }
 import ./slips
@@ -24,11 +25,7 @@ test "a manager records one landing on a void release, which changes nothing els
       == "This release only covers 500."
     wait(1h)
     farm.mara.send(landing)
-    if each(false, true) {
-      kill()
-      start([])
-    }
-
+    if each(false, true) { restart() }
     expect refusal(farm.mara, Server.slips.record_landing(farm.seen(id), 20))
       == "Mara has already recorded a landing."
     landed = Landed { count: 480, by: Mark { name: "Mara", when: "Mar 1, 2027, 5:00 AM" } }

@@ -1,9 +1,10 @@
 // A return that's recorded after a lot was cleared of its drying.
 import test_tabs { BrowserTab, css }
-import server/scenarios { kill, start, wait }
+import server/scenarios { wait }
 import ../share/days { february, march }
 import ./deliveries
 import ./dryings
+import ./main { restart }
 import ./recall_log
 import ./recalls
 import ./slips
@@ -22,11 +23,6 @@ fn after_lift(scene: fn(TestFarm, Text)) {
 
 fn clear(farm: TestFarm) {
   farm.mara.send(Server.recalls.clear(farm.seen_recall(1), "They went back on Feb 2"))
-}
-
-fn restart() {
-  kill()
-  start([])
 }
 
 // The status of each of the lot's recalls and the kinds of its causes, with the latest first.

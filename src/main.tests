@@ -1,5 +1,5 @@
 // Scenes run the real main on a simulated network, disk and clock.
-import server/scenarios
+import server/scenarios { kill, start }
 import ./account { signed_in }  // so that stet eval has it
 
 // Starts the server and runs a scene.
@@ -16,4 +16,10 @@ pub fn play_from(files: [(Str, [u8])], scene: fn()) {
   ]
 
   scenarios.run(main, settings: settings, files: files, scene)
+}
+
+// Kills the server, and starts it again on what it had saved.
+pub fn restart() {
+  kill()
+  start([])
 }

@@ -1,7 +1,8 @@
 import test_tabs { becomes_true, css }
-import server/scenarios { kill, start, wait }
+import server/scenarios { wait }
 import ../share/days { february, march }
 import ./deliveries
+import ./main { restart }
 import ./people { invited }
 import ./recalls
 import ./test_farm { on_farm, refusal }
@@ -77,11 +78,7 @@ test "a recall's download has each delivery that counts, and the undelivered oys
     farm.answer(id, 2, 120)
     farm.answer(id, 3, 0)
     farm.mara.send(Server.recalls.close(farm.seen_recall(id), 20))
-    if each(false, true) {
-      kill()
-      start([])
-    }
-
+    if each(false, true) { restart() }
     tab = farm.sam.open_tab("/slips/{id}")
     tab.click("Download CSV")
     expect tab.downloads()[0].text().lines() == [

@@ -3,7 +3,6 @@ import calls
 import extra/data_table { Query }
 import server/scenarios { wait }
 import ../share/days { february, march }
-import ../share/waiting { DryingDates }
 import ./closures
 import ./deliveries
 import ./dryings
@@ -29,8 +28,7 @@ test "a late drying recalls just the lot that it shows was too early, and change
       """
     expect farm.causes(id) == [[cause]]
 
-    seen = calls.Seen.of(DryingDates { lifted: february(15), returned: february(16) })
-    farm.lena.send(Server.dryings.strike_out(drying.id, seen))
+    farm.strike_out(drying.id)
     expect farm.causes(id) == [["{cause}\nStruck out by Lena, Mar 3, 2027, 4:00 AM"]]
     expect farm.slip(id) == slip and farm.sam.send(Server.logbook.sheet(Query {})) == sheet
   })

@@ -1,16 +1,15 @@
 // Working through a recall, and ending it.
 import calls
-import server/scenarios { kill, start, wait }
+import server/scenarios { wait }
 import ../share/days { february, march }
 import ../share/inputs { Count }
-import ../share/waiting { DryingDates }
 import ./closures
 import ./deliveries
 import ./dryings
+import ./main { restart }
 import ./people { invited }
 import ./shown_lot { RecallStatus, Tally }
 import ./shown_slip { Mark }
-import ./slips
 import ./test_farm { Lag, TestFarm, on_farm, race, refusal }
 
 with scenarios
@@ -43,11 +42,7 @@ test "a recall is closed once every delivery has an answer, and the lot then tak
     expect refusal(farm.mara, Server.recalls.close(farm.seen_recall(id), 21))
       == "That's more than the 20 undelivered."
     farm.mara.send(Server.recalls.close(farm.seen_recall(id), 20))
-    if each(false, true) {
-      kill()
-      start([])
-    }
-
+    if each(false, true) { restart() }
     closed = farm.lot(id)
     tally = Tally { undelivered_recovered: 20, recovered: 340, missing: 140 }
     expect closed.recalls.map(it => it.status)
@@ -94,8 +89,7 @@ test "a cause that was cleared never recalls the lot again, and any other does" 
     wait(48h)
     _ = farm.sam.send(Server.dryings.record_return(lift.id, march(2)))
     _ = farm.dry(farm.a1, march(3), march(3))
-    kill()
-    start([])
+    restart()
     cleared = RecallStatus.cleared("Lifted after the boat left", Mark {
       name: "Mara",
       when: "Mar 1, 2027, 4:00 AM",
@@ -130,10 +124,7 @@ test "a second recall has no answers yet, and takes none that were meant for the
 test "a manager can't end the recall of their own request, or one that has changed" {
   on_farm(farm => {
     noor = invited("Noor", :manager).0
-    id = noor.send(Server.slips.request(farm.a1, 500, march(1), ""))
-    farm.lena.send(Server.slips.confirm(farm.seen(id)))
-    farm.mara.send(Server.slips.release(farm.seen(id)))
-    noor.send(Server.slips.log_harvest(farm.seen(id), 500))
+    id = farm.harvested_by(noor, farm.a1)
     noor.send(Server.deliveries.record(id, "The Pearl", 100, march(1)))
     (drying, lift) =
       (farm.dry(farm.a1, february(26), february(27)), farm.dry(farm.a1, march(1), none))
@@ -150,10 +141,7 @@ test "a manager can't end the recall of their own request, or one that has chang
       1 => noor.send(Server.deliveries.record(id, "Harbor Inn", 10, march(1)))
       2 => noor.send(Server.deliveries.strike_out(id, 0))
       3 => _ = noor.send(Server.dryings.record_return(lift.id, march(1)))
-      4 => {
-        dates = DryingDates { lifted: february(26), returned: february(27) }
-        noor.send(Server.dryings.strike_out(drying.id, calls.Seen.of(dates)))
-      }
+      4 => noor.send(farm.striking_out(drying.id))
       else => farm.answer(id, 0, 100)
     }
 

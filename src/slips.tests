@@ -1,10 +1,11 @@
 // These scenes call the server directly, as anyone could.
 import calls { Edit }
-import server/scenarios { anonymous, kill, start, wait }
+import server/scenarios { anonymous, wait }
 import ../share/days { february, march }
 import ./closures
 import ./dryings
 import ./farm
+import ./main { restart }
 import ./people { invited }
 import ./test_farm { Lag, on_farm, race, refusal }
 
@@ -148,8 +149,7 @@ test "no number is skipped or repeated, even if the server crashes or its disk f
     same_call = farm.mara.with_header("idempotency-key", "first-release")
     _ = simulate(() => same_call.post_call(releasing))
     same_call.send(releasing)
-    kill()
-    start([])
+    restart()
     second = farm.released(farm.a2, march(2))
     expect farm.slip(first).release_number == 1 and farm.slip(second).release_number == 2
   })

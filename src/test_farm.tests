@@ -9,7 +9,7 @@ import ../share/inputs { Count, Name, Recovered, WaitingDays }
 import ./closure_log
 import ./closures
 import ./deliveries
-import ./drying_log
+import ./drying_log { LoggedDrying }
 import ./dryings
 import ./entry_recalls { EntryRecalls }
 import ./farm
@@ -81,8 +81,8 @@ pub fn TestFarm.requested(self, line_id: Str, day: Date) -> Int {
   @sam.send(Server.slips.request(line_id, 500, day, ""))
 }
 
-pub fn TestFarm.slip(self, id: Int) -> ShownSlip { @sam.send(Server.slips.one(id)).slip }
-pub fn TestFarm.seen(self, id: Int) -> Seen<ShownSlip> { Seen.of(@slip(id)) }
+pub fn TestFarm.slip(self, id: Int) -> ShownSlip { @seen(id).value }
+pub fn TestFarm.seen(self, id: Int) -> Seen<ShownSlip> { slip_seen_by(@sam, id) }
 
 pub fn TestFarm.confirmed(self, line_id: Str, day: Date) -> Int {
   id = @requested(line_id, day)
@@ -97,15 +97,18 @@ pub fn TestFarm.released(self, line_id: Str, day: Date) -> Int {
 }
 
 // Sam logs 480 on a release for March 1.
-pub fn TestFarm.harvested(self, line_id: Str) -> Int {
-  id = @released(line_id, march(1))
-  @sam.send(Server.slips.log_harvest(@seen(id), 480))
+pub fn TestFarm.harvested(self, line_id: Str) -> Int { @harvested_by(@sam, line_id) }
+
+// The same, but this person requests it and logs it.
+pub fn TestFarm.harvested_by(self, person: TestClient, line_id: Str) -> Int {
+  id = person.send(Server.slips.request(line_id, 500, march(1), ""))
+  @lena.send(Server.slips.confirm(@seen(id)))
+  @mara.send(Server.slips.release(@seen(id)))
+  person.send(Server.slips.log_harvest(@seen(id), 480))
   id
 }
 
-pub fn TestFarm.lot(self, id: Int) -> ShownLot {
-  @sam.send(Server.deliveries.of_slip(id))?.lot else panic("nothing was landed on that slip")
-}
+pub fn TestFarm.lot(self, id: Int) -> ShownLot { lot_seen_by(@sam, id) }
 
 // The causes of each of the lot's recalls, with a line for everyone who has had a hand in each.
 pub fn TestFarm.causes(self, id: Int) -> List<List<Text>> {
@@ -123,19 +126,7 @@ pub fn TestFarm.recall(self, id: Int) -> ShownRecall {
   @lot(id).recalls.last() else panic("that lot has no recall")
 }
 
-pub fn TestFarm.seen_recall(self, id: Int) -> Seen<RecallVersion> { Seen.of(@recall(id).version()) }
-
-// An entry's recalls, as its log shows them to this person.
-pub fn entry_seen_by(person: TestClient, entry: Cause) -> EntryRecalls {
-  if entry is :closure(id) {
-    logged = person.send(Server.closure_log.all()).closures
-    return logged.first_where(it => it.id == id)?.recalls else panic("there's no such closure")
-  }
-
-  lines = person.send(Server.whiteboard.all()).areas.flat_map(area => area.lines)
-  dryings = lines.flat_map(line => person.send(Server.drying_log.of_line(line.id)).dryings)
-  dryings.first_where(it => entry == :drying(it.id))?.recalls else panic("there's no such drying")
-}
+pub fn TestFarm.seen_recall(self, id: Int) -> Seen<RecallVersion> { recall_seen_by(@sam, id) }
 
 pub fn TestFarm.answer(self, id: Int, delivery_id: Int, recovered: Recovered) {
   @lena.send(Server.recalls.answer(id, @recall(id).id, delivery_id, recovered))
@@ -151,6 +142,13 @@ pub fn TestFarm.dry(self, line_id: Str, lifted: Date, returned: Date?) -> Record
   @sam.send(Server.dryings.record(line_id, lifted, returned))
 }
 
+// The call that strikes out a drying, as its log now has it.
+pub fn TestFarm.striking_out(self, drying_id: Str) -> ExportCall<()> {
+  Server.dryings.strike_out(drying_id, Seen.of(drying_seen_by(@sam, drying_id).dates))
+}
+
+pub fn TestFarm.strike_out(self, drying_id: Str) { @lena.send(@striking_out(drying_id)) }
+
 pub fn TestFarm.close(self, area_id: Str, first: Date, reopens: Date?) -> Recorded {
   @mara.send(Server.closures.record(area_id, "Heavy rain", first, reopens))
 }
@@ -158,4 +156,38 @@ pub fn TestFarm.close(self, area_id: Str, first: Date, reopens: Date?) -> Record
 pub fn TestFarm.set_wait(self, waiting_days: WaitingDays) {
   was = @mara.send(Server.farm_settings.current())
   _ = @mara.send(Server.farm_settings.update(Edit.of(was, Settings { ..was, waiting_days })))
+}
+
+// ## What one person sees, on any farm
+
+pub fn slip_seen_by(person: TestClient, id: Int) -> Seen<ShownSlip> {
+  Seen.of(person.send(Server.slips.one(id)).slip)
+}
+
+fn lot_seen_by(person: TestClient, slip_id: Int) -> ShownLot {
+  person.send(Server.deliveries.of_slip(slip_id))?.lot else panic("nothing was landed on that slip")
+}
+
+// The lot's latest recall.
+pub fn recall_seen_by(person: TestClient, slip_id: Int) -> Seen<RecallVersion> {
+  latest = lot_seen_by(person, slip_id).recalls.last() else panic("that lot has no recall")
+  Seen.of(latest.version())
+}
+
+fn drying_seen_by(person: TestClient, id: Str) -> LoggedDrying {
+  lines = person.send(Server.whiteboard.all()).areas.flat_map(area => area.lines)
+  logged = lines.flat_map(line => person.send(Server.drying_log.of_line(line.id)).dryings)
+  logged.first_where(it => it.id == id) else panic("there's no such drying")
+}
+
+// An entry's recalls, as its log shows them.
+pub fn entry_seen_by(person: TestClient, entry: Cause) -> EntryRecalls {
+  match entry {
+    :drying(id) => drying_seen_by(person, id).recalls
+    :closure(id) => {
+      logged = person.send(Server.closure_log.all()).closures
+      logged.first_where(it => it.id == id)?.recalls else panic("there's no such closure")
+    }
+    :stopped_release => panic("a stopped release has no entry")
+  }
 }

@@ -1,11 +1,11 @@
 // old_farm/ is a data folder that the last build with no recalls saved, in a scene on the test
 // farm. Sam logged 480 from A1 and then from B1, and Mara then closed Mill Cove for that day,
 // March 1.
-import server/scenarios { kill, start, wait }
+import server/scenarios { wait }
 import ../share/days { march }
 import ./account { signed_in }
 import ./deliveries
-import ./main { play_from }
+import ./main { play_from, restart }
 
 with scenarios
 
@@ -25,11 +25,7 @@ test "a lot that was saved with a cause is recalled when the server starts, and 
   play_from(old_farm, () => {
     wait(48h)  // Until then, the store would take this scene's calls for repeats of that one's.
     sam = signed_in("Sam")
-    if each(false, true) {
-      kill()
-      start([])
-    }
-
+    if each(false, true) { restart() }
     covered = sam.send(Server.deliveries.of_slip(1))?.lot else never
     [recall] = covered.recalls else never
     expect recall.causes.map(it => (it.text, it.entries[0].by.name, it.entries[0].by.when))

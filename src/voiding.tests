@@ -1,7 +1,6 @@
 import calls { Seen }
 import server/scenarios { wait }
 import ../share/days { february, march }
-import ../share/waiting { DryingDates }
 import ./test_farm { Lag, on_farm, race, refusal }
 import ./slips
 import ./dryings
@@ -86,8 +85,7 @@ test "striking out a drying or reopening an area frees the days, but brings no s
   on_farm(farm => {
     ids = [farm.released(farm.a1, march(2)), farm.released(farm.b1, march(2))]
     (drying, closure) = (farm.dry(farm.a1, march(1), none), farm.close(farm.pond, march(2), none))
-    seen = Seen.of(DryingDates { lifted: march(1), returned: none })
-    farm.lena.send(Server.dryings.strike_out(drying.id, seen))
+    farm.strike_out(drying.id)
     farm.mara.send(Server.closures.reopen(closure.id))
     expect ids.all(id => farm.slip(id).stage is :voided)
     expect farm.slip(farm.released(farm.a1, march(2))).release_number == 3
