@@ -109,7 +109,7 @@ Recalls:
 - That closing or clearing a recall is refused if it has changed since it was shown.
 - Which recalls an entry lists, who is offered its clearing, and what the screen says afterward. Also that the clearing is refused if there's nothing to clear, or if its recalls have changed since they were shown.
 - What a recall shows: each cause's words and who recorded it, which answer counts, the totals recovered and not, and its CSV. Also which recalls are on the first screen and the Recalls screen, and in what order.
-- That data from before there were recalls opens, with its lots recalled. src/old_farm/ is a small data folder that such a build saved. src/later_farm/ is another, with invisible names, a closure of over a year and a return that recalled nothing.
+- That data from before there were recalls opens, with its lots recalled. src/farm_before_recalls/ is a small data folder that such a build saved. src/farm_before_late_returns/ is another, with invisible names, a closure of over a year and a return that recalled nothing.
 - That a line's page offers just the harvests that the server accepts, and takes a finished drying even while the line is up.
 - Who may manage accounts, that visitors and people who have left see nothing, and that only managers see email addresses. No table is private, since the whole crew may read every row.
 - People acting at once. Ten chosen races each run about 200 times with `--thorough`. So do two races of three generated steps, which have to end as they would if they came one at a time.

@@ -4,7 +4,7 @@ import calls { Edit, ExportCall, Seen }
 import time { Date }
 import extra/data_table { Query }
 import server/scenarios { TestClient, move_clock }
-import ../share/days { march }
+import ../share/days { from_march_1, march }
 import ../share/inputs { Recovered }
 import ../share/waiting { DryingDates, Handling }
 import ./closure_log
@@ -310,8 +310,10 @@ fn Both.send(self, step: Step) -> Text? {
   (farm, today) = (@farm, @plain.today)
   match step {
     :request(by, line, ahead) => {
-      attempt(@client(by), Server.slips.request(@line_id(line), 500, date(today + ahead), ""))
-        .map(_ => "")
+      attempt(
+        @client(by),
+        Server.slips.request(@line_id(line), 500, from_march_1(today + ahead), ""),
+      ).map(_ => "")
     }
     :act(by, action, pick) => {
       seen = Seen.of(@slips[Int(pick) % @slips.size])
@@ -328,27 +330,31 @@ fn Both.send(self, step: Step) -> Text? {
       attempt(@client(by), call).map(_ => "")
     }
     :dry(line, ago, days_up) => {
-      back = days_up.map(up => date(today - ago + up))
-      attempt(farm.sam, Server.dryings.record(@line_id(line), date(today - ago), back))?.id
+      back = days_up.map(up => from_march_1(today - ago + up))
+      attempt(farm.sam, Server.dryings.record(@line_id(line), from_march_1(today - ago), back))?.id
     }
     :put_back(pick, ago) => {
       id = @drying_ids[Int(pick) % @drying_ids.size]
-      attempt(farm.sam, Server.dryings.record_return(id, date(today - ago))).map(_ => "")
+      attempt(farm.sam, Server.dryings.record_return(id, from_march_1(today - ago))).map(_ => "")
     }
     :strike_out(by, pick) => {
       at = Int(pick) % @drying_ids.size
 
       // These dates come from the plain farm, so that in a race they can be out of date.
       drying = @plain.dryings[at]
-      seen = Seen.of(DryingDates { lifted: date(drying.lifted), returned: drying.back.map(date) })
+      seen = Seen.of(DryingDates {
+        lifted: from_march_1(drying.lifted),
+        returned: drying.back.map(from_march_1),
+      })
+
       attempt(@client(by), Server.dryings.strike_out(@drying_ids[at], seen)).map(_ => "")
     }
     :close(by, area, ahead, length) => {
       area_id = if area is :cove { farm.cove } else { farm.pond }
-      reopens = length.map(count => date(today + ahead + count))
+      reopens = length.map(count => from_march_1(today + ahead + count))
       attempt(
         @client(by),
-        Server.closures.record(area_id, "Rain", date(today + ahead), reopens),
+        Server.closures.record(area_id, "Rain", from_march_1(today + ahead), reopens),
       )?.id
     }
     :reopen(by, pick) => {
@@ -371,7 +377,7 @@ fn Both.send(self, step: Step) -> Text? {
       seen = Seen.of(version else RecallVersion { slip_id: id, id: 0, revision: 0 })
       call = match lot_step {
         :deliver(amount, ago) =>
-          Server.deliveries.record(id, "The Pearl", amount.count, date(today - ago))
+          Server.deliveries.record(id, "The Pearl", amount.count, from_march_1(today - ago))
         :strike_out(which) => Server.deliveries.strike_out(id, lot.position(which))
         :answer(which, amount) => {
           Server.recalls.answer(
@@ -425,7 +431,6 @@ fn Both.line_id(self, line: Line) -> Text {
   }
 }
 
-fn date(day: Int) -> Date { days.after(march(1), day) }
 fn day_number(day: Date) -> Int { time.days_between(march(1), day) }
 
 fn face_of(slip: ShownSlip) -> Face {

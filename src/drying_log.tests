@@ -1,6 +1,6 @@
 import test_tabs { css }
 import server/scenarios { wait }
-import ../share/days { february, march }
+import ../share/days { february, from_march_1, march }
 import ./test_farm { on_farm, refusal }
 import ./dryings
 import ./farm
@@ -168,11 +168,11 @@ test "a line's page takes any finished drying that the server does, with true wa
   back: Ago,
   up_since: Ago?,
 ) {
-  (lifted, returned) = (days.after(march(1), -max(lift, back)), days.after(march(1), -back))
+  (lifted, returned) = (from_march_1(-max(lift, back)), from_march_1(-back))
   on_farm(farm => {
     for line_id in [farm.a1, farm.a2] {
       _ = (farm.harvested(line_id), farm.requested(line_id, march(9)))
-      if up_since is some(ago) { _ = farm.dry(line_id, days.after(march(1), -ago), none) }
+      if up_since is some(ago) { _ = farm.dry(line_id, from_march_1(-ago), none) }
     }
 
     direct = farm.dry(farm.a2, lifted, returned)

@@ -1,12 +1,12 @@
 // Each form has to list just the lots that it goes on to recall.
 import test_tabs { BrowserTab, css }
-import time { Date }
 import server/scenarios { move_clock }
-import ../share/days { march }
+import ../share/days { from_march_1, march }
 import ../share/inputs { WaitingDays }
 import ./recalls
 import ./slips
 import ./test_farm { on_farm, TestFarm }
+import ./warnings
 
 with scenarios, test_tabs
 
@@ -34,8 +34,6 @@ test "the drying form warns of a lot, and says when it's recalled" {
 type Offset = Int where -8 <= it <= 3
 type Span = Int where 0 <= it <= 3
 
-fn day(offset: Int) -> Date { days.after(march(1), offset) }
-
 // Each line has a harvest on each of three days, with a longer wait each day. Of A1's, one has a
 // closed recall and one a cleared one. The slips' ids are their release numbers.
 fn land_lots(farm: TestFarm) -> List<Int> {
@@ -43,14 +41,14 @@ fn land_lots(farm: TestFarm) -> List<Int> {
   for offset in 0..3 {
     farm.set_wait(WaitingDays(2 + 2 * offset))
     for line_id in [farm.a1, farm.a2, farm.b1] {
-      ids.push(farm.released(line_id, day(offset)))
+      ids.push(farm.released(line_id, from_march_1(offset)))
       farm.sam.send(Server.slips.log_harvest(farm.seen(ids.size), 480))
     }
 
     move_clock(24h)
   }
 
-  _ = farm.close(farm.cove, day(0), day(2))
+  _ = farm.close(farm.cove, from_march_1(0), from_march_1(2))
   farm.mara.send(Server.recalls.close(farm.seen_recall(1), 0))
   farm.mara.send(Server.recalls.clear(farm.seen_recall(4), "The wrong day"))
   farm.set_wait(30)
@@ -59,35 +57,34 @@ fn land_lots(farm: TestFarm) -> List<Int> {
 
 fn cause_count(farm: TestFarm, id: Int) -> Int { farm.causes(id).sum(causes => causes.size) }
 
-fn expect_true_warning(farm: TestFarm, ids: [Int], tab: BrowserTab, button: Str) {
-  (before, warned) = (ids.map(id => cause_count(farm, id)), tab.texts(css(".recall-warning a")))
-  tab.click(button)
-  recalled = ids.filter(id => cause_count(farm, id) != before[id - 1])
-  expect warned == recalled.map(id => "Release No. {id.zero_pad(4)}")
+fn expect_recalls_as_warned(farm: TestFarm, ids: [Int], tab: BrowserTab, button: Str) {
+  warnings.expect_true_warning(tab, ".recall-warning", button, () => {
+    ids.map(id => (Text("Release No. {id.zero_pad(4)}"), cause_count(farm, id)))
+  })
 }
 
 test "the drying form lists what it will recall" (back: Offset, up: Span, is_recorded_late: Bool) {
   on_farm(farm => {
     (ids, tab) = (land_lots(farm), farm.sam.open_tab("/lines/{farm.a1}"))
-    tab.type("Cages lifted", "{day(back - up)}")
-    if not is_recorded_late { expect_true_warning(farm, ids, tab, "Record drying") }
-    tab.type("Back in the water", "{day(back)}")
+    tab.type("Cages lifted", "{from_march_1(back - up)}")
+    if not is_recorded_late { expect_recalls_as_warned(farm, ids, tab, "Record drying") }
+    tab.type("Back in the water", "{from_march_1(back)}")
     button = if is_recorded_late { "Record drying" } else { "Record return" }
-    expect_true_warning(farm, ids, tab, button)
+    expect_recalls_as_warned(farm, ids, tab, button)
   })
 }
 
 test "so does the return's, once the lift's recalls are cleared" (back: Offset, up: Span) {
   on_farm(farm => {
     ids = land_lots(farm)
-    lift = farm.dry(farm.a1, day(back - up), none)
+    lift = farm.dry(farm.a1, from_march_1(back - up), none)
     for id in lift.recalled {
       farm.mara.send(Server.recalls.clear(farm.seen_recall(id), "They went back in time"))
     }
 
     tab = farm.sam.open_tab("/lines/{farm.a1}")
-    tab.type("Back in the water", "{day(back)}")
-    expect_true_warning(farm, ids, tab, "Record return")
+    tab.type("Back in the water", "{from_march_1(back)}")
+    expect_recalls_as_warned(farm, ids, tab, "Record return")
   })
 }
 
@@ -96,8 +93,11 @@ test "the closure form lists what it will recall" (first: Offset, length: Span?)
     (ids, tab) = (land_lots(farm), farm.mara.open_tab("/closures"))
     tab.type("Growing area", "Mill Cove")
     tab.type("Reason", "Rain")
-    tab.type("First closed day", "{day(first)}")
-    if length is some(more) { tab.type("Open again on", "{day(first + 1 + more)}") }
-    expect_true_warning(farm, ids, tab, "Close area")
+    tab.type("First closed day", "{from_march_1(first)}")
+    if length is some(more) {
+      tab.type("Open again on", "{from_march_1(first + 1 + more)}")
+    }
+
+    expect_recalls_as_warned(farm, ids, tab, "Close area")
   })
 }

@@ -1,5 +1,5 @@
-// later_farm/ is a data folder that a later build than old_farm's saved, in a scene on the test
-// farm. That build recalled nothing for a return, and didn't refuse what's below.
+// farm_before_late_returns/ is a data folder from the last build in which a return recalled
+// nothing. That build also took invisible text, and a closure of over a year.
 // - Sam logged 480 from A1 and then from A2. Each line was then recorded as lifted on February 1,
 //   and Mara cleared both lots. Only A1's return was recorded, as February 27.
 // - Salt Pond is closed from December 28, 2026, and open again on December 31, 2027.
@@ -7,7 +7,7 @@
 //   buyer. It's also the reason for the clearings, the closure and declining slip 3. Another line
 //   is named "A1" followed by one.
 import test_tabs { BrowserTab, css }
-import server/scenarios { TestClient, wait }
+import server/scenarios { TestClient }
 import ../share/days { february }
 import ./account { signed_in }
 import ./closure_log
@@ -16,29 +16,14 @@ import ./drying_log
 import ./dryings
 import ./farm
 import ./farm_settings
-import ./main { play_from }
+import ./main { play_on_saved }
 import ./recall_log
 
 with scenarios
 
-const state_0: [u8] = embed "later_farm/state.0"
-const state_1: [u8] = embed "later_farm/state.1"
-const state_end: [u8] = embed "later_farm/state.end"
-const state_repeats: [u8] = embed "later_farm/state.repeats"
+const saved = embed "farm_before_late_returns/"
 
-const later_farm: [(Str, [u8])] = [
-  ("data/state.0", state_0),
-  ("data/state.1", state_1),
-  ("data/state.end", state_end),
-  ("data/state.repeats", state_repeats),
-]
-
-fn as_mara(scene: fn(TestClient)) {
-  play_from(later_farm, () => {
-    wait(48h)  // Until then, the store would take this scene's calls for repeats of that one's.
-    scene(signed_in("Mara"))
-  })
-}
+fn as_mara(scene: fn(TestClient)) { play_on_saved(saved, () => scene(signed_in("Mara"))) }
 
 test "a return that was already saved recalls nothing, and a new one undoes an old clearing" {
   as_mara(mara => {
