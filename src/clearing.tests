@@ -120,7 +120,7 @@ test "a delivery that the manager hasn't seen stops the clearing" {
   })
 }
 
-test "so does any other change to the entry's recalls, even to one that would stay open" {
+test "any unseen change to an entry's recalls stops the clearing, even to one that would stay open" {
   after_three_harvests((farm, noor) => {
     (_, void) = (farm.harvested(farm.a1), farm.released(farm.a1, march(1)))
     farm.deliver(1, "The Pearl", 100)
@@ -149,7 +149,7 @@ test "so does any other change to the entry's recalls, even to one that would st
   })
 }
 
-test "so does losing a recall that a return had opened again" {
+test "the clearing is stopped if the entry has lost a recall that a return had opened again" {
   after_three_harvests((farm, noor) => {
     _ = farm.harvested(farm.a1)
     id = farm.dry(farm.a1, february(1), none).id

@@ -53,8 +53,8 @@ export query all(user: User, db: State, now: Now) -> ClosureLog {
   }
 }
 
-// A backdated closure leaves completed harvests as they were, but the farm may have to recall them,
-// and whatever was landed on a stopped release.
+// Whatever was landed from the closure's area on the days that it covers now. These aren't its
+// recalls, which it keeps when it's cut short, and loses when they end.
 fn harvests_during(db: State, closure: Closure) -> List<Harvest> {
   var found = List<Harvest>()
   for row in db.slips.all_by(it => it.day).from(closure.days.first) {

@@ -94,7 +94,10 @@ test "a closure's days are accepted in their own year, and in no other" (number:
 type FirstOffset = Int where -182 <= it <= 182
 
 // A closure may have ended before it's recorded, so today alone can't tell which year was meant.
-test "so is the end of any closure, past or future" (number: DayNumber, offset: FirstOffset) {
+test "the end of any closure, past or future, is only accepted in its own year" (
+  number: DayNumber,
+  offset: FirstOffset,
+) {
   today = days.numbered(number)
   first = days.after(today, offset)
   latest = days.after(today, min(offset, 0) + 364)

@@ -70,7 +70,7 @@ test "the server agrees with the plain farm" (turns: Turns) {
     var both = opened(farm)
     for turn in turns { both.take_turn(turn) }
     both.compare_download()
-    both.compare_recalls()
+    both.compare_closing_and_clearing()
   })
 }
 
@@ -97,21 +97,25 @@ test "the server agrees with the plain farm on deliveries and recalls" (turns: L
     var both = opened(farm)
     for step in lot_opening { both.take_step(step) }
     for turn in turns { both.take_lot_turn(turn) }
-    both.compare_recalls()
+    both.compare_closing_and_clearing()
   })
 }
 
 type FewTurns = List<LotTurn> where it.size <= 3
 
 // The lift is entry 3, and the only cause of lots 0 and 1.
-test "and on a return that follows a clearing" (up: Span, back: Span, turns: FewTurns) {
+test "the server agrees with the plain farm on a return that follows a clearing" (
+  up: Span,
+  back: Span,
+  turns: FewTurns,
+) {
   set_time_limit(5m)
   on_farm(farm => {
     var both = opened(farm)
     for step in lot_opening + [:dry(:a1, up, none), :clear_entry(:mara, 3)] { both.take_step(step) }
     for turn in turns { both.take_lot_turn(turn) }
     both.take_step(:put_back(3, back))
-    both.compare_recalls()
+    both.compare_closing_and_clearing()
   })
 }
 
@@ -159,7 +163,10 @@ table ClearingRival | step: Step {
   reopens           | :reopen(:mara, 1)
 }
 
-test "so do a clearing of an entry and two others" (rivals: [ClearingRival; 2], lags: [Lag; 3]) {
+test "an entry's clearing and two other steps at once end as they would one at a time" (
+  rivals: [ClearingRival; 2],
+  lags: [Lag; 3],
+) {
   set_time_limit(5m)
   on_farm(farm => {
     var both = opened(farm)
@@ -255,9 +262,9 @@ fn Both.compare_download(self) {
   expect found == @plain.faces().map(face => face.newer else face.signed_again else face.dates)
 }
 
-// Few generated closures would cover a landing, so this adds one to each area. It then tries to
-// clear each entry that has an open recall.
-fn Both.compare_recalls(edit self) {
+// Few generated closures would cover a landing, so this adds one to each area, and compares the
+// harvests that each lists. It then tries to clear each entry that has an open recall.
+fn Both.compare_closing_and_clearing(edit self) {
   for area in Area.all { @take_step(:close(:mara, area, -2, none)) }
   logged = @farm.sam.send(Server.closure_log.all()).closures
   found = @closure_ids.map(id => {
@@ -265,7 +272,7 @@ fn Both.compare_recalls(edit self) {
     closure.harvests.map(it => (it.release_number, it.is_stopped)).sorted()
   })
 
-  expect found == @plain.recalls()
+  expect found == @plain.closure_harvests()
   for at in 0..@entries.size {
     if not @entries[at].open.is_empty() { @take_step(:clear_entry(:mara, u8(at))) }
   }

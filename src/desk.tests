@@ -49,7 +49,7 @@ test "a skipper hears at once that a release of theirs is void" {
   })
 }
 
-test "a release that's on hold gets the same warning, and isn't counted as going out" {
+test "a skipper is warned off a release that's on hold, which isn't counted as going out" {
   on_farm(farm => {
     _ = farm.released(farm.a1, march(1))
     _ = farm.dry(farm.a1, february(1), none)

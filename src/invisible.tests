@@ -60,7 +60,7 @@ test "each form refuses a name that's invisible, as it does a blank one" {
   })
 }
 
-test "and so with a reason" {
+test "each form refuses a reason that's invisible, as it does a blank one" {
   text = each("\u{200b}", "\u{2060} \u{ad}", " ")
   on_farm(farm => {
     (lot, unsigned) = (farm.harvested(farm.a1), farm.requested(farm.b1, march(2)))
@@ -85,7 +85,7 @@ test "a zero-width space doesn't make a line's name differ from another's" {
   })
 }
 
-test "nor does it hide a line from the logbook's search" {
+test "a zero-width space doesn't hide a line from the logbook's search" {
   on_farm(farm => {
     for name in ["C\u{200b}1", "C12"] {
       _ = farm.requested(farm.mara.send(Server.farm.add_line(farm.cove, name)), march(2))
@@ -105,7 +105,7 @@ test "an accent or a joined emoji is kept as it was typed" {
   })
 }
 
-test "the server refuses one that's sent without the page" {
+test "the server refuses an invisible name or reason that's sent without the page" {
   on_farm(farm => {
     _ = farm.harvested(farm.a1)
     _ = farm.close(farm.cove, march(1), none)

@@ -65,7 +65,7 @@ test "a return that rules out the harvest recalls a lot that was cleared while t
   })
 }
 
-test "a return on February 15 leaves it cleared, and one a day later doesn't" {
+test "a return in time for the harvest leaves the lot cleared, and one a day later doesn't" {
   after_lift((farm, _) => {
     clear(farm)
     is_too_late = each(false, true)

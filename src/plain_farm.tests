@@ -1,5 +1,6 @@
-// A slow, plain farm, written from SPEC.md and NOTES.md for the server to be compared with. It uses
-// none of the server's logic, so don't share any. Its days are numbers, and March 1 is day 0.
+// A slow, plain farm, written from SPEC.md, NOTES.md and README.md for the server to be compared
+// with. It uses none of the server's logic, so don't share any. Its days are numbers, and March 1
+// is day 0.
 import ../share/stages { Stage }
 import ./access { SlipAction }
 import ./plain_lot { LotFace, LotStep, PlainLot }
@@ -349,7 +350,7 @@ fn PlainFarm.latest_dates(self, line: Line, day: Int) -> Dates {
 
 // For each closure, the releases whose oysters came ashore from its area on its days, and whether
 // each had been stopped.
-pub fn PlainFarm.recalls(self) -> List<List<(Int, Bool)>> {
+pub fn PlainFarm.closure_harvests(self) -> List<List<(Int, Bool)>> {
   @closures.map(closure => {
     ashore = @slips.filter(slip => slip.at_harvest is not none or slip.has_landing)
     covered = ashore.filter(

@@ -1,5 +1,5 @@
-// The plain farm's lots, written from the ticket's words. Like it, they share no logic with the
-// server.
+// The plain farm's lots, written from the rules in NOTES.md. Like the rest of that farm, they share
+// no logic with the server.
 import ../share/inputs { Count }
 import ./plain_farm { Offset, Person }
 

@@ -99,7 +99,7 @@ test broken_by_recalling {
   [:drying("struck")]                   => needs_cause
 }
 
-test "a lot isn't recalled again for a cause that was cleared" {
+test "with no new return, a lot isn't recalled again for a cause that was cleared" {
   (cleared, cause) = (ended("mara", recalled()), each(Cause.closure("rain"), :drying("up")))
   var before = with_log()
   before.lots.put(1, cleared)

@@ -74,7 +74,10 @@ test "the drying form lists what it will recall" (back: Offset, up: Span, is_rec
   })
 }
 
-test "so does the return's, once the lift's recalls are cleared" (back: Offset, up: Span) {
+test "the return form lists what it will recall, once the lift's recalls are cleared" (
+  back: Offset,
+  up: Span,
+) {
   on_farm(farm => {
     ids = land_lots(farm)
     lift = farm.dry(farm.a1, from_march_1(back - up), none)

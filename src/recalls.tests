@@ -78,7 +78,7 @@ test "a delivery that's struck out needs no answer, takes none, and counts for n
   })
 }
 
-test "a cause that was cleared never recalls the lot again, and any other does" {
+test "a lift on the harvest day stays cleared, and a new cause still recalls the lot" {
   on_farm(farm => {
     id = farm.harvested(farm.a1)
     lift = farm.dry(farm.a1, march(1), none)
