@@ -46,7 +46,7 @@ export mutation record(
   db.lots.put(slip_id, lot)
 }
 
-// For an entry that was a mistake. It stays on show, and its oysters are undelivered again.
+// For a delivery that was a mistake. It stays on show, and its oysters are undelivered again.
 export mutation strike_out(user: User, edit db: State, edit tx: Tx, slip_id: Int, id: Int) {
   _ = access.landed_slip(db, user, slip_id, :strike_out)
   var lot = db.lot(slip_id)

@@ -16,7 +16,7 @@ test "a lot that was saved with a cause is recalled when the server starts, and 
     if each(false, true) { restart() }
     covered = sam.send(Server.deliveries.of_slip(1))?.lot else never
     [recall] = covered.recalls else never
-    expect recall.causes.map(it => (it.text, it.entries[0].by.name, it.entries[0].by.when))
+    expect recall.causes.map(it => (it.text, it.marks[0].by.name, it.marks[0].by.when))
       == [("Mill Cove is closed on Mon Mar 1: Heavy rain", "Mara", "Mar 1, 2027, 5:00 AM")]
     expect covered.undelivered == 480
 

@@ -14,7 +14,7 @@ import ./shown_slip { ShownSlip }
 import ./slip_record { Slip }
 import ./state { State }
 
-pub data LogEntry {
+pub data LogbookRow {
   id: Int,
   release: Int?,
   day: Date,
@@ -27,14 +27,14 @@ pub data LogEntry {
   stage: Stage,
 }
 
-pub LogEntry is fields.Fields
+pub LogbookRow is fields.Fields
 
 export query page(
   _user: User,
   db: State,
   now: Now,
   query: Query,
-) -> data_table.ServerPage<LogEntry> {
+) -> data_table.ServerPage<LogbookRow> {
   query.page_of(matching(db, farm_settings.today(db, now), query))
 }
 
@@ -49,9 +49,9 @@ export query sheet(_user: User, db: State, now: Now, query: Query) -> Text {
   clock = FarmClock(db, now)
   var writer = csv.Writer.for_people(',')
   writer.write_row(sheet_headings)
-  for entry in matching(db, clock.today, query) {
-    slip = ShownSlip(db, clock, entry.id, access.slip(db, entry.id))
-    writer.write_row(sheet_row(slip, entry.landed))
+  for row in matching(db, clock.today, query) {
+    slip = ShownSlip(db, clock, row.id, access.slip(db, row.id))
+    writer.write_row(sheet_row(slip, row.landed))
   }
 
   for_excel(writer)
@@ -94,20 +94,20 @@ fn dates_cell(handling: Handling) -> Text {
 pub fn number_cell(number: Int?) -> Text { number.map(it => "{it}") else "" }
 pub fn day_cell(day: Date?) -> Text { day.map(it => "{it}") else "" }
 
-fn matching(db: State, today: Date, query: Query) -> List<LogEntry> {
+fn matching(db: State, today: Date, query: Query) -> List<LogbookRow> {
   wanted = query.filter_values("stage")
-  var found = db.slips.all().map(row => entry_for(row.key(), row.value(), today))
+  var found = db.slips.all().map(it => row_for(it.key(), it.value(), today))
 
   // The search comes first, since it takes any slip's line name to be a line's.
   logbook_search.narrow(edit found, db, query)
-  found.retain(entry => wanted.is_empty() or wanted.has(entry.stage.name))
+  found.retain(row => wanted.is_empty() or wanted.has(row.stage.name))
 
   order = query.order("-id")
   match order.field {
-    "release" => found.sort_by(entry => entry.release else 0)
-    "day" => found.sort_by(entry => entry.day)
-    "count" => found.sort_by(entry => entry.count)
-    "line" => text_order.sort_by(edit found, entry => entry.line)
+    "release" => found.sort_by(row => row.release else 0)
+    "day" => found.sort_by(row => row.day)
+    "count" => found.sort_by(row => row.count)
+    "line" => text_order.sort_by(edit found, row => row.line)
     else => {}  // They're already in the order of their ids.
   }
 
@@ -115,9 +115,9 @@ fn matching(db: State, today: Date, query: Query) -> List<LogEntry> {
   found
 }
 
-fn entry_for(id: Int, slip: Slip, today: Date) -> LogEntry {
+fn row_for(id: Int, slip: Slip, today: Date) -> LogbookRow {
   request = slip.request
-  LogEntry {
+  LogbookRow {
     id,
     release: slip.release?.number,
     day: request.day,

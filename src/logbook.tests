@@ -40,14 +40,14 @@ test "the logbook lists every slip, and can be sorted, searched and filtered" {
     tab.visit("/logbook?search=mill+sam")
     expect tab.texts(css(".row-link")) == ["Slip 2"]
     void_only = Query {}.with_filter_value("stage", "voided")
-    expect farm.sam.send(Server.logbook.page(void_only)).rows.map(entry => entry.id) == [1]
+    expect farm.sam.send(Server.logbook.page(void_only)).rows.map(row => row.id) == [1]
   })
 }
 
 // The ids of the slips that a search lists, which have to be the same in its CSV.
 fn searched(farm: TestFarm, search: Str) -> List<Int> {
   query = Query { search, sort: "id" }
-  ids = farm.sam.send(Server.logbook.page(query)).rows.map(entry => entry.id)
+  ids = farm.sam.send(Server.logbook.page(query)).rows.map(row => row.id)
   rows = farm.sam.send(Server.logbook.sheet(query)).lines()[1..].map(row => Text(row.cut(',').0))
   expect rows == ids.map(id => "{id}")
   ids
@@ -199,7 +199,7 @@ test "any day, slip or line's name finds just the slips that it could mean" (
     meant = List.filled_by(slips.size, at => at + 1).filter(id => meanings[id - 1].has(search))
     for typed in [search, unicode.upper(search), " {unicode.lower(search)} "] {
       found = matching(db, march(1), Query { search: typed, sort: "id" })
-      expect (typed, found.map(entry => entry.id)) == (typed, meant)
+      expect (typed, found.map(row => row.id)) == (typed, meant)
     }
   }
 }

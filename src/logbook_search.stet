@@ -5,42 +5,42 @@ import unicode
 import extra/data_table { Query }
 import ../share/days
 import ../share/stages
-import ./logbook { LogEntry }
+import ./logbook { LogbookRow }
 import ./names
 import ./state { State }
 
-pub fn narrow(edit entries: List<LogEntry>, db: State, query: Query) {
-  if named_by(query.search, db, entries) is some(ids) {
-    entries.retain(entry => ids.has(entry.id))
+pub fn narrow(edit rows: List<LogbookRow>, db: State, query: Query) {
+  if named_by(query.search, db, rows) is some(ids) {
+    rows.retain(row => ids.has(row.id))
     return
   }
 
   words = query.search_words()
-  entries.retain(entry => words.all(word => text_search.contains(searched_text(entry), word)))
+  rows.retain(row => words.all(word => text_search.contains(searched_text(row), word)))
 }
 
-fn searched_text(entry: LogEntry) -> Text {
-  release = entry.release.map(number => stages.release_label(number)) else ""
-  "{release} {entry.day} {entry.line} {entry.area} {entry.requester}"
+fn searched_text(row: LogbookRow) -> Text {
+  release = row.release.map(number => stages.release_label(number)) else ""
+  "{release} {row.day} {row.line} {row.area} {row.requester}"
 }
 
 // The slips of each way that the search can be read as a day, a slip or a line. That may be no
 // slips at all, so this is only none if there's no such way.
-fn named_by(search: Str, db: State, entries: [LogEntry]) -> Set<Int>? {
+fn named_by(search: Str, db: State, rows: [LogbookRow]) -> Set<Int>? {
   name = names.key(search)
   if name.is_empty() { return none }
   phrase = unicode.words(name).join(" ")
   (is_day, slip_id) = (is_a_day(phrase), phrase.strip_prefix("slip ")?.parse_digits(10))
   lines = db.lines.all().to_list().filter(((_, line)) => names.key(line.name) == name)
-  named = entries.filter(entry => {
-    (is_day and is_written(entry.day, phrase))
-      or entry.id == slip_id
-      or lines.any(((id, _)) => id == entry.line_id)
-      or names.key(entry.line) == name
+  named = rows.filter(row => {
+    (is_day and is_written(row.day, phrase))
+      or row.id == slip_id
+      or lines.any(((id, _)) => id == row.line_id)
+      or names.key(row.line) == name
   })
 
   if not is_day and slip_id is none and lines.is_empty() and named.is_empty() { return none }
-  Set.of(named.map(entry => entry.id))
+  Set.of(named.map(row => row.id))
 }
 
 // Whether the phrase is how the logbook writes this day, with or without its weekday or its year.

@@ -31,7 +31,7 @@ fn printed(farm: TestFarm, id: Int) -> BrowserTab {
   tab
 }
 
-// The stamp's lines, once it's known to be large and dark enough to read, and to hide no entry.
+// The stamp's lines, once it's known to be large and dark enough to read, and to hide no box.
 fn stamp_on(tab: BrowserTab) -> List<Text> {
   headline = tab.bounding_box(css(".stamp strong"))
   expect headline.height >= 24.0

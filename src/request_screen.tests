@@ -82,18 +82,18 @@ test "a day that's typed before the line is chosen is the one that's requested" 
   })
 }
 
-type Entry = dried_line | clear_line | typed_day | picked_day | count
-type Entries = List<Entry> where it.size <= 6
+type Input = dried_line | clear_line | typed_day | picked_day | count
+type Inputs = List<Input> where it.size <= 6
 
 test "in any order, the form keeps what was entered, and only suggests a day until then" (
-  entries: Entries,
+  inputs: Inputs,
 ) {
   on_farm(farm => {
     _ = farm.dry(farm.a1, february(18), february(20))
     tab = farm.sam.open_tab("/request?line={farm.b1}")
     var suggested = march(1), chosen: Date? = none, count: Text = ""
-    for entry in entries {
-      match entry {
+    for input in inputs {
+      match input {
         :dried_line => {
           tab.type("Line", "A1")
           suggested = march(6)

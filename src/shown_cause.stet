@@ -1,4 +1,5 @@
 // Why a lot was recalled, as people see it.
+import json { Json }
 import ../share/days
 import ../share/waiting { DryingDates }
 import ./farm_settings { FarmClock }
@@ -9,10 +10,13 @@ import ./slip_record { Slip }
 import ./state { State }
 
 // `what` is followed by the person's name, as in "Struck out by".
-pub data Entry { what: Text, by: Mark }
+pub data CauseMark { what: Text, by: Mark }
 
-// The first entry is whoever recorded it, and any others are what has been done to it since.
-pub data ShownCause { text: Text, entries: List<Entry> }
+// The first mark is whoever recorded it, and any others are what has been done to it since.
+pub data ShownCause { text: Text, marks: List<CauseMark> }
+
+// A tab that was opened before a deploy still reads the old name.
+pub ShownCause is Json { marks as "entries" }
 
 pub fn ShownCause.new(db: State, clock: FarmClock, slip: Slip, cause: Cause) -> ShownCause {
   match cause {
@@ -20,32 +24,32 @@ pub fn ShownCause.new(db: State, clock: FarmClock, slip: Slip, cause: Cause) -> 
       how = if slip.ending?.outcome is some(:withdrawn) { "withdrawn" } else { "void" }
       ShownCause {
         text: "It was landed on a release that's {how}.",
-        entries: entry("Recorded by", slip.landing?.signature, clock),
+        marks: mark_of("Recorded by", slip.landing?.signature, clock),
       }
     }
     :drying(id) => {
       drying = db.dryings.get(id) else panic("no drying is erased")
       ShownCause {
         text: describe_drying(slip, drying.dates),
-        entries: entry("Recorded by", drying.recorded, clock)
-          + entry("Return recorded by", drying.return_recorded, clock)
-          + entry("Struck out by", drying.struck_out, clock),
+        marks: mark_of("Recorded by", drying.recorded, clock)
+          + mark_of("Return recorded by", drying.return_recorded, clock)
+          + mark_of("Struck out by", drying.struck_out, clock),
       }
     }
     :closure(id) => {
       closure = db.closures.get(id) else panic("no closure is erased")
       ShownCause {
         text: closure.describe(slip.request.area_name),
-        entries: entry("Recorded by", closure.recorded, clock)
-          + entry("Ended by", closure.reopened, clock),
+        marks: mark_of("Recorded by", closure.recorded, clock)
+          + mark_of("Ended by", closure.reopened, clock),
       }
     }
   }
 }
 
-fn entry(what: Str, signature: Signature?, clock: FarmClock) -> List<Entry> {
+fn mark_of(what: Str, signature: Signature?, clock: FarmClock) -> List<CauseMark> {
   signed = signature else return []
-  [Entry { what, by: Mark(signed, clock) }]
+  [CauseMark { what, by: Mark(signed, clock) }]
 }
 
 fn describe_drying(slip: Slip, dates: DryingDates) -> Text {

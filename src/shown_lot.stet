@@ -75,7 +75,7 @@ pub fn ShownLot.new(db: State, clock: FarmClock, slip_id: Int) -> ShownLot {
 
 // Nothing that a recall shows is ever taken away, so each change to it adds to this count.
 pub fn revision_of(lot: Lot, recall: Recall, causes: [ShownCause]) -> Int {
-  causes.sum(cause => Int(cause.entries.size))
+  causes.sum(cause => Int(cause.marks.size))
     + lot.deliveries.size
     + lot.deliveries.count(delivery => delivery.struck_out is not none)
     + recall.answers.size

@@ -113,7 +113,7 @@ pub fn TestFarm.lot(self, id: Int) -> ShownLot { lot_seen_by(@sam, id) }
 // The causes of each of the lot's recalls, with a line for everyone who has had a hand in each.
 pub fn TestFarm.causes(self, id: Int) -> List<List<Text>> {
   @lot(id).recalls.map(recall => recall.causes.map(cause => {
-    ([cause.text] + cause.entries.map(it => "{it.what} {it.by.name}, {it.by.when}")).join("\n")
+    ([cause.text] + cause.marks.map(it => "{it.what} {it.by.name}, {it.by.when}")).join("\n")
   }))
 }
 

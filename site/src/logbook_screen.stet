@@ -3,7 +3,7 @@ import icons { Icon }
 import extra/data_table { DataTable, FilterOption, Query }
 import ../../share/days
 import ../../share/stages { Stage }
-import ../../src/logbook { LogEntry }
+import ../../src/logbook { LogbookRow }
 import ./layout { Shell }
 
 fn columns() -> List<data_table.Column> {
@@ -46,7 +46,7 @@ view LogbookScreen(
 
   live table = data_table.table(
     @found.rows,
-    entry => "{entry.id}",
+    row => "{row.id}",
     columns(),
     @query,
     default_sort: "-id",
@@ -70,21 +70,21 @@ view LogbookScreen(
     </button>
   </header>
   <DataTable table={@table} label="Slips" empty="No slips have been written yet.">
-    view cell(entry, field) { <Cell entry={entry} field={field}/> }
+    view cell(row, field) { <Cell row={row} field={field}/> }
   </DataTable>
 }
 
-view Cell(entry: LogEntry, field: Text) {
+view Cell(row: LogbookRow, field: Text) {
   match field {
-    "id" => <a class="row-link" href="/slips/{entry.id}">"Slip {entry.id}"</a>
-    "release" => if entry.release is some(number) { {stages.release_label(number)} }
-    "day" => "{days.long(entry.day)}"
-    "line" => "{entry.line}"
-    "area" => "{entry.area}"
-    "count" => "{entry.count.with_commas()}"
-    "landed" => "{entry.landed?.with_commas() else ""}"
-    "requester" => "{entry.requester}"
-    else => <span class="badge {tone(entry.stage)}">{entry.stage.label}</span>
+    "id" => <a class="row-link" href="/slips/{row.id}">"Slip {row.id}"</a>
+    "release" => if row.release is some(number) { {stages.release_label(number)} }
+    "day" => "{days.long(row.day)}"
+    "line" => "{row.line}"
+    "area" => "{row.area}"
+    "count" => "{row.count.with_commas()}"
+    "landed" => "{row.landed?.with_commas() else ""}"
+    "requester" => "{row.requester}"
+    else => <span class="badge {tone(row.stage)}">{row.stage.label}</span>
   }
 }
 

@@ -23,8 +23,8 @@ h2 { margin: 0; font-size: clamp(1.1rem, 4.5cqi, 1.75rem); font-weight: 700; let
 .serial b { font-size: clamp(1.1rem, 4.5cqi, 1.75rem); color: var(--stamp-red) }
 .serial .unnumbered { font-weight: 400 }
 
-.entries { display: grid; grid-template-columns: 1fr 1fr; margin: 0; border: solid var(--print); border-width: 1px 0 0 1px }
-.entries > div { min-width: 0; padding: .4rem .65rem .5rem; border: solid var(--print); border-width: 0 1px 1px 0 }
+.paper-boxes { display: grid; grid-template-columns: 1fr 1fr; margin: 0; border: solid var(--print); border-width: 1px 0 0 1px }
+.paper-boxes > div { min-width: 0; padding: .4rem .65rem .5rem; border: solid var(--print); border-width: 0 1px 1px 0 }
 .note { grid-template-columns: 1fr }
 .handling { background: #0000000a }
 dt, .signatures b, .added b { font-size: .68rem; font-weight: 700; letter-spacing: .07em; text-transform: uppercase; color: var(--print) }
@@ -101,7 +101,7 @@ dd {
   /* A slip that has had something added is set tighter, to make room. */
   .paper:has(.added) { gap: .45rem; padding-block: .75rem .5rem }
   .paper:has(.added)::before { content: none }
-  .paper:has(.added) .entries > div { padding-block: .2rem }
+  .paper:has(.added) .paper-boxes > div { padding-block: .2rem }
   .paper:has(.added) .handling dd { font-size: .9rem }
   .paper:has(.added) :is(.long, .stamp p) { font-size: .8rem }
   .paper:has(.added) .stamp { width: 96%; margin-block: 0; rotate: -2deg }

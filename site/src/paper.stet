@@ -14,16 +14,16 @@ pub table tint(stage: Stage) -> Literal {
 
 pub view FilledSlip(farm: Str, slip: ShownSlip) {
   <Paper farm={farm} stage={slip.stage} id={slip.id} release_number={slip.release_number}>
-    <dl class="entries large">
-      <Entry label="Line" value={slip.line}/>
-      <Entry label="Growing area" value={slip.area}/>
-      <Entry label="Count" value={slip.count.with_commas()}/>
-      <Entry label="Harvest day" value={days.long(slip.day)}/>
+    <dl class="paper-boxes large">
+      <PaperBox label="Line" value={slip.line}/>
+      <PaperBox label="Growing area" value={slip.area}/>
+      <PaperBox label="Count" value={slip.count.with_commas()}/>
+      <PaperBox label="Harvest day" value={days.long(slip.day)}/>
     </dl>
     if slip.stamp is some(stamp) { <RubberStamp stamp={stamp} stage={slip.stage}/> }
-    <HandlingEntries handling={slip.handling}/>
+    <HandlingBoxes handling={slip.handling}/>
     if not slip.note.is_blank() {
-      <dl class="entries note"><Entry label="Boat, buyer or note" value={slip.note}/></dl>
+      <dl class="paper-boxes note"><PaperBox label="Boat, buyer or note" value={slip.note}/></dl>
     }
     <Signatures requested={slip.requested} confirmed={slip.confirmed} released={slip.released}/>
     if slip.reconfirmed is some(again) { <SignedAgain again={again}/> }
@@ -76,25 +76,28 @@ pub view Paper(
   </div>
 }
 
-view Entry(label: Str, value: Str) {
+view PaperBox(label: Str, value: Str) {
   <div><dt>{label}</dt><dd class.long={is_long(value)}>{value}</dd></div>
 }
 
 fn is_long(text: Str) -> Bool { text.char_count() > 20 }
 
-pub view HandlingEntries(handling: Handling?) {
-  <dl class="entries handling">
+pub view HandlingBoxes(handling: Handling?) {
+  <dl class="paper-boxes handling">
     drying = handling?.last_drying
     is_up = handling?.is_up() == true
     blank = if handling is none { "" } else { "None on record" }
     any_day = if handling is none { "" } else { "Any day" }
-    <Entry label="Last drying" value={day_or(drying?.lifted, blank)}/>
-    <Entry
+    <PaperBox label="Last drying" value={day_or(drying?.lifted, blank)}/>
+    <PaperBox
       label="Back in the water"
       value={day_or(drying?.returned, if is_up { "Still up" } else { blank })}
     />
-    <Entry label="Waiting period" value={handling?.waiting_days.with_noun("day", "days") else ""}/>
-    <Entry
+    <PaperBox
+      label="Waiting period"
+      value={handling?.waiting_days.with_noun("day", "days") else ""}
+    />
+    <PaperBox
       label="Earliest eligible day"
       value={day_or(handling?.eligible_day(), if is_up { "Not yet known" } else { any_day })}
     />
@@ -127,7 +130,7 @@ view SignatureLine(role: Str, statement: Str, mark: Mark?) {
 view SignedAgain(again: Reconfirmed) {
   <div class="signed-again">
     <p class="added"><b>"Yard lead, for the new dates"</b>" "<AddedMark mark={again.by}/></p>
-    <HandlingEntries handling={again.handling}/>
+    <HandlingBoxes handling={again.handling}/>
   </div>
 }
 

@@ -96,8 +96,8 @@ view CauseRow(cause: ShownCause) {
   <li>
     <div>
       <span>{cause.text}</span>
-      for i, entry in cause.entries key i {
-        <small>"{entry.what} {entry.by.name}, {entry.by.when}"</small>
+      for i, mark in cause.marks key i {
+        <small>"{mark.what} {mark.by.name}, {mark.by.when}"</small>
       }
     </div>
   </li>

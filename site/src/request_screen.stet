@@ -9,7 +9,7 @@ import ../../src/whiteboard { LineStatus, Whiteboard }
 import ./day_strip { DayPicker, Legend }
 import ./layout { Shell }
 import ./lines_screen { NoLines }
-import ./paper { HandlingEntries, Paper, Signatures }
+import ./paper { HandlingBoxes, Paper, Signatures }
 
 view RequestScreen(line: Text = "", count: Int? = none) at "/request" in Shell {
   live board = await Server.whiteboard.all()
@@ -89,7 +89,7 @@ view RequestForm(board: Whiteboard, first_line_id: Text, count: Int?) {
           </label>
         </div>
       </div>
-      <HandlingEntries handling={@line?.handling}/>
+      <HandlingBoxes handling={@line?.handling}/>
       if @line is some(line) {
         <DayPicker
           line={line}
