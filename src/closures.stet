@@ -8,9 +8,10 @@ import ./access
 import ./account
 import ./farm_settings
 import ./recalling
+import ./recorded { Recorded }
 import ./records { Closure }
 import ./state { State }
-import ./voiding { Recorded }
+import ./voiding
 
 // A closure can be recorded late or ahead, so a first day in the wrong year can be less than a year
 // from today. It can't be within half of one.
@@ -38,9 +39,9 @@ export mutation record(
   days = ClosedDays { first, reopens }
   check_days(days, farm_settings.today(db, tx.now))
 
-  (id, recorded) = (tx.new_id(), account.signature(db, user, tx.now))
-  db.closures.insert(id, Closure { area_id, days, reason, recorded })
-  voided = voiding.void_affected(edit db, :closure, recorded)
+  (id, signature) = (tx.new_id(), account.signature(db, user, tx.now))
+  db.closures.insert(id, Closure { area_id, days, reason, recorded: signature })
+  voided = voiding.void_affected(edit db, :closure, signature)
   recalled = recalling.recall_affected(edit db, :closure(id))
   Recorded { id, voided, recalled }
 }

@@ -8,10 +8,11 @@ import ./access
 import ./account
 import ./farm_settings
 import ./recalling
+import ./recorded { Recorded }
 import ./records { Drying }
 import ./state { State }
 import ./true_dates
-import ./voiding { Recorded }
+import ./voiding
 
 // A drying that's typed with last year's date would void nothing, so even today's has to be
 // refused.
@@ -56,9 +57,9 @@ export mutation record(
     if other == dates { fail calls.invalid("That drying is already in the log.") }
   }
 
-  (id, recorded) = (tx.new_id(), account.signature(db, user, tx.now))
-  db.dryings.insert(id, Drying { line_id, dates, recorded })
-  voided = voiding.void_affected(edit db, :drying, recorded)
+  (id, signature) = (tx.new_id(), account.signature(db, user, tx.now))
+  db.dryings.insert(id, Drying { line_id, dates, recorded: signature })
+  voided = voiding.void_affected(edit db, :drying, signature)
   recalled = recalling.recall_affected(edit db, :drying(id))
   Recorded { id, voided, recalled }
 }

@@ -1,5 +1,4 @@
 // Every slip that was ever written, to search or to hand to an inspector.
-import csv
 import fields
 import time { Date }
 import extra/data_table { Query }
@@ -8,6 +7,7 @@ import server/backend { Now, User }
 import ../share/stages { Stage }
 import ../share/waiting { Handling }
 import ./access
+import ./csv_sheet { day_cell, number_cell }
 import ./farm_settings { FarmClock }
 import ./logbook_search
 import ./shown_slip { ShownSlip }
@@ -47,18 +47,14 @@ const sheet_headings: List<Text> = [
 // The same slips as CSV, with every page of them.
 export query sheet(_user: User, db: State, now: Now, query: Query) -> Text {
   clock = FarmClock(db, now)
-  var writer = csv.Writer.for_people(',')
-  writer.write_row(sheet_headings)
+  var writer = csv_sheet.with_headings(sheet_headings)
   for row in matching(db, clock.today, query) {
     slip = ShownSlip(db, clock, row.id, access.slip(db, row.id))
     writer.write_row(sheet_row(slip, row.landed))
   }
 
-  for_excel(writer)
+  csv_sheet.for_excel(writer)
 }
-
-// Without this mark, Excel garbles accented names.
-pub fn for_excel(take writer: csv.Writer) -> Text { "\u{feff}{writer.take_text()}" }
 
 fn sheet_row(slip: ShownSlip, landed: Int?) -> List<Text> {
   latest = slip.newest_handling()
@@ -90,9 +86,6 @@ fn dates_cell(handling: Handling) -> Text {
   drying = handling.last_drying else return "No drying and a {wait}"
   "Dried {drying.lifted} to {day_cell(drying.returned)} and a {wait}"
 }
-
-pub fn number_cell(number: Int?) -> Text { number.map(it => "{it}") else "" }
-pub fn day_cell(day: Date?) -> Text { day.map(it => "{it}") else "" }
 
 fn matching(db: State, today: Date, query: Query) -> List<LogbookRow> {
   wanted = query.filter_values("stage")

@@ -1,12 +1,11 @@
 // The recalls of every lot, to look through or to hand to an inspector.
 import calls
-import csv
 import fields
 import time { Date }
 import server/backend { Now, User }
 import ./access
+import ./csv_sheet { day_cell, number_cell }
 import ./farm_settings { FarmClock }
-import ./logbook
 import ./lot_record { Cause, Lot, Recall }
 import ./recalling { Hazard }
 import ./shown_lot { ShownDelivery, ShownLot }
@@ -122,8 +121,7 @@ export query sheet(_user: User, db: State, now: Now, slip_id: Int, id: Int) -> T
   }
 
   recall = recalls.get(id) else fail calls.not_found("There's no such recall.")
-  var writer = csv.Writer.for_people(',')
-  writer.write_row(sheet_headings)
+  var writer = csv_sheet.with_headings(sheet_headings)
   for it in recall.deliveries {
     ShownDelivery { buyer, day, count, struck_out, .. } = it.delivery
     if struck_out is not none { continue }
@@ -137,7 +135,7 @@ export query sheet(_user: User, db: State, now: Now, slip_id: Int, id: Int) -> T
   }
 
   writer.write_row(sheet_row(slip, "Undelivered", none, recall.undelivered, recovered))
-  logbook.for_excel(writer)
+  csv_sheet.for_excel(writer)
 }
 
 fn sheet_row(slip: Slip, buyer: Str, day: Date?, count: Int, recovered: Int?) -> List<Text> {
@@ -147,8 +145,8 @@ fn sheet_row(slip: Slip, buyer: Str, day: Date?, count: Int, recovered: Int?) ->
     slip.request.area_name,
     "{slip.request.day}",
     buyer,
-    logbook.day_cell(day),
+    day_cell(day),
     "{count}",
-    logbook.number_cell(recovered),
+    number_cell(recovered),
   ]
 }

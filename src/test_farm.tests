@@ -18,10 +18,10 @@ import ./lot_record { Cause }
 import ./main { play }
 import ./people { invited }
 import ./recalls
+import ./recorded { Recorded }
 import ./shown_lot { RecallVersion, ShownLot, ShownRecall }
 import ./shown_slip { ShownSlip }
 import ./slips
-import ./voiding { Recorded }
 import ./whiteboard
 
 pub data TestFarm {

@@ -7,10 +7,6 @@ import ./slip_rules
 import ./state { State }
 import ./true_stamps
 
-// The id of a drying or a closure, and the ids of the slips that recording it voided, or whose lots
-// it recalled.
-pub data Recorded { id: Text, voided: List<Int>, recalled: List<Int> = [] }
-
 // No unused slip was ruled out before the change, so any that is now was ruled out by `cause`.
 pub fn void_affected(edit db: State, cause: VoidCause, signature: Signature) -> List<Int> {
   claim identical(db, State { ..old db, slips: db.slips })

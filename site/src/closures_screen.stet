@@ -10,6 +10,7 @@ import ../../src/slips
 import ./entry_recall_list { EntryRecallList }
 import ./layout { Field, Shell }
 import ./recall_warning { RecallWarning }
+import ./recorded_toasts
 import ./void_warning { VoidWarning }
 
 view ClosuresScreen() at "/closures" in Shell {
@@ -105,7 +106,7 @@ view ClosureForm(log: ClosureLog, unused: List<ShownSlip>) {
     class="card"
     on.submit={
       recorded = await Server.closures.record(form)
-      void_warning.announce("The closure is recorded.", recorded)
+      recorded_toasts.announce("The closure is recorded.", recorded)
       form.reset()
       (@area_id, @first, @reopens) = ("", none, none)
     }

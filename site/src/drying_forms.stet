@@ -8,6 +8,7 @@ import ../../src/shown_slip { ShownSlip }
 import ../../src/whiteboard { LineStatus }
 import ./layout { Field }
 import ./recall_warning { RecallWarning, ReturnRecallWarning }
+import ./recorded_toasts
 import ./void_warning { VoidWarning }
 
 // A line that's up can't be lifted again, so then this needs both dates. Its labels differ from
@@ -23,7 +24,7 @@ pub view DryingForm(log: DryingLog, unused: List<ShownSlip>, is_up: Bool) {
     class="card"
     on.submit={
       recorded = await Server.dryings.record(log.line.id, form)
-      void_warning.announce("The drying is in the log.", recorded)
+      recorded_toasts.announce("The drying is in the log.", recorded)
       form.reset()
       (@typed_lift, @typed_return) = (none, none)
     }
@@ -67,7 +68,7 @@ pub view ReturnForm(log: DryingLog, drying: LoggedDrying, unused: List<ShownSlip
     class="card"
     on.submit={
       recorded = await Server.dryings.record_return(drying.id, form)
-      void_warning.announce("The cages are back.", recorded)
+      recorded_toasts.announce("The cages are back.", recorded)
     }
   >
     <h2>"Up since {days.short(drying.dates.lifted)}"</h2>

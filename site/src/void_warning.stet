@@ -1,9 +1,7 @@
 // Voiding can't be undone, so a form that would void slips lists them before it's sent.
-import widgets/toasts
 import ../../share/days
 import ../../share/stages
 import ../../src/shown_slip { ShownSlip }
-import ../../src/voiding { Recorded }
 
 pub view VoidWarning(slips: List<ShownSlip>) {
   if not slips.is_empty() {
@@ -26,17 +24,4 @@ pub view VoidWarning(slips: List<ShownSlip>) {
 fn title(slip: ShownSlip) -> Text {
   number = slip.release_number else return "Slip {slip.id}"
   "Release {stages.release_label(number)}"
-}
-
-pub fn announce(what: Str, recorded: Recorded) {
-  (voided, recalled) = (recorded.voided.size, recorded.recalled.size)
-  if voided == 0 {
-    toasts.show("{what} No slips were voided.", kind: :success)
-  } else {
-    toasts.show("{what} That voided {voided.with_noun("slip", "slips")}.", kind: :warning)
-  }
-
-  if recalled > 0 {
-    toasts.show("That recalled {recalled.with_noun("lot", "lots")}.", kind: :warning)
-  }
 }
