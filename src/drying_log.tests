@@ -1,4 +1,4 @@
-import test_tabs { css }
+import test_tabs { becomes_true, css }
 import server/scenarios { wait }
 import ../share/days { february, from_march_1, march }
 import ./test_farm { on_farm, refusal }
@@ -68,6 +68,28 @@ test "while a line is up, its drying form suggests no date and needs both" {
     tab.click("Record drying")
     tab.click("Record return")
     expect tab.value("Cages lifted") == "2027-03-01" and tab.value("Back in the water") == ""
+  })
+}
+
+test "a drying that's being typed stays, with its warning, as the line goes up and comes back" {
+  on_farm(farm => {
+    _ = farm.harvested(farm.a1)
+    wait(48h)
+    tab = farm.lena.open_tab("/lines/{farm.a1}")
+    tab.type("Cages lifted", "2027-02-26")
+    tab.type("Back in the water", "2027-02-27")
+    _ = farm.dry(farm.a1, march(3), none)
+    expect becomes_true(15s, () => tab.is_visible("Add an earlier drying"))
+    expect tab.value("Lifted on") == "2027-02-26" and tab.value("Went back on") == "2027-02-27"
+    expect tab.is_focused("Went back on") and tab.is_visible("This will recall 1 lot")
+    expect tab.is_visible("The line will stay up.")
+    expect tab.texts(css("form .primary")) == ["Record return"]
+
+    tab.click("Record return")
+    expect tab.value("Cages lifted") == "2027-02-26" and tab.is_visible("This will recall 1 lot")
+    expect tab.is_visible("Record a drying")
+      and tab.texts(css("form .primary")) == ["Record drying"]
+    expect tab.is_visible("Leave that blank if they're still up.")
   })
 }
 
