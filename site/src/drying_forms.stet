@@ -11,13 +11,53 @@ import ./recall_warning { RecallWarning, ReturnRecallWarning }
 import ./recorded_toasts
 import ./void_warning { VoidWarning }
 
-// A line that's up can't be lifted again, so then this needs both dates. Its labels differ from
-// those of the return's form, which is beside it.
+// What the drying form asks for.
+data Prompt {
+  title: Text,
+  lift_label: Text,
+  return_label: Text,
+  hint: Text,
+  suggested_lift: Date?,
+  needs_return: Bool,
+  is_primary: Bool,
+}
+
+fn any_drying(today: Date) -> Prompt {
+  Prompt {
+    title: "Record a drying",
+    lift_label: "Cages lifted",
+    return_label: "Back in the water",
+    hint: "Leave that blank if they're still up.",
+    suggested_lift: today,
+    needs_return: false,
+    is_primary: true,
+  }
+}
+
+// A line that's up can't be lifted again, so this needs both dates. Its labels differ from those of
+// the return's form, which is beside it.
+const earlier_drying = Prompt {
+  title: "Add an earlier drying",
+  lift_label: "Lifted on",
+  return_label: "Went back on",
+  hint: "The line will stay up.",
+  suggested_lift: none,
+  needs_return: true,
+  is_primary: false,
+}
+
+// This is none until the form has every date that it needs.
+fn Prompt.dates(self, typed_lift: Date?, typed_return: Date?) -> DryingDates? {
+  if @needs_return and typed_return is none { return none }
+  DryingDates { lifted: try (typed_lift else @suggested_lift), returned: typed_return }
+}
+
+// One view serves both prompts, so that what's typed stays if the line goes up or comes back.
 pub view DryingForm(log: DryingLog, unused: List<ShownSlip>, is_up: Bool) {
   // These follow the fields, for the warning.
   var typed_lift: Date? = none
   var typed_return: Date? = none
-  live dates = DryingDates { lifted: @typed_lift else log.today, returned: @typed_return }
+  live prompt = if is_up { earlier_drying } else { any_drying(log.today) }
 
   // allow(unchecked-edit): It only suggests today's date.
   <form
@@ -29,32 +69,28 @@ pub view DryingForm(log: DryingLog, unused: List<ShownSlip>, is_up: Bool) {
       (@typed_lift, @typed_return) = (none, none)
     }
   >
-    <h2>
-      {if is_up { "Add an earlier drying" } else { "Record a drying" }}
-    </h2>
+    <h2>{@prompt.title}</h2>
     <Field
-      label={if is_up { "Lifted on" } else { "Cages lifted" }}
+      label={@prompt.lift_label}
       name="lifted"
       type="date"
-      value={if is_up { "" } else { "{log.today}" }}
+      value={@prompt.suggested_lift.map(day => "{day}") else ""}
       required
       on.input={@typed_lift = Date.parse(value)}
     />
     <Field
-      label={if is_up { "Went back on" } else { "Back in the water" }}
+      label={@prompt.return_label}
       name="returned"
       type="date"
-      required={is_up}
+      required={@prompt.needs_return}
       on.input={@typed_return = Date.parse(value)}
     />
-    <small class="muted">
-      if is_up { "The line will stay up." } else { "Leave that blank if they're still up." }
-    </small>
-    if not is_up or (@typed_lift is not none and @typed_return is not none) {
-      <VoidWarning slips={voided_by(@dates, log.line, unused)}/>
-      <RecallWarning hazard={:drying(log.line.id, @dates)}/>
+    <small class="muted">{@prompt.hint}</small>
+    if @prompt.dates(@typed_lift, @typed_return) is some(dates) {
+      <VoidWarning slips={voided_by(dates, log.line, unused)}/>
+      <RecallWarning hazard={:drying(log.line.id, dates)}/>
     }
-    <button class.primary={not is_up}>"Record drying"</button>
+    <button class.primary={@prompt.is_primary}>"Record drying"</button>
   </form>
 }
 
