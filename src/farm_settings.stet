@@ -50,6 +50,9 @@ export mutation update(
 ) -> Settings {
   access.permit(user, :set_up_farm)
   Settings { name, waiting_days, time_zone } = change.over(shown(db.settings))
+
+  // The form sends the name even if it wasn't edited. An invisible one that an earlier build saved
+  // mustn't stop a change to the other settings.
   if name != db.settings.name { _ = names.checked(name) }
   if tzdata.load(time_zone) is none { fail calls.invalid("Choose a time zone from the list.") }
   db.settings = records.Settings { name, waiting_days, time_zone }

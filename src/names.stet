@@ -1,12 +1,13 @@
 // Changing and comparing the names that people type.
 import calls
+import json
 import unicode
 import ../share/inputs { Name, SavedName }
 
 // An edit also has the name that it replaces, which may be invisible. So its type can't refuse that
-// of the new one.
+// of the new one. This reads the new one as a call's `Name` is read, to get that type's own refusal.
 pub fn checked(name: SavedName) -> Name {
-  Name.of(name) else fail calls.invalid("Enter a name of up to 60 characters.")
+  json.decode<Name>(json.encode(name)) catch error { fail calls.invalid("{error.reason}") }
 }
 
 // Two lines or two areas have the same name if this is the same.

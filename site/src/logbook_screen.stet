@@ -21,6 +21,10 @@ fn columns() -> List<data_table.Column> {
   ]
 }
 
+fn query_of(search: Str, filter: Str, sort: Str, page: Int, page_size: Int) -> Query {
+  Query { search, filter, sort, page, page_size }
+}
+
 view LogbookScreen(
   edit search: Text = "",
   edit filter: Text = "",
@@ -28,21 +32,11 @@ view LogbookScreen(
   edit page: Int = 1,
   edit page_size: Int = 25,
 ) at "/logbook" in Shell {
-  live query = Query {
-    search: @search,
-    filter: @filter,
-    sort: @sort,
-    page: @page,
-    page_size: @page_size,
-  }
+  live query = query_of(@search, @filter, @sort, @page, @page_size)
 
-  live found = await Server.logbook.page(Query {
-    search: @search,
-    filter: @filter,
-    sort: @sort,
-    page: @page,
-    page_size: @page_size,
-  })
+  // This can't use `@query`. An awaited call is made before the view exists, so its arguments can
+  // only come from the view's parameters.
+  live found = await Server.logbook.page(query_of(@search, @filter, @sort, @page, @page_size))
 
   live table = data_table.table(
     @found.rows,
