@@ -8,8 +8,8 @@ pub type Count = Int where 1 <= it <= 1_000_000, "Enter a count from 1 to 1,000,
 pub type Recovered = Int where 0 <= it, "Enter how many, or 0 for none."
 pub type WaitingDays = Int where 1 <= it <= 90, "Choose from 1 to 90 days."
 
-// Earlier builds saved invisible ones, which still have to be read. Text that's blank or too long is
-// refused here, and a message can't be a constant, so these repeat the two above.
+// Earlier builds saved invisible ones, which still have to be read. Text that's blank or too long
+// is refused here, and a message can't be a constant, so these repeat the two above.
 pub type SavedName = Text where is_filled(it, 60), "Enter a name of up to 60 characters."
 pub type SavedReason = Text where is_filled(it, 120), "Give a reason of up to 120 characters."
 

@@ -75,7 +75,7 @@ pub fn delivery(lot: Lot, id: Int) -> Delivery {
 
 pub fn open_recall(lot: Lot, id: Int) -> Recall {
   found = lot.open_recall else fail calls.invalid("This lot has no open recall.")
-  if id != lot.ended_recalls.size {
+  if id != lot.open_recall_id() {
     fail calls.invalid("That recall has ended, and another has opened since.")
   }
 

@@ -48,7 +48,7 @@ pub fn EntryRecalls.new(db: State, clock: FarmClock, user: User, entry: Cause) -
   id = entry.entry_id() else return EntryRecalls { open: [], offer: none }
   slip_ids = db.lots.all_with_key(it => it.open_for, id).keys()
   open = slip_ids.map(slip_id => {
-    slip = slip_of(db, slip_id)
+    (slip, _) = db.source_of_lot(slip_id)
     OpenRecall {
       slip_id,
       release: slip.release_number(),
@@ -75,13 +75,7 @@ fn ended_count(db: State, id: Text, entry: Cause) -> Int {
 }
 
 fn revision_of(db: State, clock: FarmClock, slip_id: Int) -> Int {
-  (slip, lot) = (slip_of(db, slip_id), db.lot(slip_id))
+  ((slip, _), lot) = (db.source_of_lot(slip_id), db.lot(slip_id))
   recall = lot.open_recall else panic("the index has just listed it")
   shown_lot.revision_of(lot, recall, recall.causes.map(it => ShownCause(db, clock, slip, it)))
-}
-
-fn slip_of(db: State, id: Int) -> Slip {
-  slip = db.slips.get(id) else panic("only a saved slip has a lot")
-  if slip.landed() is none { panic("only what was landed is recalled") }
-  slip
 }

@@ -45,13 +45,31 @@ fn Recall.entry_ids(self) -> List<Text> { @causes.filter_map(cause => cause.entr
 pub type Verdict = closed(undelivered_recovered: Recovered) | cleared(reason: SavedReason)
 pub data EndedRecall { recall: Recall, verdict: Verdict, signature: Signature }
 
-// Both lists have the oldest first. A delivery's or a recall's id is its position, and the open
-// recall comes after those that have ended.
+// Both lists have the oldest first. A delivery's id is its position.
 pub data Lot {
   deliveries: List<Delivery> = [],
   ended_recalls: List<EndedRecall> = [],
   open_recall: Recall? = none,
 }
+
+// One of a lot's recalls. `ended` is none while it's open.
+pub data NumberedRecall { id: Int, recall: read Recall, ended: read EndedRecall? }
+
+// A recall's id is its position here. The open one comes last, so it keeps its id when it ends.
+pub fn Lot.recalls(self) -> List<NumberedRecall> {
+  var found = List<NumberedRecall>()
+  for id, ended in @ended_recalls {
+    found.push(NumberedRecall { id, recall: ended.recall, ended })
+  }
+
+  if @open_recall is some(recall) {
+    found.push(NumberedRecall { id: @open_recall_id(), recall, ended: none })
+  }
+
+  found
+}
+
+pub fn Lot.open_recall_id(self) -> Int { @ended_recalls.size }
 
 pub fn Lot.is_closed(self) -> Bool { @ended_recalls.any(it => it.verdict is :closed(_)) }
 pub fn Lot.delivered(self) -> Int { @deliveries.sum(it => it.counted()) }

@@ -5,7 +5,8 @@ import unicode
 import ../share/inputs { Name, SavedName }
 
 // An edit also has the name that it replaces, which may be invisible. So its type can't refuse that
-// of the new one. This reads the new one as a call's `Name` is read, to get that type's own refusal.
+// of the new one. This reads the new one as a call's `Name` is read, to get that type's own
+// refusal.
 pub fn checked(name: SavedName) -> Name {
   json.decode<Name>(json.encode(name)) catch error { fail calls.invalid("{error.reason}") }
 }

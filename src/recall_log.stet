@@ -6,13 +6,11 @@ import server/backend { Now, User }
 import ./access
 import ./csv_sheet { day_cell, number_cell }
 import ./farm_settings { FarmClock }
-import ./lot_record { Cause, Lot, Recall }
+import ./lot_record { Cause, Lot }
 import ./recalling { Hazard }
-import ./shown_lot { ShownDelivery, ShownLot }
+import ./shown_lot { RecallStage, ShownDelivery, ShownLot, ShownRecall }
 import ./slip_record { Slip }
 import ./state { State }
-
-pub type RecallStage = open | closed | cleared
 
 pub data ListedRecall {
   slip_id: Int,
@@ -41,32 +39,23 @@ export query open(_user: User, db: State) -> List<ListedRecall> {
 fn in_order(db: State, lots: [(Int, Lot)]) -> List<ListedRecall> {
   var found = List<ListedRecall>()
   for (slip_id, lot) in lots {
-    slip = access.slip(db, slip_id)
-    for id, ended in lot.ended_recalls {
-      stage: RecallStage = if ended.verdict is :closed(_) { :closed } else { :cleared }
-      found.push(listed(slip_id, slip, id, ended.recall, stage))
-    }
-
-    if lot.open_recall is some(recall) {
-      found.push(listed(slip_id, slip, lot.ended_recalls.size, recall, :open))
+    (slip, landed) = db.source_of_lot(slip_id)
+    for numbered in lot.recalls() {
+      found.push(ListedRecall {
+        slip_id,
+        id: numbered.id,
+        release: slip.release_number(),
+        day: slip.request.day,
+        line: slip.request.line_name,
+        area: slip.request.area_name,
+        landed,
+        causes: numbered.recall.causes.map(cause => kind_of(cause)).join(", "),
+        stage: shown_lot.stage_of(numbered),
+      })
     }
   }
 
   found.sorted_by(it => (it.stage is :open, it.day, it.release, it.id)).reversed()
-}
-
-fn listed(slip_id: Int, slip: Slip, id: Int, recall: Recall, stage: RecallStage) -> ListedRecall {
-  ListedRecall {
-    slip_id,
-    id,
-    release: slip.release_number(),
-    day: slip.request.day,
-    line: slip.request.line_name,
-    area: slip.request.area_name,
-    landed: slip.landed() else panic("only what was landed is recalled"),
-    causes: recall.causes.map(cause => kind_of(cause)).join(", "),
-    stage,
-  }
 }
 
 table kind_of(cause: Cause) -> Str {
@@ -114,13 +103,13 @@ const sheet_headings: List<Text> = [
 // One recall as CSV.
 export query sheet(_user: User, db: State, now: Now, slip_id: Int, id: Int) -> Text {
   slip = access.slip(db, slip_id)
-  recalls = if slip.landed() is none {
-    []
+  shown: ShownRecall? = if slip.landed() is none {
+    none
   } else {
-    ShownLot(db, FarmClock(db, now), slip_id).recalls
+    ShownLot(db, FarmClock(db, now), slip_id).recall(id)
   }
 
-  recall = recalls.get(id) else fail calls.not_found("There's no such recall.")
+  recall = shown else fail calls.not_found("There's no such recall.")
   var writer = csv_sheet.with_headings(sheet_headings)
   for it in recall.deliveries {
     ShownDelivery { buyer, day, count, struck_out, .. } = it.delivery

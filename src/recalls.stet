@@ -150,7 +150,8 @@ fn recall_as_seen(db: State, now: Moment, seen: Seen<RecallVersion>) -> (Lot, Re
   (slip_id, id) = (seen.value.slip_id, seen.value.id)
   lot = db.lot(slip_id)
   recall = access.open_recall(lot, id)
-  seen.check_unchanged(ShownLot(db, FarmClock(db, now), slip_id).recalls[id].version())
+  shown = ShownLot(db, FarmClock(db, now), slip_id).recall(id) else panic("it's the open one")
+  seen.check_unchanged(shown.version())
   (lot, recall)
 }
 

@@ -1,7 +1,7 @@
 // A lot and its recalls as people see them.
 import time { Date }
 import ./farm_settings { FarmClock }
-import ./lot_record { EndedRecall, Lot, Recall }
+import ./lot_record { Lot, NumberedRecall, Recall }
 import ./shown_cause { ShownCause }
 import ./shown_slip { Mark }
 import ./state { State }
@@ -23,6 +23,10 @@ pub data RecalledDelivery { delivery: ShownDelivery, answers: List<ShownAnswer> 
 // `recovered` and `missing` are of the whole lot.
 pub data Tally { undelivered_recovered: Int, recovered: Int, missing: Int }
 pub type RecallStatus = open | closed(tally: Tally, by: Mark) | cleared(reason: Text, by: Mark)
+
+// A status without its details. The list of every recall has only this, since working out each
+// one's tally and time would slow it down.
+pub type RecallStage = open | closed | cleared
 
 pub data ShownRecall {
   slip_id: Int,
@@ -49,14 +53,10 @@ pub data ShownLot {
 }
 
 pub fn ShownLot.new(db: State, clock: FarmClock, slip_id: Int) -> ShownLot {
-  slip = db.slips.get(slip_id) else panic("only a saved slip has a lot")
-  landed = slip.landed() else panic("only a slip that something was landed on has a lot")
-  lot = db.lot(slip_id)
+  ((slip, landed), lot) = (db.source_of_lot(slip_id), db.lot(slip_id))
   (deliveries, undelivered) = (shown_deliveries(lot, clock), landed - lot.delivered())
-  var saved = lot.ended_recalls.map(it => (it.recall, status_of(it, lot, landed, clock)))
-  if lot.open_recall is some(recall) { saved.push((recall, :open)) }
-  recalls = List.filled_by(saved.size, id => {
-    (recall, status) = saved[id]
+  recalls = lot.recalls().map(numbered => {
+    NumberedRecall { id, recall, .. } = numbered
     causes = recall.causes.map(cause => ShownCause(db, clock, slip, cause))
     revision = revision_of(lot, recall, causes)
     ShownRecall {
@@ -65,13 +65,15 @@ pub fn ShownLot.new(db: State, clock: FarmClock, slip_id: Int) -> ShownLot {
       causes,
       deliveries: with_answers(deliveries, recall, clock),
       undelivered,
-      status,
+      status: status_of(numbered, lot, landed, clock),
       revision,
     }
   })
 
   ShownLot { landed, undelivered, deliveries, recalls }
 }
+
+pub fn ShownLot.recall(self, id: Int) -> ShownRecall? { @recalls.first_where(it => it.id == id) }
 
 // Nothing that a recall shows is ever taken away, so each change to it adds to this count.
 pub fn revision_of(lot: Lot, recall: Recall, causes: [ShownCause]) -> Int {
@@ -109,7 +111,15 @@ fn with_answers(
   listed
 }
 
-fn status_of(ended: EndedRecall, lot: Lot, landed: Int, clock: FarmClock) -> RecallStatus {
+pub fn stage_of(numbered: NumberedRecall) -> RecallStage {
+  ended = numbered.ended else return :open
+  if ended.verdict is :closed(_) { :closed } else { :cleared }
+}
+
+fn status_of(numbered: NumberedRecall, lot: Lot, landed: Int, clock: FarmClock) -> RecallStatus {
+  claim result.name == stage_of(numbered).name
+
+  ended = numbered.ended else return :open
   by = Mark(ended.signature, clock)
   match ended.verdict {
     :cleared(reason) => :cleared(reason, by)

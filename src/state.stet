@@ -3,7 +3,7 @@
 import server/members
 import server/saved_state
 import server/store
-import ../share/inputs { SavedName }
+import ../share/inputs { Count, SavedName }
 import ../share/roles { Role }
 import ./date_rules
 import ./farm_rules
@@ -37,6 +37,13 @@ pub fn State.unused_slip_ids(self) -> List<Int> {
 
 // A lot has no row until something happens to it.
 pub fn State.lot(self, slip_id: Int) -> Lot { @lots.get(slip_id) else Lot {} }
+
+// The slip that a lot came from, and how many were landed on it.
+pub fn State.source_of_lot(self, slip_id: Int) -> (Slip, Count) {
+  slip = @slips.get(slip_id) else panic("only a saved slip has a lot")
+  landed = slip.landed() else panic("only a slip that something was landed on has a lot")
+  (slip, landed)
+}
 
 pub const database = saved_state.Database<State>.new()
 

@@ -3,7 +3,8 @@ import icons { Icon }
 import extra/data_table { DataTable }
 import ../../share/days
 import ../../share/stages
-import ../../src/recall_log { ListedRecall, RecallStage }
+import ../../src/recall_log { ListedRecall }
+import ../../src/shown_lot { RecallStage }
 import ./layout { Shell }
 
 pub view OpenRecalls(recalls: List<ListedRecall>) {
