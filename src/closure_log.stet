@@ -42,7 +42,7 @@ export query all(user: User, db: State, now: Now) -> ClosureLog {
     recorded: Mark(closure.recorded, clock),
     reopened: closure.reopened.map(signature => Mark(signature, clock)),
     harvests: harvests_during(db, closure),
-    recalls: EntryRecalls(db, clock, user, :closure(id)),
+    recalls: EntryRecalls(db, user, :closure(id)),
   })
 
   ClosureLog {

@@ -35,7 +35,7 @@ export query of_line(user: User, db: State, now: Now, line_id: Text) -> DryingLo
     recorded: Mark(drying.recorded, clock),
     return_recorded: drying.return_recorded.map(signature => Mark(signature, clock)),
     struck_out: drying.struck_out.map(signature => Mark(signature, clock)),
-    recalls: EntryRecalls(db, clock, user, :drying(id)),
+    recalls: EntryRecalls(db, user, :drying(id)),
   })
 
   DryingLog {

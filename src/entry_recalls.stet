@@ -1,10 +1,8 @@
 // The open recalls that one entry in the logs is a cause of. An entry is a drying or a closure.
 import server/backend { User }
 import ./access
-import ./farm_settings { FarmClock }
 import ./lot_record { Cause, Lot }
-import ./shown_cause { ShownCause }
-import ./shown_lot
+import ./recall_revision
 import ./slip_record { Slip }
 import ./state { State }
 
@@ -28,7 +26,7 @@ pub data EntryRecalls {
   offer: EntryVersion?,    // if the reader can clear any of them
 }
 
-pub fn EntryRecalls.new(db: State, clock: FarmClock, user: User, entry: Cause) -> EntryRecalls {
+pub fn EntryRecalls.new(db: State, user: User, entry: Cause) -> EntryRecalls {
   claim every it in result.open {
     db.slips.row(it.slip_id) is some(slip)
       and slip.landed() is not none
@@ -61,7 +59,7 @@ pub fn EntryRecalls.new(db: State, clock: FarmClock, user: User, entry: Cause) -
     offer = EntryVersion {
       entry,
       ended: ended_count(db, id, entry),
-      revision: slip_ids.sum(slip_id => revision_of(db, clock, slip_id)),
+      revision: slip_ids.sum(slip_id => revision_of(db, slip_id)),
     }
   }
 
@@ -74,8 +72,8 @@ fn ended_count(db: State, id: Text, entry: Cause) -> Int {
   lots.sum(lot => Int(lot.ended_recalls.count(it => it.recall.causes.has(entry))))
 }
 
-fn revision_of(db: State, clock: FarmClock, slip_id: Int) -> Int {
-  ((slip, _), lot) = (db.source_of_lot(slip_id), db.lot(slip_id))
+fn revision_of(db: State, slip_id: Int) -> Int {
+  lot = db.lot(slip_id)
   recall = lot.open_recall else panic("the index has just listed it")
-  shown_lot.revision_of(lot, recall, recall.causes.map(it => ShownCause(db, clock, slip, it)))
+  recall_revision.of(db, lot, recall)
 }

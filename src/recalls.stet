@@ -94,7 +94,7 @@ export mutation clear_entry(
   }
 
   access.permit(user, :end_recall)
-  current = EntryRecalls(db, FarmClock(db, tx.now), user, seen.value.entry)
+  current = EntryRecalls(db, user, seen.value.entry)
   version = current.offer else fail calls.invalid(
     "This entry isn't the only cause of any open recall that you can clear."
   )

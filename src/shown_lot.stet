@@ -2,6 +2,7 @@
 import time { Date }
 import ./farm_settings { FarmClock }
 import ./lot_record { Lot, NumberedRecall, Recall }
+import ./recall_revision
 import ./shown_cause { ShownCause }
 import ./shown_slip { Mark }
 import ./state { State }
@@ -57,16 +58,14 @@ pub fn ShownLot.new(db: State, clock: FarmClock, slip_id: Int) -> ShownLot {
   (deliveries, undelivered) = (shown_deliveries(lot, clock), landed - lot.delivered())
   recalls = lot.recalls().map(numbered => {
     NumberedRecall { id, recall, .. } = numbered
-    causes = recall.causes.map(cause => ShownCause(db, clock, slip, cause))
-    revision = revision_of(lot, recall, causes)
     ShownRecall {
       slip_id,
       id,
-      causes,
+      causes: recall.causes.map(cause => ShownCause(db, clock, slip, cause)),
       deliveries: with_answers(deliveries, recall, clock),
       undelivered,
       status: status_of(numbered, lot, landed, clock),
-      revision,
+      revision: recall_revision.of(db, lot, recall),
     }
   })
 
@@ -74,14 +73,6 @@ pub fn ShownLot.new(db: State, clock: FarmClock, slip_id: Int) -> ShownLot {
 }
 
 pub fn ShownLot.recall(self, id: Int) -> ShownRecall? { @recalls.first_where(it => it.id == id) }
-
-// Nothing that a recall shows is ever taken away, so each change to it adds to this count.
-pub fn revision_of(lot: Lot, recall: Recall, causes: [ShownCause]) -> Int {
-  causes.sum(cause => Int(cause.marks.size))
-    + lot.deliveries.size
-    + lot.deliveries.count(delivery => delivery.struck_out is not none)
-    + recall.answers.size
-}
 
 fn shown_deliveries(lot: Lot, clock: FarmClock) -> List<ShownDelivery> {
   List.filled_by(lot.deliveries.size, id => {
