@@ -3,6 +3,8 @@ import calls { ExportCall, Seen }
 import server/scenarios { TestClient, wait }
 import ../share/days { february, march }
 import ../share/inputs { Reason }
+import ../share/marks { Mark }
+import ../share/shown_recall { RecallStatus }
 import ./closures
 import ./deliveries
 import ./dryings
@@ -12,8 +14,6 @@ import ./main { restart }
 import ./people { invited }
 import ./recall_log
 import ./recalls
-import ./shown_lot { RecallStatus }
-import ./shown_slip { Mark }
 import ./slips
 import ./test_farm { Lag, TestFarm, entry_seen_by, on_farm, race, refusal }
 

@@ -2,12 +2,12 @@
 import time { Date }
 import server/backend { Now, User }
 import ../share/closed_days { ClosedDays }
+import ../share/marks { Mark }
 import ./access
 import ./entry_recalls { EntryRecalls }
 import ./farm
 import ./farm_settings { FarmClock }
 import ./records { Closure }
-import ./shown_slip { Mark }
 import ./state { State }
 
 pub data AreaChoice { key id: Text, name: Text }
@@ -39,8 +39,8 @@ export query all(user: User, db: State, now: Now) -> ClosureLog {
     area: access.area(db, closure.area_id).name,
     days: closure.days,
     reason: closure.reason,
-    recorded: Mark(closure.recorded, clock),
-    reopened: closure.reopened.map(signature => Mark(signature, clock)),
+    recorded: clock.mark(closure.recorded),
+    reopened: closure.reopened.map(signature => clock.mark(signature)),
     harvests: harvests_during(db, closure),
     recalls: EntryRecalls(db, user, :closure(id)),
   })

@@ -6,6 +6,7 @@ import extra/data_table { Query }
 import server/scenarios { TestClient, move_clock }
 import ../share/days { from_march_1, march }
 import ../share/inputs { Recovered }
+import ../share/shown_recall { RecallStatus, RecallVersion }
 import ../share/waiting { DryingDates, Handling }
 import ./closure_log
 import ./closures
@@ -19,7 +20,7 @@ import ./lot_record { Cause }
 import ./plain_farm { Area, Dates, Face, Line, Person, PlainFarm, Span, Step }
 import ./plain_lot { LotFace, LotStep, RecallFace, Status }
 import ./recalls
-import ./shown_lot { RecallStatus, RecallVersion, ShownLot }
+import ./shown_lot { ShownLot }
 import ./shown_slip { ShownSlip }
 import ./slips
 import ./test_farm { Lag, on_farm, race, TestFarm }

@@ -1,8 +1,8 @@
 import test_tabs { css }
 import server/scenarios { move_clock, wait }
 import ../share/days { february, march }
+import ../share/marks { Mark }
 import ./people { invited }
-import ./shown_slip { Mark }
 import ./slips
 import ./test_farm { Lag, on_farm, race, refusal }
 

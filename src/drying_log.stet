@@ -1,11 +1,11 @@
 // One line's dryings, as people see them.
 import time { Date }
 import server/backend { Now, User }
+import ../share/marks { Mark }
 import ../share/waiting { DryingDates }
 import ./access
 import ./entry_recalls { EntryRecalls }
 import ./farm_settings { FarmClock }
-import ./shown_slip { Mark }
 import ./state { State }
 import ./whiteboard { LineStatus }
 
@@ -32,9 +32,9 @@ export query of_line(user: User, db: State, now: Now, line_id: Text) -> DryingLo
   dryings = saved.map(((id, drying)) => LoggedDrying {
     id,
     dates: drying.dates,
-    recorded: Mark(drying.recorded, clock),
-    return_recorded: drying.return_recorded.map(signature => Mark(signature, clock)),
-    struck_out: drying.struck_out.map(signature => Mark(signature, clock)),
+    recorded: clock.mark(drying.recorded),
+    return_recorded: drying.return_recorded.map(signature => clock.mark(signature)),
+    struck_out: drying.struck_out.map(signature => clock.mark(signature)),
     recalls: EntryRecalls(db, user, :drying(id)),
   })
 

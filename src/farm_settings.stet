@@ -5,10 +5,11 @@ import tzdata
 import zone
 import server/backend { Tx, User }
 import ../share/inputs { SavedName, WaitingDays }
+import ../share/marks { Mark }
 import ./access
 import ./account
 import ./names
-import ./records
+import ./records { Signature }
 import ./state { State }
 import ./voiding
 
@@ -26,7 +27,9 @@ pub fn FarmClock.new(db: State, now: Moment) -> FarmClock {
   FarmClock { today: local.to_local(now).date, local }
 }
 
-pub fn FarmClock.describe(self, at: Moment) -> Text { @local.format("%b %-d, %Y, %-I:%M %p", at) }
+pub fn FarmClock.mark(self, signature: Signature) -> Mark {
+  Mark { name: signature.name, when: @local.format("%b %-d, %Y, %-I:%M %p", signature.at) }
+}
 
 pub fn FarmClock.start_of(self, day: Date) -> Moment { @local.start_of_day(day) }
 

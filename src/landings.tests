@@ -2,10 +2,11 @@
 import extra/data_table { Query }
 import server/scenarios { wait }
 import ../share/days { march }
+import ../share/marks { Mark }
 import ./logbook
 import ./main { restart }
 import ./people { invited }
-import ./shown_slip { Landed, Mark, ShownSlip }
+import ./shown_slip { Landed, ShownSlip }
 import ./slips
 import ./test_farm { Lag, on_farm, race, refusal }
 import ./closures

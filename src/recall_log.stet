@@ -3,12 +3,13 @@ import calls
 import fields
 import time { Date }
 import server/backend { Now, User }
+import ../share/shown_recall { RecallStage, ShownDelivery, ShownRecall }
 import ./access
 import ./csv_sheet { day_cell, number_cell }
 import ./farm_settings { FarmClock }
 import ./lot_record { Cause, Lot }
 import ./recalling { Hazard }
-import ./shown_lot { RecallStage, ShownDelivery, ShownLot, ShownRecall }
+import ./shown_lot { ShownLot }
 import ./slip_record { Slip }
 import ./state { State }
 

@@ -2,13 +2,14 @@
 import calls { Seen }
 import server/backend { Tx, User }
 import ../share/inputs { Reason, Recovered }
+import ../share/shown_recall { RecallVersion }
 import ./access
 import ./account
 import ./entry_recalls { EntryRecalls, EntryVersion, OpenRecall }
 import ./farm_settings { FarmClock }
 import ./lot_record { Answer, Cause, EndedRecall, Lot, Recall }
 import ./records { Signature }
-import ./shown_lot { RecallVersion, ShownLot }
+import ./shown_lot { ShownLot }
 import ./state { State }
 
 // This names the recall, so that an answer from an old screen can't go to a later one.

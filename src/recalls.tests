@@ -3,13 +3,13 @@ import calls
 import server/scenarios { wait }
 import ../share/days { february, march }
 import ../share/inputs { Count }
+import ../share/marks { Mark }
+import ../share/shown_recall { RecallStatus, Tally }
 import ./closures
 import ./deliveries
 import ./dryings
 import ./main { restart }
 import ./people { invited }
-import ./shown_lot { RecallStatus, Tally }
-import ./shown_slip { Mark }
 import ./test_farm { Lag, TestFarm, on_farm, race, refusal }
 
 with scenarios

@@ -1,24 +1,14 @@
 // Why a lot was recalled, as people see it.
-import json { Json }
 import ../share/days
+import ../share/shown_recall { CauseMark, ShownCause }
 import ../share/waiting { DryingDates }
 import ./farm_settings { FarmClock }
 import ./lot_record { Cause }
 import ./records { Signature }
-import ./shown_slip { Mark }
 import ./slip_record { Slip }
 import ./state { State }
 
-// `what` is followed by the person's name, as in "Struck out by".
-pub data CauseMark { what: Text, by: Mark }
-
-// The first mark is whoever recorded it, and any others are what has been done to it since.
-pub data ShownCause { text: Text, marks: List<CauseMark> }
-
-// A tab that was opened before a deploy still reads the old name.
-pub ShownCause is Json { marks as "entries" }
-
-pub fn ShownCause.new(db: State, clock: FarmClock, slip: Slip, cause: Cause) -> ShownCause {
+pub fn of(db: State, clock: FarmClock, slip: Slip, cause: Cause) -> ShownCause {
   match cause {
     :stopped_release => {
       how = if slip.ending?.outcome is some(:withdrawn) { "withdrawn" } else { "void" }
@@ -49,7 +39,7 @@ pub fn ShownCause.new(db: State, clock: FarmClock, slip: Slip, cause: Cause) -> 
 
 fn mark_of(what: Str, signature: Signature?, clock: FarmClock) -> List<CauseMark> {
   signed = signature else return []
-  [CauseMark { what, by: Mark(signed, clock) }]
+  [CauseMark { what, by: clock.mark(signed) }]
 }
 
 fn describe_drying(slip: Slip, dates: DryingDates) -> Text {

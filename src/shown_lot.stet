@@ -1,50 +1,12 @@
 // A lot and its recalls as people see them.
-import time { Date }
+import ../share/shown_recall {
+  RecalledDelivery, RecallStage, RecallStatus, ShownAnswer, ShownDelivery, ShownRecall, Tally,
+}
 import ./farm_settings { FarmClock }
 import ./lot_record { Lot, NumberedRecall, Recall }
 import ./recall_revision
-import ./shown_cause { ShownCause }
-import ./shown_slip { Mark }
+import ./shown_cause
 import ./state { State }
-
-pub data ShownDelivery {
-  key id: Int,
-  buyer: Text,
-  count: Int,
-  day: Date,
-  recorded: Mark,
-  struck_out: Mark?,
-}
-
-pub data ShownAnswer { recovered: Int, by: Mark }
-
-// The last answer is the one that counts.
-pub data RecalledDelivery { delivery: ShownDelivery, answers: List<ShownAnswer> }
-
-// `recovered` and `missing` are of the whole lot.
-pub data Tally { undelivered_recovered: Int, recovered: Int, missing: Int }
-pub type RecallStatus = open | closed(tally: Tally, by: Mark) | cleared(reason: Text, by: Mark)
-
-// A status without its details. The list of every recall has only this, since working out each
-// one's tally and time would slow it down.
-pub type RecallStage = open | closed | cleared
-
-pub data ShownRecall {
-  slip_id: Int,
-  key id: Int,
-  causes: List<ShownCause>,
-  deliveries: List<RecalledDelivery>,
-  undelivered: Int,
-  status: RecallStatus,
-  revision: Int,
-}
-
-// A manager ends the recall that they saw. The whole of a long one wouldn't fit in a request.
-pub data RecallVersion { slip_id: Int, id: Int, revision: Int }
-
-pub fn ShownRecall.version(self) -> RecallVersion {
-  RecallVersion { slip_id: @slip_id, id: @id, revision: @revision }
-}
 
 pub data ShownLot {
   landed: Int,
@@ -61,7 +23,7 @@ pub fn ShownLot.new(db: State, clock: FarmClock, slip_id: Int) -> ShownLot {
     ShownRecall {
       slip_id,
       id,
-      causes: recall.causes.map(cause => ShownCause(db, clock, slip, cause)),
+      causes: recall.causes.map(cause => shown_cause.of(db, clock, slip, cause)),
       deliveries: with_answers(deliveries, recall, clock),
       undelivered,
       status: status_of(numbered, lot, landed, clock),
@@ -82,8 +44,8 @@ fn shown_deliveries(lot: Lot, clock: FarmClock) -> List<ShownDelivery> {
       buyer: delivery.buyer,
       count: delivery.count,
       day: delivery.day,
-      recorded: Mark(delivery.recorded, clock),
-      struck_out: delivery.struck_out.map(signature => Mark(signature, clock)),
+      recorded: clock.mark(delivery.recorded),
+      struck_out: delivery.struck_out.map(signature => clock.mark(signature)),
     }
   })
 }
@@ -95,7 +57,7 @@ fn with_answers(
 ) -> List<RecalledDelivery> {
   var listed = deliveries.map(delivery => RecalledDelivery { delivery, answers: [] })
   for answer in recall.answers {
-    shown = ShownAnswer { recovered: answer.recovered, by: Mark(answer.signature, clock) }
+    shown = ShownAnswer { recovered: answer.recovered, by: clock.mark(answer.signature) }
     listed[answer.delivery_id].answers.push(shown)
   }
 
@@ -111,7 +73,7 @@ fn status_of(numbered: NumberedRecall, lot: Lot, landed: Int, clock: FarmClock) 
   claim result.name == stage_of(numbered).name
 
   ended = numbered.ended else return :open
-  by = Mark(ended.signature, clock)
+  by = clock.mark(ended.signature)
   match ended.verdict {
     :cleared(reason) => :cleared(reason, by)
     :closed(undelivered_recovered) => {

@@ -1,21 +1,14 @@
 // A slip as people see it.
 import time { Date }
 import ../share/days
+import ../share/marks { Mark }
 import ../share/stages { Stage }
 import ../share/waiting { Handling }
 import ./farm_settings { FarmClock }
 import ./obstacles
-import ./records { Signature }
 import ./slip_record { Outcome, Slip, VoidCause }
 import ./state { State }
 import ./true_dates
-
-// A signature, with its time by the farm's clock.
-pub data Mark { name: Text, when: Text }
-
-pub fn Mark.new(signature: Signature, clock: FarmClock) -> Mark {
-  Mark { name: signature.name, when: clock.describe(signature.at) }
-}
 
 // What's stamped across a slip that can't be used.
 pub data Stamp { headline: Text, detail: Text, by: Mark? = none }
@@ -114,19 +107,19 @@ pub fn ShownSlip.new(db: State, clock: FarmClock, id: Int, slip: Slip) -> ShownS
     note: request.note,
     handling,
     newer_handling: if latest == (reconfirmed?.handling else handling) { none } else { latest },
-    requested: Mark(request.signature, clock),
-    confirmed: slip.yard_signature.map(signature => Mark(signature, clock)),
+    requested: clock.mark(request.signature),
+    confirmed: slip.yard_signature.map(signature => clock.mark(signature)),
     reconfirmed: reconfirmed.map(it => Reconfirmed {
       handling: it.handling,
-      by: Mark(it.signature, clock),
+      by: clock.mark(it.signature),
     }),
-    released: slip.release.map(release => Mark(release.signature, clock)),
+    released: slip.release.map(release => clock.mark(release.signature)),
     release_number: slip.release?.number,
     stage,
     is_held: hold is not none,
     awaits_yard_lead,
     stamp: stamp_on(slip, hold, clock),
-    landing: slip.landing.map(it => Landed { count: it.count, by: Mark(it.signature, clock) }),
+    landing: slip.landing.map(it => Landed { count: it.count, by: clock.mark(it.signature) }),
   }
 }
 
@@ -150,7 +143,7 @@ table stage_after(outcome: Outcome) -> Stage {
 
 fn stamp_on(slip: Slip, hold: Text?, clock: FarmClock) -> Stamp? {
   if slip.ending is some(ending) {
-    return Stamp { ..stamp_for(ending.outcome), by: Mark(ending.signature, clock) }
+    return Stamp { ..stamp_for(ending.outcome), by: clock.mark(ending.signature) }
   }
 
   if hold is some(reason) { return Stamp { headline: "On hold", detail: reason } }

@@ -6,6 +6,7 @@ import time { Date }
 import server/scenarios { TestClient }
 import ../share/days { march }
 import ../share/inputs { Count, Name, Recovered, WaitingDays }
+import ../share/shown_recall { RecallVersion, ShownRecall }
 import ./closure_log
 import ./closures
 import ./deliveries
@@ -19,7 +20,7 @@ import ./main { play }
 import ./people { invited }
 import ./recalls
 import ./recorded { Recorded }
-import ./shown_lot { RecallVersion, ShownLot, ShownRecall }
+import ./shown_lot { ShownLot }
 import ./shown_slip { ShownSlip }
 import ./slips
 import ./whiteboard

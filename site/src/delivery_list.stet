@@ -1,8 +1,8 @@
 // Under a slip that something was landed on: who has the oysters.
 import widgets/dialog
 import ../../share/days
+import ../../share/shown_recall { ShownDelivery }
 import ../../src/deliveries { LotPage }
-import ../../src/shown_lot { ShownDelivery }
 import ./layout { Field }
 
 pub view Deliveries(slip_id: Int, page: LotPage) {

@@ -1,9 +1,10 @@
 // The carbon-copy slip, and the parts that the request form shares with it.
 import time { Date }
 import ../../share/days
+import ../../share/marks { Mark }
 import ../../share/stages { Stage }
 import ../../share/waiting { Handling }
-import ../../src/shown_slip { Landed, Mark, Reconfirmed, ShownSlip, Stamp }
+import ../../src/shown_slip { Landed, Reconfirmed, ShownSlip, Stamp }
 
 // The color of the copy on top: canary while it's being signed, and pink if it can't be used.
 pub table tint(stage: Stage) -> Literal {

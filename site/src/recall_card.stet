@@ -2,12 +2,11 @@
 import calls
 import icons { Icon }
 import ../../share/days
+import ../../share/shown_recall { RecalledDelivery, ShownCause, ShownRecall }
 import ../../share/stages
 import ../../src/access { LotAction }
 import ../../src/recall_log
 import ../../src/recalls
-import ../../src/shown_cause { ShownCause }
-import ../../src/shown_lot { RecalledDelivery, RecallVersion, ShownRecall }
 import ../../src/shown_slip { ShownSlip }
 import ./delivery_list
 import ./layout { Field }
@@ -144,8 +143,7 @@ view AnswerRow(recall: ShownRecall, listed: RecalledDelivery, may_answer: Bool) 
 }
 
 view EndingForms(recall: ShownRecall) {
-  live version = RecallVersion { slip_id: recall.slip_id, id: recall.id, revision: recall.revision }
-  live decision = calls.deciding_on(@version)
+  live decision = calls.deciding_on(recall.version())
 
   <div class="columns endings">
     <form on.submit={await Server.recalls.close(@decision.seen, form)}>

@@ -2,9 +2,9 @@
 import icons { Icon }
 import extra/data_table { DataTable }
 import ../../share/days
+import ../../share/shown_recall { RecallStage }
 import ../../share/stages
 import ../../src/recall_log { ListedRecall }
-import ../../src/shown_lot { RecallStage }
 import ./layout { Shell }
 
 pub view OpenRecalls(recalls: List<ListedRecall>) {
