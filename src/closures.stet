@@ -42,7 +42,7 @@ export mutation record(
   (id, signature) = (tx.new_id(), account.signature(db, user, tx.now))
   db.closures.insert(id, Closure { area_id, days, reason, recorded: signature })
   voided = voiding.void_affected(edit db, :closure, signature)
-  recalled = recalling.recall_affected(edit db, :closure(id))
+  recalled = recalling.recall_for_entry(edit db, :closure(id))
   Recorded { id, voided, recalled }
 }
 

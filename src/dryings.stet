@@ -60,7 +60,7 @@ export mutation record(
   (id, signature) = (tx.new_id(), account.signature(db, user, tx.now))
   db.dryings.insert(id, Drying { line_id, dates, recorded: signature })
   voided = voiding.void_affected(edit db, :drying, signature)
-  recalled = recalling.recall_affected(edit db, :drying(id))
+  recalled = recalling.recall_for_entry(edit db, :drying(id))
   Recorded { id, voided, recalled }
 }
 
@@ -86,7 +86,7 @@ export mutation record_return(
   drying.return_recorded = signature
   db.dryings.put(id, drying)
   voided = voiding.void_affected(edit db, :drying, signature)
-  recalled = recalling.recall_again(edit db, id, drying, returned)
+  recalled = recalling.recall_for_return(edit db, id, returned)
   Recorded { id, voided, recalled }
 }
 

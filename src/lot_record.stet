@@ -78,9 +78,8 @@ pub fn Lot.is_open_for(self, cause: Cause) -> Bool {
   @open_recall is some(recall) and recall.causes.has(cause)
 }
 
-// Whether there's no need to recall the lot for this cause.
-pub fn Lot.accounts_for(self, cause: Cause) -> Bool {
-  @is_closed() or @is_open_for(cause) or @ended_recalls.any(it => it.recall.causes.has(cause))
+pub fn Lot.has_ended_recall_for(self, cause: Cause) -> Bool {
+  @ended_recalls.any(it => it.recall.causes.has(cause))
 }
 
 // The causes join its open recall, or open a new one.

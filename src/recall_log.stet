@@ -7,8 +7,9 @@ import ../share/shown_recall { RecallStage, ShownDelivery, ShownRecall }
 import ./access
 import ./csv_sheet { day_cell, number_cell }
 import ./farm_settings { FarmClock }
+import ./hazards { Hazard }
 import ./lot_record { Cause, Lot }
-import ./recalling { Hazard }
+import ./recalling
 import ./shown_lot { ShownLot }
 import ./slip_record { Slip }
 import ./state { State }
@@ -69,9 +70,7 @@ pub data AffectedLot { key slip_id: Int, release: Int, line: Text, day: Date, is
 
 // The lots that a drying or a closure would recall, if it were recorded now.
 export query affected_by(_user: User, db: State, hazard: Hazard) -> List<AffectedLot> {
-  hazard.slips_in_reach(db)
-    .filter(id => hazard.affects(access.slip(db, id)) and not db.lot(id).is_closed())
-    .map(id => affected_lot(db, id))
+  recalling.would_recall(db, hazard).map(slip_id => affected_lot(db, slip_id))
 }
 
 // The same, for a drying's return. Someone may have just recorded one, or struck the drying out.
@@ -83,7 +82,7 @@ export query affected_by_return(
 ) -> List<AffectedLot> {
   drying = db.dryings.get(id) else fail calls.not_found("There's no such drying.")
   if drying.dates.returned is not none or drying.struck_out is not none { return [] }
-  recalling.cleared_too_soon(db, id, drying, returned).map(slip_id => affected_lot(db, slip_id))
+  recalling.would_recall_for_return(db, id, returned).map(slip_id => affected_lot(db, slip_id))
 }
 
 fn affected_lot(db: State, slip_id: Int) -> AffectedLot {

@@ -2,8 +2,8 @@
 import time { Date }
 import ../../share/days
 import ../../share/stages
+import ../../src/hazards { Hazard }
 import ../../src/recall_log { AffectedLot }
-import ../../src/recalling { Hazard }
 
 pub view RecallWarning(hazard: Hazard) {
   // The farm has too many lots to send them all, so this asks as the fields change.
