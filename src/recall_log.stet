@@ -9,7 +9,7 @@ import ./csv_sheet { day_cell, number_cell }
 import ./farm_settings { FarmClock }
 import ./hazards { Hazard }
 import ./lot_record { Cause, Lot }
-import ./recalling
+import ./recall_warning { AffectedLot }
 import ./shown_lot { ShownLot }
 import ./slip_record { Slip }
 import ./state { State }
@@ -66,36 +66,6 @@ table kind_of(cause: Cause) -> Str {
   :closure(_)      => "Closure"
 }
 
-pub data AffectedLot { key slip_id: Int, release: Int, line: Text, day: Date, is_recalled: Bool }
-
-// The lots that a drying or a closure would recall, if it were recorded now.
-export query affected_by(_user: User, db: State, hazard: Hazard) -> List<AffectedLot> {
-  recalling.would_recall(db, hazard).map(slip_id => affected_lot(db, slip_id))
-}
-
-// The same, for a drying's return. Someone may have just recorded one, or struck the drying out.
-export query affected_by_return(
-  _user: User,
-  db: State,
-  id: Text,
-  returned: Date,
-) -> List<AffectedLot> {
-  drying = db.dryings.get(id) else fail calls.not_found("There's no such drying.")
-  if drying.dates.returned is not none or drying.struck_out is not none { return [] }
-  recalling.would_recall_for_return(db, id, returned).map(slip_id => affected_lot(db, slip_id))
-}
-
-fn affected_lot(db: State, slip_id: Int) -> AffectedLot {
-  slip = access.slip(db, slip_id)
-  AffectedLot {
-    slip_id,
-    release: slip.release_number(),
-    line: slip.request.line_name,
-    day: slip.request.day,
-    is_recalled: db.lot(slip_id).open_recall is not none,
-  }
-}
-
 const sheet_headings: List<Text> = [
   "Release", "Line", "Area", "Harvest day", "Buyer", "Delivery day", "Count", "Recovered",
 ]
@@ -138,4 +108,20 @@ fn sheet_row(slip: Slip, buyer: Str, day: Date?, count: Int, recovered: Int?) ->
     "{count}",
     number_cell(recovered),
   ]
+}
+
+// ## The warnings' old addresses
+// A tab that was opened before they moved still calls these. They can go in a later release.
+
+export query affected_by(user: User, db: State, hazard: Hazard) -> List<AffectedLot> {
+  recall_warning.affected_by(user, db, hazard)
+}
+
+export query affected_by_return(
+  user: User,
+  db: State,
+  id: Text,
+  returned: Date,
+) -> List<AffectedLot> {
+  recall_warning.affected_by_return(user, db, id, returned)
 }

@@ -1,8 +1,10 @@
 // Each form has to list just the lots that it goes on to recall.
 import test_tabs { BrowserTab, css }
 import server/scenarios { move_clock }
-import ../share/days { from_march_1, march }
+import ../share/closed_days { ClosedDays }
+import ../share/days { february, from_march_1, march }
 import ../share/inputs { WaitingDays }
+import ./recall_log
 import ./recalls
 import ./slips
 import ./test_farm { on_farm, TestFarm }
@@ -28,6 +30,20 @@ test "the drying form warns of a lot, and says when it's recalled" {
     tab.type("Cages lifted", "2027-03-01")
     expect tab.texts(css(".recall-warning li"))
       == ["Release No. 0001: A1, Mon Mar 1 (joins its open recall)"]
+  })
+}
+
+test "a tab from before the warnings moved is still warned" {
+  on_farm(farm => {
+    (id, lift) = (farm.harvested(farm.a1), farm.dry(farm.a1, february(1), none))
+    farm.mara.send(Server.recalls.clear(farm.seen_recall(id), "They went back in time"))
+    closing = Hazard.closure(farm.cove, ClosedDays { first: march(1), reopens: none })
+    for call in [
+      Server.recall_log.affected_by(closing),
+      Server.recall_log.affected_by_return(lift.id, february(27)),
+    ] {
+      expect farm.sam.send(call).map(it => it.slip_id) == [id]
+    }
   })
 }
 

@@ -14,6 +14,7 @@ import ./farm_settings
 import ./logbook
 import ./people
 import ./recall_log
+import ./recall_warning
 import ./recalls
 import ./reset
 import ./sample
@@ -42,6 +43,7 @@ pub fn add(edit router: backend.Router) {
   logbook.add_routes(edit router)
   people.add_routes(edit router)
   recall_log.add_routes(edit router)
+  recall_warning.add_routes(edit router)
   recalls.add_routes(edit router)
   reset.add_routes(edit router)
   sample.add_routes(edit router)

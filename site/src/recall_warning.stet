@@ -3,17 +3,17 @@ import time { Date }
 import ../../share/days
 import ../../share/stages
 import ../../src/hazards { Hazard }
-import ../../src/recall_log { AffectedLot }
+import ../../src/recall_warning { AffectedLot }
 
 pub view RecallWarning(hazard: Hazard) {
   // The farm has too many lots to send them all, so this asks as the fields change.
-  live found = Server.recall_log.affected_by(hazard)
+  live found = Server.recall_warning.affected_by(hazard)
 
   <AffectedLots found={@found}/>
 }
 
 pub view ReturnRecallWarning(drying_id: Text, returned: Date) {
-  live found = Server.recall_log.affected_by_return(drying_id, returned)
+  live found = Server.recall_warning.affected_by_return(drying_id, returned)
 
   <AffectedLots found={@found}/>
 }
