@@ -1,13 +1,11 @@
 // The rules about a slip's day, which `State.rules` applies to every change. They don't go
 // through obstacles.stet, so that a mistake there can't hide here too.
-import time { Date }
-import tzdata
 import server/saved_state { Tx }
 import ../share/waiting { Handling }
 import ./dryings
+import ./rule_helpers { added_ending, added_landing, added_reconfirmation, farm_day }
 import ./safety
 import ./slip_record { Request, Slip }
-import ./slip_rules
 import ./state { State }
 import ./true_dates
 import ./true_stamps
@@ -33,7 +31,7 @@ pub fn slips_get_latest_dates(before: State, after: State) -> Bool {
 // This is the only way for anyone to sign a slip twice.
 pub fn reconfirmations_are_for_new_dates(before: State, after: State) -> Bool {
   after.slips.all_changes(before.slips, (_, old_row, new_row) => {
-    added = slip_rules.added_reconfirmation(old_row, new_row) else return true
+    added = added_reconfirmation(old_row, new_row) else return true
     was = old_row else return false
     added.handling.last_drying != was.signed_handling().last_drying
       and has_latest_dates(after, was.request, added.handling)
@@ -71,7 +69,7 @@ fn is_signed_for(db: State, slip: Slip) -> Bool {
 pub fn harvests_get_latest_dates(before: State, after: State) -> Bool {
   after.slips.all_changes(before.slips, (_, old_row, new_row) => {
     slip = new_row else return true
-    ending = slip_rules.added_ending(old_row, new_row) else return true
+    ending = added_ending(old_row, new_row) else return true
     if ending.outcome is not :harvested(_) { return ending.handling is none }
     ending.handling is some(handling) and has_latest_dates(after, slip.request, handling)
   })
@@ -96,7 +94,7 @@ pub fn signatures_come_in_time(before: State, after: State, tx: Tx) -> Bool {
     is_signed = old_row is none
       or slip.yard_signature != old_row?.yard_signature
       or slip.release != old_row?.release
-      or (slip.release is none and slip_rules.added_reconfirmation(old_row, new_row) is not none)
+      or (slip.release is none and added_reconfirmation(old_row, new_row) is not none)
       or slip.ending?.outcome is some(:declined(_))
     not is_signed or (farm_day(before, tx.now) is some(today) and today <= slip.request.day)
   })
@@ -107,22 +105,16 @@ pub fn signatures_come_in_time(before: State, after: State, tx: Tx) -> Bool {
 pub fn harvests_wait_for_their_day(before: State, after: State, tx: Tx) -> Bool {
   after.slips.all_changes(before.slips, (_, old_row, new_row) => {
     slip = new_row else return true
-    is_landed = slip.ending?.outcome is some(:harvested(_))
-      or slip_rules.added_landing(old_row, new_row) is not none
+    is_landed =
+      slip.ending?.outcome is some(:harvested(_)) or added_landing(old_row, new_row) is not none
     not is_landed or (farm_day(before, tx.now) is some(today) and slip.request.day <= today)
   })
-}
-
-// The rules work this out for themselves, so they'd catch a mutation that went by the day in UTC.
-// It loads the time zone, so only call it for a row that needs it.
-pub fn farm_day(db: State, now: Moment) -> Date? {
-  tzdata.load(db.settings.time_zone)?.to_local(now).date
 }
 
 pub fn voids_have_cause(before: State, after: State) -> Bool {
   after.slips.all_changes(before.slips, (_, old_row, new_row) => {
     slip = new_row else return true
-    outcome = slip_rules.added_ending(old_row, new_row)?.outcome
+    outcome = added_ending(old_row, new_row)?.outcome
     outcome is not some(:voided(_, _)) or is_ruled_out(after, slip.request)
   })
 }
@@ -133,7 +125,7 @@ pub fn stamps_are_true(before: State, after: State) -> Bool {
   (old_wait, wait) = (before.settings.waiting_days, after.settings.waiting_days)
   after.slips.all_changes(before.slips, (_, old_row, new_row) => {
     slip = new_row else return true
-    outcome = slip_rules.added_ending(old_row, new_row)?.outcome
+    outcome = added_ending(old_row, new_row)?.outcome
     some(:voided(cause, reason)) = outcome else return true
     not is_ruled_out(before, slip.request) and match cause {
       :drying => wait == old_wait and names_drying(after, slip.request, reason)

@@ -1,3 +1,4 @@
+import time { Date }
 import ../share/days { february, march }
 import ../share/inputs { WaitingDays }
 import ../share/waiting { DryingDates }

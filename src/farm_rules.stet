@@ -2,8 +2,8 @@
 import time { Date }
 import server/saved_state { Tx }
 import ../share/roles
-import ./date_rules
 import ./records { Closure, Drying, Signature }
+import ./rule_helpers { farm_day }
 import ./state { State }
 
 pub fn only_managers_set_up(before: State, after: State, tx: Tx) -> Bool {
@@ -63,7 +63,7 @@ pub fn closures_keep_their_past(before: State, after: State, tx: Tx) -> Bool {
   after.closures.all_changes(before.closures, (_, old_row, new_row) => {
     was = old_row else return true
     closure = new_row else return false
-    today = date_rules.farm_day(before, tx.now) else return false
+    today = farm_day(before, tx.now) else return false
     keeps_past(was, closure, today)
   })
 }

@@ -1,25 +1,13 @@
 // The rules about a lot's deliveries, which `State.rules` applies to every change.
 import server/saved_state { Tx }
 import ../share/roles
-import ./date_rules
 import ./lot_record { Delivery, Lot }
-import ./records { Signature }
+import ./rule_helpers { all_lot_changes, farm_day, own_signature }
 import ./state { State }
-
-// A lot that has no row is an empty one, so removing a row erases all that it had.
-pub fn all_lot_changes(before: State, after: State, rule: fn(Int, Lot, Lot) -> Bool) -> Bool {
-  after.lots.all_changes(before.lots, (id, old_row, new_row) => {
-    rule(id, old_row else Lot {}, new_row else Lot {})
-  })
-}
 
 // Each of the lot's deliveries, after what was in its place before.
 fn paired_deliveries(was: Lot, lot: Lot) -> List<(Delivery?, Delivery)> {
   List.filled_by(lot.deliveries.size, id => (was.deliveries.get(id), lot.deliveries[id]))
-}
-
-pub fn own_signature(db: State, tx: Tx) -> Signature {
-  Signature { user_id: tx.user_id, name: db.names.get(tx.user_id) else "Farm manager", at: tx.now }
 }
 
 pub fn deliveries_are_kept(before: State, after: State) -> Bool {
@@ -51,7 +39,7 @@ pub fn deliveries_follow_the_harvest(before: State, after: State, tx: Tx) -> Boo
   all_lot_changes(before, after, (id, was, lot) => {
     if lot.deliveries.size <= was.deliveries.size { return true }
     slip = after.slips.get(id) else return false
-    today = date_rules.farm_day(before, tx.now) else return false
+    today = farm_day(before, tx.now) else return false
     lot.deliveries[was.deliveries.size..].all(it => slip.request.day <= it.day <= today)
   })
 }

@@ -3,22 +3,17 @@
 import time { Date }
 import server/saved_state { Tx }
 import ../share/roles
-import ./lot_record { Cause, EndedRecall, Lot, Recall }
-import ./lot_rules { all_lot_changes }
+import ./lot_record { Cause, Lot, Recall }
+import ./rule_helpers { added_recall_ending, all_lot_changes, own_signature }
 import ./state { State }
 import ./true_lots
 
 fn open_or_empty(lot: Lot) -> Recall { lot.open_recall else Recall {} }
 
-// `recalls_are_kept` lets a change end just one.
-pub fn added_ending(was: Lot, lot: Lot) -> EndedRecall? {
-  if lot.ended_recalls.size == was.ended_recalls.size { none } else { lot.ended_recalls.last() }
-}
-
 // An open recall only gains causes and answers, until it's ended as it stands.
 pub fn recalls_are_kept(before: State, after: State) -> Bool {
   all_lot_changes(before, after, (_, was, lot) => {
-    if added_ending(was, lot) is some(ended) {
+    if added_recall_ending(was, lot) is some(ended) {
       return lot.ended_recalls == was.ended_recalls + [ended]
         and was.open_recall == ended.recall
         and lot.open_recall is none
@@ -99,7 +94,7 @@ pub fn returns_are_not_hidden(before: State, after: State) -> Bool {
 
 // A new recall has none, since there was no open one to answer.
 pub fn answers_are_sound(before: State, after: State, tx: Tx) -> Bool {
-  (role, own) = (roles.with_rank(tx.role), lot_rules.own_signature(before, tx))
+  (role, own) = (roles.with_rank(tx.role), own_signature(before, tx))
   all_lot_changes(before, after, (_, was, lot) => {
     (earlier, answers) = (open_or_empty(was).answers, open_or_empty(lot).answers)
     if answers.size <= earlier.size { return true }
@@ -116,16 +111,16 @@ pub fn answers_are_sound(before: State, after: State, tx: Tx) -> Bool {
 
 pub fn endings_are_permitted(before: State, after: State, tx: Tx) -> Bool {
   all_lot_changes(before, after, (id, was, lot) => {
-    ended = added_ending(was, lot) else return true
+    ended = added_recall_ending(was, lot) else return true
     roles.with_rank(tx.role) is :manager
       and after.slips.get(id)?.request.signature.user_id != tx.user_id
-      and ended.signature == lot_rules.own_signature(before, tx)
+      and ended.signature == own_signature(before, tx)
   })
 }
 
 pub fn closing_needs_every_answer(before: State, after: State) -> Bool {
   all_lot_changes(before, after, (slip_id, was, lot) => {
-    ended = added_ending(was, lot) else return true
+    ended = added_recall_ending(was, lot) else return true
     :closed(recovered) = ended.verdict else return true
     landed = after.slips.get(slip_id)?.landed() else return false
     is_settled = List.filled_by(lot.deliveries.size, id => {

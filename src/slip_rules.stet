@@ -1,8 +1,8 @@
 // The rules about who writes what on a slip, which `State.rules` applies to every change.
 import server/saved_state { Tx }
 import ../share/roles { Role }
-import ./records { Signature }
-import ./slip_record { Ending, Landing, Reconfirmation, Slip }
+import ./rule_helpers { added_ending, added_landing, added_reconfirmation, own_signature }
+import ./slip_record { Slip }
 import ./state { State }
 
 pub fn signatures_are_genuine(before: State, after: State, tx: Tx) -> Bool {
@@ -38,26 +38,9 @@ pub fn signatures_are_genuine(before: State, after: State, tx: Tx) -> Bool {
     )
 }
 
-// `writing_is_kept` lets a change add just one, at the end.
-pub fn added_reconfirmation(old_row: Slip?, new_row: Slip?) -> Reconfirmation? {
-  slip = try new_row
-  if slip.reconfirmations.size == (old_row?.reconfirmations.size else 0) { return none }
-  slip.reconfirmations.last()
-}
-
-// A slip that gains a landing keeps the ending that someone else gave it earlier.
-pub fn added_ending(old_row: Slip?, new_row: Slip?) -> Ending? {
-  if new_row?.ending == old_row?.ending { none } else { new_row?.ending }
-}
-
-pub fn added_landing(old_row: Slip?, new_row: Slip?) -> Landing? {
-  if new_row?.landing == old_row?.landing { none } else { new_row?.landing }
-}
-
 // What's printed is the name and the time, and not the account.
 pub fn signatures_read_true(before: State, after: State, tx: Tx) -> Bool {
-  name = before.names.get(tx.user_id) else "Farm manager"
-  own = Signature { user_id: tx.user_id, name, at: tx.now }
+  own = own_signature(before, tx)
   after.slips.all_changes(before.slips, (_, old_row, new_row) => {
     slip = new_row else return true
     (old_row is not none or slip.request.signature == own)

@@ -1,6 +1,6 @@
 import ../share/days { february, march }
 import ../share/waiting { DryingDates, Handling }
-import ./records { Area, Line }
+import ./records { Area, Line, Signature }
 import ./slip_record { Landing, Outcome, Release }
 import ./state {
   broken_by, confirmed_by, crew, drying_of, ended_by, landed_by, new_farm, put_slip, reconfirmed_by,

@@ -1,7 +1,6 @@
 // The rule about names and reasons, which `State.rules` applies to every change.
 import ../share/inputs { is_visible }
-import ./lot_rules
-import ./recall_rules
+import ./rule_helpers { added_recall_ending, all_lot_changes }
 import ./state { State }
 
 // Earlier builds saved invisible ones, so this only judges those that are new.
@@ -18,12 +17,12 @@ pub fn new_text_is_visible(before: State, after: State) -> Bool {
         if outcome is some(:declined(why)) { is_visible(why) } else { true }
       },
     )
-    and lot_rules.all_lot_changes(before, after, (_, was, lot) => {
+    and all_lot_changes(before, after, (_, was, lot) => {
       lot.deliveries.size <= was.deliveries.size
         or lot.deliveries[was.deliveries.size..].all(it => is_visible(it.buyer))
     })
-    and lot_rules.all_lot_changes(before, after, (_, was, lot) => {
-      verdict = recall_rules.added_ending(was, lot)?.verdict
+    and all_lot_changes(before, after, (_, was, lot) => {
+      verdict = added_recall_ending(was, lot)?.verdict
       if verdict is some(:cleared(why)) { is_visible(why) } else { true }
     })
 }
