@@ -109,7 +109,7 @@ pub fn answers_are_sound(before: State, after: State, tx: Tx) -> Bool {
   })
 }
 
-pub fn endings_are_permitted(before: State, after: State, tx: Tx) -> Bool {
+pub fn recall_endings_are_permitted(before: State, after: State, tx: Tx) -> Bool {
   all_lot_changes(before, after, (id, was, lot) => {
     ended = added_recall_ending(was, lot) else return true
     roles.with_rank(tx.role) is :manager

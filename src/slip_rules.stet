@@ -136,7 +136,7 @@ pub fn harvests_are_released(before: State, after: State) -> Bool {
 }
 
 // Anyone's drying can void a slip, so date_rules.stet says when that's allowed.
-pub fn endings_are_permitted(before: State, after: State, tx: Tx) -> Bool {
+pub fn slip_endings_are_permitted(before: State, after: State, tx: Tx) -> Bool {
   role = roles.with_rank(tx.role)
   after.slips.all_changes(before.slips, (_, old_row, new_row) => {
     ending = added_ending(old_row, new_row) else return true

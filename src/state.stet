@@ -63,6 +63,8 @@ pub State is saved_state.Stored {
 
   // This runs after every change, whichever mutation made it. If a rule is broken, nothing is
   // saved. Each `proved require` has the prover show that no mutation ever breaks that rule.
+  //
+  // Each rule is named after its function. If a change breaks several, the first is reported.
   fn rules(before: State, after: State, edit tx: saved_state.Tx) {
     // A new table won't compile until it's listed here, as a reminder to give it a rule.
     State {
@@ -77,267 +79,297 @@ pub State is saved_state.Stored {
       lots: _,
     } = after
 
-    setup = tx.keeps_rule(
+    // ## Setting up the farm
+
+    only_managers_set_up = tx.keeps_rule(
       "only a manager sets up the farm",
       farm_rules.only_managers_set_up(before, after, tx),
     )
-    proved require setup
+    proved require only_managers_set_up
 
-    moorings = tx.keeps_rule(
+    lines_stay_put = tx.keeps_rule(
       "a line is never removed, or moved to another area",
       farm_rules.lines_stay_put(before, after),
     )
-    proved require moorings
+    proved require lines_stay_put
 
-    drying_order = tx.keeps_rule(
+    // ## Dryings
+
+    returns_follow_lifts = tx.keeps_rule(
       "cages don't go back before they're lifted",
       farm_rules.returns_follow_lifts(before, after),
     )
-    proved require drying_order
+    proved require returns_follow_lifts
 
-    drying_log = tx.keeps_rule(
+    dryings_are_kept = tx.keeps_rule(
       "a drying is never erased or rewritten",
       farm_rules.dryings_are_kept(before, after),
     )
-    proved require drying_log
+    proved require dryings_are_kept
 
-    striking = tx.keeps_rule(
+    skippers_strike_nothing = tx.keeps_rule(
       "a skipper can't strike out a drying",
       farm_rules.skippers_strike_nothing(before, after, tx),
     )
-    proved require striking
+    proved require skippers_strike_nothing
 
-    closing = tx.keeps_rule(
+    // ## Closures
+
+    managers_keep_closures = tx.keeps_rule(
       "only a manager closes or reopens an area, and no closure is erased",
       farm_rules.managers_keep_closures(before, after, tx),
     )
-    proved require closing
+    proved require managers_keep_closures
 
-    closure_log = tx.keeps_rule(
+    closures_keep_their_past = tx.keeps_rule(
       "a closure is never rewritten, and keeps the days that have passed",
       farm_rules.closures_keep_their_past(before, after, tx),
     )
-    proved require closure_log
+    proved require closures_keep_their_past
 
-    genuine = tx.keeps_rule(
+    // ## Who signs a slip
+
+    signatures_are_genuine = tx.keeps_rule(
       "everyone signs in their own name and role",
       slip_rules.signatures_are_genuine(before, after, tx),
     )
-    proved require genuine
+    proved require signatures_are_genuine
 
-    order = tx.keeps_rule(
+    signatures_come_in_order = tx.keeps_rule(
       "the yard lead signs before the manager",
       slip_rules.signatures_come_in_order(before, after),
     )
-    proved require order
+    proved require signatures_come_in_order
 
-    three_people = tx.keeps_rule(
+    signers_are_different = tx.keeps_rule(
       "nobody approves their own request, or signs as both yard lead and manager",
       slip_rules.signers_are_different(before, after),
     )
-    proved require three_people
+    proved require signers_are_different
 
-    ink = tx.keeps_rule(
+    // ## What's written on a slip
+
+    writing_is_kept = tx.keeps_rule(
       "nothing on a slip is erased or rewritten",
       slip_rules.writing_is_kept(before, after),
     )
-    proved require ink
+    proved require writing_is_kept
 
-    endings = tx.keeps_rule(
-      "a finished slip stays as it is, but for a landing",
-      slip_rules.endings_are_final(before, after),
-    )
-    proved require endings
-
-    landings = tx.keeps_rule(
-      "a landing needs a stopped release for that many",
-      slip_rules.landings_are_on_stopped_releases(before, after),
-    )
-    proved require landings
-
-    harvests = tx.keeps_rule(
-      "a harvest needs a release for that many",
-      slip_rules.harvests_are_released(before, after),
-    )
-    proved require harvests
-
-    true_names = tx.keeps_rule(
+    signatures_read_true = tx.keeps_rule(
       "a signature has its signer's name, and the time that it was made",
       slip_rules.signatures_read_true(before, after, tx),
     )
-    proved require true_names
+    proved require signatures_read_true
 
-    true_line = tx.keeps_rule(
+    requests_name_their_line = tx.keeps_rule(
       "a request names a line that's in use, and that line's area",
       slip_rules.requests_name_their_line(before, after),
     )
-    proved require true_line
+    proved require requests_name_their_line
 
-    enders = tx.keeps_rule(
-      "only the right person declines, withdraws or logs a harvest",
-      slip_rules.endings_are_permitted(before, after, tx),
-    )
-    proved require enders
-
-    numbering = tx.keeps_rule(
+    releases_are_numbered = tx.keeps_rule(
       "releases are numbered in order",
       slip_rules.releases_are_numbered(before, after),
     )
-    proved require numbering
+    proved require releases_are_numbered
 
-    clear_days = tx.keeps_rule(
+    // ## How a slip ends
+
+    endings_are_final = tx.keeps_rule(
+      "a finished slip stays as it is, but for a landing",
+      slip_rules.endings_are_final(before, after),
+    )
+    proved require endings_are_final
+
+    landings_are_on_stopped_releases = tx.keeps_rule(
+      "a landing needs a stopped release for that many",
+      slip_rules.landings_are_on_stopped_releases(before, after),
+    )
+    proved require landings_are_on_stopped_releases
+
+    harvests_are_released = tx.keeps_rule(
+      "a harvest needs a release for that many",
+      slip_rules.harvests_are_released(before, after),
+    )
+    proved require harvests_are_released
+
+    slip_endings_are_permitted = tx.keeps_rule(
+      "only the right person declines, withdraws or logs a harvest",
+      slip_rules.slip_endings_are_permitted(before, after, tx),
+    )
+    proved require slip_endings_are_permitted
+
+    // ## A slip's day, and its handling dates
+
+    slips_advance_on_clear_days = tx.keeps_rule(
       "a slip only goes ahead on a clear day",
       date_rules.slips_advance_on_clear_days(before, after),
     )
-    proved require clear_days
+    proved require slips_advance_on_clear_days
 
-    latest_dates = tx.keeps_rule(
+    slips_get_latest_dates = tx.keeps_rule(
       "a slip is requested and confirmed with its line's latest dates",
       date_rules.slips_get_latest_dates(before, after),
     )
-    proved require latest_dates
+    proved require slips_get_latest_dates
 
-    new_dates = tx.keeps_rule(
+    reconfirmations_are_for_new_dates = tx.keeps_rule(
       "a slip is only signed again for a new last drying",
       date_rules.reconfirmations_are_for_new_dates(before, after),
     )
-    proved require new_dates
+    proved require reconfirmations_are_for_new_dates
 
-    harvest_dates = tx.keeps_rule(
+    harvests_get_latest_dates = tx.keeps_rule(
       "a harvest is logged with its line's latest dates",
       date_rules.harvests_get_latest_dates(before, after),
     )
-    proved require harvest_dates
+    proved require harvests_get_latest_dates
 
-    signed_dates = tx.keeps_rule(
+    last_drying_is_signed_for = tx.keeps_rule(
       "no slip is released or harvested until a yard lead has signed for its last drying",
       date_rules.last_drying_is_signed_for(before, after),
     )
-    proved require signed_dates
+    proved require last_drying_is_signed_for
 
-    no_decline = tx.keeps_rule(
+    changed_dates_are_not_declined = tx.keeps_rule(
       "nobody declines a slip that waits to be signed again",
       date_rules.changed_dates_are_not_declined(before, after),
     )
-    proved require no_decline
+    proved require changed_dates_are_not_declined
 
-    in_time = tx.keeps_rule(
+    signatures_come_in_time = tx.keeps_rule(
       "nobody signs a slip once its day has passed",
       date_rules.signatures_come_in_time(before, after, tx),
     )
-    proved require in_time
+    proved require signatures_come_in_time
 
-    not_early = tx.keeps_rule(
+    harvests_wait_for_their_day = tx.keeps_rule(
       "no harvest or landing is recorded before its day",
       date_rules.harvests_wait_for_their_day(before, after, tx),
     )
-    proved require not_early
+    proved require harvests_wait_for_their_day
 
-    no_others = tx.keeps_rule(
+    // ## Voiding
+
+    voids_have_cause = tx.keeps_rule(
       "only a slip that's ruled out is voided",
       date_rules.voids_have_cause(before, after),
     )
-    proved require no_others
+    proved require voids_have_cause
 
-    delivery_log = tx.keeps_rule(
+    // This rests on no slip having been ruled out before, which every change keeps true.
+    stamps_are_true = date_rules.stamps_are_true(before, after)
+    tx.guard_rule("a void is stamped with what caused it", stamps_are_true)
+    if not tx.skips_proof {
+      proved require if safety.is_safe(before) { safety.is_safe(after) }
+      proved require if safety.is_safe(before) { stamps_are_true }
+    }
+
+    // ## Deliveries
+
+    deliveries_are_kept = tx.keeps_rule(
       "a delivery is never erased or rewritten",
       lot_rules.deliveries_are_kept(before, after),
     )
-    proved require delivery_log
+    proved require deliveries_are_kept
 
-    deliverers = tx.keeps_rule(
+    deliveries_are_permitted = tx.keeps_rule(
       "only the right person records or strikes out a delivery, in their own name",
       lot_rules.deliveries_are_permitted(before, after, tx),
     )
-    proved require deliverers
+    proved require deliveries_are_permitted
 
-    delivery_days = tx.keeps_rule(
+    deliveries_follow_the_harvest = tx.keeps_rule(
       "a delivery is for a day from the harvest to today",
       lot_rules.deliveries_follow_the_harvest(before, after, tx),
     )
-    proved require delivery_days
+    proved require deliveries_follow_the_harvest
 
-    slips_apart = tx.keeps_rule(
+    deliveries_change_no_slip = tx.keeps_rule(
       "a delivery changes no slip",
       lot_rules.deliveries_change_no_slip(before, after),
     )
-    proved require slips_apart
+    proved require deliveries_change_no_slip
 
-    recall_log = tx.keeps_rule(
-      "a recall is never erased or rewritten",
-      recall_rules.recalls_are_kept(before, after),
-    )
-    proved require recall_log
-
-    closed_lots = tx.keeps_rule(
-      "a lot whose recall is closed never changes",
-      recall_rules.closed_lots_are_final(before, after),
-    )
-    proved require closed_lots
-
-    no_other_lots = tx.keeps_rule(
-      "a lot is only recalled for a cause that it has, and only a return undoes a clearing",
-      recall_rules.recalls_have_cause(before, after),
-    )
-    proved require no_other_lots
-
-    late_returns = tx.keeps_rule(
-      "a clearing never hides a return that rules out the harvest",
-      recall_rules.returns_are_not_hidden(before, after),
-    )
-    proved require late_returns
-
-    answers = tx.keeps_rule(
-      "a yard lead or a manager answers for a delivery, for no more than its count",
-      recall_rules.answers_are_sound(before, after, tx),
-    )
-    proved require answers
-
-    recall_enders = tx.keeps_rule(
-      "only a manager ends a recall, and never on their own request",
-      recall_rules.endings_are_permitted(before, after, tx),
-    )
-    proved require recall_enders
-
-    all_answered = tx.keeps_rule(
-      "a recall is only closed with every oyster answered for",
-      recall_rules.closing_needs_every_answer(before, after),
-    )
-    proved require all_answered
-
-    recalls_apart =
-      tx.keeps_rule("a recall changes no slip", recall_rules.recalls_change_no_slip(before, after))
-    proved require recalls_apart
-
-    legible = tx.keeps_rule(
-      "no new name or reason is invisible",
-      text_rules.new_text_is_visible(before, after),
-    )
-    proved require legible
-
-    // This rests on no slip having been ruled out before the change, so it's proved below.
-    true_stamps = date_rules.stamps_are_true(before, after)
-    tx.guard_rule("a void is stamped with what caused it", true_stamps)
-
-    // This one rests on the deliveries having fitted before.
+    // This rests on the deliveries having fitted before.
     deliveries_fit = lot_rules.deliveries_fit(before, after)
     tx.guard_rule("a lot's deliveries never add up to more than was landed", deliveries_fit)
-
-    // And this one rests on every earlier cause having had its recall.
-    recalled = recall_rules.causes_are_recalled(before, after)
-    tx.guard_rule("a lot that gets a cause is recalled", recalled)
-
     if not tx.skips_proof {
-      proved require if safety.is_safe(before) { safety.is_safe(after) }
-      proved require if safety.is_safe(before) { true_stamps }
       proved require if true_lots.none_is_overdelivered(before) {
         true_lots.none_is_overdelivered(after) and deliveries_fit
       }
+    }
 
+    // ## What a recall keeps
+
+    recalls_are_kept = tx.keeps_rule(
+      "a recall is never erased or rewritten",
+      recall_rules.recalls_are_kept(before, after),
+    )
+    proved require recalls_are_kept
+
+    closed_lots_are_final = tx.keeps_rule(
+      "a lot whose recall is closed never changes",
+      recall_rules.closed_lots_are_final(before, after),
+    )
+    proved require closed_lots_are_final
+
+    recalls_change_no_slip = tx.keeps_rule(
+      "a recall changes no slip",
+      recall_rules.recalls_change_no_slip(before, after),
+    )
+    proved require recalls_change_no_slip
+
+    // ## What opens a recall
+
+    recalls_have_cause = tx.keeps_rule(
+      "a lot is only recalled for a cause that it has, and only a return undoes a clearing",
+      recall_rules.recalls_have_cause(before, after),
+    )
+    proved require recalls_have_cause
+
+    returns_are_not_hidden = tx.keeps_rule(
+      "a clearing never hides a return that rules out the harvest",
+      recall_rules.returns_are_not_hidden(before, after),
+    )
+    proved require returns_are_not_hidden
+
+    // This rests on every earlier cause having had its recall.
+    causes_are_recalled = recall_rules.causes_are_recalled(before, after)
+    tx.guard_rule("a lot that gets a cause is recalled", causes_are_recalled)
+    if not tx.skips_proof {
       proved require if true_lots.every_cause_is_dealt_with(before) {
-        true_lots.every_cause_is_dealt_with(after) and recalled
+        true_lots.every_cause_is_dealt_with(after) and causes_are_recalled
       }
     }
+
+    // ## Answering and ending a recall
+
+    answers_are_sound = tx.keeps_rule(
+      "a yard lead or a manager answers for a delivery, for no more than its count",
+      recall_rules.answers_are_sound(before, after, tx),
+    )
+    proved require answers_are_sound
+
+    recall_endings_are_permitted = tx.keeps_rule(
+      "only a manager ends a recall, and never on their own request",
+      recall_rules.recall_endings_are_permitted(before, after, tx),
+    )
+    proved require recall_endings_are_permitted
+
+    closing_needs_every_answer = tx.keeps_rule(
+      "a recall is only closed with every oyster answered for",
+      recall_rules.closing_needs_every_answer(before, after),
+    )
+    proved require closing_needs_every_answer
+
+    // ## Names and reasons
+
+    new_text_is_visible = tx.keeps_rule(
+      "no new name or reason is invisible",
+      text_rules.new_text_is_visible(before, after),
+    )
+    proved require new_text_is_visible
   }
 
   // This also runs on all of the saved rows when a new release starts. It's proved that rows which
