@@ -83,10 +83,11 @@ pub fn Lot.has_ended_recall_for(self, cause: Cause) -> Bool {
 }
 
 // The causes join its open recall, or open a new one.
-pub fn Lot.recalled_for(self, causes: [Cause]) -> Lot {
-  var recall = @open_recall else Recall {}
+pub fn Lot.recalled_for(take self, causes: [Cause]) -> Lot {
+  var recall = @open_recall.take() else Recall {}
   recall.causes.extend(causes)
-  Lot { ..self, open_recall: recall }
+  @open_recall = recall
+  self
 }
 
 pub fn Lot.ended(self, recall: Recall, verdict: Verdict, signature: Signature) -> Lot {

@@ -57,7 +57,9 @@ fn in_order(db: State, lots: [(Int, Lot)]) -> List<ListedRecall> {
     }
   }
 
-  found.sorted_by(it => (it.stage is :open, it.day, it.release, it.id)).reversed()
+  found.sort_by(it => (it.stage is :open, it.day, it.release, it.id))
+  found.reverse()
+  found
 }
 
 table kind_of(cause: Cause) -> Str {

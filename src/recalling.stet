@@ -31,10 +31,11 @@ fn Finding.is_news_for(self, slip: Slip, lot: Lot) -> Bool {
 // The mutations and the forms' warnings both ask this.
 fn findings_to_recall_for(db: State, slip_id: Int, findings: [Finding]) -> List<Finding> {
   slip = db.slips.get(slip_id) else panic("only saved slips are listed")
-  affecting = findings.filter(it => it.hazard.affects(slip))
-  if affecting.is_empty() { return [] }
+  var found = findings.filter(it => it.hazard.affects(slip))
+  if found.is_empty() { return found }
   lot = db.lot(slip_id)
-  affecting.filter(it => it.is_news_for(slip, lot))
+  found.retain(it => it.is_news_for(slip, lot))
+  found
 }
 
 // Each is looked up once, however many lots there are.

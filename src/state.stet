@@ -314,10 +314,8 @@ pub State is saved_state.Stored {
     )
     proved require closed_lots_are_final
 
-    recalls_change_no_slip = tx.keeps_rule(
-      "a recall changes no slip",
-      recall_rules.recalls_change_no_slip(before, after),
-    )
+    recalls_change_no_slip =
+      tx.keeps_rule("a recall changes no slip", recall_rules.recalls_change_no_slip(before, after))
     proved require recalls_change_no_slip
 
     // ## What opens a recall
