@@ -1,20 +1,40 @@
 # Harvest slips
 
-A web app for one oyster farm. A skipper requests a harvest on a carbon-copy slip that already has the line's last drying and earliest eligible day. The yard lead signs for those dates, the manager signs that the area is open, and the slip becomes a numbered release to print for the boat. A new drying or a closure voids the unused slips that it affects, and stamps the reason across them. If a signed slip's last drying changes, it's on hold until a yard lead signs again. If oysters came ashore on a release that was then stopped, a manager records the landing, so that they can be traced.
+This is a web app that an oyster farm uses to approve its harvests. Crews lift cages into the air to dry off fouling, and those oysters then have to spend a set number of days back underwater. The app keeps those dates, and won't release a harvest too early or from an area that's closed.
 
-What was landed on one release is a lot, and the slip's screen keeps its deliveries. If a closure or a drying turns out to rule out its day, or its release had been stopped, the lot is recalled. The yard records what each buyer sent back, and a manager closes the recall or clears it as a false alarm. The log has no hours, so a lift or a closure on the harvest day counts, even if it came after the boat left. A manager clears those. If a lot was cleared while its cages were recorded as up, and their return then shows that it was harvested too early, it's recalled again.
+Every harvest takes three people. A skipper requests it on a slip, which already has the line's last drying and earliest eligible day. A yard lead signs for those dates. A manager signs that the growing area is open, and the slip becomes a numbered release to print for the boat.
 
-An entry in the closure log or a drying log lists its open recalls. If it was a mistake, a manager clears all those that have no other cause with one reason. Any on their own requests are left for another manager.
+## From an empty farm to a printed release
 
-It also has a three-week board of every line, logs of dryings and closures, and a logbook of every slip, which downloads as CSV, as each recall does. NOTES.md has the rules.
+You need Stet, and Node 22.15 or later. In this folder, start a trial farm:
 
-## Starting it
+    ADMIN_EMAIL=mara@example.com ADMIN_PASSWORD=try-it-out DATA=tmp/trial stet run
 
-    ADMIN_EMAIL=you@example.com ADMIN_PASSWORD=… stet run --watch    # needs Node 22.15 or later
+Wait for it to print `ready 8080`, and open http://127.0.0.1:8080. You'll play all three people.
 
-Open http://127.0.0.1:8081 and sign in. You're the manager, and a new farm waits 14 days and is on New York time. Add your lines and invite your crew, whose mail is printed in the terminal. Or press **Load a sample farm**, and then **Try out** on the Crew screen to sign in as a skipper or a yard lead.
+1. **Sign in as the manager,** with `mara@example.com` and `try-it-out`.
+2. **Add a line.** Go to **Farm**, which shows that a new farm waits 14 days and is on New York time. Type `Mill Cove` in "New growing area" and press **Add area**. Type `A1` in "New line" and press **Add line**.
+3. **Invite the crew.** Go to **Crew**. Invite `Lena` at `lena@example.com` as a yard lead, and `Sam` at `sam@example.com` as a skipper. No mail is sent in a trial. Each invitation is printed in the terminal, with a link that begins `http://127.0.0.1:8080/reset#`.
+4. **Request a harvest as Sam.** Open Sam's link, type `try-it-out`, and press **Set password** and then **Sign in with it**. Sign in as `sam@example.com`, and press **Request a harvest**. Choose the line A1, type a count of `500`, and press **Sign and send to the yard**. A1 has never been dried, so the slip is for today.
+5. **Sign for the dates as Lena.** Open Lena's link, set her password in the same way, and sign in as `lena@example.com`. Open the slip on the first screen, and press **Sign for the dates**.
+6. **Release it as the manager.** Choose **Sign out** from the menu under Lena's name, and sign in as `mara@example.com`. Open the slip, and press **Sign and release**.
+7. **Print it.** The slip is now harvest release No. 0001, with three signatures. Press **Print release**.
 
-To check a change, run `stet prove --thorough` and then `stet test --thorough --scripts`. After changing a saved type, run `stet accept`.
+Press Ctrl-C to stop the server, and delete tmp/trial to start again. To look around a fuller farm, press **Load a sample farm** after step 1. **Try out**, on the Crew screen, then lets you sign in as any of its crew.
+
+## What else it does
+
+**It stops a slip when things change.** Anyone can record a drying under **Lines**, and a manager records a closure under **Closures**. Either one voids the unused slips that it affects, and stamps the reason across them. If a signed slip's last drying changes but its day is still good, the slip is on hold until a yard lead signs again.
+
+**It keeps track of what was landed.** Back at the dock, the skipper logs the harvest on the slip's screen. If oysters came ashore on a release that was then voided or withdrawn, a manager records that landing. What was landed on one release is a *lot*, and the same screen keeps its deliveries to buyers.
+
+**It recalls a lot that shouldn't have been harvested.** That happens if a closure or a drying turns out to rule out its day, or if its release had been stopped. The yard records what each buyer sent back, and a manager closes the recall or clears it as a false alarm. The logs have no hours, so a lift or a closure on the harvest day counts, even if it came after the boat left, and a manager clears those.
+
+**It clears a mistake's recalls together.** A drying or a closure is an *entry* in its log, where it lists its open recalls. With one reason, a manager can clear all of those that have no other cause.
+
+**It keeps the records.** There's a three-week board of every line, and a logbook of every slip. The logbook downloads as CSV, and so does each recall.
+
+The rest of this page gives the limits, and says what's proved and what's only tested. NOTES.md has the rules in full.
 
 ## Limits on what's typed
 
@@ -35,7 +55,7 @@ Any other search, such as `mill sam` or `Cove 2 Mar 1`, lists the slips that hav
 
 ## What's proved
 
-These rules hold for every change that the server can make. They all share these limits:
+Stet's prover shows that the rules below hold for every change that the server can make, and not just for those that a test tries. They all share these limits:
 - They're about what's saved. That a slip, a drying, a closure, a setting or anything else is saved as it was typed is only tested. So is what a screen, a printout or a CSV shows.
 - They don't promise that a valid step is accepted. That's only tested.
 - A person is an account. That the server knows who is signed in, and reads their role correctly, is only tested.
@@ -99,24 +119,26 @@ Recalls:
 
 ## What's only tested
 
-- That a step that should go through does. A server that refused everything would pass the proofs, so src/comparison.tests takes generated steps on both the server and a plain farm, and compares every answer, slip and lot.
-- That each refusal says why, that what's saved is what was typed, and that the page is sent a slip's saved number, signatures and status.
-- That of two dryings that ended on the same day, a slip gets the one that was recorded first.
-- Whose name is on a drying or a closure, or on striking it out or ending it, and that a date in the wrong year is refused.
-- The warning to a skipper whose release was stopped, which slips wait on a yard lead's first screen, and what's in the logbook and the CSV.
-- What the logbook's search finds, and that no two lines or areas get the same name.
-- That a closure lists every harvest and landing from its area and days.
-- That closing or clearing a recall is refused if it has changed since it was shown.
-- Which recalls an entry lists, who is offered its clearing, and what the screen says afterward. Also that the clearing is refused if there's nothing to clear, or if its recalls have changed since they were shown.
-- What a recall shows: each cause's words and who recorded it, which answer counts, the totals recovered and not, and its CSV. Also which recalls are on the first screen and the Recalls screen, and in what order.
-- That data from before there were recalls opens, with its lots recalled. src/farm_before_recalls/ is a small data folder that such a build saved. src/farm_before_late_returns/ is another, with invisible names, a closure of over a year and a return that recalled nothing.
-- That a line's page offers just the harvests that the server accepts, and takes a finished drying even while the line is up.
-- Who may manage accounts, that visitors and people who have left see nothing, and that only managers see email addresses. No table is private, since the whole crew may read every row.
-- People acting at once. Ten chosen races each run about 200 times with `--thorough`. So do two races of three generated steps, which have to end as they would if they came one at a time.
-- Stale screens, lost replies, crashes and restarts.
-- What goes on paper, in Chromium's print styles: a release's number, day, dates and signatures, a landing, the stamp on a void or held slip, that a recall adds nothing, and that a release fits one sheet with every text at its longest. No test can see ink or uses a printer, so src/ink.tests reads the style sheets to check that a stamp is dark enough for white paper.
-- That the slips which a form warns of are just those that it then voids, and the lots just those that it then recalls, on generated dates.
-- The rest of the page.
+Tests check the following on chosen and generated examples, but nothing proves it.
+
+- A step that should go through does. A server that refused everything would pass the proofs, so src/comparison.tests takes generated steps on both the server and a plain farm, and compares every answer, slip and lot.
+- Each refusal says why, what's saved is what was typed, and the page is sent a slip's saved number, signatures and status.
+- Of two dryings that ended on the same day, a slip gets the one that was recorded first.
+- The right name is on a drying or a closure, and on striking it out or ending it. A date in the wrong year is refused.
+- A skipper whose release was stopped is warned, the right slips wait on a yard lead's first screen, and the logbook and its CSV have the right contents.
+- The logbook's search finds the right slips, and no two lines or areas get the same name.
+- A closure lists every harvest and landing from its area and days.
+- Closing or clearing a recall is refused if it has changed since it was shown.
+- An entry lists the right recalls, offers its clearing to the right people, and says afterward what was cleared. The clearing is refused if there's nothing to clear, or if its recalls have changed since they were shown.
+- A recall shows each cause and who recorded it, the answer that counts, and the totals recovered and not, and its CSV is right. The first screen and the Recalls screen have the right recalls, in order.
+- Data that earlier builds saved still opens. The lots in src/farm_before_recalls/ are recalled at the start if they have a cause. src/farm_before_late_returns/ has invisible names, a closure of over a year and a return that recalled nothing.
+- A line's page offers just the harvests that the server accepts, and takes a finished drying even while the line is up.
+- Only managers manage accounts or see email addresses, and visitors and people who have left see nothing. No table is private, since the whole crew may read every row.
+- People can act at once. Ten chosen races each run about 200 times with `--thorough`. So do two races of three generated steps, which have to end as they would if they came one at a time.
+- The app copes with stale screens, lost replies, crashes and restarts.
+- In Chromium's print styles, the paper has a release's number, day, dates and signatures, any landing, and the stamp on a void or held slip. A recall adds nothing to it, and a release fits one sheet with every text at its longest. No test can see ink or uses a printer, so src/ink.tests reads the style sheets to check that a stamp is dark enough for white paper.
+- The slips that a form warns of are just those that it then voids, and the lots just those that it then recalls, on generated dates.
+- The rest of the page works, including the example above, which src/readme.tests follows.
 
 ## What it can't do
 
@@ -137,18 +159,25 @@ It has these limits too:
 - It has no quotas. Recording a drying or a closure looks at each unused slip's dryings, and an expired slip counts as unused. That took a quarter of a second with 1,000 unused slips and 150 dryings on each line. With 5,000 of each on one line, it's refused for taking too long.
 - Each start compares every lot with every drying and closure, which added a third of a second with 10,000 lots and 3,000 dryings. A form asks the server which lots it will recall, so on a slow connection that warning comes late.
 
-## Finding your way
+## Changing it
+
+To have the page follow your edits, add `--watch` to the command above, and open http://127.0.0.1:8081. To check a change, run `stet prove --thorough` and then `stet test --thorough --scripts`. After changing a saved type, run `stet accept`. AGENTS.md lists what a change has to keep in step.
 
 | Where | What |
 |-|-|
 | share/waiting.stet, share/closed_days.stet | Which days a drying or a closure rules out |
 | src/state.stet, src/*_rules.stet, src/safety.stet | What's saved, the rules for every change, and the harm that they prevent |
+| src/rule_helpers.stet | What the rule files share |
 | src/true_dates.stet, src/true_stamps.stet | What the proofs mean by a slip's right dates, and by a void's right reason |
 | src/true_lots.stet | What they mean by a lot's causes, and by too many delivered |
 | src/plain_farm.tests, src/plain_lot.tests | A plain farm, which the tests compare the server with |
+| src/test_farm.tests, src/main.tests | The farm that most tests begin with, and the helpers that they share |
 | src/access.stet | Who may do what |
 | src/slips.stet, src/voiding.stet | A slip's way from request to harvest, and how it's voided |
-| src/deliveries.stet, src/recalling.stet, src/recalls.stet | A lot's deliveries, what opens its recall, and how that's answered and ended |
+| src/lot_record.stet, src/deliveries.stet | A lot, how its recalls are numbered, and its deliveries |
+| src/hazards.stet, src/recalling.stet | Which lots a drying or a closure bears on, and which of them are recalled |
+| src/recall_warning.stet | The lots that a form says it will recall |
+| src/recalls.stet, src/recall_revision.stet | How a recall is answered and ended, and how a stale screen is noticed |
 | src/entry_recalls.stet | An entry's open recalls, and which of them a manager can clear at once |
 | share/inputs.stet, src/names.stet | What a name or a reason may be, and when two names are the same |
 | src/logbook_search.stet | What a search of the logbook finds |
